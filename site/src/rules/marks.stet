@@ -1,0 +1,98 @@
+// A mark is the few strokes of paint that stand for one station, round, door or tin.
+import json { Json }
+import unicode
+
+pub type Mark = Text where it.size > 0
+
+// A mark that's chosen by hand has to fit its place on a lid.
+pub const longest_picked_mark = 3
+
+// Reads a mark as someone typed it. Lids are painted in capitals, and a code is written with "-"
+// and "/" between its marks, so those can't be in one.
+pub fn read_mark(typed: Str) -> Mark? {
+  mark = unicode.nfc(unicode.upper(unicode.trim(typed)))
+  if mark.char_count() > longest_picked_mark { return none }
+  for c in mark.chars {
+    if c is '-' | '/' or not leaves_paint(c) { return none }
+  }
+
+  Mark.of(mark)
+}
+
+fn leaves_paint(c: Char) -> Bool {
+  is_drawn = unicode.is_word_char(c) or unicode.is_punctuation_or_symbol(c)
+  is_drawn and not unicode.is_default_ignorable(c)
+}
+
+// Whether a sorter in a hurry could take one of these for the other.
+pub fn look_alike(a: Str, b: Str) -> Bool { a == b or strokes(a) == strokes(b) }
+
+fn strokes(mark: Str) -> Text { mark.replace("O", "0").replace("I", "1") }
+
+// Where new marks are drawn from.
+pub type Alphabet = initials | letters | numbers | marathi | shapes | own(List<Mark>)
+pub Alphabet is Json
+
+// I and O are left out, since they pass for 1 and 0.
+const plain_letters = "A B C D E F G H J K L M N P Q R S T U V W X Y Z"
+const marathi_letters = "क ख ग च ज ट ड त द न प ब म य र ल व स ह"
+const plain_shapes = "● ▲ ■ ◆ ★ ✚ ○ △ □ ◇"
+
+// The marks to try, in order, for something with this name.
+pub fn Alphabet.symbols(self, name: Str) -> List<Text> {
+  match self {
+    :initials => abbreviations(name)
+    :letters => words(plain_letters)
+    :numbers => []
+    :marathi => words(marathi_letters)
+    :shapes => words(plain_shapes)
+    :own(marks) => marks.map(mark => "{mark}")
+  }
+}
+
+fn words(text: Str) -> List<Text> { text.words().list().map(word => "{word}") }
+
+// "Vile Parle" gives VP, and then VI, VL, VE and so on.
+fn abbreviations(name: Str) -> List<Text> {
+  parts = words(unicode.upper(name)).map(letters_of).filter(part => not part.is_empty())
+  letters = parts.flat_map(part => part)
+  [first, second, ..] = letters else return letters
+  initials = "{first}{if parts.size > 1 { parts[1][0] } else { second }}"
+  [initials] + letters[1..].map(letter => "{first}{letter}")
+}
+
+fn letters_of(word: Str) -> List<Text> {
+  var letters = List<Text>()
+  for c in word.chars {
+    if unicode.is_letter(c) or unicode.is_digit(c) { letters.push("{c}") }
+  }
+
+  letters
+}
+
+// When the symbols run out they come round again with a number, as in A2, so there's always
+// another. With no symbols at all, that leaves plain numbers.
+fn nth_mark(symbols: [Text], n: Int) -> Mark {
+  text = if symbols.is_empty() {
+    "{n + 1}"
+  } else if n < symbols.size {
+    symbols[n]
+  } else {
+    "{symbols[n % symbols.size]}{n / symbols.size + 1}"
+  }
+
+  Mark.of(text) else panic("no symbol is empty")
+}
+
+// The alphabet's first mark that can't be mistaken for any that's taken.
+pub fn Alphabet.first_free(self, name: Str, taken: [Mark]) -> Mark {
+  claim not taken.has(result)
+
+  symbols = @symbols(name)
+  var n = 0
+  loop {
+    mark = nth_mark(symbols, n)
+    if not taken.any(other => look_alike(other, mark)) { return mark }
+    n += 1
+  }
+}
