@@ -1,0 +1,98 @@
+// The Book is everything that the organizer has recorded. Other modules can read it, but can only
+// change it by the methods in its parts, and each of those has to keep the claims below. A saved
+// book is tested against them as it's read.
+import json { Json }
+import ./marks { Alphabet, Mark, look_alike }
+import ./records {
+  Carrier, CarrierId, Crew, Door, DoorId, Round, RoundId, Side, Spot, Station, StationId, Trip,
+}
+import ./scheme { Kind, Scheme }
+
+part book/stations, book/carriers, book/rounds, book/doors
+
+pub type Book {
+  pub readonly scheme: Scheme,
+  pub readonly stations: Map<StationId, Station>,
+  pub readonly carriers: Map<CarrierId, Carrier>,
+  pub readonly rounds: Map<RoundId, Round>,
+  pub readonly doors: Map<DoorId, Door>,
+  next_id: Int,
+}
+  // A mark only has to differ from those that it's sorted against, which is what keeps it short.
+  // allow(slow-guard): one service has hundreds of records, and not millions.
+  claim every i, a in @stations {
+    every j, b in @stations { i == j or a.mark != b.mark }
+  }
+  // allow(slow-guard): one service has hundreds of records, and not millions.
+  claim every i, a in @rounds {
+    every j, b in @rounds { i == j or a.station != b.station or a.mark != b.mark }
+  }
+  // allow(slow-guard): one service has hundreds of records, and not millions.
+  claim every i, a in @doors {
+    every j, b in @doors {
+      i == j or a.round is none or a.round != b.round or a.mark != b.mark
+    }
+  }
+  // Whatever a record refers to is in the book.
+  claim every _, round in @rounds { @stations.has(round.station) }
+  claim every _, door in @doors {
+    if door.round is some(round) { @rounds.has(round) }
+  }
+  // A new record never takes an old one's id.
+  claim every id, _ in @stations { Int(id) < @next_id }
+  claim every id, _ in @carriers { Int(id) < @next_id }
+  claim every id, _ in @rounds { Int(id) < @next_id }
+  claim every id, _ in @doors { Int(id) < @next_id }
+
+pub Book is Json
+
+pub fn Book.new() -> Book {
+  Book {
+    scheme: Scheme {},
+    stations: Map(),
+    carriers: Map(),
+    rounds: Map(),
+    doors: Map(),
+    next_id: 1,
+  }
+}
+
+// Why a change wasn't made. A record is `gone` if another tab has removed it.
+pub type Refusal = gone | in_use | wrong_side | mark_taken(Mark)
+
+fn new_id(edit next_id: Int) -> Int {
+  next_id += 1
+  next_id - 1
+}
+
+// The record with this id, if there's an id at all.
+fn look_up<K: Key, V: Copy>(records: Map<K, V>, id: K?) -> V? {
+  records.get(try id) else fail Refusal.gone
+}
+
+// Settles a record's mark. One that was picked by hand is used or refused. Otherwise the record
+// keeps the mark that it has wherever it can, so that no lid is repainted without need.
+fn choose_mark(
+  alphabet: Alphabet,
+  name: Str,
+  picked: Mark?,
+  current: Mark?,
+  taken: [Mark],
+) -> Mark {
+  claim if succeeds { not taken.has(result) }
+  claim if picked is some(mark) { fails or result == mark } else { succeeds }
+  claim if picked is none and current is some(mark) and not taken.has(mark) {
+    succeeds and result == mark
+  }
+
+  if picked is some(mark) {
+    if taken.first_where(other => look_alike(other, mark)) is some(other) {
+      fail Refusal.mark_taken(other)
+    }
+
+    return mark
+  }
+
+  if current is some(mark) and not taken.has(mark) { return mark }
+  alphabet.first_free(name, taken)
+}

@@ -1,0 +1,87 @@
+const anywhere = Spot { x: 0, y: 0 }
+
+fn Book.add_round(edit self, side: Side, station: StationId) -> RoundId {
+  @save_round(none, RoundEntry { name: "A round", side, station, crew: Crew {} })
+}
+
+fn Book.add_door(edit self, name: Str, side: Side, round: RoundId?) -> DoorId {
+  @save_door(none, DoorEntry { name, side, round })
+}
+
+test "stations with the same initials get different marks, and keep them when renamed" {
+  var book = Book()
+  dadar = book.save_station(none, "Dadar", anywhere)
+  book.save_station(none, "Dahisar", anywhere)
+  book.save_station(dadar, "Central", anywhere)
+  expect book.stations.values().map(station => station.mark) == ["DA", "DH"]
+}
+
+test "a picked mark is refused if a rival has it, or one like it" {
+  var book = Book()
+  colaba = book.save_station(none, "Colaba", anywhere)
+  expect book.save_station(none, "Fort", anywhere, picked: "CO") fails :mark_taken("CO")
+  expect book.save_station(none, "Fort", anywhere, picked: "C0") fails :mark_taken("CO")
+  book.save_station(colaba, "Colaba", anywhere, picked: "C0")
+  expect book.stations.values().map(station => station.mark) == ["C0"]
+}
+
+test "a round's mark only has to differ from those at its own station" {
+  var book = Book()
+  dadar = book.save_station(none, "Dadar", anywhere)
+  kurla = book.save_station(none, "Kurla", anywhere)
+  for station in [dadar, dadar, kurla] { _ = book.add_round(:home, station) }
+  expect book.rounds.values().map(round => round.mark) == ["A", "B", "A"]
+}
+
+test "a door that changes rounds keeps its mark unless the new round has it" {
+  var book = Book()
+  dadar = book.save_station(none, "Dadar", anywhere)
+  (east, west) = (book.add_round(:home, dadar), book.add_round(:home, dadar))
+  doors = [east, east, west].map(round => book.add_door("A home", :home, round))
+  for door in [doors[1], doors[0]] {
+    book.save_door(door, DoorEntry { name: "A home", side: :home, round: west })
+  }
+
+  expect book.doors.values().map(door => door.mark) == ["3", "2", "1"]
+}
+
+test "an office can't go on a round of homes" {
+  var book = Book()
+  round = book.add_round(:home, book.save_station(none, "Dadar", anywhere))
+  expect book.add_door("Bank", :office, round) fails :wrong_side
+}
+
+test "what's in use can't be removed, and what's removed can't be changed" {
+  var book = Book()
+  dadar = book.save_station(none, "Dadar", anywhere)
+  round = book.add_round(:home, dadar)
+  door = book.add_door("A home", :home, round)
+  expect book.remove_station(dadar) fails :in_use
+  expect book.remove_round(round) fails :in_use
+  book.remove_door(door)
+  book.remove_round(round)
+  book.remove_station(dadar)
+  expect book.save_station(dadar, "Dadar", anywhere) fails :gone
+  expect book.add_round(:home, dadar) fails :gone
+  expect book.add_door("A home", :home, round) fails :gone
+}
+
+test "a carrier who's away, or has left, isn't on duty" {
+  var book = Book()
+  sopan = book.save_carrier(none, Carrier { name: "Sopan", limit: 30 })
+  crew = Crew { out: sopan }
+  expect book.on_duty(crew, :out) == sopan and book.on_duty(crew, :back) is none
+  book.set_away(sopan, true)
+  expect book.on_duty(crew, :out) is none
+  book.set_away(sopan, false)
+  book.remove_carrier(sopan)
+  expect book.on_duty(crew, :out) is none
+}
+
+test "a saved book with a mark twice isn't read" {
+  var book = Book()
+  for name in ["Dadar", "Kurla"] { book.save_station(none, name, anywhere) }
+  saved = json.encode(book)
+  expect json.try_decode<Book>(saved) == book
+  expect json.try_decode<Book>(saved.replace("KU", "DA")) is none
+}

@@ -1,0 +1,25 @@
+part of book
+
+// A door's details, without the mark that the book gives it.
+pub data DoorEntry { name: Text, side: Side, round: RoundId? }
+
+pub fn Book.save_door(
+  edit self,
+  id: DoorId?,
+  entry: DoorEntry,
+  picked: Mark? = none,
+) -> ignorable DoorId {
+  DoorEntry { name, side, round } = entry
+  current = look_up(@doors, id)
+  if current is some(door) and door.side != side { fail Refusal.wrong_side }
+  if look_up(@rounds, round) is some(joined) and joined.side != side { fail Refusal.wrong_side }
+
+  rivals = @doors.filter((other, door) => id != other and round is not none and door.round == round)
+  taken = rivals.values().map(door => door.mark)
+  mark = choose_mark(@scheme.alphabet(Kind.of_door(side)), name, picked, current?.mark, taken)
+  saved = id else DoorId(new_id(edit @next_id))
+  @doors[saved] = Door { name, side, round, mark }
+  saved
+}
+
+pub fn Book.remove_door(edit self, id: DoorId) { @doors.retain((other, _) => other != id) }

@@ -1,0 +1,23 @@
+part of book
+
+// Adds a station if `id` is none, and otherwise changes that one. The other `save` methods do the
+// same.
+pub fn Book.save_station(
+  edit self,
+  id: StationId?,
+  name: Str,
+  spot: Spot,
+  picked: Mark? = none,
+) -> ignorable StationId {
+  current = look_up(@stations, id)
+  taken = @stations.filter((other, _) => id != other).values().map(station => station.mark)
+  mark = choose_mark(@scheme.alphabet(:station), name, picked, current?.mark, taken)
+  saved = id else StationId(new_id(edit @next_id))
+  @stations[saved] = Station { name, spot, mark }
+  saved
+}
+
+pub fn Book.remove_station(edit self, id: StationId) {
+  if @rounds.any((_, round) => round.station == id) { fail Refusal.in_use }
+  @stations.retain((other, _) => other != id)
+}

@@ -1,0 +1,25 @@
+// The service's marking scheme says which alphabet each kind of mark is drawn from.
+import json { Json }
+import ./marks { Alphabet }
+import ./records { Side }
+
+pub table Kind | usual: Alphabet {
+  station      | :initials
+  home_round   | :letters
+  home         | :numbers
+  office_round | :numbers
+  office       | :initials
+  tin          | :numbers
+}
+
+pub fn Kind.of_round(side: Side) -> Kind {
+  if side is :home { :home_round } else { :office_round }
+}
+
+pub fn Kind.of_door(side: Side) -> Kind {
+  if side is :home { :home } else { :office }
+}
+
+pub data Scheme is Json { chosen: Map<Kind, Alphabet> = Map() }
+
+pub fn Scheme.alphabet(self, kind: Kind) -> Alphabet { @chosen.get(kind) else kind.usual }
