@@ -2,13 +2,15 @@
 // change it by the methods in its parts, and each of those has to keep the claims below. A saved
 // book is tested against them as it's read.
 import json { Json }
+import ./lid { Half, Lid }
 import ./marks { Alphabet, Mark, look_alike }
 import ./records {
-  Carrier, CarrierId, Crew, Door, DoorId, Round, RoundId, Side, Spot, Station, StationId, Trip,
+  Address, Carrier, CarrierId, Crew, Customer, CustomerId, Door, DoorId, Round, RoundId, Side, Spot,
+  Station, StationId, Trip,
 }
 import ./scheme { Kind, Scheme }
 
-part book/stations, book/carriers, book/rounds, book/doors
+part book/stations, book/carriers, book/rounds, book/doors, book/customers, book/lids
 
 pub type Book {
   pub readonly scheme: Scheme,
@@ -16,6 +18,7 @@ pub type Book {
   pub readonly carriers: Map<CarrierId, Carrier>,
   pub readonly rounds: Map<RoundId, Round>,
   pub readonly doors: Map<DoorId, Door>,
+  pub readonly customers: Map<CustomerId, Customer>,
   next_id: Int,
 }
   // A mark only has to differ from those that it's sorted against, which is what keeps it short.
@@ -23,17 +26,24 @@ pub type Book {
   claim every i, a in @stations {
     every j, b in @stations { i == j or a.mark != b.mark }
   }
-  // allow(slow-guard): one service has hundreds of records, and not millions.
+  // allow(slow-guard): as above.
   claim every i, a in @rounds {
     every j, b in @rounds { i == j or a.station != b.station or a.mark != b.mark }
   }
-  // allow(slow-guard): one service has hundreds of records, and not millions.
+  // allow(slow-guard): as above.
   claim every i, a in @doors {
     every j, b in @doors {
       i == j or a.round is none or a.round != b.round or a.mark != b.mark
     }
   }
+  // allow(slow-guard): as above.
+  claim every i, a in @customers {
+    every j, b in @customers { i == j or a.office != b.office or a.tin != b.tin }
+  }
   // Whatever a record refers to is in the book.
+  claim every _, customer in @customers {
+    @doors.has(customer.home) and @doors.has(customer.office)
+  }
   claim every _, round in @rounds { @stations.has(round.station) }
   claim every _, door in @doors {
     if door.round is some(round) { @rounds.has(round) }
@@ -43,6 +53,7 @@ pub type Book {
   claim every id, _ in @carriers { Int(id) < @next_id }
   claim every id, _ in @rounds { Int(id) < @next_id }
   claim every id, _ in @doors { Int(id) < @next_id }
+  claim every id, _ in @customers { Int(id) < @next_id }
 
 pub Book is Json
 
@@ -53,6 +64,7 @@ pub fn Book.new() -> Book {
     carriers: Map(),
     rounds: Map(),
     doors: Map(),
+    customers: Map(),
     next_id: 1,
   }
 }

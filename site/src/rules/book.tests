@@ -85,3 +85,61 @@ test "a saved book with a mark twice isn't read" {
   expect json.try_decode<Book>(saved) == book
   expect json.try_decode<Book>(saved.replace("KU", "DA")) is none
 }
+
+// Two homes at Andheri, and two offices at Churchgate.
+data Town { book: Book, homes: List<DoorId>, offices: List<DoorId> }
+
+fn small_town() -> Town {
+  var book = Book()
+  pickup = book.add_round(:home, book.save_station(none, "Andheri", anywhere))
+  drop = book.add_round(:office, book.save_station(none, "Church Gate", anywhere))
+  homes = ["Sea View", "Shanti Niwas"].map(name => book.add_door(name, :home, pickup))
+  offices = ["Express Towers", "Air India"].map(name => book.add_door(name, :office, drop))
+  Town { book, homes, offices }
+}
+
+fn Town.settle(edit self, id: CustomerId?, home: Int, office: Int) -> ignorable CustomerId {
+  @book.save_customer(id, CustomerEntry {
+    name: "Asha",
+    home: @homes[home],
+    office: @offices[office],
+  })
+}
+
+fn Town.codes(self) -> List<Text> {
+  @book.customers.map((id, _) => @book.lid(id)?.code() else "none")
+}
+
+test "a lid has the marks of both ends, and a number among the office's tins" {
+  var town = small_town()
+  for (home, office) in [(0, 0), (1, 0), (1, 1)] { town.settle(none, home, office) }
+  expect town.codes() == ["AN-A-1/CG-1-ET-1", "AN-A-2/CG-1-ET-2", "AN-A-2/CG-1-AI-1"]
+}
+
+test "a customer who changes office keeps their number if it's free there" {
+  var town = small_town()
+  (first, second) = (town.settle(none, 0, 0), town.settle(none, 1, 0))
+  town.settle(none, 0, 1)
+  town.settle(second, 1, 1)
+  town.settle(first, 0, 1)
+  expect town.codes() == ["AN-A-1/CG-1-AI-3", "AN-A-2/CG-1-AI-2", "AN-A-1/CG-1-AI-1"]
+}
+
+test "a paused customer's number isn't given away, but one who has left frees theirs" {
+  var town = small_town()
+  (paused, leaver) = (town.settle(none, 0, 0), town.settle(none, 0, 0))
+  town.book.set_paused(paused, true)
+  town.book.remove_customer(leaver)
+  town.settle(none, 1, 0)
+  expect town.codes() == ["AN-A-1/CG-1-ET-1", "AN-A-2/CG-1-ET-2"]
+  town.settle(paused, 1, 0)
+  expect town.book.customers[paused].is_paused
+}
+
+test "a customer has no code while a door of theirs is on no round" {
+  var town = small_town()
+  town.settle(none, 0, 0)
+  town.book.save_door(town.homes[0], DoorEntry { name: "Sea View", side: :home, round: none })
+  expect town.codes() == ["none"]
+  expect town.book.remove_door(town.homes[0]) fails :in_use
+}

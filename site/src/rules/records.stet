@@ -1,10 +1,12 @@
 // What the organizer writes down. The Book decides which of these may stand together.
 import json { Json }
+import ./lid { Lid }
 import ./marks { Mark }
 
 pub type StationId = distinct Int
 pub type RoundId = distinct Int
 pub type DoorId = distinct Int
+pub type CustomerId = distinct Int
 pub type CarrierId = distinct Int
 
 // The two ends of a tin's day.
@@ -41,3 +43,16 @@ pub data Round is Json { name: Text, side: Side, station: StationId, crew: Crew,
 
 // A home or an office.
 pub data Door is Json { name: Text, side: Side, round: RoundId?, mark: Mark }
+
+// `painted` is what's on the lid today, which may be behind the code that the book has issued.
+pub data Customer is Json {
+  name: Text,
+  home: DoorId,
+  office: DoorId,
+  tin: Mark,
+  is_paused: Bool = false,
+  painted: Lid? = none,
+}
+
+// The way to a door from the railway.
+pub data Address { station: StationId, round: RoundId, door: DoorId }

@@ -22,4 +22,10 @@ pub fn Book.save_door(
   saved
 }
 
-pub fn Book.remove_door(edit self, id: DoorId) { @doors.retain((other, _) => other != id) }
+pub fn Book.remove_door(edit self, id: DoorId) {
+  if @customers.any((_, customer) => customer.home == id or customer.office == id) {
+    fail Refusal.in_use
+  }
+
+  @doors.retain((other, _) => other != id)
+}

@@ -1,0 +1,54 @@
+part of book
+
+// A customer's details, without the tin number that the book gives them.
+pub data CustomerEntry { name: Text, home: DoorId, office: DoorId }
+
+pub fn Book.save_customer(
+  edit self,
+  id: CustomerId?,
+  entry: CustomerEntry,
+  picked: Mark? = none,
+) -> ignorable CustomerId {
+  // One customer's move never changes another's lid.
+  claim every other, _ in old @customers { id == other or @lid(other) == (old self).lid(other) }
+
+  // On their own lid, the end that they haven't moved from stays as it was.
+  claim if succeeds
+      and id is some(mover)
+      and (old self).lid(mover) is some(was)
+      and @lid(mover) is some(now) {
+    (entry.home != (old @customers)[mover].home or now.home == was.home)
+      and (entry.office != (old @customers)[mover].office
+        or picked is not none
+        or (now.office == was.office and now.tin == was.tin))
+  }
+
+  CustomerEntry { name, home, office } = entry
+  current = look_up(@customers, id)
+  if look_up(@doors, home)?.side != Side.home or look_up(@doors, office)?.side != Side.office {
+    fail Refusal.wrong_side
+  }
+
+  // A paused customer is a rival too, so their number waits for them.
+  rivals = @customers.filter((other, customer) => id != other and customer.office == office)
+  taken = rivals.values().map(customer => customer.tin)
+  tin = choose_mark(@scheme.alphabet(:tin), name, picked, current?.tin, taken)
+  saved = id else CustomerId(new_id(edit @next_id))
+  is_paused = current?.is_paused else false
+  @customers[saved] = Customer { name, home, office, tin, is_paused, painted: current?.painted }
+  saved
+}
+
+pub fn Book.set_paused(edit self, id: CustomerId, is_paused: Bool) {
+  claim if succeeds { @customers.get(id)?.is_paused == is_paused }
+  claim every anyone: CustomerId { @lid(anyone) == (old self).lid(anyone) }
+
+  edit customer = @customers.get(id) else fail Refusal.gone
+  customer.is_paused = is_paused
+}
+
+pub fn Book.remove_customer(edit self, id: CustomerId) {
+  claim every other, _ in @customers { @lid(other) == (old self).lid(other) }
+
+  @customers.retain((other, _) => other != id)
+}

@@ -1,0 +1,37 @@
+// A lid has seven marks: a station, a round and a door for each end of the day, and a tin number.
+import json { Json }
+import ./marks { Mark }
+
+// The marks that lead to one door.
+pub data Half is Json { station: Mark, round: Mark, door: Mark }
+
+// The tin's number tells apart the tins that go to one office.
+pub data Lid is Json { home: Half, office: Half, tin: Mark }
+
+// The places on a lid.
+pub table Slot   | label: Str {
+  home_station   | "Home station"
+  home_round     | "Home round"
+  home           | "Home"
+  office_station | "Office station"
+  office_round   | "Office round"
+  office         | "Office"
+  tin            | "Tin number"
+}
+
+pub fn Lid.mark(self, slot: Slot) -> Mark {
+  match slot {
+    :home_station => @home.station
+    :home_round => @home.round
+    :home => @home.door
+    :office_station => @office.station
+    :office_round => @office.round
+    :office => @office.door
+    :tin => @tin
+  }
+}
+
+// The lid written on one line, as in AN-A-3/CG-2-ET-1.
+pub fn Lid.code(self) -> Text { "{@home.code()}/{@office.code()}-{@tin}" }
+
+fn Half.code(self) -> Text { "{@station}-{@round}-{@door}" }
