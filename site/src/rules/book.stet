@@ -6,17 +6,18 @@ import ./lid { Half, Lid }
 import ./marks { Alphabet, Mark, look_alike }
 import ./records {
   Address, Carrier, CarrierId, Crew, Customer, CustomerId, Door, DoorId, Round, RoundId, Side, Spot,
-  Station, StationId, Trip,
+  Station, StationId, Train, TrainId, Trip,
 }
 import ./scheme { Kind, Scheme }
 
-part book/stations, book/carriers, book/rounds, book/doors, book/customers, book/lids
+part book/stations, book/carriers, book/rounds, book/trains, book/doors, book/customers, book/lids
 
 pub type Book {
   pub readonly scheme: Scheme,
   pub readonly stations: Map<StationId, Station>,
   pub readonly carriers: Map<CarrierId, Carrier>,
   pub readonly rounds: Map<RoundId, Round>,
+  pub readonly trains: Map<TrainId, Train>,
   pub readonly doors: Map<DoorId, Door>,
   pub readonly customers: Map<CustomerId, Customer>,
   next_id: Int,
@@ -45,6 +46,9 @@ pub type Book {
     @doors.has(customer.home) and @doors.has(customer.office)
   }
   claim every _, round in @rounds { @stations.has(round.station) }
+  claim every _, train in @trains {
+    every call in train.calls { @stations.has(call) }
+  }
   claim every _, door in @doors {
     if door.round is some(round) { @rounds.has(round) }
   }
@@ -52,6 +56,7 @@ pub type Book {
   claim every id, _ in @stations { Int(id) < @next_id }
   claim every id, _ in @carriers { Int(id) < @next_id }
   claim every id, _ in @rounds { Int(id) < @next_id }
+  claim every id, _ in @trains { Int(id) < @next_id }
   claim every id, _ in @doors { Int(id) < @next_id }
   claim every id, _ in @customers { Int(id) < @next_id }
 
@@ -63,6 +68,7 @@ pub fn Book.new() -> Book {
     stations: Map(),
     carriers: Map(),
     rounds: Map(),
+    trains: Map(),
     doors: Map(),
     customers: Map(),
     next_id: 1,
@@ -70,7 +76,7 @@ pub fn Book.new() -> Book {
 }
 
 // Why a change wasn't made. A record is `gone` if another tab has removed it.
-pub type Refusal = gone | in_use | wrong_side | mark_taken(Mark)
+pub type Refusal = gone | in_use | wrong_side | too_few_calls | mark_taken(Mark)
 
 fn new_id(edit next_id: Int) -> Int {
   next_id += 1

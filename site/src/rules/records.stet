@@ -7,6 +7,7 @@ pub type StationId = distinct Int
 pub type RoundId = distinct Int
 pub type DoorId = distinct Int
 pub type CustomerId = distinct Int
+pub type TrainId = distinct Int
 pub type CarrierId = distinct Int
 
 // The two ends of a tin's day.
@@ -40,6 +41,10 @@ pub fn Crew.on(self, trip: Trip) -> CarrierId? {
 
 // A walk or a ride between one station and some homes, or some offices.
 pub data Round is Json { name: Text, side: Side, station: StationId, crew: Crew, mark: Mark }
+
+// A round on the railway. It calls at its stations in order on the way out, and in reverse on the
+// way back.
+pub data Train is Json { name: Text, calls: List<StationId>, crew: Crew }
 
 // A home or an office.
 pub data Door is Json { name: Text, side: Side, round: RoundId?, mark: Mark }

@@ -19,5 +19,6 @@ pub fn Book.save_station(
 
 pub fn Book.remove_station(edit self, id: StationId) {
   if @rounds.any((_, round) => round.station == id) { fail Refusal.in_use }
+  if @trains.any((_, train) => train.calls.has(id)) { fail Refusal.in_use }
   @stations.retain((other, _) => other != id)
 }
