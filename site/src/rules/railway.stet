@@ -123,16 +123,3 @@ fn cost(hop: Hop, onward: [Hop]) -> (Int, Int) {
 
   (path.size, changes)
 }
-
-// If any path of these hops reaches the station, then one was found.
-pub proof fn no_way_is_missed(ways: Ways, hops: [Hop], path: [Hop], from: StationId) {
-  require every hop in hops {
-    if ways.paths.has(hop.to) { ways.paths.has(hop.from) }
-  }
-
-  require leads(path, from, ways.to) and every hop in path { hops.has(hop) }
-
-  claim ways.paths.has(from)
-
-  if path.size > 0 { no_way_is_missed(ways, hops, path[1..], path[0].to) }
-}

@@ -1,0 +1,65 @@
+import ./book { DoorEntry }
+import ./records { Crew, Train }
+import ./sample { sample_book }
+
+fn tin_of(book: Book, name: Str) -> Tin {
+  Day(book).tin(sample.customer(book, name)) else panic("every customer has a tin")
+}
+
+fn hands(book: Book, name: Str, trip: Trip) -> List<Text> {
+  route = tin_of(book, name).route(trip) else return []
+  route.carriers().map(id => book.carriers[id].name)
+}
+
+test "the sample's codes" {
+  expect Day(sample_book()).tins.map(tin => tin.lid?.code() else "") == [
+    "AN-A-1/CG-1-ET-1", "AN-A-1/DA-1-KO-1", "AN-A-2/CG-1-AI-1",
+    "AN-A-3/CG-2-BH-1", "KU-A-1/CG-1-ET-2", "KU-A-1/CG-2-BH-2",
+  ]
+}
+
+test "a tin comes back through the same hands in reverse" {
+  book = sample_book()
+  expect hands(book, "Asha", :out) == ["Ganpat", "Vitthal", "Kisan", "Tukaram"]
+  expect hands(book, "Asha", :back) == ["Tukaram", "Kisan", "Vitthal", "Ganpat"]
+}
+
+test "a carrier who collects a tin and takes it on the train doesn't hand it to himself" {
+  expect hands(sample_book(), "Esha", :out) == ["Sopan", "Kisan", "Tukaram"]
+}
+
+test "a paused tin has its code and no route" {
+  tin = tin_of(sample_book(), "Farid")
+  expect tin.status is :paused and tin.lid is not none and tin.route(:out) is none
+}
+
+test "a tin is flagged for a door on no round" {
+  var book = sample_book()
+  gokul = sample.door(book, "Gokul")
+  book.save_door(gokul, DoorEntry { name: "Gokul", side: :home, round: none })
+  expect tin_of(book, "Dev").status == :flagged(:out, :no_round(gokul))
+}
+
+test "a tin is flagged for a carrier who's away" {
+  var book = sample_book()
+  book.set_away(sample.carrier(book, "Baban"), true)
+  expect tin_of(book, "Dev").status == :flagged(:out, :no_carrier(sample.round(book, "Fort")))
+  expect tin_of(book, "Farid").status is :paused
+}
+
+test "a tin that could go but not come back is flagged, until another train brings it" {
+  var book = sample_book()
+  town = sample.train(book, "Town")
+  (andheri, churchgate) = (sample.station(book, "Andheri"), sample.station(book, "Church Gate"))
+  book.save_train(town, Train {
+    ..book.trains[town],
+    crew: Crew { out: sample.carrier(book, "Kisan") },
+  })
+
+  expect tin_of(book, "Asha").status == :flagged(:back, :no_train(churchgate, andheri))
+
+  crew = Crew { back: sample.carrier(book, "Maruti") }
+  book.save_train(none, Train { name: "Fast", calls: [andheri, churchgate], crew })
+  expect hands(book, "Asha", :out) == ["Ganpat", "Vitthal", "Kisan", "Tukaram"]
+  expect hands(book, "Asha", :back) == ["Tukaram", "Maruti", "Ganpat"]
+}

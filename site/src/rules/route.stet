@@ -1,0 +1,142 @@
+// A route is one trip of one tin: along a round to the station, by rail, and along another round.
+import ./book { Book }
+import ./railway { Hop, Ways, is_running, leads }
+import ./records { Address, CarrierId, Customer, DoorId, RoundId, StationId, Trip }
+
+pub data Route { from: Address, pickup: CarrierId, hops: List<Hop>, drop: CarrierId, to: Address }
+
+// What stops a trip.
+pub type Gap = no_round(DoorId) | no_carrier(RoundId) | no_train(from: StationId, to: StationId)
+
+// The doors that a trip starts and ends at.
+pub fn ends(customer: Customer, trip: Trip) -> (DoorId, DoorId) {
+  match trip {
+    :out => (customer.home, customer.office)
+    :back => (customer.office, customer.home)
+  }
+}
+
+// Whether the route goes from the customer's one door to the other, in the hands of carriers who
+// are at work on that trip, with each taking over where the last left off.
+pub spec fn is_unbroken(book: Book, customer: Customer, trip: Trip, route: Route) -> Bool {
+  (start, end) = if trip is :out {
+    (customer.home, customer.office)
+  } else {
+    (customer.office, customer.home)
+  }
+
+  is_served(book, trip, start, route.from, route.pickup)
+    and is_served(book, trip, end, route.to, route.drop)
+    and leads(route.hops, route.from.station, route.to.station)
+    and every hop in route.hops { is_running(book, trip, hop) }
+}
+
+spec fn is_served(
+  book: Book,
+  trip: Trip,
+  door: DoorId,
+  address: Address,
+  carrier: CarrierId,
+) -> Bool {
+  round = book.rounds.get(address.round) else return false
+  address.door == door
+    and book.doors.get(door)?.round == address.round
+    and round.station == address.station
+    and book.on_duty(round.crew, trip) == carrier
+}
+
+// The ways to every station on one trip. They're worked out once, and all the tins share them.
+pub data Timetable { trip: Trip, ways: Map<StationId, Ways> }
+
+pub spec fn is_timetable_of(book: Book, timetable: Timetable) -> Bool {
+  every station, _ in book.stations {
+    timetable.ways.get(station) is some(ways)
+      and are_all_the_ways(book, timetable.trip, station, ways)
+  }
+}
+
+spec fn are_all_the_ways(book: Book, trip: Trip, to: StationId, ways: Ways) -> Bool {
+  ways.to == to
+    and (every _, path in ways.paths {
+      every hop in path { is_running(book, trip, hop) }
+    })
+    and every hop: Hop {
+      if is_running(book, trip, hop) and ways.paths.has(hop.to) { ways.paths.has(hop.from) }
+    }
+}
+
+pub fn Timetable.new(book: Book, trip: Trip) -> Timetable {
+  claim result.trip == trip and is_timetable_of(book, result)
+
+  hops = railway.running_hops(book, trip)
+  var ways = Map<StationId, Ways>()
+  for station, _ in book.stations {
+    invariant every done, _ in book.stations {
+      _rest.has(done)
+        or (ways.get(done) is some(found) and are_all_the_ways(book, trip, done, found))
+    }
+
+    ways[station] = railway.ways_to(station, hops)
+  }
+
+  Timetable { trip, ways }
+}
+
+// Whether the route's hops are the timetable's.
+pub spec fn follows(route: Route, timetable: Timetable) -> Bool {
+  timetable.ways.get(route.to.station) is some(ways)
+    and ways.to == route.to.station
+    and ways.paths.get(route.from.station) == route.hops
+}
+
+// Fails with the first gap that the tin would come to.
+pub fn find(book: Book, timetable: Timetable, customer: Customer) -> Route fails Gap {
+  proved require is_timetable_of(book, timetable)
+  claim if succeeds {
+    is_unbroken(book, customer, timetable.trip, result) and follows(result, timetable)
+  }
+
+  claim if fails {
+    every route: Route { not is_unbroken(book, customer, timetable.trip, route) }
+  }
+
+  trip = timetable.trip
+  (start, end) = ends(customer, trip)
+  from = book.address(start) else fail Gap.no_round(start)
+  to = book.address(end) else fail Gap.no_round(end)
+  pickup = carrier_of(book, from.round, trip)
+  ways = timetable.ways[to.station]
+  prove every route: Route {
+    if is_unbroken(book, customer, trip, route) { ways.paths.has(from.station) }
+  } by {
+    no_way_is_missed(book, trip, ways, route.hops, from.station)
+  }
+
+  hops = ways.paths.get(from.station) else fail Gap.no_train(from.station, to.station)
+  Route { from, pickup, hops, drop: carrier_of(book, to.round, trip), to }
+}
+
+// If running trains lead to the station at all, then a way to it was found.
+proof fn no_way_is_missed(book: Book, trip: Trip, ways: Ways, path: [Hop], from: StationId) {
+  require are_all_the_ways(book, trip, ways.to, ways)
+  require leads(path, from, ways.to) and every hop in path { is_running(book, trip, hop) }
+
+  claim ways.paths.has(from)
+
+  if path.size > 0 { no_way_is_missed(book, trip, ways, path[1..], path[0].to) }
+}
+
+fn carrier_of(book: Book, round: RoundId, trip: Trip) -> CarrierId {
+  book.on_duty(book.rounds[round].crew, trip) else fail Gap.no_carrier(round)
+}
+
+// Everyone who has the tin, in order. A carrier who keeps it from one stretch to the next is there
+// once.
+pub fn Route.carriers(self) -> List<CarrierId> {
+  var carriers: List<CarrierId> = [@pickup]
+  for carrier in @hops.map(hop => hop.carrier) + [@drop] {
+    if carriers.last() != carrier { carriers.push(carrier) }
+  }
+
+  carriers
+}

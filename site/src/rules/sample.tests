@@ -1,0 +1,87 @@
+// A service that's small enough to work out by hand, for the tests to share.
+//
+//   Andheri ── Western ──┐                  ┌─ Nariman Point: Express Towers, Air India
+//                      Dadar ── Town ── Church Gate
+//   Kurla ──── Central ──┘ │                └─ Fort: Bombay House
+//                          └─ Shivaji Park: Kohinoor
+import ./book { Book, CustomerEntry, DoorEntry, RoundEntry }
+import ./records {
+  Carrier, CarrierId, Crew, CustomerId, DoorId, RoundId, Side, Spot, StationId, Train, TrainId,
+}
+
+pub fn sample_book() -> Book {
+  var book = Book()
+  for i, name in ["Andheri", "Kurla", "Dadar", "Church Gate"] {
+    book.save_station(none, name, Spot { x: 100 + i % 2 * 200, y: 100 + i * 150 })
+  }
+
+  for name in ["Ganpat", "Sopan", "Vitthal", "Kisan", "Tukaram", "Baban", "Maruti"] {
+    book.save_carrier(none, Carrier { name, limit: 4 })
+  }
+
+  add_train(edit book, "Western", ["Andheri", "Dadar"], "Vitthal")
+  add_train(edit book, "Central", ["Kurla", "Dadar"], "Sopan")
+  add_train(edit book, "Town", ["Dadar", "Church Gate"], "Kisan")
+  add_round(edit book, "Versova", :home, "Andheri", "Ganpat", ["Sea View", "Shanti Niwas", "Gokul"])
+  add_round(edit book, "Nehru Nagar", :home, "Kurla", "Sopan", ["Sai Krupa"])
+  add_round(edit book, "Nariman Point", :office, "Church Gate", "Tukaram", [
+    "Express Towers", "Air India",
+  ])
+  add_round(edit book, "Fort", :office, "Church Gate", "Baban", ["Bombay House"])
+  add_round(edit book, "Shivaji Park", :office, "Dadar", "Maruti", ["Kohinoor"])
+  for (name, home, office) in [
+    ("Asha", "Sea View", "Express Towers"),
+    ("Bina", "Sea View", "Kohinoor"),
+    ("Chetan", "Shanti Niwas", "Air India"),
+    ("Dev", "Gokul", "Bombay House"),
+    ("Esha", "Sai Krupa", "Express Towers"),
+    ("Farid", "Sai Krupa", "Bombay House"),
+  ] {
+    book.save_customer(none, CustomerEntry {
+      name,
+      home: door(book, home),
+      office: door(book, office),
+    })
+  }
+
+  book.set_paused(customer(book, "Farid"), true)
+  book
+}
+
+fn add_train(edit book: Book, name: Str, calls: [Str], by: Str) {
+  book.save_train(none, Train {
+    name,
+    calls: calls.map(call => station(book, call)),
+    crew: crew(book, by),
+  })
+}
+
+fn add_round(edit book: Book, name: Str, side: Side, at: Str, by: Str, doors: [Str]) {
+  id = book.save_round(none, RoundEntry {
+    name,
+    side,
+    station: station(book, at),
+    crew: crew(book, by),
+  })
+
+  for door_name in doors {
+    book.save_door(none, DoorEntry { name: door_name, side, round: id })
+  }
+}
+
+pub fn crew(book: Book, name: Str) -> Crew {
+  Crew { out: carrier(book, name), back: carrier(book, name) }
+}
+
+fn only<K: Key + Copy, V: Copy>(records: Map<K, V>, is_it: fn(V) -> Bool) -> K {
+  [id] =
+    records.filter((_, record) => is_it(record)).keys() else panic("no one record has that name")
+  id
+}
+
+pub fn station(book: Book, name: Str) -> StationId { only(book.stations, it => it.name == name) }
+pub fn carrier(book: Book, name: Str) -> CarrierId { only(book.carriers, it => it.name == name) }
+pub fn train(book: Book, name: Str) -> TrainId { only(book.trains, it => it.name == name) }
+pub fn round(book: Book, name: Str) -> RoundId { only(book.rounds, it => it.name == name) }
+pub fn door(book: Book, name: Str) -> DoorId { only(book.doors, it => it.name == name) }
+pub fn customer(book: Book, name: Str) -> CustomerId { only(book.customers, it => it.name == name) }
