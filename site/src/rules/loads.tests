@@ -1,0 +1,36 @@
+import ./book { Book, RoundEntry }
+import ./records { Crew }
+import ./sample { sample_book }
+
+// In the order Ganpat, Sopan, Vitthal, Kisan, Tukaram, Baban and Maruti.
+fn loads_out(book: Book) -> List<Int> { loads(Day(book)).map(load => load.out) }
+
+test "a paused tin adds no load until it's resumed" {
+  var book = sample_book()
+  expect loads_out(book) == [4, 1, 4, 4, 3, 1, 1]
+  expect not loads(Day(book)).any(load => load.is_over())
+  book.set_paused(sample.customer(book, "Farid"), false)
+  expect loads_out(book) == [4, 2, 4, 5, 3, 2, 1]
+  expect loads(Day(book)).filter(load => load.is_over()).map(load => load.carrier)
+    == [sample.carrier(book, "Kisan")]
+}
+
+test "a flagged tin stays at home, so nobody carries it" {
+  var book = sample_book()
+  book.set_away(sample.carrier(book, "Baban"), true)
+  expect loads_out(book) == [3, 1, 3, 3, 3, 0, 1]
+}
+
+test "the two trips are counted apart" {
+  var book = sample_book()
+  crew = Crew { out: sample.carrier(book, "Baban"), back: sample.carrier(book, "Maruti") }
+  entry = RoundEntry {
+    name: "Fort",
+    side: :office,
+    station: sample.station(book, "Church Gate"),
+    crew,
+  }
+
+  book.save_round(sample.round(book, "Fort"), entry)
+  expect loads(Day(book))[5..].map(load => (load.out, load.back)) == [(1, 0), (1, 2)]
+}

@@ -1,0 +1,72 @@
+// The places where tins part ways, and the one mark that's read at each.
+import ./day { Day, Tin }
+import ./lid { Slot }
+import ./marks { Mark }
+import ./railway { Hop }
+import ./records { CustomerId, DoorId, RoundId, StationId, Trip }
+
+// On a platform, tins go on by train or leave the station. In the yard outside, they're shared
+// among its rounds. Along the street they're left at doors, and in an office's lobby they go to
+// their owners.
+pub type Point = platform(StationId) | yard(StationId) | street(RoundId) | lobby(DoorId)
+
+pub type Way = train(Hop) | exit | round(RoundId) | door(DoorId) | owner(CustomerId)
+
+// Which way one tin goes at one point.
+pub data Turn { at: Point, way: Way }
+
+pub table slot_read(point: Point, trip: Trip) -> Slot {
+  :platform(_) | :out  => :office_station
+  :yard(_)     | :out  => :office_round
+  :street(_)   | :out  => :office
+  :platform(_) | :back => :home_station
+  :yard(_)     | :back => :home_round
+  :street(_)   | :back => :home
+  :lobby(_)    | _     => :tin
+}
+
+pub fn mark_read(tin: Tin, point: Point, trip: Trip) -> Mark? {
+  (try tin.lid).mark(slot_read(point, trip))
+}
+
+// Every sorting point that a tin passes, in order. An empty tin needs none at its own home.
+pub fn turns(tin: Tin, trip: Trip) -> List<Turn> {
+  route = tin.route(trip) else return []
+  to = route.to
+  var turns = route.hops.map(hop => Turn { at: :platform(hop.from), way: :train(hop) })
+  turns.push(Turn { at: :platform(to.station), way: :exit })
+  turns.push(Turn { at: :yard(to.station), way: :round(to.round) })
+  turns.push(Turn { at: :street(to.round), way: :door(to.door) })
+  if trip is :out {
+    turns.push(Turn { at: :lobby(to.door), way: :owner(tin.id) })
+  }
+
+  turns
+}
+
+// Two tins that part ways at a sorting point always differ in the mark read there.
+pub proof fn parting_tins_differ(day: Day, trip: Trip, a: Tin, b: Tin, one: Turn, other: Turn) {
+  require day.tins.has(a) and turns(a, trip).has(one)
+  require day.tins.has(b) and turns(b, trip).has(other)
+  require one.at == other.at and one.way != other.way
+
+  claim mark_read(a, one.at, trip) is some(mark)
+    and mark_read(b, one.at, trip) is some(other_mark)
+    and mark != other_mark
+}
+
+// The tins that go one way from a point, and the marks that send them there.
+pub data Pile { key way: Way, marks: List<Mark>, tins: List<Tin> }
+
+pub fn piles(tins: [Tin], point: Point, trip: Trip) -> List<Pile> {
+  var piles = Map<Way, Pile>()
+  for tin in tins {
+    turn = turns(tin, trip).first_where(turn => turn.at == point) else continue
+    mark = mark_read(tin, point, trip) else panic("a tin that travels has a lid")
+    edit pile = piles.get_or_insert(turn.way, Pile { way: turn.way, marks: [], tins: [] })
+    if not pile.marks.has(mark) { pile.marks.push(mark) }
+    pile.tins.push(tin)
+  }
+
+  piles.values()
+}

@@ -1,0 +1,30 @@
+import ./sample { sample_book }
+
+// Each pile's marks, and then whose tins are in it.
+fn sorted_at(point: Point, trip: Trip) -> List<Text> {
+  piles(Day(sample_book()).tins, point, trip).map(pile => {
+    "{pile.marks.join("+")}: {pile.tins.map(tin => tin.customer.name).join(" ")}"
+  })
+}
+
+test "tins for several stations share a train" {
+  andheri = sample.station(sample_book(), "Andheri")
+  expect sorted_at(:platform(andheri), :out) == ["CG+DA: Asha Bina Chetan Dev"]
+}
+
+test "the junction reads the office station going out, and the home station coming back" {
+  dadar = sample.station(sample_book(), "Dadar")
+  expect sorted_at(:platform(dadar), :out) == ["CG: Asha Chetan Dev Esha", "DA: Bina"]
+  expect sorted_at(:platform(dadar), :back) == ["AN: Asha Bina Chetan Dev", "KU: Esha"]
+}
+
+test "the yard, the street and the lobby each read their own mark" {
+  book = sample_book()
+  expect sorted_at(:yard(sample.station(book, "Church Gate")), :out)
+    == ["1: Asha Chetan Esha", "2: Dev"]
+  expect sorted_at(:street(sample.round(book, "Nariman Point")), :out)
+    == ["ET: Asha Esha", "AI: Chetan"]
+  expect sorted_at(:lobby(sample.door(book, "Express Towers")), :out) == ["1: Asha", "2: Esha"]
+  expect sorted_at(:street(sample.round(book, "Versova")), :back)
+    == ["1: Asha Bina", "2: Chetan", "3: Dev"]
+}
