@@ -10,7 +10,14 @@ import ./records {
 }
 import ./scheme { Kind, Scheme }
 
-part book/stations, book/carriers, book/rounds, book/trains, book/doors, book/customers, book/lids
+part book/stations
+part book/carriers
+part book/rounds
+part book/trains
+part book/doors
+part book/customers
+part book/lids
+part book/dividing
 
 pub type Book {
   pub readonly scheme: Scheme,
@@ -41,16 +48,17 @@ pub type Book {
   claim every i, a in @customers {
     every j, b in @customers { i == j or a.office != b.office or a.tin != b.tin }
   }
-  // Whatever a record refers to is in the book.
+  // Whatever a record refers to is in the book, and on the right side of it.
   claim every _, customer in @customers {
-    @doors.has(customer.home) and @doors.has(customer.office)
+    @doors.get(customer.home)?.side == Side.home
+      and @doors.get(customer.office)?.side == Side.office
   }
   claim every _, round in @rounds { @stations.has(round.station) }
   claim every _, train in @trains {
     every call in train.calls { @stations.has(call) }
   }
   claim every _, door in @doors {
-    if door.round is some(round) { @rounds.has(round) }
+    if door.round is some(round) { @rounds.get(round)?.side == door.side }
   }
   // A new record never takes an old one's id.
   claim every id, _ in @stations { Int(id) < @next_id }
@@ -76,7 +84,7 @@ pub fn Book.new() -> Book {
 }
 
 // Why a change wasn't made. A record is `gone` if another tab has removed it.
-pub type Refusal = gone | in_use | wrong_side | too_few_calls | mark_taken(Mark)
+pub type Refusal = gone | in_use | wrong_side | too_few_calls | nothing_divided | mark_taken(Mark)
 
 fn new_id(edit next_id: Int) -> Int {
   next_id += 1

@@ -45,6 +45,7 @@ pub fn sample_book() -> Book {
   }
 
   book.set_paused(customer(book, "Farid"), true)
+  for id in book.customers.keys() { book.record_paint(id, book.lid(id) else continue) }
   book
 }
 

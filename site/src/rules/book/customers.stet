@@ -52,3 +52,9 @@ pub fn Book.remove_customer(edit self, id: CustomerId) {
 
   @customers.retain((other, _) => other != id)
 }
+
+// The caller says which lid was painted, since the code may have changed since it was shown.
+pub fn Book.record_paint(edit self, id: CustomerId, lid: Lid) {
+  edit customer = @customers.get(id) else fail Refusal.gone
+  customer.painted = lid
+}

@@ -1,0 +1,111 @@
+part of book
+
+// Whether the round calls at either of the customer's doors.
+pub fn Book.calls_on(self, round: RoundId, customer: Customer) -> Bool {
+  @doors.get(customer.home)?.round == round or @doors.get(customer.office)?.round == round
+}
+
+// Gives some of a round's doors to a new round from the same station.
+//
+// One of the two rounds needs a new mark. It goes to whichever has fewer lids, even if that's the
+// one that keeps the old name and carriers.
+pub fn Book.divide_round(edit self, id: RoundId, leaving: [DoorId], name: Str, crew: Crew) {
+  // Only round marks change, and only on the divided round.
+  claim every door, was in old @doors {
+    if (old self).half(door) is some(before) {
+      @half(door) is some(after)
+        and after.station == before.station
+        and after.door == before.door
+        and (was.round == id or after == before)
+    }
+  }
+
+  claim identical(@customers, old @customers)
+
+  // At most half of that round's lids have to be repainted.
+  claim 2 * @customers.keys().count(customer => @lid(customer) != (old self).lid(customer))
+    <= @customers.values().count(customer => (old self).calls_on(id, customer))
+
+  if not @rounds.has(id) { fail Refusal.gone }
+  going = @doors_on(id).filter(door => leaving.has(door))
+  staying = @doors_on(id).filter(door => not leaving.has(door))
+  if going.is_empty() or staying.is_empty() { fail Refusal.nothing_divided }
+
+  are_fewer_going = @lids_at(going) <= @lids_at(staying)
+  fewer = if are_fewer_going { going } else { staying }
+  proof shares_add_up(self, id, going, staying)
+  added = @split_off(id, fewer)
+  @hand_over(if are_fewer_going { added } else { id }, name, crew)
+  proof only_these_lids_change(old self, self, fewer)
+}
+
+// Moves these doors to a copy of their round that has a new mark.
+fn Book.split_off(edit self, id: RoundId, doors: [DoorId]) -> RoundId {
+  proved require @rounds.has(id) and every door in doors { @doors.get(door)?.round == id }
+  claim @rounds.has(result) and @rounds.has(id) and identical(@customers, old @customers)
+  claim every door: DoorId { doors.has(door) or @half(door) == (old self).half(door) }
+  claim every door in doors {
+    @half(door) is some(after)
+      and (old self).half(door) is some(before)
+      and after == Half { ..before, round: after.round }
+  }
+
+  round = copy @rounds[id]
+  taken = @rounds.values().filter(other => other.station == round.station).map(other => other.mark)
+  mark = @scheme.alphabet(Kind.of_round(round.side)).first_free(round.name, taken)
+  added = RoundId(new_id(edit @next_id))
+  @rounds[added] = Round { ..round, mark }
+  move_doors(edit @doors, doors, added)
+  added
+}
+
+fn move_doors(edit doors: Map<DoorId, Door>, moving: [DoorId], round: RoundId) {
+  proved require every id in moving { doors.has(id) }
+  claim every id: DoorId {
+    doors.get(id)
+      == if moving.has(id) { some(Door { ..(old doors)[id], round }) } else { (old doors).get(id) }
+  }
+
+  for id in moving { doors[id].round = round }
+}
+
+fn Book.hand_over(edit self, id: RoundId, name: Str, crew: Crew) {
+  claim identical(@customers, old @customers)
+  claim every door: DoorId { @half(door) == (old self).half(door) }
+
+  @rounds[id] = Round { ..@rounds[id], name, crew }
+}
+
+pub fn Book.doors_on(self, round: RoundId) -> List<DoorId> {
+  @doors.keys().filter(door => @doors[door].round == round)
+}
+
+// A paused customer's lid has to be kept right too, so this counts them.
+pub fn Book.lids_at(self, doors: [DoorId]) -> Int {
+  @customers.values().count(customer => doors.has(customer.home) or doors.has(customer.office))
+}
+
+// A first try at which doors to give away: the end of the round, cut where the lids are most even.
+pub fn Book.even_division(self, round: RoundId) -> List<DoorId> {
+  doors = @doors_on(round)
+  cuts = List.filled_by(max(doors.size - 1, 0), i => i + 1)
+  cut = cuts.min_by(at => (@lids_at(doors[..at]) - @lids_at(doors[at..])).abs()) else return []
+  copy doors[cut..]
+}
+
+// No customer has both doors on one round, so no lid is counted in both shares.
+proof fn shares_add_up(book: Book, round: RoundId, one: [DoorId], other: [DoorId]) {
+  require every door in one { book.doors.get(door)?.round == round and not other.has(door) }
+  require every door in other { book.doors.get(door)?.round == round }
+
+  claim book.lids_at(one) + book.lids_at(other)
+    <= book.customers.values().count(customer => book.calls_on(round, customer))
+}
+
+proof fn only_these_lids_change(before: Book, after: Book, doors: [DoorId]) {
+  require identical(after.customers, before.customers)
+  require every door: DoorId { doors.has(door) or after.half(door) == before.half(door) }
+
+  claim after.customers.keys().count(customer => after.lid(customer) != before.lid(customer))
+    <= before.lids_at(doors)
+}

@@ -1,0 +1,57 @@
+// What has to be painted, and what a change to the book would cost in paint.
+import ./day { Day, Tin }
+import ./lid { Lid, Slot }
+import ./records { CustomerId }
+
+// `was` is none for a lid that has never been painted.
+pub data Repaint { key id: CustomerId, was: Lid?, now: Lid }
+
+// The marks that need paint.
+pub fn Repaint.slots(self) -> List<Slot> {
+  claim every slot: Slot { result.has(slot) == (@was?.mark(slot) != @now.mark(slot)) }
+
+  Slot.all.filter(slot => @was?.mark(slot) != @now.mark(slot))
+}
+
+// Just the lids whose paint isn't the code that's issued.
+pub fn repaints(day: Day) -> List<Repaint> {
+  claim every job in result {
+    day.book.lid(job.id) == job.now
+      and day.book.customers.get(job.id)?.painted == job.was
+      and job.was != job.now
+  }
+
+  claim every id, customer in day.book.customers {
+    day.book.lid(id) is none
+      or day.book.lid(id) == customer.painted
+      or result.any(job => job.id == id)
+  }
+
+  day.tins.filter_map(repaint_for)
+}
+
+pub fn repaint_for(tin: Tin) -> Repaint? {
+  now = try tin.lid
+  if tin.customer.painted == now { return none }
+  Repaint { id: tin.id, was: tin.customer.painted, now }
+}
+
+// What a change does to the tins, to show before it's made.
+pub data Effect { codes: List<Repaint>, flagged: List<CustomerId>, mended: List<CustomerId> }
+
+pub fn effect(before: Day, after: Day) -> Effect {
+  earlier = Map.of(before.tins, tin => (tin.id, tin))
+  var effect = Effect { codes: [], flagged: [], mended: [] }
+  for tin in after.tins {
+    was: read Tin? = earlier.get(tin.id)
+    if tin.lid is some(now) and was?.lid != now {
+      effect.codes.push(Repaint { id: tin.id, was: was?.lid, now })
+    }
+
+    was_flagged = was?.status is some(:flagged(_, _))
+    if tin.status is :flagged(_, _) and not was_flagged { effect.flagged.push(tin.id) }
+    if tin.status is :travelling(_, _) and was_flagged { effect.mended.push(tin.id) }
+  }
+
+  effect
+}

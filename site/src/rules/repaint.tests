@@ -1,0 +1,81 @@
+import ./book { Book, CustomerEntry }
+import ./sample { sample_book }
+
+// Each lid to repaint, with its new code and the marks that differ.
+fn jobs(book: Book) -> List<Text> {
+  repaints(Day(book)).map(job => {
+    "{book.customers[job.id].name} {job.now.code()} {job.slots().map(slot => slot.name).join(" ")}"
+  })
+}
+
+fn move(edit book: Book, name: Str, home: Str, office: Str) {
+  entry = CustomerEntry { name, home: sample.door(book, home), office: sample.door(book, office) }
+  book.save_customer(sample.customer(book, name), entry)
+}
+
+fn divide_versova(edit book: Book, leaving: [Str]) {
+  doors = leaving.map(name => sample.door(book, name))
+  book.divide_round(sample.round(book, "Versova"), doors, "Yari Road", sample.crew(book, "Maruti"))
+}
+
+fn round_of(book: Book, door: Str) -> (Text, Text) {
+  round = book.rounds[book.doors[sample.door(book, door)].round else panic("it's on a round")]
+  (round.name, book.carriers[round.crew.out else panic("it has a carrier")].name)
+}
+
+test "a move lists one lid, and moving back takes it off the list" {
+  var book = sample_book()
+  expect jobs(book) == []
+  move(edit book, "Asha", "Sai Krupa", "Express Towers")
+  expect jobs(book) == ["Asha KU-A-1/CG-1-ET-1 home_station"]
+  move(edit book, "Asha", "Sea View", "Express Towers")
+  expect jobs(book) == []
+}
+
+test "a lid stays on the list if what was painted is already out of date" {
+  var book = sample_book()
+  move(edit book, "Asha", "Gokul", "Express Towers")
+  shown = repaints(Day(book))[0]
+  move(edit book, "Asha", "Gokul", "Air India")
+  book.record_paint(shown.id, shown.now)
+  expect jobs(book) == ["Asha AN-A-3/CG-1-AI-2 office tin"]
+}
+
+test "dividing a round repaints one mark on the lids that leave" {
+  var book = sample_book()
+  divide_versova(edit book, ["Gokul"])
+  expect jobs(book) == ["Dev AN-B-3/CG-2-BH-1 home_round"]
+  expect round_of(book, "Gokul") == ("Yari Road", "Maruti")
+  expect round_of(book, "Sea View") == ("Versova", "Ganpat")
+}
+
+test "if most of the lids leave, they take the old mark with them" {
+  var book = sample_book()
+  divide_versova(edit book, ["Sea View", "Gokul"])
+  expect jobs(book) == ["Chetan AN-B-2/CG-1-AI-1 home_round"]
+  expect round_of(book, "Gokul") == ("Yari Road", "Maruti")
+  expect round_of(book, "Shanti Niwas") == ("Versova", "Ganpat")
+}
+
+test "a division has to leave doors on both rounds" {
+  var book = sample_book()
+  expect divide_versova(edit book, []) fails :nothing_divided
+  expect divide_versova(edit book, ["Sai Krupa"]) fails :nothing_divided
+  expect divide_versova(edit book, ["Sea View", "Shanti Niwas", "Gokul"]) fails :nothing_divided
+}
+
+test "the suggested division is by lids, and not by doors" {
+  book = sample_book()
+  suggested = book.even_division(sample.round(book, "Versova"))
+  expect suggested.map(id => book.doors[id].name) == ["Shanti Niwas", "Gokul"]
+  expect book.even_division(sample.round(book, "Fort")) == []
+}
+
+test "an effect names the tins that a change would flag, or mend" {
+  var book = sample_book()
+  before = Day(book)
+  book.set_away(sample.carrier(book, "Baban"), true)
+  dev = sample.customer(book, "Dev")
+  expect effect(before, Day(book)) == Effect { codes: [], flagged: [dev], mended: [] }
+  expect effect(Day(book), before) == Effect { codes: [], flagged: [], mended: [dev] }
+}
