@@ -17,7 +17,7 @@ part book/trains
 part book/doors
 part book/customers
 part book/lids
-part book/dividing
+part book/dividing, book/remarking
 
 pub type Book {
   pub readonly scheme: Scheme,

@@ -143,3 +143,30 @@ test "a customer has no code while a door of theirs is on no round" {
   expect town.codes() == ["none"]
   expect town.book.remove_door(town.homes[0]) fails :in_use
 }
+
+test "a new alphabet is only for new marks, until the old ones are drawn again" {
+  var town = small_town()
+  town.settle(none, 0, 0)
+  town.book.set_alphabet(:tin, :shapes)
+  town.settle(none, 1, 0)
+  expect town.codes() == ["AN-A-1/CG-1-ET-1", "AN-A-2/CG-1-ET-●"]
+  town.book.remark(:tin)
+  expect town.codes() == ["AN-A-1/CG-1-ET-▲", "AN-A-2/CG-1-ET-●"]
+}
+
+test "drawing one kind of mark again leaves the others alone" {
+  for (kind, code) in [
+    (Kind.station, "क-A-2/ख-1-AI-1"),
+    (:home_round, "AN-क-2/CG-1-AI-1"),
+    (:home, "AN-A-ख/CG-1-AI-1"),
+    (:office_round, "AN-A-2/CG-क-AI-1"),
+    (:office, "AN-A-2/CG-1-ख-1"),
+    (:tin, "AN-A-2/CG-1-AI-क"),
+  ] {
+    var town = small_town()
+    town.settle(none, 1, 1)
+    for each_kind in Kind.all { town.book.set_alphabet(each_kind, :marathi) }
+    town.book.remark(kind)
+    expect town.codes() == [code]
+  }
+}

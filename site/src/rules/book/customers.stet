@@ -29,14 +29,18 @@ pub fn Book.save_customer(
     fail Refusal.wrong_side
   }
 
-  // A paused customer is a rival too, so their number waits for them.
-  rivals = @customers.filter((other, customer) => id != other and customer.office == office)
-  taken = rivals.values().map(customer => customer.tin)
+  taken = @tin_marks(office, id)
   tin = choose_mark(@scheme.alphabet(:tin), name, picked, current?.tin, taken)
   saved = id else CustomerId(new_id(edit @next_id))
   is_paused = current?.is_paused else false
   @customers[saved] = Customer { name, home, office, tin, is_paused, painted: current?.painted }
   saved
+}
+
+// A paused customer is a rival too, so their number waits for them.
+fn Book.tin_marks(self, office: DoorId, except: CustomerId?) -> List<Mark> {
+  rivals = @customers.filter((id, customer) => except != id and customer.office == office)
+  rivals.values().map(customer => customer.tin)
 }
 
 pub fn Book.set_paused(edit self, id: CustomerId, is_paused: Bool) {

@@ -51,7 +51,7 @@ fn Book.split_off(edit self, id: RoundId, doors: [DoorId]) -> RoundId {
   }
 
   round = copy @rounds[id]
-  taken = @rounds.values().filter(other => other.station == round.station).map(other => other.mark)
+  taken = @round_marks(round.station, none)
   mark = @scheme.alphabet(Kind.of_round(round.side)).first_free(round.name, taken)
   added = RoundId(new_id(edit @next_id))
   @rounds[added] = Round { ..round, mark }

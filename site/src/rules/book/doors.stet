@@ -14,12 +14,16 @@ pub fn Book.save_door(
   if current is some(door) and door.side != side { fail Refusal.wrong_side }
   if look_up(@rounds, round) is some(joined) and joined.side != side { fail Refusal.wrong_side }
 
-  rivals = @doors.filter((other, door) => id != other and round is not none and door.round == round)
-  taken = rivals.values().map(door => door.mark)
+  taken = @door_marks(round, id)
   mark = choose_mark(@scheme.alphabet(Kind.of_door(side)), name, picked, current?.mark, taken)
   saved = id else DoorId(new_id(edit @next_id))
   @doors[saved] = Door { name, side, round, mark }
   saved
+}
+
+fn Book.door_marks(self, round: RoundId?, except: DoorId?) -> List<Mark> {
+  rivals = @doors.filter((id, door) => except != id and round is not none and door.round == round)
+  rivals.values().map(door => door.mark)
 }
 
 pub fn Book.remove_door(edit self, id: DoorId) {

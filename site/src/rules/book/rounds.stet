@@ -14,12 +14,16 @@ pub fn Book.save_round(
   if not @stations.has(station) { fail Refusal.gone }
   if current is some(round) and round.side != side { fail Refusal.wrong_side }
 
-  rivals = @rounds.filter((other, round) => id != other and round.station == station)
-  taken = rivals.values().map(round => round.mark)
+  taken = @round_marks(station, id)
   mark = choose_mark(@scheme.alphabet(Kind.of_round(side)), name, picked, current?.mark, taken)
   saved = id else RoundId(new_id(edit @next_id))
   @rounds[saved] = Round { name, side, station, crew, mark }
   saved
+}
+
+fn Book.round_marks(self, station: StationId, except: RoundId?) -> List<Mark> {
+  rivals = @rounds.filter((id, round) => except != id and round.station == station)
+  rivals.values().map(round => round.mark)
 }
 
 // Only an empty round can go, so that no lid loses its code by a slip.

@@ -10,11 +10,16 @@ pub fn Book.save_station(
   picked: Mark? = none,
 ) -> ignorable StationId {
   current = look_up(@stations, id)
-  taken = @stations.filter((other, _) => id != other).values().map(station => station.mark)
+  taken = @station_marks(id)
   mark = choose_mark(@scheme.alphabet(:station), name, picked, current?.mark, taken)
   saved = id else StationId(new_id(edit @next_id))
   @stations[saved] = Station { name, spot, mark }
   saved
+}
+
+// The marks that this station's has to differ from.
+fn Book.station_marks(self, except: StationId?) -> List<Mark> {
+  @stations.filter((id, _) => except != id).values().map(station => station.mark)
 }
 
 pub fn Book.remove_station(edit self, id: StationId) {
