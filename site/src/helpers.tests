@@ -1,0 +1,15 @@
+import json
+import test_tabs { BrowserTab, open_blank_tab }
+import ./rules/book { Book }
+import ./rules/sample { sample_book }
+
+// Opens the page with this book already saved.
+pub fn open_book(book: Book, path: Str) -> BrowserTab {
+  tab = open_blank_tab()
+  tab.visit("/tins")
+  tab.store(:local, "code-book", json.encode(book))
+  tab.visit(path)
+  tab
+}
+
+pub fn open_sample(path: Str) -> BrowserTab { open_book(sample_book(), path) }

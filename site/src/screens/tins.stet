@@ -1,0 +1,56 @@
+// The register of customers, with each one's code.
+import fields
+import extra/data_table { DataTable }
+import ../layout { Layout }
+import ../parts/lid_art { Code }
+import ../parts/status { StatusBadge }
+import ../rules/book { Book }
+import ../rules/day { Tin }
+import ../rules/records { CustomerId }
+import ../state
+import ../words
+
+data Row { id: Int, name: Text, code: Text, home: Text, office: Text, status: Text }
+pub Row is fields.Fields
+
+fn row_of(book: Book, tin: Tin) -> Row {
+  Row {
+    id: Int(tin.id),
+    name: tin.customer.name,
+    code: tin.lid?.code() else "",
+    home: words.door_name(book, tin.customer.home),
+    office: words.door_name(book, tin.customer.office),
+    status: words.status_name(tin.status),
+  }
+}
+
+view Tins() at "/tins" in Layout {
+  live rows = state.day.tins.map(tin => row_of(state.book, tin))
+  live columns = [
+    data_table.column("name", "Customer"),
+    data_table.column("code", "Code"),
+    data_table.column("home", "Home"),
+    data_table.column("office", "Office"),
+    data_table.column("status", "Status", filter: true),
+  ]
+  live table = data_table.table(@rows, row => "{row.id}", @columns, default_sort: "name")
+
+  <title>"Tins"</title>
+  <header>
+    <hgroup>
+      <h1>"Tins"</h1>
+      <p>"Found a stray tin? Search for the code on its lid."</p>
+    </hgroup>
+  </header>
+  <DataTable table={@table} label="Tins" empty="There are no customers yet.">
+    view cell(row, field) {
+      tin = state.day.tin(CustomerId(row.id)) else return
+      match field {
+        "name" => <a class="row-link" href="/tins/{row.id}">{row.name}</a>
+        "code" => <Code lid={tin.lid}/>
+        "status" => <StatusBadge status={tin.status}/>
+        else => "{@table.cell_text(row, field)}"
+      }
+    }
+  </DataTable>
+}

@@ -1,0 +1,32 @@
+// How the page names things, and explains what's wrong.
+import ./rules/book { Book }
+import ./rules/day { Status }
+import ./rules/records { CarrierId, DoorId, RoundId, StationId, Trip }
+import ./rules/route { Gap }
+
+// A view can be drawn for a moment after its record has gone, so none of these insists on one.
+pub fn station_name(book: Book, id: StationId) -> Text { book.stations.get(id)?.name else "" }
+pub fn carrier_name(book: Book, id: CarrierId) -> Text { book.carriers.get(id)?.name else "" }
+pub fn round_name(book: Book, id: RoundId) -> Text { book.rounds.get(id)?.name else "" }
+pub fn door_name(book: Book, id: DoorId) -> Text { book.doors.get(id)?.name else "" }
+
+pub table time_of(trip: Trip) -> Str {
+  :out  => "morning"
+  :back => "afternoon"
+}
+
+pub fn status_name(status: Status) -> Text {
+  match status {
+    :travelling(_, _) => "Travelling"
+    :flagged(_, _) => "Flagged"
+    :paused => "Paused"
+  }
+}
+
+pub fn explain_gap(book: Book, trip: Trip, gap: Gap) -> Text {
+  match gap {
+    :no_round(door) => "No round calls at {door_name(book, door)}."
+    :no_carrier(round) => "Nobody is working {round_name(book, round)} in the {time_of(trip)}."
+    :no_train(from, to) => "No trains lead from {station_name(book, from)} to {station_name(book, to)} in the {time_of(trip)}."
+  }
+}
