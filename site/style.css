@@ -18,3 +18,10 @@ h2 { font-size: 1.3rem }
 .paint-blue { --paint: light-dark(#174ea6, #8ab8ff) }
 .paint-green { --paint: light-dark(#11692f, #6fd191) }
 .paint-black { --paint: light-dark(#25211e, #ece6df) }
+
+.line-1 { --line: #d9482b }
+.line-2 { --line: #2f6fc9 }
+.line-3 { --line: #8a56c2 }
+.line-4 { --line: #1f9a8f }
+.line-5 { --line: #e08a00 }
+.line-6 { --line: #c2417f }

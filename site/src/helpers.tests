@@ -13,3 +13,7 @@ pub fn open_book(book: Book, path: Str) -> BrowserTab {
 }
 
 pub fn open_sample(path: Str) -> BrowserTab { open_book(sample_book(), path) }
+
+pub fn open_tin(book: Book, name: Str) -> BrowserTab {
+  open_book(book, "/tins/{Int(sample.customer(book, name))}")
+}

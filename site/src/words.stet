@@ -1,13 +1,14 @@
 // How the page names things, and explains what's wrong.
 import ./rules/book { Book }
 import ./rules/day { Status }
-import ./rules/records { CarrierId, DoorId, RoundId, StationId, Trip }
+import ./rules/records { CarrierId, DoorId, RoundId, StationId, TrainId, Trip }
 import ./rules/route { Gap }
 
 // A view can be drawn for a moment after its record has gone, so none of these insists on one.
 pub fn station_name(book: Book, id: StationId) -> Text { book.stations.get(id)?.name else "" }
 pub fn carrier_name(book: Book, id: CarrierId) -> Text { book.carriers.get(id)?.name else "" }
 pub fn round_name(book: Book, id: RoundId) -> Text { book.rounds.get(id)?.name else "" }
+pub fn train_name(book: Book, id: TrainId) -> Text { book.trains.get(id)?.name else "" }
 pub fn door_name(book: Book, id: DoorId) -> Text { book.doors.get(id)?.name else "" }
 
 pub table time_of(trip: Trip) -> Str {

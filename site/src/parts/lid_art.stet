@@ -51,7 +51,7 @@ view PaintedMark(mark: Mark, slot: Slot, is_lit: Bool) {
 
   <g class="paint-{paint_of(slot).name}" class.lit={is_lit}>
     if is_lit {
-      <ellipse cx={x} cy={y} rx={height} ry={height * 2 / 3 + 1}/>
+      <ellipse cx={x} cy={y} rx={height} ry={height / 2 + 2}/>
     }
     <text x={x} y={y} font-size={size}>{mark}</text>
   </g>

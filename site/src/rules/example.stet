@@ -7,15 +7,15 @@ const stations: List<(Text, Mark, Int, Int)> = [
   ("Borivali", "BO", 185, 55),
   ("Goregaon", "GO", 190, 145),
   ("Andheri", "AN", 185, 240),
-  ("Bandra", "BA", 180, 340),
+  ("Bandra", "BA", 175, 350),
   ("Thane", "TH", 440, 95),
-  ("Ghatkopar", "GH", 375, 225),
-  ("Kurla", "KU", 320, 320),
-  ("Chembur", "CM", 410, 385),
+  ("Ghatkopar", "GH", 380, 200),
+  ("Kurla", "KU", 325, 285),
+  ("Chembur", "CM", 385, 385),
   ("Dadar", "DA", 240, 440),
-  ("Lower Parel", "LP", 195, 535),
+  ("Lower Parel", "LP", 180, 535),
   ("Churchgate", "CG", 175, 690),
-  ("Fort", "VT", 275, 635),
+  ("Fort", "VT", 262, 640),
 ]
 
 // Each has its name, its carrier and their limit, and its calls.
@@ -59,7 +59,7 @@ const office_rounds: List<(Text, Text, Text, Limit, Text)> = [
   ("Kalanagar", "Bandra", "Yamaji Ghule", 15, "Diamond Bourse, Trade Centre"),
 ]
 
-const first_names = "Asha Rohan Meera Imran Priya Cyrus Kavita Nikhil Farah Anil Leena Joseph Sunita Harpreet Vikram Zoya Tejas"
+const first_names = "Asha Rohan Meera Imran Priya Cyrus Kavita Nikhil Farah Anil Leena Joseph Sunita Harpreet Vikram Zoya Tejas Gauri Sameer Nisha Omkar Rukhsana Parth Delna Mahesh Ira Yusuf Smita Dinesh Rhea Arjun"
 
 const last_names =
   "Joshi Shah Kulkarni Shaikh Iyer Mistry Patil Desai Fernandes Nair Mehta Rao Naik"

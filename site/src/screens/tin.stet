@@ -1,0 +1,29 @@
+// One customer's tin.
+import ../layout { Layout }
+import ../parts/journey { Journey }
+import ../parts/status { StatusBadge }
+import ../rules/records { CustomerId }
+import ../state
+import ../words
+
+view TinScreen(id: Int) at "/tins/{id}" in Layout {
+  live found = state.day.tin(CustomerId(id))
+
+  if @found is some(tin) {
+    customer = tin.customer
+    <title>{customer.name}</title>
+    <header>
+      <hgroup>
+        <h1>{customer.name}</h1>
+        <p>
+          "From {words.door_name(state.book, customer.home)} to {words.door_name(state.book, customer.office)}"
+        </p>
+      </hgroup>
+    </header>
+    <Journey book={state.book} tin={tin}><p><StatusBadge status={tin.status}/></p></Journey>
+  } else {
+    <title>"No such tin"</title>
+    <h1>"That tin isn't in the book"</h1>
+    <p><a href="/tins">"See all the tins"</a></p>
+  }
+}

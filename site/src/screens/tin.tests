@@ -1,0 +1,79 @@
+import test_tabs { css, wait }
+import ../helpers { open_sample, open_tin }
+import ../rules/sample { sample_book }
+
+with test_tabs
+
+test "the relay out lists each sorting point, with the mark that's read there" {
+  tab = open_tin(sample_book(), "Dev")
+  expect tab.texts(css(".lid text")) == ["AN", "A", "3", "CG", "2", "BH", "1"]
+  expect tab.texts(css(".hands")) == ["3 handovers: Ganpat → Vitthal → Kisan → Baban"]
+  expect tab.texts(css(".steps .mark")) == ["CG", "CG", "CG", "2", "BH", "1"]
+  expect tab.texts(css(".steps strong")) == [
+    "Gokul",
+    "Andheri platform",
+    "Dadar platform",
+    "Church Gate platform",
+    "Church Gate yard",
+    "Fort round",
+    "Bombay House lobby",
+  ]
+  expect tab.texts(css(".steps .action")) == [
+    "Ganpat collects it on the Versova round.",
+    "Vitthal takes it on the Western.",
+    "Kisan takes it on the Town.",
+    "It leaves the railway.",
+    "Baban takes it on the Fort round.",
+    "It's left at Bombay House.",
+    "It reaches Dev.",
+  ]
+}
+
+test "the relay back reads the home marks" {
+  tab = open_tin(sample_book(), "Dev")
+  tab.click("Back")
+  expect tab.texts(css(".hands")) == ["3 handovers: Baban → Kisan → Vitthal → Ganpat"]
+  expect tab.texts(css(".steps .mark")) == ["AN", "AN", "AN", "A", "3"]
+}
+
+test "the map picks out just the tracks and stations on the route" {
+  tab = open_tin(sample_book(), "Esha")
+  expect tab.texts(css(".visited .station-name")) == ["Kurla", "Dadar", "Church Gate"]
+  expect tab.count(css(".track")) == 3 and tab.count(css(".ridden")) == 2
+  expect tab.attribute(css(".ridden.line-2"), "d") == "M300 250Q200 325 100 400"
+  expect tab.attribute(css(".ridden.line-3"), "d") == "M100 400Q200 475 300 550"
+}
+
+test "following a tin lights each mark in turn, and stops at the end" {
+  tab = open_tin(sample_book(), "Dev")
+  expect tab.count(css(".lid .lit")) == 0
+  tab.click("Follow it")
+  expect tab.texts(css(".lid .lit")) == ["CG"]
+  wait(5s)
+  expect tab.texts(css(".lid .lit")) == ["2"]
+  wait(1m)
+  expect tab.texts(css("[aria-current=step] .action")) == ["It reaches Dev."]
+  expect tab.is_visible("Follow it")
+}
+
+test "turning round while following stops at the start of the other trip" {
+  tab = open_tin(sample_book(), "Dev")
+  tab.click("Follow it")
+  wait(2s)
+  tab.click("Back")
+  wait(10s)
+  expect tab.texts(css("[aria-current=step] strong")) == ["Bombay House"]
+}
+
+test "a tin that isn't travelling says why" {
+  var book = sample_book()
+  book.set_away(sample.carrier(book, "Kisan"), true)
+  expect open_tin(book, "Asha").texts(css(".journey .alert")) == [
+    "No trains lead from Andheri to Church Gate in the morning. The tin stays at home until that's mended.",
+  ]
+  expect open_tin(book, "Farid").has_text(css(".journey .alert"), "paused")
+}
+
+test "an address for a tin that has gone says so" {
+  expect open_sample("/tins/999").is_visible("That tin isn't in the book")
+}
