@@ -1,16 +1,46 @@
 // The frame round every screen.
 import icons { Icon }
 import router
+import widgets/shortcuts
+import widgets/toasts
+import ./state
+
+type Shortcut = undo | redo
+
+const commands: List<shortcuts.Command<Shortcut>> = [
+  shortcuts.Command { id: :undo, label: "Undo", keys: "mod+z" },
+  shortcuts.Command { id: :redo, label: "Redo", keys: "mod+shift+z" },
+]
 
 pub view Layout(children: view()) {
-  <div class="shell side">
+  var listener = shortcuts.Listener()
+
+  <div
+    class="shell side"
+    on.keydown={
+      pressed = @listener.press(event, commands) else return
+      match pressed {
+        :undo => state.undo()
+        :redo => state.redo()
+      }
+    }
+  >
     <header>
       <a class="brand" href="/"><img src="/tin.svg" alt="" width="28" height="28"/>"Code Book"</a>
       <nav>
         <Section path="tins"><Icon name={icons.cylinder}/>"Tins"</Section>
       </nav>
+      <div class="row history">
+        <button class="ghost" disabled={not state.can_undo} on.click={state.undo()}>
+          <Icon name={icons.undo_2}/>"Undo"
+        </button>
+        <button class="ghost" disabled={not state.can_redo} on.click={state.redo()}>
+          <Icon name={icons.redo_2}/>"Redo"
+        </button>
+      </div>
     </header>
     <main class="flow">children()</main>
+    <toasts.ToastList/>
   </div>
 }
 

@@ -1,9 +1,46 @@
 // The one book that the page shows, which is kept in the browser.
 import storage
+import extra/undo
+import widgets/toasts
+import ./rules/book { Book, Refusal }
+import ./rules/change { Change, changed }
 import ./rules/day { Day }
 import ./rules/example { example_book }
+import ./rules/loads
+import ./rules/repaint
+import ./words
 
-live store = storage.slot("code-book", example_book())
+const undo_steps = 100
+
+var history = undo.History<Book>.new(max_steps: undo_steps)
+
+// Undo would otherwise erase what another tab has done.
+live store = storage.slot("code-book", example_book(), on.outside_change: @history.clear())
 
 pub live book = @store.value
 pub live day = Day(@book)
+pub live repaints = repaint.repaints(@day)
+pub live loads = loads.loads(@day)
+
+pub live can_undo = @history.can_undo()
+pub live can_redo = @history.can_redo()
+
+pub fn make(change: Change) fails Refusal {
+  before = @store.change(book => replace(edit book, changed(book, change)))
+  if before != @book { @history.record(before) }
+}
+
+// For a button that has no form in which to show a refusal.
+pub fn make_or_warn(change: Change) {
+  make(change) catch refusal { toasts.show(words.explain_refusal(refusal), kind: :error) }
+}
+
+pub fn undo() {
+  var restored = copy @book
+  if @history.undo(edit restored) { @store.set(restored) }
+}
+
+pub fn redo() {
+  var restored = copy @book
+  if @history.redo(edit restored) { @store.set(restored) }
+}

@@ -1,5 +1,5 @@
 // How the page names things, and explains what's wrong.
-import ./rules/book { Book }
+import ./rules/book { Book, Refusal }
 import ./rules/day { Status }
 import ./rules/records { CarrierId, DoorId, RoundId, StationId, TrainId, Trip }
 import ./rules/route { Gap }
@@ -29,5 +29,17 @@ pub fn explain_gap(book: Book, trip: Trip, gap: Gap) -> Text {
     :no_round(door) => "No round calls at {door_name(book, door)}."
     :no_carrier(round) => "Nobody is working {round_name(book, round)} in the {time_of(trip)}."
     :no_train(from, to) => "No trains lead from {station_name(book, from)} to {station_name(book, to)} in the {time_of(trip)}."
+  }
+}
+
+pub fn explain_refusal(refusal: Refusal) -> Text {
+  match refusal {
+    :gone => "Something that this needs has been removed from the book."
+    :in_use => "That can't be removed while it's in use."
+    :wrong_side => "Homes and offices have separate rounds."
+    :too_few_calls => "A train has to call at two stations or more."
+    :nothing_divided => "Each round needs at least one door."
+    :mark_taken(mark) =>
+      "A sorter couldn't tell that from {mark}, which is already read at the same place."
   }
 }

@@ -19,6 +19,9 @@ view TinScreen(id: Int) at "/tins/{id}" in Layout {
           "From {words.door_name(state.book, customer.home)} to {words.door_name(state.book, customer.office)}"
         </p>
       </hgroup>
+      <button on.click={state.make_or_warn(:pause(tin.id, not customer.is_paused))}>
+        if customer.is_paused { "Resume" } else { "Pause" }
+      </button>
     </header>
     <Journey book={state.book} tin={tin}><p><StatusBadge status={tin.status}/></p></Journey>
   } else {

@@ -1,0 +1,78 @@
+// Everything that the organizer can do to the book, as a value. That lets a form show what a
+// change would cost before it's made.
+import ./book { Book, CustomerEntry, DoorEntry, Refusal, RoundEntry }
+import ./marks { Alphabet, Mark }
+import ./records {
+  Carrier, CarrierId, Crew, CustomerId, DoorId, RoundId, Spot, StationId, Train, TrainId,
+}
+import ./repaint { Repaint }
+import ./scheme { Kind }
+
+// A customer's home or office may be entered along with them.
+pub type Place = known(DoorId) | new(DoorEntry)
+
+// An `id` of none adds a record, and a `mark` of none leaves the choice to the book.
+pub type Change =
+  | station(id: StationId?, name: Text, spot: Spot, mark: Mark?)
+  | round(id: RoundId?, entry: RoundEntry, mark: Mark?)
+  | door(id: DoorId?, entry: DoorEntry, mark: Mark?)
+  | customer(id: CustomerId?, name: Text, home: Place, office: Place, mark: Mark?)
+  | train(id: TrainId?, train: Train)
+  | carrier(id: CarrierId?, carrier: Carrier)
+  | remove_station(StationId)
+  | remove_round(RoundId)
+  | remove_door(DoorId)
+  | remove_customer(CustomerId)
+  | remove_train(TrainId)
+  | remove_carrier(CarrierId)
+  | pause(id: CustomerId, is_paused: Bool)
+  | away(id: CarrierId, is_away: Bool)
+  | divide(id: RoundId, leaving: List<DoorId>, name: Text, crew: Crew)
+  | alphabet(kind: Kind, alphabet: Alphabet, remarks: Bool)
+  | paint(List<Repaint>)
+  | replace(Book)
+
+// This works on a copy, so a change that's refused halfway leaves nothing behind.
+pub fn changed(before: Book, change: Change) -> Book fails Refusal {
+  var book = copy before
+  match change {
+    :station(id, name, spot, mark) => book.save_station(id, name, spot, picked: mark)
+    :round(id, entry, mark) => book.save_round(id, entry, picked: mark)
+    :door(id, entry, mark) => book.save_door(id, entry, picked: mark)
+    :customer(id, name, home, office, mark) => {
+      entry = CustomerEntry {
+        name,
+        home: door_at(edit book, home),
+        office: door_at(edit book, office),
+      }
+
+      book.save_customer(id, entry, picked: mark)
+    }
+    :train(id, train) => book.save_train(id, train)
+    :carrier(id, carrier) => book.save_carrier(id, carrier)
+    :remove_station(id) => book.remove_station(id)
+    :remove_round(id) => book.remove_round(id)
+    :remove_door(id) => book.remove_door(id)
+    :remove_customer(id) => book.remove_customer(id)
+    :remove_train(id) => book.remove_train(id)
+    :remove_carrier(id) => book.remove_carrier(id)
+    :pause(id, is_paused) => book.set_paused(id, is_paused)
+    :away(id, is_away) => book.set_away(id, is_away)
+    :divide(id, leaving, name, crew) => book.divide_round(id, leaving, name, crew)
+    :alphabet(kind, alphabet, remarks) => {
+      book.set_alphabet(kind, alphabet)
+      if remarks { book.remark(kind) }
+    }
+    :paint(jobs) => for job in jobs { book.record_paint(job.id, job.now) }
+    :replace(other) => return other
+  }
+
+  book
+}
+
+fn door_at(edit book: Book, place: Place) -> DoorId {
+  match place {
+    :known(id) => id
+    :new(entry) => book.save_door(none, entry)
+  }
+}

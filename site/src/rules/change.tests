@@ -1,0 +1,119 @@
+import json
+import ./day { Day, Tin }
+import ./loads
+import ./records { Trip }
+import ./sample { sample_book }
+
+// Each number picks one of the book's records, so that most of these steps are accepted.
+type Step =
+  | add(home: u8, office: u8)
+  | move(customer: u8, home: u8, office: u8)
+  | leave(u8)
+  | pause(u8, Bool)
+  | away(u8, Bool)
+  | change_round(door: u8, round: u8)
+  | change_station(round: u8, station: u8)
+  | divide(round: u8, door: u8, carrier: u8)
+  | add_train(u8, u8, u8, out: u8, back: u8)
+  | remark(Kind, Alphabet)
+
+fn pick<K: Key + Copy, V>(records: Map<K, V>, n: u8) -> K? {
+  records.keys().get(Int(n) % max(records.size, 1))
+}
+
+fn place(book: Book, side: records.Side, n: u8) -> Place? {
+  :known(try pick(book.doors.filter((_, door) => door.side == side), n))
+}
+
+fn change_for(book: Book, step: Step) -> Change? {
+  match step {
+    :add(home, office) =>
+      :customer(none, "New", try place(book, :home, home), try place(book, :office, office), none)
+    :move(n, home, office) => :customer(
+      pick(book.customers, n),
+      "Moved",
+      try place(book, :home, home),
+      try place(book, :office, office),
+      none,
+    )
+    :leave(n) => :remove_customer(try pick(book.customers, n))
+    :pause(n, is_paused) => :pause(try pick(book.customers, n), is_paused)
+    :away(n, is_away) => :away(try pick(book.carriers, n), is_away)
+    :change_round(n, round) => {
+      id = try pick(book.doors, n)
+      :door(
+        id,
+        DoorEntry { name: "Door", side: book.doors[id].side, round: pick(book.rounds, round) },
+        none,
+      )
+    }
+    :change_station(n, station) => {
+      id = try pick(book.rounds, n)
+      round = book.rounds[id]
+      entry = RoundEntry {
+        name: "Round",
+        side: round.side,
+        station: try pick(book.stations, station),
+        crew: round.crew,
+      }
+
+      :round(id, entry, none)
+    }
+    :divide(round, door, n) => {
+      crew = Crew { out: pick(book.carriers, n), back: pick(book.carriers, n) }
+      :divide(try pick(book.rounds, round), [try pick(book.doors, door)], "Half", crew)
+    }
+    :add_train(a, b, c, out, back) => {
+      crew = Crew { out: pick(book.carriers, out), back: pick(book.carriers, back) }
+      :train(none, Train {
+        name: "Extra",
+        calls: [a, b, c].filter_map(n => pick(book.stations, n)),
+        crew,
+      })
+    }
+    :remark(kind, alphabet) => :alphabet(kind, alphabet, true)
+  }
+}
+
+// Finds a tin's owner as the sorters would, from nothing but the lid.
+fn owner_by_lid(book: Book, tin: Tin) -> List<CustomerId> {
+  lid = tin.lid else return []
+  stations = book.stations.filter((_, it) => it.mark == lid.office.station)
+  rounds = book.rounds.filter((_, it) => stations.has(it.station) and it.mark == lid.office.round)
+  doors = book.doors.filter(
+    (_, it) => it.round is some(round) and rounds.has(round) and it.mark == lid.office.door
+  )
+  book.customers.filter((_, it) => doors.has(it.office) and it.tin == lid.tin).keys()
+}
+
+fn check_loads(day: Day, trip: Trip) {
+  hands = day.tins.filter_map(tin => tin.route(trip)).map(route => route.carriers())
+  for id, _ in day.book.carriers {
+    expect loads.load(day, id, trip) == hands.count(carriers => carriers.has(id))
+  }
+}
+
+test "after any changes, lids lead to their owners, loads add up and the book reads back" (
+  steps: List<Step>,
+) {
+  var book = sample_book()
+  for step in steps {
+    book = changed(book, change_for(book, step) else continue) catch _ { continue }
+  }
+
+  day = Day(book)
+  for tin in day.tins { expect owner_by_lid(book, tin) == [tin.id] }
+  for trip in Trip.all { check_loads(day, trip) }
+  expect json.try_decode<Book>(json.encode(book)) == book
+  expect repaint.repaints(Day(changed(book, :paint(repaint.repaints(day))))) == []
+}
+
+test "a customer can be entered along with a new home" {
+  before = sample_book()
+  home = DoorEntry { name: "Palm Court", side: :home, round: sample.round(before, "Versova") }
+  book = changed(
+    before,
+    :customer(none, "Gita", :new(home), :known(sample.door(before, "Kohinoor")), none),
+  )
+  expect book.lid(sample.customer(book, "Gita"))?.code() == "AN-A-4/DA-1-KO-2"
+}
