@@ -6,7 +6,14 @@
   --font-heading: "Iowan Old Style", "Palatino Linotype", Georgia, "Liberation Serif", serif;
   --font-paint: "Arial Rounded MT Bold", ui-rounded, "Trebuchet MS", system-ui, sans-serif;
   --highlight: light-dark(#ffe27a, #5c4a00);
-  --paper: light-dark(#fbf6ec, #231f1b);
+  --red-paint: light-dark(#b81f12, #ff8f80);
+  --blue-paint: light-dark(#174ea6, #8ab8ff);
+  --green-paint: light-dark(#11692f, #6fd191);
+  --black-paint: light-dark(#25211e, #ece6df);
+  --sea: light-dark(#d7e9ee, #16262c);
+  --shore: light-dark(#b9d5dd, #24404a);
+  --land: light-dark(#fbf3e1, #2b2620);
+  --park: light-dark(#e3ebcb, #28301f);
 }
 
 h1 { font-size: 2rem }
@@ -14,10 +21,10 @@ h2 { font-size: 1.3rem }
 
 .brand { font-family: var(--font-heading); font-size: 1.25rem }
 
-.paint-red { --paint: light-dark(#b81f12, #ff8f80) }
-.paint-blue { --paint: light-dark(#174ea6, #8ab8ff) }
-.paint-green { --paint: light-dark(#11692f, #6fd191) }
-.paint-black { --paint: light-dark(#25211e, #ece6df) }
+.paint-red { --paint: var(--red-paint) }
+.paint-blue { --paint: var(--blue-paint) }
+.paint-green { --paint: var(--green-paint) }
+.paint-black { --paint: var(--black-paint) }
 
 .line-1 { --line: #d9482b }
 .line-2 { --line: #2f6fc9 }

@@ -17,3 +17,6 @@ pub fn open_sample(path: Str) -> BrowserTab { open_book(sample_book(), path) }
 pub fn open_tin(book: Book, name: Str) -> BrowserTab {
   open_book(book, "/tins/{Int(sample.customer(book, name))}")
 }
+
+// What the open form says that its change would do.
+pub fn outlook(tab: BrowserTab) -> List<Text> { tab.texts(test_tabs.css(".outlook p")) }

@@ -3,6 +3,7 @@ import icons { Icon }
 import router
 import widgets/shortcuts
 import widgets/toasts
+import ./forms/open_form { OpenForm }
 import ./state
 
 type Shortcut = undo | redo
@@ -40,6 +41,7 @@ pub view Layout(children: view()) {
       </div>
     </header>
     <main class="flow">children()</main>
+    <OpenForm/>
     <toasts.ToastList/>
   </div>
 }

@@ -1,7 +1,10 @@
 // How the page names things, and explains what's wrong.
+import locale
 import ./rules/book { Book, Refusal }
 import ./rules/day { Status }
 import ./rules/records { CarrierId, DoorId, RoundId, StationId, TrainId, Trip }
+import ./rules/lid { Slot }
+import ./rules/repaint { Effect }
 import ./rules/route { Gap }
 
 // A view can be drawn for a moment after its record has gone, so none of these insists on one.
@@ -42,4 +45,24 @@ pub fn explain_refusal(refusal: Refusal) -> Text {
     :mark_taken(mark) =>
       "A sorter couldn't tell that from {mark}, which is already read at the same place."
   }
+}
+
+pub fn round_at_station(book: Book, id: RoundId) -> Text {
+  round = book.rounds.get(id) else return ""
+  "{station_name(book, round.station)}: {round.name}"
+}
+
+pub fn alphabetical<K: Copy + Owned>(take named: List<(K, Text)>) -> List<(K, Text)> {
+  locale.sort_by(edit named, it => it.1)
+  named
+}
+
+pub fn summarize(effect: Effect) -> Text {
+  altered = effect.codes.filter(job => job.was is not none)
+  issued = (effect.codes.size - altered.size).with_noun("new code is", "new codes are")
+  if effect.codes.is_empty() { return "No codes change." }
+  if altered.is_empty() { return "{issued} issued." }
+  all_marks = altered.size * Slot.all.size
+  kept = all_marks - altered.sum(job => job.slots().size)
+  "{altered.size.with_noun("code changes", "codes change")}, keeping {kept} of {all_marks} marks."
 }

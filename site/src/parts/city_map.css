@@ -2,20 +2,20 @@
   display: block;
   width: 100%;
   border-radius: calc(var(--radius) * 1.5);
-  background: light-dark(#d7e9ee, #16262c);
+  background: var(--sea);
   user-select: none;
 }
 
-.land { fill: light-dark(#fbf3e1, #2b2620); stroke: light-dark(#b9d5dd, #24404a); stroke-width: 5; stroke-linejoin: round }
-.park { fill: light-dark(#e3ebcb, #28301f) }
-.water { fill: light-dark(#5c8794, #5f8b99); font: italic 20px var(--font-heading); letter-spacing: .12em; text-anchor: middle }
+.land { fill: var(--land); stroke: var(--shore); stroke-width: 5; stroke-linejoin: round }
+.park { fill: var(--park) }
+.water { fill: #5c8794; font: italic 20px var(--font-heading); letter-spacing: .12em; text-anchor: middle }
 
 .track { fill: none; stroke: var(--line); stroke-width: 6; stroke-linecap: round; transition: opacity .3s, stroke-width .3s }
 .has-route .track { opacity: .28; stroke-width: 5 }
 .has-route .ridden { opacity: 1; stroke-width: 9 }
 
 .station circle { fill: #f4f5f6; stroke: #7b838b; stroke-width: 2 }
-.visited circle { stroke: light-dark(#25211e, #fff); stroke-width: 3 }
+.visited circle { stroke: var(--foreground); stroke-width: 3 }
 .station text { dominant-baseline: central }
 .station-mark { fill: #b81f12; font-family: var(--font-paint); font-weight: 800; text-anchor: middle }
 
@@ -23,7 +23,7 @@
   fill: var(--muted-foreground);
   font-size: 16px;
   paint-order: stroke;
-  stroke: light-dark(#fbf3e1, #2b2620);
+  stroke: var(--land);
   stroke-width: 4;
   stroke-linejoin: round;
 }

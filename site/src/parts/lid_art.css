@@ -1,6 +1,9 @@
 /* Steel is the same in a dark room, so a lid's paints don't follow the theme. */
 .lid {
-  color-scheme: light;
+  --red-paint: #b81f12;
+  --blue-paint: #174ea6;
+  --green-paint: #11692f;
+  --black-paint: #25211e;
   display: block;
   flex: none;
   width: var(--lid-size, 7rem);

@@ -1,4 +1,5 @@
 // One customer's tin.
+import ../forms/editor
 import ../layout { Layout }
 import ../parts/journey { Journey }
 import ../parts/status { StatusBadge }
@@ -22,6 +23,7 @@ view TinScreen(id: Int) at "/tins/{id}" in Layout {
       <button on.click={state.make_or_warn(:pause(tin.id, not customer.is_paused))}>
         if customer.is_paused { "Resume" } else { "Pause" }
       </button>
+      <button class="primary" on.click={editor.open(:customer(tin.id))}>"Move or rename"</button>
     </header>
     <Journey book={state.book} tin={tin}><p><StatusBadge status={tin.status}/></p></Journey>
   } else {

@@ -1,6 +1,7 @@
 // The register of customers, with each one's code.
 import fields
 import extra/data_table { DataTable }
+import ../forms/editor
 import ../layout { Layout }
 import ../parts/lid_art { Code }
 import ../parts/status { StatusBadge }
@@ -41,6 +42,7 @@ view Tins() at "/tins" in Layout {
       <h1>"Tins"</h1>
       <p>"Found a stray tin? Search for the code on its lid."</p>
     </hgroup>
+    <button class="primary" on.click={editor.open(:customer(none))}>"Add a customer"</button>
   </header>
   <DataTable table={@table} label="Tins" empty="There are no customers yet.">
     view cell(row, field) {

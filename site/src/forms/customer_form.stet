@@ -1,0 +1,39 @@
+import ../rules/records { CustomerId }
+import ../state
+import ./change_form { ChangeForm, Removal, propose }
+import ./entry { MarkField, read_mark, read_name }
+import ./place_field { PlaceField, TypedPlace }
+
+pub view CustomerForm(id: CustomerId?) {
+  live saved = if id is some(known) { state.book.customers.get(known) } else { none }
+  var name = @saved?.name else ""
+  var home = TypedPlace(state.book, :home, @saved?.home)
+  var office = TypedPlace(state.book, :office, @saved?.office)
+  var mark = ""
+
+  live proposal = propose(
+    () => :customer(
+      id,
+      read_name(@name, "the customer"),
+      @home.read(state.book),
+      @office.read(state.book),
+      read_mark(@mark),
+    )
+  )
+  live removal: Removal = if id is some(known) {
+    :allowed(:remove_customer(known))
+  } else {
+    :not_offered
+  }
+
+  <ChangeForm
+    title={if id is none { "New customer" } else { "Move or rename" }}
+    proposal={@proposal}
+    removal={@removal}
+  >
+    <label>"Name" <input autocomplete="off" value={edit @name}/></label>
+    <PlaceField label="Home" place={edit @home}/>
+    <PlaceField label="Office" place={edit @office}/>
+    <MarkField label="Tin number" typed={edit @mark} current={@saved?.tin}/>
+  </ChangeForm>
+}

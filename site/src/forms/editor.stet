@@ -1,0 +1,10 @@
+// Which form is open. Any screen can open one, and the layout draws it.
+import ../rules/records { CustomerId }
+
+pub type Editor = customer(CustomerId?)
+
+pub var current: Editor? = none
+
+pub fn open(editor: Editor) { @current = editor }
+
+pub fn close() { @current = none }

@@ -1,0 +1,53 @@
+// Fields that several forms have, and the reading of what's typed in them.
+import unicode
+import ../rules/book { Book }
+import ../rules/marks { Mark }
+import ../rules/records { RoundId, Side }
+import ../state
+import ../words
+import ./change_form { Unfinished }
+
+pub fn read_name(typed: Str, of_what: Str) -> Text fails Unfinished {
+  name = unicode.trim(typed)
+  if name.is_empty() { fail Unfinished { message: "Give {of_what} a name." } }
+  name
+}
+
+// A blank field leaves the choice to the book, which keeps the present mark if it can.
+pub fn read_mark(typed: Str) -> Mark? fails Unfinished {
+  if unicode.trim(typed).is_empty() { return none }
+  marks.read_mark(typed) else fail Unfinished {
+    message: "A mark has up to {marks.longest_picked_mark} letters, digits or signs, and no space, dash or slash.",
+  }
+}
+
+pub view MarkField(label: Str = "Mark", edit typed: Text, current: Mark?) {
+  <label>
+    {label}
+    <input aria-label={label} autocomplete="off" placeholder={current} value={edit @typed}/>
+    <small>
+      if current is some(mark) {
+        "Leave it blank to keep {mark} if it's free."
+      } else {
+        "Leave it blank, and the book picks one."
+      }
+    </small>
+  </label>
+}
+
+pub view RoundField(label: Str, side: Side, edit round: RoundId?) {
+  <label>
+    {label}
+    <select value={edit @round}>
+      <option value="">"None yet"</option>
+      for (id, name) in round_choices(state.book, side) key id {
+        <option value={Int(id)}>{name}</option>
+      }
+    </select>
+  </label>
+}
+
+fn round_choices(book: Book, side: Side) -> List<(RoundId, Text)> {
+  rounds = book.rounds.filter((_, round) => round.side == side)
+  words.alphabetical(rounds.map((id, _) => (id, words.round_at_station(book, id))))
+}

@@ -1,0 +1,10 @@
+import ./customer_form { CustomerForm }
+import ./editor
+
+pub view OpenForm() {
+  current = editor.current else return
+
+  match current {
+    :customer(id) => <CustomerForm id={id}/>
+  }
+}

@@ -1,0 +1,93 @@
+// A customer's home or office, which is picked from the book or else entered as a new one.
+import text_search
+import unicode
+import widgets/combobox
+import ../rules/book { Book, DoorEntry }
+import ../rules/change { Place }
+import ../rules/records { DoorId, RoundId, Side }
+import ../state
+import ../words
+import ./change_form { Unfinished }
+import ./entry { RoundField }
+
+// `round` is only used if the name turns out to be new.
+pub data TypedPlace { side: Side, name: Text, picked: DoorId?, round: RoundId? = none }
+
+pub fn TypedPlace.new(book: Book, side: Side, door: DoorId?) -> TypedPlace {
+  TypedPlace {
+    side,
+    name: if door is some(id) { words.door_name(book, id) } else { "" },
+    picked: door,
+  }
+}
+
+// The doors that the field could mean. Two buildings may share a name.
+fn TypedPlace.candidates(self, book: Book) -> List<DoorId> {
+  if @picked is some(id) { return [id] }
+  typed = unicode.name_key(unicode.trim(@name))
+  book.doors.filter((_, door) => door.side == @side and unicode.name_key(door.name) == typed).keys()
+}
+
+pub fn TypedPlace.read(self, book: Book) -> Place fails Unfinished {
+  match @candidates(book) {
+    [] => :new(DoorEntry {
+      name: entry.read_name(@name, "the {@side.name}"),
+      side: @side,
+      round: @round,
+    })
+    [id] => :known(id)
+    else => fail Unfinished {
+      message: "Several {@side.name}s have that name. Pick one from the list.",
+    }
+  }
+}
+
+fn suggestions(book: Book, place: TypedPlace) -> List<DoorId> {
+  fitting = book.doors.filter((_, door) => {
+    door.side == place.side
+      and (place.picked is not none or text_search.contains(door.name, place.name))
+  })
+
+  words.alphabetical(fitting.map((id, door) => (id, door.name))).map(it => it.0)
+}
+
+fn whereabouts(book: Book, door: DoorId) -> Text {
+  round = book.doors.get(door)?.round else return "On no round"
+  words.round_at_station(book, round)
+}
+
+pub view PlaceField(label: Str, edit place: TypedPlace) {
+  live candidates = @place.candidates(state.book)
+
+  <label>
+    {label}
+    <combobox.Combobox
+      aria-label={label}
+      text={@place.name}
+      options={suggestions(state.book, @place)}
+      on.input={(@place.name, @place.picked) = (value, none)}
+      on.pick={@place = TypedPlace(state.book, @place.side, value)}
+    >
+      view row(id) {
+        <span>
+          "{words.door_name(state.book, id)} "
+          <small class="muted">{whereabouts(state.book, id)}</small>
+        </span>
+      }
+    </combobox.Combobox>
+    <small>
+      if @candidates is [id] {
+        {whereabouts(state.book, id)}
+      } else {
+        "Pick one from the book, or type a new name."
+      }
+    </small>
+  </label>
+  if @candidates.is_empty() and not @place.name.is_blank() {
+    <RoundField
+      label="Round for the new {@place.side.name}"
+      side={@place.side}
+      round={edit @place.round}
+    />
+  }
+}
