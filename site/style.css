@@ -32,3 +32,22 @@ h2 { font-size: 1.3rem }
 .line-4 { --line: #1f9a8f }
 .line-5 { --line: #e08a00 }
 .line-6 { --line: #c2417f }
+
+.cards {
+  display: grid;
+  grid-template-columns: repeat(auto-fill, minmax(min(19rem, 100%), 1fr));
+  gap: 1rem;
+  padding: 0;
+  outline: none;
+  list-style: none;
+}
+
+.cards > li { margin: 0; break-inside: avoid }
+.cards h2, .cards h3 { font-size: 1.15rem }
+
+nav .badge { margin-inline-start: auto }
+
+@media print {
+  .no-print, .history { display: none }
+  * { print-color-adjust: exact }
+}

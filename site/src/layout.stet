@@ -30,6 +30,12 @@ pub view Layout(children: view()) {
       <a class="brand" href="/"><img src="/tin.svg" alt="" width="28" height="28"/>"Code Book"</a>
       <nav>
         <Section path="tins"><Icon name={icons.cylinder}/>"Tins"</Section>
+        <Section path="repaint">
+          <Icon name={icons.paintbrush}/>"Paint"
+          if not state.repaints.is_empty() {
+            <span class="badge warning">"{state.repaints.size}"</span>
+          }
+        </Section>
       </nav>
       <div class="row history">
         <button class="ghost" disabled={not state.can_undo} on.click={state.undo()}>

@@ -2,8 +2,10 @@
 import ../forms/editor
 import ../layout { Layout }
 import ../parts/journey { Journey }
+import ../parts/lid_art { Code }
 import ../parts/status { StatusBadge }
 import ../rules/records { CustomerId }
+import ../rules/repaint { Repaint }
 import ../state
 import ../words
 
@@ -25,10 +27,28 @@ view TinScreen(id: Int) at "/tins/{id}" in Layout {
       </button>
       <button class="primary" on.click={editor.open(:customer(tin.id))}>"Move or rename"</button>
     </header>
-    <Journey book={state.book} tin={tin}><p><StatusBadge status={tin.status}/></p></Journey>
+    if repaint.repaint_for(tin) is some(job) { <PaintNotice job={job}/> }
+    <Journey book={state.book} tin={tin}>
+      <p><StatusBadge status={tin.status}/></p>
+    </Journey>
   } else {
     <title>"No such tin"</title>
     <h1>"That tin isn't in the book"</h1>
     <p><a href="/tins">"See all the tins"</a></p>
   }
+}
+
+view PaintNotice(job: Repaint) {
+  <div class="alert warning row">
+    <span>
+      if job.was is some(was) {
+        "The lid still says " <Code lid={was} lit={job.slots()}/>
+      } else {
+        "The lid hasn't been painted yet."
+      }
+    </span>
+    <button class="small end" on.click={state.make_or_warn(:paint([job]))}>
+      "It's painted now"
+    </button>
+  </div>
 }
