@@ -2,6 +2,7 @@
 // screen gives its own address.
 import calls { CallError }
 import ./layout { Layout }
+import ./screens/carriers
 import ./screens/repaint
 import ./screens/tin
 import ./screens/tins

@@ -5,7 +5,7 @@ import ./entry { MarkField, read_mark, read_name }
 import ./place_field { PlaceField, TypedPlace }
 
 pub view CustomerForm(id: CustomerId?) {
-  live saved = if id is some(known) { state.book.customers.get(known) } else { none }
+  live saved = entry.record(state.book.customers, id)
   var name = @saved?.name else ""
   var home = TypedPlace(state.book, :home, @saved?.home)
   var office = TypedPlace(state.book, :office, @saved?.office)

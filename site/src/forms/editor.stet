@@ -1,7 +1,7 @@
 // Which form is open. Any screen can open one, and the layout draws it.
-import ../rules/records { CustomerId }
+import ../rules/records { CarrierId, CustomerId }
 
-pub type Editor = customer(CustomerId?)
+pub type Editor = customer(CustomerId?) | carrier(CarrierId?)
 
 pub var current: Editor? = none
 

@@ -51,3 +51,6 @@ fn round_choices(book: Book, side: Side) -> List<(RoundId, Text)> {
   rounds = book.rounds.filter((_, round) => round.side == side)
   words.alphabetical(rounds.map((id, _) => (id, words.round_at_station(book, id))))
 }
+
+// The record that a form is changing. It's none for a new one, or if another tab has removed it.
+pub fn record<K: Key, V: Copy>(records: Map<K, V>, id: K?) -> V? { records.get(try id) }

@@ -1,3 +1,4 @@
+import ./carrier_form { CarrierForm }
 import ./customer_form { CustomerForm }
 import ./editor
 
@@ -6,5 +7,6 @@ pub view OpenForm() {
 
   match current {
     :customer(id) => <CustomerForm id={id}/>
+    :carrier(id) => <CarrierForm id={id}/>
   }
 }

@@ -136,7 +136,8 @@ fn add_customers(edit book: Book, homes: [DoorId], offices: [DoorId]) {
   }
 }
 
-// Two customers have moved, and a new one lives where no round calls yet.
+// Two customers have moved, a new one lives where no round calls yet, and a new carrier is free to
+// take over half a round.
 fn leave_work_to_do(edit book: Book, homes: [DoorId], offices: [DoorId]) {
   for (position, home, office) in [(7, homes[10], offices[11]), (20, homes[20], offices[1])] {
     id = book.customers.key_at(position)
@@ -146,4 +147,5 @@ fn leave_work_to_do(edit book: Book, homes: [DoorId], offices: [DoorId]) {
 
   home = book.save_door(none, DoorEntry { name: "Juhu Tara Court", side: :home, round: none })
   book.save_customer(none, CustomerEntry { name: "Devika Sen", home, office: offices[0] })
+  book.save_carrier(none, Carrier { name: "Raghu Thorat", limit: 12 })
 }

@@ -1,0 +1,65 @@
+import test_tabs { BrowserTab, css }
+import ../helpers { open_book, open_sample, outlook }
+import ../rules/records { Crew, Train }
+import ../rules/sample { carrier, sample_book }
+
+with test_tabs
+
+// The rows are in the order Baban, Ganpat, Kisan, Maruti, Sopan, Tukaram and Vitthal.
+fn column(tab: BrowserTab, number: Int) -> List<Text> {
+  tab.texts(css("tbody td:nth-child({number})"))
+}
+
+test "each carrier's rounds and loads are listed for both trips" {
+  var book = sample_book()
+  town = sample.train(book, "Town")
+  crew = Crew { out: carrier(book, "Kisan"), back: carrier(book, "Maruti") }
+  book.save_train(town, Train { ..book.trains[town], crew })
+  tab = open_book(book, "/carriers")
+  expect column(tab, 2) == [
+    "Fort",
+    "Versova",
+    "Town (out)",
+    "Shivaji Park, Town (back)",
+    "Nehru Nagar, Central",
+    "Nariman Point",
+    "Western",
+  ]
+  expect column(tab, 3) == ["1 of 4", "4 of 4", "4 of 4", "1 of 4", "1 of 4", "3 of 4", "4 of 4"]
+  expect column(tab, 4)
+    == ["1 of 4", "4 of 4", "0 of 4", "5 of 4 1 over", "1 of 4", "3 of 4", "4 of 4"]
+  expect tab.attribute(css("tbody tr:first-child td:nth-child(3) .bar span"), "style")
+    == "width: 25%;"
+}
+
+test "a carrier who's away holds back the tins that need them" {
+  tab = open_sample("/carriers")
+  tab.click("Tukaram is away")
+  expect column(tab, 3) == ["1 of 4", "2 of 4", "1 of 4", "1 of 4", "0 of 4", "0 of 4", "2 of 4"]
+  tab.click("Undo")
+  expect not tab.is_checked("Tukaram is away")
+}
+
+test "a carrier is added with a limit that makes sense" {
+  tab = open_sample("/carriers")
+  tab.click("Add a carrier")
+  tab.type("Name", "Ankush")
+  for limit in ["0", "ten", "2.5", ""] {
+    tab.type("Most tins on one trip", limit)
+    tab.click("Save")
+    expect outlook(tab) == ["The limit is a whole number of tins, from 1 up."]
+  }
+
+  tab.type("Most tins on one trip", "12")
+  tab.click("Save")
+  expect tab.texts(css("tbody tr:first-child td"))[..3] == ["Ankush", "Free", "0 of 12"]
+}
+
+test "editing a carrier who's away leaves them away" {
+  tab = open_sample("/carriers")
+  tab.click("Baban is away")
+  tab.click("Baban")
+  tab.type("Name", "Baban Kadam")
+  tab.click("Save")
+  expect tab.is_checked("Baban Kadam is away")
+}
