@@ -43,7 +43,12 @@ h2 { font-size: 1.3rem }
 }
 
 .cards > li { margin: 0; break-inside: avoid }
+.cards > .card { display: flex; flex-direction: column; gap: .75rem }
+.cards > .add { display: grid; place-items: center; min-height: 8rem; padding: 1rem; border: 1px dashed var(--border); border-radius: var(--radius) }
 .cards h2, .cards h3 { font-size: 1.15rem }
+
+.pair { display: grid; grid-template-columns: 1fr 1fr; gap: 1rem }
+.pair select { width: 100% }
 
 nav .badge { margin-inline-start: auto }
 

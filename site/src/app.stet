@@ -4,6 +4,7 @@ import calls { CallError }
 import ./layout { Layout }
 import ./screens/carriers
 import ./screens/repaint
+import ./screens/rounds
 import ./screens/tin
 import ./screens/tins
 

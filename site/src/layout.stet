@@ -30,6 +30,7 @@ pub view Layout(children: view()) {
       <a class="brand" href="/"><img src="/tin.svg" alt="" width="28" height="28"/>"Code Book"</a>
       <nav>
         <Section path="tins"><Icon name={icons.cylinder}/>"Tins"</Section>
+        <Section path="rounds"><Icon name={icons.route}/>"Rounds"</Section>
         <Section path="carriers"><Icon name={icons.bike}/>"Carriers"</Section>
         <Section path="repaint">
           <Icon name={icons.paintbrush}/>"Paint"

@@ -2,7 +2,7 @@
 import locale
 import ./rules/book { Book, Refusal }
 import ./rules/day { Status }
-import ./rules/records { CarrierId, DoorId, RoundId, StationId, TrainId, Trip }
+import ./rules/records { CarrierId, Crew, DoorId, RoundId, StationId, TrainId, Trip }
 import ./rules/lid { Slot }
 import ./rules/repaint { Effect }
 import ./rules/route { Gap }
@@ -65,4 +65,18 @@ pub fn summarize(effect: Effect) -> Text {
   all_marks = altered.size * Slot.all.size
   kept = all_marks - altered.sum(job => job.slots().size)
   "{altered.size.with_noun("code changes", "codes change")}, keeping {kept} of {all_marks} marks."
+}
+
+pub fn describe_crew(book: Book, crew: Crew) -> Text {
+  (out, back) = (crew_member(book, crew.out), crew_member(book, crew.back))
+  if crew.out == crew.back { out } else { "{out} out, {back} back" }
+}
+
+pub fn crew_member(book: Book, id: CarrierId?) -> Text {
+  carrier = book.carriers.get(id else return "Nobody") else return "Nobody"
+  if carrier.is_away { "{carrier.name} (away)" } else { carrier.name }
+}
+
+pub fn station_names(book: Book) -> List<(StationId, Text)> {
+  alphabetical(book.stations.map((id, station) => (id, station.name)))
 }

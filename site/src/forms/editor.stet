@@ -1,7 +1,12 @@
 // Which form is open. Any screen can open one, and the layout draws it.
-import ../rules/records { CarrierId, CustomerId }
+import ../rules/records { CarrierId, CustomerId, DoorId, RoundId, Side }
 
-pub type Editor = customer(CustomerId?) | carrier(CarrierId?)
+// An id of none is for a new record. A new door starts out on `round`.
+pub type Editor =
+  | customer(CustomerId?)
+  | carrier(CarrierId?)
+  | round(id: RoundId?, side: Side)
+  | door(id: DoorId?, side: Side, round: RoundId?)
 
 pub var current: Editor? = none
 

@@ -1,6 +1,8 @@
 import ./carrier_form { CarrierForm }
 import ./customer_form { CustomerForm }
+import ./door_form { DoorForm }
 import ./editor
+import ./round_form { RoundForm }
 
 pub view OpenForm() {
   current = editor.current else return
@@ -8,5 +10,7 @@ pub view OpenForm() {
   match current {
     :customer(id) => <CustomerForm id={id}/>
     :carrier(id) => <CarrierForm id={id}/>
+    :round(id, side) => <RoundForm id={id} side={side}/>
+    :door(id, side, round) => <DoorForm id={id} side={side} first_round={round}/>
   }
 }

@@ -4,4 +4,3 @@
 .strokes li { display: flex; gap: 1rem; justify-content: space-between; margin: 0; padding-block: .2rem; border-top: 1px solid var(--border) }
 .strokes del { color: var(--muted-foreground) }
 
-.card { display: flex; flex-direction: column; align-items: stretch }

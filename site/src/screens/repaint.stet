@@ -47,7 +47,7 @@ view Job(job: Repaint) {
   customer = state.book.customers.get(job.id) else return
   lit: List<Slot> = if job.was is none { [] } else { job.slots() }
 
-  <li class="card stack">
+  <li class="card">
     <div>
       <h2><a href="/tins/{Int(job.id)}">{customer.name}</a></h2>
       <small class="muted">

@@ -1,0 +1,46 @@
+import ../rules/book { RoundEntry }
+import ../rules/records { Crew, RoundId, Side, StationId }
+import ../state
+import ../words
+import ./change_form { ChangeForm, Removal, Unfinished, propose }
+import ./crew_fields { CrewFields }
+import ./entry { MarkField, read_mark, read_name }
+
+pub view RoundForm(id: RoundId?, side: Side) {
+  live saved = entry.record(state.book.rounds, id)
+  var name = @saved?.name else ""
+  var station: StationId? = @saved?.station
+  var crew = @saved?.crew else Crew {}
+  var mark = ""
+
+  live proposal = propose(() => {
+    round_name = read_name(@name, "the round")
+    from = @station else fail Unfinished { message: "Choose the round's station." }
+    :round(id, RoundEntry { name: round_name, side, station: from, crew: @crew }, read_mark(@mark))
+  })
+
+  live removal: Removal = match id {
+    none => :not_offered
+    some(known) if state.book.doors_on(known).is_empty() => :allowed(:remove_round(known))
+    else => :blocked("Only an empty round can be removed.")
+  }
+
+  <ChangeForm
+    title={if id is none { "New round of {side.name}s" } else { "Edit round" }}
+    proposal={@proposal}
+    removal={@removal}
+  >
+    <label>"Name" <input autocomplete="off" value={edit @name}/></label>
+    <label>
+      "Station"
+      <select value={edit @station}>
+        <option value="">"Choose…"</option>
+        for (choice, label) in words.station_names(state.book) key choice {
+          <option value={Int(choice)}>{label}</option>
+        }
+      </select>
+    </label>
+    <CrewFields crew={edit @crew}/>
+    <MarkField typed={edit @mark} current={@saved?.mark}/>
+  </ChangeForm>
+}

@@ -1,0 +1,36 @@
+// The rounds of homes and of offices.
+import widgets/tabs
+import ../layout { Layout }
+import ./street_rounds { StreetRounds }
+
+table Sort | label: Str {
+  homes    | "Homes"
+  offices  | "Offices"
+}
+
+view Rounds(edit of: Sort = :homes) at "/rounds" in Layout {
+  <title>"Rounds"</title>
+  <header>
+    <hgroup>
+      <h1>"Rounds"</h1>
+      <p>
+        "Who calls where. A mark only has to differ from its neighbors', so most are one letter."
+      </p>
+    </hgroup>
+  </header>
+  <tabs.Tabs
+    id="rounds"
+    aria-label="Kinds of round"
+    items={Sort.all}
+    selected={@of}
+    on.select={@of = value}
+  >
+    view label(sort) { {sort.label} }
+  </tabs.Tabs>
+  <tabs.Panel id="rounds" class="stack">
+    match @of {
+      :homes => <StreetRounds side={:home}/>
+      :offices => <StreetRounds side={:office}/>
+    }
+  </tabs.Panel>
+}

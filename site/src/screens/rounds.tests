@@ -1,0 +1,67 @@
+import test_tabs { BrowserTab, css }
+import ../helpers { open_sample, outlook }
+
+with test_tabs
+
+fn doors(tab: BrowserTab) -> List<Text> { tab.texts(css(".doors li")) }
+
+test "rounds are listed by station, with their marks and each door's lids" {
+  tab = open_sample("/rounds")
+  expect tab.texts(css(".card h2")) == ["Versova AN A", "Nehru Nagar KU A"]
+  expect doors(tab)
+    == ["1 Sea View 2 lids", "2 Shanti Niwas 1 lid", "3 Gokul 1 lid", "1 Sai Krupa 2 lids"]
+  tab.click("Offices")
+  expect tab.texts(css(".card h2")) == ["Fort CG 2", "Nariman Point CG 1", "Shivaji Park DA 1"]
+}
+
+test "a new round takes the next mark, and a home that joins it keeps its own" {
+  tab = open_sample("/rounds")
+  tab.click("Add a round")
+  tab.type("Name", "Marol")
+  tab.click("Save")
+  expect outlook(tab) == ["Choose the round's station."]
+  tab.type("Station", "Andheri")
+  tab.type("Carrier out", "Maruti")
+  tab.click("Save")
+  expect tab.is_visible("Andheri · Maruti")
+  tab.click("Edit Gokul")
+  tab.type("Round", "Andheri: Marol")
+  expect outlook(tab)
+    == ["1 code changes, keeping 6 of 7 marks.", "AN-A-3/CG-2-BH-1 → AN-B-3/CG-2-BH-1"]
+}
+
+test "a round with nobody to bring tins back says so" {
+  tab = open_sample("/rounds")
+  tab.click("Edit Versova")
+  tab.type("Carrier back", "Nobody")
+  tab.type("Carrier out", "Maruti")
+  expect outlook(tab) == ["No codes change.", "4 tins would be flagged, with no way out and back."]
+  tab.click("Save")
+  expect tab.texts(css(".card .danger")) == ["Andheri · Maruti out, Nobody back"]
+}
+
+test "a home that's taken off its round and put back needs no paint" {
+  tab = open_sample("/rounds")
+  tab.click("Edit Gokul")
+  tab.type("Round", "None yet")
+  tab.click("Save")
+  expect tab.texts(css(".stranded .doors li")) == ["Gokul 1 lid"]
+  tab.click("Edit Gokul")
+  tab.type("Round", "Andheri: Versova")
+  expect outlook(tab).has("1 flagged tin could travel again.")
+  tab.click("Save")
+  expect tab.count(css(".stranded")) == 0 and tab.count(css("nav .badge")) == 0
+}
+
+test "only a door with no customers can be removed" {
+  tab = open_sample("/rounds")
+  tab.click("Add home to Nehru Nagar")
+  tab.type("Name", "Palm Court")
+  tab.click("Save")
+  expect doors(tab).last() == "2 Palm Court 0 lids"
+  tab.click("Edit Palm Court")
+  tab.click("Remove")
+  expect doors(tab).size == 4
+  tab.click("Edit Gokul")
+  expect not tab.is_visible("Remove")
+}

@@ -1,0 +1,99 @@
+import icons { Icon }
+import ../forms/editor
+import ../parts/lid_art { Chip }
+import ../rules/book { Book }
+import ../rules/records { DoorId, Round, RoundId, Side, Trip }
+import ../state
+import ../words
+
+fn rounds_in_order(book: Book, side: Side) -> List<RoundId> {
+  rounds = book.rounds.filter((_, round) => round.side == side)
+  words.alphabetical(rounds.map((id, _) => (id, words.round_at_station(book, id)))).map(it => it.0)
+}
+
+pub view StreetRounds(side: Side) {
+  live rounds = rounds_in_order(state.book, side)
+  live stranded =
+    state.book.doors.filter((_, door) => door.side == side and door.round is none).keys()
+
+  <ul class="cards">
+    if not @stranded.is_empty() {
+      <li class="card stranded">
+        <div>
+          <h2>"On no round"</h2>
+          <small class="muted">"These tins are flagged until someone calls."</small>
+        </div>
+        <Doors ids={@stranded}/>
+      </li>
+    }
+    for id in @rounds {
+      round = state.book.rounds.get(id) else continue
+      <RoundCard id={id} round={round}/>
+    }
+    <li class="add">
+      if state.book.stations.is_empty() {
+        <p class="muted">
+          "A round starts from a station, so " <a href="/stations">"add a station"</a>" first."
+        </p>
+      } else {
+        <button on.click={editor.open(:round(none, side))}>
+          <Icon name={icons.plus}/>"Add a round"
+        </button>
+      }
+    </li>
+  </ul>
+}
+
+view RoundCard(id: RoundId, round: Round) {
+  live doors = state.book.doors_on(id)
+  live is_uncovered = Trip.all.any(trip => state.book.on_duty(round.crew, trip) is none)
+
+  <li class="card">
+    <div>
+      <h2>
+        <span class="name">{round.name}</span>
+        <Chip mark={state.book.stations.get(round.station)?.mark else ""} paint={:red}/>
+        <Chip mark={round.mark} paint={:blue}/>
+      </h2>
+      <small class={if @is_uncovered { "danger" } else { "muted" }}>
+        "{words.station_name(state.book, round.station)} · {words.describe_crew(state.book, round.crew)}"
+      </small>
+    </div>
+    <Doors ids={@doors}/>
+    <div class="row">
+      <button
+        class="small"
+        aria-label="Add {round.side.name} to {round.name}"
+        on.click={editor.open(:door(none, round.side, id))}
+      >
+        "Add {round.side.name}"
+      </button>
+      <button
+        class="small ghost end"
+        aria-label="Edit {round.name}"
+        on.click={editor.open(:round(id, round.side))}
+      >
+        "Edit"
+      </button>
+    </div>
+  </li>
+}
+
+view Doors(ids: List<DoorId>) {
+  <ul class="doors">
+    for id in ids {
+      door = state.book.doors.get(id) else continue
+      <li>
+        <button
+          class="plain"
+          aria-label="Edit {door.name}"
+          on.click={editor.open(:door(id, door.side, door.round))}
+        >
+          if door.round is not none { <Chip mark={door.mark} paint={:green}/> }
+          <span class="name">{door.name}</span>
+          <small class="muted">{state.book.lids_at([id]).with_noun("lid", "lids")}</small>
+        </button>
+      </li>
+    }
+  </ul>
+}
