@@ -6,6 +6,7 @@ pub type Editor =
   | customer(CustomerId?)
   | carrier(CarrierId?)
   | round(id: RoundId?, side: Side)
+  | divide(RoundId)
   | door(id: DoorId?, side: Side, round: RoundId?)
 
 pub var current: Editor? = none

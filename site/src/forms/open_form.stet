@@ -1,5 +1,6 @@
 import ./carrier_form { CarrierForm }
 import ./customer_form { CustomerForm }
+import ./divide_form { DivideForm }
 import ./door_form { DoorForm }
 import ./editor
 import ./round_form { RoundForm }
@@ -11,6 +12,7 @@ pub view OpenForm() {
     :customer(id) => <CustomerForm id={id}/>
     :carrier(id) => <CarrierForm id={id}/>
     :round(id, side) => <RoundForm id={id} side={side}/>
+    :divide(id) => <DivideForm id={id}/>
     :door(id, side, round) => <DoorForm id={id} side={side} first_round={round}/>
   }
 }

@@ -68,6 +68,11 @@ view RoundCard(id: RoundId, round: Round) {
       >
         "Add {round.side.name}"
       </button>
+      if @doors.size > 1 {
+        <button class="small" aria-label="Divide {round.name}" on.click={editor.open(:divide(id))}>
+          "Divide"
+        </button>
+      }
       <button
         class="small ghost end"
         aria-label="Edit {round.name}"

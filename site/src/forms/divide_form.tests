@@ -1,0 +1,42 @@
+import test_tabs { css }
+import ../helpers { open_sample, outlook }
+
+with test_tabs
+
+test "dividing a round shares its load, and lists one mark on each lid that left" {
+  tab = open_sample("/rounds")
+  tab.click("Divide Versova")
+  expect tab.texts(css(".shares"))[0].starts_with("Lids staying: 2. Leaving: 2.")
+  expect outlook(tab).has("2 tins would be flagged, with no way out and back.")
+  tab.type("Carrier out", "Maruti")
+  expect outlook(tab) == [
+    "2 codes change, keeping 12 of 14 marks.",
+    "AN-A-2/CG-1-AI-1 → AN-B-2/CG-1-AI-1",
+    "AN-A-3/CG-2-BH-1 → AN-B-3/CG-2-BH-1",
+  ]
+  tab.click("Divide")
+  tab.visit("/repaint")
+  expect tab.texts(css(".card h2")) == ["Chetan", "Dev"]
+  expect tab.texts(css(".strokes li")) == ["Home round A → B", "Home round A → B"]
+  tab.visit("/carriers")
+  expect tab.texts(css("tbody td:nth-child(3)"))[1..4] == ["2 of 4", "4 of 4", "3 of 4"]
+}
+
+test "the new round takes the old mark if it has more of the lids" {
+  tab = open_sample("/rounds")
+  tab.click("Divide Versova")
+  tab.click("Sea View")
+  tab.click("Gokul")
+  expect tab.texts(css(".shares"))[0].starts_with("Lids staying: 1. Leaving: 3.")
+  tab.click("Divide")
+  expect tab.texts(css(".card h2"))[..2] == ["Versova AN B", "Versova 2 AN A"]
+}
+
+test "a round can't give away every door, and one door can't be divided" {
+  tab = open_sample("/rounds")
+  expect not tab.is_visible("Divide Nehru Nagar")
+  tab.click("Divide Versova")
+  tab.click("Sea View")
+  tab.click("Divide")
+  expect outlook(tab) == ["Each round needs at least one door."]
+}
