@@ -47,6 +47,12 @@ h2 { font-size: 1.3rem }
 .cards > .add { display: grid; place-items: center; min-height: 8rem; padding: 1rem; border: 1px dashed var(--border); border-radius: var(--radius) }
 .cards h2, .cards h3 { font-size: 1.15rem }
 
+.beside-map { display: grid; grid-template-columns: minmax(0, 1fr) minmax(0, 1fr); gap: 2rem; align-items: start }
+
+@media (max-width: 60rem) {
+  .beside-map { grid-template-columns: minmax(0, 1fr) }
+}
+
 .pair { display: grid; grid-template-columns: 1fr 1fr; gap: 1rem }
 .pair select { width: 100% }
 

@@ -1,5 +1,5 @@
 // Which form is open. Any screen can open one, and the layout draws it.
-import ../rules/records { CarrierId, CustomerId, DoorId, RoundId, Side }
+import ../rules/records { CarrierId, CustomerId, DoorId, RoundId, Side, TrainId }
 
 // An id of none is for a new record. A new door starts out on `round`.
 pub type Editor =
@@ -7,6 +7,7 @@ pub type Editor =
   | carrier(CarrierId?)
   | round(id: RoundId?, side: Side)
   | divide(RoundId)
+  | train(TrainId?)
   | door(id: DoorId?, side: Side, round: RoundId?)
 
 pub var current: Editor? = none

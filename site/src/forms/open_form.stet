@@ -4,6 +4,7 @@ import ./divide_form { DivideForm }
 import ./door_form { DoorForm }
 import ./editor
 import ./round_form { RoundForm }
+import ./train_form { TrainForm }
 
 pub view OpenForm() {
   current = editor.current else return
@@ -13,6 +14,7 @@ pub view OpenForm() {
     :carrier(id) => <CarrierForm id={id}/>
     :round(id, side) => <RoundForm id={id} side={side}/>
     :divide(id) => <DivideForm id={id}/>
+    :train(id) => <TrainForm id={id}/>
     :door(id, side, round) => <DoorForm id={id} side={side} first_round={round}/>
   }
 }

@@ -1,5 +1,3 @@
-.journey { display: grid; grid-template-columns: minmax(0, 1fr) minmax(0, 1fr); gap: 2rem; align-items: start }
-
 .tin { --lid-size: 9.5rem; display: flex; gap: 1.5rem; align-items: center }
 .tin > .stack { --gap: .5rem; flex: 1; min-width: 0 }
 .issued { font-size: 1.35rem }
@@ -28,7 +26,6 @@
 .action { display: block; color: var(--muted-foreground) }
 
 @media (max-width: 60rem) {
-  .journey { grid-template-columns: minmax(0, 1fr) }
   .tin { --lid-size: 7rem; gap: 1rem }
   .issued { font-size: 1.1rem }
 }

@@ -41,7 +41,7 @@ pub view Journey(book: Book, tin: Tin, children: view()) {
     @is_playing = not @is_playing
   }
 
-  <div class="journey">
+  <div class="journey beside-map">
     <div class="stack">
       <div class="tin">
         <LidArt lid={tin.lid} lit={@lit}/>

@@ -8,10 +8,12 @@ pub data Track { train: TrainId, hue: Int, ends: (StationId, StationId), curve: 
 
 pub data Curve { from: Spot, bend_x: Int, bend_y: Int, to: Spot }
 
-pub const hue_count = 6
+const hue_count = 6
 
 const clearance = 26.0
 const track_gap = 18.0
+
+pub fn hue_at(position: Int) -> Int { position % hue_count + 1 }
 
 pub fn tracks(book: Book) -> List<Track> {
   var tracks = List<Track>()
@@ -20,7 +22,7 @@ pub fn tracks(book: Book) -> List<Track> {
       ends = in_order(a, b)
       beside = tracks.count(track => track.ends == ends)
       curve = curve_between(book, ends, beside)
-      tracks.push(Track { train, hue: position % hue_count + 1, ends, curve })
+      tracks.push(Track { train, hue: hue_at(position), ends, curve })
     }
   }
 

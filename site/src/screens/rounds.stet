@@ -1,11 +1,13 @@
-// The rounds of homes and of offices.
+// The rounds of homes, of offices and of the railway.
 import widgets/tabs
 import ../layout { Layout }
 import ./street_rounds { StreetRounds }
+import ./train_rounds { TrainRounds }
 
 table Sort | label: Str {
   homes    | "Homes"
   offices  | "Offices"
+  trains   | "Trains"
 }
 
 view Rounds(edit of: Sort = :homes) at "/rounds" in Layout {
@@ -31,6 +33,7 @@ view Rounds(edit of: Sort = :homes) at "/rounds" in Layout {
     match @of {
       :homes => <StreetRounds side={:home}/>
       :offices => <StreetRounds side={:office}/>
+      :trains => <TrainRounds/>
     }
   </tabs.Panel>
 }

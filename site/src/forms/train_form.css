@@ -1,0 +1,1 @@
+.call, select { flex: 1 }

@@ -1,0 +1,82 @@
+import icons { Icon }
+import extra/sortable { Sortable }
+import ../rules/records { Crew, StationId, Train, TrainId }
+import ../state
+import ../words
+import ./change_form { ChangeForm, Removal, propose }
+import ./crew_fields { CrewFields }
+import ./entry { read_name }
+
+data Call { station: StationId, name: Text }
+
+pub view TrainForm(id: TrainId?) {
+  live saved = entry.record(state.book.trains, id)
+  var name = @saved?.name else ""
+  var calls: List<StationId> = @saved?.calls else []
+  var crew = @saved?.crew else Crew {}
+
+  live proposal = propose(() => :train(id, Train {
+    name: read_name(@name, "the train"),
+    calls: @calls,
+    crew: @crew,
+  }))
+
+  live removal: Removal = if id is some(known) {
+    :allowed(:remove_train(known))
+  } else {
+    :not_offered
+  }
+
+  <ChangeForm
+    title={if id is none { "New train" } else { "Edit train" }}
+    proposal={@proposal}
+    removal={@removal}
+  >
+    <label>"Name" <input autocomplete="off" value={edit @name}/></label>
+    <CallsField calls={edit @calls}/>
+    <CrewFields crew={edit @crew}/>
+  </ChangeForm>
+}
+
+view CallsField(edit calls: List<StationId>) {
+  var chosen: StationId? = none
+  live rows = @calls.map(station => Call { station, name: words.station_name(state.book, station) })
+
+  fn add_chosen() {
+    station = @chosen else return
+    @calls.push(station)
+    @chosen = none
+  }
+
+  <fieldset>
+    <legend>"Calls, on the way out"</legend>
+    <Sortable
+      items={@rows}
+      id={call => call.station}
+      name={call => call.name}
+      label="Calls"
+      on.move={value.apply(edit @calls, station => station)}
+    >
+      view row(call) {
+        <span class="call">{call.name}</span>
+        <button
+          type="button"
+          class="ghost icon small"
+          aria-label="Don't call at {call.name}"
+          on.click={@calls.retain(other => other != call.station)}
+        >
+          <Icon name={icons.x}/>
+        </button>
+      }
+    </Sortable>
+    <div class="row">
+      <select aria-label="Next call" value={edit @chosen}>
+        <option value="">"Choose a station…"</option>
+        for (station, label) in words.station_names(state.book) key station {
+          if not @calls.has(station) { <option value={Int(station)}>{label}</option> }
+        }
+      </select>
+      <button type="button" disabled={@chosen is none} on.click={add_chosen()}>"Add call"</button>
+    </div>
+  </fieldset>
+}

@@ -1,0 +1,44 @@
+import test_tabs { BrowserTab, css }
+import ../helpers { open_sample, outlook }
+
+with test_tabs
+
+fn add_call(tab: BrowserTab, station: Str) {
+  tab.type("Next call", station)
+  tab.click("Add call")
+}
+
+test "a fast train takes the tins that it brings sooner, with no paint" {
+  tab = open_sample("/rounds?of=trains")
+  tab.click("Add a train")
+  tab.type("Name", "Fast")
+  add_call(tab, "Andheri")
+  expect outlook(tab) == ["A train has to call at two stations or more."]
+  add_call(tab, "Church Gate")
+  tab.type("Carrier out", "Maruti")
+  expect outlook(tab) == ["No codes change."]
+  tab.click("Save")
+  expect tab.texts(css(".calls")).last() == "Andheri → Church Gate"
+  tab.visit("/tins")
+  tab.click("Asha")
+  expect tab.texts(css(".hands")) == ["2 handovers: Ganpat → Maruti → Tukaram"]
+}
+
+test "calls are put in order by the keys, and a train that runs the wrong way flags its tins" {
+  tab = open_sample("/rounds?of=trains")
+  tab.click("Edit Central")
+  tab.press_in(css("dialog li:first-child button:first-child"), "space")
+  tab.press("down")
+  tab.press("space")
+  expect tab.texts(css(".call")) == ["Dadar", "Kurla"]
+  expect outlook(tab).has("1 tin would be flagged, with no way out and back.")
+}
+
+test "a call can be dropped, and a train removed" {
+  tab = open_sample("/rounds?of=trains")
+  tab.click("Edit Town")
+  tab.click("Don't call at Dadar")
+  expect tab.texts(css(".call")) == ["Church Gate"]
+  tab.click("Remove")
+  expect tab.texts(css(".calls")) == ["Andheri → Dadar", "Kurla → Dadar"]
+}
