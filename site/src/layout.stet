@@ -31,6 +31,7 @@ pub view Layout(children: view()) {
       <nav>
         <Section path="tins"><Icon name={icons.cylinder}/>"Tins"</Section>
         <Section path="rounds"><Icon name={icons.route}/>"Rounds"</Section>
+        <Section path="stations"><Icon name={icons.train_front}/>"Stations"</Section>
         <Section path="carriers"><Icon name={icons.bike}/>"Carriers"</Section>
         <Section path="repaint">
           <Icon name={icons.paintbrush}/>"Paint"

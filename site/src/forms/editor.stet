@@ -1,5 +1,5 @@
 // Which form is open. Any screen can open one, and the layout draws it.
-import ../rules/records { CarrierId, CustomerId, DoorId, RoundId, Side, TrainId }
+import ../rules/records { CarrierId, CustomerId, DoorId, RoundId, Side, StationId, TrainId }
 
 // An id of none is for a new record. A new door starts out on `round`.
 pub type Editor =
@@ -8,6 +8,7 @@ pub type Editor =
   | round(id: RoundId?, side: Side)
   | divide(RoundId)
   | train(TrainId?)
+  | station(StationId?)
   | door(id: DoorId?, side: Side, round: RoundId?)
 
 pub var current: Editor? = none

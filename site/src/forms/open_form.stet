@@ -4,6 +4,7 @@ import ./divide_form { DivideForm }
 import ./door_form { DoorForm }
 import ./editor
 import ./round_form { RoundForm }
+import ./station_form { StationForm }
 import ./train_form { TrainForm }
 
 pub view OpenForm() {
@@ -15,6 +16,7 @@ pub view OpenForm() {
     :round(id, side) => <RoundForm id={id} side={side}/>
     :divide(id) => <DivideForm id={id}/>
     :train(id) => <TrainForm id={id}/>
+    :station(id) => <StationForm id={id}/>
     :door(id, side, round) => <DoorForm id={id} side={side} first_round={round}/>
   }
 }

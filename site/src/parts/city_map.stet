@@ -1,6 +1,6 @@
 // The stations and trains on an outline of Mumbai, with one tin's route picked out.
 import ../rules/book { Book }
-import ../rules/records { Station, StationId, map_height, map_width }
+import ../rules/records { Spot, Station, StationId, map_height, map_width }
 import ../rules/route { Route }
 import ./map_shapes { Track }
 
@@ -79,8 +79,8 @@ view StationDot(station: Station, is_visited: Bool) {
 }
 
 // A tin that glides to wherever it's put.
-pub view Marker(station: Station) {
-  <g class="marker" style.translate="{station.spot.x}px {station.spot.y}px">
+pub view Marker(spot: Spot) {
+  <g class="marker" style.translate="{spot.x}px {spot.y}px">
     <circle r="23"/>
     <image href="/tin.svg" x="-62" y="-20" width="36" height="36"/>
   </g>

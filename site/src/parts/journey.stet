@@ -81,7 +81,7 @@ pub view Journey(book: Book, tin: Tin, children: view()) {
       aria-label="Map of the stations and trains"
     >
       if @step is some(current) and book.stations.get(current.near) is some(station) {
-        <Marker station={station}/>
+        <Marker spot={station.spot}/>
       }
     </CityMap>
   </div>

@@ -1,4 +1,5 @@
 // The places where tins part ways, and the one mark that's read at each.
+import ./book { Book }
 import ./day { Day, Tin }
 import ./lid { Slot }
 import ./marks { Mark }
@@ -69,4 +70,18 @@ pub fn piles(tins: [Tin], point: Point, trip: Trip) -> List<Pile> {
   }
 
   piles.values()
+}
+
+// The points at a station and on its rounds, in the order that a tin comes to them.
+pub fn points_from(book: Book, station: StationId) -> List<Point> {
+  var points: List<Point> = [:platform(station), :yard(station)]
+  for id, round in book.rounds {
+    if round.station != station { continue }
+    points.push(:street(id))
+    if round.side is :office {
+      points.extend(book.doors_on(id).map(door => Point.lobby(door)))
+    }
+  }
+
+  points
 }

@@ -22,8 +22,11 @@ fn Book.station_marks(self, except: StationId?) -> List<Mark> {
   @stations.filter((id, _) => except != id).values().map(station => station.mark)
 }
 
+pub fn Book.is_in_use(self, id: StationId) -> Bool {
+  @rounds.any((_, round) => round.station == id) or @trains.any((_, train) => train.calls.has(id))
+}
+
 pub fn Book.remove_station(edit self, id: StationId) {
-  if @rounds.any((_, round) => round.station == id) { fail Refusal.in_use }
-  if @trains.any((_, train) => train.calls.has(id)) { fail Refusal.in_use }
+  if @is_in_use(id) { fail Refusal.in_use }
   @stations.retain((other, _) => other != id)
 }

@@ -1,0 +1,53 @@
+// The piles at one sorting point.
+import ../rules/book { Book }
+import ../rules/records { Trip }
+import ../rules/sorting { Pile, Point, Way }
+import ../story
+import ../words
+import ./lid_art { Chip, LidArt }
+
+fn way_name(book: Book, way: Way) -> Text {
+  match way {
+    :train(hop) => "{words.train_name(book, hop.train)}, toward {words.station_name(book, hop.to)}"
+    :exit => "Out to the yard"
+    :round(round) => words.round_name(book, round)
+    :door(door) => words.door_name(book, door)
+    :owner(customer) => book.customers.get(customer)?.name else ""
+  }
+}
+
+pub view SortingTable(book: Book, point: Point, trip: Trip, piles: List<Pile>) {
+  slot = sorting.slot_read(point, trip)
+  paint = lid_art.paint_of(slot)
+
+  <section class="card">
+    <header>
+      <h2>{story.place_name(book, point)}</h2>
+      <small class="muted">"Read the {paint.name} mark: {slot.label.lower_ascii()}"</small>
+    </header>
+    for pile in piles {
+      <div class="pile">
+        <p>
+          for mark in pile.marks { <Chip mark={mark} paint={paint}/> }
+          <span class="way">{way_name(book, pile.way)}</span>
+          if point is not :lobby(_) {
+            <span class="muted">{pile.tins.size.with_noun("tin", "tins")}</span>
+          }
+        </p>
+        if point is not :lobby(_) {
+          <div class="tins">
+            for tin in pile.tins {
+              <a
+                href="/tins/{Int(tin.id)}"
+                title={tin.customer.name}
+                aria-label={tin.customer.name}
+              >
+                <LidArt lid={tin.lid} lit={[slot]}/>
+              </a>
+            }
+          </div>
+        }
+      </div>
+    }
+  </section>
+}

@@ -1,0 +1,61 @@
+import test_tabs { BrowserTab, css }
+import ../helpers { open_book, open_sample, outlook }
+import ../rules/book { Book }
+
+with test_tabs
+
+fn piles(tab: BrowserTab) -> List<Text> { tab.texts(css(".pile p")) }
+
+test "the junction's piles are shown for each trip" {
+  tab = open_sample("/stations")
+  expect tab.texts(css("h2"))
+    == ["Dadar platform", "Dadar yard", "Shivaji Park round", "Kohinoor lobby"]
+  expect piles(tab) == [
+    "CG Town, toward Church Gate 4 tins",
+    "DA Out to the yard 1 tin",
+    "1 Shivaji Park 1 tin",
+    "KO Kohinoor 1 tin",
+    "1 Bina",
+  ]
+  expect tab.texts(css(".lid .lit")) == ["CG", "CG", "CG", "CG", "DA", "1", "KO"]
+  tab.click("Back")
+  expect piles(tab) == ["AN Western, toward Andheri 4 tins", "KU Central, toward Kurla 1 tin"]
+}
+
+test "a station is picked from the list or the map, and stays after a reload" {
+  tab = open_sample("/stations")
+  tab.type("Station", "Kurla")
+  tab.reload()
+  expect piles(tab) == ["CG Central, toward Dadar 1 tin"]
+  tab.click(css(".target[cy='100']"))
+  expect piles(tab) == ["CG DA Western, toward Dadar 4 tins"]
+}
+
+test "a new mark for a station changes every lid that has it" {
+  tab = open_sample("/stations")
+  tab.type("Station", "Kurla")
+  tab.click("Edit")
+  tab.type("Mark", "an")
+  expect outlook(tab)[0].starts_with("A sorter couldn't tell that from AN")
+  tab.type("Mark", "k")
+  expect outlook(tab) == [
+    "2 codes change, keeping 12 of 14 marks.",
+    "KU-A-1/CG-1-ET-2 → K-A-1/CG-1-ET-2",
+    "KU-A-1/CG-2-BH-2 → K-A-1/CG-2-BH-2",
+  ]
+}
+
+test "the first station is placed by a click on the map, and can be removed again" {
+  tab = open_book(Book(), "/stations")
+  tab.click("Add a station")
+  tab.type("Name", "Vile Parle")
+  tab.click(css("dialog .map"))
+  tab.click("Save")
+  expect tab.texts(css(".station-mark")) == ["VP"]
+  middle = tab.attribute(css(".target"), "cx")?.to_int() else 0
+  expect 277 <= middle <= 283
+  expect tab.is_visible("No tins come through here in the morning.")
+  tab.click("Edit")
+  tab.click("Remove")
+  expect tab.has_text(css(".empty"), "There are no stations yet.")
+}
