@@ -5,6 +5,7 @@ import ./layout { Layout }
 import ./screens/carriers
 import ./screens/repaint
 import ./screens/rounds
+import ./screens/scheme
 import ./screens/stations
 import ./screens/tin
 import ./screens/tins

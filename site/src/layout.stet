@@ -39,6 +39,7 @@ pub view Layout(children: view()) {
             <span class="badge warning">"{state.repaints.size}"</span>
           }
         </Section>
+        <Section path="scheme"><Icon name={icons.book_open}/>"Scheme"</Section>
       </nav>
       <div class="row history">
         <button class="ghost" disabled={not state.can_undo} on.click={state.undo()}>

@@ -4,6 +4,7 @@ import ./rules/book { Book, Refusal }
 import ./rules/day { Status }
 import ./rules/records { CarrierId, Crew, DoorId, RoundId, StationId, TrainId, Trip }
 import ./rules/lid { Slot }
+import ./rules/marks { Alphabet }
 import ./rules/repaint { Effect }
 import ./rules/route { Gap }
 
@@ -79,4 +80,15 @@ pub fn crew_member(book: Book, id: CarrierId?) -> Text {
 
 pub fn station_names(book: Book) -> List<(StationId, Text)> {
   alphabetical(book.stations.map((id, station) => (id, station.name)))
+}
+
+pub fn describe_alphabet(alphabet: Alphabet) -> Text {
+  match alphabet {
+    :initials => "Initials of the name"
+    :letters => "Letters: A B C"
+    :numbers => "Numbers: 1 2 3"
+    :marathi => "Marathi: क ख ग"
+    :shapes => "Shapes: ● ▲ ■"
+    :own(marks) => if marks.is_empty() { "Our own" } else { "Our own: {marks.join(" ")}" }
+  }
 }

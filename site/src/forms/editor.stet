@@ -1,5 +1,6 @@
 // Which form is open. Any screen can open one, and the layout draws it.
 import ../rules/records { CarrierId, CustomerId, DoorId, RoundId, Side, StationId, TrainId }
+import ../rules/scheme { Kind }
 
 // An id of none is for a new record. A new door starts out on `round`.
 pub type Editor =
@@ -9,6 +10,7 @@ pub type Editor =
   | divide(RoundId)
   | train(TrainId?)
   | station(StationId?)
+  | alphabet(Kind)
   | door(id: DoorId?, side: Side, round: RoundId?)
 
 pub var current: Editor? = none

@@ -1,3 +1,4 @@
+import ./alphabet_form { AlphabetForm }
 import ./carrier_form { CarrierForm }
 import ./customer_form { CustomerForm }
 import ./divide_form { DivideForm }
@@ -17,6 +18,7 @@ pub view OpenForm() {
     :divide(id) => <DivideForm id={id}/>
     :train(id) => <TrainForm id={id}/>
     :station(id) => <StationForm id={id}/>
+    :alphabet(kind) => <AlphabetForm kind={kind}/>
     :door(id, side, round) => <DoorForm id={id} side={side} first_round={round}/>
   }
 }

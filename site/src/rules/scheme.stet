@@ -3,13 +3,13 @@ import json { Json }
 import ./marks { Alphabet }
 import ./records { Side }
 
-pub table Kind | usual: Alphabet {
-  station      | :initials
-  home_round   | :letters
-  home         | :numbers
-  office_round | :numbers
-  office       | :initials
-  tin          | :numbers
+pub table Kind | label: Str      | usual: Alphabet {
+  station      | "Stations"      | :initials
+  home_round   | "Home rounds"   | :letters
+  home         | "Homes"         | :numbers
+  office_round | "Office rounds" | :numbers
+  office       | "Offices"       | :initials
+  tin          | "Tin numbers"   | :numbers
 }
 
 pub fn Kind.of_round(side: Side) -> Kind {

@@ -1,0 +1,41 @@
+import test_tabs { css }
+import ../helpers { open_sample, outlook }
+
+with test_tabs
+
+test "a new alphabet needs no paint unless the old marks are redrawn" {
+  tab = open_sample("/scheme")
+  tab.click("Change marks for Home rounds")
+  tab.click("Shapes: ● ▲ ■")
+  expect outlook(tab) == ["No codes change."]
+  tab.click("Redraw the marks that are already in use")
+  expect outlook(tab)[..2]
+    == ["6 codes change, keeping 36 of 42 marks.", "AN-A-1/CG-1-ET-1 → AN-●-1/CG-1-ET-1"]
+  expect outlook(tab).last() == "and 3 more"
+  tab.click("Save")
+  expect tab.texts(css("figcaption")) == ["AN-●-1/CG-1-ET-1"]
+  expect tab.texts(css("nav .badge")) == ["6"]
+}
+
+test "the service's own marks are checked, kept and then issued" {
+  tab = open_sample("/scheme")
+  tab.click("Change marks for Tin numbers")
+  tab.click("Our own")
+  expect outlook(tab) == ["Type some marks, with spaces between them."]
+  tab.type("Our marks, in order", "x long")
+  expect outlook(tab)[0].starts_with("A mark has up to 3")
+  tab.type("Our marks, in order", "x, y z")
+  tab.click("Save")
+  tab.click("Change marks for Tin numbers")
+  expect tab.is_checked("Our own") and tab.value("Our marks, in order") == "X Y Z"
+  tab.click("Redraw the marks that are already in use")
+  tab.click("Save")
+  tab.visit("/tins")
+  expect tab.texts(css("tbody .paint-black")) == ["X", "X", "X", "X", "Y", "Y"]
+}
+
+test "pointing at a kind of mark lights it on the lid" {
+  tab = open_sample("/scheme")
+  tab.hover(css(".kind strong", text: "Stations"))
+  expect tab.texts(css(".lid .lit")) == ["AN", "CG"]
+}
