@@ -9,6 +9,7 @@ import ./screens/scheme
 import ./screens/stations
 import ./screens/tin
 import ./screens/tins
+import ./screens/today
 
 view Missing(error: CallError) at else in Layout {
   <title>"Not in the book"</title>

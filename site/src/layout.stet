@@ -29,17 +29,18 @@ pub view Layout(children: view()) {
     <header>
       <a class="brand" href="/"><img src="/tin.svg" alt="" width="28" height="28"/>"Code Book"</a>
       <nav>
-        <Section path="tins"><Icon name={icons.cylinder}/>"Tins"</Section>
-        <Section path="rounds"><Icon name={icons.route}/>"Rounds"</Section>
-        <Section path="stations"><Icon name={icons.train_front}/>"Stations"</Section>
-        <Section path="carriers"><Icon name={icons.bike}/>"Carriers"</Section>
-        <Section path="repaint">
+        <Section href="/"><Icon name={icons.sun}/>"Today"</Section>
+        <Section href="/tins"><Icon name={icons.cylinder}/>"Tins"</Section>
+        <Section href="/rounds"><Icon name={icons.route}/>"Rounds"</Section>
+        <Section href="/stations"><Icon name={icons.train_front}/>"Stations"</Section>
+        <Section href="/carriers"><Icon name={icons.bike}/>"Carriers"</Section>
+        <Section href="/repaint">
           <Icon name={icons.paintbrush}/>"Paint"
           if not state.repaints.is_empty() {
             <span class="badge warning">"{state.repaints.size}"</span>
           }
         </Section>
-        <Section path="scheme"><Icon name={icons.book_open}/>"Scheme"</Section>
+        <Section href="/scheme"><Icon name={icons.book_open}/>"Scheme"</Section>
       </nav>
       <div class="row history">
         <button class="ghost" disabled={not state.can_undo} on.click={state.undo()}>
@@ -56,10 +57,10 @@ pub view Layout(children: view()) {
   </div>
 }
 
-view Section(path: Str, children: view()) {
-  is_here = (router.segments().first() else "") == path
+view Section(href: Href, children: view()) {
+  is_here = "/{router.segments().first() else ""}" == "{href}"
 
-  <a href="/{path}" aria-current={if is_here { "page" }}>
+  <a href={href} aria-current={if is_here { "page" }}>
     children()
   </a>
 }

@@ -1,0 +1,102 @@
+// What the organizer has to see to, each with a way to mend it.
+import icons { Icon }
+import ../forms/editor { Editor }
+import ../rules/book { Book }
+import ../rules/day { Day }
+import ../rules/loads { Load }
+import ../rules/records { CarrierId, RoundId, Trip }
+import ../rules/route { Gap }
+import ../state
+import ../words
+
+// Tins that are held up by the same gap are one matter.
+fn holdups(day: Day) -> Map<(Trip, Gap), Int> {
+  var counts = Map<(Trip, Gap), Int>()
+  for tin in day.tins {
+    if tin.status is :flagged(trip, gap) { counts.increment((trip, gap)) }
+  }
+
+  counts
+}
+
+// The carrier's round with the most lids, of those that can be divided.
+fn round_to_divide(book: Book, carrier: CarrierId) -> RoundId? {
+  theirs = book.rounds.filter((id, round) => {
+    (round.crew.out == carrier or round.crew.back == carrier) and book.doors_on(id).size > 1
+  })
+
+  theirs.keys().max_by(id => book.lids_at(book.doors_on(id)))
+}
+
+const holdups_shown = 6
+
+pub view Attention() {
+  live gaps = holdups(state.day).into_list()
+  live overloaded = state.loads.filter(load => load.is_over())
+  live unlisted = @gaps[min(@gaps.size, holdups_shown)..].sum(it => it.1)
+
+  <ul class="matters" aria-label="Needs attention" tabindex="-1">
+    for (cause, count) in @gaps[..min(@gaps.size, holdups_shown)] key cause {
+      <Holdup trip={cause.0} gap={cause.1} count={count}/>
+    }
+    if @unlisted > 0 {
+      <li class="urgent">
+        <Icon name={icons.flag}/>
+        <p>"{@unlisted.with_noun("more tin is", "more tins are")} flagged."</p>
+        <a class="button small" href="/tins">"See the tins"</a>
+      </li>
+    }
+    for load in @overloaded { <Overload load={load}/> }
+    if not state.repaints.is_empty() {
+      <li>
+        <Icon name={icons.paintbrush}/>
+        <p>"{state.repaints.size.with_noun("lid is", "lids are")} waiting for paint."</p>
+        <a class="button small" href="/repaint">"See the lids"</a>
+      </li>
+    }
+    if @gaps.is_empty() and @overloaded.is_empty() and state.repaints.is_empty() {
+      <li class="calm">
+        <Icon name={icons.circle_check}/>
+        <p>
+          "Every active tin has its way out and back, every lid is right, and nobody has too much."
+        </p>
+      </li>
+    }
+  </ul>
+}
+
+view Holdup(trip: Trip, gap: Gap, count: Int) {
+  <li class="urgent">
+    <Icon name={icons.flag}/>
+    <p>
+      "{count.with_noun("tin is", "tins are")} flagged. {words.explain_gap(state.book, trip, gap)}"
+    </p>
+    match gap {
+      :no_round(id) => if state.book.doors.get(id) is some(door) {
+        <Mend opens={:door(id, door.side, none)}>"Find a round"</Mend>
+      }
+      :no_carrier(id) => if state.book.rounds.get(id) is some(round) {
+        <Mend opens={:round(id, round.side)}>"Find a carrier"</Mend>
+      }
+      :no_train(_, _) => <a class="button small" href="/rounds?of=trains">"See the trains"</a>
+    }
+  </li>
+}
+
+view Overload(load: Load) {
+  <li>
+    <Icon name={icons.weight}/>
+    <p>
+      "{words.carrier_name(state.book, load.carrier)} has {load.heaviest()} tins, and can take {load.limit}."
+    </p>
+    if round_to_divide(state.book, load.carrier) is some(round) {
+      <Mend opens={:divide(round)}>"Divide round"</Mend>
+    } else {
+      <a class="button small" href="/carriers">"See the loads"</a>
+    }
+  </li>
+}
+
+view Mend(opens: Editor, children: view()) {
+  <button class="small" on.click={editor.open(opens)}>children()</button>
+}

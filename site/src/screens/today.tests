@@ -1,0 +1,59 @@
+import test_tabs { BrowserTab, css, open_tab }
+import ../helpers { open_book, open_sample }
+import ../rules/book { Book }
+import ../rules/sample { carrier, sample_book }
+
+with test_tabs
+
+fn matters(tab: BrowserTab) -> List<Text> { tab.texts(css(".matters p")) }
+
+test "a first visit's three matters can all be seen to from the first screen" {
+  tab = open_tab("/")
+  expect tab.texts(css(".totals dd")) == ["57", "3", "1"]
+  expect matters(tab) == [
+    "1 tin is flagged. No round calls at Juhu Tara Court.",
+    "Ganpat Medge has 17 tins, and can take 10.",
+    "2 lids are waiting for paint.",
+  ]
+  tab.click("Find a round")
+  tab.type("Round", "Andheri: Versova")
+  tab.click("Save")
+  tab.click("Divide round")
+  tab.type("Carrier out", "Raghu Thorat")
+  tab.click("Divide")
+  tab.click("See the lids")
+  tab.click("All painted")
+  tab.click("Today")
+  expect tab.texts(css(".totals dd")) == ["58", "3", "0"]
+  expect tab.count(css(".matters li")) == 1 and tab.count(css(".calm")) == 1
+}
+
+test "tins that are held up by one absence are one matter, and a stand-in mends it" {
+  var book = sample_book()
+  book.set_away(carrier(book, "Tukaram"), true)
+  tab = open_book(book, "/")
+  expect tab.texts(css(".totals dd")) == ["2", "1", "3"]
+  expect matters(tab) == ["3 tins are flagged. Nobody is working Nariman Point in the morning."]
+  tab.click("Find a carrier")
+  tab.type("Carrier out", "Baban")
+  tab.click("Save")
+  expect tab.texts(css(".totals dd")) == ["5", "1", "0"]
+}
+
+test "showing another tin passes over the paused one, and comes round again" {
+  tab = open_sample("/")
+  for name in ["Asha", "Bina", "Chetan", "Dev", "Esha", "Asha"] {
+    expect tab.texts(css("h2")) == ["{name}'s tin"]
+    tab.click("Show another")
+  }
+}
+
+test "an empty book shows where to begin" {
+  tab = open_book(Book(), "/")
+  tab.click("Enter your carriers")
+  tab.click("Add a carrier")
+  tab.type("Name", "Sopan")
+  tab.click("Save")
+  tab.click("Today")
+  expect tab.texts(css("li:has(.badge) a")) == ["Enter your carriers"]
+}
