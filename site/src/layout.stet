@@ -51,7 +51,14 @@ pub view Layout(children: view()) {
         </button>
       </div>
     </header>
-    <main class="flow">children()</main>
+    <main class="flow">
+      if state.is_unreadable {
+        <p class="alert danger" role="alert">
+          "The book that's saved in this browser can't be read, so this is the example. Open a downloaded copy under Scheme, if you have one."
+        </p>
+      }
+      children()
+    </main>
     <OpenForm/>
     <toasts.ToastList/>
   </div>

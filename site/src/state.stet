@@ -22,6 +22,9 @@ pub live day = Day(@book)
 pub live repaints = repaint.repaints(@day)
 pub live loads = loads.loads(@day)
 
+pub live is_unreadable = @store.is_unreadable
+pub live is_untouched = @store.found is none
+
 pub live can_undo = @history.can_undo()
 pub live can_redo = @history.can_redo()
 

@@ -1,4 +1,5 @@
 // Which form is open. Any screen can open one, and the layout draws it.
+import ../rules/book { Book }
 import ../rules/records { CarrierId, CustomerId, DoorId, RoundId, Side, StationId, TrainId }
 import ../rules/scheme { Kind }
 
@@ -10,8 +11,9 @@ pub type Editor =
   | divide(RoundId)
   | train(TrainId?)
   | station(StationId?)
-  | alphabet(Kind)
   | door(id: DoorId?, side: Side, round: RoundId?)
+  | alphabet(Kind)
+  | replace(question: Text, book: Book)
 
 pub var current: Editor? = none
 

@@ -4,6 +4,7 @@ import ./customer_form { CustomerForm }
 import ./divide_form { DivideForm }
 import ./door_form { DoorForm }
 import ./editor
+import ./replace_form { ReplaceForm }
 import ./round_form { RoundForm }
 import ./station_form { StationForm }
 import ./train_form { TrainForm }
@@ -18,7 +19,8 @@ pub view OpenForm() {
     :divide(id) => <DivideForm id={id}/>
     :train(id) => <TrainForm id={id}/>
     :station(id) => <StationForm id={id}/>
-    :alphabet(kind) => <AlphabetForm kind={kind}/>
     :door(id, side, round) => <DoorForm id={id} side={side} first_round={round}/>
+    :alphabet(kind) => <AlphabetForm kind={kind}/>
+    :replace(question, book) => <ReplaceForm question={question} book={book}/>
   }
 }

@@ -6,6 +6,7 @@ import ../rules/lid { Half, Lid, Slot }
 import ../rules/scheme { Kind, Scheme }
 import ../state
 import ../words
+import ./backups { Backups }
 
 table slot_of(kind: Kind) -> Slot {
   :station      => :office_station
@@ -81,4 +82,5 @@ view SchemeScreen() at "/scheme" in Layout {
       }
     </ul>
   </div>
+  <Backups/>
 }

@@ -6,6 +6,7 @@ import ../rules/day { Day, Tin }
 import ../rules/records { CustomerId, Side }
 import ../state
 import ./attention { Attention }
+import ./backups
 
 // The travelling tin that comes after this one in the book, or else the first.
 fn next_to_follow(day: Day, after: CustomerId?) -> Tin? {
@@ -20,6 +21,12 @@ view Today() at "/" in Layout {
     <hgroup>
       <h1>"Lunch Tin Code Book"</h1>
       <p>"Seven painted marks take each lunch across Mumbai, and bring the tin home again."</p>
+      if state.is_untouched {
+        <p>
+          "This is an example to try. "
+          <button class="link" on.click={backups.offer_empty_book()}>"Start your own book"</button>
+        </p>
+      }
     </hgroup>
     if not state.day.tins.is_empty() { <Totals day={state.day}/> }
   </header>

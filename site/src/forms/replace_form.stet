@@ -1,0 +1,23 @@
+import widgets/dialog
+import ../rules/book { Book }
+import ../state
+import ./editor
+
+// Asks before another book takes this one's place.
+pub view ReplaceForm(question: Str, book: Book) {
+  fn accept() {
+    state.make_or_warn(:replace(book))
+    editor.close()
+  }
+
+  <dialog.AlertDialog class="confirm" aria-label={question} on.close={editor.close()}>
+    <h2>{question}</h2>
+    <p>
+      "It has {book.customers.size.with_noun("customer", "customers")}, and replaces a book with {state.book.customers.size}. Undo brings that back, until the page is closed or reloaded."
+    </p>
+    <div class="confirm-buttons">
+      <button on.click={editor.close()}>"Cancel"</button>
+      <button class="danger" on.click={accept()}>"Replace the book"</button>
+    </div>
+  </dialog.AlertDialog>
+}

@@ -1,0 +1,59 @@
+// The book is only in this browser, so it can be saved to a file and opened again.
+import browser
+import icons { Icon }
+import json
+import locale
+import uploads
+import widgets/toasts
+import ../forms/editor
+import ../rules/book { Book }
+import ../rules/example { example_book }
+import ../state
+
+fn download() {
+  name = if locale.local_date(Clock.now()) is some(today) {
+    "code-book-{today}.json"
+  } else {
+    "code-book.json"
+  }
+
+  Files.download(File([json.encode(state.book)], name))
+}
+
+action open_file(file: File) {
+  skip if running
+
+  opened = json.try_decode<Book>(await Files.read_text(file) else "") else return toasts.show(
+    "That file isn't a code book, or it breaks the book's rules. Nothing has changed.",
+    kind: :error,
+  )
+
+  editor.open(:replace("Open the book in {Files.name(file)}?", opened))
+}
+
+pub fn offer_empty_book() { editor.open(:replace("Start an empty book?", Book())) }
+
+fn offer_example() {
+  editor.open(:replace("Go back to the example?", example_book()))
+}
+
+pub view Backups() {
+  <section>
+    <hgroup>
+      <h2>"Keeping the book"</h2>
+      <p>"It's saved in this browser as you go, and nowhere else. Download a copy now and then."</p>
+    </hgroup>
+    <div class="row">
+      <button on.click={download()}><Icon name={icons.download}/>"Download a copy"</button>
+      <uploads.FileButton
+        accept=".json,application/json"
+        multiple={false}
+        on.files={for file in value { open_file(file) }}
+      >
+        <Icon name={icons.folder_open}/>"Open a copy"
+      </uploads.FileButton>
+      <button class="ghost" on.click={offer_empty_book()}>"Start an empty book"</button>
+      <button class="ghost" on.click={offer_example()}>"Go back to the example"</button>
+    </div>
+  </section>
+}
