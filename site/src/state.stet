@@ -2,9 +2,10 @@
 import storage
 import extra/undo
 import widgets/toasts
-import ./rules/book { Book, Refusal }
+import ./rules/book { Book }
 import ./rules/change { Change, changed }
 import ./rules/day { Day }
+import ./rules/effect { Effect }
 import ./rules/example { example_book }
 import ./rules/loads
 import ./rules/repaint
@@ -28,14 +29,26 @@ pub live is_untouched = @store.found is none
 pub live can_undo = @history.can_undo()
 pub live can_redo = @history.can_redo()
 
-pub fn make(change: Change) fails Refusal {
-  before = @store.change(book => replace(edit book, changed(book, change)))
-  if before != @book { @history.record(before) }
-}
+// Makes a change, and says `done` along with any work that it leaves. Returns false if it's
+// refused.
+pub fn make(change: Change, done: Str = "") -> ignorable Bool {
+  before = @store.change(book => replace(edit book, changed(book, change))) catch refusal {
+    toasts.show(words.explain_refusal(refusal), kind: :error)
+    return false
+  }
 
-// For a button that has no form in which to show a refusal.
-pub fn make_or_warn(change: Change) {
-  make(change) catch refusal { toasts.show(words.explain_refusal(refusal), kind: :error) }
+  if before != @book { @history.record(before) }
+
+  // Two different books can't be compared tin by tin.
+  news = if change is :replace(_) {
+    ""
+  } else {
+    words.news(@book, Effect(Day(before), @day), @repaints.size)
+  }
+
+  message = "{done} {news}"
+  if not message.is_blank() { toasts.show(message.trim()) }
+  true
 }
 
 pub fn undo() {

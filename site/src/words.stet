@@ -3,9 +3,9 @@ import locale
 import ./rules/book { Book, Refusal }
 import ./rules/day { Status }
 import ./rules/records { CarrierId, Crew, DoorId, RoundId, StationId, TrainId, Trip }
+import ./rules/effect { Effect }
 import ./rules/lid { Slot }
 import ./rules/marks { Alphabet }
-import ./rules/repaint { Effect }
 import ./rules/route { Gap }
 
 // A view can be drawn for a moment after its record has gone, so none of these insists on one.
@@ -66,6 +66,22 @@ pub fn summarize(effect: Effect) -> Text {
   all_marks = altered.size * Slot.all.size
   kept = all_marks - altered.sum(job => job.slots().size)
   "{altered.size.with_noun("code changes", "codes change")}, keeping {kept} of {all_marks} marks."
+}
+
+// The work that a change has left for the organizer.
+pub fn news(book: Book, effect: Effect, lids_waiting: Int) -> Text {
+  var sentences = List<Text>()
+  if not effect.codes.is_empty() and lids_waiting > 0 {
+    sentences.push("{lids_waiting.with_noun("lid is", "lids are")} waiting for paint.")
+  }
+
+  if not effect.flagged.is_empty() {
+    sentences.push("That flags {effect.flagged.size.with_noun("tin", "tins")}.")
+  }
+
+  overloaded = effect.overloaded.map(load => carrier_name(book, load.carrier))
+  if not overloaded.is_empty() { sentences.push("Too many tins for {overloaded.join(", ")}.") }
+  sentences.join(" ")
 }
 
 pub fn describe_crew(book: Book, crew: Crew) -> Text {

@@ -1,13 +1,12 @@
 // The dialog round every form. It shows what the change would do to the tins as it's filled in.
 import widgets/dialog
-import widgets/toasts
-import ../parts/lid_art { Code }
 import ../rules/change { Change, changed }
 import ../rules/day { Day }
-import ../rules/repaint { Effect }
+import ../rules/effect { Effect }
 import ../state
 import ../words
 import ./editor
+import ./preview { Preview }
 
 // A form's fields fail with this until they add up to a change.
 pub data Unfinished { message: Text }
@@ -31,7 +30,7 @@ fn outlook_of(today: Day, proposal: Proposal) -> Outlook {
         return :refused(words.explain_refusal(refusal))
       }
 
-      :accepted(repaint.effect(today, Day(after)))
+      :accepted(Effect(today, Day(after)))
     }
   }
 }
@@ -47,12 +46,7 @@ pub view ChangeForm(
   live outlook = outlook_of(state.day, proposal)
 
   fn finish(change: Change, done: Str) {
-    lids_before = copy state.repaints
-    state.make(change) catch _ { return }
-    editor.close()
-    waiting = state.repaints.size.with_noun("lid is", "lids are")
-    is_news = state.repaints != lids_before and not state.repaints.is_empty()
-    toasts.show(if is_news { "{done} {waiting} waiting for paint." } else { done })
+    if state.make(change, done: done) { editor.close() }
   }
 
   // A click outside would lose what has been typed, so only Cancel and Escape close it.
@@ -60,7 +54,7 @@ pub view ChangeForm(
     <form
       on.submit={
         @was_submitted = true
-        if proposal is :ready(change) { finish(change, "Saved.") }
+        if proposal is :ready(change) and @outlook is :accepted(_) { finish(change, "Saved.") }
       }
     >
       <h2>{title}</h2>
@@ -91,32 +85,4 @@ pub view ChangeForm(
       </footer>
     </form>
   </dialog.AlertDialog>
-}
-
-const codes_shown = 3
-
-view Preview(effect: Effect) {
-  <p>{words.summarize(effect)}</p>
-  for job in effect.codes[..min(effect.codes.size, codes_shown)] {
-    <p class="becomes">
-      if job.was is some(was) {
-        <Code lid={was}/>" → " <Code lid={job.now} lit={job.slots()}/>
-      } else {
-        <Code lid={job.now}/>
-      }
-    </p>
-  }
-  if effect.codes.size > codes_shown {
-    <p class="muted">"and {effect.codes.size - codes_shown} more"</p>
-  }
-  if not effect.flagged.is_empty() {
-    <p class="danger">
-      "{effect.flagged.size.with_noun("tin", "tins")} would be flagged, with no way out and back."
-    </p>
-  }
-  if not effect.mended.is_empty() {
-    <p class="success">
-      "{effect.mended.size.with_noun("flagged tin", "flagged tins")} could travel again."
-    </p>
-  }
 }

@@ -12,11 +12,19 @@ test "a new customer's code is shown before it's issued" {
   tab.type("Home", "gokul")
   tab.type("Office", "Exp")
   tab.click(css("[role=option]", showing: "Express Towers"))
-  expect outlook(tab) == ["1 new code is issued.", "AN-A-3/CG-1-ET-3"]
+  expect outlook(tab) == [
+    "1 new code is issued.",
+    "AN-A-3/CG-1-ET-3",
+    "Ganpat would have 5 tins, and can take 4.",
+    "Vitthal would have 5 tins, and can take 4.",
+    "Kisan would have 5 tins, and can take 4.",
+  ]
   tab.click("Save")
   expect tab.texts(css("tbody tr:last-child td"))
     == ["Gita", "AN-A-3/CG-1-ET-3", "Gokul", "Express Towers", "Travelling"]
-  expect tab.is_visible("Saved. 1 lid is waiting for paint.")
+  expect tab.is_visible(
+    "Saved. 1 lid is waiting for paint. Too many tins for Ganpat, Vitthal, Kisan."
+  )
 }
 
 test "a move to a new home shows which marks change" {

@@ -6,7 +6,7 @@ import ./editor
 // Asks before another book takes this one's place.
 pub view ReplaceForm(question: Str, book: Book) {
   fn accept() {
-    state.make_or_warn(:replace(book))
+    state.make(:replace(book))
     editor.close()
   }
 

@@ -34,6 +34,13 @@ test "calls are put in order by the keys, and a train that runs the wrong way fl
   expect outlook(tab).has("1 tin would be flagged, with no way out and back.")
 }
 
+test "removing a train says how many tins it strands" {
+  tab = open_sample("/rounds?of=trains")
+  tab.click("Edit Western")
+  tab.click("Remove")
+  expect tab.is_visible("Removed. That flags 4 tins.")
+}
+
 test "a call can be dropped, and a train removed" {
   tab = open_sample("/rounds?of=trains")
   tab.click("Edit Town")

@@ -26,7 +26,9 @@ pub data Load { key carrier: CarrierId, out: Int, back: Int, limit: Int }
 
 pub fn Load.heaviest(self) -> Int { max(@out, @back) }
 
-pub fn Load.is_over(self) -> Bool { @heaviest() > @limit }
+pub fn Load.excess(self) -> Int { max(@heaviest() - @limit, 0) }
+
+pub fn Load.is_over(self) -> Bool { @excess() > 0 }
 
 pub fn loads(day: Day) -> List<Load> {
   day.book.carriers.map((id, carrier) => Load {

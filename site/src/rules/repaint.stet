@@ -1,4 +1,4 @@
-// What has to be painted, and what a change to the book would cost in paint.
+// What has to be painted.
 import ./day { Day, Tin }
 import ./lid { Lid, Slot }
 import ./records { CustomerId }
@@ -34,24 +34,4 @@ pub fn repaint_for(tin: Tin) -> Repaint? {
   now = try tin.lid
   if tin.customer.painted == now { return none }
   Repaint { id: tin.id, was: tin.customer.painted, now }
-}
-
-// What a change does to the tins, to show before it's made.
-pub data Effect { codes: List<Repaint>, flagged: List<CustomerId>, mended: List<CustomerId> }
-
-pub fn effect(before: Day, after: Day) -> Effect {
-  earlier = Map.of(before.tins, tin => (tin.id, tin))
-  var effect = Effect { codes: [], flagged: [], mended: [] }
-  for tin in after.tins {
-    was: read Tin? = earlier.get(tin.id)
-    if tin.lid is some(now) and was?.lid != now {
-      effect.codes.push(Repaint { id: tin.id, was: was?.lid, now })
-    }
-
-    was_flagged = was?.status is some(:flagged(_, _))
-    if tin.status is :flagged(_, _) and not was_flagged { effect.flagged.push(tin.id) }
-    if tin.status is :travelling(_, _) and was_flagged { effect.mended.push(tin.id) }
-  }
-
-  effect
 }

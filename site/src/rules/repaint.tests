@@ -70,12 +70,3 @@ test "the suggested division is by lids, and not by doors" {
   expect suggested.map(id => book.doors[id].name) == ["Shanti Niwas", "Gokul"]
   expect book.even_division(sample.round(book, "Fort")) == []
 }
-
-test "an effect names the tins that a change would flag, or mend" {
-  var book = sample_book()
-  before = Day(book)
-  book.set_away(sample.carrier(book, "Baban"), true)
-  dev = sample.customer(book, "Dev")
-  expect effect(before, Day(book)) == Effect { codes: [], flagged: [dev], mended: [] }
-  expect effect(Day(book), before) == Effect { codes: [], flagged: [], mended: [dev] }
-}

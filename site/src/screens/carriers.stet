@@ -72,7 +72,7 @@ view Carriers() at "/carriers" in Layout {
           role="switch"
           aria-label="{row.name} is away"
           checked={row.is_away}
-          on.change={state.make_or_warn(:away(id, checked))}
+          on.change={state.make(:away(id, checked))}
         />
       }
     }

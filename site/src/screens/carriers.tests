@@ -36,6 +36,7 @@ test "a carrier who's away holds back the tins that need them" {
   tab = open_sample("/carriers")
   tab.click("Tukaram is away")
   expect column(tab, 3) == ["1 of 4", "2 of 4", "1 of 4", "1 of 4", "0 of 4", "0 of 4", "2 of 4"]
+  expect tab.is_visible("That flags 3 tins.")
   tab.click("Undo")
   expect not tab.is_checked("Tukaram is away")
 }

@@ -25,9 +25,7 @@ view RepaintScreen() at "/repaint" in Layout {
       <button class="no-print" on.click={Window.print()}>
         <Icon name={icons.printer}/>"Print"
       </button>
-      <button class="primary no-print" on.click={state.make_or_warn(:paint(@jobs))}>
-        "All painted"
-      </button>
+      <button class="primary no-print" on.click={state.make(:paint(@jobs))}>"All painted"</button>
     }
   </header>
   if @jobs.is_empty() {
@@ -73,7 +71,7 @@ view Job(job: Repaint) {
     <button
       class="no-print"
       aria-label="Painted for {customer.name}"
-      on.click={state.make_or_warn(:paint([job]))}
+      on.click={state.make(:paint([job]))}
     >
       <Icon name={icons.check}/>"Painted"
     </button>

@@ -22,7 +22,7 @@ view TinScreen(id: Int) at "/tins/{id}" in Layout {
           "From {words.door_name(state.book, customer.home)} to {words.door_name(state.book, customer.office)}"
         </p>
       </hgroup>
-      <button on.click={state.make_or_warn(:pause(tin.id, not customer.is_paused))}>
+      <button on.click={state.make(:pause(tin.id, not customer.is_paused))}>
         if customer.is_paused { "Resume" } else { "Pause" }
       </button>
       <button class="primary" on.click={editor.open(:customer(tin.id))}>"Move or rename"</button>
@@ -47,8 +47,6 @@ view PaintNotice(job: Repaint) {
         "The lid hasn't been painted yet."
       }
     </span>
-    <button class="small end" on.click={state.make_or_warn(:paint([job]))}>
-      "It's painted now"
-    </button>
+    <button class="small end" on.click={state.make(:paint([job]))}>"It's painted now"</button>
   </div>
 }
