@@ -7,18 +7,34 @@ import ../parts/lid_art { Code }
 import ../parts/status { StatusBadge }
 import ../rules/book { Book }
 import ../rules/day { Tin }
+import ../rules/lid { Lid }
 import ../rules/records { CustomerId }
 import ../state
 import ../words
 
-data Row { id: Int, name: Text, code: Text, home: Text, office: Text, status: Text }
+data Row {
+  id: Int,
+  name: Text,
+  code: Text,
+  old_paint: Text,
+  home: Text,
+  office: Text,
+  status: Text,
+}
+
 pub Row is fields.Fields
+
+// A stray tin has to be found by what's really on it, even if that's out of date.
+fn old_paint(tin: Tin) -> Lid? {
+  if tin.customer.painted == tin.lid { none } else { tin.customer.painted }
+}
 
 fn row_of(book: Book, tin: Tin) -> Row {
   Row {
     id: Int(tin.id),
     name: tin.customer.name,
     code: tin.lid?.code() else "",
+    old_paint: old_paint(tin)?.code() else "",
     home: words.door_name(book, tin.customer.home),
     office: words.door_name(book, tin.customer.office),
     status: words.status_name(tin.status),
@@ -29,7 +45,7 @@ view Tins() at "/tins" in Layout {
   live rows = state.day.tins.map(tin => row_of(state.book, tin))
   live columns = [
     data_table.column("name", "Customer"),
-    data_table.column("code", "Code"),
+    data_table.column("code", "Code", also_shows: ["old_paint"]),
     data_table.column("home", "Home"),
     data_table.column("office", "Office"),
     data_table.column("status", "Status", filter: true),
@@ -49,7 +65,12 @@ view Tins() at "/tins" in Layout {
       tin = state.day.tin(CustomerId(row.id)) else return
       match field {
         "name" => <a class="row-link" href="/tins/{row.id}">{row.name}</a>
-        "code" => <Code lid={tin.lid}/>
+        "code" => <div>
+          <Code lid={tin.lid}/>
+          if old_paint(tin) is some(lid) {
+            <small class="old-paint">"Lid says {lid.code()}"</small>
+          }
+        </div>
         "status" => <StatusBadge status={tin.status}/>
         else => "{@table.cell_text(row, field)}"
       }

@@ -1,5 +1,7 @@
 import test_tabs { css, wait }
 import ../helpers { open_book, open_sample }
+import ../rules/records { Spot }
+import ../rules/sample
 
 with test_tabs
 
@@ -15,6 +17,16 @@ test "a stray tin is found by part of its code" {
   tab.type(css("input[type=search]"), "cg-1-et")
   wait(1s)
   expect tab.texts(css("tbody .row-link")) == ["Asha", "Esha"]
+}
+
+test "a stray tin is found by its old paint too" {
+  var book = sample.sample_book()
+  book.save_station(sample.station(book, "Kurla"), "Kurla", Spot { x: 0, y: 0 }, picked: "X")
+  tab = open_book(book, "/tins")
+  tab.type(css("input[type=search]"), "KU-A-1/CG-1")
+  wait(1s)
+  expect tab.texts(css("tbody .row-link")) == ["Esha"]
+  expect tab.texts(css(".old-paint")) == ["Lid says KU-A-1/CG-1-ET-2"]
 }
 
 test "an empty book says that it has no customers" {

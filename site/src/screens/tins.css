@@ -1,0 +1,1 @@
+.old-paint { display: block; color: var(--muted-foreground) }
