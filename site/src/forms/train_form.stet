@@ -13,11 +13,14 @@ pub view TrainForm(id: TrainId?) {
   live saved = entry.record(state.book.trains, id)
   var name = @saved?.name else ""
   var calls: List<StationId> = @saved?.calls else []
+  var next_call: StationId? = none
   var crew = @saved?.crew else Crew {}
 
+  // A station that's been chosen counts, even if Add call wasn't pressed.
+  live all_calls = if @next_call is some(station) { @calls + [station] } else { @calls }
   live proposal = propose(() => :train(id, Train {
     name: read_name(@name, "the train"),
-    calls: @calls,
+    calls: @all_calls,
     crew: @crew,
   }))
 
@@ -33,13 +36,12 @@ pub view TrainForm(id: TrainId?) {
     removal={@removal}
   >
     <label>"Name" <input autocomplete="off" value={edit @name}/></label>
-    <CallsField calls={edit @calls}/>
+    <CallsField calls={edit @calls} chosen={edit @next_call}/>
     <CrewFields crew={edit @crew}/>
   </ChangeForm>
 }
 
-view CallsField(edit calls: List<StationId>) {
-  var chosen: StationId? = none
+view CallsField(edit calls: List<StationId>, edit chosen: StationId?) {
   live rows = @calls.map(station => Call { station, name: words.station_name(state.book, station) })
 
   fn add_chosen() {

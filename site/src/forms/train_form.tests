@@ -34,6 +34,14 @@ test "calls are put in order by the keys, and a train that runs the wrong way fl
   expect outlook(tab).has("1 tin would be flagged, with no way out and back.")
 }
 
+test "a last call that's chosen but not added isn't lost" {
+  tab = open_sample("/rounds?of=trains")
+  tab.click("Edit Western")
+  tab.type("Next call", "Church Gate")
+  tab.click("Save")
+  expect tab.texts(css(".calls"))[0] == "Andheri → Dadar → Church Gate"
+}
+
 test "removing a train says how many tins it strands" {
   tab = open_sample("/rounds?of=trains")
   tab.click("Edit Western")
