@@ -17,7 +17,8 @@
 }
 
 h1 { font-size: 2rem }
-h2 { font-size: 1.3rem }
+h2 { font-family: var(--font-heading); font-size: 1.4rem }
+h2 a:not(:hover) { color: inherit; text-decoration: none }
 
 .brand { font-family: var(--font-heading); font-size: 1.25rem }
 
@@ -45,7 +46,7 @@ h2 { font-size: 1.3rem }
 .cards > li { margin: 0; break-inside: avoid }
 .cards > .card { display: flex; flex-direction: column; gap: .75rem }
 .cards > .add { display: grid; place-items: center; min-height: 8rem; padding: 1rem; border: 1px dashed var(--border); border-radius: var(--radius) }
-.cards h2, .cards h3 { font-size: 1.15rem }
+.cards h2 { margin: 0; font-size: 1.3rem }
 
 .beside-map { display: grid; grid-template-columns: minmax(0, 1fr) minmax(0, 1fr); gap: 2rem; align-items: start }
 

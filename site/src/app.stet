@@ -11,7 +11,7 @@ import ./screens/tin
 import ./screens/tins
 import ./screens/today
 
-view Missing(error: CallError) at else in Layout {
+view Missing(_: CallError) at else in Layout {
   <title>"Not in the book"</title>
   <h1>"That page isn't in the book"</h1>
   <p><a href="/">"Go to today's page"</a></p>

@@ -1,6 +1,7 @@
 import test_tabs { css, open_tab }
-import ./helpers { open_tin }
+import ./helpers { open_book, open_sample, open_tin }
 import ./rules/sample { sample_book }
+import ./rules/book
 
 with test_tabs
 
@@ -35,4 +36,35 @@ test "two tabs share the book, and neither can undo the other's work" {
   expect first.is_disabled("Undo")
   first.visit("/tins")
   expect first.count(css(".status", text: "Paused")) == 3
+}
+
+const screens: List<Text> = [
+  "/", "/tins", "/rounds", "/rounds?of=trains", "/stations", "/carriers", "/repaint", "/scheme",
+]
+
+test "every screen fits a phone" {
+  set_time_limit(120s)
+  tab = open_tab("/")
+  tab.resize(360, 740)
+  for path in screens {
+    tab.visit(path)
+    expect not tab.overflows_horizontally(css("html"))
+  }
+}
+
+test "every screen can be drawn for an empty book" {
+  tab = open_book(book.Book(), "/")
+  for path in screens {
+    tab.visit(path)
+    expect tab.count(css("h1")) == 1
+  }
+}
+
+test "an unknown address says so" {
+  expect open_sample("/nowhere").is_visible("That page isn't in the book")
+}
+
+test "nothing breaks under random clicks and keys" {
+  set_time_limit(180s)
+  for path in ["/", "/rounds", "/stations"] { open_sample(path).run_random_steps(40) }
 }

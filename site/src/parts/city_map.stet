@@ -70,7 +70,7 @@ view StationDot(station: Station, is_visited: Bool) {
     </text>
     <text
       class="station-name"
-      x={if is_flipped { -24 } else { 24 }}
+      x={if is_flipped { -28 } else { 28 }}
       text-anchor={if is_flipped { "end" } else { "start" }}
     >
       {station.name}

@@ -56,7 +56,7 @@ pub view Journey(book: Book, tin: Tin, children: view()) {
               go_to(0)
             }
           />
-          <button class="end" on.click={toggle_playing()}>
+          <button class="primary end" on.click={toggle_playing()}>
             if @is_playing {
               <Icon name={icons.square}/>"Stop"
             } else {

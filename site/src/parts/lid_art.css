@@ -22,7 +22,7 @@
 
 .lid g { transition: opacity .25s }
 .lid text { fill: var(--paint); font-family: var(--font-paint); font-weight: 800; text-anchor: middle; dominant-baseline: central }
-.lid ellipse { fill: #ffe27a; stroke: #c99400; stroke-width: .8 }
+.lid ellipse { fill: #ffe27a; stroke: #ffe27a; stroke-width: .8 }
 .has-lit g:not(.lit) { opacity: .4 }
 
 .code { font-family: var(--font-paint); white-space: nowrap }
@@ -33,7 +33,7 @@
 .mark {
   display: inline-block;
   flex: none;
-  min-width: 1.9em;
+  min-width: 2.3em;
   padding: .05em .35em;
   border-radius: 1em;
   background: color-mix(in srgb, var(--paint) 12%, transparent);

@@ -14,13 +14,13 @@ pub table paint_of(slot: Slot) -> Paint {
 
 // The middle of each mark, and the height of its letters.
 table place_of(slot: Slot) -> (Int, Int, Int) {
-  :home_station   => (38, 32, 14)
-  :home_round     => (62, 32, 14)
-  :home           => (83, 32, 14)
+  :home_station   => (36, 32, 14)
+  :home_round     => (61, 32, 14)
+  :home           => (85, 32, 14)
   :office_station => (60, 61, 30)
-  :office_round   => (37, 88, 14)
-  :office         => (60, 88, 14)
-  :tin            => (83, 88, 14)
+  :office_round   => (35, 87, 14)
+  :office         => (60, 87, 14)
+  :tin            => (85, 87, 14)
 }
 
 // The `lit` marks stand out, and the others fade.
@@ -51,7 +51,7 @@ view PaintedMark(mark: Mark, slot: Slot, is_lit: Bool) {
 
   <g class="paint-{paint_of(slot).name}" class.lit={is_lit}>
     if is_lit {
-      <ellipse cx={x} cy={y} rx={height} ry={height / 2 + 2}/>
+      <ellipse cx={x} cy={y} rx={height * 5 / 6 + 1} ry={height / 2 + 2}/>
     }
     <text x={x} y={y} font-size={size}>{mark}</text>
   </g>

@@ -12,10 +12,10 @@ const stations: List<(Text, Mark, Int, Int)> = [
   ("Ghatkopar", "GH", 380, 200),
   ("Kurla", "KU", 325, 285),
   ("Chembur", "CM", 385, 385),
-  ("Dadar", "DA", 240, 440),
-  ("Lower Parel", "LP", 180, 535),
-  ("Churchgate", "CG", 175, 690),
-  ("Fort", "VT", 262, 640),
+  ("Dadar", "DA", 265, 440),
+  ("Lower Parel", "LP", 160, 540),
+  ("Churchgate", "CG", 160, 675),
+  ("Fort", "VT", 272, 615),
 ]
 
 // Each has its name, its carrier and their limit, and its calls.

@@ -1,4 +1,4 @@
-.matters { display: grid; grid-template-columns: repeat(auto-fit, minmax(min(19rem, 100%), 1fr)); gap: .75rem; padding: 0; outline: none; list-style: none }
+.matters { display: grid; grid-template-columns: repeat(auto-fit, minmax(min(19rem, 100%), 1fr)); gap: .75rem; margin-bottom: 1.75rem; padding: 0; outline: none; list-style: none }
 
 li {
   --tone: #e08a00;
@@ -13,7 +13,8 @@ li {
 }
 
 li > :global(svg) { flex: none; color: var(--tone) }
-p { flex: 1 }
+p { flex: 1; margin: 0 }
+.small:not(:hover) { background: var(--card) }
 
 .urgent { --tone: var(--red-paint) }
 .calm { --tone: var(--green-paint) }

@@ -45,7 +45,7 @@ view Carriers() at "/carriers" in Layout {
     data_table.column("work", "Rounds"),
     data_table.column("out", "Tins out"),
     data_table.column("back", "Tins back"),
-    data_table.column("is_away", "Away today"),
+    data_table.column("is_away", "Away"),
   ]
   live table = data_table.table(@rows, row => "{row.id}", @columns, default_sort: "name")
 
@@ -85,8 +85,6 @@ view Gauge(tins: Int, limit: Int) {
   <span class="gauge" class.over={is_over}>
     <span class="bar"><span style.width="{min(tins, limit) * 100 / limit}%"></span></span>
     <span class="number">"{tins} of {limit}"</span>
-    if is_over {
-      <span class="badge danger">"{tins - limit} over"</span>
-    }
+    if is_over { <span class="excess">"{tins - limit} over"</span> }
   </span>
 }

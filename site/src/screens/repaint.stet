@@ -8,7 +8,8 @@ import ../state
 import ../words
 
 view RepaintScreen() at "/repaint" in Layout {
-  live jobs = state.repaints
+  // In this order, the lids on one home round come together.
+  live jobs = state.repaints.sorted_by(job => job.now.code())
   live mark_count = @jobs.sum(job => job.slots().size)
 
   <title>"Lids to paint"</title>

@@ -15,9 +15,7 @@ view Rounds(edit of: Sort = :homes) at "/rounds" in Layout {
   <header>
     <hgroup>
       <h1>"Rounds"</h1>
-      <p>
-        "Who calls where. A mark only has to differ from its neighbors', so most are one letter."
-      </p>
+      <p>"Who calls where. A mark only has to differ from its neighbors', which keeps it short."</p>
     </hgroup>
   </header>
   <tabs.Tabs

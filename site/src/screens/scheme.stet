@@ -1,4 +1,5 @@
 // How to read a lid, and the alphabet for each of its marks.
+import icons { Icon }
 import ../forms/editor
 import ../layout { Layout }
 import ../parts/lid_art { Chip, Code, LidArt }
@@ -76,7 +77,7 @@ view SchemeScreen() at "/scheme" in Layout {
             aria-label="Change marks for {kind.label}"
             on.click={editor.open(:alphabet(kind))}
           >
-            {words.describe_alphabet(state.book.scheme.alphabet(kind))}
+            {words.describe_alphabet(state.book.scheme.alphabet(kind))}<Icon name={icons.pencil}/>
           </button>
         </li>
       }

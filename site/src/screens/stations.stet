@@ -28,7 +28,9 @@ view Stations(edit station: Int? = none, edit trip: Trip = :out) at "/stations" 
   <header>
     <hgroup>
       <h1>"Stations"</h1>
-      <p>"A sorter reads one mark and ignores the rest. No mark is ever in two piles."</p>
+      <p>
+        "A sorter reads one mark and ignores the rest. Tins with the same mark there always go the same way."
+      </p>
     </hgroup>
     <button class="primary no-print" on.click={editor.open(:station(none))}>"Add a station"</button>
   </header>
@@ -81,6 +83,7 @@ view StationPicker(chosen: StationId, on.choose: StationId) {
     for id, station in state.book.stations {
       <circle
         class="target"
+        role="presentation"
         cx={station.spot.x}
         cy={station.spot.y}
         r="28"

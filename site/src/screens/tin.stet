@@ -25,7 +25,7 @@ view TinScreen(id: Int) at "/tins/{id}" in Layout {
       <button on.click={state.make(:pause(tin.id, not customer.is_paused))}>
         if customer.is_paused { "Resume" } else { "Pause" }
       </button>
-      <button class="primary" on.click={editor.open(:customer(tin.id))}>"Move or rename"</button>
+      <button on.click={editor.open(:customer(tin.id))}>"Move or rename"</button>
     </header>
     if repaint.repaint_for(tin) is some(job) { <PaintNotice job={job}/> }
     <Journey book={state.book} tin={tin}>

@@ -66,7 +66,7 @@ view Following() {
           Window.focus("another")
         }
       >
-        <Icon name={icons.shuffle}/>"Show another"
+        "Show another"
       </button>
     </p>
   </Journey>
