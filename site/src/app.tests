@@ -1,7 +1,7 @@
 import test_tabs { css, open_tab }
 import ./helpers { open_book, open_sample, open_tin }
 import ./rules/sample { sample_book }
-import ./rules/book
+import ./rules/book { Book }
 
 with test_tabs
 
@@ -53,7 +53,7 @@ test "every screen fits a phone" {
 }
 
 test "every screen can be drawn for an empty book" {
-  tab = open_book(book.Book(), "/")
+  tab = open_book(Book(), "/")
   for path in screens {
     tab.visit(path)
     expect tab.count(css("h1")) == 1

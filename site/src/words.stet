@@ -61,6 +61,10 @@ pub fn alphabetical<K: Copy + Owned>(take named: List<(K, Text)>) -> List<(K, Te
 pub fn summarize(effect: Effect) -> Text {
   altered = effect.codes.filter(job => job.was is not none)
   issued = (effect.codes.size - altered.size).with_noun("new code is", "new codes are")
+  if not effect.uncoded.is_empty() {
+    return "{effect.uncoded.size.with_noun("tin has", "tins have")} no code until a round calls there."
+  }
+
   if effect.codes.is_empty() { return "No codes change." }
   if altered.is_empty() { return "{issued} issued." }
   all_marks = altered.size * Slot.all.size

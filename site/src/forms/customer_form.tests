@@ -32,7 +32,10 @@ test "a move to a new home shows which marks change" {
   tab.click("Move or rename")
   expect outlook(tab) == ["No codes change."]
   tab.type("Home", "Palm Court")
-  expect outlook(tab).has("1 tin would be flagged, with no way out and back.")
+  expect outlook(tab) == [
+    "1 tin has no code until a round calls there.",
+    "1 tin would be flagged, with no way out and back.",
+  ]
   tab.type("Round for the new home", "Kurla: Nehru Nagar")
   expect outlook(tab)
     == ["1 code changes, keeping 5 of 7 marks.", "AN-A-1/CG-1-ET-1 → KU-A-2/CG-1-ET-1"]

@@ -3,7 +3,7 @@ header { display: flex; flex-wrap: wrap; gap: 0 1rem; align-items: baseline; jus
 h2 { margin: 0; font-size: 1.3rem }
 
 .pile { display: grid; gap: .5rem; padding-top: .6rem; border-top: 1px solid var(--border) }
-.pile p { display: flex; flex-wrap: wrap; gap: .25rem; align-items: baseline; margin: 0 }
+.pile p { display: flex; flex-wrap: wrap; gap: .25rem; align-items: baseline; max-width: none; margin: 0 }
 .way { flex: 1 1 8rem; margin-inline-start: .25rem; font-weight: 600 }
 
 .tins { --lid-size: 3.6rem; display: flex; flex-wrap: wrap; gap: .45rem; padding-bottom: .25rem }

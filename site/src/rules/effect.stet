@@ -6,6 +6,7 @@ import ./repaint { Repaint }
 
 pub data Effect {
   codes: List<Repaint> = [],
+  uncoded: List<CustomerId> = [],
   flagged: List<CustomerId> = [],
   mended: List<CustomerId> = [],
   overloaded: List<Load> = [],
@@ -20,6 +21,7 @@ pub fn Effect.new(before: Day, after: Day) -> Effect {
       effect.codes.push(Repaint { id: tin.id, was: was?.lid, now })
     }
 
+    if tin.lid is none and was?.lid is not none { effect.uncoded.push(tin.id) }
     was_flagged = was?.status is some(:flagged(_, _))
     if tin.status is :flagged(_, _) and not was_flagged { effect.flagged.push(tin.id) }
     if tin.status is :travelling(_, _) and was_flagged { effect.mended.push(tin.id) }

@@ -4,3 +4,6 @@
 .totals dd { margin: 0; font: 700 1.9rem/1.1 var(--font-heading) }
 
 .list a { flex: 1 }
+
+.first-steps { --lid-size: 14rem; display: flex; flex-wrap: wrap; gap: 2rem 3rem; align-items: center }
+.first-steps > div { flex: 0 1 28rem }

@@ -2,6 +2,7 @@
 import icons { Icon }
 import ../layout { Layout }
 import ../parts/journey { Journey }
+import ../parts/lid_art { LidArt }
 import ../rules/day { Day, Tin }
 import ../rules/records { CustomerId, Side }
 import ../state
@@ -76,22 +77,27 @@ view FirstSteps() {
   book = state.book
   has_rounds = Side.all.all(side => book.rounds.any((_, round) => round.side == side))
 
-  <h2>"Start your book"</h2>
-  <ol class="list">
-    <FirstStep href="/stations" is_done={not book.stations.is_empty()}>
-      "Put your stations on the map"
-    </FirstStep>
-    <FirstStep href="/carriers" is_done={not book.carriers.is_empty()}>
-      "Enter your carriers"
-    </FirstStep>
-    <FirstStep href="/rounds" is_done={has_rounds}>
-      "Give them rounds of homes and of offices"
-    </FirstStep>
-    <FirstStep href="/rounds?of=trains" is_done={not book.trains.is_empty()}>
-      "Join the stations by train"
-    </FirstStep>
-    <FirstStep href="/tins" is_done={false}>"Add a customer, and get their code"</FirstStep>
-  </ol>
+  <div class="first-steps">
+    <LidArt lid={none}/>
+    <div>
+      <h2>"Start your book"</h2>
+      <ol class="list">
+        <FirstStep href="/stations" is_done={not book.stations.is_empty()}>
+          "Put your stations on the map"
+        </FirstStep>
+        <FirstStep href="/carriers" is_done={not book.carriers.is_empty()}>
+          "Enter your carriers"
+        </FirstStep>
+        <FirstStep href="/rounds" is_done={has_rounds}>
+          "Give them rounds of homes and of offices"
+        </FirstStep>
+        <FirstStep href="/rounds?of=trains" is_done={not book.trains.is_empty()}>
+          "Join the stations by train"
+        </FirstStep>
+        <FirstStep href="/tins" is_done={false}>"Add a customer, and get their code"</FirstStep>
+      </ol>
+    </div>
+  </div>
 }
 
 view FirstStep(href: Href, is_done: Bool, children: view()) {
