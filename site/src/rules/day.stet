@@ -9,7 +9,7 @@ pub type Status = travelling(out: Route, back: Route) | flagged(Trip, Gap) | pau
 
 pub data Tin { key id: CustomerId, customer: Customer, lid: Lid?, status: Status }
 
-pub fn Tin.route(self, trip: Trip) -> Route? {
+pub fn Tin.route(self, trip: Trip) -> read Route? {
   :travelling(out, back) = @status else return none
   if trip is :out { out } else { back }
 }

@@ -1,0 +1,62 @@
+import test_tabs { css }
+import ./helpers { open_book, outlook }
+import ./rules/book { Book, CustomerEntry, DoorEntry, RoundEntry }
+import ./rules/records { Carrier, Crew, DoorId, Side, Spot, StationId, Train }
+
+fn hire(edit book: Book) -> Crew {
+  id = book.save_carrier(none, Carrier { name: "Carrier {book.carriers.size}", limit: 1000 })
+  Crew { out: id, back: id }
+}
+
+// Two rounds from each station, each with this many doors.
+fn add_doors(edit book: Book, side: Side, stations: [StationId], count: Int) -> List<DoorId> {
+  var doors = List<DoorId>()
+  for station in stations + stations {
+    entry = RoundEntry { name: "Round {book.rounds.size}", side, station, crew: hire(edit book) }
+    round = book.save_round(none, entry)
+    for _ in 0..count {
+      doors.push(book.save_door(none, DoorEntry { name: "Door {book.doors.size}", side, round }))
+    }
+  }
+
+  doors
+}
+
+// A thousand customers, each in a home of their own, along a line of thirty stations.
+fn large_book() -> Book {
+  var book = Book()
+  var stations = List<StationId>()
+  for n in 0..30 {
+    stations.push(book.save_station(none, "Stop {n}", Spot { x: 200, y: n * 25 }))
+  }
+
+  for calls in [stations[..11], stations[10..21], stations[20..]] {
+    book.save_train(none, Train { name: "Train", calls, crew: hire(edit book) })
+  }
+
+  homes = add_doors(edit book, :home, stations[..25], 20)
+  offices = add_doors(edit book, :office, stations[25..], 10)
+  for n, home in homes {
+    id = book.save_customer(none, CustomerEntry {
+      name: "Customer {n}",
+      home,
+      office: offices[n % offices.size],
+    })
+
+    book.record_paint(id, book.lid(id) else continue)
+  }
+
+  book
+}
+
+test "a round is divided in a service of a thousand tins" with test_tabs {
+  set_time_limit(300s)
+  tab = open_book(large_book(), "/")
+  expect tab.texts(css(".totals dd")) == ["1000", "0", "0"]
+  tab.click("Rounds")
+  tab.click("Divide Round 0")
+  tab.type("Carrier out", "Carrier 4")
+  expect outlook(tab)[0] == "10 codes change, keeping 60 of 70 marks."
+  tab.click(css("dialog .primary"))
+  expect tab.texts(css("nav .badge")) == ["10"]
+}
