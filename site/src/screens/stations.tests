@@ -18,6 +18,12 @@ test "the junction's piles are shown for each trip" {
     "1 Bina",
   ]
   expect tab.texts(css(".lid .lit")) == ["CG", "CG", "CG", "CG", "DA", "1", "KO"]
+  expect tab.texts(css(".card small")) == [
+    "Read the red mark: office station",
+    "Read the blue mark: office round",
+    "Read the green mark: office",
+    "Read the black mark: tin number",
+  ]
   tab.click("Back")
   expect piles(tab) == ["AN Western, toward Andheri 4 tins", "KU Central, toward Kurla 1 tin"]
 }

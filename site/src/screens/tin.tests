@@ -1,5 +1,7 @@
 import test_tabs { css, wait }
 import ../helpers { open_sample, open_tin }
+import ../rules/book { RoundEntry }
+import ../rules/records { Train }
 import ../rules/sample { sample_book }
 
 with test_tabs
@@ -76,4 +78,34 @@ test "a tin that isn't travelling says why" {
 
 test "an address for a tin that has gone says so" {
   expect open_sample("/tins/999").is_visible("That tin isn't in the book")
+}
+
+test "a tin stays aboard through a station, and the marker goes with it" {
+  var book = sample_book()
+  western = sample.train(book, "Western")
+  calls = book.trains[western].calls + [sample.station(book, "Church Gate")]
+  book.save_train(western, Train { ..book.trains[western], calls })
+  tab = open_tin(book, "Asha")
+  expect tab.attribute(css(".marker"), "style") == "translate: 100px 100px;"
+  tab.click(css(".steps button", showing: "Dadar platform"))
+  expect tab.texts(css("[aria-current=step] .action")) == ["It stays on the Western."]
+  expect tab.attribute(css(".marker"), "style") == "translate: 100px 400px;"
+
+  // The Town train shares that stretch, so its track bends to be seen.
+  expect tab.attribute(css(".track.line-3:not(.ridden)"), "d") == "M100 400Q189 489 300 550"
+}
+
+test "a tin whose home and office share a station needs no train" {
+  var book = sample_book()
+  entry = RoundEntry {
+    name: "Versova",
+    side: :home,
+    station: sample.station(book, "Dadar"),
+    crew: sample.crew(book, "Maruti"),
+  }
+
+  book.save_round(sample.round(book, "Versova"), entry)
+  tab = open_tin(book, "Bina")
+  expect tab.texts(css(".hands")) == ["0 handovers: Maruti"]
+  expect tab.texts(css(".steps .action"))[1] == "It needs no train."
 }

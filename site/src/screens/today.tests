@@ -1,6 +1,7 @@
 import test_tabs { BrowserTab, css, open_tab }
 import ../helpers { open_book, open_sample }
-import ../rules/book { Book }
+import ../rules/book { Book, CustomerEntry, DoorEntry }
+import ../rules/records { Crew, Train }
 import ../rules/sample { carrier, sample_book }
 
 with test_tabs
@@ -56,4 +57,28 @@ test "an empty book shows where to begin" {
   tab.click("Save")
   tab.click("Today")
   expect tab.texts(css("li:has(.badge) a")) == ["Enter your carriers"]
+}
+
+test "a carrier with too much on the way back alone is reported" {
+  var book = sample_book()
+  town = sample.train(book, "Town")
+  crew = Crew { out: carrier(book, "Kisan"), back: carrier(book, "Maruti") }
+  book.save_train(town, Train { ..book.trains[town], crew })
+  tab = open_book(book, "/")
+  expect matters(tab) == ["Maruti has 5 tins, and can take 4."]
+  expect tab.is_visible("See the loads")
+}
+
+test "after six gaps, the rest of the flagged tins are counted" {
+  var book = sample_book()
+  office = sample.door(book, "Kohinoor")
+  for n, customers in [1, 1, 1, 1, 1, 1, 2, 1] {
+    home = book.save_door(none, DoorEntry { name: "Home {n}", side: :home, round: none })
+    for _ in 0..customers {
+      book.save_customer(none, CustomerEntry { name: "New", home, office })
+    }
+  }
+
+  expect matters(open_book(book, "/"))[5..]
+    == ["1 tin is flagged. No round calls at Home 5.", "3 more tins are flagged."]
 }
