@@ -17,7 +17,8 @@ part book/trains
 part book/doors
 part book/customers
 part book/lids
-part book/dividing, book/remarking
+part book/dividing
+part book/remarking
 
 pub type Book {
   pub readonly scheme: Scheme,

@@ -32,6 +32,8 @@ pub fn mark_read(tin: Tin, point: Point, trip: Trip) -> Mark? {
 
 // Every sorting point that a tin passes, in order. An empty tin needs none at its own home.
 pub fn turns(tin: Tin, trip: Trip) -> List<Turn> {
+  claim result.is_empty() == (tin.route(trip) is none)
+
   route = tin.route(trip) else return []
   to = route.to
   var turns = route.hops.map(hop => Turn { at: :platform(hop.from), way: :train(hop) })

@@ -9,6 +9,21 @@ pub fn Book.save_customer(
   entry: CustomerEntry,
   picked: Mark? = none,
 ) -> ignorable CustomerId {
+  claim if succeeds {
+    @customers.get(result) is some(saved)
+      and saved.home == entry.home
+      and saved.office == entry.office
+  }
+
+  // The book always finds a number, so a move between doors that it has is never refused.
+  claim if picked is none
+      and id is some(mover)
+      and (old @customers).has(mover)
+      and (old @doors).get(entry.home)?.side == Side.home
+      and (old @doors).get(entry.office)?.side == Side.office {
+    succeeds and result == mover
+  }
+
   // One customer's move never changes another's lid.
   claim every other, _ in old @customers { id == other or @lid(other) == (old self).lid(other) }
 
