@@ -3,6 +3,7 @@ import icons { Icon }
 import router
 import widgets/shortcuts
 import widgets/toasts
+import widgets/tooltips
 import ./forms/open_form { OpenForm }
 import ./state
 
@@ -61,6 +62,7 @@ pub view Layout(children: view()) {
     </main>
     <OpenForm/>
     <toasts.ToastList/>
+    <tooltips.Tooltips/>
   </div>
 }
 

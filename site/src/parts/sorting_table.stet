@@ -39,7 +39,7 @@ pub view SortingTable(book: Book, point: Point, trip: Trip, piles: List<Pile>) {
             for tin in pile.tins {
               <a
                 href="/tins/{Int(tin.id)}"
-                title={tin.customer.name}
+                data-tip="{tin.customer.name}: {tin.lid?.code() else ""}"
                 aria-label={tin.customer.name}
               >
                 <LidArt lid={tin.lid} lit={[slot]}/>

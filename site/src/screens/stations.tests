@@ -1,4 +1,4 @@
-import test_tabs { BrowserTab, css }
+import test_tabs { BrowserTab, css, role, wait }
 import ../helpers { open_book, open_sample, outlook }
 import ../rules/book { Book }
 
@@ -64,4 +64,13 @@ test "the first station is placed by a click on the map, and can be removed agai
   tab.click("Edit")
   tab.click("Remove")
   expect tab.has_text(css(".empty"), "There are no stations yet.")
+}
+
+test "a lid in a pile says whose it is, and leads to their tin" {
+  tab = open_sample("/stations?trip=back")
+  tab.hover("Esha")
+  wait(1s)
+  expect tab.texts(role(:tooltip)) == ["Esha: KU-A-1/CG-1-ET-2"]
+  tab.click("Esha")
+  expect tab.texts(css("h1")) == ["Esha"]
 }
