@@ -9,6 +9,10 @@ pub fn Book.save_door(
   entry: DoorEntry,
   picked: Mark? = none,
 ) -> ignorable DoorId {
+  // No other door's marks change, so a move to a new home leaves the neighbors' lids alone too.
+  claim every other, _ in old @doors { id == other or @half(other) == (old self).half(other) }
+  claim identical(@customers, old @customers)
+
   DoorEntry { name, side, round } = entry
   current = look_up(@doors, id)
   if current is some(door) and door.side != side { fail Refusal.wrong_side }
