@@ -60,7 +60,10 @@ is first tested against the claims that the proofs rest on, and refused if it br
 - **The Paint list has just the lids whose paint differs from their code,** and just the marks that
   differ. Saving a train or choosing an alphabet changes no code, unless you ask to redraw the marks.
 
-Everything else is **only tested**: that a route has the fewest stops, the order of an alphabet's
+The claims take a few short functions as their definitions, and those are only tested: `Book.lid`
+and `Lid.mark` for what a code is, `Book.on_duty` for who's at work, and `Tin.route`.
+
+Everything else is **only tested** too: that a route has the fewest stops, the order of an alphabet's
 marks, that a new mark doesn't look like its rivals' (O and 0, I and 1), the piles, the previews,
 Undo, saving, and all that the screens draw. The largest book that's tested has 1,000 tins.
 
@@ -77,7 +80,7 @@ Undo, saving, and all that the screens draw. The largest book that's tested has 
   isn't refused. Someone who's marked away stays away until that's switched off.
 - A customer has no code while their home or office is on no round.
 - A mark that's picked by hand has up to three characters. When an alphabet runs out, it comes
-  round again with a number, as in A2.
+  round again with a number, as in A2. The Marathi alphabet needs a Devanagari font on the device.
 
 ## The code
 
