@@ -45,8 +45,12 @@ pub fn sample_book() -> Book {
   }
 
   book.set_paused(customer(book, "Farid"), true)
-  for id in book.customers.keys() { book.record_paint(id, book.lid(id) else continue) }
+  paint_all(edit book)
   book
+}
+
+pub fn paint_all(edit book: Book) {
+  for id in book.customers.keys() { book.record_paint(id, book.lid(id) else continue) }
 }
 
 fn add_train(edit book: Book, name: Str, calls: [Str], by: Str) {

@@ -53,6 +53,16 @@ test "a home that's taken off its round and put back needs no paint" {
   expect tab.count(css(".stranded")) == 0 and tab.count(css("nav .badge")) == 0
 }
 
+test "an office that's renamed keeps the initials of its old name" {
+  tab = open_sample("/rounds?of=offices")
+  tab.click("Edit Bombay House")
+  tab.type("Name", "Mumbai Chambers")
+  expect outlook(tab) == ["No codes change."]
+  tab.click("Save")
+  expect doors(tab)[0] == "BH Mumbai Chambers 2 lids"
+  expect tab.count(css("nav .badge")) == 0
+}
+
 test "only a door with no customers can be removed" {
   tab = open_sample("/rounds")
   tab.click("Add home to Nehru Nagar")

@@ -1,6 +1,6 @@
 import test_tabs { BrowserTab, css, open_tab }
-import ../helpers { open_book, open_sample }
-import ../rules/book { Book, CustomerEntry, DoorEntry }
+import ../helpers { open_book, open_sample, outlook }
+import ../rules/book { Book, CustomerEntry, DoorEntry, RoundEntry }
 import ../rules/records { Crew, Train }
 import ../rules/sample { carrier, sample_book }
 
@@ -39,6 +39,27 @@ test "tins that are held up by one absence are one matter, and a stand-in mends 
   tab.type("Carrier out", "Baban")
   tab.click("Save")
   expect tab.texts(css(".totals dd")) == ["5", "1", "0"]
+}
+
+// The book wouldn't draw Z again, so a mark that's drawn afresh would show.
+test "a stand-in on a round with a hand-picked mark leaves nothing to paint" {
+  var book = sample_book()
+  fort = sample.round(book, "Fort")
+  entry = RoundEntry {
+    name: "Fort",
+    side: :office,
+    station: book.rounds[fort].station,
+    crew: Crew {},
+  }
+
+  book.save_round(fort, entry, picked: "Z")
+  sample.paint_all(edit book)
+  tab = open_book(book, "/")
+  tab.click("Find a carrier")
+  tab.type("Carrier out", "Maruti")
+  expect outlook(tab) == ["No codes change.", "1 flagged tin could travel again."]
+  tab.click("Save")
+  expect tab.count(css(".matters li")) == 1 and tab.count(css(".calm")) == 1
 }
 
 test "showing another tin passes over the paused one, and comes round again" {

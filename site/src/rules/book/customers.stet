@@ -60,7 +60,7 @@ fn Book.tin_marks(self, office: DoorId, except: CustomerId?) -> List<Mark> {
 
 pub fn Book.set_paused(edit self, id: CustomerId, is_paused: Bool) {
   claim if succeeds { @customers.get(id)?.is_paused == is_paused }
-  claim every anyone: CustomerId { @lid(anyone) == (old self).lid(anyone) }
+  claim has_same_codes(old self, self)
 
   edit customer = @customers.get(id) else fail Refusal.gone
   customer.is_paused = is_paused

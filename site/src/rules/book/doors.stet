@@ -9,6 +9,32 @@ pub fn Book.save_door(
   entry: DoorEntry,
   picked: Mark? = none,
 ) -> ignorable DoorId {
+  claim if succeeds {
+    @doors.get(result) is some(saved)
+      and (id is none or id == result)
+      and entry == DoorEntry { name: saved.name, side: saved.side, round: saved.round }
+      and (picked is none or picked == saved.mark)
+  }
+
+  // A new name is never refused, and changes no code.
+  claim if picked is none
+      and id is some(known)
+      and (old @doors).get(known) is some(was)
+      and was.round == entry.round
+      and was.side == entry.side {
+    succeeds and has_same_codes(old self, self)
+  }
+
+  // On another round it keeps its mark, unless a door there has that one.
+  claim if succeeds and picked is none and (old @doors).get(result) is some(was) {
+    @doors[result].mark == was.mark or any other, rival in old @doors {
+      other != result
+        and entry.round is not none
+        and rival.round == entry.round
+        and rival.mark == was.mark
+    }
+  }
+
   // No other door's marks change, so a move to a new home leaves the neighbors' lids alone too.
   claim every other, _ in old @doors { id == other or @half(other) == (old self).half(other) }
   claim identical(@customers, old @customers)

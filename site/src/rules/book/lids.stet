@@ -20,6 +20,11 @@ pub fn Book.lid(self, id: CustomerId) -> Lid? {
   Lid { home: try @half(customer.home), office: try @half(customer.office), tin: customer.tin }
 }
 
+// Whether everyone has the code that they had, so that no lid needs paint.
+pub spec fn has_same_codes(before: Book, after: Book) -> Bool {
+  every anyone: CustomerId { after.lid(anyone) == before.lid(anyone) }
+}
+
 // No two customers ever have the same lid, whether or not they're paused.
 pub proof fn lids_are_unique(book: Book, a: CustomerId, b: CustomerId) {
   require a != b and book.lid(a) is not none

@@ -2,7 +2,7 @@ part of book
 
 // The alphabet is used for marks that are issued from now on.
 pub fn Book.set_alphabet(edit self, kind: Kind, alphabet: Alphabet) {
-  claim every anyone: CustomerId { @lid(anyone) == (old self).lid(anyone) }
+  claim has_same_codes(old self, self)
 
   @scheme.chosen[kind] = alphabet
 }

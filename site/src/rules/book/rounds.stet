@@ -9,6 +9,39 @@ pub fn Book.save_round(
   entry: RoundEntry,
   picked: Mark? = none,
 ) -> ignorable RoundId {
+  claim if succeeds {
+    @rounds.get(result) is some(saved)
+      and (id is none or id == result)
+      and entry == RoundEntry {
+        name: saved.name,
+        side: saved.side,
+        station: saved.station,
+        crew: saved.crew,
+      }
+      and (picked is none or picked == saved.mark)
+  }
+
+  // Finding a stand-in is a daily job. Like a new name, it's never refused and changes no code.
+  claim if picked is none
+      and id is some(known)
+      and (old @rounds).get(known) is some(was)
+      and was.station == entry.station
+      and was.side == entry.side {
+    succeeds and has_same_codes(old self, self)
+  }
+
+  // At another station it keeps its mark, unless a round there has that one.
+  claim if succeeds and picked is none and (old @rounds).get(result) is some(was) {
+    @rounds[result].mark == was.mark or any other, rival in old @rounds {
+      other != result and rival.station == entry.station and rival.mark == was.mark
+    }
+  }
+
+  // Whatever happens to this round, the doors on other rounds keep their marks.
+  claim every door, was in old @doors {
+    (id is not none and was.round == id) or @half(door) == (old self).half(door)
+  }
+
   RoundEntry { name, side, station, crew } = entry
   current = look_up(@rounds, id)
   if not @stations.has(station) { fail Refusal.gone }

@@ -9,6 +9,19 @@ pub fn Book.save_station(
   spot: Spot,
   picked: Mark? = none,
 ) -> ignorable StationId {
+  claim if succeeds {
+    @stations.get(result) is some(saved)
+      and (id is none or id == result)
+      and saved.name == name
+      and saved.spot == spot
+      and (picked is none or picked == saved.mark)
+  }
+
+  // A new name or a new place on the map is never refused, and changes no code.
+  claim if picked is none and id is some(known) and (old @stations).has(known) {
+    succeeds and has_same_codes(old self, self)
+  }
+
   current = look_up(@stations, id)
   taken = @station_marks(id)
   mark = choose_mark(@scheme.alphabet(:station), name, picked, current?.mark, taken)

@@ -2,7 +2,7 @@ part of book
 
 // No lid names a train, so the railway can be rearranged without any paint.
 pub fn Book.save_train(edit self, id: TrainId?, train: Train) -> ignorable TrainId {
-  claim every anyone: CustomerId { @lid(anyone) == (old self).lid(anyone) }
+  claim has_same_codes(old self, self)
 
   _ = look_up(@trains, id)
   if train.calls.size < 2 { fail Refusal.too_few_calls }
