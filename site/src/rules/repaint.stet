@@ -31,6 +31,11 @@ pub fn repaints(day: Day) -> List<Repaint> {
 }
 
 pub fn repaint_for(tin: Tin) -> Repaint? {
+  claim (result is none) == (tin.lid is none or tin.lid == tin.customer.painted)
+  claim if result is some(job) {
+    job.id == tin.id and job.was == tin.customer.painted and tin.lid == job.now
+  }
+
   now = try tin.lid
   if tin.customer.painted == now { return none }
   Repaint { id: tin.id, was: tin.customer.painted, now }

@@ -32,6 +32,14 @@ test "a move lists one lid, and moving back takes it off the list" {
   expect jobs(book) == []
 }
 
+test "a paused customer's paint is remembered when they're saved or moved" {
+  var book = sample_book()
+  move(edit book, "Farid", "Sai Krupa", "Bombay House")
+  expect jobs(book) == []
+  move(edit book, "Farid", "Gokul", "Bombay House")
+  expect jobs(book) == ["Farid AN-A-3/CG-2-BH-2 home_station home"]
+}
+
 test "a lid stays on the list if what was painted is already out of date" {
   var book = sample_book()
   move(edit book, "Asha", "Gokul", "Express Towers")

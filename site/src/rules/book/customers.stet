@@ -3,6 +3,16 @@ part of book
 // A customer's details, without the tin number that the book gives them.
 pub data CustomerEntry { name: Text, home: DoorId, office: DoorId }
 
+// Whether everyone is still in the book, paused or not as they were, and with the same paint on
+// record. Paint that's forgotten or made up would make the Paint list wrong.
+pub spec fn keeps_paint_and_pauses(before: Book, after: Book) -> Bool {
+  every id, was in before.customers {
+    after.customers.get(id) is some(now)
+      and now.painted == was.painted
+      and now.is_paused == was.is_paused
+  }
+}
+
 pub fn Book.save_customer(
   edit self,
   id: CustomerId?,
@@ -11,9 +21,19 @@ pub fn Book.save_customer(
 ) -> ignorable CustomerId {
   claim if succeeds {
     @customers.get(result) is some(saved)
-      and saved.home == entry.home
-      and saved.office == entry.office
+      and (id is none or id == result)
+      and entry == CustomerEntry { name: saved.name, home: saved.home, office: saved.office }
+      and (picked is none or picked == saved.tin)
   }
+
+  // A newcomer is active, with a bare lid.
+  claim if succeeds and id is none {
+    not (old @customers).has(result)
+      and not @customers[result].is_paused
+      and @customers[result].painted is none
+  }
+
+  claim keeps_paint_and_pauses(old self, self)
 
   // The book always finds a number, so a move between doors that it has is never refused.
   claim if picked is none
@@ -22,6 +42,13 @@ pub fn Book.save_customer(
       and (old @doors).get(entry.home)?.side == Side.home
       and (old @doors).get(entry.office)?.side == Side.office {
     succeeds and result == mover
+  }
+
+  // They keep their number, unless someone at their new office has it.
+  claim if succeeds and picked is none and (old @customers).get(result) is some(was) {
+    @customers[result].tin == was.tin or any other, rival in old @customers {
+      other != result and rival.office == entry.office and rival.tin == was.tin
+    }
   }
 
   // One customer's move never changes another's lid.
@@ -59,7 +86,15 @@ fn Book.tin_marks(self, office: DoorId, except: CustomerId?) -> List<Mark> {
 }
 
 pub fn Book.set_paused(edit self, id: CustomerId, is_paused: Bool) {
-  claim if succeeds { @customers.get(id)?.is_paused == is_paused }
+  claim succeeds == (old @customers).has(id)
+  claim if succeeds {
+    @customers.get(id) == Customer { ..(old @customers)[id], is_paused }
+  }
+
+  claim every other: CustomerId {
+    other == id or @customers.get(other) == (old @customers).get(other)
+  }
+
   claim has_same_codes(old self, self)
 
   edit customer = @customers.get(id) else fail Refusal.gone
@@ -67,6 +102,10 @@ pub fn Book.set_paused(edit self, id: CustomerId, is_paused: Bool) {
 }
 
 pub fn Book.remove_customer(edit self, id: CustomerId) {
+  claim every other: CustomerId {
+    @customers.get(other) == if other == id { none } else { (old @customers).get(other) }
+  }
+
   claim every other, _ in @customers { @lid(other) == (old self).lid(other) }
 
   @customers.retain((other, _) => other != id)
@@ -74,6 +113,17 @@ pub fn Book.remove_customer(edit self, id: CustomerId) {
 
 // The caller says which lid was painted, since the code may have changed since it was shown.
 pub fn Book.record_paint(edit self, id: CustomerId, lid: Lid) {
+  claim succeeds == (old @customers).has(id)
+  claim if succeeds {
+    @customers.get(id) == Customer { ..(old @customers)[id], painted: lid }
+  }
+
+  claim every other: CustomerId {
+    other == id or @customers.get(other) == (old @customers).get(other)
+  }
+
+  claim has_same_codes(old self, self)
+
   edit customer = @customers.get(id) else fail Refusal.gone
   customer.painted = lid
 }
