@@ -1,4 +1,5 @@
 import ./book { Book, CustomerEntry }
+import ./records { Crew }
 import ./sample { sample_book }
 
 // Each lid to repaint, with its new code and the marks that differ.
@@ -63,6 +64,19 @@ test "if most of the lids leave, they take the old mark with them" {
   expect jobs(book) == ["Chetan AN-B-2/CG-1-AI-1 home_round"]
   expect round_of(book, "Gokul") == ("Yari Road", "Maruti")
   expect round_of(book, "Shanti Niwas") == ("Versova", "Ganpat")
+}
+
+test "the doors that leave get both of the chosen carriers, whichever share is larger" {
+  choices: List<List<Text>> = [["Gokul"], ["Sea View", "Gokul"]]
+  for leaving in choices {
+    var book = sample_book()
+    crew = Crew { out: sample.carrier(book, "Maruti"), back: sample.carrier(book, "Baban") }
+    doors = leaving.map(name => sample.door(book, name))
+    book.divide_round(sample.round(book, "Versova"), doors, "Yari Road", crew)
+    yari_road = sample.round(book, "Yari Road")
+    expect book.doors_on(yari_road) == doors and book.rounds[yari_road].crew == crew
+    expect book.rounds[sample.round(book, "Versova")].crew == sample.crew(book, "Ganpat")
+  }
 }
 
 test "a division has to leave doors on both rounds" {

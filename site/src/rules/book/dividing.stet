@@ -1,8 +1,55 @@
 part of book
 
 // Whether the round calls at either of the customer's doors.
-pub fn Book.calls_on(self, round: RoundId, customer: Customer) -> Bool {
+pub spec fn Book.calls_on(self, round: RoundId, customer: Customer) -> Bool {
   @doors.get(customer.home)?.round == round or @doors.get(customer.office)?.round == round
+}
+
+// The round that calls at a door.
+pub spec fn Book.round_at(self, door: DoorId) -> Round? { @rounds.get(try @doors.get(door)?.round) }
+
+// A fair division leaves a door on each of the two rounds.
+pub spec fn is_fair_division(book: Book, id: RoundId, leaving: [DoorId]) -> Bool {
+  (any door, it in book.doors { it.round == id and leaving.has(door) })
+    and any door, it in book.doors { it.round == id and not leaving.has(door) }
+}
+
+// The chosen doors are on a round with the chosen name and crew. Every other door's round has the
+// name and crew that it had.
+pub spec fn is_handed_over(
+  before: Book,
+  after: Book,
+  id: RoundId,
+  leaving: [DoorId],
+  name: Str,
+  crew: Crew,
+) -> Bool {
+  every door, it in before.doors {
+    if before.round_at(door) is some(was) {
+      after.round_at(door) is some(now)
+        and now.station == was.station
+        and if it.round == id and leaving.has(door) {
+          now.name == name and now.crew == crew
+        } else {
+          now.name == was.name and now.crew == was.crew
+        }
+    }
+  }
+}
+
+// Only round marks change, only on the divided round, and on at most half of that round's lids.
+pub spec fn repaints_little(before: Book, after: Book, id: RoundId) -> Bool {
+  repainted = before.customers.keys().count(customer => after.lid(customer) != before.lid(customer))
+  identical(after.customers, before.customers)
+    and 2 * repainted <= before.customers.values().count(customer => before.calls_on(id, customer))
+    and every door, it in before.doors {
+      if before.half(door) is some(was) {
+        after.half(door) is some(now)
+          and now.station == was.station
+          and now.door == was.door
+          and (it.round == id or now == was)
+      }
+    }
 }
 
 // Gives some of a round's doors to a new round from the same station.
@@ -10,21 +57,9 @@ pub fn Book.calls_on(self, round: RoundId, customer: Customer) -> Bool {
 // One of the two rounds needs a new mark. It goes to whichever has fewer lids, even if that's the
 // one that keeps the old name and carriers.
 pub fn Book.divide_round(edit self, id: RoundId, leaving: [DoorId], name: Str, crew: Crew) {
-  // Only round marks change, and only on the divided round.
-  claim every door, was in old @doors {
-    if (old self).half(door) is some(before) {
-      @half(door) is some(after)
-        and after.station == before.station
-        and after.door == before.door
-        and (was.round == id or after == before)
-    }
-  }
-
-  claim identical(@customers, old @customers)
-
-  // At most half of that round's lids have to be repainted.
-  claim 2 * @customers.keys().count(customer => @lid(customer) != (old self).lid(customer))
-    <= @customers.values().count(customer => (old self).calls_on(id, customer))
+  claim succeeds == is_fair_division(old self, id, leaving)
+  claim if succeeds { is_handed_over(old self, self, id, leaving, name, crew) }
+  claim repaints_little(old self, self, id)
 
   if not @rounds.has(id) { fail Refusal.gone }
   going = @doors_on(id).filter(door => leaving.has(door))
@@ -33,6 +68,10 @@ pub fn Book.divide_round(edit self, id: RoundId, leaving: [DoorId], name: Str, c
 
   are_fewer_going = @lids_at(going) <= @lids_at(staying)
   fewer = if are_fewer_going { going } else { staying }
+  prove every door, it in @doors {
+    fewer.has(door) == (it.round == id and leaving.has(door) == are_fewer_going)
+  }
+
   proof shares_add_up(self, id, going, staying)
   added = @split_off(id, fewer)
   @hand_over(if are_fewer_going { added } else { id }, name, crew)
@@ -43,6 +82,14 @@ pub fn Book.divide_round(edit self, id: RoundId, leaving: [DoorId], name: Str, c
 fn Book.split_off(edit self, id: RoundId, doors: [DoorId]) -> RoundId {
   proved require @rounds.has(id) and every door in doors { @doors.get(door)?.round == id }
   claim @rounds.has(result) and @rounds.has(id) and identical(@customers, old @customers)
+  claim not (old @rounds).has(result)
+    and @rounds[result] == Round { ..(old @rounds)[id], mark: @rounds[result].mark }
+  claim every other, round in old @rounds { @rounds.get(other) == round }
+  claim every door, was in old @doors {
+    @doors.get(door) is some(now)
+      and now.round == if doors.has(door) { some(result) } else { was.round }
+  }
+
   claim every door: DoorId { doors.has(door) or @half(door) == (old self).half(door) }
   claim every door in doors {
     @half(door) is some(after)
@@ -70,7 +117,11 @@ fn move_doors(edit doors: Map<DoorId, Door>, moving: [DoorId], round: RoundId) {
 }
 
 fn Book.hand_over(edit self, id: RoundId, name: Str, crew: Crew) {
-  claim identical(@customers, old @customers)
+  claim identical(@customers, old @customers) and identical(@doors, old @doors)
+  claim every other, was in old @rounds {
+    @rounds.get(other) == if other == id { Round { ..was, name, crew } } else { was }
+  }
+
   claim every door: DoorId { @half(door) == (old self).half(door) }
 
   @rounds[id] = Round { ..@rounds[id], name, crew }
