@@ -28,6 +28,13 @@ test "a carrier who collects a tin and takes it on the train doesn't hand it to 
   expect hands(sample_book(), "Esha", :out) == ["Sopan", "Kisan", "Tukaram"]
 }
 
+test "a carrier who gets a tin a second time is in its chain twice" {
+  var book = sample_book()
+  town = sample.train(book, "Town")
+  book.save_train(town, Train { ..book.trains[town], crew: sample.crew(book, "Ganpat") })
+  expect hands(book, "Asha", :out) == ["Ganpat", "Vitthal", "Ganpat", "Tukaram"]
+}
+
 test "a paused tin has its code and no route" {
   tin = tin_of(sample_book(), "Farid")
   expect tin.status is :paused and tin.lid is not none and tin.route(:out) is none

@@ -130,11 +130,35 @@ fn carrier_of(book: Book, round: RoundId, trip: Trip) -> CarrierId {
   book.on_duty(book.rounds[round].crew, trip) else fail Gap.no_carrier(round)
 }
 
+// Who has the tin on each stretch: along the first round, on each hop, and along the last round.
+pub spec fn Route.holders(self) -> [CarrierId] {
+  [@pickup] + @hops.map(hop => hop.carrier) + [@drop]
+}
+
+spec fn without_repeats(holders: [CarrierId]) -> [CarrierId] {
+  claim result.first() == holders.first() and result.last() == holders.last()
+  claim every carrier: CarrierId { result.has(carrier) == holders.has(carrier) }
+  claim every i in 1..result.size { result[i - 1] != result[i] }
+
+  last = holders.last() else return []
+  earlier = holders[..holders.size - 1]
+  without_repeats(earlier) + if earlier.last() == last { [] } else { [last] }
+}
+
 // Everyone who has the tin, in order. A carrier who keeps it from one stretch to the next is there
-// once.
+// once, and one who gets it again later is there again.
 pub fn Route.carriers(self) -> List<CarrierId> {
+  claim result == without_repeats(@holders())
+
+  // Nobody is left out or made up, and nobody hands the tin to themselves.
+  claim result.first() == @pickup and result.last() == @drop
+  claim every carrier: CarrierId { result.has(carrier) == @holders().has(carrier) }
+  claim every i in 1..result.size { result[i - 1] != result[i] }
+
   var carriers: List<CarrierId> = [@pickup]
-  for carrier in @hops.map(hop => hop.carrier) + [@drop] {
+  for at, carrier in @hops.map(hop => hop.carrier) + [@drop] {
+    invariant carriers == without_repeats(@holders()[..at + 1])
+
     if carriers.last() != carrier { carriers.push(carrier) }
   }
 
