@@ -132,6 +132,11 @@ fn carrier_of(book: Book, round: RoundId, trip: Trip) -> CarrierId {
 
 // Who has the tin on each stretch: along the first round, on each hop, and along the last round.
 pub spec fn Route.holders(self) -> [CarrierId] {
+  claim every carrier: CarrierId {
+    result.has(carrier)
+      == (carrier == @pickup or carrier == @drop or any hop in @hops { hop.carrier == carrier })
+  }
+
   [@pickup] + @hops.map(hop => hop.carrier) + [@drop]
 }
 
