@@ -30,9 +30,23 @@ pub fn mark_read(tin: Tin, point: Point, trip: Trip) -> Mark? {
   (try tin.lid).mark(slot_read(point, trip))
 }
 
-// Every sorting point that a tin passes, in order. An empty tin needs none at its own home.
+// Whether the tin's route goes this way at this point. An empty tin needs no sorting at its own
+// home.
+pub spec fn takes(tin: Tin, trip: Trip, turn: Turn) -> Bool {
+  route = tin.route(trip) else return false
+  match turn.way {
+    :train(hop) => turn.at == :platform(hop.from) and route.hops.has(hop)
+    :exit => turn.at == :platform(route.to.station)
+    :round(round) => turn.at == :yard(route.to.station) and round == route.to.round
+    :door(door) => turn.at == :street(route.to.round) and door == route.to.door
+    :owner(id) => trip is :out and turn.at == :lobby(route.to.door) and id == tin.id
+  }
+}
+
+// Every sorting point that a tin passes, in order.
 pub fn turns(tin: Tin, trip: Trip) -> List<Turn> {
   claim result.is_empty() == (tin.route(trip) is none)
+  claim every turn: Turn { result.has(turn) == takes(tin, trip, turn) }
 
   route = tin.route(trip) else return []
   to = route.to
@@ -45,6 +59,34 @@ pub fn turns(tin: Tin, trip: Trip) -> List<Turn> {
   }
 
   turns
+}
+
+// Whether a tin that takes this turn comes to that point next, going by the book.
+spec fn comes_to(book: Book, turn: Turn, next: Point) -> Bool {
+  match (turn.at, turn.way) {
+    (:platform(station), :train(hop)) => hop.from == station and next == :platform(hop.to)
+    (:platform(station), :exit) => next == :yard(station)
+    (:yard(station), :round(round)) =>
+      book.rounds.get(round)?.station == station and next == :street(round)
+    (:street(round), :door(door)) => book.doors.get(door)?.round == round and next == :lobby(door)
+    else => false
+  }
+}
+
+// No sorting point is skipped. A tin's turns begin at the station that it's brought to, each leads
+// to the next, and the last gives it to its owner or leaves it at their home.
+pub proof fn turns_join_up(day: Day, trip: Trip, tin: Tin) {
+  require day.tins.has(tin) and tin.status is :travelling(_, _)
+
+  spec all = turns(tin, trip)
+  spec start = if trip is :out { tin.customer.home } else { tin.customer.office }
+  claim day.book.round_at(start) is some(round) and all.first()?.at == Point.platform(round.station)
+  claim every i in 1..all.size { comes_to(day.book, all[i - 1], all[i].at) }
+  claim if trip is :out {
+    all.last() == Turn { at: :lobby(tin.customer.office), way: :owner(tin.id) }
+  } else {
+    all.last()?.way == Way.door(tin.customer.home)
+  }
 }
 
 // Two tins that part ways at a sorting point always differ in the mark read there.
