@@ -103,9 +103,51 @@ pub proof fn parting_tins_differ(day: Day, trip: Trip, a: Tin, b: Tin, one: Turn
 // The tins that go one way from a point, and the marks that send them there.
 pub data Pile { key way: Way, marks: List<Mark>, tins: List<Tin> }
 
-pub fn piles(tins: [Tin], point: Point, trip: Trip) -> List<Pile> {
+// Whether the pile has only tins that go its way, and just the marks that are read on them.
+spec fn is_pile_of(day: Day, point: Point, trip: Trip, pile: Pile) -> Bool {
+  (every tin in pile.tins {
+    day.tins.has(tin)
+      and takes(tin, trip, Turn { at: point, way: pile.way })
+      and mark_read(tin, point, trip) is some(mark)
+      and pile.marks.has(mark)
+  })
+    and every mark in pile.marks {
+      any tin in pile.tins { mark_read(tin, point, trip) == mark }
+    }
+}
+
+pub fn piles(day: Day, point: Point, trip: Trip) -> List<Pile> {
+  claim every pile in result { is_pile_of(day, point, trip, pile) }
+  claim every j, pile in result {
+    every i in 0..j { result[i].way != pile.way }
+  }
+
+  claim every tin in day.tins {
+    every way: Way {
+      if takes(tin, trip, Turn { at: point, way }) {
+        any pile in result { pile.tins.has(tin) }
+      }
+    }
+  }
+
+  // On the sheet that a sorter is given, no mark is over two piles.
+  claim every j, pile in result {
+    every i in 0..j {
+      every mark in pile.marks { not result[i].marks.has(mark) }
+    }
+  }
+
   var piles = Map<Way, Pile>()
-  for tin in tins {
+  for at, tin in day.tins {
+    invariant every way, pile in piles { pile.way == way and is_pile_of(day, point, trip, pile) }
+    invariant every done in day.tins[..at] {
+      every way: Way {
+        if takes(done, trip, Turn { at: point, way }) {
+          any _, pile in piles { pile.tins.has(done) }
+        }
+      }
+    }
+
     turn = turns(tin, trip).first_where(turn => turn.at == point) else continue
     mark = mark_read(tin, point, trip) else panic("a tin that travels has a lid")
     edit pile = piles.get_or_insert(turn.way, Pile { way: turn.way, marks: [], tins: [] })
@@ -113,13 +155,55 @@ pub fn piles(tins: [Tin], point: Point, trip: Trip) -> List<Pile> {
     pile.tins.push(tin)
   }
 
+  prove every _, one in piles {
+    every _, other in piles {
+      if one.way != other.way {
+        every mark in one.marks { not other.marks.has(mark) }
+      }
+    }
+  } by {
+    piles_share_no_mark(day, point, trip, one, other)
+  }
+
   piles.values()
+}
+
+proof fn piles_share_no_mark(day: Day, point: Point, trip: Trip, one: Pile, other: Pile) {
+  require is_pile_of(day, point, trip, one) and is_pile_of(day, point, trip, other)
+  require one.way != other.way
+
+  claim every mark in one.marks { not other.marks.has(mark) }
+}
+
+spec fn belongs_to(book: Book, point: Point, station: StationId) -> Bool {
+  match point {
+    :platform(at) | :yard(at) => at == station
+    :street(round) => book.rounds.get(round)?.station == station
+    :lobby(door) =>
+      book.round_at(door) is some(round) and round.station == station and round.side is :office
+  }
 }
 
 // The points at a station and on its rounds, in the order that a tin comes to them.
 pub fn points_from(book: Book, station: StationId) -> List<Point> {
+  claim every point: Point { result.has(point) == belongs_to(book, point, station) }
+
   var points: List<Point> = [:platform(station), :yard(station)]
   for id, round in book.rounds {
+    invariant every point in points { belongs_to(book, point, station) }
+    invariant points.has(:platform(station)) and points.has(:yard(station))
+    invariant every done, it in book.rounds {
+      _rest.has(done) or it.station != station or points.has(:street(done))
+    }
+
+    invariant every door, it in book.doors {
+      if it.round is some(done)
+          and not _rest.has(done)
+          and belongs_to(book, :lobby(door), station) {
+        points.has(:lobby(door))
+      }
+    }
+
     if round.station != station { continue }
     points.push(:street(id))
     if round.side is :office {

@@ -65,7 +65,7 @@ view Stations(edit station: Int? = none, edit trip: Trip = :out) at "/stations" 
 
 view Sorts(station: StationId, trip: Trip) {
   live sorts = sorting.points_from(state.book, station)
-    .map(point => (point, sorting.piles(state.day.tins, point, trip)))
+    .map(point => (point, sorting.piles(state.day, point, trip)))
     .filter(((_, piles)) => not piles.is_empty())
 
   for (point, piles) in @sorts key point {
