@@ -108,6 +108,10 @@ fn choose_mark(
 ) -> Mark {
   claim if succeeds { not taken.has(result) }
   claim if picked is some(mark) { fails or result == mark } else { succeeds }
+  claim if picked is some(mark) {
+    succeeds == every other in taken { not look_alike(other, mark) }
+  }
+
   claim if picked is none and current is some(mark) and not taken.has(mark) {
     succeeds and result == mark
   }

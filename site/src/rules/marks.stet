@@ -87,6 +87,7 @@ fn nth_mark(symbols: [Text], n: Int) -> Mark {
 // The alphabet's first mark that can't be mistaken for any that's taken.
 pub fn Alphabet.first_free(self, name: Str, taken: [Mark]) -> Mark {
   claim not taken.has(result)
+  claim every other in taken { not look_alike(other, result) }
 
   symbols = @symbols(name)
   var n = 0

@@ -7,8 +7,37 @@ pub fn Book.set_alphabet(edit self, kind: Kind, alphabet: Alphabet) {
   @scheme.chosen[kind] = alphabet
 }
 
+// Whether every record is as it was, apart from the marks of one kind.
+pub spec fn is_remarked(before: Book, after: Book, kind: Kind) -> Bool {
+  identical(after.carriers, before.carriers)
+    and identical(after.trains, before.trains)
+    and (every id, was in before.stations {
+      after.stations.get(id) is some(now)
+        and now == Station { ..was, mark: now.mark }
+        and (now.mark == was.mark or kind is :station)
+    })
+    and (every id, was in before.rounds {
+      after.rounds.get(id) is some(now)
+        and now == Round { ..was, mark: now.mark }
+        and (now.mark == was.mark
+          or (kind, was.side) is (:home_round, :home) | (:office_round, :office))
+    })
+    and (every id, was in before.doors {
+      after.doors.get(id) is some(now)
+        and now == Door { ..was, mark: now.mark }
+        and (now.mark == was.mark or (kind, was.side) is (:home, :home) | (:office, :office))
+    })
+    and every id, was in before.customers {
+      after.customers.get(id) is some(now)
+        and now == Customer { ..was, tin: now.tin }
+        and (now.tin == was.tin or kind is :tin)
+    }
+}
+
 // Draws every mark of one kind afresh from its alphabet, including any that were picked by hand.
 pub fn Book.remark(edit self, kind: Kind) {
+  claim succeeds and is_remarked(old self, self, kind)
+
   alphabet = @scheme.alphabet(kind)
   match kind {
     :station => @remark_stations(alphabet)
@@ -21,14 +50,24 @@ pub fn Book.remark(edit self, kind: Kind) {
 }
 
 fn Book.remark_stations(edit self, alphabet: Alphabet) {
+  claim succeeds and is_remarked(old self, self, :station)
+
   for id, station in copy @stations {
+    invariant is_remarked(old self, self, :station)
+
     mark = alphabet.first_free(station.name, @station_marks(id))
     @save_station(id, station.name, station.spot, picked: mark)
   }
 }
 
 fn Book.remark_rounds(edit self, side: Side, alphabet: Alphabet) {
+  claim succeeds and is_remarked(old self, self, Kind.of_round(side))
+
   for id, round in @rounds.filter((_, round) => round.side == side) {
+    invariant is_remarked(old self, self, Kind.of_round(side))
+
+    prove (old @rounds).get(id) == round and round.side == side
+    prove @rounds.get(id)?.side == side and @stations.has(round.station)
     mark = alphabet.first_free(round.name, @round_marks(round.station, id))
     entry = RoundEntry { name: round.name, side, station: round.station, crew: round.crew }
     @save_round(id, entry, picked: mark)
@@ -36,14 +75,25 @@ fn Book.remark_rounds(edit self, side: Side, alphabet: Alphabet) {
 }
 
 fn Book.remark_doors(edit self, side: Side, alphabet: Alphabet) {
+  claim succeeds and is_remarked(old self, self, Kind.of_door(side))
+
   for id, door in @doors.filter((_, door) => door.side == side) {
+    invariant is_remarked(old self, self, Kind.of_door(side))
+
+    prove (old @doors).get(id) == door and door.side == side
+    prove @doors.get(id) is some(now) and now.side == side and now.round == door.round
+    prove if door.round is some(round) { @rounds.get(round)?.side == side }
     mark = alphabet.first_free(door.name, @door_marks(door.round, id))
     @save_door(id, DoorEntry { name: door.name, side, round: door.round }, picked: mark)
   }
 }
 
 fn Book.remark_tins(edit self, alphabet: Alphabet) {
+  claim succeeds and is_remarked(old self, self, :tin)
+
   for id, customer in copy @customers {
+    invariant is_remarked(old self, self, :tin)
+
     mark = alphabet.first_free(customer.name, @tin_marks(customer.office, id))
     entry = CustomerEntry { name: customer.name, home: customer.home, office: customer.office }
     @save_customer(id, entry, picked: mark)
