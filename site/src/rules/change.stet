@@ -1,7 +1,8 @@
 // Everything that the organizer can do to the book, as a value. That lets a form show what a
 // change would cost before it's made.
-import ./book { Book, CustomerEntry, DoorEntry, Refusal, RoundEntry }
+import ./book { Book, CustomerEntry, DoorEntry, Refusal, RoundEntry, has_same_codes }
 import ./marks { Alphabet, Mark }
+import ./promises { disturbs_nobody, needs_no_paint }
 import ./records {
   Carrier, CarrierId, Crew, CustomerId, DoorId, RoundId, Spot, StationId, Train, TrainId,
 }
@@ -34,6 +35,9 @@ pub type Change =
 
 // This works on a copy, so a change that's refused halfway leaves nothing behind.
 pub fn changed(before: Book, change: Change) -> Book fails Refusal {
+  claim if succeeds and needs_no_paint(before, change) { has_same_codes(before, result) }
+  claim if succeeds and change is not :replace(_) { disturbs_nobody(before, result, change) }
+
   var book = copy before
   match change {
     :station(id, name, spot, mark) => book.save_station(id, name, spot, picked: mark)
