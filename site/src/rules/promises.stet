@@ -1,8 +1,8 @@
 // What the organizer can count on from each change. These are only for the claims on `changed`,
 // which is how the page makes every change.
-import ./book { Book, DoorEntry, is_fair_division }
+import ./book { Book, DoorEntry, RoundEntry, is_fair_division, is_handed_over, is_remarked }
 import ./change { Change, Place }
-import ./records { Side }
+import ./records { Carrier, Customer, Door, DoorId, Side, Station }
 
 // The changes that must be accepted, so that a book which refused everything wouldn't pass. This
 // leaves out a mark that's picked by hand, which may be taken.
@@ -48,6 +48,75 @@ spec fn is_on_side(book: Book, place: Place, side: Side) -> Bool {
   match place {
     :known(door) => book.doors.get(door)?.side == side
     :new(entry) => entry.side == side and fits_its_round(book, entry)
+  }
+}
+
+// Whether the book now says what the change asked for.
+pub spec fn is_made(before: Book, after: Book, change: Change) -> Bool {
+  match change {
+    :station(id, name, spot, mark) => any saved, it in after.stations {
+      is_meant(before.stations, id, saved) and it == Station { name, spot, mark: mark else it.mark }
+    }
+    :round(id, entry, mark) => any saved, it in after.rounds {
+      is_meant(before.rounds, id, saved)
+        and entry == RoundEntry { name: it.name, side: it.side, station: it.station, crew: it.crew }
+        and (mark is none or mark == it.mark)
+    }
+    :door(id, entry, mark) => any saved, it in after.doors {
+      is_meant(before.doors, id, saved)
+        and is_entered(it, entry)
+        and (mark is none or mark == it.mark)
+    }
+    :customer(id, name, home, office, mark) => any saved, it in after.customers {
+      is_meant(before.customers, id, saved)
+        and it.name == name
+        and is_at(before, after, home, it.home)
+        and is_at(before, after, office, it.office)
+        and (mark is none or mark == it.tin)
+    }
+    :train(id, train) => any saved, it in after.trains {
+      is_meant(before.trains, id, saved) and it == train
+    }
+    :carrier(id, carrier) => any saved, it in after.carriers {
+      is_meant(before.carriers, id, saved) and it == carrier
+    }
+    :remove_station(id) => not after.stations.has(id)
+    :remove_round(id) => not after.rounds.has(id)
+    :remove_door(id) => not after.doors.has(id)
+    :remove_customer(id) => not after.customers.has(id)
+    :remove_train(id) => not after.trains.has(id)
+    :remove_carrier(id) => not after.carriers.has(id)
+    :pause(id, is_paused) => before.customers.get(id) is some(was)
+      and after.customers.get(id) == Customer { ..was, is_paused }
+    :away(id, is_away) => before.carriers.get(id) is some(was)
+      and after.carriers.get(id) == Carrier { ..was, is_away }
+    :divide(id, leaving, name, crew) => is_handed_over(before, after, id, leaving, name, crew)
+    :alphabet(kind, alphabet, _) =>
+      after.scheme.chosen.get(kind) == alphabet and is_remarked(before, after, kind)
+    // If a lid is listed twice, it has the paint of one of its jobs.
+    :paint(jobs) => every job in jobs {
+      any done in jobs {
+        done.id == job.id and after.customers.get(job.id)?.painted == done.now
+      }
+    }
+    :replace(book) => identical(after, book)
+  }
+}
+
+// The record that's saved is the one that was named, or else a new one.
+spec fn is_meant<K: Key, V>(before: Map<K, V>, id: K?, saved: K) -> Bool {
+  if id is none { not before.has(saved) } else { id == saved }
+}
+
+spec fn is_entered(door: Door, entry: DoorEntry) -> Bool {
+  entry == DoorEntry { name: door.name, side: door.side, round: door.round }
+}
+
+spec fn is_at(before: Book, after: Book, place: Place, door: DoorId) -> Bool {
+  match place {
+    :known(id) => door == id
+    :new(entry) =>
+      not before.doors.has(door) and after.doors.get(door) is some(it) and is_entered(it, entry)
   }
 }
 
