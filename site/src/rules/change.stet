@@ -2,7 +2,9 @@
 // change would cost before it's made.
 import ./book { Book, CustomerEntry, DoorEntry, Refusal, RoundEntry, has_same_codes }
 import ./marks { Alphabet, Mark }
-import ./promises { disturbs_nobody, is_fair, is_made, needs_no_paint }
+import ./promises {
+  disturbs_nobody, is_fair, is_made, keeps_most_marks, leaves_the_rest, needs_no_paint,
+}
 import ./records {
   Carrier, CarrierId, Crew, CustomerId, DoorId, RoundId, Spot, StationId, Train, TrainId,
 }
@@ -38,6 +40,8 @@ pub fn changed(before: Book, change: Change) -> Book fails Refusal {
   claim if is_fair(before, change) { succeeds }
   claim if succeeds { is_made(before, result, change) }
   claim if succeeds and needs_no_paint(before, change) { has_same_codes(before, result) }
+  claim if succeeds { keeps_most_marks(before, result, change) }
+  claim if succeeds { leaves_the_rest(before, result, change) }
   claim if succeeds and change is not :replace(_) { disturbs_nobody(before, result, change) }
 
   var book = copy before

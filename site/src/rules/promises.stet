@@ -1,8 +1,12 @@
 // What the organizer can count on from each change. These are only for the claims on `changed`,
 // which is how the page makes every change.
-import ./book { Book, DoorEntry, RoundEntry, is_fair_division, is_handed_over, is_remarked }
+import ./book {
+  Book, DoorEntry, RoundEntry, is_fair_division, is_handed_over, is_remarked,
+  keeps_door_mark_if_free, keeps_number_if_free, keeps_round_mark_if_free, repaints_little,
+}
 import ./change { Change, Place }
-import ./records { Carrier, Customer, Door, DoorId, Side, Station }
+import ./marks { Mark }
+import ./records { Carrier, Customer, CustomerId, Door, DoorId, Side, Station }
 
 // The changes that must be accepted, so that a book which refused everything wouldn't pass. This
 // leaves out a mark that's picked by hand, which may be taken.
@@ -144,6 +148,81 @@ pub spec fn needs_no_paint(book: Book, change: Change) -> Bool {
     :alphabet(_, _, remarks) => not remarks
     :remove_customer(_) | :divide(_, _, _, _) | :replace(_) => false
   }
+}
+
+// The changes that may need paint need little of it.
+pub spec fn keeps_most_marks(before: Book, after: Book, change: Change) -> Bool {
+  match change {
+    :customer(id, _, home, office, mark) => has_same_codes_except(before, after, id)
+      and if id is some(mover) {
+        keeps_the_other_end(before, after, mover, home, office, mark)
+      }
+    :remove_customer(id) => has_same_codes_except(before, after, id)
+    :divide(id, _, _, _) => repaints_little(before, after, id)
+    :round(some(id), _, none) => keeps_round_mark_if_free(before, after, id)
+    :door(some(id), _, none) => keeps_door_mark_if_free(before, after, id)
+    else => true
+  }
+}
+
+spec fn has_same_codes_except(before: Book, after: Book, id: CustomerId?) -> Bool {
+  every other, _ in before.customers { id == other or after.lid(other) == before.lid(other) }
+}
+
+// On a mover's lid, the end that didn't move keeps its marks. So does the tin's number, unless one
+// is picked by hand or someone at the new office has it.
+spec fn keeps_the_other_end(
+  before: Book,
+  after: Book,
+  mover: CustomerId,
+  home: Place,
+  office: Place,
+  picked: Mark?,
+) -> Bool {
+  was = before.customers.get(mover) else return false
+  now = after.customers.get(mover) else return false
+  (home != :known(was.home) or after.half(now.home) == before.half(was.home))
+    and (office != :known(was.office) or after.half(now.office) == before.half(was.office))
+    and (picked is not none or keeps_number_if_free(before, after, mover))
+}
+
+// A change leaves alone each record that it isn't about.
+pub spec fn leaves_the_rest(before: Book, after: Book, change: Change) -> Bool {
+  if change is :alphabet(_, _, true) | :replace(_) { return true }
+  (identical(after.scheme, before.scheme) or change is :alphabet(_, _, _))
+    and (every id, was in before.stations {
+      after.stations.get(id) == was
+        or (change is :station(some(it), _, _, _) | :remove_station(it) and it == id)
+    })
+    and (every id, was in before.carriers {
+      after.carriers.get(id) == was
+        or (change is :carrier(some(it), _) | :remove_carrier(it) | :away(it, _) and it == id)
+    })
+    and (every id, was in before.trains {
+      after.trains.get(id) == was
+        or (change is :train(some(it), _) | :remove_train(it) and it == id)
+    })
+    and (every id, was in before.rounds {
+      after.rounds.get(id) == was
+        or (change is :round(some(it), _, _) | :remove_round(it) | :divide(it, _, _, _)
+          and it == id)
+    })
+    and (every id, was in before.doors {
+      after.doors.get(id) == was
+        or (change is :door(some(it), _, _) | :remove_door(it) and it == id)
+        or (change is :divide(round, _, _, _)
+          and was.round == round
+          and after.doors.get(id) is some(now)
+          and now == Door { ..was, round: now.round })
+    })
+    and every id, was in before.customers {
+      after.customers.get(id) == was
+        or (change is :customer(some(it), _, _, _, _) | :remove_customer(it) | :pause(it, _)
+          and it == id)
+        or (change is :paint(_)
+          and after.customers.get(id) is some(now)
+          and now == Customer { ..was, painted: now.painted })
+    }
 }
 
 // Nobody drops out of the book, is paused or resumed, or has their paint on record altered, except

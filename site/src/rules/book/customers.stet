@@ -13,6 +13,15 @@ pub spec fn keeps_paint_and_pauses(before: Book, after: Book) -> Bool {
   }
 }
 
+// A customer keeps their number, unless someone at their new office has it.
+pub spec fn keeps_number_if_free(before: Book, after: Book, id: CustomerId) -> Bool {
+  was = before.customers.get(id) else return false
+  now = after.customers.get(id) else return false
+  now.tin == was.tin or any other, rival in before.customers {
+    other != id and rival.office == now.office and rival.tin == was.tin
+  }
+}
+
 pub fn Book.save_customer(
   edit self,
   id: CustomerId?,
@@ -44,11 +53,8 @@ pub fn Book.save_customer(
     succeeds and result == mover
   }
 
-  // They keep their number, unless someone at their new office has it.
-  claim if succeeds and picked is none and (old @customers).get(result) is some(was) {
-    @customers[result].tin == was.tin or any other, rival in old @customers {
-      other != result and rival.office == entry.office and rival.tin == was.tin
-    }
+  claim if succeeds and picked is none and id is some(known) {
+    keeps_number_if_free(old self, self, known)
   }
 
   // One customer's move never changes another's lid.

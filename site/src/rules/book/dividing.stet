@@ -60,6 +60,12 @@ pub fn Book.divide_round(edit self, id: RoundId, leaving: [DoorId], name: Str, c
   claim succeeds == is_fair_division(old self, id, leaving)
   claim if succeeds { is_handed_over(old self, self, id, leaving, name, crew) }
   claim repaints_little(old self, self, id)
+  claim every other, was in old @rounds { other == id or @rounds.get(other) == was }
+  claim every door, was in old @doors {
+    @doors.get(door) is some(now)
+      and now == Door { ..was, round: now.round }
+      and (was.round == id or now.round == was.round)
+  }
 
   if not @rounds.has(id) { fail Refusal.gone }
   going = @doors_on(id).filter(door => leaving.has(door))
@@ -86,8 +92,7 @@ fn Book.split_off(edit self, id: RoundId, doors: [DoorId]) -> RoundId {
     and @rounds[result] == Round { ..(old @rounds)[id], mark: @rounds[result].mark }
   claim every other, round in old @rounds { @rounds.get(other) == round }
   claim every door, was in old @doors {
-    @doors.get(door) is some(now)
-      and now.round == if doors.has(door) { some(result) } else { was.round }
+    @doors.get(door) == if doors.has(door) { Door { ..was, round: result } } else { was }
   }
 
   claim every door: DoorId { doors.has(door) or @half(door) == (old self).half(door) }

@@ -3,6 +3,15 @@ part of book
 // A door's details, without the mark that the book gives it.
 pub data DoorEntry { name: Text, side: Side, round: RoundId? }
 
+// On another round a door keeps its mark, unless a door there has that one.
+pub spec fn keeps_door_mark_if_free(before: Book, after: Book, id: DoorId) -> Bool {
+  was = before.doors.get(id) else return false
+  now = after.doors.get(id) else return false
+  now.mark == was.mark or any other, rival in before.doors {
+    other != id and now.round is not none and rival.round == now.round and rival.mark == was.mark
+  }
+}
+
 pub fn Book.save_door(
   edit self,
   id: DoorId?,
@@ -25,14 +34,8 @@ pub fn Book.save_door(
     succeeds and has_same_codes(old self, self)
   }
 
-  // On another round it keeps its mark, unless a door there has that one.
-  claim if succeeds and picked is none and (old @doors).get(result) is some(was) {
-    @doors[result].mark == was.mark or any other, rival in old @doors {
-      other != result
-        and entry.round is not none
-        and rival.round == entry.round
-        and rival.mark == was.mark
-    }
+  claim if succeeds and picked is none and id is some(known) {
+    keeps_door_mark_if_free(old self, self, known)
   }
 
   // No other door's marks change, so a move to a new home leaves the neighbors' lids alone too.

@@ -3,6 +3,15 @@ part of book
 // A round's details, without the mark that the book gives it.
 pub data RoundEntry { name: Text, side: Side, station: StationId, crew: Crew }
 
+// At another station a round keeps its mark, unless a round there has that one.
+pub spec fn keeps_round_mark_if_free(before: Book, after: Book, id: RoundId) -> Bool {
+  was = before.rounds.get(id) else return false
+  now = after.rounds.get(id) else return false
+  now.mark == was.mark or any other, rival in before.rounds {
+    other != id and rival.station == now.station and rival.mark == was.mark
+  }
+}
+
 pub fn Book.save_round(
   edit self,
   id: RoundId?,
@@ -30,11 +39,8 @@ pub fn Book.save_round(
     succeeds and has_same_codes(old self, self)
   }
 
-  // At another station it keeps its mark, unless a round there has that one.
-  claim if succeeds and picked is none and (old @rounds).get(result) is some(was) {
-    @rounds[result].mark == was.mark or any other, rival in old @rounds {
-      other != result and rival.station == entry.station and rival.mark == was.mark
-    }
+  claim if succeeds and picked is none and id is some(known) {
+    keeps_round_mark_if_free(old self, self, known)
   }
 
   // Whatever happens to this round, the doors on other rounds keep their marks.
