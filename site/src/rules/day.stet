@@ -2,7 +2,7 @@
 import ./book { Book }
 import ./lid { Lid }
 import ./records { Customer, CustomerId, Trip }
-import ./route { Gap, Route, Timetable, follows, is_timetable_of, is_unbroken }
+import ./route { Gap, Route, Timetable, follows, is_in_the_way, is_timetable_of, is_unbroken }
 
 // A tin that couldn't both go and come back is flagged, and stays at home.
 pub type Status = travelling(out: Route, back: Route) | flagged(Trip, Gap) | paused
@@ -10,6 +10,11 @@ pub type Status = travelling(out: Route, back: Route) | flagged(Trip, Gap) | pau
 pub data Tin { key id: CustomerId, customer: Customer, lid: Lid?, status: Status }
 
 pub fn Tin.route(self, trip: Trip) -> read Route? {
+  claim match @status {
+    :travelling(out, back) => result == if trip is :out { out } else { back }
+    else => result is none
+  }
+
   :travelling(out, back) = @status else return none
   if trip is :out { out } else { back }
 }
@@ -23,7 +28,7 @@ pub type Day { pub readonly book: Book, pub readonly tins: List<Tin> }
   }
 
 // An active tin has an unbroken route both ways or is flagged, and it's only flagged if there's
-// really no route.
+// really no route. The flag names a gap that's really there.
 pub spec fn is_right(book: Book, tin: Tin) -> Bool {
   customer = tin.customer
   book.customers.get(tin.id) == customer and tin.lid == book.lid(tin.id) and match tin.status {
@@ -31,7 +36,8 @@ pub spec fn is_right(book: Book, tin: Tin) -> Bool {
     :travelling(out, back) => not customer.is_paused
       and is_unbroken(book, customer, :out, out)
       and is_unbroken(book, customer, :back, back)
-    :flagged(trip, _) => not customer.is_paused
+    :flagged(trip, gap) => not customer.is_paused
+      and is_in_the_way(book, customer, trip, gap)
       and every route: Route { not is_unbroken(book, customer, trip, route) }
   }
 }
@@ -95,4 +101,9 @@ fn plan(book: Book, out: Timetable, back: Timetable, id: CustomerId) -> Tin {
   Tin { ..tin, status: :travelling(going, coming) }
 }
 
-pub fn Day.tin(self, id: CustomerId) -> Tin? { @tins.first_where(tin => tin.id == id) }
+pub fn Day.tin(self, id: CustomerId) -> Tin? {
+  claim (result is not none) == @book.customers.has(id)
+  claim if result is some(tin) { tin.id == id and @tins.has(tin) }
+
+  @tins.first_where(tin => tin.id == id)
+}

@@ -45,6 +45,26 @@ spec fn is_served(
     and book.on_duty(round.crew, trip) == carrier
 }
 
+// Whether this gap really lies on the customer's trip.
+pub spec fn is_in_the_way(book: Book, customer: Customer, trip: Trip, gap: Gap) -> Bool {
+  (home, office) = (book.doors.get(customer.home)?.round, book.doors.get(customer.office)?.round)
+  match gap {
+    :no_round(door) =>
+      (door == customer.home and home is none) or (door == customer.office and office is none)
+    :no_carrier(id) => (home == id or office == id)
+      and book.rounds.get(id) is some(round)
+      and book.on_duty(round.crew, trip) is none
+    :no_train(from, to) => book.round_at(customer.home)?.station
+        == (if trip is :out { from } else { to })
+      and book.round_at(customer.office)?.station == (if trip is :out { to } else { from })
+      and every path: List<Hop> { not is_by_rail(book, trip, path, from, to) }
+  }
+}
+
+spec fn is_by_rail(book: Book, trip: Trip, path: [Hop], from: StationId, to: StationId) -> Bool {
+  leads(path, from, to) and every hop in path { is_running(book, trip, hop) }
+}
+
 // The ways to every station on one trip. They're worked out once, and all the tins share them.
 pub data Timetable { trip: Trip, ways: Map<StationId, Ways> }
 
@@ -100,6 +120,8 @@ pub fn find(book: Book, timetable: Timetable, customer: Customer) -> Route fails
     every route: Route { not is_unbroken(book, customer, timetable.trip, route) }
   }
 
+  claim if fails gap { is_in_the_way(book, customer, timetable.trip, gap) }
+
   trip = timetable.trip
   (start, end) = ends(customer, trip)
   from = book.address(start) else fail Gap.no_round(start)
@@ -110,6 +132,12 @@ pub fn find(book: Book, timetable: Timetable, customer: Customer) -> Route fails
     if is_unbroken(book, customer, trip, route) { ways.paths.has(from.station) }
   } by {
     no_way_is_missed(book, trip, ways, route.hops, from.station)
+  }
+
+  prove every path: List<Hop> {
+    if is_by_rail(book, trip, path, from.station, to.station) { ways.paths.has(from.station) }
+  } by {
+    no_way_is_missed(book, trip, ways, path, from.station)
   }
 
   hops = ways.paths.get(from.station) else fail Gap.no_train(from.station, to.station)

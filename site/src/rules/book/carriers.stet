@@ -18,6 +18,10 @@ pub fn Book.remove_carrier(edit self, id: CarrierId) { @carriers.retain((other, 
 
 // Who does this crew's work on a trip today, if anyone does.
 pub fn Book.on_duty(self, crew: Crew, trip: Trip) -> CarrierId? {
+  spec named = if trip is :out { crew.out } else { crew.back }
+  claim result
+    == if named is some(id) and @carriers.get(id)?.is_away == false { named } else { none }
+
   id = try crew.on(trip)
   carrier = try @carriers.get(id)
   if carrier.is_away { none } else { id }

@@ -16,8 +16,29 @@ pub fn Book.half(self, id: DoorId) -> Half? {
 
 // The code that's issued to a customer. They have none until both their doors are on rounds.
 pub fn Book.lid(self, id: CustomerId) -> Lid? {
+  claim (result is not none)
+    == (@customers.get(id) is some(it)
+      and @doors[it.home].round is not none
+      and @doors[it.office].round is not none)
+
   customer = try @customers.get(id)
   Lid { home: try @half(customer.home), office: try @half(customer.office), tin: customer.tin }
+}
+
+// Each place on a lid has the mark of the record that it stands for.
+pub proof fn a_lid_spells_both_addresses(book: Book, id: CustomerId, lid: Lid) {
+  require book.lid(id) == lid
+
+  claim book.customers.get(id) is some(customer)
+    and book.round_at(customer.home) is some(home_round)
+    and book.round_at(customer.office) is some(office_round)
+    and lid.mark(:home_station) == book.stations[home_round.station].mark
+    and lid.mark(:home_round) == home_round.mark
+    and lid.mark(:home) == book.doors[customer.home].mark
+    and lid.mark(:office_station) == book.stations[office_round.station].mark
+    and lid.mark(:office_round) == office_round.mark
+    and lid.mark(:office) == book.doors[customer.office].mark
+    and lid.mark(:tin) == customer.tin
 }
 
 // Whether everyone has the code that they had, so that no lid needs paint.
