@@ -12,10 +12,51 @@ pub data Effect {
   overloaded: List<Load> = [],
 }
 
+spec fn is_flagged(day: Day, id: CustomerId) -> Bool {
+  any tin in day.tins { tin.id == id and tin.status is :flagged(_, _) }
+}
+
 pub fn Effect.new(before: Day, after: Day) -> Effect {
+  // The codes that are shown are just those that change, so "No codes change" can be trusted.
+  claim every job in result.codes {
+    before.book.lid(job.id) == job.was and after.book.lid(job.id) == job.now and job.was != job.now
+  }
+
+  claim every id, _ in after.book.customers {
+    after.book.lid(id) == before.book.lid(id)
+      or result.uncoded.has(id)
+      or any job in result.codes { job.id == id }
+  }
+
+  claim every id in result.uncoded {
+    before.book.lid(id) is not none and after.book.lid(id) is none
+  }
+
+  claim every id: CustomerId {
+    result.flagged.has(id) == (is_flagged(after, id) and not is_flagged(before, id))
+  }
+
   earlier = Map.of(before.tins, tin => (tin.id, tin))
   var effect = Effect { overloaded: newly_overloaded(before, after) }
-  for tin in after.tins {
+  prove every id: CustomerId { earlier.get(id)?.lid == before.book.lid(id) }
+  prove every id: CustomerId {
+    (earlier.get(id)?.status is some(:flagged(_, _))) == is_flagged(before, id)
+  }
+
+  for at, tin in after.tins {
+    invariant every done in after.tins[..at] {
+      done.lid == before.book.lid(done.id)
+        or effect.uncoded.has(done.id)
+        or any job in effect.codes { job.id == done.id }
+    }
+
+    invariant every id in effect.flagged { is_flagged(after, id) and not is_flagged(before, id) }
+    invariant every done in after.tins[..at] {
+      done.status is not :flagged(_, _)
+        or is_flagged(before, done.id)
+        or effect.flagged.has(done.id)
+    }
+
     was: read Tin? = earlier.get(tin.id)
     if tin.lid is some(now) and was?.lid != now {
       effect.codes.push(Repaint { id: tin.id, was: was?.lid, now })
