@@ -97,6 +97,13 @@ fn look_up<K: Key, V: Copy>(records: Map<K, V>, id: K?) -> V? {
   records.get(try id) else fail Refusal.gone
 }
 
+// The mark that a record could go on using. If it's moving among new rivals, it gives up a mark
+// that could be mistaken for one of theirs.
+fn mark_to_keep(current: Mark?, is_moving: Bool, taken: [Mark]) -> Mark? {
+  mark = try current
+  if is_moving and taken.any(other => look_alike(other, mark)) { none } else { mark }
+}
+
 // Settles a record's mark. One that was picked by hand is used or refused. Otherwise the record
 // keeps the mark that it has wherever it can, so that no lid is repainted without need.
 fn choose_mark(

@@ -125,6 +125,39 @@ test "a customer who changes office keeps their number if it's free there" {
   expect town.codes() == ["AN-A-1/CG-1-AI-3", "AN-A-2/CG-1-AI-2", "AN-A-1/CG-1-AI-1"]
 }
 
+test "a number that moves in beside one that looks like it is drawn again" {
+  var town = small_town()
+  town.settle(none, 0, 0)
+  entry = CustomerEntry { name: "Bina", home: town.homes[1], office: town.offices[1] }
+  town.settle(town.book.save_customer(none, entry, picked: "I"), 1, 0)
+  expect town.codes() == ["AN-A-1/CG-1-ET-1", "AN-A-2/CG-1-ET-2"]
+}
+
+test "so is the mark of a door or a round" {
+  var book = Book()
+  (dadar, kurla) =
+    (book.save_station(none, "Dadar", anywhere), book.save_station(none, "Kurla", anywhere))
+  fort = book.add_round(:office, dadar)
+  _ = book.add_door("Air India", :office, fort)
+  round_entry = RoundEntry { name: "Mills", side: :office, station: kurla, crew: Crew {} }
+  mills = book.save_round(none, round_entry, picked: "I")
+  door_entry = DoorEntry { name: "Bank", side: :office, round: mills }
+  bank = book.save_door(none, door_entry, picked: "A1")
+  book.save_round(mills, RoundEntry { ..round_entry, station: dadar })
+  book.save_door(bank, DoorEntry { ..door_entry, round: fort })
+  expect book.rounds.values().map(round => round.mark) == ["1", "2"]
+  expect book.doors.values().map(door => door.mark) == ["AI", "BA"]
+}
+
+test "a saved book that already has look-alikes is read, and a new name leaves them alone" {
+  var town = small_town()
+  town.settle(none, 0, 0)
+  second = town.settle(none, 1, 0)
+  town.book = json.decode<Book>(json.encode(town.book).replace(`"tin":"2"`, `"tin":"I"`))
+  town.settle(second, 1, 0)
+  expect town.codes() == ["AN-A-1/CG-1-ET-1", "AN-A-2/CG-1-ET-I"]
+}
+
 test "a paused customer's number isn't given away, but one who has left frees theirs" {
   var town = small_town()
   (paused, leaver) = (town.settle(none, 0, 0), town.settle(none, 0, 0))

@@ -170,7 +170,7 @@ spec fn has_same_codes_except(before: Book, after: Book, id: CustomerId?) -> Boo
 }
 
 // On a mover's lid, the end that didn't move keeps its marks. So does the tin's number, unless one
-// is picked by hand or someone at the new office has it.
+// is picked by hand or someone at the new office has one like it.
 spec fn keeps_the_other_end(
   before: Book,
   after: Book,
@@ -183,6 +183,7 @@ spec fn keeps_the_other_end(
   now = after.customers.get(mover) else return false
   (home != :known(was.home) or after.half(now.home) == before.half(was.home))
     and (office != :known(was.office) or after.half(now.office) == before.half(was.office))
+    and (office != :known(was.office) or picked is not none or now.tin == was.tin)
     and (picked is not none or keeps_number_if_free(before, after, mover))
 }
 

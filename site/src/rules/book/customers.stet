@@ -13,12 +13,12 @@ pub spec fn keeps_paint_and_pauses(before: Book, after: Book) -> Bool {
   }
 }
 
-// A customer keeps their number, unless someone at their new office has it.
+// A customer keeps their number, unless someone at their new office has one like it.
 pub spec fn keeps_number_if_free(before: Book, after: Book, id: CustomerId) -> Bool {
   was = before.customers.get(id) else return false
   now = after.customers.get(id) else return false
   now.tin == was.tin or any other, rival in before.customers {
-    other != id and rival.office == now.office and rival.tin == was.tin
+    other != id and rival.office == now.office and look_alike(rival.tin, was.tin)
   }
 }
 
@@ -78,7 +78,8 @@ pub fn Book.save_customer(
   }
 
   taken = @tin_marks(office, id)
-  tin = choose_mark(@scheme.alphabet(:tin), name, picked, current?.tin, taken)
+  kept = mark_to_keep(current?.tin, current?.office != office, taken)
+  tin = choose_mark(@scheme.alphabet(:tin), name, picked, kept, taken)
   saved = id else CustomerId(new_id(edit @next_id))
   is_paused = current?.is_paused else false
   @customers[saved] = Customer { name, home, office, tin, is_paused, painted: current?.painted }

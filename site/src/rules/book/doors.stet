@@ -3,12 +3,15 @@ part of book
 // A door's details, without the mark that the book gives it.
 pub data DoorEntry { name: Text, side: Side, round: RoundId? }
 
-// On another round a door keeps its mark, unless a door there has that one.
+// On another round a door keeps its mark, unless a door there has one like it.
 pub spec fn keeps_door_mark_if_free(before: Book, after: Book, id: DoorId) -> Bool {
   was = before.doors.get(id) else return false
   now = after.doors.get(id) else return false
   now.mark == was.mark or any other, rival in before.doors {
-    other != id and now.round is not none and rival.round == now.round and rival.mark == was.mark
+    other != id
+      and now.round is not none
+      and rival.round == now.round
+      and look_alike(rival.mark, was.mark)
   }
 }
 
@@ -48,7 +51,8 @@ pub fn Book.save_door(
   if look_up(@rounds, round) is some(joined) and joined.side != side { fail Refusal.wrong_side }
 
   taken = @door_marks(round, id)
-  mark = choose_mark(@scheme.alphabet(Kind.of_door(side)), name, picked, current?.mark, taken)
+  kept = mark_to_keep(current?.mark, current?.round != round, taken)
+  mark = choose_mark(@scheme.alphabet(Kind.of_door(side)), name, picked, kept, taken)
   saved = id else DoorId(new_id(edit @next_id))
   @doors[saved] = Door { name, side, round, mark }
   saved

@@ -3,12 +3,12 @@ part of book
 // A round's details, without the mark that the book gives it.
 pub data RoundEntry { name: Text, side: Side, station: StationId, crew: Crew }
 
-// At another station a round keeps its mark, unless a round there has that one.
+// At another station a round keeps its mark, unless a round there has one like it.
 pub spec fn keeps_round_mark_if_free(before: Book, after: Book, id: RoundId) -> Bool {
   was = before.rounds.get(id) else return false
   now = after.rounds.get(id) else return false
   now.mark == was.mark or any other, rival in before.rounds {
-    other != id and rival.station == now.station and rival.mark == was.mark
+    other != id and rival.station == now.station and look_alike(rival.mark, was.mark)
   }
 }
 
@@ -54,7 +54,8 @@ pub fn Book.save_round(
   if current is some(round) and round.side != side { fail Refusal.wrong_side }
 
   taken = @round_marks(station, id)
-  mark = choose_mark(@scheme.alphabet(Kind.of_round(side)), name, picked, current?.mark, taken)
+  kept = mark_to_keep(current?.mark, current?.station != station, taken)
+  mark = choose_mark(@scheme.alphabet(Kind.of_round(side)), name, picked, kept, taken)
   saved = id else RoundId(new_id(edit @next_id))
   @rounds[saved] = Round { name, side, station, crew, mark }
   saved
