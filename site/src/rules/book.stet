@@ -68,10 +68,41 @@ pub type Book {
   claim every id, _ in @trains { Int(id) < @next_id }
   claim every id, _ in @doors { Int(id) < @next_id }
   claim every id, _ in @customers { Int(id) < @next_id }
+  // No change ever brings two look-alike marks together.
+  claim every method {
+    if is_legible(old self) { is_legible(self) }
+  }
 
 pub Book is Json
 
+// Whether no two marks that are sorted against each other look alike. A book doesn't have to
+// be, since one that was saved with such a pair still has to open.
+pub spec fn is_legible(book: Book) -> Bool {
+  opaque
+
+  (every i, a in book.stations {
+    every j, b in book.stations { i == j or not look_alike(a.mark, b.mark) }
+  })
+    and (every i, a in book.rounds {
+      every j, b in book.rounds {
+        i == j or a.station != b.station or not look_alike(a.mark, b.mark)
+      }
+    })
+    and (every i, a in book.doors {
+      every j, b in book.doors {
+        i == j or a.round is none or a.round != b.round or not look_alike(a.mark, b.mark)
+      }
+    })
+    and every i, a in book.customers {
+      every j, b in book.customers {
+        i == j or a.office != b.office or not look_alike(a.tin, b.tin)
+      }
+    }
+}
+
 pub fn Book.new() -> Book {
+  claim is_legible(result)
+
   Book {
     scheme: Scheme {},
     stations: Map(),
@@ -114,6 +145,10 @@ fn choose_mark(
   taken: [Mark],
 ) -> Mark {
   claim if succeeds { not taken.has(result) }
+  claim if succeeds and (picked is not none or current != result) {
+    every other in taken { not look_alike(other, result) }
+  }
+
   claim if picked is some(mark) { fails or result == mark } else { succeeds }
   claim if picked is some(mark) {
     succeeds == every other in taken { not look_alike(other, mark) }

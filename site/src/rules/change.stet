@@ -1,6 +1,6 @@
 // Everything that the organizer can do to the book, as a value. That lets a form show what a
 // change would cost before it's made.
-import ./book { Book, CustomerEntry, DoorEntry, Refusal, RoundEntry, has_same_codes }
+import ./book { Book, CustomerEntry, DoorEntry, Refusal, RoundEntry, has_same_codes, is_legible }
 import ./marks { Alphabet, Mark }
 import ./promises {
   disturbs_nobody, is_fair, is_made, keeps_most_marks, leaves_the_rest, needs_no_paint,
@@ -43,21 +43,15 @@ pub fn changed(before: Book, change: Change) -> Book fails Refusal {
   claim if succeeds { keeps_most_marks(before, result, change) }
   claim if succeeds { leaves_the_rest(before, result, change) }
   claim if succeeds and change is not :replace(_) { disturbs_nobody(before, result, change) }
+  claim if succeeds and change is not :replace(_) and is_legible(before) { is_legible(result) }
 
   var book = copy before
   match change {
     :station(id, name, spot, mark) => book.save_station(id, name, spot, picked: mark)
     :round(id, entry, mark) => book.save_round(id, entry, picked: mark)
     :door(id, entry, mark) => book.save_door(id, entry, picked: mark)
-    :customer(id, name, home, office, mark) => {
-      entry = CustomerEntry {
-        name,
-        home: door_at(edit book, home),
-        office: door_at(edit book, office),
-      }
-
-      book.save_customer(id, entry, picked: mark)
-    }
+    :customer(id, name, home, office, mark) =>
+      enter_customer(edit book, id, name, home, office, mark)
     :train(id, train) => book.save_train(id, train)
     :carrier(id, carrier) => book.save_carrier(id, carrier)
     :remove_station(id) => book.remove_station(id)
@@ -73,14 +67,56 @@ pub fn changed(before: Book, change: Change) -> Book fails Refusal {
       book.set_alphabet(kind, alphabet)
       if remarks { book.remark(kind) }
     }
-    :paint(jobs) => for job in jobs { book.record_paint(job.id, job.now) }
+    :paint(jobs) => tick_off(edit book, jobs)
     :replace(other) => return other
   }
 
   book
 }
 
+// This and `tick_off` have `changed`'s claims for their own case, which keeps its proof short.
+fn enter_customer(
+  edit book: Book,
+  id: CustomerId?,
+  name: Text,
+  home: Place,
+  office: Place,
+  mark: Mark?,
+) {
+  spec change = Change.customer(id, name, home, office, mark)
+  claim if is_fair(old book, change) { succeeds }
+  claim if succeeds { is_made(old book, book, change) }
+  claim if succeeds and needs_no_paint(old book, change) { has_same_codes(old book, book) }
+  claim if succeeds { keeps_most_marks(old book, book, change) }
+  claim if succeeds { leaves_the_rest(old book, book, change) }
+  claim disturbs_nobody(old book, book, change)
+  claim if is_legible(old book) { is_legible(book) }
+
+  entry = CustomerEntry { name, home: door_at(edit book, home), office: door_at(edit book, office) }
+  book.save_customer(id, entry, picked: mark)
+}
+
+fn tick_off(edit book: Book, jobs: List<Repaint>) {
+  spec change = Change.paint(jobs)
+  claim if is_fair(old book, change) { succeeds }
+  claim if succeeds { is_made(old book, book, change) }
+  claim has_same_codes(old book, book)
+  claim leaves_the_rest(old book, book, change)
+  claim disturbs_nobody(old book, book, change)
+  claim if is_legible(old book) { is_legible(book) }
+
+  for job in jobs { book.record_paint(job.id, job.now) }
+}
+
 fn door_at(edit book: Book, place: Place) -> DoorId {
+  claim identical(book.customers, old book.customers)
+  claim every door, was in old book.doors {
+    book.doors.get(door) == was and book.half(door) == (old book).half(door)
+  }
+
+  claim has_same_codes(old book, book)
+  claim if is_legible(old book) { is_legible(book) }
+
   match place {
     :known(id) => id
     :new(entry) => book.save_door(none, entry)

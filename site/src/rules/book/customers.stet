@@ -43,6 +43,7 @@ pub fn Book.save_customer(
   }
 
   claim keeps_paint_and_pauses(old self, self)
+  claim every other, was in old @customers { id == other or @customers.get(other) == was }
 
   // The book always finds a number, so a move between doors that it has is never refused.
   claim if picked is none
@@ -55,6 +56,8 @@ pub fn Book.save_customer(
 
   claim if succeeds and picked is none and id is some(known) {
     keeps_number_if_free(old self, self, known)
+      and ((old @customers)[known].office != entry.office
+        or @customers[known].tin == (old @customers)[known].tin)
   }
 
   // One customer's move never changes another's lid.
@@ -80,6 +83,12 @@ pub fn Book.save_customer(
   taken = @tin_marks(office, id)
   kept = mark_to_keep(current?.tin, current?.office != office, taken)
   tin = choose_mark(@scheme.alphabet(:tin), name, picked, kept, taken)
+  prove every other, rival in @customers {
+    if is_legible(self) and id != other and rival.office == office {
+      not look_alike(rival.tin, tin)
+    }
+  }
+
   saved = id else CustomerId(new_id(edit @next_id))
   is_paused = current?.is_paused else false
   @customers[saved] = Customer { name, home, office, tin, is_paused, painted: current?.painted }

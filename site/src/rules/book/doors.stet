@@ -53,6 +53,12 @@ pub fn Book.save_door(
   taken = @door_marks(round, id)
   kept = mark_to_keep(current?.mark, current?.round != round, taken)
   mark = choose_mark(@scheme.alphabet(Kind.of_door(side)), name, picked, kept, taken)
+  prove every other, rival in @doors {
+    if is_legible(self) and id != other and round is not none and rival.round == round {
+      not look_alike(rival.mark, mark)
+    }
+  }
+
   saved = id else DoorId(new_id(edit @next_id))
   @doors[saved] = Door { name, side, round, mark }
   saved

@@ -56,6 +56,12 @@ pub fn Book.save_round(
   taken = @round_marks(station, id)
   kept = mark_to_keep(current?.mark, current?.station != station, taken)
   mark = choose_mark(@scheme.alphabet(Kind.of_round(side)), name, picked, kept, taken)
+  prove every other, rival in @rounds {
+    if is_legible(self) and id != other and rival.station == station {
+      not look_alike(rival.mark, mark)
+    }
+  }
+
   saved = id else RoundId(new_id(edit @next_id))
   @rounds[saved] = Round { name, side, station, crew, mark }
   saved

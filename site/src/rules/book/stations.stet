@@ -25,6 +25,10 @@ pub fn Book.save_station(
   current = look_up(@stations, id)
   taken = @station_marks(id)
   mark = choose_mark(@scheme.alphabet(:station), name, picked, current?.mark, taken)
+  prove every other, rival in @stations {
+    if is_legible(self) and id != other { not look_alike(rival.mark, mark) }
+  }
+
   saved = id else StationId(new_id(edit @next_id))
   @stations[saved] = Station { name, spot, mark }
   saved
