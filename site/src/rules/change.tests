@@ -1,6 +1,7 @@
 import json
 import ./day { Day, Tin }
-import ./loads
+import ./effect { Effect }
+import ./loads { Load }
 import ./records { Trip }
 import ./sample { sample_book }
 
@@ -16,6 +17,17 @@ type Step =
   | divide(round: u8, door: u8, carrier: u8)
   | add_train(u8, u8, u8, out: u8, back: u8)
   | remark(Kind, Alphabet)
+  | stand_in(round: u8, out: u8, back: u8)
+  | pick_number(customer: u8, number: Number)
+  | dismiss(carrier: u8)
+  | cancel(train: u8)
+
+// With so few, hand-picked numbers often clash or look alike.
+table Number | mark: Mark {
+  one        | "1"
+  eye        | "I"
+  two        | "2"
+}
 
 fn pick<K: Key + Copy, V>(records: Map<K, V>, n: u8) -> K? {
   records.keys().get(Int(n) % max(records.size, 1))
@@ -72,7 +84,34 @@ fn change_for(book: Book, step: Step) -> Change? {
       })
     }
     :remark(kind, alphabet) => :alphabet(kind, alphabet, true)
+    :stand_in(n, out, back) => {
+      id = try pick(book.rounds, n)
+      round = book.rounds[id]
+      crew = Crew { out: pick(book.carriers, out), back: pick(book.carriers, back) }
+      :round(
+        id,
+        RoundEntry { name: round.name, side: round.side, station: round.station, crew },
+        none,
+      )
+    }
+    :pick_number(n, number) => {
+      id = try pick(book.customers, n)
+      customer = book.customers[id]
+      :customer(id, customer.name, :known(customer.home), :known(customer.office), number.mark)
+    }
+    :dismiss(n) => :remove_carrier(try pick(book.carriers, n))
+    :cancel(n) => :remove_train(try pick(book.trains, n))
   }
+}
+
+// A step that's refused is passed over. `changed` claims to accept the fair ones.
+fn after_steps(start: Book, steps: [Step]) -> Book {
+  var book = copy start
+  for step in steps {
+    book = changed(book, change_for(book, step) else continue) catch _ { continue }
+  }
+
+  book
 }
 
 // Finds a tin's owner as the sorters would, from nothing but the lid.
@@ -96,16 +135,57 @@ fn check_loads(day: Day, trip: Trip) {
 test "after any changes, lids lead to their owners, loads add up and the book reads back" (
   steps: List<Step>,
 ) {
-  var book = sample_book()
-  for step in steps {
-    book = changed(book, change_for(book, step) else continue) catch _ { continue }
-  }
-
+  book = after_steps(sample_book(), steps)
   day = Day(book)
   for tin in day.tins { expect owner_by_lid(book, tin) == [tin.id] }
   for trip in Trip.all { check_loads(day, trip) }
   expect json.try_decode<Book>(json.encode(book)) == book
   expect repaint.repaints(Day(changed(book, :paint(repaint.repaints(day))))) == []
+}
+
+test "a pause takes just that tin off the loads, and resuming puts everything back" (
+  steps: List<Step>,
+  n: u8,
+) {
+  start = after_steps(sample_book(), steps)
+  id = pick(start.customers, n) else return
+  active = Day(changed(start, :pause(id, false)))
+  paused = Day(changed(active.book, :pause(id, true)))
+  expect paused.tins.filter(tin => tin.id != id) == active.tins.filter(tin => tin.id != id)
+  tin = active.tin(id) else panic("every customer has a tin")
+  for i, load in loads.loads(active) {
+    relief = Trip.all.map(trip => if tin.route(trip)?.carriers().has(load.carrier) == true {
+      1
+    } else {
+      0
+    })
+
+    expect loads.loads(paused)[i]
+      == Load { ..load, out: load.out - relief[0], back: load.back - relief[1] }
+  }
+
+  expect Day(changed(paused.book, :pause(id, false))) == active
+}
+
+fn excess_of(day: Day, carrier: CarrierId) -> Int {
+  limit = day.book.carriers.get(carrier)?.limit else return 0
+  max(max(loads.load(day, carrier, :out), loads.load(day, carrier, :back)) - limit, 0)
+}
+
+test "a preview names the tins that could travel again, and the carriers who'd be further over" (
+  earlier: List<Step>,
+  later: List<Step>,
+) {
+  before = Day(after_steps(sample_book(), earlier))
+  after = Day(after_steps(before.book, later))
+  preview = Effect(before, after)
+  expect preview.mended == after.book.customers.keys().filter(id => {
+    before.tin(id)?.status is some(:flagged(_, _))
+      and after.tin(id)?.status is some(:travelling(_, _))
+  })
+
+  expect preview.overloaded.map(load => load.carrier)
+    == after.book.carriers.keys().filter(id => excess_of(after, id) > excess_of(before, id))
 }
 
 test "a customer can be entered along with a new home" {
