@@ -98,3 +98,37 @@ test "a customer who's removed in another tab isn't brought back by an open form
   second.click("Undo")
   expect second.texts(css("h1")) == ["Asha"]
 }
+
+test "an office can have the same name as a home" {
+  tab = open_tin(sample_book(), "Dev")
+  tab.click("Move or rename")
+  tab.type("Office", "Gokul")
+  tab.type("Round for the new office", "Church Gate: Fort")
+  expect outlook(tab)[1] == "AN-A-3/CG-2-BH-1 → AN-A-3/CG-2-GO-1"
+}
+
+test "a customer who's paused in another tab stays paused when an open form moves them" {
+  first = open_tin(sample_book(), "Asha")
+  first.click("Move or rename")
+  first.type("Home", "Gokul")
+  second = open_tab(first.address())
+  second.click("Pause")
+  first.click("Save")
+  expect second.texts(css(".status")) == ["Paused"]
+  expect second.texts(css(".issued")) == ["AN-A-3/CG-1-ET-1"]
+  expect second.texts(css(".alert.warning > span")) == ["The lid still says AN-A-1/CG-1-ET-1"]
+}
+
+test "two tabs that add a customer to one office at once get different numbers" {
+  tabs = [open_sample("/tins"), open_tab("/tins")]
+  for i, tab in tabs {
+    tab.click("Add a customer")
+    tab.type("Name", "Gita {i}")
+    tab.type("Home", "Gokul")
+    tab.type("Office", "Kohinoor")
+    expect outlook(tab)[1] == "AN-A-3/DA-1-KO-2"
+  }
+
+  for tab in tabs { tab.click("Save") }
+  expect tabs[0].texts(css("tbody .code"))[6..] == ["AN-A-3/DA-1-KO-2", "AN-A-3/DA-1-KO-3"]
+}

@@ -40,3 +40,15 @@ test "a round can't give away every door, and one door can't be divided" {
   tab.click("Divide")
   expect outlook(tab) == ["Each round needs at least one door."]
 }
+
+test "a round of offices is divided with its own alphabet, and a carrier for each trip" {
+  tab = open_sample("/rounds?of=offices")
+  tab.click("Divide Nariman Point")
+  tab.type("Name of the new round", "Marine Drive")
+  tab.type("Carrier out", "Maruti")
+  tab.type("Carrier back", "Baban")
+  tab.click("Divide")
+  expect tab.texts(css(".card h2"))[1..3] == ["Marine Drive CG 3", "Nariman Point CG 1"]
+  expect tab.texts(css(".card h2 + small"))[1..3]
+    == ["Church Gate · Maruti out, Baban back", "Church Gate · Tukaram"]
+}

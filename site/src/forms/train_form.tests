@@ -57,3 +57,15 @@ test "a call can be dropped, and a train removed" {
   tab.click("Remove")
   expect tab.texts(css(".calls")) == ["Andheri → Dadar", "Kurla → Dadar"]
 }
+
+test "a train can overload its carrier back alone, and keeps him when it's renamed" {
+  tab = open_sample("/rounds?of=trains")
+  tab.click("Edit Town")
+  tab.type("Carrier back", "Maruti")
+  expect outlook(tab) == ["No codes change.", "Maruti would have 5 tins, and can take 4."]
+  tab.click("Save")
+  tab.click("Edit Town")
+  tab.type("Name", "City")
+  tab.click("Save")
+  expect tab.texts(css(".train small")).last() == "Kisan out, Maruti back"
+}

@@ -56,11 +56,22 @@ test "a carrier is added with a limit that makes sense" {
   expect tab.texts(css("tbody tr:first-child td"))[..3] == ["Ankush", "Free", "0 of 12"]
 }
 
-test "editing a carrier who's away leaves them away" {
+test "editing a carrier who's away leaves them away, with the same limit" {
   tab = open_sample("/carriers")
   tab.click("Baban is away")
   tab.click("Baban")
   tab.type("Name", "Baban Kadam")
   tab.click("Save")
   expect tab.is_checked("Baban Kadam is away")
+  expect column(tab, 3)[0] == "0 of 4"
+}
+
+test "a carrier who leaves is on no round, and their tins are flagged" {
+  tab = open_sample("/carriers")
+  tab.click("Tukaram")
+  tab.click("Remove")
+  expect tab.is_visible("Removed. That flags 3 tins.")
+  expect column(tab, 1) == ["Baban", "Ganpat", "Kisan", "Maruti", "Sopan", "Vitthal"]
+  tab.visit("/rounds?of=offices")
+  expect tab.texts(css(".card .danger")) == ["Church Gate · Nobody"]
 }

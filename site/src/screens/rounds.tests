@@ -75,3 +75,40 @@ test "only a door with no customers can be removed" {
   tab.click("Edit Gokul")
   expect not tab.is_visible("Remove")
 }
+
+test "a mark is picked by hand for a round, and for a home" {
+  tab = open_sample("/rounds")
+  tab.click("Edit Nehru Nagar")
+  tab.type("Mark", "n")
+  tab.click("Save")
+  tab.click("Edit Sai Krupa")
+  tab.type("Mark", "sk")
+  tab.click("Save")
+  tab.visit("/repaint")
+  expect tab.texts(css(".strokes li"))
+    == ["Home round A → N", "Home 1 → SK", "Home round A → N", "Home 1 → SK"]
+}
+
+test "a round that's renamed keeps a different carrier on its way back" {
+  tab = open_sample("/rounds")
+  tab.click("Edit Versova")
+  tab.type("Carrier back", "Maruti")
+  tab.click("Save")
+  tab.click("Edit Versova")
+  tab.type("Name", "Yari Road")
+  tab.click("Save")
+  expect tab.texts(css(".card h2 + small"))[0] == "Andheri · Ganpat out, Maruti back"
+}
+
+test "a round can be removed once it has no doors" {
+  tab = open_sample("/rounds")
+  tab.click("Edit Nehru Nagar")
+  expect not tab.is_visible("Remove")
+  tab.click("Cancel")
+  tab.click("Edit Sai Krupa")
+  tab.type("Round", "Andheri: Versova")
+  tab.click("Save")
+  tab.click("Edit Nehru Nagar")
+  tab.click("Remove")
+  expect tab.texts(css(".card h2")) == ["Versova AN A"]
+}

@@ -74,3 +74,13 @@ test "a lid in a pile says whose it is, and leads to their tin" {
   tab.click("Esha")
   expect tab.texts(css("h1")) == ["Esha"]
 }
+
+test "a station that's renamed keeps its mark and its place on the map" {
+  tab = open_sample("/stations")
+  tab.type("Station", "Kurla")
+  tab.click("Edit")
+  tab.type("Name", "Sion")
+  expect outlook(tab) == ["No codes change."]
+  tab.click("Save")
+  expect tab.texts(css(".station[transform='translate(300 250)'] text")) == ["KU", "Sion"]
+}
