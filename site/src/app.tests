@@ -27,6 +27,13 @@ test "a change can be undone and redone, by button or by key" {
   expect tab.is_visible("Travelling")
 }
 
+test "a form that's saved as it was leaves nothing to undo" {
+  tab = open_tin(sample_book(), "Farid")
+  tab.click("Move or rename")
+  tab.click("Save")
+  expect tab.is_disabled("Undo")
+}
+
 test "two tabs share the book, and neither can undo the other's work" {
   first = open_tin(sample_book(), "Asha")
   second = open_tab("/tins")

@@ -46,6 +46,13 @@ test "starting an empty book asks first, and can be undone" {
   expect totals(tab) == ["57", "3", "1"]
 }
 
+test "the example can be brought back" {
+  tab = open_sample("/scheme")
+  tab.click("Go back to the example")
+  tab.click("Replace the book")
+  expect totals(tab) == ["57", "3", "1"]
+}
+
 test "a saved book that can't be read is reported" {
   tab = open_sample("/")
   expect tab.count(css(".alert.danger")) == 0

@@ -26,6 +26,8 @@ test "the junction's piles are shown for each trip" {
   ]
   tab.click("Back")
   expect piles(tab) == ["AN Western, toward Andheri 4 tins", "KU Central, toward Kurla 1 tin"]
+  expect tab.texts(css(".card small")) == ["Read the red mark: home station"]
+  expect tab.texts(css(".lid .lit")) == ["AN", "AN", "AN", "AN", "KU"]
 }
 
 test "a station is picked from the list or the map, and stays after a reload" {

@@ -103,3 +103,33 @@ test "after six gaps, the rest of the flagged tins are counted" {
   expect matters(open_book(book, "/"))[5..]
     == ["1 tin is flagged. No round calls at Home 5.", "3 more tins are flagged."]
 }
+
+test "a gap on the way back is put down to the afternoon" {
+  tab = open_sample("/rounds?of=offices")
+  tab.click("Edit Fort")
+  tab.type("Carrier back", "Nobody")
+  tab.click("Save")
+  tab.click("Today")
+  expect matters(tab) == ["1 tin is flagged. Nobody is working Fort in the afternoon."]
+  tab.click("Tins")
+  tab.click("Dev")
+  expect tab.has_text(css(".journey .alert"), "Nobody is working Fort in the afternoon.")
+}
+
+test "all isn't well while a lid is waiting for paint" {
+  var book = sample_book()
+  kurla = sample.station(book, "Kurla")
+  book.save_station(kurla, "Kurla", book.stations[kurla].spot, picked: "K")
+  expect matters(open_book(book, "/")) == ["2 lids are waiting for paint."]
+}
+
+test "a round that overloads its carrier back is offered for division" {
+  tab = open_sample("/rounds")
+  tab.click("Edit Versova")
+  tab.type("Carrier back", "Sopan")
+  tab.click("Save")
+  tab.click("Today")
+  expect matters(tab) == ["Sopan has 5 tins, and can take 4."]
+  tab.click("Divide round")
+  expect tab.texts(css("dialog h2")) == ["Divide Versova"]
+}
