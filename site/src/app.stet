@@ -10,6 +10,10 @@ import ./screens/stations
 import ./screens/tin
 import ./screens/tins
 import ./screens/today
+import ./state
+
+// Only these save the book, so no screen can go round `changed` and its claims.
+claim never uses Storage.set except [state.make, state.undo, state.redo]
 
 view Missing(_: CallError) at else in Layout {
   <title>"Not in the book"</title>
