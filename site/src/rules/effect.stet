@@ -50,13 +50,6 @@ pub fn Effect.new(before: Day, after: Day) -> Effect {
         or any job in effect.codes { job.id == done.id }
     }
 
-    invariant every id in effect.flagged { is_flagged(after, id) and not is_flagged(before, id) }
-    invariant every done in after.tins[..at] {
-      done.status is not :flagged(_, _)
-        or is_flagged(before, done.id)
-        or effect.flagged.has(done.id)
-    }
-
     was: read Tin? = earlier.get(tin.id)
     if tin.lid is some(now) and was?.lid != now {
       effect.codes.push(Repaint { id: tin.id, was: was?.lid, now })

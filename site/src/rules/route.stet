@@ -128,16 +128,16 @@ pub fn find(book: Book, timetable: Timetable, customer: Customer) -> Route fails
   to = book.address(end) else fail Gap.no_round(end)
   pickup = carrier_of(book, from.round, trip)
   ways = timetable.ways[to.station]
-  prove every route: Route {
-    if is_unbroken(book, customer, trip, route) { ways.paths.has(from.station) }
-  } by {
-    no_way_is_missed(book, trip, ways, route.hops, from.station)
-  }
-
   prove every path: List<Hop> {
     if is_by_rail(book, trip, path, from.station, to.station) { ways.paths.has(from.station) }
   } by {
     no_way_is_missed(book, trip, ways, path, from.station)
+  }
+
+  prove every route: Route {
+    if is_unbroken(book, customer, trip, route) {
+      is_by_rail(book, trip, route.hops, from.station, to.station)
+    }
   }
 
   hops = ways.paths.get(from.station) else fail Gap.no_train(from.station, to.station)

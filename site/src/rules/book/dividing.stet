@@ -105,6 +105,10 @@ fn Book.split_off(edit self, id: RoundId, doors: [DoorId]) -> RoundId {
   round = copy @rounds[id]
   taken = @round_marks(round.station, none)
   mark = @scheme.alphabet(Kind.of_round(round.side)).first_free(round.name, taken)
+  prove every _, rival in @rounds {
+    rival.station != round.station or not look_alike(rival.mark, mark)
+  }
+
   added = RoundId(new_id(edit @next_id))
   @rounds[added] = Round { ..round, mark }
   move_doors(edit @doors, doors, added)
