@@ -40,32 +40,61 @@ A code such as `AN-A-3/CG-2-BH-1` has seven marks, and a sorter reads just one.
 
 ## The rules, and how they're kept
 
-These are **proved** for every book, in site/src/rules. A book that's read from storage or a file
-is first tested against the claims that the proofs rest on, and refused if it breaks one.
+These are **proved** for every book, in site/src/rules.
 
 - **Two tins that part ways at a sorting point differ in the mark read there,** on both trips
-  (sorting.stet). No two customers have the same seven marks. This is about the codes that are
-  issued, so it's true of the tins themselves once the Paint list is done. That a tin's list of
-  sorting points is the one in the table above is only tested.
+  (sorting.stet). A tin's sorting points join up from its first platform to its owner or their
+  home, with none skipped. A pile has just the tins that go its way, and no mark is over two piles.
+  No two customers have the same seven marks. This is about the codes that are issued, so it's true
+  of the tins themselves once the Paint list is done.
 - **Every active tin has an unbroken route out and back, or is flagged** (day.stet). Unbroken means
   from door to door, by rounds and trains that join up, each with a carrier who isn't away. A tin
-  is only flagged if no such route exists. Naming the gap is only tested.
-- **A paused customer keeps their code and adds no load.** Pausing or resuming changes no code, and
-  a paused tin is counted in nobody's load. Nor has a carrier who's away any load. That a load
-  counts the right travelling tins is only tested.
-- **A move changes nobody else's code,** and on the mover's own lid it leaves the marks of the end
-  that didn't move, unless a tin number is picked by hand.
-- **Dividing a round changes only round marks, on at most half of that round's lids.** That the
-  chosen doors end up with the new carrier is only tested.
+  is only flagged if no such route exists, and the gap that's named is really there.
+- **The chain of handovers is everyone who has the tin, in order** (route.stet), including someone
+  who gets it a second time.
+- **A carrier's load is the number of travelling tins that they hold on that trip** (loads.stet).
+  A paused or flagged tin is in nobody's load, and a carrier who's away has none. Every carrier is
+  listed, and is over their limit just when one of their two loads is.
 - **The Paint list has just the lids whose paint differs from their code,** and just the marks that
-  differ. Saving a train or choosing an alphabet changes no code, unless you ask to redraw the marks.
+  differ (repaint.stet). Each place on a lid has the mark of the record that it stands for.
+- **A preview has just the codes that would change,** and the tins that would be newly flagged
+  (effect.stet).
 
-The claims take a few short functions as their definitions, and those are only tested: `Book.lid`
-and `Lid.mark` for what a code is, `Book.on_duty` for who's at work, and `Tin.route`.
+The page makes every change through `changed`, and these are **proved** of that (change.stet and
+promises.stet). Replacing the whole book is only claimed to give the book that was asked for.
 
-Everything else is **only tested** too: that a route has the fewest stops, the order of an alphabet's
-marks, that a new mark doesn't look like its rivals' (O and 0, I and 1), the piles, the previews,
-Undo, saving, and all that the screens draw. The largest book that's tested has 1,000 tins.
+- **A fair change is accepted, does what was asked, and leaves other records alone.** That a mark
+  which is picked by hand is accepted when it's free is only tested.
+- **A paused customer keeps their code.** Pausing or resuming changes no code.
+- **Daily work needs no paint.** No code changes for a stand-in, an absence, a new name, a change to
+  the trains, or a new alphabet, unless you pick a mark by hand or ask to redraw the marks.
+  Redrawing changes only the marks of that kind.
+- **A move changes nobody else's code.** On the mover's own lid, the end that didn't move keeps its
+  marks. A tin, door or round that moves keeps its own mark, unless one there looks like it or
+  another is picked by hand.
+- **Dividing a round changes only round marks, on at most half of that round's lids.** It's accepted
+  whenever each round is left a door. The chosen doors get the chosen name and both chosen
+  carriers, and the others keep theirs.
+- **The paint on record changes only when that lid is ticked off,** and a customer is only paused,
+  resumed or removed by a change that's for just that.
+- **No change brings look-alike marks together** (O and 0, I and 1), in a book that had none. One
+  that was saved with such a pair still opens, and isn't warned about.
+
+The compiler checks that only `make`, `undo` and `redo`, in state.stet, save the book.
+
+One thing is **checked at run time.** A book that's read from storage or a file is tested against
+the claims that the proofs rest on, and refused if it breaks one.
+
+**Where the proofs stop.** They're about calls that return, so none rules out a panic. They take a few
+definitions on trust, which are only tested: `slot_read` and `mark_read` for the table above, and
+`look_alike` for which marks can be mistaken. And they end at the rules, so it's only tested that a
+form passes on what was typed, that `make` saves what `changed` gives, and that a screen draws what
+the rules work out.
+
+These are **only tested** too: that a route has the fewest stops, that a pause leaves the other
+tins' routes alone, which alphabet a new mark comes from and in what order, the suggested division,
+the mended tins and overloads in a preview, a code as a line of text, Undo, saving, and two tabs
+working at once. The largest book that's tested has 1,000 tins.
 
 ## Where the brief is silent
 
@@ -79,14 +108,16 @@ Undo, saving, and all that the screens draw. The largest book that's tested has 
 - A load is every tin that a carrier handles on one trip. Going over their limit gets a warning, and
   isn't refused. Someone who's marked away stays away until that's switched off.
 - A customer has no code while their home or office is on no round.
+- A mark that moves in beside one that looks like it is drawn again, even though that costs paint.
 - A mark that's picked by hand has up to three characters. When an alphabet runs out, it comes
   round again with a number, as in A2. The Marathi alphabet needs a Devanagari font on the device.
 
 ## The code
 
-site/src/rules has the rules, with no vars or views. Start at book.stet, and then day.stet and
-sorting.stet. state.stet holds the open book, and screens/, forms/ and parts/ draw it. Tests are
-beside what they test, and most use the small service in rules/sample.tests. To check it all, run
+site/src/rules has the rules, with no vars or views. Start at book.stet, and then change.stet,
+day.stet and sorting.stet. A new kind of change has to say in promises.stet what it may do.
+state.stet holds the open book, and screens/, forms/ and parts/ draw it. Tests are beside what they
+test, and most use the small service in rules/sample.tests. To check it all, run
 `stet prove --thorough` and then `stet test --thorough --scripts`.
 
 The page uses Stet's look, icons, data tables, sortable list, undo, file button, dialogs, toasts,
