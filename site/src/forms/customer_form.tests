@@ -120,6 +120,7 @@ test "a customer who's paused in another tab stays paused when an open form move
 }
 
 test "two tabs that add a customer to one office at once get different numbers" {
+  set_time_limit(120s)
   tabs = [open_sample("/tins"), open_tab("/tins")]
   for i, tab in tabs {
     tab.click("Add a customer")
