@@ -3,7 +3,8 @@
 import ./book { Book, CustomerEntry, DoorEntry, Refusal, RoundEntry, has_same_codes, is_legible }
 import ./marks { Alphabet, Mark }
 import ./promises {
-  disturbs_nobody, is_fair, is_made, keeps_most_marks, leaves_the_rest, needs_no_paint,
+  adds_nothing_else, disturbs_nobody, is_fair, is_made, keeps_most_marks, leaves_the_rest,
+  needs_no_paint,
 }
 import ./records {
   Carrier, CarrierId, Crew, CustomerId, DoorId, RoundId, Spot, StationId, Train, TrainId,
@@ -42,6 +43,7 @@ pub fn changed(before: Book, change: Change) -> Book fails Refusal {
   claim if succeeds and needs_no_paint(before, change) { has_same_codes(before, result) }
   claim if succeeds { keeps_most_marks(before, result, change) }
   claim if succeeds { leaves_the_rest(before, result, change) }
+  claim if succeeds and change is not :replace(_) { adds_nothing_else(before, result, change) }
   claim if succeeds and change is not :replace(_) { disturbs_nobody(before, result, change) }
   claim if succeeds and change is not :replace(_) and is_legible(before) { is_legible(result) }
 
@@ -89,6 +91,7 @@ fn enter_customer(
   claim if succeeds and needs_no_paint(old book, change) { has_same_codes(old book, book) }
   claim if succeeds { keeps_most_marks(old book, book, change) }
   claim if succeeds { leaves_the_rest(old book, book, change) }
+  claim if succeeds { adds_nothing_else(old book, book, change) }
   claim disturbs_nobody(old book, book, change)
   claim if is_legible(old book) { is_legible(book) }
 
@@ -102,6 +105,7 @@ fn tick_off(edit book: Book, jobs: List<Repaint>) {
   claim if succeeds { is_made(old book, book, change) }
   claim has_same_codes(old book, book)
   claim leaves_the_rest(old book, book, change)
+  claim adds_nothing_else(old book, book, change)
   claim disturbs_nobody(old book, book, change)
   claim if is_legible(old book) { is_legible(book) }
 

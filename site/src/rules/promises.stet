@@ -7,6 +7,7 @@ import ./book {
 import ./change { Change, Place }
 import ./marks { Mark }
 import ./records { Carrier, Customer, CustomerId, Door, DoorId, Side, Station }
+import ./scheme { Kind }
 
 // The changes that must be accepted, so that a book which refused everything wouldn't pass. This
 // leaves out a mark that's picked by hand, which may be taken.
@@ -189,7 +190,12 @@ spec fn keeps_the_other_end(
 
 // A change leaves alone each record that it isn't about.
 pub spec fn leaves_the_rest(before: Book, after: Book, change: Change) -> Bool {
-  if change is :alphabet(_, _, true) | :replace(_) { return true }
+  if change is :replace(_) { return true }
+  if change is :alphabet(kind, _, remarks) {
+    if not keeps_other_alphabets(before, after, kind) { return false }
+    if remarks { return is_remarked(before, after, kind) }
+  }
+
   (identical(after.scheme, before.scheme) or change is :alphabet(_, _, _))
     and (every id, was in before.stations {
       after.stations.get(id) == was
@@ -224,6 +230,44 @@ pub spec fn leaves_the_rest(before: Book, after: Book, change: Change) -> Bool {
           and after.customers.get(id) is some(now)
           and now == Customer { ..was, painted: now.painted })
     }
+}
+
+spec fn keeps_other_alphabets(before: Book, after: Book, chosen: Kind) -> Bool {
+  every kind: Kind {
+    kind == chosen or after.scheme.chosen.get(kind) == before.scheme.chosen.get(kind)
+  }
+}
+
+// No record turns up that wasn't asked for, such as a customer twice over.
+pub spec fn adds_nothing_else(before: Book, after: Book, change: Change) -> Bool {
+  new_doors = match change {
+    :door(none, _, _) => 1
+    :customer(_, _, home, office, _) => one_if(home is :new(_)) + one_if(office is :new(_))
+    else => 0
+  }
+
+  gains(before.stations, after.stations, one_if(change is :station(none, _, _, _)))
+    and gains(before.carriers, after.carriers, one_if(change is :carrier(none, _)))
+    and gains(before.trains, after.trains, one_if(change is :train(none, _)))
+    and gains(
+      before.rounds,
+      after.rounds,
+      one_if(change is :round(none, _, _) | :divide(_, _, _, _)),
+    )
+    and gains(before.doors, after.doors, new_doors)
+    and gains(before.customers, after.customers, one_if(change is :customer(none, _, _, _, _)))
+}
+
+spec fn one_if(is_so: Bool) -> Int {
+  if is_so { 1 } else { 0 }
+}
+
+spec fn gains<K: Key, V>(before: Map<K, V>, after: Map<K, V>, count: Int) -> Bool {
+  if count == 0 {
+    every id, _ in after { before.has(id) }
+  } else {
+    after.size == before.size + count
+  }
 }
 
 // Nobody drops out of the book, is paused or resumed, or has their paint on record altered, except

@@ -61,6 +61,8 @@ pub fn Book.divide_round(edit self, id: RoundId, leaving: [DoorId], name: Str, c
   claim if succeeds { is_handed_over(old self, self, id, leaving, name, crew) }
   claim repaints_little(old self, self, id)
   claim every other, was in old @rounds { other == id or @rounds.get(other) == was }
+  claim if succeeds { @rounds.size == (old @rounds).size + 1 }
+  claim every door, _ in @doors { (old @doors).has(door) }
   claim every door, was in old @doors {
     @doors.get(door) is some(now)
       and now == Door { ..was, round: now.round }

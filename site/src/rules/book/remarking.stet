@@ -11,6 +11,10 @@ pub fn Book.set_alphabet(edit self, kind: Kind, alphabet: Alphabet) {
 pub spec fn is_remarked(before: Book, after: Book, kind: Kind) -> Bool {
   identical(after.carriers, before.carriers)
     and identical(after.trains, before.trains)
+    and (every id, _ in after.stations { before.stations.has(id) })
+    and (every id, _ in after.rounds { before.rounds.has(id) })
+    and (every id, _ in after.doors { before.doors.has(id) })
+    and (every id, _ in after.customers { before.customers.has(id) })
     and (every id, was in before.stations {
       after.stations.get(id) is some(now)
         and now == Station { ..was, mark: now.mark }
