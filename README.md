@@ -63,9 +63,10 @@ These are **proved** for every book, in site/src/rules.
 The page makes every change through `changed`, and these are **proved** of that (change.stet and
 promises.stet). Replacing the whole book is only claimed to give the book that was asked for.
 
-- **A fair change is accepted, does what was asked, and leaves other records alone.** It's fair
-  if the records that it names are in the book and fit together, and it removes nothing that's in
-  use. Accepting a free mark that's picked by hand is only tested.
+- **A fair change is accepted, does what was asked, leaves other records alone and adds no others.**
+  It's fair if the records that it names are in the book and fit together, it removes nothing that's
+  in use, and a mark that's picked by hand looks like none that it's sorted against. That a redraw
+  really draws any marks afresh is only tested.
 - **A paused customer keeps their code.** Pausing or resuming changes no code.
 - **Daily work needs no paint.** No code changes for a stand-in, an absence, a new name, a change to
   the trains, or a new alphabet, unless you pick a mark by hand or ask to redraw the marks.

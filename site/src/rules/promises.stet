@@ -5,23 +5,30 @@ import ./book {
   keeps_door_mark_if_free, keeps_number_if_free, keeps_round_mark_if_free, repaints_little,
 }
 import ./change { Change, Place }
-import ./marks { Mark }
+import ./marks { Mark, look_alike }
 import ./records { Carrier, Customer, CustomerId, Door, DoorId, Side, Station }
 import ./scheme { Kind }
 
-// The changes that must be accepted, so that a book which refused everything wouldn't pass. This
-// leaves out a mark that's picked by hand, which may be taken.
+// The changes that must be accepted, so that a book which refused everything wouldn't pass. A
+// mark that's picked by hand is fair unless it looks like one that it's sorted against.
 pub spec fn is_fair(book: Book, change: Change) -> Bool {
   match change {
-    :station(id, _, _, mark) => mark is none and is_new_or_known(book.stations, id)
-    :round(id, entry, mark) => mark is none
-      and book.stations.has(entry.station)
+    :station(id, _, _, mark) => is_new_or_known(book.stations, id)
+      and every other, it in book.stations { id == other or is_clear_of(it.mark, mark) }
+    :round(id, entry, mark) => book.stations.has(entry.station)
+      and (every other, it in book.rounds {
+        id == other or it.station != entry.station or is_clear_of(it.mark, mark)
+      })
       and if id is some(known) { book.rounds.get(known)?.side == entry.side }
-    :door(id, entry, mark) => mark is none
-      and fits_its_round(book, entry)
+    :door(id, entry, mark) => fits_its_round(book, entry)
+      and (every other, it in book.doors {
+        id == other or it.round is none or it.round != entry.round or is_clear_of(it.mark, mark)
+      })
       and if id is some(known) { book.doors.get(known)?.side == entry.side }
-    :customer(id, _, home, office, mark) => mark is none
-      and is_new_or_known(book.customers, id)
+    :customer(id, _, home, office, mark) => is_new_or_known(book.customers, id)
+      and (every other, it in book.customers {
+        id == other or office != :known(it.office) or is_clear_of(it.tin, mark)
+      })
       and is_on_side(book, home, :home)
       and is_on_side(book, office, :office)
     :train(id, train) => is_new_or_known(book.trains, id)
@@ -39,6 +46,10 @@ pub spec fn is_fair(book: Book, change: Change) -> Bool {
     :remove_customer(_) | :remove_train(_) | :remove_carrier(_) => true
     :alphabet(_, _, _) | :replace(_) => true
   }
+}
+
+spec fn is_clear_of(rival: Mark, picked: Mark?) -> Bool {
+  if picked is some(mark) { not look_alike(rival, mark) }
 }
 
 spec fn is_new_or_known<K: Key, V>(records: Map<K, V>, id: K?) -> Bool {
