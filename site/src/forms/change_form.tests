@@ -1,0 +1,45 @@
+import test_tabs { css, open_tab }
+import ../helpers { open_sample, outlook }
+
+with test_tabs
+
+const outdated =
+  "Another tab has changed this since the form was opened. Cancel, and open it again."
+
+test "renaming a round doesn't take back a stand-in that another tab has saved" {
+  first = open_sample("/rounds")
+  first.click("Edit Versova")
+  first.type("Name", "Yari Road")
+  second = open_tab("/rounds")
+  second.click("Edit Versova")
+  second.type("Carrier out", "Maruti")
+  second.click("Save")
+  first.click("Save")
+  expect second.texts(css(".card h2 + small"))[0] == "Andheri · Maruti"
+  expect outlook(first) == [outdated]
+
+  first.click("Cancel")
+  first.click("Edit Versova")
+  first.type("Name", "Yari Road")
+  first.click("Save")
+  expect second.texts(css(".card h2, .card h2 + small"))[..2]
+    == ["Yari Road AN A", "Andheri · Maruti"]
+}
+
+// Undo gives an id back, so the next record takes it.
+test "a form for a record that was undone doesn't replace or remove the next one" {
+  first = open_sample("/carriers")
+  first.click("Add a carrier")
+  first.type("Name", "Ankush")
+  first.click("Save")
+  second = open_tab("/carriers")
+  second.click("Ankush")
+  first.click("Undo")
+  first.click("Add a carrier")
+  first.type("Name", "Arjun")
+  first.click("Save")
+  for button in ["Save", "Remove"] {
+    second.click(button)
+    expect first.texts(css("tbody td:first-child"))[..2] == ["Arjun", "Baban"]
+  }
+}
