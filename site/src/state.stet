@@ -3,11 +3,12 @@ import storage
 import extra/undo
 import widgets/toasts
 import ./rules/book { Book }
-import ./rules/change { Change, changed }
+import ./rules/change { Change }
 import ./rules/day { Day }
 import ./rules/effect { Effect }
 import ./rules/example { example_book }
 import ./rules/loads
+import ./rules/overlap { changed_since }
 import ./rules/repaint
 import ./words
 
@@ -30,9 +31,12 @@ pub live can_undo = @history.can_undo()
 pub live can_redo = @history.can_redo()
 
 // Makes a change, and says `done` along with any work that it leaves. Returns false if it's
-// refused.
-pub fn make(change: Change, done: Str = "") -> ignorable Bool {
-  before = @store.change(book => replace(edit book, changed(book, change))) catch refusal {
+// refused. A form passes the book that it was opened on.
+pub fn make(change: Change, done: Str = "", opened_on: Book? = none) -> ignorable Bool {
+  seen = copy opened_on else @book
+  before = @store.change(
+    book => replace(edit book, changed_since(seen, book, change))
+  ) catch refusal {
     toasts.show(words.explain_refusal(refusal), kind: :error)
     return false
   }

@@ -1,8 +1,10 @@
 // The dialog round every form. It shows what the change would do to the tins as it's filled in.
 import widgets/dialog
-import ../rules/change { Change, changed }
+import ../rules/book { Book }
+import ../rules/change { Change }
 import ../rules/day { Day }
 import ../rules/effect { Effect }
+import ../rules/overlap { changed_since }
 import ../state
 import ../words
 import ./editor
@@ -22,11 +24,11 @@ pub type Removal = not_offered | allowed(Change) | blocked(Text)
 
 type Outlook = waiting(Text) | refused(Text) | accepted(Effect)
 
-fn outlook_of(today: Day, proposal: Proposal) -> Outlook {
+fn outlook_of(seen: Book, today: Day, proposal: Proposal) -> Outlook {
   match proposal {
     :unfinished(message) => :waiting(message)
     :ready(change) => {
-      after = changed(today.book, change) catch refusal {
+      after = changed_since(seen, today.book, change) catch refusal {
         return :refused(words.explain_refusal(refusal))
       }
 
@@ -43,10 +45,11 @@ pub view ChangeForm(
   children: view(),
 ) {
   var was_submitted = false
-  live outlook = outlook_of(state.day, proposal)
+  var opened_on = state.book
+  live outlook = outlook_of(@opened_on, state.day, proposal)
 
   fn finish(change: Change, done: Str) {
-    if state.make(change, done: done) { editor.close() }
+    if state.make(change, done: done, opened_on: @opened_on) { editor.close() }
   }
 
   // A click outside would lose what has been typed, so only Cancel and Escape close it.
