@@ -2,6 +2,8 @@
 // screen gives its own address.
 import calls { CallError }
 import ./layout { Layout }
+import ./rules/change
+import ./rules/overlap
 import ./screens/carriers
 import ./screens/repaint
 import ./screens/rounds
@@ -14,6 +16,9 @@ import ./state
 
 // Only these save the book, so no screen can go round `changed` and its claims.
 claim never uses Storage.set except [state.make, state.undo, state.redo]
+
+// Nor can one make a change without saying which book it had seen.
+claim never uses change.changed except [overlap.changed_since]
 
 view Missing(_: CallError) at else in Layout {
   <title>"Not in the book"</title>

@@ -39,6 +39,8 @@ pub fn explain_gap(book: Book, trip: Trip, gap: Gap) -> Text {
 pub fn explain_refusal(refusal: Refusal) -> Text {
   match refusal {
     :gone => "Something that this needs has been removed from the book."
+    :outdated =>
+      "Another tab has changed this since the form was opened. Cancel, and open it again."
     :in_use => "That can't be removed while it's in use."
     :wrong_side => "Homes and offices have separate rounds."
     :too_few_calls => "A train has to call at two stations or more."

@@ -1,5 +1,7 @@
+import json
 import test_tabs { css, open_tab }
-import ../helpers { open_sample, outlook }
+import ../helpers { open_sample, open_tin, outlook }
+import ../rules/sample { sample_book }
 
 with test_tabs
 
@@ -42,4 +44,32 @@ test "a form for a record that was undone doesn't replace or remove the next one
     second.click(button)
     expect first.texts(css("tbody td:first-child"))[..2] == ["Arjun", "Baban"]
   }
+}
+
+test "a form stays open if its change is refused by a save that the tab hadn't heard of" {
+  var book = sample_book()
+  tab = open_tin(book, "Asha")
+  tab.click("Move or rename")
+  tab.type("Name", "Asha Joshi")
+  book.remove_customer(sample.customer(book, "Asha"))
+  tab.store(:local, "code-book", json.encode(book), is_heard: false)
+  tab.click("Save")
+  expect tab.value("Name") == "Asha Joshi"
+  expect tab.texts(css(".toast")) == ["Something that this needs has been removed from the book. ×"]
+}
+
+test "a form is still saved after another tab's work on other records, or on a mark" {
+  first = open_sample("/rounds")
+  first.click("Edit Versova")
+  first.type("Carrier out", "Maruti")
+  second = open_tab("/rounds")
+  for (round, field, text) in [("Versova", "Mark", "V"), ("Nehru Nagar", "Name", "Tilak Nagar")] {
+    second.click("Edit {round}")
+    second.type(field, text)
+    second.click("Save")
+  }
+
+  first.click("Save")
+  expect second.texts(css(".card h2, .card h2 + small"))
+    == ["Versova AN V", "Andheri · Maruti", "Tilak Nagar KU A", "Kurla · Sopan"]
 }

@@ -115,8 +115,16 @@ pub fn Book.new() -> Book {
   }
 }
 
-// Why a change wasn't made. A record is `gone` if another tab has removed it.
-pub type Refusal = gone | in_use | wrong_side | too_few_calls | nothing_divided | mark_taken(Mark)
+// Why a change wasn't made. A record is `gone` if another tab has removed it, and a form is
+// `outdated` if another tab has changed its record.
+pub type Refusal =
+  | gone
+  | outdated
+  | in_use
+  | wrong_side
+  | too_few_calls
+  | nothing_divided
+  | mark_taken(Mark)
 
 fn new_id(edit next_id: Int) -> Int {
   next_id += 1

@@ -1,12 +1,12 @@
 // A form is filled in from the book as it was `seen` when the form opened, and another tab may have
 // saved since then.
-import ./book { Book, Refusal }
+import ./book { Book, DoorEntry, Refusal, RoundEntry }
 import ./change { Change, changed }
 import ./promises { is_fair }
 import ./records { Carrier, Customer, Door, Round, Station }
 import ./scheme { Kind }
 
-// Makes a change that was entered against `seen` to the book as it is now.
+// Makes the change to the book as it is now, unless the record that it's about has changed since.
 pub fn changed_since(seen: Book, before: Book, change: Change) -> Book fails Refusal {
   claim if succeeds { identical(result, changed(before, change)) }
   claim if identical(seen, before) and is_fair(before, change) { succeeds }
@@ -16,7 +16,42 @@ pub fn changed_since(seen: Book, before: Book, change: Change) -> Book fails Ref
     keeps_unseen_work(seen, before, result)
   }
 
-  changed(before, change)
+  after = changed(before, change)
+  if written_over(seen, change) != written_over(before, change) { fail Refusal.outdated }
+  after
+}
+
+// What a change would write over, as the change that would save it as it stands.
+fn written_over(book: Book, change: Change) -> Change? {
+  match change {
+    :station(some(id), _, _, _) | :remove_station(id) => {
+      it = try book.stations.get(id)
+      :station(id, it.name, it.spot, none)
+    }
+    :round(some(id), _, _) | :remove_round(id) => {
+      it = try book.rounds.get(id)
+      :round(
+        id,
+        RoundEntry { name: it.name, side: it.side, station: it.station, crew: it.crew },
+        none,
+      )
+    }
+    :door(some(id), _, _) | :remove_door(id) => {
+      it = try book.doors.get(id)
+      :door(id, DoorEntry { name: it.name, side: it.side, round: it.round }, none)
+    }
+    :customer(some(id), _, _, _, _) | :remove_customer(id) => {
+      it = try book.customers.get(id)
+      :customer(id, it.name, :known(it.home), :known(it.office), none)
+    }
+    :carrier(some(id), _) | :remove_carrier(id) => {
+      it = try book.carriers.get(id)
+      :carrier(id, Carrier { name: it.name, limit: it.limit })
+    }
+    :train(some(id), _) | :remove_train(id) => :train(id, try book.trains.get(id))
+    :alphabet(kind, _, _) => :alphabet(kind, book.scheme.alphabet(kind), false)
+    else => none
+  }
 }
 
 // Whether everything that's in the book was either seen, or is still there afterward. That leaves
