@@ -1,3 +1,4 @@
+import json
 import test_tabs { css, open_tab }
 import ./helpers { open_book, open_sample, open_tin }
 import ./rules/sample { sample_book }
@@ -43,6 +44,19 @@ test "two tabs share the book, and neither can undo the other's work" {
   expect first.is_disabled("Undo")
   first.visit("/tins")
   expect first.count(css(".status", text: "Paused")) == 3
+}
+
+test "Undo and Redo don't erase a save that the tab hasn't heard of" {
+  for button in ["Undo", "Redo"] {
+    tab = open_tin(sample_book(), "Asha")
+    for step in ["Pause", "Resume", "Undo"] { tab.click(step) }
+    var book = json.decode<Book>(tab.stored(:local, "code-book") else "")
+    book.set_paused(sample.customer(book, "Dev"), true)
+    tab.store(:local, "code-book", json.encode(book), is_heard: false)
+    tab.click(button)
+    expect tab.stored(:local, "code-book") == json.encode(book)
+    expect tab.is_disabled("Undo") and tab.is_disabled("Redo")
+  }
 }
 
 const screens: List<Text> = [
