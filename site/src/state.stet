@@ -55,12 +55,15 @@ pub fn make(change: Change, done: Str = "", opened_on: Book? = none) -> ignorabl
   true
 }
 
+// These look first for a save that this tab has missed, which clears the history.
 pub fn undo() {
+  @store.read_again()
   var restored = copy @book
   if @history.undo(edit restored) { @store.set(restored) }
 }
 
 pub fn redo() {
+  @store.read_again()
   var restored = copy @book
   if @history.redo(edit restored) { @store.set(restored) }
 }
