@@ -50,7 +50,8 @@ pub fn make(change: Change, done: Str = "", opened_on: Book? = none) -> ignorabl
     words.news(@book, Effect(Day(before), @day), @repaints.size)
   }
 
-  message = "{done} {news}"
+  // The slot has its own notice for a save that fails.
+  message = if @store.has_failed { news } else { "{done} {news}" }
   if not message.is_blank() { toasts.show(message.trim()) }
   true
 }
