@@ -92,3 +92,10 @@ test "the suggested division is by lids, and not by doors" {
   expect suggested.map(id => book.doors[id].name) == ["Shanti Niwas", "Gokul"]
   expect book.even_division(sample.round(book, "Fort")) == []
 }
+
+test "a round that's divided off takes its initials from its own name" {
+  var book = sample_book()
+  book.set_alphabet(:home_round, :initials)
+  divide_versova(edit book, ["Gokul"])
+  expect jobs(book) == ["Dev AN-YR-3/CG-2-BH-1 home_round"]
+}
