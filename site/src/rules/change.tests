@@ -167,6 +167,70 @@ test "a pause takes just that tin off the loads, and resuming puts everything ba
   expect Day(changed(paused.book, :pause(id, false))) == active
 }
 
+// A record's mark. Those with the same `among` are sorted against each other.
+data Marked { kind: Kind, name: Text, among: Int?, mark: Mark }
+
+fn marked_records(book: Book) -> Map<Int, Marked> {
+  var all = Map<Int, Marked>()
+  for id, it in book.stations {
+    all[Int(id)] = Marked { kind: :station, name: it.name, among: 0, mark: it.mark }
+  }
+
+  for id, it in book.rounds {
+    kind = Kind.of_round(it.side)
+    all[Int(id)] = Marked { kind, name: it.name, among: Int(it.station), mark: it.mark }
+  }
+
+  for id, it in book.doors {
+    among = it.round.map(round => Int(round))
+    all[Int(id)] = Marked { kind: Kind.of_door(it.side), name: it.name, among, mark: it.mark }
+  }
+
+  for id, it in book.customers {
+    all[Int(id)] = Marked { kind: :tin, name: it.name, among: Int(it.office), mark: it.tin }
+  }
+
+  all
+}
+
+fn rival_marks(all: Map<Int, Marked>, id: Int) -> List<Mark> {
+  among = all[id].among else return []
+  all.filter((other, it) => other != id and it.among == among).values().map(it => it.mark)
+}
+
+test "a mark that the book draws is the first that's free in its alphabet, for its own name" (
+  scheme: List<(Kind, Alphabet)>,
+  steps: List<Step>,
+) {
+  var book = sample_book()
+  for kind in Kind.all { book.set_alphabet(kind, :initials) }
+  for (kind, alphabet) in scheme { book.set_alphabet(kind, alphabet) }
+  for step in steps {
+    before = marked_records(book)
+    book = after_steps(book, [step])
+    if step is :pick_number(_, _) | :remark(_, _) { continue }
+    after = marked_records(book)
+    for id, it in after {
+      if before.get(id)?.mark == it.mark { continue }
+      expect it.mark == book.scheme.alphabet(it.kind).first_free(it.name, rival_marks(after, id))
+    }
+  }
+}
+
+// The old marks are still in the way as each is redrawn, so it may not be the very first.
+test "a redraw gives every mark of its kind one of the alphabet's first few" (
+  steps: List<Step>,
+  kind: Kind,
+  alphabet: Alphabet,
+) {
+  all = marked_records(after_steps(sample_book(), steps + [:remark(kind, alphabet)]))
+  for id, it in all.filter((_, it) => it.kind == kind) {
+    var first = List<Mark>()
+    for _ in 0..=rival_marks(all, id).size { first.push(alphabet.first_free(it.name, first)) }
+    expect first.has(it.mark)
+  }
+}
+
 fn excess_of(day: Day, carrier: CarrierId) -> Int {
   limit = day.book.carriers.get(carrier)?.limit else return 0
   max(max(loads.load(day, carrier, :out), loads.load(day, carrier, :back)) - limit, 0)
