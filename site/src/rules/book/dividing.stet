@@ -81,13 +81,14 @@ pub fn Book.divide_round(edit self, id: RoundId, leaving: [DoorId], name: Str, c
   }
 
   proof shares_add_up(self, id, going, staying)
-  added = @split_off(id, fewer)
+  named: Text = if are_fewer_going { name } else { @rounds[id].name }
+  added = @split_off(id, fewer, named)
   @hand_over(if are_fewer_going { added } else { id }, name, crew)
   proof only_these_lids_change(old self, self, fewer)
 }
 
-// Moves these doors to a copy of their round that has a new mark.
-fn Book.split_off(edit self, id: RoundId, doors: [DoorId]) -> RoundId {
+// Moves these doors to a copy of their round that has a new mark, which is drawn for `name`.
+fn Book.split_off(edit self, id: RoundId, doors: [DoorId], name: Str) -> RoundId {
   proved require @rounds.has(id) and every door in doors { @doors.get(door)?.round == id }
   claim @rounds.has(result) and @rounds.has(id) and identical(@customers, old @customers)
   claim not (old @rounds).has(result)
@@ -106,7 +107,7 @@ fn Book.split_off(edit self, id: RoundId, doors: [DoorId]) -> RoundId {
 
   round = copy @rounds[id]
   taken = @round_marks(round.station, none)
-  mark = @scheme.alphabet(Kind.of_round(round.side)).first_free(round.name, taken)
+  mark = @scheme.alphabet(Kind.of_round(round.side)).first_free(name, taken)
   prove every _, rival in @rounds {
     rival.station != round.station or not look_alike(rival.mark, mark)
   }
