@@ -25,6 +25,17 @@ test "a picked mark is refused if a rival has it, or one like it" {
   expect book.stations.values().map(station => station.mark) == ["C0"]
 }
 
+test "a picked mark is refused if it's a rival's in other characters" {
+  var book = Book()
+  for mark in ["AN", "O"] {
+    book.save_station(none, "Andheri", anywhere, picked: Mark(mark))
+  }
+
+  for picked in ["\u{391}\u{39d}", "ＡＮ", "○", "०"] {
+    expect book.save_station(none, "Fort", anywhere, picked: Mark(picked)) fails :mark_taken(_)
+  }
+}
+
 test "a round's mark only has to differ from those at its own station" {
   var book = Book()
   dadar = book.save_station(none, "Dadar", anywhere)

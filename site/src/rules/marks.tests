@@ -34,7 +34,18 @@ test "a typed mark is trimmed and put in capitals" {
 }
 
 test "a mark that can't be painted or written in a code is refused" {
-  for typed in ["", " ", "ABCD", "A B", "A-B", "/", "\u{200b}", "A\u{200d}", "A\u{a0}B"] {
+  for typed in [
+    "",
+    " ",
+    "ABCD",
+    "A B",
+    "A-B",
+    "/",
+    "\u{200b}",
+    "A\u{200d}",
+    "A\u{a0}B",
+    "\u{2800}",
+  ] {
     expect read_mark(typed) is none
   }
 }
