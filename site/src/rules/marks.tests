@@ -53,3 +53,43 @@ test "a mark that can't be painted or written in a code is refused" {
 test "any name gets as many different marks as are asked for" (alphabet: Alphabet, name: Text) {
   expect Set.of(first_marks(alphabet, name, 12)).size == 12
 }
+
+test "every character that can be a mark looks like the plain form that Unicode gives it" {
+  for code in 0..0x20000 {
+    c = Char.of(u32(code)) else continue
+    mark = read_mark("{c}") else continue
+    expect look_alike(mark, unicode.nfkc(mark)) and look_alike(mark, unicode.nfd(mark))
+  }
+}
+
+// The characters in a row are painted with the same strokes, and those in different rows aren't.
+fn twins() -> List<List<Text>> {
+  rows = [
+    "O 0 ○ ◯ ० Ο О", "I 1 | । Ι І", "A Α А", "B Β В", "C С", "E Ε Е", "H Η Н", "J Ј", "K Κ К",
+    "M Μ М", "N Ν", "P Ρ Р", "S Ѕ", "T Τ Т", "X Χ Х ×", "Y Υ У", "Z Ζ", "+ ✚", "2", "D", "क", "ख",
+    "●", "□",
+  ]
+
+  rows.map(row => words(row))
+}
+
+type Row = Int where 0 <= it < 24
+
+test "two marks look alike just when they're painted with the same strokes" (
+  places: List<(Row, u8, u8)>,
+  other_row: Row,
+) {
+  rows = twins()
+  one = places.map(((row, n, _)) => rows[row][Int(n) % rows[row].size]).join("")
+  other = places.map(((row, _, n)) => rows[row][Int(n) % rows[row].size]).join("")
+  expect look_alike(one, other)
+  for row in 0..rows.size {
+    expect look_alike(one + rows[row][0], other + rows[other_row][0]) == (row == other_row)
+  }
+}
+
+test "no two of the book's own letters, numbers and shapes look alike" {
+  all = [Alphabet.letters, :marathi, :shapes].flat_map(it => it.symbols(""))
+    + first_marks(:numbers, "", 30).map(mark => "{mark}")
+  for mark in all { expect all.count(other => look_alike(other, mark)) == 1 }
+}
