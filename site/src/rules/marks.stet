@@ -19,15 +19,45 @@ pub fn read_mark(typed: Str) -> Mark? {
   Mark.of(mark)
 }
 
+const blank_braille = '\u{2800}'
+
 fn leaves_paint(c: Char) -> Bool {
   is_drawn = unicode.is_word_char(c) or unicode.is_punctuation_or_symbol(c)
-  is_drawn and not unicode.is_default_ignorable(c)
+  is_drawn and not unicode.is_default_ignorable(c) and c != blank_braille
 }
 
 // Whether a sorter in a hurry could take one of these for the other.
 pub fn look_alike(a: Str, b: Str) -> Bool { a == b or strokes(a) == strokes(b) }
 
-fn strokes(mark: Str) -> Text { mark.replace("O", "0").replace("I", "1") }
+fn strokes(mark: Str) -> Text {
+  var plain = ""
+  for c in unicode.nfkd(mark).chars { plain.push_char(plainest(c)) }
+  plain
+}
+
+// The character that this one passes for in paint. The letters on the left are Greek and Cyrillic,
+// apart from O and I.
+table plainest(c: Char) -> Char {
+  'O' or 'Ο' or 'О' or '○' or '◯' or '०' => '0'
+  'I' or 'Ι' or 'І' or '|' or '।'        => '1'
+  'Α' or 'А'                             => 'A'
+  'Β' or 'В'                             => 'B'
+  'С'                                    => 'C'
+  'Ε' or 'Е'                             => 'E'
+  'Η' or 'Н'                             => 'H'
+  'Ј'                                    => 'J'
+  'Κ' or 'К'                             => 'K'
+  'Μ' or 'М'                             => 'M'
+  'Ν'                                    => 'N'
+  'Ρ' or 'Р'                             => 'P'
+  'Ѕ'                                    => 'S'
+  'Τ' or 'Т'                             => 'T'
+  'Χ' or 'Х' or '×'                      => 'X'
+  'Υ' or 'У'                             => 'Y'
+  'Ζ'                                    => 'Z'
+  '✚'                                    => '+'
+  else                                   => c
+}
 
 // Where new marks are drawn from.
 pub type Alphabet = initials | letters | numbers | marathi | shapes | own(List<Mark>)
