@@ -1,3 +1,4 @@
+import json
 import test_tabs { BrowserTab, css, open_tab }
 import ../helpers { open_book, open_sample, outlook }
 import ../rules/book { Book, CustomerEntry, DoorEntry, RoundEntry }
@@ -132,4 +133,31 @@ test "a round that overloads its carrier back is offered for division" {
   expect matters(tab) == ["Sopan has 5 tins, and can take 4."]
   tab.click("Divide round")
   expect tab.texts(css("dialog h2")) == ["Divide Versova"]
+}
+
+// No change makes such a pair, but an earlier version of the page did.
+fn with_look_alikes(was: Str, now: Str) -> Book {
+  saved = json.encode(sample_book())
+  expect saved.contains(was)
+  var book = json.decode<Book>(saved.replace(was, now))
+  sample.paint_all(edit book)
+  book
+}
+
+test "look-alike marks in a saved book are a matter, until one of them is changed" {
+  for (was, now, pair, field) in [
+    (`"mark":"KU"`, `"mark":"ＡＮ"`, "Andheri (AN) for Kurla (ＡＮ)", "Mark"),
+    (`"back":10},"mark":"2"`, `"back":10},"mark":"I"`, "Nariman Point (1) for Fort (I)", "Mark"),
+    (`"mark":"3"`, `"mark":"I"`, "Sea View (1) for Gokul (I)", "Mark"),
+    (`"tin":"2"`, `"tin":"I"`, "Asha (1) for Esha (I)", "Tin number"),
+  ] {
+    tab = open_book(with_look_alikes(was, now), "/")
+    expect matters(tab) == ["A sorter could take {pair}."]
+    tab.click("Pick another mark")
+    tab.type(field, "Z")
+    tab.click("Save")
+    expect not matters(tab).has("A sorter could take {pair}.")
+    tab.click("See the lids")
+    expect tab.texts(css(".strokes b"))[0] == "Z"
+  }
 }
