@@ -19,6 +19,7 @@ part book/customers
 part book/lids
 part book/dividing
 part book/remarking
+part book/look_alikes
 
 pub type Book {
   pub readonly scheme: Scheme,

@@ -1,8 +1,8 @@
 // The places where tins part ways, and the one mark that's read at each.
-import ./book { Book }
+import ./book { Book, is_legible }
 import ./day { Day, Tin }
 import ./lid { Slot }
-import ./marks { Mark }
+import ./marks { Mark, look_alike }
 import ./railway { Hop }
 import ./records { CustomerId, DoorId, RoundId, StationId, Trip }
 
@@ -98,6 +98,17 @@ pub proof fn parting_tins_differ(day: Day, trip: Trip, a: Tin, b: Tin, one: Turn
   claim mark_read(a, one.at, trip) is some(mark)
     and mark_read(b, one.at, trip) is some(other_mark)
     and mark != other_mark
+
+  // Nor can a sorter take one for the other, unless `Book.look_alikes` reports a pair.
+  claim if is_legible(day.book)
+      and mark_read(a, one.at, trip) is some(mark)
+      and mark_read(b, one.at, trip) is some(other_mark) {
+    not look_alike(mark, other_mark)
+  }
+
+  proof book.only_equal_marks_look_alike(day.book, a.customer.home, b.customer.home)
+  proof book.only_equal_marks_look_alike(day.book, a.customer.office, b.customer.office)
+  proof book.only_equal_numbers_look_alike(day.book, a.id, b.id)
 }
 
 // The tins that go one way from a point, and the marks that send them there.
