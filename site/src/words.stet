@@ -1,6 +1,6 @@
 // How the page names things, and explains what's wrong.
 import locale
-import ./rules/book { Book, Refusal }
+import ./rules/book { Book, LookAlikes, Refusal }
 import ./rules/day { Status }
 import ./rules/records { CarrierId, Crew, DoorId, RoundId, StationId, TrainId, Trip }
 import ./rules/effect { Effect }
@@ -113,4 +113,16 @@ pub fn describe_alphabet(alphabet: Alphabet) -> Text {
     :shapes => "Shapes: ● ▲ ■"
     :own(marks) => if marks.is_empty() { "Our own" } else { "Our own: {marks.join(" ")}" }
   }
+}
+
+pub fn explain_look_alikes(book: Book, pair: LookAlikes) -> Text {
+  both = match pair {
+    :stations(a, b) =>
+      [a, b].filter_map(id => book.stations.get(id)).map(it => "{it.name} ({it.mark})")
+    :rounds(a, b) => [a, b].filter_map(id => book.rounds.get(id)).map(it => "{it.name} ({it.mark})")
+    :doors(a, b) => [a, b].filter_map(id => book.doors.get(id)).map(it => "{it.name} ({it.mark})")
+    :tins(a, b) => [a, b].filter_map(id => book.customers.get(id)).map(it => "{it.name} ({it.tin})")
+  }
+
+  "A sorter could take {both.join(" for ")}."
 }

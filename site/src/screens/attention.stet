@@ -1,7 +1,7 @@
 // What the organizer has to see to, each with a way to mend it.
 import icons { Icon }
 import ../forms/editor { Editor }
-import ../rules/book { Book }
+import ../rules/book { Book, LookAlikes }
 import ../rules/day { Day }
 import ../rules/loads { Load }
 import ../rules/records { CarrierId, RoundId, Trip }
@@ -33,6 +33,7 @@ const holdups_shown = 6
 pub view Attention() {
   live gaps = holdups(state.day).into_list()
   live overloaded = state.loads.filter(load => load.is_over())
+  live look_alikes = state.book.look_alikes()
   live unlisted = @gaps[min(@gaps.size, holdups_shown)..].sum(it => it.1)
 
   <ul class="matters" aria-label="Needs attention" tabindex="-1">
@@ -46,6 +47,7 @@ pub view Attention() {
         <a class="button small" href="/tins">"See the tins"</a>
       </li>
     }
+    if @look_alikes is some(pair) { <Mistakable pair={pair}/> }
     for load in @overloaded { <Overload load={load}/> }
     if not state.repaints.is_empty() {
       <li>
@@ -54,7 +56,10 @@ pub view Attention() {
         <a class="button small" href="/repaint">"See the lids"</a>
       </li>
     }
-    if @gaps.is_empty() and @overloaded.is_empty() and state.repaints.is_empty() {
+    if @gaps.is_empty()
+        and @look_alikes is none
+        and @overloaded.is_empty()
+        and state.repaints.is_empty() {
       <li class="calm">
         <Icon name={icons.circle_check}/>
         <p>
@@ -80,6 +85,27 @@ view Holdup(trip: Trip, gap: Gap, count: Int) {
       }
       :no_train(_, _) => <a class="button small" href="/rounds?of=trains">"See the trains"</a>
     }
+  </li>
+}
+
+// The form for the second of the two.
+fn editor_for(book: Book, pair: LookAlikes) -> Editor? {
+  match pair {
+    :stations(_, id) => :station(id)
+    :rounds(_, id) => :round(id, (try book.rounds.get(id)).side)
+    :doors(_, id) => {
+      door = try book.doors.get(id)
+      :door(id, door.side, door.round)
+    }
+    :tins(_, id) => :customer(id)
+  }
+}
+
+view Mistakable(pair: LookAlikes) {
+  <li class="urgent">
+    <Icon name={icons.eye}/>
+    <p>{words.explain_look_alikes(state.book, pair)}</p>
+    if editor_for(state.book, pair) is some(form) { <Mend opens={form}>"Pick another mark"</Mend> }
   </li>
 }
 

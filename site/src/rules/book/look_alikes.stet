@@ -11,6 +11,42 @@ pub type LookAlikes =
 pub fn Book.look_alikes(self) -> LookAlikes? {
   claim (result is none) == is_legible(self)
 
+  if first_pair(@stations, (a, b) => look_alike(a.mark, b.mark)) is some((one, other)) {
+    return :stations(one, other)
+  }
+
+  if first_pair(@rounds, (a, b) => a.station == b.station and look_alike(a.mark, b.mark))
+      is some((one, other)) {
+    return :rounds(one, other)
+  }
+
+  if first_pair(
+    @doors,
+    (a, b) => a.round is not none and a.round == b.round and look_alike(a.mark, b.mark),
+  ) is some((one, other)) {
+    return :doors(one, other)
+  }
+
+  (one, other) =
+    try first_pair(@customers, (a, b) => a.office == b.office and look_alike(a.tin, b.tin))
+  :tins(one, other)
+}
+
+fn first_pair<K: Key + Copy, V>(records: Map<K, V>, is_pair: pure fn(V, V) -> Bool) -> (K, K)? {
+  claim if result is some((one, other)) {
+    one != other and records.get(one) is some(a) and records.get(other) is some(b) and is_pair(a, b)
+  } else {
+    every i, a in records {
+      every j, b in records { i == j or not is_pair(a, b) }
+    }
+  }
+
+  for i, a in records {
+    for j, b in records {
+      if i != j and is_pair(a, b) { return (i, j) }
+    }
+  }
+
   none
 }
 
