@@ -39,3 +39,9 @@ test "pointing at a kind of mark lights it on the lid" {
   tab.hover(css(".kind strong", text: "Stations"))
   expect tab.texts(css(".lid .lit")) == ["AN", "CG"]
 }
+
+test "the keyboard finds a kind of mark on the lid too" {
+  tab = open_sample("/scheme")
+  tab.focus("Change marks for Stations")
+  expect tab.texts(css(".lid .lit")) == ["AN", "CG"]
+}
