@@ -1,5 +1,6 @@
-import test_tabs { css }
+import test_tabs { BrowserTab, css }
 import ../helpers { open_sample, outlook }
+import ../rules/scheme { Kind }
 
 with test_tabs
 
@@ -44,4 +45,20 @@ test "the keyboard finds a kind of mark on the lid too" {
   tab = open_sample("/scheme")
   tab.focus("Change marks for Stations")
   expect tab.texts(css(".lid .lit")) == ["AN", "CG"]
+}
+
+fn lit_places(tab: BrowserTab) -> List<Bool> {
+  List.filled_by(7, i => tab.count(css("figcaption b.lit:nth-of-type({i + 1})")) == 1)
+}
+
+test "the focus lights whatever the pointer does, for as long as it's there" {
+  (mouse, keys) = (open_sample("/scheme"), open_sample("/scheme"))
+  for kind in Kind.all {
+    mouse.hover(css(".kind strong", text: kind.label))
+    keys.focus("Change marks for {kind.label}")
+    expect lit_places(keys) == lit_places(mouse) and lit_places(keys).has(true)
+  }
+
+  keys.focus("Download a copy")
+  expect keys.count(css(".lit")) == 0
 }
