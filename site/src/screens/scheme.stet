@@ -69,7 +69,11 @@ view SchemeScreen() at "/scheme" in Layout {
     </figure>
     <ul class="list" on.pointerleave={@pointed_at = none}>
       for kind in Kind.all {
-        <li on.pointerenter={@pointed_at = kind}>
+        <li
+          on.pointerenter={@pointed_at = kind}
+          on.focusin={@pointed_at = kind}
+          on.focusout={@pointed_at = none}
+        >
           <Chip mark={@lid.mark(slot_of(kind))} paint={lid_art.paint_of(slot_of(kind))}/>
           <div class="kind"><strong>{kind.label}</strong><small>{purpose(kind)}</small></div>
           <button
