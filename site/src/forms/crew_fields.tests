@@ -1,0 +1,44 @@
+import test_tabs { css, open_tab }
+import ../helpers { open_book, open_sample }
+import ../rules/book { Book, RoundEntry }
+import ../rules/records { Train }
+import ../rules/sample { carrier, sample_book }
+
+with test_tabs
+
+// Versova and the Western have this crew, and Ganpat and Vitthal have left.
+fn book_with(crew: Crew) -> Book {
+  var book = sample_book()
+  (versova, western) = (sample.round(book, "Versova"), sample.train(book, "Western"))
+  station = book.rounds[versova].station
+  book.save_round(versova, RoundEntry { name: "Versova", side: :home, station, crew })
+  book.save_train(western, Train { ..book.trains[western], crew })
+  for name in ["Ganpat", "Vitthal"] { book.remove_carrier(carrier(book, name)) }
+  book
+}
+
+test "on a round that nobody works, the afternoon follows the morning" {
+  tab = open_book(book_with(Crew { out: carrier(sample_book(), "Ganpat") }), "/rounds")
+  tab.click("Edit Versova")
+  tab.type("Carrier out", "Maruti")
+  tab.click("Save")
+  expect tab.texts(css(".card h2 + small"))[0] == "Andheri · Maruti"
+}
+
+// Undo gives an id back, so the next carrier takes it.
+test "a round that's saved with Nobody isn't given to the next carrier who's added" {
+  first = open_sample("/carriers")
+  first.click("Add a carrier")
+  first.type("Name", "Ankush")
+  first.click("Save")
+  second = open_tab("/rounds")
+  second.click("Edit Versova")
+  second.type("Carrier out", "Ankush")
+  first.click("Undo")
+  expect second.value("Carrier out") == ""
+  second.click("Save")
+  first.click("Add a carrier")
+  first.type("Name", "Arjun")
+  first.click("Save")
+  expect first.texts(css("tbody tr:first-child td"))[..2] == ["Arjun", "Free"]
+}
