@@ -1,3 +1,4 @@
+import json
 import test_tabs { css, open_tab }
 import ../helpers { open_book, open_sample }
 import ../rules/book { Book, RoundEntry }
@@ -41,4 +42,42 @@ test "a round that's saved with Nobody isn't given to the next carrier who's add
   first.type("Name", "Arjun")
   first.click("Save")
   expect first.texts(css("tbody tr:first-child td"))[..2] == ["Arjun", "Free"]
+}
+
+// What the page shows of the crew, what it saves untouched, and what it makes of a stand-in.
+fn behavior(crew: Crew, path: Str, name: Str) -> List<Text> {
+  tab = open_book(book_with(crew), path)
+  var shown = tab.texts(css(".card h2 + small, .train small"))
+  tab.click("Edit {name}")
+  shown += [tab.value("Carrier out"), tab.value("Carrier back")]
+  tab.click("Save")
+  saved = json.decode<Book>(tab.stored(:local, "code-book") else "")
+  crews = saved.rounds.map((_, it) => (it.name, it.crew))
+    + saved.trains.map((_, it) => (it.name, it.crew))
+  shown += crews.filter(it => it.0 == name).map(it => json.encode(it.1))
+  tab.click("Edit {name}")
+  tab.type("Carrier out", "Baban")
+  shown.push(tab.value("Carrier back"))
+  tab.close()
+  shown
+}
+
+test "a carrier who has left is the same as nobody, in any crew" {
+  set_time_limit(120s)
+  [ganpat, vitthal, maruti] = ["Ganpat", "Vitthal", "Maruti"].map(it => carrier(sample_book(), it))
+    else panic("there are three")
+  choices: List<(CarrierId?, CarrierId?)> = [
+    (none, none),
+    (ganpat, none),
+    (vitthal, none),
+    (maruti, maruti),
+  ]
+  for (out, real_out) in choices {
+    for (back, real_back) in choices {
+      (named, real) = (Crew { out, back }, Crew { out: real_out, back: real_back })
+      expect behavior(named, "/rounds", "Versova") == behavior(real, "/rounds", "Versova")
+      trains = "/rounds?of=trains"
+      expect behavior(named, trains, "Western") == behavior(real, trains, "Western")
+    }
+  }
 }
