@@ -91,8 +91,9 @@ pub fn news(book: Book, effect: Effect, lids_waiting: Int) -> Text {
 }
 
 pub fn describe_crew(book: Book, crew: Crew) -> Text {
-  (out, back) = (crew_member(book, crew.out), crew_member(book, crew.back))
-  if crew.out == crew.back { out } else { "{out} out, {back} back" }
+  remaining = book.remaining(crew)
+  (out, back) = (crew_member(book, remaining.out), crew_member(book, remaining.back))
+  if remaining.out == remaining.back { out } else { "{out} out, {back} back" }
 }
 
 pub fn crew_member(book: Book, id: CarrierId?) -> Text {

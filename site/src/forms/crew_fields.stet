@@ -4,6 +4,15 @@ import ../words
 
 // The afternoon's carrier follows the morning's, until someone else is chosen for it.
 pub view CrewFields(edit crew: Crew) {
+  live remaining = state.book.remaining(@crew)
+
+  // Someone who has left can only be shown as Nobody, so that's what has to be saved.
+  task forget_leavers {
+    run while @crew != @remaining
+
+    @crew = @remaining
+  }
+
   fn choose_out(id: CarrierId?) {
     if @crew.back == @crew.out { @crew.back = id }
     @crew.out = id
@@ -19,12 +28,9 @@ view CarrierField(label: Str, chosen: CarrierId?, on.choose: CarrierId?) {
   live carriers =
     words.alphabetical(state.book.carriers.map((id, _) => (id, words.crew_member(state.book, id))))
 
-  // A crew may still name someone who has left.
-  live shown = if chosen is some(id) and state.book.carriers.has(id) { chosen } else { none }
-
   <label>
     {label}
-    <select value={@shown} on.change={on.choose(value)}>
+    <select value={chosen} on.change={on.choose(value)}>
       <option value="">"Nobody"</option>
       for (id, name) in @carriers key id { <option value={Int(id)}>{name}</option> }
     </select>

@@ -16,6 +16,15 @@ pub fn Book.set_away(edit self, id: CarrierId, is_away: Bool) {
 // never used again.
 pub fn Book.remove_carrier(edit self, id: CarrierId) { @carriers.retain((other, _) => other != id) }
 
+// The crew with nobody in place of anyone who has left.
+pub fn Book.remaining(self, crew: Crew) -> Crew {
+  Crew { out: @if_listed(crew.out), back: @if_listed(crew.back) }
+}
+
+fn Book.if_listed(self, id: CarrierId?) -> CarrierId? {
+  if @carriers.has(try id) { id } else { none }
+}
+
 // Who does this crew's work on a trip today, if anyone does.
 pub fn Book.on_duty(self, crew: Crew, trip: Trip) -> CarrierId? {
   spec named = if trip is :out { crew.out } else { crew.back }
