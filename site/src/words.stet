@@ -1,5 +1,6 @@
 // How the page names things, and explains what's wrong.
 import locale
+import unicode
 import ./rules/book { Book, LookAlikes, Refusal }
 import ./rules/day { Status }
 import ./rules/records { CarrierId, Crew, DoorId, RoundId, StationId, TrainId, Trip }
@@ -14,6 +15,19 @@ pub fn carrier_name(book: Book, id: CarrierId) -> Text { book.carriers.get(id)?.
 pub fn round_name(book: Book, id: RoundId) -> Text { book.rounds.get(id)?.name else "" }
 pub fn train_name(book: Book, id: TrainId) -> Text { book.trains.get(id)?.name else "" }
 pub fn door_name(book: Book, id: DoorId) -> Text { book.doors.get(id)?.name else "" }
+
+// A browser turns round whatever lies between words in a script such as Urdu's. A left-to-right
+// mark before each sign keeps a code or a chain in its order.
+pub fn left_to_right(line: Str) -> Text {
+  var kept = "", may_turn = false
+  for c in line.chars {
+    if unicode.script(c) is :arabic | :hebrew { may_turn = true }
+    if may_turn and c is '-' | '/' | '→' | ':' { kept.push_char('\u{200e}') }
+    kept.push_char(c)
+  }
+
+  kept
+}
 
 pub table time_of(trip: Trip) -> Str {
   :out  => "morning"

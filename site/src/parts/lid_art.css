@@ -26,7 +26,8 @@
 .has-lit g:not(.lit) { opacity: .4 }
 
 .code { font-family: var(--font-paint); white-space: nowrap }
-.code b { color: var(--paint) }
+/* An Urdu mark would otherwise change places with the one after it. */
+.code b { color: var(--paint); unicode-bidi: isolate }
 .code i { margin-inline: .08em; color: var(--muted-foreground); font-style: normal }
 .code .lit { padding-inline: .2em; border-radius: .25em; background: var(--highlight) }
 

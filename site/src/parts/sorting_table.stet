@@ -39,7 +39,7 @@ pub view SortingTable(book: Book, point: Point, trip: Trip, piles: List<Pile>) {
             for tin in pile.tins {
               <a
                 href="/tins/{Int(tin.id)}"
-                data-tip="{tin.customer.name}: {tin.lid?.code() else ""}"
+                data-tip={words.left_to_right("{tin.customer.name}: {tin.lid?.code() else ""}")}
                 aria-label={tin.customer.name}
               >
                 <LidArt lid={tin.lid} lit={[slot]}/>

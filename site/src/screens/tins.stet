@@ -68,7 +68,7 @@ view Tins() at "/tins" in Layout {
         "code" => <div>
           <Code lid={tin.lid}/>
           if old_paint(tin) is some(lid) {
-            <small class="old-paint">"Lid says {lid.code()}"</small>
+            <small class="old-paint">"Lid says {words.left_to_right(lid.code())}"</small>
           }
         </div>
         "status" => <StatusBadge status={tin.status}/>

@@ -28,13 +28,14 @@ pub view TrainRounds() {
 
 view TrainRow(id: TrainId, train: Train, hue: Int) {
   is_uncovered = Trip.all.any(trip => state.book.on_duty(train.crew, trip) is none)
+  calls = train.calls.map(call => words.station_name(state.book, call))
 
   <li>
     <span class="swatch line-{hue}"></span>
     <div class="train">
       <strong>{train.name}</strong>
       <span class="calls">
-        {train.calls.map(call => words.station_name(state.book, call)).join(" → ")}
+        {words.left_to_right(calls.join(" → "))}
       </span>
       <small class={if is_uncovered { "danger" } else { "muted" }}>
         {words.describe_crew(state.book, train.crew)}
