@@ -261,3 +261,19 @@ test "a customer can be entered along with a new home" {
   )
   expect book.lid(sample.customer(book, "Gita"))?.code() == "AN-A-4/DA-1-KO-2"
 }
+
+// A file may have been edited by hand.
+test "a saved book with some digits altered is refused, or else its lids lead to their owners" (
+  edits: List<(u16, u8)>,
+) {
+  var bytes = json.encode(sample_book()).into_bytes()
+  digits = List.filled_by(bytes.size, i => i).filter(i => bytes[i].is_digit())
+  for (at, digit) in edits[..min(edits.size, 3)] {
+    bytes[digits[Int(at) % digits.size]] = '0' + digit % 10
+  }
+
+  book = json.try_decode<Book>(bytes.utf8_lossy()) else return
+  day = Day(book)
+  for tin in day.tins { expect owner_by_lid(book, tin) == [tin.id] }
+  for trip in Trip.all { check_loads(day, trip) }
+}

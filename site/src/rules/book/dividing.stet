@@ -94,6 +94,7 @@ fn Book.split_off(edit self, id: RoundId, doors: [DoorId], name: Str) -> RoundId
   claim not (old @rounds).has(result)
     and @rounds[result] == Round { ..(old @rounds)[id], mark: @rounds[result].mark }
   claim every other, round in old @rounds { @rounds.get(other) == round }
+  claim @rounds.size == (old @rounds).size + 1
   claim every door, was in old @doors {
     @doors.get(door) == if doors.has(door) { Door { ..was, round: result } } else { was }
   }
@@ -130,6 +131,7 @@ fn move_doors(edit doors: Map<DoorId, Door>, moving: [DoorId], round: RoundId) {
 
 fn Book.hand_over(edit self, id: RoundId, name: Str, crew: Crew) {
   claim identical(@customers, old @customers) and identical(@doors, old @doors)
+  claim @rounds.size == (old @rounds).size
   claim every other, was in old @rounds {
     @rounds.get(other) == if other == id { Round { ..was, name, crew } } else { was }
   }
