@@ -91,7 +91,8 @@ view Hands(book: Book, route: Route) {
   names = route.carriers().map(id => words.carrier_name(book, id))
 
   <p class="hands">
-    <strong>"{(names.size - 1).with_noun("handover", "handovers")}: "</strong>{words.left_to_right(names.join(" → "))}
+    <strong>"{(names.size - 1).with_noun("handover", "handovers")}: "</strong>
+    {words.left_to_right(names.join(" → "))}
   </p>
 }
 

@@ -120,10 +120,11 @@ pub fn Alphabet.first_free(self, name: Str, taken: [Mark]) -> Mark {
   claim every other in taken { not look_alike(other, result) }
 
   symbols = @symbols(name)
+  taken_strokes = Set.of(taken.map(other => strokes(other)))
   var n = 0
   loop {
     mark = nth_mark(symbols, n)
-    if not taken.any(other => look_alike(other, mark)) { return mark }
+    if not taken_strokes.has(strokes(mark)) { return mark }
     n += 1
   }
 }

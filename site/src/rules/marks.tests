@@ -93,3 +93,7 @@ test "no two of the book's own letters, numbers and shapes look alike" {
     + first_marks(:numbers, "", 30).map(mark => "{mark}")
   for mark in all { expect all.count(other => look_alike(other, mark)) == 1 }
 }
+
+test "a lobby of five hundred tins is numbered in order" {
+  expect first_marks(:numbers, "", 500).last() == "500"
+}

@@ -34,9 +34,7 @@ view TrainRow(id: TrainId, train: Train, hue: Int) {
     <span class="swatch line-{hue}"></span>
     <div class="train">
       <strong>{train.name}</strong>
-      <span class="calls">
-        {words.left_to_right(calls.join(" → "))}
-      </span>
+      <span class="calls">{words.left_to_right(calls.join(" → "))}</span>
       <small class={if is_uncovered { "danger" } else { "muted" }}>
         {words.describe_crew(state.book, train.crew)}
       </small>
