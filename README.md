@@ -11,6 +11,28 @@ It's written in Stet, whose pages are experimental and have been tried mostly in
 no server: the book is kept in the browser. Each screen has an address, so a host has to serve
 index.html for any path that isn't a file.
 
+## Open questions for the owner
+
+The brief doesn't settle these, and each can do harm as it's built. Decide them before a release.
+
+1. **Should a tin with old paint be flagged?** It travels, with a warning, and its old code can be
+   issued to someone else at once. So until the Paint list is done, two tins that part ways can have
+   the same lid. Flagging it would stop that, and would keep its lunch at home.
+2. **May a paused customer's code change?** A pause never changes it, but a division or a new mark
+   on their round does, and their lid goes on the Paint list. A division could instead leave the old
+   mark with the paused customers' share, at the cost of more paint. That fails if both have some.
+3. **Is a home one household?** Tins coming back are left at its door with no more sorting, though
+   the example has several families at each. If a home is a building, lids need a mark for the flat.
+4. **Should routes allow for who can carry them?** They go by the fewest stops alone. A tin may
+   change trains though another goes all the way, a second train takes none of a full one's load,
+   and nothing stops one carrier from being given rounds at two stations at the same hour.
+5. **Should a customer who moves back get their old number back?** They keep the newer one, so a
+   move that's reversed by hand, and not by Undo, can leave one mark to repaint.
+6. **Is this browser's storage safe enough?** A browser that's killed can lose its last minute, and
+   two tabs that save within milliseconds can lose one change. If the saved book can't be read, the
+   example takes its place, and the warning goes at the first change. The old text is kept under
+   `code-book.unread`, which the page has no way to download.
+
 ## Using it
 
 A first visit opens an example, with a flagged tin, an overloaded carrier and two lids to repaint.
@@ -27,7 +49,7 @@ A first visit opens an example, with a flagged tin, an overloaded carrier and tw
 
 Before you save a form, it shows the codes that would change, the tins that would be flagged and
 the carriers who'd have too much. Undo goes back up to 100 changes, until the page is reloaded or
-another tab changes the book.
+another tab changes the book. A form whose record is changed in another tab has to be opened again.
 
 A code such as `AN-A-3/CG-2-BH-1` has seven marks, and a sorter reads just one.
 
@@ -47,6 +69,8 @@ These are **proved** for every book, in site/src/rules.
   home, with none skipped. A pile has just the tins that go its way, and no mark is over two piles.
   No two customers have the same seven marks. This is about the codes that are issued, so it's true
   of the tins themselves once the Paint list is done.
+- **Those marks don't look alike either,** or else the book reports a pair that does
+  (book/look_alikes.stet). Today shows one such pair at a time.
 - **Every active tin has an unbroken route out and back, or is flagged** (day.stet). Unbroken means
   from door to door, by rounds and trains that join up, each with a carrier who isn't away. A tin
   is only flagged if no such route exists, and the gap that's named is really there.
@@ -79,30 +103,34 @@ promises.stet). Replacing the whole book is only claimed to give the book that w
   carriers, and the others keep theirs.
 - **The paint on record changes only when that lid is ticked off,** and a customer is only paused,
   resumed or removed by a change that's for just that.
-- **No change brings look-alike marks together** (O and 0, I and 1), in a book that had none. One
-  that was saved with such a pair still opens, and isn't warned about.
+- **No change brings look-alike marks together,** in a book that had none. One that was saved with
+  such a pair still opens.
+- **A form never erases details that another tab has entered since it opened** (overlap.stet). That
+  doesn't cover marks, pauses, paint or absences, which no form remembers, or a division, which
+  works on the round as it is by then. That a form is still accepted after another tab's work on
+  other records is only tested.
 
-The compiler checks that only `make`, `undo` and `redo`, in state.stet, save the book.
+The compiler checks that only `make`, `undo` and `redo`, in state.stet, save the book, and that
+`changed` is only reached through the check for another tab's work.
 
 One thing is **checked at run time.** A book that's read from storage or a file is tested against
 the claims that the proofs rest on, and refused if it breaks one.
 
-**Where the proofs stop.** They're about calls that return, so none rules out a panic. They take a few
-definitions on trust, which are only tested: `slot_read` and `mark_read` for the table above, and
-`look_alike` for which marks can be mistaken. And they end at the rules, so it's only tested that a
-form passes on what was typed, that `make` saves what `changed` gives, and that a screen draws what
-the rules work out.
+**Where the proofs stop.** They're about calls that return, so none rules out a panic. They take a
+few definitions on trust, which are only tested: `slot_read` and `mark_read` for the table above,
+and `look_alike` for which marks can be mistaken. That knows O, 0 and ○, I, 1 and |, Greek and
+Cyrillic twins of our capitals, and Unicode's wide and decorated forms, but not every pair there is.
+And they end at the rules, so it's only tested that a form passes on what was typed, that `make`
+saves what `changed` gives, and that a screen draws what the rules work out.
 
 These are **only tested** too: that a route has the fewest stops, that a pause leaves the other
 tins' routes alone, which alphabet a new mark comes from and in what order, the suggested division,
-the mended tins and overloads in a preview, a code as a line of text, Undo, saving, and two tabs
-working at once. The largest book that's tested has 1,000 tins.
+the mended tins and overloads in a preview, a code as a line of text, Undo, saving, and the rest of
+two tabs working at once. The largest book that's tested has 1,000 tins.
 
 ## Where the brief is silent
 
 - A flagged tin stays at home, so it adds no load, even if only its way back is broken.
-- A paused customer's code follows their round like any other. If that's divided or re-marked while
-  they're away, their lid goes on the Paint list.
 - When a round is divided, the share with more lids keeps the old mark, even if it's the new round.
 - A train calls in its listed order going out, and in reverse coming back. Tins take the way with
   the fewest stops. Tins for one station always leave a platform together, since nothing on their
