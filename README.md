@@ -32,6 +32,9 @@ The brief doesn't settle these, and each can do harm as it's built. Decide them 
    two tabs that save within milliseconds can lose one change. If the saved book can't be read, the
    example takes its place, and the warning goes at the first change. The old text is kept under
    `code-book.unread`, which the page has no way to download.
+7. **Should a copy that's been edited by hand be checked more strictly?** It can have marks that a
+   form would refuse, such as blank or very long ones, or a `next_id` so large that adding a record
+   panics. Refusing it would rule those out, and would lock its owner out until the file is mended.
 
 ## Using it
 

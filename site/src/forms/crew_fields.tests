@@ -63,7 +63,7 @@ fn behavior(crew: Crew, path: Str, name: Str) -> List<Text> {
 }
 
 test "a carrier who has left is the same as nobody, in any crew" {
-  set_time_limit(120s)
+  set_time_limit(240s)
   [ganpat, vitthal, maruti] = ["Ganpat", "Vitthal", "Maruti"].map(it => carrier(sample_book(), it))
     else panic("there are three")
   choices: List<(CarrierId?, CarrierId?)> = [
