@@ -1,0 +1,111 @@
+// Asha has moved to Air India, so her code is AN-A-1/CG-1-AI-2, and her lid still ends in
+// CG-1-ET-1.
+import test_tabs { BrowserTab, css }
+import ./helpers { open_book, open_tin, outlook }
+import ./rules/book { Book, CustomerEntry }
+import ./rules/sample { customer, door, sample_book }
+
+with test_tabs
+
+fn move(edit book: Book, name: Str, home: Str, office: Str) {
+  entry = CustomerEntry { name, home: door(book, home), office: door(book, office) }
+  book.save_customer(customer(book, name), entry)
+}
+
+fn after_ashas_move() -> Book {
+  var book = sample_book()
+  move(edit book, "Asha", "Sea View", "Air India")
+  book
+}
+
+// Returns the code that she's issued.
+fn add_gita(tab: BrowserTab, home: Str) -> Text {
+  tab.click("Tins")
+  tab.click("Add a customer")
+  tab.type("Name", "Gita")
+  tab.type("Home", home)
+  tab.type("Office", "Express Towers")
+  tab.click("Save")
+  tab.texts(css("tbody tr:last-child .code"))[0]
+}
+
+fn open_form_for(tab: BrowserTab, name: Str) {
+  tab.click("Tins")
+  tab.click(name)
+  tab.click("Move or rename")
+}
+
+fn urgent_matters(tab: BrowserTab) -> List<Text> {
+  tab.click("Today")
+  tab.texts(css(".matters .urgent p"))
+}
+
+test "a newcomer isn't given the number that's still on a mover's lid" {
+  for (home, code) in [("Sea View", "AN-A-1/CG-1-ET-3"), ("Sai Krupa", "KU-A-1/CG-1-ET-3")] {
+    tab = open_book(after_ashas_move(), "/")
+    expect add_gita(tab, home) == code
+    expect urgent_matters(tab) == []
+    expect tab.texts(css(".totals dd")) == ["6", "1", "0"]
+  }
+}
+
+test "a paused mover's lid holds its number too" {
+  tab = open_tin(after_ashas_move(), "Asha")
+  tab.click("Pause")
+  expect add_gita(tab, "Sea View") == "AN-A-1/CG-1-ET-3"
+}
+
+test "the number is free once the lid is ticked off" {
+  tab = open_book(after_ashas_move(), "/repaint")
+  tab.click("Painted for Asha")
+  expect add_gita(tab, "Sea View") == "AN-A-1/CG-1-ET-1"
+}
+
+test "the number is free once its customer is removed" {
+  tab = open_book(after_ashas_move(), "/")
+  open_form_for(tab, "Asha")
+  tab.click("Remove")
+  expect add_gita(tab, "Sea View") == "AN-A-1/CG-1-ET-1"
+}
+
+test "a mover gives up a number that a lid holds at the new office" {
+  tab = open_book(after_ashas_move(), "/")
+  for (name, office, code) in [
+    ("Chetan", "Express Towers", "AN-A-2/CG-1-ET-3"),
+    ("Bina", "Air India", "AN-A-1/CG-1-AI-3"),
+  ] {
+    open_form_for(tab, name)
+    tab.type("Office", office)
+    tab.click("Save")
+    expect tab.texts(css(".issued")) == [code]
+  }
+}
+
+test "a held number can only be picked by hand for the lid's own customer" {
+  tab = open_book(after_ashas_move(), "/")
+  open_form_for(tab, "Esha")
+  for number in ["1", "I"] {
+    tab.type("Tin number", number)
+    tab.click("Save")
+    expect outlook(tab) == ["Asha's lid still has that number for this office, or one like it."]
+  }
+
+  tab.click("Cancel")
+  expect tab.is_disabled("Undo")
+  open_form_for(tab, "Asha")
+  tab.type("Office", "Express Towers")
+  tab.type("Tin number", "1")
+  tab.click("Save")
+  tab.visit("/repaint")
+  expect tab.has_text(css(".empty"), "There's nothing to paint.")
+}
+
+test "a redraw passes over a held number" {
+  tab = open_book(after_ashas_move(), "/scheme")
+  tab.click("Change marks for Tin numbers")
+  tab.click("Redraw the marks that are already in use")
+  expect outlook(tab) == ["No codes change."]
+  tab.click("Save")
+  tab.click("Tins")
+  expect tab.texts(css("tbody .paint-black")) == ["2", "1", "1", "1", "2", "2"]
+}
