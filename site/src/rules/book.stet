@@ -17,6 +17,7 @@ part book/trains
 part book/doors
 part book/customers
 part book/lids
+part book/paint
 part book/dividing
 part book/remarking
 part book/look_alikes

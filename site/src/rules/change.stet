@@ -1,6 +1,9 @@
 // Everything that the organizer can do to the book, as a value. That lets a form show what a
 // change would cost before it's made.
-import ./book { Book, CustomerEntry, DoorEntry, Refusal, RoundEntry, has_same_codes, is_legible }
+import ./book {
+  Book, CustomerEntry, DoorEntry, Refusal, RoundEntry, has_same_codes, is_legible,
+  issues_no_held_number,
+}
 import ./marks { Alphabet, Mark }
 import ./promises {
   adds_nothing_else, disturbs_nobody, is_fair, is_made, keeps_most_marks, leaves_the_rest,
@@ -46,6 +49,7 @@ pub fn changed(before: Book, change: Change) -> Book fails Refusal {
   claim if succeeds and change is not :replace(_) { adds_nothing_else(before, result, change) }
   claim if succeeds and change is not :replace(_) { disturbs_nobody(before, result, change) }
   claim if succeeds and change is not :replace(_) and is_legible(before) { is_legible(result) }
+  claim if succeeds and change is not :replace(_) { issues_no_held_number(before, result) }
 
   var book = copy before
   match change {

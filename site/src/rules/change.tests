@@ -1,7 +1,9 @@
 import json
 import ./day { Day, Tin }
 import ./effect { Effect }
+import ./lid { Lid }
 import ./loads { Load }
+import ./marks { look_alike }
 import ./records { Trip }
 import ./sample { sample_book }
 
@@ -21,6 +23,7 @@ type Step =
   | pick_number(customer: u8, number: Number)
   | dismiss(carrier: u8)
   | cancel(train: u8)
+  | paint(customer: u8)
 
 // With so few, hand-picked numbers often clash or look alike.
 table Number | mark: Mark {
@@ -101,6 +104,10 @@ fn change_for(book: Book, step: Step) -> Change? {
     }
     :dismiss(n) => :remove_carrier(try pick(book.carriers, n))
     :cancel(n) => :remove_train(try pick(book.trains, n))
+    :paint(n) => {
+      id = try pick(book.customers, n)
+      :paint([Repaint { id, was: book.customers[id].painted, now: try book.lid(id) }])
+    }
   }
 }
 
@@ -123,6 +130,45 @@ fn owner_by_lid(book: Book, tin: Tin) -> List<CustomerId> {
     (_, it) => it.round is some(round) and rounds.has(round) and it.mark == lid.office.door
   )
   book.customers.filter((_, it) => doors.has(it.office) and it.tin == lid.tin).keys()
+}
+
+// Everyone whom the sorters might give a tin with this paint to.
+fn reached_by(book: Book, paint: Lid) -> List<CustomerId> {
+  stations = book.stations.filter((_, it) => look_alike(it.mark, paint.office.station))
+  rounds = book.rounds.filter(
+    (_, it) => stations.has(it.station) and look_alike(it.mark, paint.office.round)
+  )
+  doors = book.doors.filter(
+    (_, it) => it.round is some(round)
+      and rounds.has(round)
+      and look_alike(it.mark, paint.office.door)
+  )
+  book.customers.filter((_, it) => doors.has(it.office) and look_alike(it.tin, paint.tin)).keys()
+}
+
+// Each lid's customer, with someone else who might be given their tin.
+fn misdeliveries(book: Book) -> List<(CustomerId, CustomerId)> {
+  var pairs = List<(CustomerId, CustomerId)>()
+  for id, it in book.customers {
+    for other in reached_by(book, it.painted else continue) {
+      if other != id { pairs.push((id, other)) }
+    }
+  }
+
+  pairs
+}
+
+test "no newcomer, move, picked number or redraw of numbers sends a lid to someone else" (
+  steps: List<Step>,
+) {
+  var book = sample_book()
+  for step in steps {
+    before = misdeliveries(book)
+    book = after_steps(book, [step])
+    if step is :add(_, _) | :move(_, _, _) | :pick_number(_, _) | :remark(:tin, _) {
+      expect misdeliveries(book).filter(pair => not before.has(pair)) == []
+    }
+  }
 }
 
 fn check_loads(day: Day, trip: Trip) {
