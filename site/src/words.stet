@@ -61,6 +61,7 @@ pub fn explain_refusal(refusal: Refusal) -> Text {
     :nothing_divided => "Each round needs at least one door."
     :mark_taken(mark) =>
       "A sorter couldn't tell that from {mark}, which is already read at the same place."
+    :number_held(holder) => "{holder}'s lid still has that number for this office, or one like it."
   }
 }
 

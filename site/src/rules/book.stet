@@ -127,6 +127,7 @@ pub type Refusal =
   | too_few_calls
   | nothing_divided
   | mark_taken(Mark)
+  | number_held(holder: Text)
 
 fn new_id(edit next_id: Int) -> Int {
   next_id += 1

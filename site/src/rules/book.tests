@@ -214,3 +214,46 @@ test "drawing one kind of mark again leaves the others alone" {
     expect town.codes() == [code]
   }
 }
+
+// The first customer's lid says CG-1-ET-1, and they now go to Air India.
+fn town_with_old_paint() -> Town {
+  var town = small_town()
+  mover = town.settle(none, 0, 0)
+  town.book.record_paint(mover, town.book.lid(mover) else panic("both doors are on rounds"))
+  town.settle(mover, 0, 1)
+  town
+}
+
+fn Town.tins(self) -> List<Mark> { @book.customers.values().map(customer => customer.tin) }
+
+test "a number is held at any office whose marks look like the paint" {
+  var town = town_with_old_paint()
+  round = town.book.doors[town.offices[0]].round
+  town.book.remove_door(town.offices[0])
+  entry = DoorEntry { name: "Bank", side: :office, round }
+  town.offices[0] = town.book.save_door(none, entry, picked: "ＥＴ")
+  town.settle(none, 1, 0)
+  expect town.tins() == ["1", "2"]
+}
+
+test "a number is held even if the lid's customer, or the newcomer, has no code" {
+  for home in [0, 1] {
+    var town = town_with_old_paint()
+    town.book.save_door(town.homes[home], DoorEntry { name: "A home", side: :home, round: none })
+    town.settle(none, 1, 0)
+    expect town.tins() == ["1", "2"]
+  }
+}
+
+test "someone who stays at their office keeps a number that has come to be held" {
+  var town = town_with_old_paint()
+  round = town.book.doors[town.offices[0]].round
+  entry = DoorEntry { name: "Express Towers", side: :office, round }
+  town.book.save_door(town.offices[0], entry, picked: "EX")
+  stayer = town.settle(none, 0, 0)
+  town.book.save_door(town.offices[0], entry, picked: "ET")
+  town.settle(stayer, 1, 0)
+  expect town.codes() == ["AN-A-1/CG-1-AI-1", "AN-A-2/CG-1-ET-1"]
+  town.book.remark(:tin)
+  expect town.tins() == ["1", "2"]
+}

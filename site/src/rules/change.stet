@@ -98,8 +98,17 @@ fn enter_customer(
   claim if succeeds { adds_nothing_else(old book, book, change) }
   claim disturbs_nobody(old book, book, change)
   claim if is_legible(old book) { is_legible(book) }
+  claim issues_no_held_number(old book, book)
 
   entry = CustomerEntry { name, home: door_at(edit book, home), office: door_at(edit book, office) }
+  prove if is_fair(old book, change) and mark is some(number) {
+    not book.is_held_against(id, entry.office, number)
+  }
+
+  prove if is_fair(old book, change) and mark is some(number) {
+    book.is_free(id, entry.office, number)
+  }
+
   book.save_customer(id, entry, picked: mark)
 }
 
@@ -112,6 +121,7 @@ fn tick_off(edit book: Book, jobs: List<Repaint>) {
   claim adds_nothing_else(old book, book, change)
   claim disturbs_nobody(old book, book, change)
   claim if is_legible(old book) { is_legible(book) }
+  claim issues_no_held_number(old book, book)
 
   for job in jobs { book.record_paint(job.id, job.now) }
 }

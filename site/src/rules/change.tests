@@ -132,18 +132,21 @@ fn owner_by_lid(book: Book, tin: Tin) -> List<CustomerId> {
   book.customers.filter((_, it) => doors.has(it.office) and it.tin == lid.tin).keys()
 }
 
-// Everyone whom the sorters might give a tin with this paint to.
-fn reached_by(book: Book, paint: Lid) -> List<CustomerId> {
-  stations = book.stations.filter((_, it) => look_alike(it.mark, paint.office.station))
-  rounds = book.rounds.filter(
-    (_, it) => stations.has(it.station) and look_alike(it.mark, paint.office.round)
-  )
+// The doors where the sorters might leave a tin with this paint.
+fn offices_reached(book: Book, paint: Lid) -> List<DoorId> {
+  way = paint.office
+  stations = book.stations.filter((_, it) => look_alike(it.mark, way.station))
+  rounds =
+    book.rounds.filter((_, it) => stations.has(it.station) and look_alike(it.mark, way.round))
   doors = book.doors.filter(
-    (_, it) => it.round is some(round)
-      and rounds.has(round)
-      and look_alike(it.mark, paint.office.door)
+    (_, it) => it.round is some(round) and rounds.has(round) and look_alike(it.mark, way.door)
   )
-  book.customers.filter((_, it) => doors.has(it.office) and look_alike(it.tin, paint.tin)).keys()
+  doors.keys()
+}
+
+fn reached_by(book: Book, paint: Lid) -> List<CustomerId> {
+  offices = offices_reached(book, paint)
+  book.customers.filter((_, it) => offices.has(it.office) and look_alike(it.tin, paint.tin)).keys()
 }
 
 // Each lid's customer, with someone else who might be given their tin.
@@ -244,6 +247,19 @@ fn rival_marks(all: Map<Int, Marked>, id: Int) -> List<Mark> {
   all.filter((other, it) => other != id and it.among == among).values().map(it => it.mark)
 }
 
+// The marks that a record's has to differ from. For a tin, that includes the numbers on other lids
+// that would go to its office.
+fn marks_in_the_way(book: Book, id: Int) -> List<Mark> {
+  var marks = rival_marks(marked_records(book), id)
+  office = book.customers.get(CustomerId(id))?.office else return marks
+  for other, it in book.customers {
+    paint = it.painted else continue
+    if Int(other) != id and offices_reached(book, paint).has(office) { marks.push(paint.tin) }
+  }
+
+  marks
+}
+
 test "a mark that the book draws is the first that's free in its alphabet, for its own name" (
   scheme: List<(Kind, Alphabet)>,
   steps: List<Step>,
@@ -258,7 +274,8 @@ test "a mark that the book draws is the first that's free in its alphabet, for i
     after = marked_records(book)
     for id, it in after {
       if before.get(id)?.mark == it.mark { continue }
-      expect it.mark == book.scheme.alphabet(it.kind).first_free(it.name, rival_marks(after, id))
+      expect it.mark
+        == book.scheme.alphabet(it.kind).first_free(it.name, marks_in_the_way(book, id))
     }
   }
 }
@@ -269,10 +286,10 @@ test "a redraw gives every mark of its kind one of the alphabet's first few" (
   kind: Kind,
   alphabet: Alphabet,
 ) {
-  all = marked_records(after_steps(sample_book(), steps + [:remark(kind, alphabet)]))
-  for id, it in all.filter((_, it) => it.kind == kind) {
+  book = after_steps(sample_book(), steps + [:remark(kind, alphabet)])
+  for id, it in marked_records(book).filter((_, it) => it.kind == kind) {
     var first = List<Mark>()
-    for _ in 0..=rival_marks(all, id).size { first.push(alphabet.first_free(it.name, first)) }
+    for _ in 0..=marks_in_the_way(book, id).size { first.push(alphabet.first_free(it.name, first)) }
     expect first.has(it.mark)
   }
 }

@@ -1,9 +1,20 @@
 // A lid has seven marks: a station, a round and a door for each end of the day, and a tin number.
 import json { Json }
-import ./marks { Mark }
+import ./marks { Mark, look_alike, strokes }
 
 // The marks that lead to one door.
 pub data Half is Json { station: Mark, round: Mark, door: Mark }
+
+// Whether sorters could take the way to one door for the way to the other.
+pub spec fn Half.looks_like(self, other: Half) -> Bool {
+  look_alike(@station, other.station)
+    and look_alike(@round, other.round)
+    and look_alike(@door, other.door)
+}
+
+pub fn Half.strokes(self) -> (Text, Text, Text) {
+  (strokes(@station), strokes(@round), strokes(@door))
+}
 
 // The tin's number tells apart the tins that go to one office.
 pub data Lid is Json { home: Half, office: Half, tin: Mark }

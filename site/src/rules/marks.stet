@@ -29,7 +29,8 @@ fn leaves_paint(c: Char) -> Bool {
 // Whether a sorter in a hurry could take one of these for the other.
 pub fn look_alike(a: Str, b: Str) -> Bool { a == b or strokes(a) == strokes(b) }
 
-fn strokes(mark: Str) -> Text {
+// A mark as a sorter sees it, to compare with many others.
+pub fn strokes(mark: Str) -> Text {
   var plain = ""
   for c in unicode.nfkd(mark).chars { plain.push_char(plainest(c)) }
   plain

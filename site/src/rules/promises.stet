@@ -10,7 +10,8 @@ import ./records { Carrier, Customer, CustomerId, Door, DoorId, Side, Station }
 import ./scheme { Kind }
 
 // The changes that must be accepted, so that a book which refused everything wouldn't pass. A
-// mark that's picked by hand is fair unless it looks like one that it's sorted against.
+// mark that's picked by hand is fair unless it looks like one that it's sorted against, or
+// it's a tin number that's held.
 pub spec fn is_fair(book: Book, change: Change) -> Bool {
   match change {
     :station(id, _, _, mark) => is_new_or_known(book.stations, id)
@@ -29,6 +30,7 @@ pub spec fn is_fair(book: Book, change: Change) -> Bool {
       and (every other, it in book.customers {
         id == other or office != :known(it.office) or is_clear_of(it.tin, mark)
       })
+      and (if mark is some(number) { is_unheld(book, id, office, number) })
       and is_on_side(book, home, :home)
       and is_on_side(book, office, :office)
     :train(id, train) => is_new_or_known(book.trains, id)
@@ -50,6 +52,25 @@ pub spec fn is_fair(book: Book, change: Change) -> Bool {
 
 spec fn is_clear_of(rival: Mark, picked: Mark?) -> Bool {
   if picked is some(mark) { not look_alike(rival, mark) }
+}
+
+// A new office has no mark yet, so the number has to be free whichever it gets.
+spec fn is_unheld(book: Book, id: CustomerId?, office: Place, number: Mark) -> Bool {
+  opaque
+
+  match office {
+    :known(door) => not book.is_held_against(id, door, number)
+    :new(entry) => every other, it in book.customers {
+      if id != other
+          and it.painted is some(paint)
+          and entry.round is some(joined)
+          and book.rounds.get(joined) is some(round) {
+        not (look_alike(paint.office.station, book.stations[round.station].mark)
+          and look_alike(paint.office.round, round.mark)
+          and look_alike(paint.tin, number))
+      }
+    }
+  }
 }
 
 spec fn is_new_or_known<K: Key, V>(records: Map<K, V>, id: K?) -> Bool {
@@ -182,7 +203,7 @@ spec fn has_same_codes_except(before: Book, after: Book, id: CustomerId?) -> Boo
 }
 
 // On a mover's lid, the end that didn't move keeps its marks. So does the tin's number, unless one
-// is picked by hand or someone at the new office has one like it.
+// is picked by hand, or one like it is taken or held at the new office.
 spec fn keeps_the_other_end(
   before: Book,
   after: Book,

@@ -13,13 +13,16 @@ pub spec fn keeps_paint_and_pauses(before: Book, after: Book) -> Bool {
   }
 }
 
-// A customer keeps their number, unless someone at their new office has one like it.
+// A customer keeps their number, unless someone at their new office has one like it, or it's held
+// there.
 pub spec fn keeps_number_if_free(before: Book, after: Book, id: CustomerId) -> Bool {
   was = before.customers.get(id) else return false
   now = after.customers.get(id) else return false
-  now.tin == was.tin or any other, rival in before.customers {
-    other != id and rival.office == now.office and look_alike(rival.tin, was.tin)
-  }
+  now.tin == was.tin
+    or after.is_held_against(id, now.office, was.tin)
+    or any other, rival in before.customers {
+      other != id and rival.office == now.office and look_alike(rival.tin, was.tin)
+    }
 }
 
 pub fn Book.save_customer(
@@ -43,6 +46,7 @@ pub fn Book.save_customer(
   }
 
   claim keeps_paint_and_pauses(old self, self)
+  claim issues_no_held_number(old self, self)
   claim every other, was in old @customers { id == other or @customers.get(other) == was }
 
   // The book always finds a number, so a move between doors that it has is never refused.
@@ -52,6 +56,13 @@ pub fn Book.save_customer(
       and (old @doors).get(entry.home)?.side == Side.home
       and (old @doors).get(entry.office)?.side == Side.office {
     succeeds and result == mover
+  }
+
+  claim if (if id is some(known) { (old @customers).has(known) })
+      and (old @doors).get(entry.home)?.side == Side.home
+      and (old @doors).get(entry.office)?.side == Side.office
+      and (if picked is some(mark) { (old self).is_free(id, entry.office, mark) }) {
+    succeeds
   }
 
   claim if succeeds and picked is none and id is some(known) {
@@ -80,19 +91,61 @@ pub fn Book.save_customer(
     fail Refusal.wrong_side
   }
 
-  taken = @tin_marks(office, id)
-  kept = mark_to_keep(current?.tin, current?.office != office, taken)
-  tin = choose_mark(@scheme.alphabet(:tin), name, picked, kept, taken)
-  prove every other, rival in @customers {
-    if is_legible(self) and id != other and rival.office == office {
-      not look_alike(rival.tin, tin)
-    }
-  }
-
+  tin = @choose_number(id, current, name, office, picked)
   saved = id else CustomerId(new_id(edit @next_id))
   is_paused = current?.is_paused else false
   @customers[saved] = Customer { name, home, office, tin, is_paused, painted: current?.painted }
+  proof holds_the_same(old self, self, id, saved, office)
   saved
+}
+
+// Settles a customer's tin number. Someone who stays at their office keeps theirs, even if it has
+// come to be held.
+fn Book.choose_number(
+  self,
+  id: CustomerId?,
+  current: Customer?,
+  name: Str,
+  office: DoorId,
+  picked: Mark?,
+) -> Mark {
+  spec stays = picked is none and current?.office == office
+  claim if picked is some(mark) {
+    succeeds == @is_free(id, office, mark) and (fails or result == mark)
+  } else {
+    succeeds
+  }
+
+  claim if succeeds {
+    if stays { current?.tin == result } else { @is_free(id, office, result) }
+  }
+
+  claim if succeeds and picked is none and current is some(it) and @is_free(id, office, it.tin) {
+    result == it.tin
+  }
+
+  if picked is none and current is some(it) and it.office == office { return it.tin }
+
+  holders = @lids_for(@painted_endings(), office, id)
+  if picked is some(mark)
+      and holders.first_where(it => look_alike(it.tin, mark) and @has_old_paint(it.customer))
+        is some(holder) {
+    fail Refusal.number_held(@customers[holder.customer].name)
+  }
+
+  taken = @tin_marks(office, id) + holders.map(it => it.tin)
+  prove every tin: Mark {
+    @is_free(id, office, tin) == every other in taken { not look_alike(other, tin) }
+  }
+
+  choose_mark(@scheme.alphabet(:tin), name, picked, mark_to_keep(current?.tin, true, taken), taken)
+}
+
+// Whether nobody else has a number like this at the office, either in the book or on their lid.
+pub spec fn Book.is_free(self, id: CustomerId?, office: DoorId, tin: Mark) -> Bool {
+  not @is_held_against(id, office, tin) and every other, rival in @customers {
+    id == other or rival.office != office or not look_alike(rival.tin, tin)
+  }
 }
 
 // A paused customer is a rival too, so their number waits for them.

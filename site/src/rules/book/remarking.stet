@@ -41,6 +41,7 @@ pub spec fn is_remarked(before: Book, after: Book, kind: Kind) -> Bool {
 // Draws every mark of one kind afresh from its alphabet, including any that were picked by hand.
 pub fn Book.remark(edit self, kind: Kind) {
   claim succeeds and is_remarked(old self, self, kind)
+  claim issues_no_held_number(old self, self)
 
   alphabet = @scheme.alphabet(kind)
   match kind {
@@ -94,12 +95,33 @@ fn Book.remark_doors(edit self, side: Side, alphabet: Alphabet) {
 
 fn Book.remark_tins(edit self, alphabet: Alphabet) {
   claim succeeds and is_remarked(old self, self, :tin)
+  claim issues_no_held_number(old self, self)
 
-  for id, customer in copy @customers {
-    invariant is_remarked(old self, self, :tin)
+  // `save_customer` would read every lid again for each customer, which takes seconds.
+  before = copy self
+  endings = before.painted_endings()
+  for id, customer in before.customers {
+    invariant is_remarked(before, self, :tin)
+    invariant identical(self, Book { ..before, customers: @customers })
+    invariant if is_legible(before) { is_legible(self) }
+    invariant every other, now in @customers {
+      now.tin == before.customers[other].tin
+        or not before.is_held_against(other, now.office, now.tin)
+    }
 
-    mark = alphabet.first_free(customer.name, @tin_marks(customer.office, id))
-    entry = CustomerEntry { name: customer.name, home: customer.home, office: customer.office }
-    @save_customer(id, entry, picked: mark)
+    held = before.lids_for(endings, customer.office, id).map(it => it.tin)
+    mark = alphabet.first_free(customer.name, @tin_marks(customer.office, id) + held)
+    prove not before.is_held_against(id, customer.office, mark)
+    prove every other, rival in @customers {
+      id == other or rival.office != customer.office or not look_alike(rival.tin, mark)
+    }
+
+    @customers[id].tin = mark
+  }
+
+  prove every id, now in @customers {
+    before.is_held_against(id, now.office, now.tin) == @is_held_against(id, now.office, now.tin)
+  } by {
+    holds_the_same(before, self, id, id, now.office)
   }
 }
