@@ -1,8 +1,9 @@
 // Asha has moved to Air India, so her code is AN-A-1/CG-1-AI-2, and her lid still ends in
 // CG-1-ET-1.
+import json
 import test_tabs { BrowserTab, css }
 import ./helpers { open_book, open_tin, outlook }
-import ./rules/book { Book, CustomerEntry }
+import ./rules/book { Book, CustomerEntry, DoorEntry }
 import ./rules/sample { customer, door, sample_book }
 
 with test_tabs
@@ -108,4 +109,65 @@ test "a redraw passes over a held number" {
   tab.click("Save")
   tab.click("Tins")
   expect tab.texts(css("tbody .paint-black")) == ["2", "1", "1", "1", "2", "2"]
+}
+
+fn type_mark(tab: BrowserTab, office: Str, mark: Str) {
+  tab.click("Rounds")
+  tab.click("Offices")
+  tab.click("Edit {office}")
+  tab.type("Mark", mark)
+}
+
+fn warnings(tab: BrowserTab) -> List<Text> { tab.texts(css(".outlook .danger")) }
+
+test "an office's new mark that makes a code end in held marks is warned of, and then a matter" {
+  tab = open_book(after_ashas_move(), "/")
+  type_mark(tab, "Express Towers", "EX")
+  expect warnings(tab) == []
+  tab.click("Save")
+  type_mark(tab, "Air India", "ET")
+  expect warnings(tab) == ["Asha's lid ends in CG-1-ET-1, which would take that tin to Chetan."]
+  tab.click("Save")
+  tab.click("Tins")
+  expect tab.texts(css("tbody .code"))[2] == "AN-A-2/CG-1-ET-1"
+  for _ in 0..2 {
+    expect urgent_matters(tab)
+      == ["Asha's lid ends in CG-1-ET-1, which would take that tin to Chetan."]
+    expect tab.texts(css(".totals dd")) == ["5", "1", "0"]
+    tab.reload()
+  }
+
+  tab.click(css(".matters .urgent a"))
+  tab.click("Painted for Asha")
+  expect urgent_matters(tab) == []
+  expect tab.texts(css(".matters p")) == ["2 lids are waiting for paint."]
+}
+
+// An earlier version of the page gave Gita this number.
+fn with_twin_lids() -> Book {
+  var book = after_ashas_move()
+  entry = CustomerEntry {
+    name: "Gita",
+    home: door(book, "Sea View"),
+    office: door(book, "Express Towers"),
+  }
+
+  book.save_customer(none, entry, picked: "Z")
+  json.decode<Book>(json.encode(book).replace(`"tin":"Z"`, `"tin":"I"`))
+}
+
+test "a pair that was saved in the book is a matter, though both are paused" {
+  var book = with_twin_lids()
+  for name in ["Asha", "Gita"] { book.set_paused(customer(book, name), true) }
+  expect urgent_matters(open_book(book, "/"))
+    == ["Asha's lid ends in CG-1-ET-1, which would take that tin to Gita."]
+}
+
+test "a pair is a matter even if neither has a code to paint" {
+  var book = with_twin_lids()
+  book.save_door(door(book, "Sea View"), DoorEntry { name: "Sea View", side: :home, round: none })
+  for name in ["Asha", "Bina", "Gita"] { book.set_paused(customer(book, name), true) }
+  expect open_book(book, "/").texts(css(".matters p")) == [
+    "Asha's lid ends in CG-1-ET-1, which would take that tin to Gita. It can't be repainted until rounds call at both of Asha's doors.",
+  ]
 }
