@@ -21,6 +21,7 @@ part book/paint
 part book/dividing
 part book/remarking
 part book/look_alikes
+part book/mix_ups
 
 pub type Book {
   pub readonly scheme: Scheme,

@@ -24,6 +24,7 @@ type Step =
   | dismiss(carrier: u8)
   | cancel(train: u8)
   | paint(customer: u8)
+  | pick_mark(office: u8, mark: Number)
 
 // With so few, hand-picked numbers often clash or look alike.
 table Number | mark: Mark {
@@ -102,6 +103,11 @@ fn change_for(book: Book, step: Step) -> Change? {
       customer = book.customers[id]
       :customer(id, customer.name, :known(customer.home), :known(customer.office), number.mark)
     }
+    :pick_mark(n, number) => {
+      id = try pick(book.doors.filter((_, door) => door.side is :office), n)
+      door = book.doors[id]
+      :door(id, DoorEntry { name: door.name, side: :office, round: door.round }, number.mark)
+    }
     :dismiss(n) => :remove_carrier(try pick(book.carriers, n))
     :cancel(n) => :remove_train(try pick(book.trains, n))
     :paint(n) => {
@@ -170,6 +176,23 @@ test "no newcomer, move, picked number or redraw of numbers sends a lid to someo
     book = after_steps(book, [step])
     if step is :add(_, _) | :move(_, _, _) | :pick_number(_, _) | :remark(:tin, _) {
       expect misdeliveries(book).filter(pair => not before.has(pair)) == []
+    }
+  }
+}
+
+test "the book reports just the lids that would go to someone else, and a preview the new ones" (
+  steps: List<Step>,
+) {
+  // With marks from so few, one office often takes over another's.
+  var book = after_steps(sample_book(), [:remark(:office, :numbers)])
+  sample.paint_all(edit book)
+  for step in steps {
+    before = Day(book)
+    book = after_steps(book, [step])
+    expect book.mix_ups().map(it => (it.holder, it.receiver)) == misdeliveries(book)
+    warned = Effect(before, Day(book)).mix_ups.map(it => (it.holder, it.receiver))
+    for pair in misdeliveries(book) {
+      expect warned.has(pair) or misdeliveries(before.book).has(pair)
     }
   }
 }
@@ -270,7 +293,7 @@ test "a mark that the book draws is the first that's free in its alphabet, for i
   for step in steps {
     before = marked_records(book)
     book = after_steps(book, [step])
-    if step is :pick_number(_, _) | :remark(_, _) { continue }
+    if step is :pick_number(_, _) | :pick_mark(_, _) | :remark(_, _) { continue }
     after = marked_records(book)
     for id, it in after {
       if before.get(id)?.mark == it.mark { continue }

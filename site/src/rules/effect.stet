@@ -1,4 +1,5 @@
 // What a change does to the tins and the carriers, to show before it's made.
+import ./book { MixUp }
 import ./day { Day, Tin }
 import ./loads { Load }
 import ./records { CustomerId }
@@ -10,10 +11,15 @@ pub data Effect {
   flagged: List<CustomerId> = [],
   mended: List<CustomerId> = [],
   overloaded: List<Load> = [],
+  mix_ups: List<MixUp> = [],
 }
 
 spec fn is_flagged(day: Day, id: CustomerId) -> Bool {
   any tin in day.tins { tin.id == id and tin.status is :flagged(_, _) }
+}
+
+spec fn is_mixed_up(day: Day, pair: MixUp) -> Bool {
+  day.book.has_old_paint(pair.holder) and day.book.sends_to(pair.holder, pair.receiver)
 }
 
 pub fn Effect.new(before: Day, after: Day) -> Effect {
@@ -34,6 +40,11 @@ pub fn Effect.new(before: Day, after: Day) -> Effect {
 
   claim every id: CustomerId {
     result.flagged.has(id) == (is_flagged(after, id) and not is_flagged(before, id))
+  }
+
+  // A pair that was already there is only named again if the receiver's code changes.
+  claim every pair: MixUp {
+    result.mix_ups.has(pair) == (is_mixed_up(after, pair) and not (is_mixed_up(before, pair) and before.book.lid(pair.receiver) == after.book.lid(pair.receiver)))
   }
 
   earlier = Map.of(before.tins, tin => (tin.id, tin))
