@@ -126,7 +126,9 @@ test "an office's new mark that makes a code end in held marks is warned of, and
   expect warnings(tab) == []
   tab.click("Save")
   type_mark(tab, "Air India", "ET")
-  expect warnings(tab) == ["Asha's lid ends in CG-1-ET-1, which would take that tin to Chetan."]
+  expect warnings(tab) == [
+    "Asha's lid ends in CG-1-ET-1, which would take that tin to Chetan. 1 more tin would go astray too.",
+  ]
   tab.click("Save")
   tab.click("Tins")
   expect tab.texts(css("tbody .code"))[2] == "AN-A-2/CG-1-ET-1"
@@ -137,10 +139,13 @@ test "an office's new mark that makes a code end in held marks is warned of, and
     tab.reload()
   }
 
-  tab.click(css(".matters .urgent a"))
+  tab.click("See the Paint list")
   tab.click("Painted for Asha")
+  expect urgent_matters(tab) == ["Esha's lid ends in CG-1-ET-2, which would take that tin to Asha."]
+  tab.click("See the Paint list")
+  tab.click("Painted for Esha")
   expect urgent_matters(tab) == []
-  expect tab.texts(css(".matters p")) == ["2 lids are waiting for paint."]
+  expect tab.texts(css(".matters p")) == ["1 lid is waiting for paint."]
 }
 
 // An earlier version of the page gave Gita this number.
@@ -170,4 +175,28 @@ test "a pair is a matter even if neither has a code to paint" {
   expect open_book(book, "/").texts(css(".matters p")) == [
     "Asha's lid ends in CG-1-ET-1, which would take that tin to Gita. It can't be repainted until rounds call at both of Asha's doors.",
   ]
+}
+
+test "a form counts the other pairs that it would make, and leaves out those it doesn't touch" {
+  var book = sample_book()
+  fort = sample.round(book, "Fort")
+  book.save_door(
+    door(book, "Bombay House"),
+    DoorEntry { name: "Bombay House", side: :office, round: fort },
+    picked: "B",
+  )
+  book.save_door(door(book, "Express Towers"), DoorEntry {
+    name: "Express Towers",
+    side: :office,
+    round: fort,
+  })
+
+  tab = open_book(book, "/")
+  type_mark(tab, "Express Towers", "BH")
+  expect warnings(tab) == [
+    "Dev's lid ends in CG-2-BH-1, which would take that tin to Asha. 1 more tin would go astray too.",
+  ]
+  tab.click("Save")
+  type_mark(tab, "Kohinoor", "K")
+  expect outlook(tab)[0] == "1 code changes, keeping 6 of 7 marks." and warnings(tab) == []
 }

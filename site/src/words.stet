@@ -1,9 +1,9 @@
 // How the page names things, and explains what's wrong.
 import locale
 import unicode
-import ./rules/book { Book, LookAlikes, Refusal }
+import ./rules/book { Book, LookAlikes, MixUp, Refusal }
 import ./rules/day { Status }
-import ./rules/records { CarrierId, Crew, DoorId, RoundId, StationId, TrainId, Trip }
+import ./rules/records { CarrierId, Crew, CustomerId, DoorId, RoundId, StationId, TrainId, Trip }
 import ./rules/effect { Effect }
 import ./rules/lid { Slot }
 import ./rules/marks { Alphabet }
@@ -15,6 +15,7 @@ pub fn carrier_name(book: Book, id: CarrierId) -> Text { book.carriers.get(id)?.
 pub fn round_name(book: Book, id: RoundId) -> Text { book.rounds.get(id)?.name else "" }
 pub fn train_name(book: Book, id: TrainId) -> Text { book.trains.get(id)?.name else "" }
 pub fn door_name(book: Book, id: DoorId) -> Text { book.doors.get(id)?.name else "" }
+pub fn customer_name(book: Book, id: CustomerId) -> Text { book.customers.get(id)?.name else "" }
 
 // A browser turns round whatever lies between words in a script such as Urdu's. A left-to-right
 // mark before each sign keeps a code or a chain in its order.
@@ -141,4 +142,9 @@ pub fn explain_look_alikes(book: Book, pair: LookAlikes) -> Text {
   }
 
   "A sorter could take {both.join(" for ")}."
+}
+
+pub fn explain_mix_up(book: Book, pair: MixUp) -> Text {
+  ending = left_to_right(book.customers.get(pair.holder)?.painted?.ending() else "")
+  "{customer_name(book, pair.holder)}'s lid ends in {ending}, which would take that tin to {customer_name(book, pair.receiver)}."
 }

@@ -20,6 +20,14 @@ pub view Preview(effect: Effect) {
   if effect.codes.size > codes_shown {
     <p class="muted">"and {effect.codes.size - codes_shown} more"</p>
   }
+  if effect.mix_ups.first() is some(pair) {
+    <p class="danger">
+      {words.explain_mix_up(state.book, pair)}
+      if effect.mix_ups.size > 1 {
+        " {(effect.mix_ups.size - 1).with_noun("more tin", "more tins")} would go astray too."
+      }
+    </p>
+  }
   if not effect.flagged.is_empty() {
     <p class="danger">
       "{effect.flagged.size.with_noun("tin", "tins")} would be flagged, with no way out and back."

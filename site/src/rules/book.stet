@@ -3,7 +3,7 @@
 // book is tested against them as it's read.
 import json { Json }
 import ./lid { Half, Lid }
-import ./marks { Alphabet, Mark, look_alike }
+import ./marks { Alphabet, Mark, look_alike, strokes }
 import ./records {
   Address, Carrier, CarrierId, Crew, Customer, CustomerId, Door, DoorId, Round, RoundId, Side, Spot,
   Station, StationId, Train, TrainId, Trip,

@@ -1,5 +1,5 @@
 // What a change does to the tins and the carriers, to show before it's made.
-import ./book { MixUp }
+import ./book { Book, MixUp }
 import ./day { Day, Tin }
 import ./loads { Load }
 import ./records { CustomerId }
@@ -48,7 +48,7 @@ pub fn Effect.new(before: Day, after: Day) -> Effect {
   }
 
   earlier = Map.of(before.tins, tin => (tin.id, tin))
-  var effect = Effect { overloaded: newly_overloaded(before, after) }
+  var effect = Effect { overloaded: newly_overloaded(before, after), mix_ups: new_mix_ups(before.book, after.book) }
   prove every id: CustomerId { earlier.get(id)?.lid == before.book.lid(id) }
   prove every id: CustomerId {
     (earlier.get(id)?.status is some(:flagged(_, _))) == is_flagged(before, id)
@@ -79,4 +79,9 @@ pub fn Effect.new(before: Day, after: Day) -> Effect {
 fn newly_overloaded(before: Day, after: Day) -> List<Load> {
   excess_before = Map.of(loads.loads(before), load => (load.carrier, load.excess()))
   loads.loads(after).filter(load => load.excess() > (excess_before.get(load.carrier) else 0))
+}
+
+fn new_mix_ups(before: Book, after: Book) -> List<MixUp> {
+  known = Set.of(before.mix_ups())
+  after.mix_ups().filter(pair => not known.has(pair) or before.lid(pair.receiver) != after.lid(pair.receiver))
 }

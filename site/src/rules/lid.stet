@@ -43,6 +43,9 @@ pub fn Lid.mark(self, slot: Slot) -> Mark {
 }
 
 // The lid written on one line, as in AN-A-3/CG-2-ET-1.
-pub fn Lid.code(self) -> Text { "{@home.code()}/{@office.code()}-{@tin}" }
+pub fn Lid.code(self) -> Text { "{@home.code()}/{@ending()}" }
+
+// The last four marks, which take the tin to a desk.
+pub fn Lid.ending(self) -> Text { "{@office.code()}-{@tin}" }
 
 fn Half.code(self) -> Text { "{@station}-{@round}-{@door}" }

@@ -1,7 +1,7 @@
 // What the organizer has to see to, each with a way to mend it.
 import icons { Icon }
 import ../forms/editor { Editor }
-import ../rules/book { Book, LookAlikes }
+import ../rules/book { Book, LookAlikes, MixUp }
 import ../rules/day { Day }
 import ../rules/loads { Load }
 import ../rules/records { CarrierId, RoundId, Trip }
@@ -34,6 +34,7 @@ pub view Attention() {
   live gaps = holdups(state.day).into_list()
   live overloaded = state.loads.filter(load => load.is_over())
   live look_alikes = state.book.look_alikes()
+  live mix_up = state.book.mix_ups().first()
   live unlisted = @gaps[min(@gaps.size, holdups_shown)..].sum(it => it.1)
 
   <ul class="matters" aria-label="Needs attention" tabindex="-1">
@@ -47,6 +48,7 @@ pub view Attention() {
         <a class="button small" href="/tins">"See the tins"</a>
       </li>
     }
+    if @mix_up is some(pair) { <Misdirected pair={pair}/> }
     if @look_alikes is some(pair) { <Mistakable pair={pair}/> }
     for load in @overloaded { <Overload load={load}/> }
     if not state.repaints.is_empty() {
@@ -57,6 +59,7 @@ pub view Attention() {
       </li>
     }
     if @gaps.is_empty()
+        and @mix_up is none
         and @look_alikes is none
         and @overloaded.is_empty()
         and state.repaints.is_empty() {
@@ -85,6 +88,19 @@ view Holdup(trip: Trip, gap: Gap, count: Int) {
       }
       :no_train(_, _) => <a class="button small" href="/rounds?of=trains">"See the trains"</a>
     }
+  </li>
+}
+
+view Misdirected(pair: MixUp) {
+  <li class="urgent">
+    <Icon name={icons.paintbrush}/>
+    <p>
+      {words.explain_mix_up(state.book, pair)}
+      if state.book.lid(pair.holder) is none {
+        " It can't be repainted until rounds call at both of {words.customer_name(state.book, pair.holder)}'s doors."
+      }
+    </p>
+    <a class="button small" href="/repaint">"See the Paint list"</a>
   </li>
 }
 
