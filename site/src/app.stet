@@ -1,6 +1,7 @@
 // Lunch Tin Code Book. The rules are in rules/, the book that's open is in state.stet, and each
 // screen gives its own address.
 import calls { CallError }
+import widgets/dialog
 import ./layout { Layout }
 import ./rules/change
 import ./rules/overlap
@@ -15,7 +16,10 @@ import ./screens/today
 import ./state
 
 // Only these save the book, so no screen can go round `changed` and its claims.
-claim never uses Storage.set except [state.make, state.undo, state.redo]
+claim never uses Storage.set except [state.make, state.undo, state.redo, state.discard_unreadable]
+
+// The text of a book that can't be read is only discarded once the organizer has said yes.
+claim before state.discard_unreadable(_) { dialog.confirm returned true }
 
 // Nor can one make a change without saying which book it had seen.
 claim never uses change.changed except [overlap.changed_since]

@@ -1,10 +1,12 @@
 // The frame round every screen.
 import icons { Icon }
 import router
+import widgets/dialog
 import widgets/shortcuts
 import widgets/toasts
 import widgets/tooltips
 import ./forms/open_form { OpenForm }
+import ./parts/unreadable_notice { UnreadableNotice }
 import ./state
 
 type Shortcut = undo | redo
@@ -53,14 +55,11 @@ pub view Layout(children: view()) {
       </div>
     </header>
     <main class="flow">
-      if state.is_unreadable {
-        <p class="alert danger" role="alert">
-          "The book that's saved in this browser can't be read, so this is the example. Open a downloaded copy under Scheme, if you have one."
-        </p>
-      }
+      if state.has_unreadable_text { <UnreadableNotice/> }
       children()
     </main>
     <OpenForm/>
+    <dialog.ConfirmDialog/>
     <toasts.ToastList/>
     <tooltips.Tooltips/>
   </div>

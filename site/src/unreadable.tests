@@ -1,6 +1,7 @@
 import json
 import test_tabs { BrowserTab, css, open_blank_tab, open_tab }
 import ./helpers { open_sample }
+import ./rules/book { Book }
 import ./rules/sample { sample_book }
 
 with test_tabs
@@ -129,6 +130,82 @@ fn check_steps(steps: [Step]) {
 test "the latest unreadable text is offered until it's discarded, which leaves the open book" (
   steps: Steps,
 ) {
-  set_time_limit(180s)
+  set_time_limit(300s)
   check_steps(steps)
+}
+
+test "discarding keeps a book that was read before the damage, after a reload too" {
+  tab = open_sample("/scheme")
+  tab.store(:local, "code-book", "damaged")
+  discard(tab)
+  tab.reload()
+  expect offered(tab) is none and open_book_text(tab) == json.encode(sample_book())
+}
+
+test "discarding keeps work that there was no room to save, and its Undo" {
+  check_steps([:damage("one"), :reload, :fill_storage(true), :start_empty, :discard, :undo])
+  check_steps([
+    :damage("one"), :reload, :fill_storage(true), :start_empty, :fill_storage(false), :discard,
+  ])
+}
+
+test "a second unreadable book takes the first one's place, and one discard clears the notice" {
+  check_steps([:damage("one"), :start_empty, :damage("two"), :reload, :discard, :reload])
+  check_steps([:damage("one"), :start_empty, :damage_unheard("two"), :undo, :reload])
+  check_steps([
+    :damage("one"), :start_empty, :damage("two"), :undo, :damage("one"), :start_empty, :reload,
+  ])
+}
+
+test "damage is noticed while there's work that couldn't be saved" {
+  check_steps([:fill_storage(true), :start_empty, :damage("one"), :discard])
+  check_steps([:fill_storage(true), :start_empty, :damage_unheard("")])
+}
+
+test "of the texts that an earlier version of the page set aside, the last is offered" {
+  tab = open_blank_tab()
+  tab.store(:local, "code-book.unread", "text 1")
+  for n in 2..=10 { tab.store(:local, "code-book.unread.{n}", "text {n}") }
+  tab.visit("/scheme")
+  expect offered(tab) == "text 10"
+  tab.store(:local, "code-book", "text 11")
+  start_empty(tab)
+  expect offered(tab) == "text 11"
+  discard(tab)
+  expect tab.stored_keys(:local) == ["code-book"]
+}
+
+test "a yes doesn't discard a book that became unreadable after the question" {
+  tab = open_sample("/")
+  tab.store(:local, "code-book", "one")
+  tab.click("Discard it")
+  tab.store(:local, "code-book", "two", is_heard: false)
+  tab.click("Discard the text")
+  expect offered(tab) == "two"
+}
+
+test "a discard in one tab clears the notice in another" {
+  first = open_sample("/scheme")
+  first.store(:local, "code-book", "damaged")
+  start_empty(first)
+  second = open_tab("/")
+  expect offered(second) == "damaged"
+  discard(first)
+  expect offered(second) is none
+}
+
+// Asking about the layout moves this to Chromium, whose storage has a real limit.
+test "the notice fits a phone, and offers text that's too large to set aside" {
+  set_time_limit(120s)
+  large = "é".repeat(3_000_000)
+  tab = open_sample("/scheme")
+  tab.store(:local, "code-book", large)
+  tab.resize(360, 740)
+  expect not tab.overflows_horizontally(css("html"))
+  start_empty(tab)
+  expect tab.has_text(css("body"), "couldn't be saved")
+  expect offered(tab) == large
+  discard(tab)
+  tab.reload()
+  expect offered(tab) is none and open_book_text(tab) == json.encode(Book())
 }

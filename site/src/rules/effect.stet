@@ -44,11 +44,18 @@ pub fn Effect.new(before: Day, after: Day) -> Effect {
 
   // A pair that was already there is only named again if the receiver's code changes.
   claim every pair: MixUp {
-    result.mix_ups.has(pair) == (is_mixed_up(after, pair) and not (is_mixed_up(before, pair) and before.book.lid(pair.receiver) == after.book.lid(pair.receiver)))
+    result.mix_ups.has(pair)
+      == (is_mixed_up(after, pair)
+        and not (is_mixed_up(before, pair)
+          and before.book.lid(pair.receiver) == after.book.lid(pair.receiver)))
   }
 
   earlier = Map.of(before.tins, tin => (tin.id, tin))
-  var effect = Effect { overloaded: newly_overloaded(before, after), mix_ups: new_mix_ups(before.book, after.book) }
+  var effect = Effect {
+    overloaded: newly_overloaded(before, after),
+    mix_ups: new_mix_ups(before.book, after.book),
+  }
+
   prove every id: CustomerId { earlier.get(id)?.lid == before.book.lid(id) }
   prove every id: CustomerId {
     (earlier.get(id)?.status is some(:flagged(_, _))) == is_flagged(before, id)
@@ -83,5 +90,6 @@ fn newly_overloaded(before: Day, after: Day) -> List<Load> {
 
 fn new_mix_ups(before: Book, after: Book) -> List<MixUp> {
   known = Set.of(before.mix_ups())
-  after.mix_ups().filter(pair => not known.has(pair) or before.lid(pair.receiver) != after.lid(pair.receiver))
+  after.mix_ups()
+    .filter(pair => not known.has(pair) or before.lid(pair.receiver) != after.lid(pair.receiver))
 }

@@ -20,18 +20,25 @@ pub fn Book.mix_ups(self) -> List<MixUp> {
   var pairs = List<MixUp>()
   for holder, customer in @customers {
     invariant every pair: MixUp {
-      pairs.has(pair) == (not _rest.has(pair.holder) and @has_old_paint(pair.holder) and @sends_to(pair.holder, pair.receiver))
+      pairs.has(pair)
+        == (not _rest.has(pair.holder)
+          and @has_old_paint(pair.holder)
+          and @sends_to(pair.holder, pair.receiver))
     }
 
     paint = customer.painted else continue
     if not @has_old_paint(holder) { continue }
     way = (paint.office.strokes(), strokes(paint.tin))
     prove every at, ids in desks {
-      every id in ids { (at == way) == @leads_to(paint, @customers[id].office, @customers[id].tin) }
+      every id in ids {
+        (at == way) == @leads_to(paint, @customers[id].office, @customers[id].tin)
+      }
     }
+
     prove every id: CustomerId {
       @sends_to(holder, id) == (id != holder and desks.get(way) is some(ids) and ids.has(id))
     }
+
     receivers = desks.get(way) else continue
     pairs.extend(receivers.filter(it => it != holder).map(receiver => MixUp { holder, receiver }))
   }
@@ -52,14 +59,20 @@ spec fn Book.sits_at(self, id: CustomerId, way: Way) -> Bool {
 
 // Looking lids up in this is quick enough for a preview, even if every lid has old paint.
 fn Book.desks(self) -> Map<Way, List<CustomerId>> {
-  claim every way, ids in result { every id in ids { @sits_at(id, way) } }
+  claim every way, ids in result {
+    every id in ids { @sits_at(id, way) }
+  }
+
   claim every id, it in @customers {
     @half(it.office) is none or any _, ids in result { ids.has(id) }
   }
 
   var desks = Map<Way, List<CustomerId>>()
   for id, customer in @customers {
-    invariant every way, ids in desks { every done in ids { @sits_at(done, way) } }
+    invariant every way, ids in desks {
+      every done in ids { @sits_at(done, way) }
+    }
+
     invariant every done, it in @customers {
       _rest.has(done) or @half(it.office) is none or any _, ids in desks { ids.has(done) }
     }
