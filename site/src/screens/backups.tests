@@ -34,6 +34,66 @@ test "a file that isn't a book, or has one mark for two stations, changes nothin
   }
 }
 
+fn edited(was: Str, now: Str) -> Text {
+  saved = json.encode(sample_book())
+  expect saved.contains(was)
+  saved.replace(was, now)
+}
+
+const devs_number = `"office":25,"tin":"1"`
+
+test "a damaged copy is refused, with the record or field that's wrong" {
+  for (was, now, named) in [
+    (`"next_id":34`, `"next_id":9223372036854775807`, "next_id"),
+    (`"next_id":34`, `"next_id":1000000001`, "next_id"),
+    (`"next_id":34`, `"next_id":99999999999999999999`, "next_id"),
+    (`"mark":"ET"`, `"mark":" "`, "Express Towers"),
+    (`"mark":"ET"`, `"mark":"E-T"`, "Express Towers"),
+    (`"mark":"ET"`, `"mark":"ABCDEFGHIJKLM"`, "Express Towers"),
+    (`"mark":"KU"`, `"mark":"K/U"`, "Kurla"),
+    (`"back":10},"mark":"2"`, `"back":10},"mark":"2\u200b"`, "Fort"),
+    (devs_number, `"office":25,"tin":"1 1"`, "Dev"),
+  ] {
+    tab = open_sample("/scheme")
+    open_copy(tab, edited(was, now))
+    expect tab.count(css("dialog")) == 0
+    expect tab.has_text(css(".toast"), named)
+      and tab.has_text(css(".toast"), "Nothing has changed.")
+    expect tab.is_disabled("Undo") and tab.stored(:local, "code-book") == json.encode(sample_book())
+    tab.close()
+  }
+}
+
+test "a copy that's just within the limits opens, and can be added to" {
+  for (was, now) in [
+    (`"next_id":34`, `"next_id":1000000000`),
+    (devs_number, `"office":25,"tin":"1000"`),
+    (`"mark":"ET"`, `"mark":"कखगचजटडतदनपब"`),
+  ] {
+    tab = open_sample("/scheme")
+    open_copy(tab, edited(was, now))
+    tab.click("Replace the book")
+    expect tab.stored(:local, "code-book") == edited(was, now)
+    tab.click("Carriers")
+    tab.click("Add a carrier")
+    tab.type("Name", "Ankush")
+    tab.click("Save")
+    expect tab.texts(css("tbody td:first-child"))[0] == "Ankush"
+    tab.close()
+  }
+}
+
+test "a book that's already saved opens, though a copy of it wouldn't" {
+  tab = open_sample("/")
+  tab.store(
+    :local,
+    "code-book",
+    edited(`"mark":"ET"`, `"mark":" "`).replace(`"next_id":34`, `"next_id":2000000000`),
+  )
+  tab.reload()
+  expect totals(tab) == ["5", "1", "0"] and tab.count(css(".alert.danger")) == 0
+}
+
 test "starting an empty book asks first, and can be undone" {
   tab = open_tab("/")
   tab.click("Start your own book")
