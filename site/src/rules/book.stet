@@ -3,7 +3,7 @@
 // book is tested against them as it's read.
 import json { Json }
 import ./lid { Half, Lid }
-import ./marks { Alphabet, Mark, look_alike, strokes }
+import ./marks { Alphabet, Mark, is_paintable, look_alike, strokes }
 import ./records {
   Address, Carrier, CarrierId, Crew, Customer, CustomerId, Door, DoorId, Round, RoundId, Side, Spot,
   Station, StationId, Train, TrainId, Trip,
@@ -22,6 +22,7 @@ part book/dividing
 part book/remarking
 part book/look_alikes
 part book/mix_ups
+part book/flaws
 
 pub type Book {
   pub readonly scheme: Scheme,

@@ -7,16 +7,23 @@ pub type Mark = Text where it.size > 0
 // A mark that's chosen by hand has to fit its place on a lid.
 pub const longest_picked_mark = 3
 
-// Reads a mark as someone typed it. Lids are painted in capitals, and a code is written with "-"
-// and "/" between its marks, so those can't be in one.
+// One that the book draws may be longer, as when an office has a thousand tins.
+pub const longest_mark = 12
+
+// Reads a mark as someone typed it. Lids are painted in capitals.
 pub fn read_mark(typed: Str) -> Mark? {
   mark = unicode.nfc(unicode.upper(unicode.trim(typed)))
-  if mark.char_count() > longest_picked_mark { return none }
+  if mark.char_count() > longest_picked_mark or not is_paintable(mark) { return none }
+  Mark.of(mark)
+}
+
+// A code is written with "-" and "/" between its marks, so those can't be in one.
+pub fn is_paintable(mark: Str) -> Bool {
   for c in mark.chars {
-    if c is '-' | '/' or not leaves_paint(c) { return none }
+    if c is '-' | '/' or not leaves_paint(c) { return false }
   }
 
-  Mark.of(mark)
+  mark.char_count() <= longest_mark
 }
 
 const blank_braille = '\u{2800}'

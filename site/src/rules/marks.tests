@@ -97,3 +97,10 @@ test "no two of the book's own letters, numbers and shapes look alike" {
 test "a lobby of five hundred tins is numbered in order" {
   expect first_marks(:numbers, "", 500).last() == "500"
 }
+
+test "whatever letter a name has, its initials can be painted" {
+  for code in 0..0x20000 {
+    c = Char.of(u32(code)) else continue
+    if unicode.is_word_char(c) { expect is_paintable(Alphabet.initials.first_free("{c}", [])) }
+  }
+}
