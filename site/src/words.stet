@@ -1,12 +1,12 @@
 // How the page names things, and explains what's wrong.
 import locale
 import unicode
-import ./rules/book { Book, LookAlikes, MixUp, Refusal }
+import ./rules/book { Book, Flaw, LookAlikes, MixUp, Refusal, highest_next_id }
 import ./rules/day { Status }
 import ./rules/records { CarrierId, Crew, CustomerId, DoorId, RoundId, StationId, TrainId, Trip }
 import ./rules/effect { Effect }
 import ./rules/lid { Slot }
-import ./rules/marks { Alphabet }
+import ./rules/marks { Alphabet, longest_mark }
 import ./rules/route { Gap }
 
 // A view can be drawn for a moment after its record has gone, so none of these insists on one.
@@ -147,4 +147,16 @@ pub fn explain_look_alikes(book: Book, pair: LookAlikes) -> Text {
 pub fn explain_mix_up(book: Book, pair: MixUp) -> Text {
   ending = left_to_right(book.customers.get(pair.holder)?.painted?.ending() else "")
   "{customer_name(book, pair.holder)}'s lid ends in {ending}, which would take that tin to {customer_name(book, pair.receiver)}."
+}
+
+pub fn explain_flaw(book: Book, flaw: Flaw) -> Text {
+  mark = match flaw {
+    :next_id => return "Its next_id is over {highest_next_id.with_commas()}."
+    :station(id) => "The mark of the station {station_name(book, id)}"
+    :round(id) => "The mark of the round {round_name(book, id)}"
+    :door(id) => "The mark of {door_name(book, id)}"
+    :tin(id) => "{customer_name(book, id)}'s tin number"
+  }
+
+  "{mark} has over {longest_mark} characters, or a space, a dash, a slash or a character that leaves no paint."
 }

@@ -102,7 +102,7 @@ fn abbreviations(name: Str) -> List<Text> {
 fn letters_of(word: Str) -> List<Text> {
   var letters = List<Text>()
   for c in word.chars {
-    if unicode.is_letter(c) or unicode.is_digit(c) { letters.push("{c}") }
+    if (unicode.is_letter(c) or unicode.is_digit(c)) and leaves_paint(c) { letters.push("{c}") }
   }
 
   letters

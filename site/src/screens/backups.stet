@@ -9,6 +9,7 @@ import ../forms/editor
 import ../rules/book { Book }
 import ../rules/example { example_book }
 import ../state
+import ../words
 
 fn download() {
   name = if locale.local_date(Clock.now()) is some(today) {
@@ -20,13 +21,20 @@ fn download() {
   Files.download(File([json.encode(state.book)], name))
 }
 
+fn refuse(reason: Str) { toasts.show("{reason} Nothing has changed.", kind: :error) }
+
 action open_file(file: File) {
   skip if running
 
-  opened = json.try_decode<Book>(await Files.read_text(file) else "") else return toasts.show(
-    "That file isn't a code book, or it breaks the book's rules. Nothing has changed.",
-    kind: :error,
-  )
+  text = await Files.read_text(file) else ""
+  opened = json.try_decode<Book>(text) else {
+    detail = if json.find_read_error<Book>(text) is some(error) { " ({error})" } else { "" }
+    return refuse("That file isn't a code book, or it breaks the book's rules{detail}.")
+  }
+
+  if opened.first_flaw() is some(flaw) {
+    return refuse("That copy is damaged. {words.explain_flaw(opened, flaw)}")
+  }
 
   editor.open(:replace("Open the book in {Files.name(file)}?", opened))
 }

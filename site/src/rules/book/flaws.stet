@@ -18,7 +18,28 @@ spec fn Book.has_flaw(self, flaw: Flaw) -> Bool {
 
 // These aren't claims on the type, since a book that's already saved has to open even with one.
 pub fn Book.first_flaw(self) -> Flaw? {
-  claim if result is some(flaw) { @has_flaw(flaw) } else { every flaw: Flaw { not @has_flaw(flaw) } }
+  claim if result is some(flaw) {
+    @has_flaw(flaw)
+  } else {
+    every flaw: Flaw { not @has_flaw(flaw) }
+  }
+
+  if @next_id > highest_next_id { return :next_id }
+  for id, station in @stations {
+    if not is_paintable(station.mark) { return :station(id) }
+  }
+
+  for id, round in @rounds {
+    if not is_paintable(round.mark) { return :round(id) }
+  }
+
+  for id, door in @doors {
+    if not is_paintable(door.mark) { return :door(id) }
+  }
+
+  for id, customer in @customers {
+    if not is_paintable(customer.tin) { return :tin(id) }
+  }
 
   none
 }
