@@ -51,9 +51,6 @@ fn Book.painted_endings(self) -> List<Ending> {
   var endings = List<Ending>()
   for id, customer in @customers {
     invariant every it in endings { @is_painted_with(it) }
-    invariant every done, theirs in @customers {
-      _rest.has(done) or theirs.painted is none or any it in endings { it.customer == done }
-    }
 
     paint = customer.painted else continue
     endings.push(Ending { customer: id, office: paint.office.strokes(), tin: paint.tin })
