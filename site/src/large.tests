@@ -60,3 +60,20 @@ test "a round is divided in a service of a thousand tins" with test_tabs {
   tab.click(css("dialog .primary"))
   expect tab.texts(css("nav .badge")) == ["10"]
 }
+
+test "a thousand numbers are redrawn, and then a newcomer passes over the old ones" {
+  set_time_limit(120s)
+  var book = large_book()
+  book.set_alphabet(:tin, :letters)
+  book.remark(:tin)
+  book.set_alphabet(:tin, :numbers)
+  first = book.customers.key_at(0)
+  entry = CustomerEntry {
+    name: "New",
+    home: book.customers[first].home,
+    office: book.customers[first].office,
+  }
+
+  newcomer = book.save_customer(none, entry)
+  expect book.customers[newcomer].tin == "11" and book.mix_ups() == []
+}

@@ -58,6 +58,7 @@ pub fn Book.save_customer(
     succeeds and result == mover
   }
 
+  // Nor is a newcomer, or a number that's picked by hand and is free.
   claim if (if id is some(known) { (old @customers).has(known) })
       and (old @doors).get(entry.home)?.side == Side.home
       and (old @doors).get(entry.office)?.side == Side.office

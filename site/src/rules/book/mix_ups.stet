@@ -28,18 +28,18 @@ pub fn Book.mix_ups(self) -> List<MixUp> {
 
     paint = customer.painted else continue
     if not @has_old_paint(holder) { continue }
-    way = (paint.office.strokes(), strokes(paint.tin))
+    desk = (paint.office.strokes(), strokes(paint.tin))
     prove every at, ids in desks {
       every id in ids {
-        (at == way) == @leads_to(paint, @customers[id].office, @customers[id].tin)
+        (at == desk) == @leads_to(paint, @customers[id].office, @customers[id].tin)
       }
     }
 
     prove every id: CustomerId {
-      @sends_to(holder, id) == (id != holder and desks.get(way) is some(ids) and ids.has(id))
+      @sends_to(holder, id) == (id != holder and desks.get(desk) is some(ids) and ids.has(id))
     }
 
-    receivers = desks.get(way) else continue
+    receivers = desks.get(desk) else continue
     pairs.extend(receivers.filter(it => it != holder).map(receiver => MixUp { holder, receiver }))
   }
 
@@ -47,30 +47,30 @@ pub fn Book.mix_ups(self) -> List<MixUp> {
 }
 
 // The strokes of the four marks that lead to a desk.
-type Way = ((Text, Text, Text), Text)
+type Desk = ((Text, Text, Text), Text)
 
-spec fn Book.sits_at(self, id: CustomerId, way: Way) -> Bool {
+spec fn Book.sits_at(self, id: CustomerId, desk: Desk) -> Bool {
   @customers.get(id) is some(it)
     and @half(it.office) is some(half)
     and half.strokes() returns _
     and strokes(it.tin) returns _
-    and way == (half.strokes(), strokes(it.tin))
+    and desk == (half.strokes(), strokes(it.tin))
 }
 
 // Looking lids up in this is quick enough for a preview, even if every lid has old paint.
-fn Book.desks(self) -> Map<Way, List<CustomerId>> {
-  claim every way, ids in result {
-    every id in ids { @sits_at(id, way) }
+fn Book.desks(self) -> Map<Desk, List<CustomerId>> {
+  claim every desk, ids in result {
+    every id in ids { @sits_at(id, desk) }
   }
 
   claim every id, it in @customers {
     @half(it.office) is none or any _, ids in result { ids.has(id) }
   }
 
-  var desks = Map<Way, List<CustomerId>>()
+  var desks = Map<Desk, List<CustomerId>>()
   for id, customer in @customers {
-    invariant every way, ids in desks {
-      every done in ids { @sits_at(done, way) }
+    invariant every desk, ids in desks {
+      every done in ids { @sits_at(done, desk) }
     }
 
     invariant every done, it in @customers {

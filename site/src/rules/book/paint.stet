@@ -5,7 +5,8 @@ pub spec fn Book.leads_to(self, paint: Lid, office: DoorId, tin: Mark) -> Bool {
   @half(office) is some(half) and paint.office.looks_like(half) and look_alike(paint.tin, tin)
 }
 
-// Whether someone else's lid has that number for that office, or marks that look like them.
+// Whether someone else's lid has that number for that office, or marks that look like them. Paint
+// that's up to date counts too, so a redraw is safe in whatever order it changes the codes.
 pub spec fn Book.is_held_against(self, id: CustomerId?, office: DoorId, tin: Mark) -> Bool {
   opaque
 
