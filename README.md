@@ -11,31 +11,6 @@ It's written in Stet, whose pages are experimental and have been tried mostly in
 no server: the book is kept in the browser. Each screen has an address, so a host has to serve
 index.html for any path that isn't a file.
 
-## Open questions for the owner
-
-The brief doesn't settle these, and each can do harm as it's built. Decide them before a release.
-
-1. **Should a tin with old paint be flagged?** It travels, with a warning, and its old code can be
-   issued to someone else at once. So until the Paint list is done, two tins that part ways can have
-   the same lid. Flagging it would stop that, and would keep its lunch at home.
-2. **May a paused customer's code change?** A pause never changes it, but a division or a new mark
-   on their round does, and their lid goes on the Paint list. A division could instead leave the old
-   mark with the paused customers' share, at the cost of more paint. That fails if both have some.
-3. **Is a home one household?** Tins coming back are left at its door with no more sorting, though
-   the example has several families at each. If a home is a building, lids need a mark for the flat.
-4. **Should routes allow for who can carry them?** They go by the fewest stops alone. A tin may
-   change trains though another goes all the way, a second train takes none of a full one's load,
-   and nothing stops one carrier from being given rounds at two stations at the same hour.
-5. **Should a customer who moves back get their old number back?** They keep the newer one, so a
-   move that's reversed by hand, and not by Undo, can leave one mark to repaint.
-6. **Is this browser's storage safe enough?** A browser that's killed can lose its last minute, and
-   two tabs that save within milliseconds can lose one change. If the saved book can't be read, the
-   example takes its place, and the warning goes at the first change. The old text is kept under
-   `code-book.unread`, which the page has no way to download.
-7. **Should a copy that's been edited by hand be checked more strictly?** It can have marks that a
-   form would refuse, such as blank or very long ones, or a `next_id` so large that adding a record
-   panics. Refusing it would rule those out, and would lock its owner out until the file is mended.
-
 ## Using it
 
 A first visit opens an example, with a flagged tin, an overloaded carrier and two lids to repaint.
@@ -50,9 +25,10 @@ A first visit opens an example, with a flagged tin, an overloaded carrier and tw
 | Paint | The marks to change on each lid, to print and tick off |
 | Scheme | The alphabet for each kind of mark, and copies of the book |
 
-Before you save a form, it shows the codes that would change, the tins that would be flagged and
-the carriers who'd have too much. Undo goes back up to 100 changes, until the page is reloaded or
-another tab changes the book. A form whose record is changed in another tab has to be opened again.
+Before you save a form, it shows the codes that would change, the tins that would be flagged or go
+to the wrong desk, and the carriers who'd have too much. Undo goes back up to 100 changes, until the
+page is reloaded or another tab changes the book. A form whose record is changed in another tab has
+to be opened again.
 
 A code such as `AN-A-3/CG-2-BH-1` has seven marks, and a sorter reads just one.
 
@@ -62,6 +38,34 @@ A code such as `AN-A-3/CG-2-BH-1` has seven marks, and a sorter reads just one.
 | The last station's yard | `2`, the office's round | `A`, the home's round |
 | Along the round | `BH`, the office | `3`, the home |
 | The office's lobby | `1`, the tin | |
+
+### Old paint
+
+A tin with old paint still travels. The last four marks on its lid, and any that look like them, are
+*held* against everyone else until it's ticked off or its customer is removed, paused or not.
+
+- A newcomer, a mover and a redraw pass over a tin number that would give held marks. Someone who
+  moves to another office gives up such a number, and one that's picked by hand is refused.
+- Other changes, such as a new mark for an office, alter nobody's number, so a code can come to end
+  in held marks. The preview warns of a pair that's new, or whose code it changes. Today names one
+  pair at a time until there are none.
+- An office that's on no round has no marks to compare, so nothing is held there until it's on one.
+
+### Keeping the book
+
+The browser's storage holds about 5 MB, and a book of 1,000 tins takes 0.3 MB. A browser that's
+killed can lose its last minute, two tabs that save within milliseconds can lose one change, and
+clearing the site's data erases the book. So download a copy now and then.
+
+If the saved book can't be read, the page opens the example, and a tab that's already open keeps
+the book that it has. A notice on every screen offers the text to download until it's discarded. A
+second unreadable book takes the first one's place. If there's no room to set the text aside,
+nothing is saved over it until it's discarded.
+
+"Open a copy" refuses a file whose `next_id` is over 1,000,000,000, or where the mark of a station,
+round, door or tin has over 12 characters, a space, `-`, `/` or a character that leaves no paint. It
+doesn't check the paint on record or the service's own alphabets for those, nor a book that's
+already saved in the browser.
 
 ## The rules, and how they're kept
 
@@ -74,6 +78,9 @@ These are **proved** for every book, in site/src/rules.
   of the tins themselves once the Paint list is done.
 - **Those marks don't look alike either,** or else the book reports a pair that does
   (book/look_alikes.stet). Today shows one such pair at a time.
+- **Whenever one customer's paint would take their tin to another's desk, the book reports it**
+  (book/mix_ups.stet). It lists just the pairs where the paint is old. If the paint is up to date,
+  it reports a pair of look-alike marks, which may be another pair at first.
 - **Every active tin has an unbroken route out and back, or is flagged** (day.stet). Unbroken means
   from door to door, by rounds and trains that join up, each with a carrier who isn't away. A tin
   is only flagged if no such route exists, and the gap that's named is really there.
@@ -84,23 +91,28 @@ These are **proved** for every book, in site/src/rules.
   listed, and is over their limit just when one of their two loads is.
 - **The Paint list has just the lids whose paint differs from their code,** and just the marks that
   differ (repaint.stet). Each place on a lid has the mark of the record that it stands for.
-- **A preview has just the codes that would change,** and the tins that would be newly flagged
-  (effect.stet).
+- **A preview has just the codes that would change,** the tins that would be newly flagged, and the
+  pairs to warn of (effect.stet).
+- **The check of a copy finds a flaw just when there is one,** and names the field or record that
+  has it (book/flaws.stet).
 
 The page makes every change through `changed`, and these are **proved** of that (change.stet and
 promises.stet). Replacing the whole book is only claimed to give the book that was asked for.
 
 - **A fair change is accepted, does what was asked, leaves other records alone and adds no others.**
   It's fair if the records that it names are in the book and fit together, it removes nothing that's
-  in use, and a mark that's picked by hand looks like none that it's sorted against. That a redraw
-  really draws any marks afresh is only tested.
+  in use, and a mark that's picked by hand looks like none that it's sorted against and isn't held.
+  (At an office that's entered with the customer, a number is only proved to be accepted if no other
+  lid has it for that round.) That a redraw really draws any marks afresh is only tested.
+- **Nobody is given a number that someone else's lid has for that office,** or one that looks like
+  it, as a newcomer, by a move, by a redraw or by hand (book/paint.stet).
 - **A paused customer keeps their code.** Pausing or resuming changes no code.
 - **Daily work needs no paint.** No code changes for a stand-in, an absence, a new name, a change to
   the trains, or a new alphabet, unless you pick a mark by hand or ask to redraw the marks.
   Redrawing changes only the marks of that kind.
 - **A move changes nobody else's code.** On the mover's own lid, the end that didn't move keeps its
-  marks. A tin, door or round that moves keeps its own mark, unless one there looks like it or
-  another is picked by hand.
+  marks. A tin, door or round that moves keeps its own mark, unless one there looks like it, it's a
+  number that's held there, or another is picked by hand.
 - **Dividing a round changes only round marks, on at most half of that round's lids.** It's accepted
   whenever each round is left a door. The chosen doors get the chosen name and both chosen
   carriers, and the others keep theirs.
@@ -113,23 +125,36 @@ promises.stet). Replacing the whole book is only claimed to give the book that w
   works on the round as it is by then. That a form is still accepted after another tab's work on
   other records is only tested.
 
-The compiler checks that only `make`, `undo` and `redo`, in state.stet, save the book, and that
-`changed` is only reached through the check for another tab's work.
+The compiler checks that only `make`, `undo`, `redo` and `discard_unreadable`, in state.stet, write
+to storage, and that `changed` is only reached through the check for another tab's work. It's proved
+that `discard_unreadable` is only called after a yes.
 
 One thing is **checked at run time.** A book that's read from storage or a file is tested against
 the claims that the proofs rest on, and refused if it breaks one.
 
 **Where the proofs stop.** They're about calls that return, so none rules out a panic. They take a
 few definitions on trust, which are only tested: `slot_read` and `mark_read` for the table above,
-and `look_alike` for which marks can be mistaken. That knows O, 0 and ○, I, 1 and |, Greek and
-Cyrillic twins of our capitals, and Unicode's wide and decorated forms, but not every pair there is.
+`is_paintable` for which marks a copy may have, and `look_alike` for which marks can be mistaken.
+That knows O, 0 and ○, I, 1 and |, Greek and Cyrillic twins of our capitals, and Unicode's wide and
+decorated forms, but not every pair there is.
 And they end at the rules, so it's only tested that a form passes on what was typed, that `make`
-saves what `changed` gives, and that a screen draws what the rules work out.
+saves what `changed` gives, that a copy with a flaw is refused, and that a screen, such as Today,
+draws what the rules work out.
 
 These are **only tested** too: that a route has the fewest stops, that a pause leaves the other
 tins' routes alone, which alphabet a new mark comes from and in what order, the suggested division,
-the mended tins and overloads in a preview, a code as a line of text, Undo, saving, and the rest of
-two tabs working at once. The largest book that's tested has 1,000 tins.
+the mended tins and overloads in a preview, whose lid a refusal names, a code as a line of text,
+Undo, saving, that an unreadable book can be downloaded until it's discarded, and the rest of two
+tabs working at once. The largest book that's tested has 1,000 tins.
+
+## The owner's decisions
+
+- A tin with old paint travels, and isn't flagged.
+- A division or a new mark may change a paused customer's code.
+- A home is one door, where all its tins are left together.
+- Routes go by the fewest stops, whatever the loads and the timing.
+- A customer who moves back keeps their newer number, if it's free there.
+- The browser's storage is enough, within the limits under "Keeping the book".
 
 ## Where the brief is silent
 
