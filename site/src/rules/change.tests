@@ -311,10 +311,12 @@ test "a redraw gives every mark of its kind one of the alphabet's first few" (
   alphabet: Alphabet,
 ) {
   book = after_steps(sample_book(), steps + [:remark(kind, alphabet)])
+  var first_by_name = Map<Text, List<Mark>>()
   for id, it in marked_records(book).filter((_, it) => it.kind == kind) {
-    var first = List<Mark>()
-    for _ in 0..=marks_in_the_way(book, id).size { first.push(alphabet.first_free(it.name, first)) }
-    expect first.has(it.mark)
+    few = marks_in_the_way(book, id).size + 1
+    edit first = first_by_name.get_or_insert(it.name, [])
+    while first.size < few { first.push(alphabet.first_free(it.name, first)) }
+    expect first[..few].has(it.mark)
   }
 }
 
