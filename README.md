@@ -35,9 +35,33 @@ A code such as `AN-A-3/CG-2-BH-1` has seven marks, and a sorter reads just one.
 | Sorting point | Going out | Coming back |
 |-|-|-|
 | Each platform | `CG`, the office's station | `AN`, the home's station |
+| A station's pile that several carriers share | `2`, the office's round | `A`, the home's round |
 | The last station's yard | `2`, the office's round | `A`, the home's round |
 | Along the round | `BH`, the office | `3`, the home |
 | The office's lobby | `1`, the tin | |
+
+### Crews and crates
+
+For each trip, a round or a train has a list of carriers, with nobody twice. The first who isn't
+away is *in charge*, and does the whole of a street round. With nobody at work, it doesn't run.
+
+On a train, the tins bound for one round are a *crate*: an office round going out, and a home round
+coming back. The train's form gives a crate to anyone on that trip's list, who holds it for its whole
+ride on that train. One that isn't given, or whose carrier is away, goes to whoever's in charge.
+
+- Taking someone off the list, or removing him, takes back his crates. An absence doesn't.
+- A crate stays given while it's empty, or its round is renamed or moved. When a round is divided,
+  both halves' crates stay with the old crate's carrier. Nothing is ever shared out afresh by itself.
+- Where one station's tins leave a platform with several carriers, they're one pile, which is then
+  sorted by round mark.
+- When a train has nobody at work, Today has one card for that train and trip. A tin counts against
+  the first such train on the way that it would take if they all ran.
+
+"Suggest shares" fills in the form for both trips. It takes back the crates that have travelling
+tins, and deals them largest first, with ties in alphabetical order. Each goes to the first on the
+list who's at work and would then be within his limit, counting his other work. If nobody would, it
+goes to whoever would be least over, the earlier on a tie. **It may miss a sharing that fits,** since
+it never moves a crate that it has dealt.
 
 ### Old paint
 
