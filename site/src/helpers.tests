@@ -20,3 +20,6 @@ pub fn open_tin(book: Book, name: Str) -> BrowserTab {
 
 // What the open form says that its change would do.
 pub fn outlook(tab: BrowserTab) -> List<Text> { tab.texts(test_tabs.css(".outlook p")) }
+
+// The example as the page saved it while a round or a train had just one carrier.
+pub const example_before_crews: Str = embed "example_before_crews.json"

@@ -5,7 +5,7 @@ import ./rules/records { Carrier, Crew, DoorId, Side, Spot, StationId, Train }
 
 fn hire(edit book: Book) -> Crew {
   id = book.save_carrier(none, Carrier { name: "Carrier {book.carriers.size}", limit: 1000 })
-  Crew { out: id, back: id }
+  Crew { out: [id], back: [id] }
 }
 
 // Two rounds from each station, each with this many doors.

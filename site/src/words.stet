@@ -108,8 +108,20 @@ pub fn news(book: Book, effect: Effect, lids_waiting: Int) -> Text {
 
 pub fn describe_crew(book: Book, crew: Crew) -> Text {
   remaining = book.remaining(crew)
-  (out, back) = (crew_member(book, remaining.out), crew_member(book, remaining.back))
-  if remaining.out == remaining.back { out } else { "{out} out, {back} back" }
+  (out, back) = (describe_list(book, remaining, :out), describe_list(book, remaining, :back))
+  if remaining.out == remaining.back { return out }
+  if max(remaining.out.size, remaining.back.size) > 1 { return "Out: {out}. Back: {back}." }
+  "{out} out, {back} back"
+}
+
+// It goes without saying that someone who's alone on a list is in charge.
+fn describe_list(book: Book, crew: Crew, trip: Trip) -> Text {
+  listed = crew.on(trip)
+  if listed.size <= 1 { return crew_member(book, listed.first()) }
+  in_charge = book.in_charge(crew, trip)
+  listed
+    .map(id => "{crew_member(book, id)}{if in_charge == id { " (in charge)" } else { "" }}")
+    .join(", ")
 }
 
 pub fn crew_member(book: Book, id: CarrierId?) -> Text {

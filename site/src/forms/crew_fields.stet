@@ -14,13 +14,17 @@ pub view CrewFields(edit crew: Crew) {
   }
 
   fn choose_out(id: CarrierId?) {
-    if @crew.back == @crew.out { @crew.back = id }
-    @crew.out = id
+    if @crew.back == @crew.out { @crew.back = records.alone(id) }
+    @crew.out = records.alone(id)
   }
 
   <div class="pair">
-    <CarrierField label="Carrier out" chosen={@crew.out} on.choose={choose_out(value)}/>
-    <CarrierField label="Carrier back" chosen={@crew.back} on.choose={@crew.back = value}/>
+    <CarrierField label="Carrier out" chosen={@crew.out.first()} on.choose={choose_out(value)}/>
+    <CarrierField
+      label="Carrier back"
+      chosen={@crew.back.first()}
+      on.choose={@crew.back = records.alone(value)}
+    />
   </div>
 }
 

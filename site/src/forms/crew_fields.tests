@@ -2,7 +2,7 @@ import json
 import test_tabs { css, open_tab }
 import ../helpers { open_book, open_sample }
 import ../rules/book { Book, RoundEntry }
-import ../rules/records { Train }
+import ../rules/records { Roster, Train }
 import ../rules/sample { carrier, sample_book }
 
 with test_tabs
@@ -19,7 +19,7 @@ fn book_with(crew: Crew) -> Book {
 }
 
 test "on a round that nobody works, the afternoon follows the morning" {
-  tab = open_book(book_with(Crew { out: carrier(sample_book(), "Ganpat") }), "/rounds")
+  tab = open_book(book_with(Crew { out: [carrier(sample_book(), "Ganpat")] }), "/rounds")
   tab.click("Edit Versova")
   tab.type("Carrier out", "Maruti")
   tab.click("Save")
@@ -66,11 +66,11 @@ test "a carrier who has left is the same as nobody, in any crew" {
   set_time_limit(240s)
   [ganpat, vitthal, maruti] = ["Ganpat", "Vitthal", "Maruti"].map(it => carrier(sample_book(), it))
     else panic("there are three")
-  choices: List<(CarrierId?, CarrierId?)> = [
-    (none, none),
-    (ganpat, none),
-    (vitthal, none),
-    (maruti, maruti),
+  choices: List<(Roster, Roster)> = [
+    ([], []),
+    ([ganpat], []),
+    ([vitthal], []),
+    ([maruti], [maruti]),
   ]
   for (out, real_out) in choices {
     for (back, real_back) in choices {

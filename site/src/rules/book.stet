@@ -77,7 +77,7 @@ pub type Book {
     if is_legible(old self) { is_legible(self) }
   }
 
-pub Book is Json
+pub Book is Json { is_saved = true }
 
 // Whether no two marks that are sorted against each other look alike. A book doesn't have to
 // be, since one that was saved with such a pair still has to open.

@@ -1,3 +1,5 @@
+import ./sample
+
 const anywhere = Spot { x: 0, y: 0 }
 
 fn Book.add_round(edit self, side: Side, station: StationId) -> RoundId {
@@ -80,13 +82,13 @@ test "what's in use can't be removed, and what's removed can't be changed" {
 test "a carrier who's away, or has left, isn't on duty" {
   var book = Book()
   sopan = book.save_carrier(none, Carrier { name: "Sopan", limit: 30 })
-  crew = Crew { out: sopan }
-  expect book.on_duty(crew, :out) == sopan and book.on_duty(crew, :back) is none
+  crew = Crew { out: [sopan] }
+  expect book.in_charge(crew, :out) == sopan and book.in_charge(crew, :back) is none
   book.set_away(sopan, true)
-  expect book.on_duty(crew, :out) is none
+  expect book.in_charge(crew, :out) is none
   book.set_away(sopan, false)
   book.remove_carrier(sopan)
-  expect book.on_duty(crew, :out) is none
+  expect book.in_charge(crew, :out) is none
 }
 
 test "a saved book with a mark twice isn't read" {
@@ -256,4 +258,12 @@ test "someone who stays at their office keeps a number that has come to be held"
   expect town.codes() == ["AN-A-1/CG-1-AI-1", "AN-A-2/CG-1-ET-1"]
   town.book.remark(:tin)
   expect town.tins() == ["1", "2"]
+}
+
+test "a saved book that lists someone twice isn't read" {
+  saved = json.encode(sample.sample_book())
+  expect json.try_decode<Book>(saved.replace(`"out":[5]`, `"out":[5,6]`))?.rounds
+      .values()[0].crew.out.size
+    == 2
+  expect json.try_decode<Book>(saved.replace(`"out":[5]`, `"out":[5,6,5]`)) is none
 }

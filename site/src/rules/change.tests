@@ -5,7 +5,7 @@ import ./effect { Effect }
 import ./lid { Lid }
 import ./loads { Load }
 import ./marks { look_alike }
-import ./records { Trip }
+import ./records { Roster, Trip }
 import ./sample { sample_book }
 
 // Each number picks one of the book's records, so that most of these steps are accepted.
@@ -17,15 +17,17 @@ type Step =
   | away(u8, Bool)
   | change_round(door: u8, round: u8)
   | change_station(round: u8, station: u8)
-  | divide(round: u8, door: u8, carrier: u8)
-  | add_train(u8, u8, u8, out: u8, back: u8)
+  | divide(round: u8, door: u8, carriers: Picks)
+  | add_train(u8, u8, u8, out: Picks, back: Picks)
   | remark(Kind, Alphabet)
-  | stand_in(round: u8, out: u8, back: u8)
+  | stand_in(round: u8, out: Picks, back: Picks)
   | pick_number(customer: u8, number: Number)
   | dismiss(carrier: u8)
   | cancel(train: u8)
   | paint(customer: u8)
   | pick_mark(office: u8, mark: Number)
+
+type Picks = (u8, u8?, u8?)
 
 // With so few, hand-picked numbers often clash or look alike.
 table Number | mark: Mark {
@@ -36,6 +38,16 @@ table Number | mark: Mark {
 
 fn pick<K: Key + Copy, V>(records: Map<K, V>, n: u8) -> K? {
   records.keys().get(Int(n) % max(records.size, 1))
+}
+
+fn roster(book: Book, picks: Picks) -> Roster {
+  var listed = List<CarrierId>()
+  for n in [some(picks.0), picks.1, picks.2] {
+    id = pick(book.carriers, n else continue) else continue
+    if not listed.has(id) { listed.push(id) }
+  }
+
+  listed
 }
 
 fn place(book: Book, side: records.Side, n: u8) -> Place? {
@@ -77,11 +89,11 @@ fn change_for(book: Book, step: Step) -> Change? {
       :round(id, entry, none)
     }
     :divide(round, door, n) => {
-      crew = Crew { out: pick(book.carriers, n), back: pick(book.carriers, n) }
+      crew = Crew { out: roster(book, n), back: roster(book, n) }
       :divide(try pick(book.rounds, round), [try pick(book.doors, door)], "Half", crew)
     }
     :add_train(a, b, c, out, back) => {
-      crew = Crew { out: pick(book.carriers, out), back: pick(book.carriers, back) }
+      crew = Crew { out: roster(book, out), back: roster(book, back) }
       :train(none, Train {
         name: "Extra",
         calls: [a, b, c].filter_map(n => pick(book.stations, n)),
@@ -92,7 +104,7 @@ fn change_for(book: Book, step: Step) -> Change? {
     :stand_in(n, out, back) => {
       id = try pick(book.rounds, n)
       round = book.rounds[id]
-      crew = Crew { out: pick(book.carriers, out), back: pick(book.carriers, back) }
+      crew = Crew { out: roster(book, out), back: roster(book, back) }
       :round(
         id,
         RoundEntry { name: round.name, side: round.side, station: round.station, crew },

@@ -60,13 +60,31 @@ test "a tin that could go but not come back is flagged, until another train brin
   (andheri, churchgate) = (sample.station(book, "Andheri"), sample.station(book, "Church Gate"))
   book.save_train(town, Train {
     ..book.trains[town],
-    crew: Crew { out: sample.carrier(book, "Kisan") },
+    crew: Crew { out: [sample.carrier(book, "Kisan")] },
   })
 
   expect tin_of(book, "Asha").status == :flagged(:back, :no_train(churchgate, andheri))
 
-  crew = Crew { back: sample.carrier(book, "Maruti") }
+  crew = Crew { back: [sample.carrier(book, "Maruti")] }
   book.save_train(none, Train { name: "Fast", calls: [andheri, churchgate], crew })
   expect hands(book, "Asha", :out) == ["Ganpat", "Vitthal", "Kisan", "Tukaram"]
   expect hands(book, "Asha", :back) == ["Tukaram", "Maruti", "Ganpat"]
+}
+
+test "the first on a round's list who isn't away does the whole round" {
+  var book = sample.book_with_raghu()
+  sample.list_for_round(edit book, "Versova", ["Ganpat", "Raghu"], ["Ganpat", "Raghu"])
+  before = copy book
+  expect sample.load_of(book, "Raghu") == "0/0"
+
+  sample.send_away(edit book, ["Ganpat"])
+  expect sample.flagged(book) == [] and sample.load_of(book, "Raghu") == "4/4"
+  expect hands(book, "Asha", :out) == ["Raghu", "Vitthal", "Kisan", "Tukaram"]
+
+  sample.send_away(edit book, ["Ganpat", "Raghu"])
+  expect sample.flagged(book) == ["Asha", "Bina", "Chetan", "Dev"]
+
+  sample.send_away(edit book, [])
+  expect sample.load_of(book, "Ganpat") == "4/4" and sample.load_of(book, "Raghu") == "0/0"
+  expect book == before
 }

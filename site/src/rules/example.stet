@@ -100,7 +100,7 @@ fn station(book: Book, name: Str) -> StationId {
 fn hire(edit book: Book, name: Str, limit: Limit) -> Crew {
   hired: CarrierId? = book.carriers.keys().first_where(id => book.carriers[id].name == name)
   id = book.save_carrier(hired, Carrier { name, limit })
-  Crew { out: id, back: id }
+  Crew { out: [id], back: [id] }
 }
 
 fn add_rounds(

@@ -28,18 +28,19 @@ fn handles(carrier: CarrierId, tin: Tin, trip: Trip) -> Bool {
   route.pickup == carrier or route.drop == carrier or route.hops.any(hop => hop.carrier == carrier)
 }
 
-// Whether the book puts the carrier on the round of the customer's home, or of their office.
+// Whether the carrier is in charge of the round of the customer's home, or of their office.
 spec fn calls_for(book: Book, carrier: CarrierId, customer: Customer, trip: Trip) -> Bool {
-  book.round_at(customer.home)?.crew.on(trip) == carrier
-    or book.round_at(customer.office)?.crew.on(trip) == carrier
+  (book.round_at(customer.home) is some(home) and book.in_charge(home.crew, trip) == carrier)
+    or (book.round_at(customer.office) is some(office)
+      and book.in_charge(office.crew, trip) == carrier)
 }
 
 spec fn works_a_train(book: Book, carrier: CarrierId, trip: Trip) -> Bool {
-  any _, train in book.trains { train.crew.on(trip) == carrier }
+  any _, train in book.trains { train.crew.on(trip).has(carrier) }
 }
 
-// Going by the book and not by the routes, a carrier is charged with each travelling tin of their
-// own rounds. They have no others, unless they also work a train.
+// Going by the book and not by the routes, a carrier is charged with each travelling tin of the
+// rounds that they're in charge of. They have no others, unless they're also on a train's list.
 pub proof fn loads_follow_the_rounds(day: Day, carrier: CarrierId, trip: Trip) {
   spec own = day.tins.count(
     tin => tin.status is :travelling(_, _) and calls_for(day.book, carrier, tin.customer, trip)

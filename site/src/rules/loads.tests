@@ -1,5 +1,4 @@
 import ./book { Book, RoundEntry }
-import ./records { Crew }
 import ./sample { sample_book }
 
 // In the order Ganpat, Sopan, Vitthal, Kisan, Tukaram, Baban and Maruti.
@@ -23,7 +22,7 @@ test "a flagged tin stays at home, so nobody carries it" {
 
 test "the two trips are counted apart" {
   var book = sample_book()
-  crew = Crew { out: sample.carrier(book, "Baban"), back: sample.carrier(book, "Maruti") }
+  crew = sample.crew_of(book, ["Baban"], ["Maruti"])
   entry = RoundEntry {
     name: "Fort",
     side: :office,

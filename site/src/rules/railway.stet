@@ -12,7 +12,7 @@ pub data Hop { train: TrainId, carrier: CarrierId, from: StationId, to: StationI
 pub spec fn is_running(book: Book, trip: Trip, hop: Hop) -> Bool {
   train = book.trains.get(hop.train) else return false
   (earlier, later) = if trip is :out { (hop.from, hop.to) } else { (hop.to, hop.from) }
-  book.on_duty(train.crew, trip) == hop.carrier and calls_next(train, earlier, later)
+  book.in_charge(train.crew, trip) == hop.carrier and calls_next(train, earlier, later)
 }
 
 pub spec fn calls_next(train: Train, earlier: StationId, later: StationId) -> Bool {
@@ -36,7 +36,7 @@ pub fn running_hops(book: Book, trip: Trip) -> List<Hop> {
       hops.has(hop) == (is_running(book, trip, hop) and not _rest.has(hop.train))
     }
 
-    carrier = book.on_duty(train.crew, trip) else continue
+    carrier = book.in_charge(train.crew, trip) else continue
     hops.extend(hops_of(id, train, carrier, trip))
   }
 

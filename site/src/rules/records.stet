@@ -29,10 +29,33 @@ pub type Limit = Int where it >= 1, "A carrier takes at least one tin."
 // `limit` is how many tins they can manage on one trip.
 pub data Carrier is Json { name: Text, limit: Limit, is_away: Bool = false }
 
-// Who works a round on each trip. It's often the same person.
-pub data Crew is Json { out: CarrierId? = none, back: CarrierId? = none }
+// The carriers for one trip. The first who isn't away is in charge.
+pub type Roster = List<CarrierId> where has_nobody_twice(it), "A list has nobody twice."
 
-pub fn Crew.on(self, trip: Trip) -> CarrierId? {
+fn has_nobody_twice(carriers: [CarrierId]) -> Bool {
+  every j in 0..carriers.size {
+    every i in 0..j { carriers[i] != carriers[j] }
+  }
+}
+
+// Who works a round on each trip. They're often the same people.
+pub data Crew { out: Roster = [], back: Roster = [] }
+
+pub Crew is Json {
+  version = 2
+
+  fn upgrade(take old: CrewV1) -> Crew { Crew { out: alone(old.out), back: alone(old.back) } }
+}
+
+// A crew as older books have it, with one carrier at most for each trip.
+data CrewV1 { out: CarrierId? = none, back: CarrierId? = none }
+pub CrewV1 is Json
+
+pub fn alone(carrier: CarrierId?) -> Roster {
+  if carrier is some(id) { [id] } else { [] }
+}
+
+pub fn Crew.on(self, trip: Trip) -> read Roster {
   match trip {
     :out => @out
     :back => @back

@@ -1,5 +1,4 @@
 import ./book { Book, CustomerEntry }
-import ./records { Crew }
 import ./sample { sample_book }
 
 // Each lid to repaint, with its new code and the marks that differ.
@@ -21,7 +20,7 @@ fn divide_versova(edit book: Book, leaving: [Str]) {
 
 fn round_of(book: Book, door: Str) -> (Text, Text) {
   round = book.rounds[book.doors[sample.door(book, door)].round else panic("it's on a round")]
-  (round.name, book.carriers[round.crew.out else panic("it has a carrier")].name)
+  (round.name, book.carriers[round.crew.out.first() else panic("it has a carrier")].name)
 }
 
 test "a move lists one lid, and moving back takes it off the list" {
@@ -70,7 +69,7 @@ test "the doors that leave get both of the chosen carriers, whichever share is l
   choices: List<List<Text>> = [["Gokul"], ["Sea View", "Gokul"]]
   for leaving in choices {
     var book = sample_book()
-    crew = Crew { out: sample.carrier(book, "Maruti"), back: sample.carrier(book, "Baban") }
+    crew = sample.crew_of(book, ["Maruti"], ["Baban"])
     doors = leaving.map(name => sample.door(book, name))
     book.divide_round(sample.round(book, "Versova"), doors, "Yari Road", crew)
     yari_road = sample.round(book, "Yari Road")

@@ -42,7 +42,7 @@ spec fn is_served(
   address.door == door
     and book.doors.get(door)?.round == address.round
     and round.station == address.station
-    and book.on_duty(round.crew, trip) == carrier
+    and book.in_charge(round.crew, trip) == carrier
 }
 
 // Whether this gap really lies on the customer's trip.
@@ -53,7 +53,7 @@ pub spec fn is_in_the_way(book: Book, customer: Customer, trip: Trip, gap: Gap) 
       (door == customer.home and home is none) or (door == customer.office and office is none)
     :no_carrier(id) => (home == id or office == id)
       and book.rounds.get(id) is some(round)
-      and book.on_duty(round.crew, trip) is none
+      and book.in_charge(round.crew, trip) is none
     :no_train(from, to) => book.round_at(customer.home)?.station
         == (if trip is :out { from } else { to })
       and book.round_at(customer.office)?.station == (if trip is :out { to } else { from })
@@ -155,7 +155,7 @@ proof fn no_way_is_missed(book: Book, trip: Trip, ways: Ways, path: [Hop], from:
 }
 
 fn carrier_of(book: Book, round: RoundId, trip: Trip) -> CarrierId {
-  book.on_duty(book.rounds[round].crew, trip) else fail Gap.no_carrier(round)
+  book.in_charge(book.rounds[round].crew, trip) else fail Gap.no_carrier(round)
 }
 
 // Who has the tin on each stretch: along the first round, on each hop, and along the last round.

@@ -5,6 +5,8 @@
 //   Kurla ──── Central ──┘ │                └─ Fort: Bombay House
 //                          └─ Shivaji Park: Kohinoor
 import ./book { Book, CustomerEntry, DoorEntry, RoundEntry }
+import ./day { Day }
+import ./loads
 import ./records {
   Carrier, CarrierId, Crew, CustomerId, DoorId, RoundId, Side, Spot, StationId, Train, TrainId,
 }
@@ -74,8 +76,43 @@ fn add_round(edit book: Book, name: Str, side: Side, at: Str, by: Str, doors: [S
   }
 }
 
-pub fn crew(book: Book, name: Str) -> Crew {
-  Crew { out: carrier(book, name), back: carrier(book, name) }
+pub fn crew(book: Book, name: Str) -> Crew { crew_of(book, [name], [name]) }
+
+pub fn crew_of(book: Book, out: [Str], back: [Str]) -> Crew {
+  Crew { out: out.map(name => carrier(book, name)), back: back.map(name => carrier(book, name)) }
+}
+
+// The sample, with a carrier who has no work yet.
+pub fn book_with_raghu() -> Book {
+  var book = sample_book()
+  book.save_carrier(none, Carrier { name: "Raghu", limit: 4 })
+  book
+}
+
+pub fn list_for_round(edit book: Book, name: Str, out: [Str], back: [Str]) {
+  id = round(book, name)
+  (side, at) = (book.rounds[id].side, book.rounds[id].station)
+  book.save_round(id, RoundEntry { name, side, station: at, crew: crew_of(book, out, back) })
+}
+
+pub fn list_for_train(edit book: Book, name: Str, out: [Str], back: [Str]) {
+  id = train(book, name)
+  book.save_train(id, Train { ..book.trains[id], crew: crew_of(book, out, back) })
+}
+
+// Marks just these carriers away.
+pub fn send_away(edit book: Book, names: [Str]) {
+  for id, it in copy book.carriers { book.set_away(id, names.has(it.name)) }
+}
+
+// A carrier's load, as out/back.
+pub fn load_of(book: Book, name: Str) -> Text {
+  (today, id) = (Day(book), carrier(book, name))
+  "{loads.load(today, id, :out)}/{loads.load(today, id, :back)}"
+}
+
+pub fn flagged(book: Book) -> List<Text> {
+  Day(book).tins.filter(tin => tin.status is :flagged(_, _)).map(tin => tin.customer.name)
 }
 
 fn only<K: Key + Copy, V: Copy>(records: Map<K, V>, is_it: fn(V) -> Bool) -> K {

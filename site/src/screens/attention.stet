@@ -19,10 +19,10 @@ fn holdups(day: Day) -> Map<(Trip, Gap), Int> {
   counts
 }
 
-// The carrier's round with the most lids, of those that can be divided.
+// The round with the most lids, of those that the carrier is in charge of and that can be divided.
 fn round_to_divide(book: Book, carrier: CarrierId) -> RoundId? {
   theirs = book.rounds.filter((id, round) => {
-    (round.crew.out == carrier or round.crew.back == carrier) and book.doors_on(id).size > 1
+    Trip.all.any(trip => book.in_charge(round.crew, trip) == carrier) and book.doors_on(id).size > 1
   })
 
   theirs.keys().max_by(id => book.lids_at(book.doors_on(id)))

@@ -1,6 +1,6 @@
 import json
 import test_tabs { BrowserTab, css, open_tab }
-import ../helpers { open_sample }
+import ../helpers { example_before_crews, open_sample }
 import ../rules/sample { sample_book }
 
 with test_tabs
@@ -51,7 +51,7 @@ test "a damaged copy is refused, with the record or field that's wrong" {
     (`"mark":"ET"`, `"mark":"E-T"`, "Express Towers"),
     (`"mark":"ET"`, `"mark":"ABCDEFGHIJKLM"`, "Express Towers"),
     (`"mark":"KU"`, `"mark":"K/U"`, "Kurla"),
-    (`"back":10},"mark":"2"`, `"back":10},"mark":"2\u200b"`, "Fort"),
+    (`"back":[10]},"mark":"2"`, `"back":[10]},"mark":"2\u200b"`, "Fort"),
     (devs_number, `"office":25,"tin":"1 1"`, "Dev"),
   ] {
     tab = open_sample("/scheme")
@@ -137,4 +137,18 @@ test "the page doesn't say Saved when the browser has no room, and keeps the wor
   copied = json.decode<Book>(tab.downloads()[0].text())
   expect copied.carriers.filter((_, it) => it.is_away).is_empty()
   expect copied.carriers.any((_, it) => it.name == "Baban Kadam")
+}
+
+test "an older book or copy opens with lists of one carrier or none" {
+  expect json.decode<Book>(example_before_crews) == example_book()
+  older = example_before_crews.replace(`"crew":{"out":13,"back":13}`, `"crew":{"back":13}`)
+  tab = open_sample("/scheme")
+  open_copy(tab, older)
+  tab.click("Replace the book")
+  tab.visit("/rounds?of=trains")
+  crews: List<Text> = ["Nobody out, Vitthal Sawant back", "Kisan Pingle"]
+  expect tab.texts(css(".train small"))[..2] == crews
+  tab.store(:local, "code-book", older)
+  tab.reload()
+  expect tab.texts(css(".train small"))[..2] == crews
 }

@@ -30,7 +30,7 @@ fn work_of(book: Book, id: CarrierId) -> List<Text> {
 }
 
 fn duty(name: Str, crew: Crew, id: CarrierId) -> Text? {
-  match (crew.out == id, crew.back == id) {
+  match (crew.out.has(id), crew.back.has(id)) {
     (true, true) => "{name}"
     (true, false) => "{name} (out)"
     (false, true) => "{name} (back)"

@@ -13,7 +13,7 @@ fn column(tab: BrowserTab, number: Int) -> List<Text> {
 test "each carrier's rounds and loads are listed for both trips" {
   var book = sample_book()
   town = sample.train(book, "Town")
-  crew = Crew { out: carrier(book, "Kisan"), back: carrier(book, "Maruti") }
+  crew = sample.crew_of(book, ["Kisan"], ["Maruti"])
   book.save_train(town, Train { ..book.trains[town], crew })
   tab = open_book(book, "/carriers")
   expect column(tab, 2) == [

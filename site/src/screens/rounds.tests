@@ -1,5 +1,6 @@
 import test_tabs { BrowserTab, css }
-import ../helpers { open_sample, outlook }
+import ../helpers { open_book, open_sample, outlook }
+import ../rules/sample
 
 with test_tabs
 
@@ -111,4 +112,21 @@ test "a round can be removed once it has no doors" {
   tab.click("Edit Nehru Nagar")
   tab.click("Remove")
   expect tab.texts(css(".card h2")) == ["Versova AN A"]
+}
+
+test "each list is shown in order, with who's in charge" {
+  var book = sample.book_with_raghu()
+  sample.list_for_round(edit book, "Versova", ["Ganpat", "Raghu"], ["Ganpat", "Raghu"])
+  sample.list_for_train(edit book, "Town", ["Raghu", "Kisan"], ["Kisan"])
+  tab = open_book(book, "/rounds")
+  expect tab.texts(css(".card h2 + small"))[0] == "Andheri · Ganpat (in charge), Raghu"
+  tab.click("Trains")
+  expect tab.texts(css(".train small"))[2] == "Out: Raghu (in charge), Kisan. Back: Kisan."
+
+  sample.send_away(edit book, ["Ganpat"])
+  expect open_book(book, "/rounds").texts(css(".card h2 + .muted"))[0]
+    == "Andheri · Ganpat (away), Raghu (in charge)"
+  sample.send_away(edit book, ["Ganpat", "Raghu"])
+  expect open_book(book, "/rounds").texts(css(".card .danger"))
+    == ["Andheri · Ganpat (away), Raghu (away)"]
 }

@@ -46,7 +46,7 @@ pub view StreetRounds(side: Side) {
 
 view RoundCard(id: RoundId, round: Round) {
   live doors = state.book.doors_on(id)
-  live is_uncovered = Trip.all.any(trip => state.book.on_duty(round.crew, trip) is none)
+  live is_uncovered = Trip.all.any(trip => state.book.in_charge(round.crew, trip) is none)
 
   <li class="card">
     <div>

@@ -84,7 +84,7 @@ test "an empty book shows where to begin" {
 test "a carrier with too much on the way back alone is reported" {
   var book = sample_book()
   town = sample.train(book, "Town")
-  crew = Crew { out: carrier(book, "Kisan"), back: carrier(book, "Maruti") }
+  crew = sample.crew_of(book, ["Kisan"], ["Maruti"])
   book.save_train(town, Train { ..book.trains[town], crew })
   tab = open_book(book, "/")
   expect matters(tab) == ["Maruti has 5 tins, and can take 4."]
@@ -147,7 +147,12 @@ fn with_look_alikes(was: Str, now: Str) -> Book {
 test "look-alike marks in a saved book are a matter, until one of them is changed" {
   for (was, now, pair, field) in [
     (`"mark":"KU"`, `"mark":"ＡＮ"`, "Andheri (AN) for Kurla (ＡＮ)", "Mark"),
-    (`"back":10},"mark":"2"`, `"back":10},"mark":"I"`, "Nariman Point (1) for Fort (I)", "Mark"),
+    (
+      `"back":[10]},"mark":"2"`,
+      `"back":[10]},"mark":"I"`,
+      "Nariman Point (1) for Fort (I)",
+      "Mark",
+    ),
     (`"mark":"3"`, `"mark":"I"`, "Sea View (1) for Gokul (I)", "Mark"),
     (`"tin":"2"`, `"tin":"I"`, "Asha (1) for Esha (I)", "Tin number"),
   ] {

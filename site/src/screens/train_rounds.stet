@@ -27,7 +27,7 @@ pub view TrainRounds() {
 }
 
 view TrainRow(id: TrainId, train: Train, hue: Int) {
-  is_uncovered = Trip.all.any(trip => state.book.on_duty(train.crew, trip) is none)
+  is_uncovered = Trip.all.any(trip => state.book.in_charge(train.crew, trip) is none)
   calls = train.calls.map(call => words.station_name(state.book, call))
 
   <li>

@@ -16,22 +16,30 @@ pub fn Book.set_away(edit self, id: CarrierId, is_away: Bool) {
 // never used again.
 pub fn Book.remove_carrier(edit self, id: CarrierId) { @carriers.retain((other, _) => other != id) }
 
-// The crew with nobody in place of anyone who has left.
+// The crew without anyone who has left.
 pub fn Book.remaining(self, crew: Crew) -> Crew {
-  Crew { out: @if_listed(crew.out), back: @if_listed(crew.back) }
+  Crew {
+    out: crew.out.filter(id => @carriers.has(id)),
+    back: crew.back.filter(id => @carriers.has(id)),
+  }
 }
 
-fn Book.if_listed(self, id: CarrierId?) -> CarrierId? {
-  if @carriers.has(try id) { id } else { none }
+pub fn Book.is_at_work(self, id: CarrierId) -> Bool {
+  claim result == (@carriers.get(id) is some(carrier) and not carrier.is_away)
+
+  @carriers.get(id)?.is_away == false
 }
 
-// Who does this crew's work on a trip today, if anyone does.
-pub fn Book.on_duty(self, crew: Crew, trip: Trip) -> CarrierId? {
-  spec named = if trip is :out { crew.out } else { crew.back }
-  claim result
-    == if named is some(id) and @carriers.get(id)?.is_away == false { named } else { none }
+// Who's in charge of this crew's work on a trip today, if anyone is.
+pub fn Book.in_charge(self, crew: Crew, trip: Trip) -> CarrierId? {
+  spec listed = if trip is :out { crew.out } else { crew.back }
+  claim if result is some(id) {
+    @is_at_work(id) and any at in 0..listed.size {
+      listed[at] == id and every earlier in 0..at { not @is_at_work(listed[earlier]) }
+    }
+  } else {
+    every id in listed { not @is_at_work(id) }
+  }
 
-  id = try crew.on(trip)
-  carrier = try @carriers.get(id)
-  if carrier.is_away { none } else { id }
+  crew.on(trip).first_where(id => @is_at_work(id))
 }
