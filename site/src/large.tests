@@ -1,5 +1,5 @@
 import test_tabs { css }
-import ./helpers { open_book, outlook }
+import ./helpers { open_book, outlook, set_list }
 import ./rules/book { Book, CustomerEntry, DoorEntry, RoundEntry }
 import ./rules/records { Carrier, Crew, DoorId, Side, Spot, StationId, Train }
 
@@ -55,7 +55,7 @@ test "a round is divided in a service of a thousand tins" with test_tabs {
   expect tab.texts(css(".totals dd")) == ["1000", "0", "0"]
   tab.click("Rounds")
   tab.click("Divide Round 0")
-  tab.type("Carrier out", "Carrier 4")
+  set_list(tab, :out, ["Carrier 4"])
   expect outlook(tab)[0] == "10 codes change, keeping 60 of 70 marks."
   tab.click(css("dialog .primary"))
   expect tab.texts(css("nav .badge")) == ["10"]

@@ -1,6 +1,6 @@
 import json
 import test_tabs { css, open_tab }
-import ../helpers { open_sample, open_tin, outlook }
+import ../helpers { open_sample, open_tin, outlook, set_list }
 import ../rules/sample { sample_book }
 
 with test_tabs
@@ -14,7 +14,7 @@ test "renaming a round doesn't take back a stand-in that another tab has saved" 
   first.type("Name", "Yari Road")
   second = open_tab("/rounds")
   second.click("Edit Versova")
-  second.type("Carrier out", "Maruti")
+  set_list(second, :out, ["Maruti"])
   second.click("Save")
   first.click("Save")
   expect second.texts(css(".card h2 + small"))[0] == "Andheri · Maruti"
@@ -61,7 +61,7 @@ test "a form stays open if its change is refused by a save that the tab hadn't h
 test "a form is still saved after another tab's work on other records, or on a mark" {
   first = open_sample("/rounds")
   first.click("Edit Versova")
-  first.type("Carrier out", "Maruti")
+  set_list(first, :out, ["Maruti"])
   second = open_tab("/rounds")
   for (round, field, text) in [("Versova", "Mark", "V"), ("Nehru Nagar", "Name", "Tilak Nagar")] {
     second.click("Edit {round}")

@@ -1,5 +1,5 @@
 import test_tabs { css }
-import ../helpers { open_sample, outlook }
+import ../helpers { open_sample, outlook, set_list }
 
 with test_tabs
 
@@ -8,7 +8,7 @@ test "dividing a round shares its load, and lists one mark on each lid that left
   tab.click("Divide Versova")
   expect tab.texts(css(".shares"))[0].starts_with("Lids staying: 2. Leaving: 2.")
   expect outlook(tab).has("2 tins would be flagged, with no way out and back.")
-  tab.type("Carrier out", "Maruti")
+  set_list(tab, :out, ["Maruti"])
   expect outlook(tab) == [
     "2 codes change, keeping 12 of 14 marks.",
     "AN-A-2/CG-1-AI-1 → AN-B-2/CG-1-AI-1",
@@ -45,8 +45,8 @@ test "a round of offices is divided with its own alphabet, and a carrier for eac
   tab = open_sample("/rounds?of=offices")
   tab.click("Divide Nariman Point")
   tab.type("Name of the new round", "Marine Drive")
-  tab.type("Carrier out", "Maruti")
-  tab.type("Carrier back", "Baban")
+  set_list(tab, :out, ["Maruti"])
+  set_list(tab, :back, ["Baban"])
   tab.click("Divide")
   expect tab.texts(css(".card h2"))[1..3] == ["Marine Drive CG 3", "Nariman Point CG 1"]
   expect tab.texts(css(".card h2 + small"))[1..3]

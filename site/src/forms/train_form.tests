@@ -1,5 +1,5 @@
 import test_tabs { BrowserTab, css }
-import ../helpers { open_sample, outlook }
+import ../helpers { open_sample, outlook, set_list }
 
 with test_tabs
 
@@ -15,7 +15,7 @@ test "a fast train takes the tins that it brings sooner, with no paint" {
   add_call(tab, "Andheri")
   expect outlook(tab) == ["A train has to call at two stations or more."]
   add_call(tab, "Church Gate")
-  tab.type("Carrier out", "Maruti")
+  set_list(tab, :out, ["Maruti"])
   expect outlook(tab) == ["No codes change."]
   tab.click("Save")
   expect tab.texts(css(".calls")).last() == "Andheri → Church Gate"
@@ -27,7 +27,7 @@ test "a fast train takes the tins that it brings sooner, with no paint" {
 test "calls are put in order by the keys, and a train that runs the wrong way flags its tins" {
   tab = open_sample("/rounds?of=trains")
   tab.click("Edit Central")
-  tab.press_in(css("dialog li:first-child button:first-child"), "space")
+  tab.press_in(css("[aria-label=Calls] li:first-child button:first-child"), "space")
   tab.press("down")
   tab.press("space")
   expect tab.texts(css(".call")) == ["Dadar", "Kurla"]
@@ -61,7 +61,7 @@ test "a call can be dropped, and a train removed" {
 test "a train can overload its carrier back alone, and keeps him when it's renamed" {
   tab = open_sample("/rounds?of=trains")
   tab.click("Edit Town")
-  tab.type("Carrier back", "Maruti")
+  set_list(tab, :back, ["Maruti"])
   expect outlook(tab) == ["No codes change.", "Maruti would have 5 tins, and can take 4."]
   tab.click("Save")
   tab.click("Edit Town")

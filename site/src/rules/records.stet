@@ -51,7 +51,7 @@ pub Crew is Json {
 data CrewV1 { out: CarrierId? = none, back: CarrierId? = none }
 pub CrewV1 is Json
 
-pub fn alone(carrier: CarrierId?) -> Roster {
+fn alone(carrier: CarrierId?) -> Roster {
   if carrier is some(id) { [id] } else { [] }
 }
 

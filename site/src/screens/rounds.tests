@@ -1,5 +1,5 @@
 import test_tabs { BrowserTab, css }
-import ../helpers { open_book, open_sample, outlook }
+import ../helpers { open_book, open_sample, outlook, set_list }
 import ../rules/sample
 
 with test_tabs
@@ -22,7 +22,7 @@ test "a new round takes the next mark, and a home that joins it keeps its own" {
   tab.click("Save")
   expect outlook(tab) == ["Choose the round's station."]
   tab.type("Station", "Andheri")
-  tab.type("Carrier out", "Maruti")
+  set_list(tab, :out, ["Maruti"])
   tab.click("Save")
   expect tab.is_visible("Andheri · Maruti")
   tab.click("Edit Gokul")
@@ -34,8 +34,8 @@ test "a new round takes the next mark, and a home that joins it keeps its own" {
 test "a round with nobody to bring tins back says so" {
   tab = open_sample("/rounds")
   tab.click("Edit Versova")
-  tab.type("Carrier back", "Nobody")
-  tab.type("Carrier out", "Maruti")
+  set_list(tab, :back, [])
+  set_list(tab, :out, ["Maruti"])
   expect outlook(tab) == ["No codes change.", "4 tins would be flagged, with no way out and back."]
   tab.click("Save")
   expect tab.texts(css(".card .danger")) == ["Andheri · Maruti out, Nobody back"]
@@ -93,7 +93,7 @@ test "a mark is picked by hand for a round, and for a home" {
 test "a round that's renamed keeps a different carrier on its way back" {
   tab = open_sample("/rounds")
   tab.click("Edit Versova")
-  tab.type("Carrier back", "Maruti")
+  set_list(tab, :back, ["Maruti"])
   tab.click("Save")
   tab.click("Edit Versova")
   tab.type("Name", "Yari Road")

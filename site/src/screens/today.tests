@@ -1,6 +1,6 @@
 import json
 import test_tabs { BrowserTab, css, open_tab }
-import ../helpers { open_book, open_sample, outlook }
+import ../helpers { open_book, open_sample, outlook, set_list }
 import ../rules/book { Book, CustomerEntry, DoorEntry, RoundEntry }
 import ../rules/records { Crew, Train }
 import ../rules/sample { carrier, sample_book }
@@ -21,7 +21,7 @@ test "a first visit's three matters can all be seen to from the first screen" {
   tab.type("Round", "Andheri: Versova")
   tab.click("Save")
   tab.click("Divide round")
-  tab.type("Carrier out", "Raghu Thorat")
+  set_list(tab, :out, ["Raghu Thorat"])
   tab.click("Divide")
   tab.click("See the lids")
   tab.click("All painted")
@@ -37,7 +37,7 @@ test "tins that are held up by one absence are one matter, and a stand-in mends 
   expect tab.texts(css(".totals dd")) == ["2", "1", "3"]
   expect matters(tab) == ["3 tins are flagged. Nobody is working Nariman Point in the morning."]
   tab.click("Find a carrier")
-  tab.type("Carrier out", "Baban")
+  set_list(tab, :out, ["Baban"])
   tab.click("Save")
   expect tab.texts(css(".totals dd")) == ["5", "1", "0"]
 }
@@ -57,7 +57,7 @@ test "a stand-in on a round with a hand-picked mark leaves nothing to paint" {
   sample.paint_all(edit book)
   tab = open_book(book, "/")
   tab.click("Find a carrier")
-  tab.type("Carrier out", "Maruti")
+  set_list(tab, :out, ["Maruti"])
   expect outlook(tab) == ["No codes change.", "1 flagged tin could travel again."]
   tab.click("Save")
   expect tab.count(css(".matters li")) == 1 and tab.count(css(".calm")) == 1
@@ -108,7 +108,7 @@ test "after six gaps, the rest of the flagged tins are counted" {
 test "a gap on the way back is put down to the afternoon" {
   tab = open_sample("/rounds?of=offices")
   tab.click("Edit Fort")
-  tab.type("Carrier back", "Nobody")
+  set_list(tab, :back, [])
   tab.click("Save")
   tab.click("Today")
   expect matters(tab) == ["1 tin is flagged. Nobody is working Fort in the afternoon."]
@@ -127,7 +127,7 @@ test "all isn't well while a lid is waiting for paint" {
 test "a round that overloads its carrier back is offered for division" {
   tab = open_sample("/rounds")
   tab.click("Edit Versova")
-  tab.type("Carrier back", "Sopan")
+  set_list(tab, :back, ["Sopan"])
   tab.click("Save")
   tab.click("Today")
   expect matters(tab) == ["Sopan has 5 tins, and can take 4."]
