@@ -23,7 +23,9 @@ pub fn open_tin(book: Book, name: Str) -> BrowserTab {
 pub fn outlook(tab: BrowserTab) -> List<Text> { tab.texts(css(".outlook p")) }
 
 // The open form's list of carriers for one trip.
-pub fn listed(tab: BrowserTab, trip: Trip) -> List<Text> { tab.texts(css(".list-{trip.name} .member")) }
+pub fn listed(tab: BrowserTab, trip: Trip) -> List<Text> {
+  tab.texts(css(".list-{trip.name} .member"))
+}
 
 pub fn enlist(tab: BrowserTab, trip: Trip, name: Str) {
   tab.click("Add a carrier {trip.name}")

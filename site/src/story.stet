@@ -53,8 +53,10 @@ fn action(book: Book, tin: Tin, route: Route, turn: Turn, last_hop: Hop?) -> Tex
   match turn.way {
     :train(hop) if last_hop?.train == hop.train =>
       "It stays on the {words.train_name(book, hop.train)}."
-    :train(hop) =>
-      "{words.carrier_name(book, hop.carrier)} takes it on the {words.train_name(book, hop.train)}."
+    :train(hop) => {
+      ride = route.rides.first_where(it => it.hop == hop) else panic("the turn is on the route")
+      "{words.carrier_name(book, ride.carrier)} takes it on the {words.train_name(book, hop.train)}."
+    }
     :exit => if last_hop is none { "It needs no train." } else { "It leaves the railway." }
     :round(round) => "{drop} takes it on the {words.round_name(book, round)} round."
     :door(door) => "It's left at {words.door_name(book, door)}."

@@ -1,6 +1,6 @@
 import icons { Icon }
 import extra/sortable { Sortable }
-import ../rules/records { Crew, StationId, Train, TrainId }
+import ../rules/records { Crew, Shares, StationId, Train, TrainId }
 import ../state
 import ../words
 import ./change_form { ChangeForm, Removal, propose }
@@ -15,6 +15,7 @@ pub view TrainForm(id: TrainId?) {
   var calls: List<StationId> = @saved?.calls else []
   var next_call: StationId? = none
   var crew = @saved?.crew else Crew {}
+  var shares = @saved?.shares else Shares {}
 
   // A station that's been chosen counts, even if Add call wasn't pressed.
   live all_calls = if @next_call is some(station) { @calls + [station] } else { @calls }
@@ -22,6 +23,7 @@ pub view TrainForm(id: TrainId?) {
     name: read_name(@name, "the train"),
     calls: @all_calls,
     crew: @crew,
+    shares: @shares.among(@crew),
   }))
 
   live removal: Removal = if id is some(known) {

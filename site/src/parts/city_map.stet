@@ -21,13 +21,13 @@ pub view CityMap(book: Book, route: Route? = none, children: view(), ...svg) {
 }
 
 fn rides(route: Route, track: Track) -> Bool {
-  route.hops.any(
-    hop => hop.train == track.train and map_shapes.in_order(hop.from, hop.to) == track.ends
+  route.rides.any(
+    it => it.hop.train == track.train and map_shapes.in_order(it.hop.from, it.hop.to) == track.ends
   )
 }
 
 fn visits(route: Route, station: StationId) -> Bool {
-  route.to.station == station or route.hops.any(hop => hop.from == station)
+  route.to.station == station or route.rides.any(it => it.hop.from == station)
 }
 
 view Coast() {

@@ -1,10 +1,11 @@
 import json
 import ./book { Flaw }
-import ./day { Day, Tin }
+import ./day { Day, Status, Tin }
 import ./effect { Effect }
 import ./lid { Lid }
 import ./loads { Load }
 import ./marks { look_alike }
+import ./railway { Hop }
 import ./records { Roster, Trip }
 import ./sample { sample_book }
 
@@ -26,6 +27,8 @@ type Step =
   | cancel(train: u8)
   | paint(customer: u8)
   | pick_mark(office: u8, mark: Number)
+  | crew_train(train: u8, out: Picks, back: Picks)
+  | give(train: u8, round: u8, carrier: u8)
 
 type Picks = (u8, u8?, u8?)
 
@@ -121,6 +124,19 @@ fn change_for(book: Book, step: Step) -> Change? {
       door = book.doors[id]
       :door(id, DoorEntry { name: door.name, side: :office, round: door.round }, number.mark)
     }
+    :crew_train(n, out, back) => {
+      id = try pick(book.trains, n)
+      crew = Crew { out: roster(book, out), back: roster(book, back) }
+      :train(id, Train { ..book.trains[id], crew, shares: book.trains[id].shares.among(crew) })
+    }
+    :give(n, round, carrier) => {
+      (id, crate) = (try pick(book.trains, n), try pick(book.rounds, round))
+      trip: Trip = if book.rounds[crate].side is :office { :out } else { :back }
+      listed = book.trains[id].crew.on(trip)
+      var shares = copy book.trains[id].shares
+      shares.on(trip)[crate] = try listed.get(Int(carrier) % max(listed.size, 1))
+      :train(id, Train { ..book.trains[id], shares })
+    }
     :dismiss(n) => :remove_carrier(try pick(book.carriers, n))
     :cancel(n) => :remove_train(try pick(book.trains, n))
     :paint(n) => {
@@ -128,6 +144,17 @@ fn change_for(book: Book, step: Step) -> Change? {
       :paint([Repaint { id, was: book.customers[id].painted, now: try book.lid(id) }])
     }
   }
+}
+
+// Every train has three carriers and some crates given out, so that most steps meet a crate.
+fn shared_book() -> Book {
+  var book = sample.book_with_raghu()
+  for (train, first) in [("Western", "Vitthal"), ("Central", "Sopan"), ("Town", "Kisan")] {
+    sample.list_for_train(edit book, train, [first, "Raghu", "Baban"], [first, "Maruti", "Raghu"])
+    sample.give(edit book, train, "Raghu", ["Fort", "Nehru Nagar"])
+  }
+
+  book
 }
 
 // A step that's refused is passed over. `changed` claims to accept the fair ones.
@@ -250,6 +277,51 @@ test "a pause takes just that tin off the loads, and resuming puts everything ba
   }
 
   expect Day(changed(paused.book, :pause(id, false))) == active
+}
+
+// The ticket's words, worked out slowly.
+fn carrier_of_crate(book: Book, train: Train, trip: Trip, round: RoundId) -> CarrierId? {
+  at_work =
+    train.crew.on(trip).filter(id => book.carriers.has(id) and not book.carriers[id].is_away)
+  at_work.first_where(id => train.shares.on(trip).get(round) == id) else try at_work.first()
+}
+
+test "after any changes, a tin is with the carrier of its crate for its whole ride" (
+  steps: List<Step>,
+) {
+  book = after_steps(shared_book(), steps)
+  for tin in Day(book).tins {
+    for (trip, door) in [(Trip.out, tin.customer.office), (Trip.back, tin.customer.home)] {
+      for ride in (tin.route(trip) else continue).rides {
+        round = book.doors[door].round else panic("the tin travels")
+        expect carrier_of_crate(book, book.trains[ride.hop.train], trip, round) == ride.carrier
+      }
+    }
+  }
+}
+
+// Each tin's code, and then its trains on both trips, or else why it isn't travelling.
+fn itineraries(book: Book) -> List<(Lid?, List<Hop>, Status?)> {
+  Day(book).tins.map(tin => match tin.status {
+    :travelling(out, back) => (tin.lid, (out.rides + back.rides).map(ride => ride.hop), none)
+    else => (tin.lid, [], tin.status)
+  })
+}
+
+test "giving out crates changes no code, no flag and no tin's trains" (
+  steps: List<Step>,
+  gifts: List<(u8, u8, u8)>,
+) {
+  before = after_steps(shared_book(), steps)
+  after =
+    after_steps(before, gifts.map(((train, round, carrier)) => Step.give(train, round, carrier)))
+  expect itineraries(after) == itineraries(before)
+}
+
+test "marking someone away and back leaves everything as it was" (steps: List<Step>, n: u8) {
+  before = after_steps(shared_book(), steps + [:away(n, false)])
+  after = after_steps(before, [:away(n, true), :away(n, false)])
+  expect json.encode(after) == json.encode(before) and Day(after) == Day(before)
 }
 
 // A record's mark. Those with the same `among` are sorted against each other.

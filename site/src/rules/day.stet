@@ -2,7 +2,7 @@
 import ./book { Book }
 import ./lid { Lid }
 import ./records { Customer, CustomerId, Trip }
-import ./route { Gap, Route, Timetable, follows, is_in_the_way, is_timetable_of, is_unbroken }
+import ./route { Gap, Ride, Route, Timetable, follows, is_in_the_way, is_timetable_of, is_unbroken }
 
 // A tin that couldn't both go and come back is flagged, and stays at home.
 pub type Status = travelling(out: Route, back: Route) | flagged(Trip, Gap) | paused
@@ -47,9 +47,9 @@ pub spec fn go_together(a: Tin, b: Tin, trip: Trip) -> Bool {
   if a.route(trip) is some(one)
       and b.route(trip) is some(other)
       and one.to.station == other.to.station {
-    every hop in one.hops {
+    every hop in one.hops() {
       hop.from != one.to.station
-        and every next in other.hops { hop.from != next.from or hop == next }
+        and every next in other.hops() { hop.from != next.from or hop == next }
     }
   } else {
     true
@@ -106,4 +106,17 @@ pub fn Day.tin(self, id: CustomerId) -> Tin? {
   claim if result is some(tin) { tin.id == id and @tins.has(tin) }
 
   @tins.first_where(tin => tin.id == id)
+}
+
+// A crate is never split or dropped. On each train, all its tins are with one carrier, who's on
+// that trip's list and at work.
+pub proof fn crates_stay_whole(day: Day, trip: Trip, a: Tin, b: Tin, one: Ride, other: Ride) {
+  require day.tins.has(a) and a.route(trip)?.rides.has(one) == true
+  require day.tins.has(b) and b.route(trip)?.rides.has(other) == true
+  require one.hop.train == other.hop.train and a.route(trip)?.to.round == b.route(trip)?.to.round
+
+  claim one.carrier == other.carrier
+  claim day.book.trains.get(one.hop.train) is some(train)
+    and (if trip is :out { train.crew.out } else { train.crew.back }).has(one.carrier)
+  claim day.book.carriers.get(one.carrier)?.is_away == false
 }

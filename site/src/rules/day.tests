@@ -1,5 +1,7 @@
-import ./book { DoorEntry }
+import json
+import ./book { DoorEntry, RoundEntry }
 import ./records { Crew, Train }
+import ./repaint
 import ./sample { sample_book }
 
 fn tin_of(book: Book, name: Str) -> Tin {
@@ -87,4 +89,49 @@ test "the first on a round's list who isn't away does the whole round" {
   sample.send_away(edit book, [])
   expect sample.load_of(book, "Ganpat") == "4/4" and sample.load_of(book, "Raghu") == "0/0"
   expect book == before
+}
+
+fn town_loads(book: Book) -> List<Text> {
+  ["Kisan", "Raghu"].map(name => sample.load_of(book, name))
+}
+
+test "a crate goes with the carrier it's given to, and the rest with whoever's in charge" {
+  book = sample.book_with_shared_town()
+  expect town_loads(book) == ["3/3", "1/1"]
+  expect hands(book, "Dev", :out) == ["Ganpat", "Vitthal", "Raghu", "Baban"]
+  expect hands(book, "Dev", :back) == ["Baban", "Kisan", "Vitthal", "Ganpat"]
+  expect repaint.repaints(Day(book)) == []
+}
+
+test "two carriers on a train cover for each other, and an absence takes back no crate" {
+  var book = sample.book_with_shared_town()
+  sample.send_away(edit book, ["Raghu"])
+  expect town_loads(book) == ["4/4", "0/0"] and sample.flagged(book) == []
+  sample.send_away(edit book, ["Kisan"])
+  expect town_loads(book) == ["0/0", "4/4"] and sample.flagged(book) == []
+  sample.send_away(edit book, [])
+  book = json.decode<Book>(json.encode(book))
+  expect town_loads(book) == ["3/3", "1/1"]
+  book.set_paused(sample.customer(book, "Farid"), false)
+  expect town_loads(book) == ["3/3", "2/2"]
+  book.remove_carrier(sample.carrier(book, "Raghu"))
+  expect sample.load_of(book, "Kisan") == "5/5"
+}
+
+test "a crate stays given while it's empty, and when its round is renamed or moved" {
+  var book = sample.book_with_shared_town()
+  (dev, fort) = (sample.customer(book, "Dev"), sample.round(book, "Fort"))
+  book.set_paused(dev, true)
+  expect sample.load_of(book, "Raghu") == "0/1"
+  book.set_paused(dev, false)
+  for (at, load) in [("Dadar", "0/1"), ("Church Gate", "1/1")] {
+    (station, crew) = (sample.station(book, at), sample.crew(book, "Baban"))
+    book.save_round(fort, RoundEntry { name: "Flora Fountain", side: :office, station, crew })
+    expect sample.load_of(book, "Raghu") == load
+  }
+}
+
+test "a saved book that gives a crate to someone who's off the list isn't read" {
+  saved = json.encode(sample.book_with_shared_town())
+  expect json.try_decode<Book>(saved.replace(`"out":[8,34]`, `"out":[8]`)) is none
 }

@@ -25,7 +25,9 @@ pub fn load(day: Day, carrier: CarrierId, trip: Trip) -> Int {
 
 fn handles(carrier: CarrierId, tin: Tin, trip: Trip) -> Bool {
   route = tin.route(trip) else return false
-  route.pickup == carrier or route.drop == carrier or route.hops.any(hop => hop.carrier == carrier)
+  route.pickup == carrier
+    or route.drop == carrier
+    or route.rides.any(ride => ride.carrier == carrier)
 }
 
 // Whether the carrier is in charge of the round of the customer's home, or of their office.

@@ -3,16 +3,16 @@
 // A sorter on a platform reads only the station mark. So the ways to one station have to agree:
 // wherever two of them meet, they go on together.
 import ./book { Book }
-import ./records { CarrierId, StationId, Train, TrainId, Trip }
+import ./records { StationId, Train, TrainId, Trip }
 
 // A ride from one of a train's calls to its next.
-pub data Hop { train: TrainId, carrier: CarrierId, from: StationId, to: StationId }
+pub data Hop { train: TrainId, from: StationId, to: StationId }
 
-// Whether a carrier who's at work today really makes this hop on this trip.
+// Whether a train with someone at work today really makes this hop on this trip.
 pub spec fn is_running(book: Book, trip: Trip, hop: Hop) -> Bool {
   train = book.trains.get(hop.train) else return false
   (earlier, later) = if trip is :out { (hop.from, hop.to) } else { (hop.to, hop.from) }
-  book.in_charge(train.crew, trip) == hop.carrier and calls_next(train, earlier, later)
+  book.in_charge(train.crew, trip) is not none and calls_next(train, earlier, later)
 }
 
 pub spec fn calls_next(train: Train, earlier: StationId, later: StationId) -> Bool {
@@ -36,18 +36,16 @@ pub fn running_hops(book: Book, trip: Trip) -> List<Hop> {
       hops.has(hop) == (is_running(book, trip, hop) and not _rest.has(hop.train))
     }
 
-    carrier = book.in_charge(train.crew, trip) else continue
-    hops.extend(hops_of(id, train, carrier, trip))
+    if book.in_charge(train.crew, trip) is not none { hops.extend(hops_of(id, train, trip)) }
   }
 
   hops
 }
 
-fn hops_of(id: TrainId, train: Train, carrier: CarrierId, trip: Trip) -> List<Hop> {
+fn hops_of(id: TrainId, train: Train, trip: Trip) -> List<Hop> {
   claim every hop: Hop {
     result.has(hop)
       == (hop.train == id
-        and hop.carrier == carrier
         and if trip is :out {
           calls_next(train, hop.from, hop.to)
         } else {
@@ -56,8 +54,8 @@ fn hops_of(id: TrainId, train: Train, carrier: CarrierId, trip: Trip) -> List<Ho
   }
 
   stretches(train).map(((earlier, later)) => match trip {
-    :out => Hop { train: id, carrier, from: earlier, to: later }
-    :back => Hop { train: id, carrier, from: later, to: earlier }
+    :out => Hop { train: id, from: earlier, to: later }
+    :back => Hop { train: id, from: later, to: earlier }
   })
 }
 

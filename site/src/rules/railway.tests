@@ -1,5 +1,5 @@
 fn hop(train: Int, from: Int, to: Int) -> Hop {
-  Hop { train: TrainId(train), carrier: CarrierId(train), from: StationId(from), to: StationId(to) }
+  Hop { train: TrainId(train), from: StationId(from), to: StationId(to) }
 }
 
 fn path(hops: [Hop], from: Int, to: Int) -> List<Hop>? {

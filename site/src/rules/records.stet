@@ -65,9 +65,48 @@ pub fn Crew.on(self, trip: Trip) -> read Roster {
 // A walk or a ride between one station and some homes, or some offices.
 pub data Round is Json { name: Text, side: Side, station: StationId, crew: Crew, mark: Mark }
 
+// Who has been given each crate on a train. A crate is the tins that are bound for one round.
+pub data Shares is Json {
+  out: Map<RoundId, CarrierId> = Map(),
+  back: Map<RoundId, CarrierId> = Map(),
+}
+
+pub fn Shares.on(self, trip: Trip) -> edit Map<RoundId, CarrierId> {
+  match trip {
+    :out => @out
+    :back => @back
+  }
+}
+
+// Takes back the crates of anyone who's off that trip's list.
+pub fn Shares.among(self, crew: Crew) -> Shares {
+  claim are_listed(result, crew)
+  claim every trip: Trip {
+    every round: RoundId {
+      result.on(trip).get(round)
+        == if @on(trip).get(round) is some(id) and crew.on(trip).has(id) { some(id) } else { none }
+    }
+  }
+
+  Shares {
+    out: @out.filter((_, carrier) => crew.out.has(carrier)),
+    back: @back.filter((_, carrier) => crew.back.has(carrier)),
+  }
+}
+
+fn are_listed(shares: Shares, crew: Crew) -> Bool {
+  shares.out.all((_, carrier) => crew.out.has(carrier))
+    and shares.back.all((_, carrier) => crew.back.has(carrier))
+}
+
 // A round on the railway. It calls at its stations in order on the way out, and in reverse on the
 // way back.
-pub data Train is Json { name: Text, calls: List<StationId>, crew: Crew }
+pub data Train is Json {
+  name: Text,
+  calls: List<StationId>,
+  crew: Crew,
+  shares: Shares = Shares {},
+} where are_listed(shares, crew), "A crate's carrier is on that trip's list."
 
 // A home or an office.
 pub data Door is Json { name: Text, side: Side, round: RoundId?, mark: Mark }

@@ -3,7 +3,12 @@ import ./book { Book }
 import ./railway { Hop, Ways, is_running, leads }
 import ./records { Address, CarrierId, Customer, DoorId, RoundId, StationId, Trip }
 
-pub data Route { from: Address, pickup: CarrierId, hops: List<Hop>, drop: CarrierId, to: Address }
+// A hop, and who has the tin's crate on it.
+pub data Ride { hop: Hop, carrier: CarrierId }
+
+pub data Route { from: Address, pickup: CarrierId, rides: List<Ride>, drop: CarrierId, to: Address }
+
+pub spec fn Route.hops(self) -> [Hop] { @rides.map(ride => ride.hop) }
 
 // What stops a trip.
 pub type Gap = no_round(DoorId) | no_carrier(RoundId) | no_train(from: StationId, to: StationId)
@@ -27,8 +32,11 @@ pub spec fn is_unbroken(book: Book, customer: Customer, trip: Trip, route: Route
 
   is_served(book, trip, start, route.from, route.pickup)
     and is_served(book, trip, end, route.to, route.drop)
-    and leads(route.hops, route.from.station, route.to.station)
-    and every hop in route.hops { is_running(book, trip, hop) }
+    and is_by_rail(book, trip, route.hops(), route.from.station, route.to.station)
+    and every ride in route.rides {
+      book.trains.get(ride.hop.train) is some(train)
+        and book.holder(train, trip, route.to.round) == ride.carrier
+    }
 }
 
 spec fn is_served(
@@ -106,7 +114,7 @@ pub fn Timetable.new(book: Book, trip: Trip) -> Timetable {
 pub spec fn follows(route: Route, timetable: Timetable) -> Bool {
   timetable.ways.get(route.to.station) is some(ways)
     and ways.to == route.to.station
-    and ways.paths.get(route.from.station) == route.hops
+    and ways.paths.get(route.from.station) == route.hops()
 }
 
 // Fails with the first gap that the tin would come to.
@@ -136,12 +144,18 @@ pub fn find(book: Book, timetable: Timetable, customer: Customer) -> Route fails
 
   prove every route: Route {
     if is_unbroken(book, customer, trip, route) {
-      is_by_rail(book, trip, route.hops, from.station, to.station)
+      is_by_rail(book, trip, route.hops(), from.station, to.station)
     }
   }
 
   hops = ways.paths.get(from.station) else fail Gap.no_train(from.station, to.station)
-  Route { from, pickup, hops, drop: carrier_of(book, to.round, trip), to }
+  rides = hops.map(hop => ride_on(book, trip, hop, to.round))
+  Route { from, pickup, rides, drop: carrier_of(book, to.round, trip), to }
+}
+
+fn ride_on(book: Book, trip: Trip, hop: Hop, round: RoundId) -> Ride {
+  carrier = book.holder(book.trains[hop.train], trip, round) else panic("the train is running")
+  Ride { hop, carrier }
 }
 
 // If running trains lead to the station at all, then a way to it was found.
@@ -162,10 +176,10 @@ fn carrier_of(book: Book, round: RoundId, trip: Trip) -> CarrierId {
 pub spec fn Route.holders(self) -> [CarrierId] {
   claim every carrier: CarrierId {
     result.has(carrier)
-      == (carrier == @pickup or carrier == @drop or any hop in @hops { hop.carrier == carrier })
+      == (carrier == @pickup or carrier == @drop or any ride in @rides { ride.carrier == carrier })
   }
 
-  [@pickup] + @hops.map(hop => hop.carrier) + [@drop]
+  [@pickup] + @rides.map(ride => ride.carrier) + [@drop]
 }
 
 spec fn without_repeats(holders: [CarrierId]) -> [CarrierId] {
@@ -189,7 +203,7 @@ pub fn Route.carriers(self) -> List<CarrierId> {
   claim every i in 1..result.size { result[i - 1] != result[i] }
 
   var carriers: List<CarrierId> = [@pickup]
-  for at, carrier in @hops.map(hop => hop.carrier) + [@drop] {
+  for at, carrier in @rides.map(ride => ride.carrier) + [@drop] {
     invariant carriers == without_repeats(@holders()[..at + 1])
 
     if carriers.last() != carrier { carriers.push(carrier) }

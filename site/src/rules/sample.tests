@@ -9,6 +9,7 @@ import ./day { Day }
 import ./loads
 import ./records {
   Carrier, CarrierId, Crew, CustomerId, DoorId, RoundId, Side, Spot, StationId, Train, TrainId,
+  Trip,
 }
 
 pub fn sample_book() -> Book {
@@ -97,7 +98,32 @@ pub fn list_for_round(edit book: Book, name: Str, out: [Str], back: [Str]) {
 
 pub fn list_for_train(edit book: Book, name: Str, out: [Str], back: [Str]) {
   id = train(book, name)
-  book.save_train(id, Train { ..book.trains[id], crew: crew_of(book, out, back) })
+  listed = crew_of(book, out, back)
+  book.save_train(id, Train {
+    ..book.trains[id],
+    crew: listed,
+    shares: book.trains[id].shares.among(listed),
+  })
+}
+
+// Gives someone the crates for these rounds.
+pub fn give(edit book: Book, on: Str, to: Str, rounds: [Str]) {
+  id = train(book, on)
+  var shares = copy book.trains[id].shares
+  for name in rounds {
+    trip: Trip = if book.rounds[round(book, name)].side is :office { :out } else { :back }
+    shares.on(trip)[round(book, name)] = carrier(book, to)
+  }
+
+  book.save_train(id, Train { ..book.trains[id], shares })
+}
+
+// Kisan is in charge of the Town train, and Raghu has a crate on it each way.
+pub fn book_with_shared_town() -> Book {
+  var book = book_with_raghu()
+  list_for_train(edit book, "Town", ["Kisan", "Raghu"], ["Kisan", "Raghu"])
+  give(edit book, "Town", "Raghu", ["Fort", "Nehru Nagar"])
+  book
 }
 
 // Marks just these carriers away.

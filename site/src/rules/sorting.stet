@@ -35,7 +35,7 @@ pub fn mark_read(tin: Tin, point: Point, trip: Trip) -> Mark? {
 pub spec fn takes(tin: Tin, trip: Trip, turn: Turn) -> Bool {
   route = tin.route(trip) else return false
   match turn.way {
-    :train(hop) => turn.at == :platform(hop.from) and route.hops.has(hop)
+    :train(hop) => turn.at == :platform(hop.from) and route.hops().has(hop)
     :exit => turn.at == :platform(route.to.station)
     :round(round) => turn.at == :yard(route.to.station) and round == route.to.round
     :door(door) => turn.at == :street(route.to.round) and door == route.to.door
@@ -50,7 +50,7 @@ pub fn turns(tin: Tin, trip: Trip) -> List<Turn> {
 
   route = tin.route(trip) else return []
   to = route.to
-  var turns = route.hops.map(hop => Turn { at: :platform(hop.from), way: :train(hop) })
+  var turns = route.rides.map(ride => Turn { at: :platform(ride.hop.from), way: :train(ride.hop) })
   turns.push(Turn { at: :platform(to.station), way: :exit })
   turns.push(Turn { at: :yard(to.station), way: :round(to.round) })
   turns.push(Turn { at: :street(to.round), way: :door(to.door) })

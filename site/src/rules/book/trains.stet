@@ -13,3 +13,17 @@ pub fn Book.save_train(edit self, id: TrainId?, train: Train) -> ignorable Train
 }
 
 pub fn Book.remove_train(edit self, id: TrainId) { @trains.retain((other, _) => other != id) }
+
+// Who has the crate for this round today, if the train runs.
+pub fn Book.holder(self, train: Train, trip: Trip, round: RoundId) -> CarrierId? {
+  spec given = if trip is :out { train.shares.out.get(round) } else { train.shares.back.get(round) }
+  claim result
+    == if given is some(id) and @is_at_work(id) { some(id) } else { @in_charge(train.crew, trip) }
+
+  // No crate is left behind by a train that runs, or is with someone who isn't there.
+  claim (result is none) == (@in_charge(train.crew, trip) is none)
+  claim if result is some(id) { train.crew.on(trip).has(id) and @is_at_work(id) }
+
+  if train.shares.on(trip).get(round) is some(carrier) and @is_at_work(carrier) { return carrier }
+  @in_charge(train.crew, trip)
+}
