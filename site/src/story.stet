@@ -1,6 +1,6 @@
 // A tin's trip told in words, with a step for each sorting point.
 import ./rules/book { Book }
-import ./rules/day { Tin }
+import ./rules/day { Day, Tin }
 import ./rules/lid { Slot }
 import ./rules/railway { Hop }
 import ./rules/records { StationId, Trip }
@@ -11,19 +11,24 @@ import ./words
 // `slot` is the mark that's read, and `near` is the station to show on the map.
 pub data Step { place: Text, action: Text, slot: Slot?, near: StationId }
 
-pub fn steps(book: Book, tin: Tin, trip: Trip) -> List<Step> {
+pub fn steps(day: Day, tin: Tin, trip: Trip) -> List<Step> {
+  book = day.book
   route = tin.route(trip) else return []
   var steps: List<Step> = [collection(book, route)]
   var last_hop: Hop? = none
-  for turn in sorting.turns(tin, trip) {
+  for turn in sorting.turns(sorting.shared_batches(day, trip), tin, trip) {
     steps.push(Step {
       place: place_name(book, turn.at),
       action: action(book, tin, route, turn, last_hop),
       slot: sorting.slot_read(turn.at, trip),
-      near: if turn.at is :platform(station) { station } else { route.to.station },
+      near: match turn.at {
+        :platform(station) => station
+        :crates(batch) => batch.at
+        else => route.to.station
+      },
     })
 
-    if turn.way is :train(hop) { last_hop = hop }
+    if turn.way is :train(ride) { last_hop = ride.hop }
   }
 
   steps
@@ -42,6 +47,7 @@ fn collection(book: Book, route: Route) -> Step {
 pub fn place_name(book: Book, point: Point) -> Text {
   match point {
     :platform(station) => "{words.station_name(book, station)} platform"
+    :crates(batch) => "{words.station_name(book, batch.at)} platform, pile for {words.station_name(book, batch.to)}"
     :yard(station) => "{words.station_name(book, station)} yard"
     :street(round) => "{words.round_name(book, round)} round"
     :lobby(door) => "{words.door_name(book, door)} lobby"
@@ -51,12 +57,12 @@ pub fn place_name(book: Book, point: Point) -> Text {
 fn action(book: Book, tin: Tin, route: Route, turn: Turn, last_hop: Hop?) -> Text {
   drop = words.carrier_name(book, route.drop)
   match turn.way {
-    :train(hop) if last_hop?.train == hop.train =>
-      "It stays on the {words.train_name(book, hop.train)}."
-    :train(hop) => {
-      ride = route.rides.first_where(it => it.hop == hop) else panic("the turn is on the route")
-      "{words.carrier_name(book, ride.carrier)} takes it on the {words.train_name(book, hop.train)}."
+    :train(ride) => {
+      (carrier, train) = (words.carrier_name(book, ride.carrier), words.train_name(book, ride.hop.train))
+      if last_hop?.train != ride.hop.train { return "{carrier} takes it on the {train}." }
+      if turn.at is :crates(_) { "It stays with {carrier} on the {train}." } else { "It stays on the {train}." }
     }
+    :by_round(batch) => "It's in the pile for {words.station_name(book, batch.to)}, which is sorted by round."
     :exit => if last_hop is none { "It needs no train." } else { "It leaves the railway." }
     :round(round) => "{drop} takes it on the {words.round_name(book, round)} round."
     :door(door) => "It's left at {words.door_name(book, door)}."

@@ -1,7 +1,7 @@
 // Follows one tin through its relay, on the map and on its lid.
 import icons { Icon }
 import ../rules/book { Book }
-import ../rules/day { Tin }
+import ../rules/day { Day, Tin }
 import ../rules/lid { Slot }
 import ../rules/records { Trip }
 import ../rules/route { Route }
@@ -14,12 +14,12 @@ import ./trip_switch { TripSwitch }
 const time_per_step = 1.6s
 
 // `children` go beside the lid, above its code.
-pub view Journey(book: Book, tin: Tin, children: view()) {
+pub view Journey(day: Day, tin: Tin, children: view()) {
   var trip = Trip.out
   var position = 0
   var is_playing = false
 
-  live steps = story.steps(book, tin, @trip)
+  live steps = story.steps(day, tin, @trip)
   live step = @steps.get(@position)
   live lit: List<Slot> = if @step?.slot is some(slot) { [slot] } else { [] }
 
@@ -64,23 +64,23 @@ pub view Journey(book: Book, tin: Tin, children: view()) {
             }
           </button>
         </div>
-        <Hands book={book} route={route}/>
+        <Hands book={day.book} route={route}/>
         <ol class="steps">
           for i, each in @steps key i {
             <StepRow step={each} tin={tin} is_current={i == @position} on.click={go_to(i)}/>
           }
         </ol>
       } else {
-        <Standstill book={book} tin={tin}/>
+        <Standstill book={day.book} tin={tin}/>
       }
     </div>
     <CityMap
-      book={book}
+      book={day.book}
       route={tin.route(@trip)}
       role="img"
       aria-label="Map of the stations and trains"
     >
-      if @step is some(current) and book.stations.get(current.near) is some(station) {
+      if @step is some(current) and day.book.stations.get(current.near) is some(station) {
         <Marker spot={station.spot}/>
       }
     </CityMap>

@@ -8,7 +8,8 @@ import ./lid_art { Chip, LidArt }
 
 fn way_name(book: Book, way: Way) -> Text {
   match way {
-    :train(hop) => "{words.train_name(book, hop.train)}, toward {words.station_name(book, hop.to)}"
+    :train(ride) => "{words.carrier_name(book, ride.carrier)}: {words.train_name(book, ride.hop.train)}, toward {words.station_name(book, ride.hop.to)}"
+    :by_round(_) => "Sort again, by round"
     :exit => "Out to the yard"
     :round(round) => words.round_name(book, round)
     :door(door) => words.door_name(book, door)

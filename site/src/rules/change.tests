@@ -8,6 +8,7 @@ import ./marks { look_alike }
 import ./railway { Hop }
 import ./records { Roster, Trip }
 import ./sample { sample_book }
+import ./sorting { Point }
 
 // Each number picks one of the book's records, so that most of these steps are accepted.
 type Step =
@@ -296,6 +297,40 @@ test "after any changes, a tin is with the carrier of its crate for its whole ri
         round = book.doors[door].round else panic("the tin travels")
         expect carrier_of_crate(book, book.trains[ride.hop.train], trip, round) == ride.carrier
       }
+    }
+  }
+}
+
+// Sorts a tin by its lid and the sheets alone, and returns who takes it on each hop.
+fn carriers_by_sheet(day: Day, lid: Lid, trip: Trip, from: StationId) -> List<CarrierId> {
+  shared = sorting.shared_batches(day, trip)
+  var point = Point.platform(from), carriers = List<CarrierId>()
+  loop {
+    mark = lid.mark(sorting.slot_read(point, trip))
+    [pile] = sorting.piles(day, shared, point, trip).filter(it => it.marks.has(mark))
+      else panic("a mark is over just one pile")
+    if point is :crates(_) { expect sorting.piles(day, shared, point, trip).size > 1 }
+    match pile.way {
+      :train(ride) => {
+        carriers.push(ride.carrier)
+        point = :platform(ride.hop.to)
+      }
+      :by_round(batch) => point = :crates(batch)
+      else => return carriers
+    }
+  }
+}
+
+test "sorters who read one mark at a time give each tin to the carrier of its crate" (
+  steps: List<Step>,
+) {
+  day = Day(after_steps(shared_book(), steps))
+  for tin in day.tins {
+    for trip in Trip.all {
+      route = tin.route(trip) else continue
+      lid = tin.lid else panic("the tin travels")
+      expect carriers_by_sheet(day, lid, trip, route.from.station)
+        == route.rides.map(it => it.carrier)
     }
   }
 }

@@ -3,24 +3,40 @@ import ./book { Book, is_legible }
 import ./day { Day, Tin }
 import ./lid { Slot }
 import ./marks { Mark, look_alike }
-import ./railway { Hop }
-import ./records { CustomerId, DoorId, RoundId, StationId, Trip }
+import ./records { CarrierId, CustomerId, DoorId, RoundId, StationId, Trip }
+import ./route { Ride, Route }
 
-// On a platform, tins go on by train or leave the station. In the yard outside, they're shared
-// among its rounds. Along the street they're left at doors, and in an office's lobby they go to
-// their owners.
-pub type Point = platform(StationId) | yard(StationId) | street(RoundId) | lobby(DoorId)
+// The tins on one station's platform that are bound for another.
+pub data Batch { at: StationId, to: StationId }
 
-pub type Way = train(Hop) | exit | round(RoundId) | door(DoorId) | owner(CustomerId)
+// On a platform, tins go on by train or leave the station. A batch that several carriers share is
+// then sorted into their crates. In the yard outside, tins are shared among its rounds. Along the
+// street they're left at doors, and in an office's lobby they go to their owners.
+pub type Point =
+  | platform(StationId)
+  | crates(Batch)
+  | yard(StationId)
+  | street(RoundId)
+  | lobby(DoorId)
+
+pub type Way =
+  | train(Ride)
+  | by_round(Batch)
+  | exit
+  | round(RoundId)
+  | door(DoorId)
+  | owner(CustomerId)
 
 // Which way one tin goes at one point.
 pub data Turn { at: Point, way: Way }
 
 pub table slot_read(point: Point, trip: Trip) -> Slot {
   :platform(_) | :out  => :office_station
+  :crates(_)   | :out  => :office_round
   :yard(_)     | :out  => :office_round
   :street(_)   | :out  => :office
   :platform(_) | :back => :home_station
+  :crates(_)   | :back => :home_round
   :yard(_)     | :back => :home_round
   :street(_)   | :back => :home
   :lobby(_)    | _     => :tin
@@ -30,12 +46,60 @@ pub fn mark_read(tin: Tin, point: Point, trip: Trip) -> Mark? {
   (try tin.lid).mark(slot_read(point, trip))
 }
 
+fn batch_of(route: Route, ride: Ride) -> Batch { Batch { at: ride.hop.from, to: route.to.station } }
+
+// Whether the carrier takes any tin of this batch away from its platform.
+spec fn leaves_with(day: Day, trip: Trip, batch: Batch, carrier: CarrierId) -> Bool {
+  any tin in day.tins {
+    tin.route(trip) is some(route)
+      and route.to.station == batch.to
+      and any ride in route.rides { ride.hop.from == batch.at and ride.carrier == carrier }
+  }
+}
+
+spec fn is_shared(day: Day, trip: Trip, batch: Batch) -> Bool {
+  any one: CarrierId {
+    any other: CarrierId {
+      one != other and leaves_with(day, trip, batch, one) and leaves_with(day, trip, batch, other)
+    }
+  }
+}
+
+pub spec fn are_shared_batches(day: Day, trip: Trip, shared: Set<Batch>) -> Bool {
+  every batch: Batch { shared.has(batch) == is_shared(day, trip, batch) }
+}
+
+// The batches that leave with several carriers. They're worked out once, for all the points.
+pub fn shared_batches(day: Day, trip: Trip) -> Set<Batch> {
+  claim are_shared_batches(day, trip, result)
+
+  var first = Map<Batch, CarrierId>(), shared = Set<Batch>()
+  for tin in day.tins {
+    route = tin.route(trip) else continue
+    for ride in route.rides {
+      batch = batch_of(route, ride)
+      if first.get_or_insert(batch, ride.carrier) != ride.carrier { shared.add(batch) }
+    }
+  }
+
+  shared
+}
+
 // Whether the tin's route goes this way at this point. An empty tin needs no sorting at its own
 // home.
-pub spec fn takes(tin: Tin, trip: Trip, turn: Turn) -> Bool {
+pub spec fn takes(shared: Set<Batch>, tin: Tin, trip: Trip, turn: Turn) -> Bool {
   route = tin.route(trip) else return false
   match turn.way {
-    :train(hop) => turn.at == :platform(hop.from) and route.hops().has(hop)
+    :train(ride) => {
+      batch = Batch { at: ride.hop.from, to: route.to.station }
+      route.rides.has(ride)
+        and turn.at
+          == if shared.has(batch) { Point.crates(batch) } else { Point.platform(batch.at) }
+    }
+    :by_round(batch) => turn.at == :platform(batch.at)
+      and shared.has(batch)
+      and batch.to == route.to.station
+      and any ride in route.rides { ride.hop.from == batch.at }
     :exit => turn.at == :platform(route.to.station)
     :round(round) => turn.at == :yard(route.to.station) and round == route.to.round
     :door(door) => turn.at == :street(route.to.round) and door == route.to.door
@@ -44,13 +108,23 @@ pub spec fn takes(tin: Tin, trip: Trip, turn: Turn) -> Bool {
 }
 
 // Every sorting point that a tin passes, in order.
-pub fn turns(tin: Tin, trip: Trip) -> List<Turn> {
+pub fn turns(shared: Set<Batch>, tin: Tin, trip: Trip) -> List<Turn> {
   claim result.is_empty() == (tin.route(trip) is none)
-  claim every turn: Turn { result.has(turn) == takes(tin, trip, turn) }
+  claim every turn: Turn { result.has(turn) == takes(shared, tin, trip, turn) }
 
   route = tin.route(trip) else return []
   to = route.to
-  var turns = route.rides.map(ride => Turn { at: :platform(ride.hop.from), way: :train(ride.hop) })
+  var turns = List<Turn>()
+  for ride in route.rides {
+    batch = batch_of(route, ride)
+    if shared.has(batch) {
+      turns.push(Turn { at: :platform(batch.at), way: :by_round(batch) })
+      turns.push(Turn { at: :crates(batch), way: :train(ride) })
+    } else {
+      turns.push(Turn { at: :platform(batch.at), way: :train(ride) })
+    }
+  }
+
   turns.push(Turn { at: :platform(to.station), way: :exit })
   turns.push(Turn { at: :yard(to.station), way: :round(to.round) })
   turns.push(Turn { at: :street(to.round), way: :door(to.door) })
@@ -64,7 +138,10 @@ pub fn turns(tin: Tin, trip: Trip) -> List<Turn> {
 // Whether a tin that takes this turn comes to that point next, going by the book.
 spec fn comes_to(book: Book, turn: Turn, next: Point) -> Bool {
   match (turn.at, turn.way) {
-    (:platform(station), :train(hop)) => hop.from == station and next == :platform(hop.to)
+    (:platform(station), :train(ride)) =>
+      ride.hop.from == station and next == :platform(ride.hop.to)
+    (:platform(station), :by_round(batch)) => batch.at == station and next == :crates(batch)
+    (:crates(batch), :train(ride)) => ride.hop.from == batch.at and next == :platform(ride.hop.to)
     (:platform(station), :exit) => next == :yard(station)
     (:yard(station), :round(round)) =>
       book.rounds.get(round)?.station == station and next == :street(round)
@@ -75,10 +152,10 @@ spec fn comes_to(book: Book, turn: Turn, next: Point) -> Bool {
 
 // No sorting point is skipped. A tin's turns begin at the station that it's brought to, each leads
 // to the next, and the last gives it to its owner or leaves it at their home.
-pub proof fn turns_join_up(day: Day, trip: Trip, tin: Tin) {
+pub proof fn turns_join_up(day: Day, shared: Set<Batch>, trip: Trip, tin: Tin) {
   require day.tins.has(tin) and tin.status is :travelling(_, _)
 
-  spec all = turns(tin, trip)
+  spec all = turns(shared, tin, trip)
   spec start = if trip is :out { tin.customer.home } else { tin.customer.office }
   claim day.book.round_at(start) is some(round) and all.first()?.at == Point.platform(round.station)
   claim every i in 1..all.size { comes_to(day.book, all[i - 1], all[i].at) }
@@ -90,9 +167,18 @@ pub proof fn turns_join_up(day: Day, trip: Trip, tin: Tin) {
 }
 
 // Two tins that part ways at a sorting point always differ in the mark read there.
-pub proof fn parting_tins_differ(day: Day, trip: Trip, a: Tin, b: Tin, one: Turn, other: Turn) {
-  require day.tins.has(a) and turns(a, trip).has(one)
-  require day.tins.has(b) and turns(b, trip).has(other)
+pub proof fn parting_tins_differ(
+  day: Day,
+  shared: Set<Batch>,
+  trip: Trip,
+  a: Tin,
+  b: Tin,
+  one: Turn,
+  other: Turn,
+) {
+  require are_shared_batches(day, trip, shared)
+  require day.tins.has(a) and turns(shared, a, trip).has(one)
+  require day.tins.has(b) and turns(shared, b, trip).has(other)
   require one.at == other.at and one.way != other.way
 
   claim mark_read(a, one.at, trip) is some(mark)
@@ -115,10 +201,10 @@ pub proof fn parting_tins_differ(day: Day, trip: Trip, a: Tin, b: Tin, one: Turn
 pub data Pile { key way: Way, marks: List<Mark>, tins: List<Tin> }
 
 // Whether the pile has only tins that go its way, and just the marks that are read on them.
-spec fn is_pile_of(day: Day, point: Point, trip: Trip, pile: Pile) -> Bool {
+spec fn is_pile_of(day: Day, shared: Set<Batch>, point: Point, trip: Trip, pile: Pile) -> Bool {
   (every tin in pile.tins {
     day.tins.has(tin)
-      and takes(tin, trip, Turn { at: point, way: pile.way })
+      and takes(shared, tin, trip, Turn { at: point, way: pile.way })
       and mark_read(tin, point, trip) is some(mark)
       and pile.marks.has(mark)
   })
@@ -127,15 +213,16 @@ spec fn is_pile_of(day: Day, point: Point, trip: Trip, pile: Pile) -> Bool {
     }
 }
 
-pub fn piles(day: Day, point: Point, trip: Trip) -> List<Pile> {
-  claim every pile in result { is_pile_of(day, point, trip, pile) }
+pub fn piles(day: Day, shared: Set<Batch>, point: Point, trip: Trip) -> List<Pile> {
+  proved require are_shared_batches(day, trip, shared)
+  claim every pile in result { is_pile_of(day, shared, point, trip, pile) }
   claim every j, pile in result {
     every i in 0..j { result[i].way != pile.way }
   }
 
   claim every tin in day.tins {
     every way: Way {
-      if takes(tin, trip, Turn { at: point, way }) {
+      if takes(shared, tin, trip, Turn { at: point, way }) {
         any pile in result { pile.tins.has(tin) }
       }
     }
@@ -150,16 +237,19 @@ pub fn piles(day: Day, point: Point, trip: Trip) -> List<Pile> {
 
   var piles = Map<Way, Pile>()
   for at, tin in day.tins {
-    invariant every way, pile in piles { pile.way == way and is_pile_of(day, point, trip, pile) }
+    invariant every way, pile in piles {
+      pile.way == way and is_pile_of(day, shared, point, trip, pile)
+    }
+
     invariant every done in day.tins[..at] {
       every way: Way {
-        if takes(done, trip, Turn { at: point, way }) {
+        if takes(shared, done, trip, Turn { at: point, way }) {
           any _, pile in piles { pile.tins.has(done) }
         }
       }
     }
 
-    turn = turns(tin, trip).first_where(turn => turn.at == point) else continue
+    turn = turns(shared, tin, trip).first_where(turn => turn.at == point) else continue
     mark = mark_read(tin, point, trip) else panic("a tin that travels has a lid")
     edit pile = piles.get_or_insert(turn.way, Pile { way: turn.way, marks: [], tins: [] })
     if not pile.marks.has(mark) { pile.marks.push(mark) }
@@ -173,22 +263,31 @@ pub fn piles(day: Day, point: Point, trip: Trip) -> List<Pile> {
       }
     }
   } by {
-    piles_share_no_mark(day, point, trip, one, other)
+    piles_share_no_mark(day, shared, point, trip, one, other)
   }
 
   piles.values()
 }
 
-proof fn piles_share_no_mark(day: Day, point: Point, trip: Trip, one: Pile, other: Pile) {
-  require is_pile_of(day, point, trip, one) and is_pile_of(day, point, trip, other)
+proof fn piles_share_no_mark(
+  day: Day,
+  shared: Set<Batch>,
+  point: Point,
+  trip: Trip,
+  one: Pile,
+  other: Pile,
+) {
+  require are_shared_batches(day, trip, shared)
+  require is_pile_of(day, shared, point, trip, one) and is_pile_of(day, shared, point, trip, other)
   require one.way != other.way
 
   claim every mark in one.marks { not other.marks.has(mark) }
 }
 
-spec fn belongs_to(book: Book, point: Point, station: StationId) -> Bool {
+spec fn belongs_to(book: Book, shared: Set<Batch>, point: Point, station: StationId) -> Bool {
   match point {
     :platform(at) | :yard(at) => at == station
+    :crates(batch) => batch.at == station and shared.has(batch)
     :street(round) => book.rounds.get(round)?.station == station
     :lobby(door) =>
       book.round_at(door) is some(round) and round.station == station and round.side is :office
@@ -196,13 +295,21 @@ spec fn belongs_to(book: Book, point: Point, station: StationId) -> Bool {
 }
 
 // The points at a station and on its rounds, in the order that a tin comes to them.
-pub fn points_from(book: Book, station: StationId) -> List<Point> {
-  claim every point: Point { result.has(point) == belongs_to(book, point, station) }
+pub fn points_from(book: Book, shared: Set<Batch>, station: StationId) -> List<Point> {
+  claim every point: Point {
+    result.has(point) == belongs_to(book, shared, point, station)
+  }
 
-  var points: List<Point> = [:platform(station), :yard(station)]
+  var points: List<Point> = [:platform(station)]
+  for batch in shared {
+    if batch.at == station { points.push(:crates(batch)) }
+  }
+
+  points.push(:yard(station))
   for id, round in book.rounds {
-    invariant every point in points { belongs_to(book, point, station) }
+    invariant every point in points { belongs_to(book, shared, point, station) }
     invariant points.has(:platform(station)) and points.has(:yard(station))
+    invariant every batch in shared { batch.at != station or points.has(:crates(batch)) }
     invariant every done, it in book.rounds {
       _rest.has(done) or it.station != station or points.has(:street(done))
     }
@@ -210,7 +317,7 @@ pub fn points_from(book: Book, station: StationId) -> List<Point> {
     invariant every door, it in book.doors {
       if it.round is some(done)
           and not _rest.has(done)
-          and belongs_to(book, :lobby(door), station) {
+          and belongs_to(book, shared, :lobby(door), station) {
         points.has(:lobby(door))
       }
     }

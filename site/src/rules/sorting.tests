@@ -2,7 +2,8 @@ import ./sample { sample_book }
 
 // Each pile's marks, and then whose tins are in it.
 fn sorted_at(point: Point, trip: Trip) -> List<Text> {
-  piles(Day(sample_book()), point, trip).map(pile => {
+  today = Day(sample_book())
+  piles(today, shared_batches(today, trip), point, trip).map(pile => {
     "{pile.marks.join("+")}: {pile.tins.map(tin => tin.customer.name).join(" ")}"
   })
 }

@@ -6,8 +6,9 @@ import ../parts/city_map { CityMap, Marker }
 import ../parts/sorting_table { SortingTable }
 import ../parts/trip_switch { TripSwitch }
 import ../rules/book { Book }
+import ../rules/day { Day }
 import ../rules/records { StationId, Trip }
-import ../rules/sorting
+import ../rules/sorting { Pile, Point }
 import ../state
 import ../words
 
@@ -63,10 +64,15 @@ view Stations(edit station: Int? = none, edit trip: Trip = :out) at "/stations" 
   }
 }
 
-view Sorts(station: StationId, trip: Trip) {
-  live sorts = sorting.points_from(state.book, station)
-    .map(point => (point, sorting.piles(state.day, point, trip)))
+fn sorts_at(day: Day, station: StationId, trip: Trip) -> List<(Point, List<Pile>)> {
+  shared = sorting.shared_batches(day, trip)
+  sorting.points_from(day.book, shared, station)
+    .map(point => (point, sorting.piles(day, shared, point, trip)))
     .filter(((_, piles)) => not piles.is_empty())
+}
+
+view Sorts(station: StationId, trip: Trip) {
+  live sorts = sorts_at(state.day, station, trip)
 
   for (point, piles) in @sorts key point {
     <SortingTable book={state.book} point={point} trip={trip} piles={piles}/>

@@ -28,7 +28,7 @@ view TinScreen(id: Int) at "/tins/{id}" in Layout {
       <button on.click={editor.open(:customer(tin.id))}>"Move or rename"</button>
     </header>
     if repaint.repaint_for(tin) is some(job) { <PaintNotice job={job}/> }
-    <Journey book={state.book} tin={tin}>
+    <Journey day={state.day} tin={tin}>
       <p><StatusBadge status={tin.status}/></p>
     </Journey>
   } else {

@@ -109,3 +109,31 @@ test "a tin whose home and office share a station needs no train" {
   expect tab.texts(css(".hands")) == ["0 handovers: Maruti"]
   expect tab.texts(css(".steps .action"))[1] == "It needs no train."
 }
+
+test "a journey shows the second sorting, and who really has the tin" {
+  tab = open_tin(sample.book_with_shared_town(), "Dev")
+  expect tab.texts(css(".hands")) == ["3 handovers: Ganpat → Vitthal → Raghu → Baban"]
+  expect tab.texts(css(".steps .mark")) == ["CG", "CG", "2", "CG", "2", "BH", "1"]
+  expect tab.texts(css(".steps strong"))[2..4]
+    == ["Dadar platform", "Dadar platform, pile for Church Gate"]
+  expect tab.texts(css(".steps .action"))[2..4] == [
+    "It's in the pile for Church Gate, which is sorted by round.",
+    "Raghu takes it on the Town.",
+  ]
+  tab.click(css(".steps button", showing: "Raghu takes it"))
+  expect tab.attribute(css(".marker"), "style") == "translate: 100px 400px;"
+  tab.click("Back")
+  expect tab.texts(css(".steps .mark")) == ["AN", "AN", "AN", "A", "3"]
+}
+
+test "a crate stays with its carrier through a station" {
+  var book = sample.book_with_raghu()
+  western = sample.train(book, "Western")
+  calls = book.trains[western].calls + [sample.station(book, "Church Gate")]
+  crew = sample.crew_of(book, ["Vitthal", "Raghu"], ["Vitthal"])
+  book.save_train(western, Train { name: "Western", calls, crew })
+  sample.give(edit book, "Western", "Raghu", ["Fort"])
+  tab = open_tin(book, "Dev")
+  expect tab.texts(css(".hands")) == ["2 handovers: Ganpat → Raghu → Baban"]
+  expect tab.texts(css(".steps .action"))[4] == "It stays with Raghu on the Western."
+}

@@ -56,7 +56,7 @@ view Following() {
 
   tin = @followed else return
 
-  <Journey key={tin.id} book={state.book} tin={tin}>
+  <Journey key={tin.id} day={state.day} tin={tin}>
     <h2><a href="/tins/{Int(tin.id)}">"{tin.customer.name}'s tin"</a></h2>
     <p>
       <button
