@@ -1,5 +1,8 @@
 import test_tabs { css }
-import ../helpers { open_sample, outlook, set_list }
+import ../helpers { open_book, open_sample, outlook, saved_book, set_list }
+import ../rules/day { Day }
+import ../rules/repaint
+import ../rules/sample
 
 with test_tabs
 
@@ -51,4 +54,25 @@ test "a round of offices is divided with its own alphabet, and a carrier for eac
   expect tab.texts(css(".card h2"))[1..3] == ["Marine Drive CG 3", "Nariman Point CG 1"]
   expect tab.texts(css(".card h2 + small"))[1..3]
     == ["Church Gate · Maruti out, Baban back", "Church Gate · Tukaram"]
+}
+
+test "both halves of a divided round stay with the carrier of its crate" {
+  var book = sample.book_with_raghu()
+  sample.list_for_train(edit book, "Town", ["Kisan", "Raghu"], ["Kisan"])
+  sample.give(edit book, "Town", "Raghu", ["Nariman Point"])
+  expect ["Kisan", "Raghu"].map(name => sample.load_of(book, name)) == ["1/4", "3/0"]
+  tab = open_book(book, "/rounds?of=offices")
+  tab.click("Divide Nariman Point")
+  for door in ["Express Towers", "Air India"] { tab.click(door) }
+  tab.type("Name of the new round", "Colaba")
+  set_list(tab, :out, ["Maruti", "Baban"])
+  tab.click("Divide")
+  expect tab.texts(css(".card h2, .card h2 + small"))[..2]
+    == ["Colaba CG 1", "Church Gate · Maruti (in charge), Baban"]
+
+  divided = saved_book(tab)
+  expect ["Kisan", "Raghu"].map(name => sample.load_of(divided, name)) == ["1/4", "3/0"]
+  expect sample.crates_of(divided, "Town", "Raghu") == ["Colaba", "Nariman Point"]
+  expect sample.crates_of(divided, "Western", "Raghu") == []
+  expect repaint.repaints(Day(divided)).map(job => job.now.code()) == ["AN-A-2/CG-3-AI-1"]
 }

@@ -353,6 +353,24 @@ test "giving out crates changes no code, no flag and no tin's trains" (
   expect itineraries(after) == itineraries(before)
 }
 
+test "a division hands no tin to another carrier on any train" (
+  steps: List<Step>,
+  n: u8,
+  picks: Picks,
+) {
+  before = after_steps(shared_book(), steps)
+  door = pick(before.doors, n) else panic("no step removes a door")
+  crew = Crew { out: roster(before, picks), back: roster(before, picks) }
+  division = Change.divide(before.doors[door].round else return, [door], "Half", crew)
+  after = Day(changed(before, division) catch _ { return })
+  for i, tin in Day(before).tins {
+    for trip in Trip.all {
+      was = tin.route(trip) else continue
+      if after.tins[i].route(trip) is some(now) { expect now.rides == was.rides }
+    }
+  }
+}
+
 test "marking someone away and back leaves everything as it was" (steps: List<Step>, n: u8) {
   before = after_steps(shared_book(), steps + [:away(n, false)])
   after = after_steps(before, [:away(n, true), :away(n, false)])

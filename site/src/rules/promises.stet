@@ -1,7 +1,7 @@
 // What the organizer can count on from each change. These are only for the claims on `changed`,
 // which is how the page makes every change.
 import ./book {
-  Book, DoorEntry, RoundEntry, is_fair_division, is_handed_over, is_remarked,
+  Book, DoorEntry, RoundEntry, is_fair_division, is_handed_over, is_remarked, keeps_crates,
   keeps_door_mark_if_free, keeps_number_if_free, keeps_round_mark_if_free, repaints_little,
 }
 import ./change { Change, Place }
@@ -127,7 +127,7 @@ pub spec fn is_made(before: Book, after: Book, change: Change) -> Bool {
       and after.customers.get(id) == Customer { ..was, is_paused }
     :away(id, is_away) => before.carriers.get(id) is some(was)
       and after.carriers.get(id) == Carrier { ..was, is_away }
-    :divide(id, leaving, name, crew) => is_handed_over(before, after, id, leaving, name, crew)
+    :divide(id, leaving, name, crew) => is_handed_over(before, after, id, leaving, name, crew) and keeps_crates(before, after, id)
     :alphabet(kind, alphabet, _) =>
       after.scheme.chosen.get(kind) == alphabet and is_remarked(before, after, kind)
     // If a lid is listed twice, it has the paint of one of its jobs.
@@ -240,6 +240,7 @@ pub spec fn leaves_the_rest(before: Book, after: Book, change: Change) -> Bool {
     and (every id, was in before.trains {
       after.trains.get(id) == was
         or (change is :train(some(it), _) | :remove_train(it) and it == id)
+        or (change is :divide(round, _, _, _) and keeps_crates(before, after, round))
     })
     and (every id, was in before.rounds {
       after.rounds.get(id) == was

@@ -118,6 +118,14 @@ pub fn give(edit book: Book, on: Str, to: Str, rounds: [Str]) {
   book.save_train(id, Train { ..book.trains[id], shares })
 }
 
+// The rounds whose crates someone has been given, out and then back.
+pub fn crates_of(book: Book, on: Str, name: Str) -> List<Text> {
+  Trip.all.flat_map(trip => {
+    given = book.trains[train(book, on)].shares.on(trip).filter((_, id) => id == carrier(book, name))
+    given.keys().map(id => book.rounds[id].name).sorted()
+  })
+}
+
 // Kisan is in charge of the Town train, and Raghu has a crate on it each way.
 pub fn book_with_shared_town() -> Book {
   var book = book_with_raghu()

@@ -37,6 +37,20 @@ pub spec fn is_handed_over(
   }
 }
 
+// On every train, the new round's crate is given just as the divided round's was. Nothing else about
+// a train changes.
+pub spec fn keeps_crates(before: Book, after: Book, id: RoundId) -> Bool {
+  every train, was in before.trains {
+    after.trains.get(train) is some(now)
+      and now.name == was.name and now.calls == was.calls and now.crew == was.crew
+      and every round, _ in after.rounds {
+        earlier = if before.rounds.has(round) { round } else { id }
+        now.shares.out.get(round) == was.shares.out.get(earlier)
+          and now.shares.back.get(round) == was.shares.back.get(earlier)
+      }
+  }
+}
+
 // Only round marks change, only on the divided round, and on at most half of that round's lids.
 pub spec fn repaints_little(before: Book, after: Book, id: RoundId) -> Bool {
   repainted = before.customers.keys().count(customer => after.lid(customer) != before.lid(customer))
@@ -59,6 +73,7 @@ pub spec fn repaints_little(before: Book, after: Book, id: RoundId) -> Bool {
 pub fn Book.divide_round(edit self, id: RoundId, leaving: [DoorId], name: Str, crew: Crew) {
   claim succeeds == is_fair_division(old self, id, leaving)
   claim if succeeds { is_handed_over(old self, self, id, leaving, name, crew) }
+  claim if succeeds { keeps_crates(old self, self, id) }
   claim repaints_little(old self, self, id)
   claim every other, was in old @rounds { other == id or @rounds.get(other) == was }
   claim if succeeds { @rounds.size == (old @rounds).size + 1 }
@@ -84,6 +99,7 @@ pub fn Book.divide_round(edit self, id: RoundId, leaving: [DoorId], name: Str, c
   named: Text = if are_fewer_going { name } else { @rounds[id].name }
   added = @split_off(id, fewer, named)
   @hand_over(if are_fewer_going { added } else { id }, name, crew)
+  @divide_crates(id, added)
   proof only_these_lids_change(old self, self, fewer)
 }
 
@@ -139,6 +155,21 @@ fn Book.hand_over(edit self, id: RoundId, name: Str, crew: Crew) {
   claim every door: DoorId { @half(door) == (old self).half(door) }
 
   @rounds[id] = Round { ..@rounds[id], name, crew }
+}
+
+fn Book.divide_crates(edit self, id: RoundId, added: RoundId) {
+  for train, was in copy @trains {
+    shares = Shares { out: given_alike(was.shares.out, id, added), back: given_alike(was.shares.back, id, added) }
+    @trains[train] = Train { ..was, shares }
+  }
+}
+
+fn given_alike(given: Map<RoundId, CarrierId>, id: RoundId, added: RoundId) -> Map<RoundId, CarrierId> {
+  claim every round: RoundId { result.get(round) == given.get(if round == added { id } else { round }) }
+
+  var both = given.filter((round, _) => round != added)
+  if given.get(id) is some(carrier) { both[added] = carrier }
+  both
 }
 
 pub fn Book.doors_on(self, round: RoundId) -> List<DoorId> {
