@@ -4,6 +4,7 @@ import ../rules/records { Crew, Shares, StationId, Train, TrainId }
 import ../state
 import ../words
 import ./change_form { ChangeForm, Removal, propose }
+import ./crate_fields { CrateFields }
 import ./crew_fields { CrewFields }
 import ./entry { read_name }
 
@@ -40,6 +41,7 @@ pub view TrainForm(id: TrainId?) {
     <label>"Name" <input autocomplete="off" value={edit @name}/></label>
     <CallsField calls={edit @calls} chosen={edit @next_call}/>
     <CrewFields crew={edit @crew}/>
+    <CrateFields id={id} calls={@all_calls} crew={@crew} shares={edit @shares}/>
   </ChangeForm>
 }
 

@@ -27,3 +27,11 @@ pub fn Book.holder(self, train: Train, trip: Trip, round: RoundId) -> CarrierId?
   if train.shares.on(trip).get(round) is some(carrier) and @is_at_work(carrier) { return carrier }
   @in_charge(train.crew, trip)
 }
+
+// The shares without any round that has gone, or any carrier who has left or is off the crew.
+pub fn Book.remaining_shares(self, shares: Shares, crew: Crew) -> Shares {
+  Shares {
+    out: shares.out.filter((round, _) => @rounds.has(round)),
+    back: shares.back.filter((round, _) => @rounds.has(round)),
+  }.among(@remaining(crew))
+}

@@ -1,0 +1,126 @@
+import test_tabs { BrowserTab, css, open_tab }
+import ../helpers { enlist, open_book, outlook, saved_book, take_off }
+import ../rules/book { Book }
+import ../rules/sample { book_with_raghu, book_with_shared_town, crates_of, load_of }
+
+with test_tabs
+
+fn open_train(book: Book, name: Str) -> BrowserTab {
+  tab = open_book(book, "/rounds?of=trains")
+  tab.click("Edit {name}")
+  tab
+}
+
+fn shown(tab: BrowserTab, trip: Trip) -> List<Text> {
+  tab.texts(css(".crates-{trip.name} .contents"))
+}
+
+fn saved_loads(tab: BrowserTab, names: [Str]) -> List<Text> {
+  book = saved_book(tab)
+  names.map(name => load_of(book, name))
+}
+
+test "a train's crates are listed with their marks and tins, and are given out with no paint" {
+  tab = open_train(book_with_raghu(), "Town")
+  expect shown(tab, :out) == ["CG 2 Fort 1 tin", "CG 1 Nariman Point 3 tins"]
+  expect shown(tab, :back) == ["KU A Nehru Nagar 1 tin", "AN A Versova 3 tins"]
+  enlist(tab, :out, "Raghu")
+  expect tab.texts(css(".crates-out .crate:last-child option"))
+    == ["Whoever's in charge", "Kisan", "Raghu"]
+  tab.type("Crate out for Fort", "Raghu")
+  tab.type("Crate back for Nehru Nagar", "Raghu")
+  expect outlook(tab) == ["No codes change."]
+  tab.click("Save")
+  expect saved_book(tab) == book_with_shared_town() and tab.count(css("nav .badge")) == 0
+
+  tab.reload()
+  tab.click("Edit Town")
+  tab.type("Name", "City")
+  tab.click("Save")
+  expect saved_loads(tab, ["Kisan", "Raghu"]) == ["3/3", "1/1"]
+}
+
+test "taking someone off the list takes back his crates" {
+  tab = open_train(book_with_raghu(), "Western")
+  tab.click("Same carriers coming back")
+  enlist(tab, :out, "Raghu")
+  for round in ["Fort", "Shivaji Park"] { tab.type("Crate out for {round}", "Raghu") }
+  tab.click("Save")
+  expect saved_loads(tab, ["Vitthal", "Raghu"]) == ["2/4", "2/0"]
+  tab.click("Edit Western")
+  take_off(tab, :out, "Raghu")
+  tab.click("Save")
+  tab.click("Edit Western")
+  enlist(tab, :out, "Raghu")
+  tab.click("Save")
+  expect saved_loads(tab, ["Vitthal", "Raghu"]) == ["4/4", "0/0"]
+}
+
+test "someone who's taken off one list keeps his crates on the other" {
+  tab = open_train(book_with_shared_town(), "Town")
+  take_off(tab, :back, "Raghu")
+  tab.click("Save")
+  expect crates_of(saved_book(tab), "Town", "Raghu") == ["Fort"]
+}
+
+test "an empty crate is shown while it's given, and can be taken back" {
+  var book = book_with_shared_town()
+  book.set_paused(sample.customer(book, "Dev"), true)
+  tab = open_train(book, "Town")
+  tab.type("Crate out for Fort", "Whoever's in charge")
+  expect shown(tab, :out) == ["CG 2 Fort 0 tins", "CG 1 Nariman Point 3 tins"]
+  tab.click("Save")
+  expect crates_of(saved_book(tab), "Town", "Raghu") == ["Nehru Nagar"]
+  tab.click("Edit Town")
+  expect shown(tab, :out) == ["CG 1 Nariman Point 3 tins"]
+}
+
+test "the crates follow the form's calls and lists, and the preview follows the crates" {
+  tab = open_book(book_with_raghu(), "/rounds?of=trains")
+  tab.click("Add a train")
+  tab.type("Name", "Fast")
+  tab.type("Next call", "Andheri")
+  tab.click("Add call")
+  tab.type("Next call", "Church Gate")
+  expect tab.is_visible("No tins would ride this train in the morning.")
+  for name in ["Raghu", "Sopan"] { enlist(tab, :out, name) }
+  expect shown(tab, :out) == ["CG 2 Fort 1 tin", "CG 1 Nariman Point 2 tins"]
+  tab.click("Cancel")
+
+  tab.click("Edit Western")
+  enlist(tab, :out, "Sopan")
+  tab.type("Crate back for Versova", "Sopan")
+  expect outlook(tab) == ["No codes change.", "Sopan would have 5 tins, and can take 4."]
+}
+
+test "a form doesn't take back a crate that another tab has given, or kept in a division" {
+  for path in ["/rounds?of=trains", "/rounds?of=offices"] {
+    var book = book_with_shared_town()
+    sample.give(edit book, "Town", "Raghu", ["Nariman Point"])
+    first = open_train(book, "Town")
+    second = open_tab(path)
+    if path.ends_with("trains") {
+      second.click("Edit Town")
+      second.type("Crate back for Versova", "Raghu")
+    } else {
+      second.click("Divide Nariman Point")
+    }
+
+    second.click(css("dialog .primary"))
+    first.click("Save")
+    expect outlook(first)[0].starts_with("Another tab has changed this")
+    expect crates_of(saved_book(first), "Town", "Raghu").size == 4
+    for tab in [first, second] { tab.close() }
+  }
+}
+
+test "a carrier who's removed in another tab leaves no crate in an open form" {
+  first = open_train(book_with_shared_town(), "Town")
+  second = open_tab("/carriers")
+  second.click("Raghu")
+  second.click("Remove")
+  expect first.value("Crate out for Fort") == ""
+  first.click("Save")
+  book = saved_book(first)
+  expect book.trains[sample.train(book, "Town")].shares == Shares {}
+}
