@@ -133,6 +133,10 @@ pub fn station_names(book: Book) -> List<(StationId, Text)> {
   alphabetical(book.stations.map((id, station) => (id, station.name)))
 }
 
+pub fn round_names(book: Book) -> List<(RoundId, Text)> {
+  alphabetical(book.rounds.map((id, round) => (id, round.name)))
+}
+
 pub fn describe_alphabet(alphabet: Alphabet) -> Text {
   match alphabet {
     :initials => "Initials of the name"

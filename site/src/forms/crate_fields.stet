@@ -26,6 +26,16 @@ pub view CrateFields(id: TrainId?, calls: List<StationId>, crew: Crew, edit shar
     @shares = @remaining
   }
 
+  fn suggest() {
+    planned = copy (@draft else return)
+    rounds = words.round_names(state.book).map(it => it.0)
+    for trip in Trip.all {
+      for round, carrier in crates.deal(planned.day, planned.train, trip, rounds) {
+        @shares.on(trip)[round] = carrier
+      }
+    }
+  }
+
   for trip in Trip.all {
     <TripCrates
       trip={trip}
@@ -41,6 +51,10 @@ pub view CrateFields(id: TrainId?, calls: List<StationId>, crew: Crew, edit shar
       }
     />
   }
+  <div class="row">
+    <button type="button" disabled={@draft is none} on.click={suggest()}>"Suggest shares"</button>
+    <small class="muted">"You can alter them before you save."</small>
+  </div>
 }
 
 view TripCrates(
@@ -52,11 +66,8 @@ view TripCrates(
 ) {
   // An empty crate keeps its row after it's taken back, so that it can be given again.
   var given_at_first = given.keys()
-  live rounds = words.alphabetical(
-    state.book.rounds
-      .filter((id, _) => sizes.has(id) or given.has(id) or @given_at_first.has(id))
-      .map((id, round) => (id, round.name))
-  )
+  live rounds = words.round_names(state.book)
+    .filter(((id, _)) => sizes.has(id) or given.has(id) or @given_at_first.has(id))
 
   <fieldset class="crates-{trip.name}">
     <legend>"Crates {trip.name}"</legend>

@@ -1,6 +1,8 @@
 import test_tabs { BrowserTab, css, open_tab }
-import ../helpers { enlist, open_book, outlook, saved_book, take_off }
+import ../helpers { enlist, open_book, outlook, saved_book, set_list, take_off }
 import ../rules/book { Book }
+import ../rules/example { example_book }
+import ../rules/records { Carrier, Limit }
 import ../rules/sample { book_with_raghu, book_with_shared_town, crates_of, load_of }
 
 with test_tabs
@@ -123,4 +125,73 @@ test "a carrier who's removed in another tab leaves no crate in an open form" {
   first.click("Save")
   book = saved_book(first)
   expect book.trains[sample.train(book, "Town")].shares == Shares {}
+}
+
+test "a suggestion counts a tin once, so a carrier gets the tins that he already handles" {
+  var book = book_with_raghu()
+  book.set_paused(sample.customer(book, "Farid"), false)
+  tab = open_train(book, "Town")
+  set_list(tab, :out, ["Tukaram", "Raghu"])
+  tab.click("Suggest shares")
+  expect saved_book(tab) == book
+  tab.click("Save")
+  expect crates_of(saved_book(tab), "Town", "Tukaram") == ["Nariman Point", "Versova"]
+  expect crates_of(saved_book(tab), "Town", "Raghu") == ["Fort", "Nehru Nagar"]
+  expect saved_loads(tab, ["Tukaram", "Raghu"]) == ["3/4", "2/2"]
+}
+
+// The example's Western slow, shared with Raghu as is suggested for this limit of Vitthal's.
+fn suggest_for_western(limit: Limit) -> BrowserTab {
+  var book = example_book()
+  book.save_carrier(sample.carrier(book, "Vitthal Sawant"), Carrier {
+    name: "Vitthal Sawant",
+    limit,
+  })
+
+  tab = open_train(book, "Western slow")
+  enlist(tab, :out, "Raghu Thorat")
+  tab.click("Suggest shares")
+  tab
+}
+
+test "a suggestion keeps both carriers within their limits" {
+  tab = suggest_for_western(30)
+  expect outlook(tab) == ["No codes change."]
+  tab.click("Save")
+  expect crates_of(saved_book(tab), "Western slow", "Raghu Thorat")
+    == ["Kalanagar", "Mill Lands", "Aarey Road", "Marol"]
+  expect saved_loads(tab, ["Vitthal Sawant", "Raghu Thorat"]) == ["27/27", "12/12"]
+}
+
+test "a suggestion that can't fit is warned of, and can be saved" {
+  tab = suggest_for_western(20)
+  expect outlook(tab) == ["No codes change.", "Raghu Thorat would have 15 tins, and can take 12."]
+  tab.click("Save")
+  expect crates_of(saved_book(tab), "Western slow", "Raghu Thorat")
+    == ["Kalanagar", "Marine Lines", "Aarey Road", "Eksar Road"]
+  expect saved_loads(tab, ["Vitthal Sawant", "Raghu Thorat"]) == ["26/24", "13/15"]
+}
+
+test "a suggestion leaves an empty crate given, passes over who's away, and can be altered" {
+  var book = book_with_shared_town()
+  book.set_paused(sample.customer(book, "Dev"), true)
+  sample.send_away(edit book, ["Raghu"])
+  tab = open_train(book, "Town")
+  tab.click("Suggest shares")
+  tab.type("Crate back for Versova", "Raghu (away)")
+  tab.click("Save")
+  expect crates_of(saved_book(tab), "Town", "Raghu") == ["Fort", "Versova"]
+  expect crates_of(saved_book(tab), "Town", "Kisan") == ["Nariman Point", "Nehru Nagar"]
+}
+
+test "crates of one size are dealt in alphabetical order, whatever their capitals" {
+  var book = book_with_raghu()
+  book.set_paused(sample.customer(book, "Asha"), true)
+  book.save_carrier(sample.carrier(book, "Vitthal"), Carrier { name: "Vitthal", limit: 1 })
+  sample.list_for_train(edit book, "Western", ["Vitthal", "Raghu"], ["Vitthal"])
+  tab = open_book(book, "/rounds?of=offices")
+  tab.click("Edit Shivaji Park")
+  tab.type("Name", "dadar")
+  for step in ["Save", "Trains", "Edit Western", "Suggest shares", "Save"] { tab.click(step) }
+  expect crates_of(saved_book(tab), "Western", "Raghu") == ["Fort", "Nariman Point"]
 }

@@ -1,6 +1,6 @@
 // On a train, the tins that are bound for one round are a crate.
 import ./day { Day, Tin }
-import ./records { RoundId, TrainId, Trip }
+import ./records { CarrierId, RoundId, TrainId, Trip }
 
 // The round whose crate the tin is in, if it rides this train today.
 pub fn crate_of(tin: Tin, train: TrainId, trip: Trip) -> RoundId? {
@@ -18,4 +18,41 @@ pub fn sizes(day: Day, train: TrainId, trip: Trip) -> Map<RoundId, Int> {
   var counts = Map<RoundId, Int>()
   for tin in day.tins { counts.increment(crate_of(tin, train, trip) else continue) }
   counts
+}
+
+// Whether the carrier has the tin on this trip anyway, whoever has it on the train.
+fn has_anyway(carrier: CarrierId, tin: Tin, train: TrainId, trip: Trip) -> Bool {
+  route = tin.route(trip) else return false
+  route.pickup == carrier
+    or route.drop == carrier
+    or route.rides.any(ride => ride.carrier == carrier and ride.hop.train != train)
+}
+
+// Deals out the crates that have tins, the largest first. `rounds` is in the order that settles ties.
+// Each goes to the first at work who'd be within his limit, or else to whoever would be least over.
+pub fn deal(day: Day, train: TrainId, trip: Trip, rounds: [RoundId]) -> Map<RoundId, CarrierId> {
+  claim every round, carrier in result {
+    day.book.trains[train].crew.on(trip).has(carrier)
+      and day.book.is_at_work(carrier)
+      and any tin in day.tins { crate_of(tin, train, trip) == round }
+  }
+
+  at_work = day.book.trains[train].crew.on(trip).filter(id => day.book.is_at_work(id))
+  counts = sizes(day, train, trip)
+  var loads = Map.of(at_work, id => (id, day.tins.count(tin => has_anyway(id, tin, train, trip))))
+  var dealt = Map<RoundId, CarrierId>()
+  for round in rounds.filter(id => counts.has(id)).sorted_by(id => -counts[id]) {
+    with_crate = Map.of(at_work, id => (id, loads[id] + added_by(day, train, trip, round, id)))
+    taker = at_work.min_by(id => max(with_crate[id] - day.book.carriers[id].limit, 0))
+      else panic("a train that has tins has someone at work")
+    loads[taker] = with_crate[taker]
+    dealt[round] = taker
+  }
+
+  dealt
+}
+
+// How many tins a crate would add to a carrier's load.
+fn added_by(day: Day, train: TrainId, trip: Trip, round: RoundId, carrier: CarrierId) -> Int {
+  day.tins.count(tin => crate_of(tin, train, trip) == round and not has_anyway(carrier, tin, train, trip))
 }
