@@ -71,6 +71,12 @@ pub fn round_at_station(book: Book, id: RoundId) -> Text {
   "{station_name(book, round.station)}: {round.name}"
 }
 
+// The station's mark and the round's, as in CG-2.
+pub fn crate_marks(book: Book, id: RoundId) -> Text {
+  round = book.rounds.get(id) else return ""
+  left_to_right("{book.stations[round.station].mark}-{round.mark}")
+}
+
 pub fn alphabetical<K: Copy + Owned>(take named: List<(K, Text)>) -> List<(K, Text)> {
   locale.sort_by(edit named, it => it.1)
   named

@@ -4,11 +4,24 @@ import extra/data_table { DataTable }
 import ../forms/editor
 import ../layout { Layout }
 import ../rules/book { Book }
+import ../rules/duties { Duty, Role }
 import ../rules/loads { Load }
-import ../rules/records { CarrierId, Crew }
+import ../rules/records { CarrierId, Crew, Shares, Trip }
 import ../state
+import ../words
 
-data Row { id: Int, name: Text, work: Text, out: Int, back: Int, limit: Int, is_away: Bool }
+data Row {
+  id: Int,
+  name: Text,
+  work: Text,
+  covering: Text,
+  reserve: Text,
+  out: Int,
+  back: Int,
+  limit: Int,
+  is_away: Bool,
+}
+
 pub Row is fields.Fields
 
 fn row_of(book: Book, load: Load) -> Row {
@@ -16,7 +29,9 @@ fn row_of(book: Book, load: Load) -> Row {
   Row {
     id: Int(load.carrier),
     name: carrier.name,
-    work: work_of(book, load.carrier).join(", "),
+    work: work_of(book, load.carrier, :own),
+    covering: work_of(book, load.carrier, :covering),
+    reserve: work_of(book, load.carrier, :reserve),
     out: load.out,
     back: load.back,
     limit: load.limit,
@@ -24,18 +39,24 @@ fn row_of(book: Book, load: Load) -> Row {
   }
 }
 
-fn work_of(book: Book, id: CarrierId) -> List<Text> {
-  book.rounds.filter_map((_, round) => duty(round.name, round.crew, id))
-    + book.trains.filter_map((_, train) => duty(train.name, train.crew, id))
+fn work_of(book: Book, id: CarrierId, role: Role) -> Text {
+  rounds = book.rounds.filter_map((_, it) => work_on(book, it.name, it.crew, Shares {}, id, role))
+  trains = book.trains.filter_map((_, it) => work_on(book, it.name, it.crew, it.shares, id, role))
+  (rounds + trains).join(", ")
 }
 
-fn duty(name: Str, crew: Crew, id: CarrierId) -> Text? {
-  match (crew.out.has(id), crew.back.has(id)) {
-    (true, true) => "{name}"
-    (true, false) => "{name} (out)"
-    (false, true) => "{name} (back)"
-    (false, false) => none
-  }
+// This is "Town" for both trips, or else something like "Town (out)" or "Town (CG-2 out, KU-A
+// back)".
+fn work_on(book: Book, name: Str, crew: Crew, shares: Shares, id: CarrierId, role: Role) -> Text? {
+  found = Trip.all.filter_map(trip => (trip, try duties.duty(book, crew, shares, trip, id, role)))
+  if found.is_empty() { return none }
+  if found is [(_, :lead), (_, :lead)] { return "{name}" }
+  "{name} ({found.map(((trip, duty)) => describe_duty(book, trip, duty)).join(", ")})"
+}
+
+fn describe_duty(book: Book, trip: Trip, duty: Duty) -> Text {
+  :crates(rounds) = duty else return "{trip.name}"
+  "{rounds.map(round => words.crate_marks(book, round)).sorted().join(" ")} {trip.name}"
 }
 
 view Carriers() at "/carriers" in Layout {
@@ -64,7 +85,7 @@ view Carriers() at "/carriers" in Layout {
       id = CarrierId(row.id)
       match field {
         "name" => <button class="link" on.click={editor.open(:carrier(id))}>{row.name}</button>
-        "work" => if row.work.is_empty() { <span class="muted">"Free"</span> } else { {row.work} }
+        "work" => <Work row={row}/>
         "out" => <Gauge tins={row.out} limit={row.limit}/>
         "back" => <Gauge tins={row.back} limit={row.limit}/>
         else => <input
@@ -77,6 +98,19 @@ view Carriers() at "/carriers" in Layout {
       }
     }
   </DataTable>
+}
+
+view Work(row: Row) {
+  <div class="work">
+    if not row.work.is_empty() { <div>{row.work}</div> }
+    if not row.covering.is_empty() {
+      <div><span class="badge warning">"Covering"</span>" {row.covering}"</div>
+    }
+    if not row.reserve.is_empty() { <div class="muted">"In reserve: {row.reserve}"</div> }
+    if [row.work, row.covering, row.reserve].all(it => it.is_empty()) {
+      <div class="muted">"Free"</div>
+    }
+  </div>
 }
 
 view Gauge(tins: Int, limit: Int) {

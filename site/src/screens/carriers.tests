@@ -75,3 +75,38 @@ test "a carrier who leaves is on no round, and their tins are flagged" {
   tab.visit("/rounds?of=offices")
   expect tab.texts(css(".card .danger")) == ["Church Gate · Nobody"]
 }
+
+fn work(tab: BrowserTab, name: Str) -> List<Text> {
+  tab.texts(css("tr:has([aria-label='{name} is away']) .work div"))
+}
+
+test "someone in reserve covers a round while its carrier is away" {
+  var book = sample.book_with_raghu()
+  sample.list_for_round(edit book, "Versova", ["Ganpat", "Raghu"], ["Ganpat", "Raghu"])
+  sample.list_for_round(edit book, "Fort", ["Baban"], ["Baban", "Ganpat", "Raghu"])
+  tab = open_book(book, "/carriers")
+  expect work(tab, "Raghu") == ["In reserve: Versova, Fort (back)"]
+  tab.click("Ganpat is away")
+  expect work(tab, "Raghu") == ["Covering Versova", "In reserve: Fort (back)"]
+  expect work(tab, "Ganpat") == ["Versova", "In reserve: Fort (back)"]
+  expect column(tab, 3)[4] == "4 of 4" and column(tab, 4)[4] == "4 of 4"
+
+  tab.click("Ganpat")
+  tab.click("Remove")
+  expect work(tab, "Raghu") == ["Versova", "In reserve: Fort (back)"]
+}
+
+test "a carrier's own crates are told from those that he's covering" {
+  tab = open_book(sample.book_with_shared_town(), "/carriers")
+  expect work(tab, "Kisan") == ["Town"] and work(tab, "Raghu") == ["Town (CG-2 out, KU-A back)"]
+  tab.click("Raghu is away")
+  expect work(tab, "Kisan") == ["Town", "Covering Town (CG-2 out, KU-A back)"]
+  for name in ["Raghu", "Kisan"] { tab.click("{name} is away") }
+  expect work(tab, "Kisan") == ["Town"]
+  expect work(tab, "Raghu") == ["Town (CG-2 out, KU-A back)", "Covering Town"]
+
+  tab.click("Kisan is away")
+  tab.click("Raghu")
+  tab.click("Remove")
+  expect work(tab, "Kisan") == ["Town"]
+}
