@@ -51,6 +51,19 @@ pub fn explain_gap(book: Book, trip: Trip, gap: Gap) -> Text {
   }
 }
 
+// Why a train isn't running.
+pub fn explain_stop(book: Book, trip: Trip, id: TrainId) -> Text {
+  train = book.trains.get(id) else return ""
+  away = book.remaining(train.crew).on(trip).map(carrier => carrier_name(book, carrier))
+  reason = match away {
+    [] => "Its list is empty."
+    [name] => "{name} is away."
+    else => "{away[..away.size - 1].join(", ")} and {away[away.size - 1]} are away."
+  }
+
+  "Nobody is working the {train.name} in the {time_of(trip)}. {reason}"
+}
+
 pub fn explain_refusal(refusal: Refusal) -> Text {
   match refusal {
     :gone => "Something that this needs has been removed from the book."

@@ -42,6 +42,11 @@ pub fn running_hops(book: Book, trip: Trip) -> List<Hop> {
   hops
 }
 
+// The hops that there would be if every train ran.
+pub fn all_hops(book: Book, trip: Trip) -> List<Hop> {
+  book.trains.keys().flat_map(id => hops_of(id, book.trains[id], trip))
+}
+
 fn hops_of(id: TrainId, train: Train, trip: Trip) -> List<Hop> {
   claim every hop: Hop {
     result.has(hop)

@@ -2,22 +2,12 @@
 import icons { Icon }
 import ../forms/editor { Editor }
 import ../rules/book { Book, LookAlikes, MixUp }
-import ../rules/day { Day }
+import ../rules/holdups { Holdups }
 import ../rules/loads { Load }
-import ../rules/records { CarrierId, RoundId, Trip }
+import ../rules/records { CarrierId, RoundId, TrainId, Trip }
 import ../rules/route { Gap }
 import ../state
 import ../words
-
-// Tins that are held up by the same gap are one matter.
-fn holdups(day: Day) -> Map<(Trip, Gap), Int> {
-  var counts = Map<(Trip, Gap), Int>()
-  for tin in day.tins {
-    if tin.status is :flagged(trip, gap) { counts.increment((trip, gap)) }
-  }
-
-  counts
-}
 
 // The round with the most lids, of those that the carrier is in charge of and that can be divided.
 fn round_to_divide(book: Book, carrier: CarrierId) -> RoundId? {
@@ -31,13 +21,15 @@ fn round_to_divide(book: Book, carrier: CarrierId) -> RoundId? {
 const holdups_shown = 6
 
 pub view Attention() {
-  live gaps = holdups(state.day).into_list()
+  live held_up = Holdups(state.day)
+  live gaps = @held_up.gaps.map((cause, count) => (cause, count))
   live overloaded = state.loads.filter(load => load.is_over())
   live look_alikes = state.book.look_alikes()
   live mix_up = state.book.mix_ups().first()
   live unlisted = @gaps[min(@gaps.size, holdups_shown)..].sum(it => it.1)
 
   <ul class="matters" aria-label="Needs attention" tabindex="-1">
+    for cause, count in @held_up.trains { <Stopped trip={cause.0} train={cause.1} count={count}/> }
     for (cause, count) in @gaps[..min(@gaps.size, holdups_shown)] key cause {
       <Holdup trip={cause.0} gap={cause.1} count={count}/>
     }
@@ -59,6 +51,7 @@ pub view Attention() {
       </li>
     }
     if @gaps.is_empty()
+        and @held_up.trains.is_empty()
         and @mix_up is none
         and @look_alikes is none
         and @overloaded.is_empty()
@@ -71,6 +64,16 @@ pub view Attention() {
       </li>
     }
   </ul>
+}
+
+view Stopped(trip: Trip, train: TrainId, count: Int) {
+  <li class="urgent">
+    <Icon name={icons.flag}/>
+    <p>
+      "{count.with_noun("tin is", "tins are")} flagged. {words.explain_stop(state.book, trip, train)}"
+    </p>
+    <Mend opens={:train(train)}>"Find a carrier"</Mend>
+  </li>
 }
 
 view Holdup(trip: Trip, gap: Gap, count: Int) {

@@ -1,6 +1,8 @@
 import json
 import test_tabs { BrowserTab, css, open_tab }
-import ../helpers { open_book, open_sample, outlook, set_list }
+import ../helpers {
+  enlist, example_before_crews, open_book, open_sample, outlook, saved_book, set_list,
+}
 import ../rules/book { Book, CustomerEntry, DoorEntry, RoundEntry }
 import ../rules/records { Crew, Train }
 import ../rules/sample { carrier, sample_book }
@@ -165,4 +167,56 @@ test "look-alike marks in a saved book are a matter, until one of them is change
     tab.click("See the lids")
     expect tab.texts(css(".strokes b"))[0] == "Z"
   }
+}
+
+test "a train with nobody at work is one matter, and is mended from its card" {
+  tab = open_sample("/")
+  tab.store(:local, "code-book", example_before_crews)
+  tab.visit("/carriers")
+  tab.click("Dnyaneshwar Kanse is away")
+  tab.click("Today")
+  expect tab.texts(css(".urgent p")) == [
+    "33 tins are flagged. Nobody is working the Churchgate local in the morning. Dnyaneshwar Kanse is away.",
+    "1 tin is flagged. No round calls at Juhu Tara Court.",
+  ]
+  tab.click("Find a carrier")
+  enlist(tab, :out, "Raghu Thorat")
+  tab.click("Save")
+  expect sample.flagged(saved_book(tab)) == ["Devika Sen"]
+  expect sample.load_of(saved_book(tab), "Raghu Thorat") == "33/33"
+}
+
+test "a tin counts against the first train on its way that has nobody at work" {
+  var book = sample_book()
+  sample.send_away(edit book, ["Vitthal", "Kisan"])
+  tab = open_book(book, "/")
+  expect tab.texts(css(".matters li p")) == [
+    "4 tins are flagged. Nobody is working the Western in the morning. Vitthal is away.",
+    "1 tin is flagged. Nobody is working the Town in the morning. Kisan is away.",
+  ]
+}
+
+test "coming back, the first train is the one nearest the office" {
+  var book = sample.book_with_raghu()
+  sample.list_for_train(edit book, "Western", ["Vitthal"], [])
+  sample.list_for_train(edit book, "Town", ["Tukaram"], ["Kisan", "Raghu"])
+  sample.send_away(edit book, ["Kisan", "Raghu"])
+  expect matters(open_book(book, "/")) == [
+    "4 tins are flagged. Nobody is working the Town in the afternoon. Kisan and Raghu are away.",
+    "1 tin is flagged. Nobody is working the Western in the afternoon. Its list is empty.",
+  ]
+}
+
+test "the train that's blamed is on the quickest way, and none is if there's no way" {
+  var book = sample_book()
+  calls = ["Andheri", "Church Gate"].map(name => sample.station(book, name))
+  book.save_train(none, Train { name: "Fast", calls, crew: Crew {} })
+  expect matters(open_book(book, "/"))[0].starts_with("Every active tin has its way")
+
+  book.remove_train(sample.train(book, "Central"))
+  sample.send_away(edit book, ["Kisan"])
+  expect matters(open_book(book, "/")) == [
+    "3 tins are flagged. Nobody is working the Fast in the morning. Its list is empty.",
+    "1 tin is flagged. No trains lead from Kurla to Church Gate in the morning.",
+  ]
 }

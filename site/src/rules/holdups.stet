@@ -1,0 +1,40 @@
+// Why tins are flagged. Those that are held up by the same thing are one matter.
+import ./book { Book }
+import ./day { Day }
+import ./railway { Ways }
+import ./records { StationId, TrainId, Trip }
+import ./route { Gap }
+
+// The number of flagged tins for each train that has nobody at work, and for each other gap.
+pub data Holdups { trains: Map<(Trip, TrainId), Int> = Map(), gaps: Map<(Trip, Gap), Int> = Map() }
+
+pub fn Holdups.new(day: Day) -> Holdups {
+  // No flagged tin is left out or counted twice, and no train that runs is blamed.
+  claim result.trains.values().sum() + result.gaps.values().sum()
+    == day.tins.count(tin => tin.status is :flagged(_, _))
+  claim every blamed, _ in result.trains { is_stopped(day.book, blamed.0, blamed.1) }
+
+  var holdups = Holdups {}, known = Map<(Trip, StationId), Ways>()
+  for tin in day.tins {
+    :flagged(trip, gap) = tin.status else continue
+    if first_stopped(day.book, trip, gap, edit known) is some(train) {
+      holdups.trains.increment((trip, train))
+    } else {
+      holdups.gaps.increment((trip, gap))
+    }
+  }
+
+  holdups
+}
+
+fn is_stopped(book: Book, trip: Trip, id: TrainId) -> Bool {
+  book.trains.get(id) is some(train) and book.in_charge(train.crew, trip) is none
+}
+
+// The first train with nobody at work, on the way that a tin would take if they all ran. `known`
+// keeps those ways, since many tins share them.
+fn first_stopped(book: Book, trip: Trip, gap: Gap, edit known: Map<(Trip, StationId), Ways>) -> TrainId? {
+  :no_train(from, to) = gap else return none
+  ways = known.get_or_insert_by((trip, to), () => railway.ways_to(to, railway.all_hops(book, trip)))
+  (try ways.paths.get(from)).first_where(hop => is_stopped(book, trip, hop.train))?.train
+}
