@@ -20,6 +20,21 @@ pub fn sizes(day: Day, train: TrainId, trip: Trip) -> Map<RoundId, Int> {
   counts
 }
 
+// The train where a carrier has most tins on one trip, if he has any.
+pub fn busiest_train(day: Day, carrier: CarrierId) -> TrainId? {
+  counts = day.book.trains.map((id, _) => {
+    (id, max(tins_held(day, id, :out, carrier), tins_held(day, id, :back, carrier)))
+  })
+
+  counts.filter(it => it.1 > 0).max_by(it => it.1)?.0
+}
+
+fn tins_held(day: Day, train: TrainId, trip: Trip, carrier: CarrierId) -> Int {
+  day.tins.count(tin => {
+    tin.route(trip) is some(route) and route.rides.any(ride => ride.carrier == carrier and ride.hop.train == train)
+  })
+}
+
 // Whether the carrier has the tin on this trip anyway, whoever has it on the train.
 fn has_anyway(carrier: CarrierId, tin: Tin, train: TrainId, trip: Trip) -> Bool {
   route = tin.route(trip) else return false

@@ -14,6 +14,7 @@ li {
 
 li > :global(svg) { flex: none; color: var(--tone) }
 p { flex: 1; margin: 0 }
+.ways { display: grid; gap: .25rem }
 .small:not(:hover) { background: var(--card) }
 
 .urgent { --tone: var(--red-paint) }

@@ -2,6 +2,7 @@
 import icons { Icon }
 import ../forms/editor { Editor }
 import ../rules/book { Book, LookAlikes, MixUp }
+import ../rules/crates
 import ../rules/holdups { Holdups }
 import ../rules/loads { Load }
 import ../rules/records { CarrierId, RoundId, TrainId, Trip }
@@ -134,11 +135,16 @@ view Overload(load: Load) {
     <p>
       "{words.carrier_name(state.book, load.carrier)} has {load.heaviest()} tins, and can take {load.limit}."
     </p>
-    if round_to_divide(state.book, load.carrier) is some(round) {
-      <Mend opens={:divide(round)}>"Divide round"</Mend>
-    } else {
-      <a class="button small" href="/carriers">"See the loads"</a>
-    }
+    <div class="ways">
+      if round_to_divide(state.book, load.carrier) is some(round) {
+        <Mend opens={:divide(round)}>"Divide round"</Mend>
+      } else {
+        <a class="button small" href="/carriers">"See the loads"</a>
+      }
+      if crates.busiest_train(state.day, load.carrier) is some(train) {
+        <Mend opens={:train(train)}>"Share crates"</Mend>
+      }
+    </div>
   </li>
 }
 

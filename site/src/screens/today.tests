@@ -4,7 +4,7 @@ import ../helpers {
   enlist, example_before_crews, open_book, open_sample, outlook, saved_book, set_list,
 }
 import ../rules/book { Book, CustomerEntry, DoorEntry, RoundEntry }
-import ../rules/records { Crew, Train }
+import ../rules/records { Carrier, Crew, Train }
 import ../rules/sample { carrier, sample_book }
 
 with test_tabs
@@ -219,4 +219,36 @@ test "the train that's blamed is on the quickest way, and none is if there's no 
     "3 tins are flagged. Nobody is working the Fast in the morning. Its list is empty.",
     "1 tin is flagged. No trains lead from Kurla to Church Gate in the morning.",
   ]
+}
+
+test "an overloaded carrier's card opens the train where he holds crates" {
+  var book = sample.book_with_shared_town()
+  book.set_paused(sample.customer(book, "Farid"), false)
+  book.remove_carrier(carrier(book, "Raghu"))
+  tab = open_book(book, "/")
+  expect matters(tab) == ["Kisan has 5 tins, and can take 4."]
+  tab.click("Share crates")
+  expect tab.value("Name") == "Town"
+}
+
+test "that's the train where he has most tins himself, and his round is offered too" {
+  var book = sample.book_with_raghu()
+  sample.list_for_train(edit book, "Western", ["Ganpat", "Raghu"], ["Raghu"])
+  sample.give(edit book, "Western", "Raghu", ["Nariman Point", "Fort"])
+  sample.list_for_train(edit book, "Town", ["Kisan"], ["Ganpat"])
+  tab = open_book(book, "/")
+  expect matters(tab) == ["Ganpat has 5 tins, and can take 4."]
+  expect tab.texts(css(".matters button")) == ["Divide round", "Share crates"]
+  tab.click("Share crates")
+  expect tab.value("Name") == "Town"
+}
+
+test "nothing is offered for a round or a train where he's only in reserve" {
+  var book = sample_book()
+  book.save_carrier(carrier(book, "Baban"), Carrier { name: "Baban", limit: 1 })
+  book.set_paused(sample.customer(book, "Farid"), false)
+  sample.list_for_round(edit book, "Versova", ["Ganpat", "Baban"], ["Ganpat"])
+  sample.list_for_train(edit book, "Town", ["Kisan", "Baban"], ["Kisan"])
+  expect open_book(book, "/").texts(css(".matters li:last-child :is(p, a, button)"))
+    == ["Baban has 2 tins, and can take 1.", "See the loads"]
 }
