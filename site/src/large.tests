@@ -1,5 +1,6 @@
 import test_tabs { css }
-import ./helpers { open_book, outlook, set_list }
+import ./helpers { enlist, open_book, outlook, saved_book, set_list }
+import ./rules/sample
 import ./rules/book { Book, CustomerEntry, DoorEntry, RoundEntry }
 import ./rules/records { Carrier, Crew, DoorId, Side, Spot, StationId, Train }
 
@@ -76,4 +77,34 @@ test "a thousand numbers are redrawn, and then a newcomer passes over the old on
 
   newcomer = book.save_customer(none, entry)
   expect book.customers[newcomer].tin == "11" and book.mix_ups() == []
+}
+
+test "a train is shared, sorted for and stopped in a service of a thousand tins" with test_tabs {
+  set_time_limit(300s)
+  var book = large_book()
+  book.save_carrier(sample.carrier(book, "Carrier 2"), Carrier { name: "Kisan", limit: 500 })
+  book.save_carrier(none, Carrier { name: "Raghu", limit: 500 })
+  tab = open_book(book, "/rounds?of=trains")
+  tab.click(css(".list li:last-child button"))
+  enlist(tab, :out, "Raghu")
+  tab.click("Suggest shares")
+  expect tab.count(css(".crate")) == 60 and outlook(tab) == ["No codes change."]
+  tab.click("Save")
+  expect sample.load_of(saved_book(tab), "Raghu") == "500/500"
+
+  tab.click("Stations")
+  tab.type("Station", "Stop 28")
+  expect tab.texts(css("h2"))[..3]
+    == ["Stop 28 platform", "Stop 28 platform, pile for Stop 29", "Stop 28 yard"]
+
+  tab.click("Carriers")
+  for name in ["Kisan", "Raghu"] {
+    tab.type(css("input[type=search]"), name)
+    tab.click("{name} is away")
+  }
+
+  tab.click("Today")
+  expect tab.texts(css(".matters p")) == [
+    "1,000 tins are flagged. Nobody is working the Train in the morning. Kisan and Raghu are away.",
+  ]
 }

@@ -10,10 +10,12 @@ import ../rules/records { CarrierId, Crew, Shares, Trip }
 import ../state
 import ../words
 
+// `work` has all three kinds, to search and sort by.
 data Row {
   id: Int,
   name: Text,
   work: Text,
+  own: Text,
   covering: Text,
   reserve: Text,
   out: Int,
@@ -26,12 +28,16 @@ pub Row is fields.Fields
 
 fn row_of(book: Book, load: Load) -> Row {
   carrier = book.carriers[load.carrier]
+  own = work_of(book, load.carrier, :own)
+  covering = work_of(book, load.carrier, :covering)
+  reserve = work_of(book, load.carrier, :reserve)
   Row {
     id: Int(load.carrier),
     name: carrier.name,
-    work: work_of(book, load.carrier, :own),
-    covering: work_of(book, load.carrier, :covering),
-    reserve: work_of(book, load.carrier, :reserve),
+    work: [own, covering, reserve].filter(it => not it.is_empty()).join(", "),
+    own,
+    covering,
+    reserve,
     out: load.out,
     back: load.back,
     limit: load.limit,
@@ -102,12 +108,12 @@ view Carriers() at "/carriers" in Layout {
 
 view Work(row: Row) {
   <div class="work">
-    if not row.work.is_empty() { <div>{row.work}</div> }
+    if not row.own.is_empty() { <div>{row.own}</div> }
     if not row.covering.is_empty() {
       <div><span class="badge warning">"Covering"</span>" {row.covering}"</div>
     }
     if not row.reserve.is_empty() { <div class="muted">"In reserve: {row.reserve}"</div> }
-    if [row.work, row.covering, row.reserve].all(it => it.is_empty()) {
+    if row.work.is_empty() {
       <div class="muted">"Free"</div>
     }
   </div>

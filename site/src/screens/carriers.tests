@@ -110,3 +110,11 @@ test "a carrier's own crates are told from those that he's covering" {
   tab.click("Remove")
   expect work(tab, "Kisan") == ["Town"]
 }
+
+test "a search for a round finds its reserves too" {
+  var book = sample.book_with_raghu()
+  sample.list_for_round(edit book, "Versova", ["Ganpat", "Raghu"], ["Ganpat"])
+  tab = open_book(book, "/carriers")
+  tab.type(css("input[type=search]"), "Versova")
+  expect column(tab, 1) == ["Ganpat", "Raghu"]
+}
