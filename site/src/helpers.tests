@@ -19,7 +19,9 @@ pub fn open_tin(book: Book, name: Str) -> BrowserTab {
   open_book(book, "/tins/{Int(sample.customer(book, name))}")
 }
 
-pub fn saved_book(tab: BrowserTab) -> Book { json.decode<Book>(tab.stored(:local, "code-book") else "") }
+pub fn saved_book(tab: BrowserTab) -> Book {
+  json.decode<Book>(tab.stored(:local, "code-book") else "")
+}
 
 // What the open form says that its change would do.
 pub fn outlook(tab: BrowserTab) -> List<Text> { tab.texts(css(".outlook p")) }

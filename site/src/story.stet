@@ -47,7 +47,8 @@ fn collection(book: Book, route: Route) -> Step {
 pub fn place_name(book: Book, point: Point) -> Text {
   match point {
     :platform(station) => "{words.station_name(book, station)} platform"
-    :crates(batch) => "{words.station_name(book, batch.at)} platform, pile for {words.station_name(book, batch.to)}"
+    :crates(batch) =>
+      "{words.station_name(book, batch.at)} platform, pile for {words.station_name(book, batch.to)}"
     :yard(station) => "{words.station_name(book, station)} yard"
     :street(round) => "{words.round_name(book, round)} round"
     :lobby(door) => "{words.door_name(book, door)} lobby"
@@ -58,11 +59,17 @@ fn action(book: Book, tin: Tin, route: Route, turn: Turn, last_hop: Hop?) -> Tex
   drop = words.carrier_name(book, route.drop)
   match turn.way {
     :train(ride) => {
-      (carrier, train) = (words.carrier_name(book, ride.carrier), words.train_name(book, ride.hop.train))
+      (carrier, train) =
+        (words.carrier_name(book, ride.carrier), words.train_name(book, ride.hop.train))
       if last_hop?.train != ride.hop.train { return "{carrier} takes it on the {train}." }
-      if turn.at is :crates(_) { "It stays with {carrier} on the {train}." } else { "It stays on the {train}." }
+      if turn.at is :crates(_) {
+        "It stays with {carrier} on the {train}."
+      } else {
+        "It stays on the {train}."
+      }
     }
-    :by_round(batch) => "It's in the pile for {words.station_name(book, batch.to)}, which is sorted by round."
+    :by_round(batch) =>
+      "It's in the pile for {words.station_name(book, batch.to)}, which is sorted by round."
     :exit => if last_hop is none { "It needs no train." } else { "It leaves the railway." }
     :round(round) => "{drop} takes it on the {words.round_name(book, round)} round."
     :door(door) => "It's left at {words.door_name(book, door)}."

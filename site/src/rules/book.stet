@@ -5,8 +5,8 @@ import json { Json }
 import ./lid { Half, Lid }
 import ./marks { Alphabet, Mark, is_paintable, look_alike, strokes }
 import ./records {
-  Address, Carrier, CarrierId, Crew, Customer, CustomerId, Door, DoorId, Round, RoundId, Shares, Side, Spot,
-  Station, StationId, Train, TrainId, Trip,
+  Address, Carrier, CarrierId, Crew, Customer, CustomerId, Door, DoorId, Round, RoundId, Shares,
+  Side, Spot, Station, StationId, Train, TrainId, Trip,
 }
 import ./scheme { Kind, Scheme }
 

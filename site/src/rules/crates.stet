@@ -31,7 +31,8 @@ pub fn busiest_train(day: Day, carrier: CarrierId) -> TrainId? {
 
 fn tins_held(day: Day, train: TrainId, trip: Trip, carrier: CarrierId) -> Int {
   day.tins.count(tin => {
-    tin.route(trip) is some(route) and route.rides.any(ride => ride.carrier == carrier and ride.hop.train == train)
+    tin.route(trip) is some(route)
+      and route.rides.any(ride => ride.carrier == carrier and ride.hop.train == train)
   })
 }
 
@@ -43,13 +44,14 @@ fn has_anyway(carrier: CarrierId, tin: Tin, train: TrainId, trip: Trip) -> Bool 
     or route.rides.any(ride => ride.carrier == carrier and ride.hop.train != train)
 }
 
-// Deals out the crates that have tins, the largest first. `rounds` is in the order that settles ties.
-// Each goes to the first at work who'd be within his limit, or else to whoever would be least over.
+// Deals out the crates that have tins, the largest first. `rounds` is in the order that settles
+// ties. Each goes to the first at work who'd be within his limit, or else to whoever would be least
+// over.
 pub fn deal(day: Day, train: TrainId, trip: Trip, rounds: [RoundId]) -> Map<RoundId, CarrierId> {
   claim every round, carrier in result {
     day.book.trains[train].crew.on(trip).has(carrier)
       and day.book.is_at_work(carrier)
-      and any tin in day.tins { crate_of(tin, train, trip) == round }
+      and day.tins.count(tin => crate_of(tin, train, trip) == round) > 0
   }
 
   at_work = day.book.trains[train].crew.on(trip).filter(id => day.book.is_at_work(id))
@@ -57,6 +59,8 @@ pub fn deal(day: Day, train: TrainId, trip: Trip, rounds: [RoundId]) -> Map<Roun
   var loads = Map.of(at_work, id => (id, day.tins.count(tin => has_anyway(id, tin, train, trip))))
   var dealt = Map<RoundId, CarrierId>()
   for round in rounds.filter(id => counts.has(id)).sorted_by(id => -counts[id]) {
+    invariant every done, carrier in dealt { counts.has(done) and at_work.has(carrier) }
+
     with_crate = Map.of(at_work, id => (id, loads[id] + added_by(day, train, trip, round, id)))
     taker = at_work.min_by(id => max(with_crate[id] - day.book.carriers[id].limit, 0))
       else panic("a train that has tins has someone at work")
@@ -69,5 +73,7 @@ pub fn deal(day: Day, train: TrainId, trip: Trip, rounds: [RoundId]) -> Map<Roun
 
 // How many tins a crate would add to a carrier's load.
 fn added_by(day: Day, train: TrainId, trip: Trip, round: RoundId, carrier: CarrierId) -> Int {
-  day.tins.count(tin => crate_of(tin, train, trip) == round and not has_anyway(carrier, tin, train, trip))
+  day.tins.count(
+    tin => crate_of(tin, train, trip) == round and not has_anyway(carrier, tin, train, trip)
+  )
 }

@@ -47,9 +47,9 @@ pub spec fn go_together(a: Tin, b: Tin, trip: Trip) -> Bool {
   if a.route(trip) is some(one)
       and b.route(trip) is some(other)
       and one.to.station == other.to.station {
-    every hop in one.hops() {
-      hop.from != one.to.station
-        and every next in other.hops() { hop.from != next.from or hop == next }
+    every ride in one.rides {
+      ride.hop.from != one.to.station
+        and every next in other.rides { ride.hop.from != next.hop.from or ride.hop == next.hop }
     }
   } else {
     true

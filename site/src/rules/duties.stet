@@ -10,7 +10,14 @@ pub type Duty = lead | crates(List<RoundId>)
 // A carrier's own work is any list that he's first on, and the crates that he has been given. He
 // covers what he has today for someone who's away, and is in reserve if he has neither. A street
 // round has no shares.
-pub fn duty(book: Book, crew: Crew, shares: Shares, trip: Trip, id: CarrierId, role: Role) -> Duty? {
+pub fn duty(
+  book: Book,
+  crew: Crew,
+  shares: Shares,
+  trip: Trip,
+  id: CarrierId,
+  role: Role,
+) -> Duty? {
   if not crew.on(trip).has(id) { return none }
   is_first = book.remaining(crew).on(trip).first() == id
   is_in_charge = book.in_charge(crew, trip) == id

@@ -15,7 +15,10 @@ pub fn Holdups.new(day: Day) -> Holdups {
   claim every blamed, _ in result.trains { is_stopped(day.book, blamed.0, blamed.1) }
 
   var holdups = Holdups {}, known = Map<(Trip, StationId), Ways>()
-  for tin in day.tins {
+  for at, tin in day.tins {
+    invariant holdups.trains.values().sum() + holdups.gaps.values().sum()
+      == day.tins[..at].count(done => done.status is :flagged(_, _))
+
     :flagged(trip, gap) = tin.status else continue
     if first_stopped(day.book, trip, gap, edit known) is some(train) {
       holdups.trains.increment((trip, train))
@@ -33,7 +36,12 @@ fn is_stopped(book: Book, trip: Trip, id: TrainId) -> Bool {
 
 // The first train with nobody at work, on the way that a tin would take if they all ran. `known`
 // keeps those ways, since many tins share them.
-fn first_stopped(book: Book, trip: Trip, gap: Gap, edit known: Map<(Trip, StationId), Ways>) -> TrainId? {
+fn first_stopped(
+  book: Book,
+  trip: Trip,
+  gap: Gap,
+  edit known: Map<(Trip, StationId), Ways>,
+) -> TrainId? {
   :no_train(from, to) = gap else return none
   ways = known.get_or_insert_by((trip, to), () => railway.ways_to(to, railway.all_hops(book, trip)))
   (try ways.paths.get(from)).first_where(hop => is_stopped(book, trip, hop.train))?.train

@@ -2,6 +2,7 @@
 import ./book { Book }
 import ./day { Day, Tin }
 import ./records { CarrierId, Customer, Trip }
+import ./route { is_unbroken }
 
 // Whether an active customer's tin is in the carrier's hands on some stretch of one trip. This
 // is what the claims go by, so it doesn't call `handles`.
@@ -64,6 +65,12 @@ pub proof fn absent_carriers_have_no_load(day: Day, carrier: CarrierId, trip: Tr
   require day.book.carriers.get(carrier)?.is_away != false
 
   claim load(day, carrier, trip) == 0
+
+  prove every tin in day.tins {
+    if tin.route(trip) is some(route) { is_unbroken(day.book, tin.customer, trip, route) }
+  }
+
+  prove every tin in day.tins { not is_carried(tin, carrier, trip) }
 }
 
 pub data Load { key carrier: CarrierId, out: Int, back: Int, limit: Int }

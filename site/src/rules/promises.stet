@@ -127,7 +127,8 @@ pub spec fn is_made(before: Book, after: Book, change: Change) -> Bool {
       and after.customers.get(id) == Customer { ..was, is_paused }
     :away(id, is_away) => before.carriers.get(id) is some(was)
       and after.carriers.get(id) == Carrier { ..was, is_away }
-    :divide(id, leaving, name, crew) => is_handed_over(before, after, id, leaving, name, crew) and keeps_crates(before, after, id)
+    :divide(id, leaving, name, crew) =>
+      is_handed_over(before, after, id, leaving, name, crew) and keeps_crates(before, after, id)
     :alphabet(kind, alphabet, _) =>
       after.scheme.chosen.get(kind) == alphabet and is_remarked(before, after, kind)
     // If a lid is listed twice, it has the paint of one of its jobs.

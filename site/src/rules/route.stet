@@ -33,10 +33,11 @@ pub spec fn is_unbroken(book: Book, customer: Customer, trip: Trip, route: Route
   is_served(book, trip, start, route.from, route.pickup)
     and is_served(book, trip, end, route.to, route.drop)
     and is_by_rail(book, trip, route.hops(), route.from.station, route.to.station)
-    and every ride in route.rides {
-      book.trains.get(ride.hop.train) is some(train)
-        and book.holder(train, trip, route.to.round) == ride.carrier
-    }
+    and every ride in route.rides { is_in_its_crate(book, trip, ride, route.to.round) }
+}
+
+spec fn is_in_its_crate(book: Book, trip: Trip, ride: Ride, round: RoundId) -> Bool {
+  book.trains.get(ride.hop.train) is some(train) and book.holder(train, trip, round) == ride.carrier
 }
 
 spec fn is_served(
@@ -136,6 +137,7 @@ pub fn find(book: Book, timetable: Timetable, customer: Customer) -> Route fails
   to = book.address(end) else fail Gap.no_round(end)
   pickup = carrier_of(book, from.round, trip)
   ways = timetable.ways[to.station]
+  prove book.stations.has(to.station) and are_all_the_ways(book, trip, to.station, ways)
   prove every path: List<Hop> {
     if is_by_rail(book, trip, path, from.station, to.station) { ways.paths.has(from.station) }
   } by {
@@ -149,13 +151,18 @@ pub fn find(book: Book, timetable: Timetable, customer: Customer) -> Route fails
   }
 
   hops = ways.paths.get(from.station) else fail Gap.no_train(from.station, to.station)
-  rides = hops.map(hop => ride_on(book, trip, hop, to.round))
+  rides = rides_on(book, trip, hops, to.round)
   Route { from, pickup, rides, drop: carrier_of(book, to.round, trip), to }
 }
 
-fn ride_on(book: Book, trip: Trip, hop: Hop, round: RoundId) -> Ride {
-  carrier = book.holder(book.trains[hop.train], trip, round) else panic("the train is running")
-  Ride { hop, carrier }
+fn rides_on(book: Book, trip: Trip, hops: [Hop], round: RoundId) -> List<Ride> {
+  claim result.map(ride => ride.hop) == hops
+  claim every ride in result { is_in_its_crate(book, trip, ride, round) }
+
+  hops.map(hop => Ride {
+    hop,
+    carrier: book.holder(book.trains[hop.train], trip, round) else panic("the train is running"),
+  })
 }
 
 // If running trains lead to the station at all, then a way to it was found.

@@ -121,7 +121,8 @@ pub fn give(edit book: Book, on: Str, to: Str, rounds: [Str]) {
 // The rounds whose crates someone has been given, out and then back.
 pub fn crates_of(book: Book, on: Str, name: Str) -> List<Text> {
   Trip.all.flat_map(trip => {
-    given = book.trains[train(book, on)].shares.on(trip).filter((_, id) => id == carrier(book, name))
+    given =
+      book.trains[train(book, on)].shares.on(trip).filter((_, id) => id == carrier(book, name))
     given.keys().map(id => book.rounds[id].name).sorted()
   })
 }

@@ -1,10 +1,11 @@
 // The places where tins part ways, and the one mark that's read at each.
 import ./book { Book, is_legible }
-import ./day { Day, Tin }
+import ./day { Day, Tin, go_together }
 import ./lid { Slot }
 import ./marks { Mark, look_alike }
+import ./railway { leads }
 import ./records { CarrierId, CustomerId, DoorId, RoundId, StationId, Trip }
-import ./route { Ride, Route }
+import ./route { Ride, Route, is_unbroken }
 
 // The tins on one station's platform that are bound for another.
 pub data Batch { at: StationId, to: StationId }
@@ -74,15 +75,63 @@ pub fn shared_batches(day: Day, trip: Trip) -> Set<Batch> {
   claim are_shared_batches(day, trip, result)
 
   var first = Map<Batch, CarrierId>(), shared = Set<Batch>()
-  for tin in day.tins {
+  for at, tin in day.tins {
+    invariant every batch, carrier in first { leaves_with(day, trip, batch, carrier) }
+    invariant every batch in shared { is_shared(day, trip, batch) }
+    invariant every done in day.tins[..at] {
+      if done.route(trip) is some(it) {
+        every ride in it.rides { is_noted(first, shared, batch_of(it, ride), ride.carrier) }
+      }
+    }
+
     route = tin.route(trip) else continue
-    for ride in route.rides {
+    for stop, ride in route.rides {
+      invariant every batch, carrier in first { leaves_with(day, trip, batch, carrier) }
+      invariant every batch in shared { is_shared(day, trip, batch) }
+      invariant every done in day.tins[..at] {
+        if done.route(trip) is some(it) {
+          every earlier in it.rides {
+            is_noted(first, shared, batch_of(it, earlier), earlier.carrier)
+          }
+        }
+      }
+
+      invariant every earlier in route.rides[..stop] {
+        is_noted(first, shared, batch_of(route, earlier), earlier.carrier)
+      }
+
       batch = batch_of(route, ride)
+      prove leaves_with(day, trip, batch, ride.carrier)
       if first.get_or_insert(batch, ride.carrier) != ride.carrier { shared.add(batch) }
     }
   }
 
+  prove every batch: Batch {
+    every carrier: CarrierId {
+      if leaves_with(day, trip, batch, carrier) { is_noted(first, shared, batch, carrier) }
+    }
+  }
+
   shared
+}
+
+spec fn is_noted(
+  first: Map<Batch, CarrierId>,
+  shared: Set<Batch>,
+  batch: Batch,
+  carrier: CarrierId,
+) -> Bool {
+  first.get(batch) == carrier or shared.has(batch)
+}
+
+// Whether the turn is one that puts a tin of this batch on this ride.
+spec fn boards(shared: Set<Batch>, batch: Batch, ride: Ride, turn: Turn) -> Bool {
+  if shared.has(batch) {
+    turn == Turn { at: :platform(ride.hop.from), way: :by_round(batch) }
+      or turn == Turn { at: :crates(batch), way: :train(ride) }
+  } else {
+    turn == Turn { at: :platform(ride.hop.from), way: :train(ride) }
+  }
 }
 
 // Whether the tin's route goes this way at this point. An empty tin needs no sorting at its own
@@ -90,16 +139,9 @@ pub fn shared_batches(day: Day, trip: Trip) -> Set<Batch> {
 pub spec fn takes(shared: Set<Batch>, tin: Tin, trip: Trip, turn: Turn) -> Bool {
   route = tin.route(trip) else return false
   match turn.way {
-    :train(ride) => {
-      batch = Batch { at: ride.hop.from, to: route.to.station }
-      route.rides.has(ride)
-        and turn.at
-          == if shared.has(batch) { Point.crates(batch) } else { Point.platform(batch.at) }
+    :train(_) | :by_round(_) => any ride in route.rides {
+      boards(shared, batch_of(route, ride), ride, turn)
     }
-    :by_round(batch) => turn.at == :platform(batch.at)
-      and shared.has(batch)
-      and batch.to == route.to.station
-      and any ride in route.rides { ride.hop.from == batch.at }
     :exit => turn.at == :platform(route.to.station)
     :round(round) => turn.at == :yard(route.to.station) and round == route.to.round
     :door(door) => turn.at == :street(route.to.round) and door == route.to.door
@@ -114,17 +156,7 @@ pub fn turns(shared: Set<Batch>, tin: Tin, trip: Trip) -> List<Turn> {
 
   route = tin.route(trip) else return []
   to = route.to
-  var turns = List<Turn>()
-  for ride in route.rides {
-    batch = batch_of(route, ride)
-    if shared.has(batch) {
-      turns.push(Turn { at: :platform(batch.at), way: :by_round(batch) })
-      turns.push(Turn { at: :crates(batch), way: :train(ride) })
-    } else {
-      turns.push(Turn { at: :platform(batch.at), way: :train(ride) })
-    }
-  }
-
+  var turns = turns_by_rail(shared, route)
   turns.push(Turn { at: :platform(to.station), way: :exit })
   turns.push(Turn { at: :yard(to.station), way: :round(to.round) })
   turns.push(Turn { at: :street(to.round), way: :door(to.door) })
@@ -135,18 +167,71 @@ pub fn turns(shared: Set<Batch>, tin: Tin, trip: Trip) -> List<Turn> {
   turns
 }
 
-// Whether a tin that takes this turn comes to that point next, going by the book.
-spec fn comes_to(book: Book, turn: Turn, next: Point) -> Bool {
+fn turns_by_rail(shared: Set<Batch>, route: Route) -> List<Turn> {
+  claim every turn: Turn {
+    result.has(turn)
+      == any ride in route.rides { boards(shared, batch_of(route, ride), ride, turn) }
+  }
+
+  claim if leads(route.hops(), route.from.station, route.to.station) {
+    go_by_rail(result, route.from.station, route.to.station)
+  }
+
+  var turns = List<Turn>()
+  for at, ride in route.rides {
+    invariant every turn: Turn {
+      turns.has(turn)
+        == any done in route.rides[..at] { boards(shared, batch_of(route, done), done, turn) }
+    }
+
+    invariant if leads(route.hops(), route.from.station, route.to.station) {
+      go_by_rail(
+        turns,
+        route.from.station,
+        if at == 0 { route.from.station } else { route.rides[at - 1].hop.to },
+      )
+    }
+
+    batch = batch_of(route, ride)
+    prove route.hops()[at] == ride.hop
+      and (at == 0 or route.hops()[at - 1] == route.rides[at - 1].hop)
+    if shared.has(batch) {
+      turns.push(Turn { at: :platform(batch.at), way: :by_round(batch) })
+      turns.push(Turn { at: :crates(batch), way: :train(ride) })
+    } else {
+      turns.push(Turn { at: :platform(batch.at), way: :train(ride) })
+    }
+  }
+
+  turns
+}
+
+// Whether these turns join up, and go from one platform to the other.
+spec fn go_by_rail(turns: [Turn], from: StationId, to: StationId) -> Bool {
+  if turns.is_empty() { return from == to }
+  turns[0].at == :platform(from)
+    and comes_by_rail(turns[turns.size - 1], :platform(to))
+    and every i in 1..turns.size { comes_by_rail(turns[i - 1], turns[i].at) }
+}
+
+spec fn comes_by_rail(turn: Turn, next: Point) -> Bool {
   match (turn.at, turn.way) {
     (:platform(station), :train(ride)) =>
       ride.hop.from == station and next == :platform(ride.hop.to)
     (:platform(station), :by_round(batch)) => batch.at == station and next == :crates(batch)
     (:crates(batch), :train(ride)) => ride.hop.from == batch.at and next == :platform(ride.hop.to)
+    else => false
+  }
+}
+
+// Whether a tin that takes this turn comes to that point next, going by the book.
+spec fn comes_to(book: Book, turn: Turn, next: Point) -> Bool {
+  match (turn.at, turn.way) {
     (:platform(station), :exit) => next == :yard(station)
     (:yard(station), :round(round)) =>
       book.rounds.get(round)?.station == station and next == :street(round)
     (:street(round), :door(door)) => book.doors.get(door)?.round == round and next == :lobby(door)
-    else => false
+    else => comes_by_rail(turn, next)
   }
 }
 
@@ -177,8 +262,8 @@ pub proof fn parting_tins_differ(
   other: Turn,
 ) {
   require are_shared_batches(day, trip, shared)
-  require day.tins.has(a) and turns(shared, a, trip).has(one)
-  require day.tins.has(b) and turns(shared, b, trip).has(other)
+  require day.tins.has(a) and takes(shared, a, trip, one)
+  require day.tins.has(b) and takes(shared, b, trip, other)
   require one.at == other.at and one.way != other.way
 
   claim mark_read(a, one.at, trip) is some(mark)
@@ -192,9 +277,79 @@ pub proof fn parting_tins_differ(
     not look_alike(mark, other_mark)
   }
 
+  proof parting_tins_are_bound_apart(day, shared, trip, a, b, one, other)
   proof book.only_equal_marks_look_alike(day.book, a.customer.home, b.customer.home)
   proof book.only_equal_marks_look_alike(day.book, a.customer.office, b.customer.office)
   proof book.only_equal_numbers_look_alike(day.book, a.id, b.id)
+}
+
+// Whether two routes end at different places, of the kind that's told apart at this point.
+spec fn are_bound_apart(point: Point, one: Route, other: Route) -> Bool {
+  match point {
+    :platform(_) => one.to.station != other.to.station
+    :crates(_) | :yard(_) => one.to.station == other.to.station and one.to.round != other.to.round
+    :street(_) => one.to.round == other.to.round and one.to.door != other.to.door
+    :lobby(_) => one.to.door == other.to.door
+  }
+}
+
+proof fn parting_tins_are_bound_apart(
+  day: Day,
+  shared: Set<Batch>,
+  trip: Trip,
+  a: Tin,
+  b: Tin,
+  one: Turn,
+  other: Turn,
+) {
+  require are_shared_batches(day, trip, shared)
+  require day.tins.has(a) and takes(shared, a, trip, one)
+  require day.tins.has(b) and takes(shared, b, trip, other)
+  require one.at == other.at and one.way != other.way
+
+  claim a.route(trip) is some(first)
+    and b.route(trip) is some(second)
+    and are_bound_apart(one.at, first, second)
+  claim if one.at is :lobby(_) { trip is :out and a.id != b.id }
+
+  if a.route(trip) is some(first) and b.route(trip) is some(second) {
+    prove go_together(a, b, trip) and go_together(b, a, trip)
+    prove every x in first.rides {
+      every y in second.rides {
+        if batch_of(first, x) == batch_of(second, y) {
+          x == y or (shared.has(batch_of(first, x)) and first.to.round != second.to.round)
+        }
+      }
+    } by {
+      batches_leave_together(day, shared, trip, a, b, first, second, x, y)
+    }
+  }
+}
+
+// A batch leaves by one ride, unless it's shared, and then each of its crates does.
+proof fn batches_leave_together(
+  day: Day,
+  shared: Set<Batch>,
+  trip: Trip,
+  a: Tin,
+  b: Tin,
+  first: Route,
+  second: Route,
+  x: Ride,
+  y: Ride,
+) {
+  require are_shared_batches(day, trip, shared)
+  require day.tins.has(a) and a.route(trip) == first and first.rides.has(x)
+  require day.tins.has(b) and b.route(trip) == second and second.rides.has(y)
+  require batch_of(first, x) == batch_of(second, y)
+
+  claim x == y or (shared.has(batch_of(first, x)) and first.to.round != second.to.round)
+
+  prove go_together(a, b, trip) and x.hop == y.hop
+  prove is_unbroken(day.book, a.customer, trip, first)
+    and is_unbroken(day.book, b.customer, trip, second)
+  prove leaves_with(day, trip, batch_of(first, x), x.carrier)
+    and leaves_with(day, trip, batch_of(first, x), y.carrier)
 }
 
 // The tins that go one way from a point, and the marks that send them there.
@@ -282,6 +437,20 @@ proof fn piles_share_no_mark(
   require one.way != other.way
 
   claim every mark in one.marks { not other.marks.has(mark) }
+
+  prove every a in one.tins {
+    every b in other.tins { mark_read(a, point, trip) != mark_read(b, point, trip) }
+  } by {
+    parting_tins_differ(
+      day,
+      shared,
+      trip,
+      a,
+      b,
+      Turn { at: point, way: one.way },
+      Turn { at: point, way: other.way },
+    )
+  }
 }
 
 spec fn belongs_to(book: Book, shared: Set<Batch>, point: Point, station: StationId) -> Bool {

@@ -30,7 +30,9 @@ pub view Attention() {
   live unlisted = @gaps[min(@gaps.size, holdups_shown)..].sum(it => it.1)
 
   <ul class="matters" aria-label="Needs attention" tabindex="-1">
-    for cause, count in @held_up.trains { <Stopped trip={cause.0} train={cause.1} count={count}/> }
+    for cause, count in @held_up.trains {
+      <Stopped trip={cause.0} train={cause.1} count={count}/>
+    }
     for (cause, count) in @gaps[..min(@gaps.size, holdups_shown)] key cause {
       <Holdup trip={cause.0} gap={cause.1} count={count}/>
     }

@@ -37,12 +37,14 @@ pub spec fn is_handed_over(
   }
 }
 
-// On every train, the new round's crate is given just as the divided round's was. Nothing else about
-// a train changes.
+// On every train, the new round's crate is given just as the divided round's was. Nothing else
+// about a train changes.
 pub spec fn keeps_crates(before: Book, after: Book, id: RoundId) -> Bool {
   every train, was in before.trains {
     after.trains.get(train) is some(now)
-      and now.name == was.name and now.calls == was.calls and now.crew == was.crew
+      and now.name == was.name
+      and now.calls == was.calls
+      and now.crew == was.crew
       and every round, _ in after.rounds {
         earlier = if before.rounds.has(round) { round } else { id }
         now.shares.out.get(round) == was.shares.out.get(earlier)
@@ -78,6 +80,7 @@ pub fn Book.divide_round(edit self, id: RoundId, leaving: [DoorId], name: Str, c
   claim every other, was in old @rounds { other == id or @rounds.get(other) == was }
   claim if succeeds { @rounds.size == (old @rounds).size + 1 }
   claim every door, _ in @doors { (old @doors).has(door) }
+  claim every train, _ in @trains { (old @trains).has(train) }
   claim every door, was in old @doors {
     @doors.get(door) is some(now)
       and now == Door { ..was, round: now.round }
@@ -157,15 +160,49 @@ fn Book.hand_over(edit self, id: RoundId, name: Str, crew: Crew) {
   @rounds[id] = Round { ..@rounds[id], name, crew }
 }
 
+spec fn is_divided(was: Train, now: Train, id: RoundId, added: RoundId) -> Bool {
+  now.name == was.name
+    and now.calls == was.calls
+    and now.crew == was.crew
+    and every round: RoundId {
+      earlier = if round == added { id } else { round }
+      now.shares.out.get(round) == was.shares.out.get(earlier)
+        and now.shares.back.get(round) == was.shares.back.get(earlier)
+    }
+}
+
 fn Book.divide_crates(edit self, id: RoundId, added: RoundId) {
-  for train, was in copy @trains {
-    shares = Shares { out: given_alike(was.shares.out, id, added), back: given_alike(was.shares.back, id, added) }
+  claim identical(self, Book { ..old self, trains: @trains })
+  claim every train, _ in @trains { (old @trains).has(train) }
+  claim every train, was in old @trains {
+    @trains.get(train) is some(now) and is_divided(was, now, id, added)
+  }
+
+  before = copy @trains
+  for train, was in before {
+    invariant identical(self, Book { ..old self, trains: @trains })
+    invariant every other, _ in @trains { (old @trains).has(other) }
+    invariant every other, it in old @trains {
+      @trains.get(other) is some(now) and (_rest.has(other) or is_divided(it, now, id, added))
+    }
+
+    shares = Shares {
+      out: given_alike(was.shares.out, id, added),
+      back: given_alike(was.shares.back, id, added),
+    }
+
     @trains[train] = Train { ..was, shares }
   }
 }
 
-fn given_alike(given: Map<RoundId, CarrierId>, id: RoundId, added: RoundId) -> Map<RoundId, CarrierId> {
-  claim every round: RoundId { result.get(round) == given.get(if round == added { id } else { round }) }
+fn given_alike(
+  given: Map<RoundId, CarrierId>,
+  id: RoundId,
+  added: RoundId,
+) -> Map<RoundId, CarrierId> {
+  claim every round: RoundId {
+    result.get(round) == given.get(if round == added { id } else { round })
+  }
 
   var both = given.filter((round, _) => round != added)
   if given.get(id) is some(carrier) { both[added] = carrier }
