@@ -58,6 +58,9 @@ pub spec fn go_together(a: Tin, b: Tin, trip: Trip) -> Bool {
 
 pub fn Day.new(book: Book) -> Day {
   claim identical(result.book, book)
+  claim every tin in result.tins {
+    keeps_to(tin, Timetable(book, :out)) and keeps_to(tin, Timetable(book, :back))
+  }
 
   (out, back) = (Timetable(book, :out), Timetable(book, :back))
   tins = book.customers.keys().map(id => plan(book, out, back, id))
@@ -71,7 +74,7 @@ pub fn Day.new(book: Book) -> Day {
   Day { book, tins }
 }
 
-spec fn keeps_to(tin: Tin, timetable: Timetable) -> Bool {
+pub spec fn keeps_to(tin: Tin, timetable: Timetable) -> Bool {
   if tin.route(timetable.trip) is some(route) { follows(route, timetable) } else { true }
 }
 

@@ -30,20 +30,21 @@ pub spec fn leads(path: [Hop], from: StationId, to: StationId) -> Bool {
 pub fn running_hops(book: Book, trip: Trip) -> List<Hop> {
   claim every hop: Hop { result.has(hop) == is_running(book, trip, hop) }
 
-  var hops = List<Hop>()
-  for id, train in book.trains {
-    invariant every hop: Hop {
-      hops.has(hop) == (is_running(book, trip, hop) and not _rest.has(hop.train))
-    }
-
-    if book.in_charge(train.crew, trip) is not none { hops.extend(hops_of(id, train, trip)) }
-  }
-
-  hops
+  all_hops(book, trip).filter(hop => book.in_charge(book.trains[hop.train].crew, trip) is not none)
 }
 
 // The hops that there would be if every train ran.
 pub fn all_hops(book: Book, trip: Trip) -> List<Hop> {
+  claim every hop: Hop {
+    result.has(hop)
+      == (book.trains.get(hop.train) is some(train)
+        and if trip is :out {
+          calls_next(train, hop.from, hop.to)
+        } else {
+          calls_next(train, hop.to, hop.from)
+        })
+  }
+
   book.trains.keys().flat_map(id => hops_of(id, book.trains[id], trip))
 }
 
@@ -73,6 +74,35 @@ pub fn stretches(train: Train) -> List<(StationId, StationId)> {
   }
 
   List.filled_by(max(train.calls.size - 1, 0), i => (train.calls[i], train.calls[i + 1]))
+}
+
+// Whether the same trains make the same calls with the same crews, whoever has which crate.
+pub spec fn has_same_railway(before: Book, after: Book) -> Bool {
+  identical(after.carriers, before.carriers)
+    and after.trains.keys() == before.trains.keys()
+    and every id, was in before.trains {
+      after.trains.get(id) is some(now) and now.calls == was.calls and now.crew == was.crew
+    }
+}
+
+pub proof fn hops_ignore_shares(before: Book, after: Book, trip: Trip) {
+  require has_same_railway(before, after)
+
+  claim running_hops(before, trip) == running_hops(after, trip)
+
+  proof flat_map_same(
+    before.trains.keys(),
+    id => hops_of(id, before.trains[id], trip),
+    after.trains.keys(),
+    id => hops_of(id, after.trains[id], trip),
+  )
+
+  prove all_hops(before, trip) == all_hops(after, trip)
+  proof filter_same(
+    all_hops(before, trip),
+    hop => before.in_charge(before.trains[hop.train].crew, trip) is not none,
+    hop => after.in_charge(after.trains[hop.train].crew, trip) is not none,
+  )
 }
 
 // The path to one station from each station that has one.

@@ -96,10 +96,14 @@ spec fn are_all_the_ways(book: Book, trip: Trip, to: StationId, ways: Ways) -> B
 
 pub fn Timetable.new(book: Book, trip: Trip) -> Timetable {
   claim result.trip == trip and is_timetable_of(book, result)
+  claim every station, found in result.ways {
+    identical(found, railway.ways_to(station, railway.running_hops(book, trip)))
+  }
 
   hops = railway.running_hops(book, trip)
   var ways = Map<StationId, Ways>()
   for station, _ in book.stations {
+    invariant every done, found in ways { identical(found, railway.ways_to(done, hops)) }
     invariant every done, _ in book.stations {
       _rest.has(done)
         or (ways.get(done) is some(found) and are_all_the_ways(book, trip, done, found))
