@@ -179,11 +179,6 @@ fn turns_by_rail(shared: Set<Batch>, route: Route) -> List<Turn> {
 
   var turns = List<Turn>()
   for at, ride in route.rides {
-    invariant every turn: Turn {
-      turns.has(turn)
-        == any done in route.rides[..at] { boards(shared, batch_of(route, done), done, turn) }
-    }
-
     invariant if leads(route.hops(), route.from.station, route.to.station) {
       go_by_rail(
         turns,
@@ -193,8 +188,6 @@ fn turns_by_rail(shared: Set<Batch>, route: Route) -> List<Turn> {
     }
 
     batch = batch_of(route, ride)
-    prove route.hops()[at] == ride.hop
-      and (at == 0 or route.hops()[at - 1] == route.rides[at - 1].hop)
     if shared.has(batch) {
       turns.push(Turn { at: :platform(batch.at), way: :by_round(batch) })
       turns.push(Turn { at: :crates(batch), way: :train(ride) })

@@ -50,9 +50,7 @@ pub proof fn crates_change_only_hands(before: Book, after: Book, was: Tin, now: 
     still_unbroken(after, before, was.customer, :back, back)
   }
 
-  prove keeps_to(was, Timetable(before, trip)) and keeps_to(now, Timetable(after, trip)) by {
-    cases trip
-  }
+  prove keeps_to(was, Timetable(before, trip)) and keeps_to(now, Timetable(after, trip))
 
   if was.route(trip) is some(one) and now.route(trip) is some(other) {
     same_trains(before, after, was.customer, trip, one, other)
@@ -63,8 +61,6 @@ proof fn goes_both_ways(before: Book, after: Book) {
   require differ_only_in_shares(before, after)
 
   claim differ_only_in_shares(after, before)
-
-  prove every id, _ in after.trains { after.trains.keys().has(id) and before.trains.has(id) }
 }
 
 proof fn same_trains(
@@ -82,7 +78,6 @@ proof fn same_trains(
   claim if finds_hops(before, trip) and finds_hops(after, trip) { other.hops() == one.hops() }
 
   railway.hops_ignore_shares(before, after, trip)
-  prove one.from == other.from and one.to == other.to
 }
 
 // The same hops are still a route, in the hands of whoever has the crate now.
