@@ -19,9 +19,9 @@ A first visit opens an example, with a flagged tin, an overloaded carrier and tw
 |-|-|
 | Today | What needs seeing to, and a tin to follow across the map |
 | Tins | Add, move or pause a customer, or find a stray tin by its code |
-| Rounds | Homes, offices and trains, and dividing a round |
+| Rounds | Homes, offices and trains, their crews and crates, and dividing a round |
 | Stations | The piles at each sorting point, to read or print |
-| Carriers | Each one's load out and back, and who's away |
+| Carriers | Each one's own work, cover and reserve, their loads, and who's away |
 | Paint | The marks to change on each lid, to print and tick off |
 | Scheme | The alphabet for each kind of mark, and copies of the book |
 
@@ -81,6 +81,9 @@ The browser's storage holds about 5 MB, and a book of 1,000 tins takes 0.3 MB. A
 killed can lose its last minute, two tabs that save within milliseconds can lose one change, and
 clearing the site's data erases the book. So download a copy now and then.
 
+An older book or copy opens with lists of one carrier or none. Once it's saved again, a page from
+before crews can't read it, so reload any tab that has been open since then.
+
 If the saved book can't be read, the page opens the example, and a tab that's already open keeps
 the book that it has. A notice on every screen offers the text to download until it's discarded. A
 second unreadable book takes the first one's place. If there's no room to set the text aside,
@@ -98,8 +101,9 @@ These are **proved** for every book, in site/src/rules.
 - **Two tins that part ways at a sorting point differ in the mark read there,** on both trips
   (sorting.stet). A tin's sorting points join up from its first platform to its owner or their
   home, with none skipped. A pile has just the tins that go its way, and no mark is over two piles.
-  No two customers have the same seven marks. This is about the codes that are issued, so it's true
-  of the tins themselves once the Paint list is done.
+  A station's pile is sorted again just when its tins leave with several carriers. No two customers
+  have the same seven marks. This is about the codes that are issued, so it's true of the tins
+  themselves once the Paint list is done.
 - **Those marks don't look alike either,** or else the book reports a pair that does
   (book/look_alikes.stet). Today shows one such pair at a time.
 - **Whenever one customer's paint would take their tin to another's desk, the book reports it**
@@ -108,6 +112,17 @@ These are **proved** for every book, in site/src/rules.
 - **Every active tin has an unbroken route out and back, or is flagged** (day.stet). Unbroken means
   from door to door, by rounds and trains that join up, each with a carrier who isn't away. A tin
   is only flagged if no such route exists, and the gap that's named is really there.
+- **Whoever's in charge is the first on the list who's at work** (book/carriers.stet). A crate is
+  with the carrier it was given to if he's at work, and otherwise with whoever's in charge.
+- **A crate is never split or dropped** (day.stet). On each train, all its tins are with one carrier,
+  who's on that trip's list and at work.
+- **Giving out crates changes no code, no tin's trains, and not whether it's flagged**
+  (steadiness.stet). That a flag still names the same gap is only tested.
+- **Marking someone away and back leaves the book exactly as it was** (steadiness.stet).
+- **A suggestion only deals crates that have tins, and only to carriers on the list who are at work**
+  (crates.stet). Finding a train's crates, and who gets which, are only tested.
+- **The count of flagged tins for Today leaves none out, and blames no train that runs**
+  (holdups.stet). Which stopped train a tin counts against is only tested.
 - **The chain of handovers is everyone who has the tin, in order** (route.stet), including someone
   who gets it a second time.
 - **A carrier's load is the number of travelling tins that they hold on that trip** (loads.stet).
@@ -138,8 +153,10 @@ promises.stet). Replacing the whole book is only claimed to give the book that w
   marks. A tin, door or round that moves keeps its own mark, unless one there looks like it, it's a
   number that's held there, or another is picked by hand.
 - **Dividing a round changes only round marks, on at most half of that round's lids.** It's accepted
-  whenever each round is left a door. The chosen doors get the chosen name and both chosen
-  carriers, and the others keep theirs.
+  whenever each round is left a door. The chosen doors get the chosen name and both chosen lists,
+  and the others keep theirs. On every train, both halves' crates are given as the old one was.
+- **Crates are only given or taken back by saving their train,** or in a division as above. Someone
+  who's removed stays on record until the next save of that form, but holds nothing.
 - **The paint on record changes only when that lid is ticked off,** and a customer is only paused,
   resumed or removed by a change that's for just that.
 - **No change brings look-alike marks together,** in a book that had none. One that was saved with
@@ -153,8 +170,9 @@ The compiler checks that only `make`, `undo`, `redo` and `discard_unreadable`, i
 to storage, and that `changed` is only reached through the check for another tab's work. It's proved
 that `discard_unreadable` is only called after a yes.
 
-One thing is **checked at run time.** A book that's read from storage or a file is tested against
-the claims that the proofs rest on, and refused if it breaks one.
+Some things are **checked at run time.** A book that's read from storage or a file is tested against
+the claims that the proofs rest on, and refused if it breaks one. A list with someone twice, or a
+crate that's given to someone who's off that trip's list, can't be made or read.
 
 **Where the proofs stop.** They're about calls that return, so none rules out a panic. They take a
 few definitions on trust, which are only tested: `slot_read` and `mark_read` for the table above,
@@ -168,8 +186,9 @@ draws what the rules work out.
 These are **only tested** too: that a route has the fewest stops, that a pause leaves the other
 tins' routes alone, which alphabet a new mark comes from and in what order, the suggested division,
 the mended tins and overloads in a preview, whose lid a refusal names, a code as a line of text,
-Undo, saving, that an unreadable book can be downloaded until it's discarded, and the rest of two
-tabs working at once. The largest book that's tested has 1,000 tins.
+what's someone's own work, cover or reserve, which train an overloaded carrier's card opens, that an
+older book opens as it was, Undo, saving, that an unreadable book can be downloaded until it's
+discarded, and the rest of two tabs working at once. The largest book that's tested has 1,000 tins.
 
 ## The owner's decisions
 
@@ -185,8 +204,20 @@ tabs working at once. The largest book that's tested has 1,000 tins.
 - A flagged tin stays at home, so it adds no load, even if only its way back is broken.
 - When a round is divided, the share with more lids keeps the old mark, even if it's the new round.
 - A train calls in its listed order going out, and in reverse coming back. Tins take the way with
-  the fewest stops. Tins for one station always leave a platform together, since nothing on their
-  lids could part them, so a second train over the same stops doesn't share the load.
+  the fewest stops. Tins for one station always leave a platform by the same train, so a second
+  train over the same stops doesn't share the load. A second carrier on the train does.
+- The list back follows the list out while "Same carriers coming back" is ticked. It starts out
+  ticked if they're the same, and a change to the list back unticks it.
+- A train's form lists the crates that would have travelling tins with its calls and lists, and any
+  that are given. So a crate whose tins are all paused or flagged can't be newly given.
+- Tins that stay aboard are in a platform's piles, so a shared pile has its second sorting at each
+  call of its ride.
+- A carrier's own work is any list that he's first on, and the crates that he's given. He's covering
+  when he's in charge for someone who's away, or has that person's crates.
+- The train where a carrier has most tins goes by his heavier trip on each, and is the earlier in the
+  book on a tie.
+- Today shows the card of every train that holds up tins, before the first six other gaps. A tin is
+  flagged for the morning first, so a train with nobody on either trip has one card.
 - A load is every tin that a carrier handles on one trip. Going over their limit gets a warning, and
   isn't refused. Someone who's marked away stays away until that's switched off.
 - A customer has no code while their home or office is on no round.
@@ -203,10 +234,10 @@ test, and most use the small service in rules/sample.tests. To check it all, run
 `stet prove --thorough` and then `stet test --thorough --scripts`.
 
 The page uses Stet's look, icons, data tables, sortable list, undo, file button, dialogs, toasts,
-tabs, tooltips, shortcuts and combobox. It leaves out these:
+tabs, menus, tooltips, shortcuts and combobox. It leaves out these:
 
 - extra/zoomable, since the whole map fits its frame, and a click on it picks or places a station.
 - extra/tree_view, since the rounds are only two levels deep, and cards show them all at once.
 - extra/diff_view, since it compares lines and prose, and a lid is compared mark by mark.
-- The combobox's MultiSelect, since a train's calls have an order, and a division is easier to
-  judge with all the round's doors in sight.
+- The combobox's MultiSelect, since a train's calls and a crew's lists have an order, and a division
+  is easier to judge with all the round's doors in sight.

@@ -55,7 +55,6 @@ h2 a:not(:hover) { color: inherit; text-decoration: none }
 }
 
 .pair { display: grid; grid-template-columns: 1fr 1fr; gap: 1rem }
-.pair select { width: 100% }
 
 nav .badge { margin-inline-start: auto }
 
