@@ -155,8 +155,8 @@ promises.stet). Replacing the whole book is only claimed to give the book that w
 - **Dividing a round changes only round marks, on at most half of that round's lids.** It's accepted
   whenever each round is left a door. The chosen doors get the chosen name and both chosen lists,
   and the others keep theirs. On every train, both halves' crates are given as the old one was.
-- **Crates are only given or taken back by saving their train,** or in a division as above. Someone
-  who's removed stays on record until the next save of that form, but holds nothing.
+- **Crates are only given or taken back by saving their train,** or in a division as above. A train's
+  record may go on naming a carrier who has been removed, but he holds nothing.
 - **The paint on record changes only when that lid is ticked off,** and a customer is only paused,
   resumed or removed by a change that's for just that.
 - **No change brings look-alike marks together,** in a book that had none. One that was saved with
