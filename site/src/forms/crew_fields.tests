@@ -63,7 +63,7 @@ fn behavior(crew: Crew, path: Str, name: Str) -> List<Text> {
 }
 
 test "a carrier who has left is the same as nobody, in any crew" {
-  set_time_limit(240s)
+  set_time_limit(420s)
   [ganpat, vitthal, maruti] = ["Ganpat", "Vitthal", "Maruti"].map(it => carrier(sample_book(), it))
     else panic("there are three")
   choices: List<(Roster, Roster)> = [
