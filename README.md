@@ -19,7 +19,7 @@ A first visit opens an example, with a flagged tin, an overloaded carrier and tw
 |-|-|
 | Today | What needs seeing to, and a tin to follow across the map |
 | Tins | Add, move or pause a customer, or find a stray tin by its code |
-| Rounds | Homes, offices and trains, their crews and crates, and dividing a round |
+| Rounds | Homes, offices and trains, their crews and crates, and dividing or joining rounds |
 | Stations | The piles at each sorting point, to read or print |
 | Carriers | Each one's own work, cover and reserve, their loads, and who's away |
 | Paint | The marks to change on each lid, to print and tick off |
@@ -62,6 +62,20 @@ tins, and deals them largest first, with ties in alphabetical order. Each goes t
 list who's at work and would then be within his limit, counting his other work. If nobody would, it
 goes to whoever would be least over, the earlier on a tie. **It may miss a sharing that fits,** since
 it never moves a crate that it has dealt.
+
+### Joining two rounds
+
+A round can be joined to any other of its kind at its station, even one with no doors. One round is
+left, with all the doors of both, and the name, both lists and the crates of the one that was chosen
+in the form. Everyone keeps their home, their office and their tin number.
+
+- It keeps the round mark that's on more lids, paused ones included, or the chosen round's on a tie.
+  So at most half of the two rounds' codes change, and no others.
+- Doors keep their marks, unless one on each round looks like the other. Then the one whose lids take
+  a new round mark anyway gets a new mark of its own. But a door with no lids always gives way to one
+  that has some, since that takes no paint.
+- The form has to be opened again if another tab removes either round, or changes its name, station,
+  lists or mark, or which doors are on it.
 
 ### Old paint
 
@@ -222,6 +236,9 @@ discarded, and the rest of two tabs working at once. The largest book that's tes
   isn't refused. Someone who's marked away stays away until that's switched off.
 - A customer has no code while their home or office is on no round.
 - A mark that moves in beside one that looks like it is drawn again, even though that costs paint.
+  Only a join takes the mark from a door with no lids instead.
+- A join weighs the codes that are issued, and not the paint on record. So a door that needs a new
+  mark gets its alphabet's first that's free on both rounds, even if old paint has another.
 - A mark that's picked by hand has up to three characters. When an alphabet runs out, it comes
   round again with a number, as in A2. The Marathi alphabet needs a Devanagari font on the device.
 
