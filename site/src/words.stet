@@ -73,6 +73,7 @@ pub fn explain_refusal(refusal: Refusal) -> Text {
     :wrong_side => "Homes and offices have separate rounds."
     :too_few_calls => "A train has to call at two stations or more."
     :nothing_divided => "Each round needs at least one door."
+    :not_joinable => "Only two rounds of the same kind, at the same station, can be joined."
     :mark_taken(mark) =>
       "A sorter couldn't tell that from {mark}, which is already read at the same place."
     :number_held(holder) => "{holder}'s lid still has that number for this office, or one like it."

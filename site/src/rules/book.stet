@@ -19,6 +19,7 @@ part book/customers
 part book/lids
 part book/paint
 part book/dividing
+part book/joining
 part book/remarking
 part book/look_alikes
 part book/mix_ups
@@ -128,6 +129,7 @@ pub type Refusal =
   | wrong_side
   | too_few_calls
   | nothing_divided
+  | not_joinable
   | mark_taken(Mark)
   | number_held(holder: Text)
 

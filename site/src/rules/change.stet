@@ -35,6 +35,7 @@ pub type Change =
   | pause(id: CustomerId, is_paused: Bool)
   | away(id: CarrierId, is_away: Bool)
   | divide(id: RoundId, leaving: List<DoorId>, name: Text, crew: Crew)
+  | join(id: RoundId, chosen: RoundId)
   | alphabet(kind: Kind, alphabet: Alphabet, remarks: Bool)
   | paint(List<Repaint>)
   | replace(Book)
@@ -69,6 +70,7 @@ pub fn changed(before: Book, change: Change) -> Book fails Refusal {
     :pause(id, is_paused) => book.set_paused(id, is_paused)
     :away(id, is_away) => book.set_away(id, is_away)
     :divide(id, leaving, name, crew) => book.divide_round(id, leaving, name, crew)
+    :join(id, chosen) => book.join_round(id, chosen)
     :alphabet(kind, alphabet, remarks) => {
       book.set_alphabet(kind, alphabet)
       if remarks { book.remark(kind) }

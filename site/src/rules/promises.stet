@@ -1,7 +1,7 @@
 // What the organizer can count on from each change. These are only for the claims on `changed`,
 // which is how the page makes every change.
 import ./book {
-  Book, DoorEntry, RoundEntry, is_fair_division, is_handed_over, is_remarked, keeps_crates,
+  Book, DoorEntry, RoundEntry, is_fair_division, is_fair_join, is_handed_over, is_joined, is_remarked, keeps_crates,
   keeps_door_mark_if_free, keeps_number_if_free, keeps_round_mark_if_free, repaints_little,
 }
 import ./change { Change, Place }
@@ -44,6 +44,7 @@ pub spec fn is_fair(book: Book, change: Change) -> Bool {
     :pause(id, _) => book.customers.has(id)
     :away(id, _) => book.carriers.has(id)
     :divide(id, leaving, _, _) => is_fair_division(book, id, leaving)
+    :join(id, chosen) => is_fair_join(book, id, chosen)
     :paint(jobs) => every job in jobs { book.customers.has(job.id) }
     :remove_customer(_) | :remove_train(_) | :remove_carrier(_) => true
     :alphabet(_, _, _) | :replace(_) => true
@@ -129,6 +130,7 @@ pub spec fn is_made(before: Book, after: Book, change: Change) -> Bool {
       and after.carriers.get(id) == Carrier { ..was, is_away }
     :divide(id, leaving, name, crew) =>
       is_handed_over(before, after, id, leaving, name, crew) and keeps_crates(before, after, id)
+    :join(id, chosen) => is_joined(before, after, id, chosen)
     :alphabet(kind, alphabet, _) =>
       after.scheme.chosen.get(kind) == alphabet and is_remarked(before, after, kind)
     // If a lid is listed twice, it has the paint of one of its jobs.
@@ -180,7 +182,7 @@ pub spec fn needs_no_paint(book: Book, change: Change) -> Bool {
       | :remove_train(_)
       | :remove_carrier(_) => true
     :alphabet(_, _, remarks) => not remarks
-    :remove_customer(_) | :divide(_, _, _, _) | :replace(_) => false
+    :remove_customer(_) | :divide(_, _, _, _) | :join(_, _) | :replace(_) => false
   }
 }
 
@@ -247,6 +249,7 @@ pub spec fn leaves_the_rest(before: Book, after: Book, change: Change) -> Bool {
       after.rounds.get(id) == was
         or (change is :round(some(it), _, _) | :remove_round(it) | :divide(it, _, _, _)
           and it == id)
+        or (change is :join(one, other) and (id == one or id == other))
     })
     and (every id, was in before.doors {
       after.doors.get(id) == was
@@ -255,6 +258,7 @@ pub spec fn leaves_the_rest(before: Book, after: Book, change: Change) -> Bool {
           and was.round == round
           and after.doors.get(id) is some(now)
           and now == Door { ..was, round: now.round })
+        or (change is :join(one, other) and (was.round == one or was.round == other))
     })
     and every id, was in before.customers {
       after.customers.get(id) == was

@@ -64,7 +64,7 @@ fn add_train(edit book: Book, name: Str, calls: [Str], by: Str) {
   })
 }
 
-fn add_round(edit book: Book, name: Str, side: Side, at: Str, by: Str, doors: [Str]) {
+pub fn add_round(edit book: Book, name: Str, side: Side, at: Str, by: Str, doors: [Str]) {
   id = book.save_round(none, RoundEntry {
     name,
     side,
