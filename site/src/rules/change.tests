@@ -31,6 +31,7 @@ type Step =
   | pick_mark(office: u8, mark: Number)
   | crew_train(train: u8, out: Picks, back: Picks)
   | give(train: u8, round: u8, carrier: u8)
+  | join(round: u8, chosen: u8)
 
 type Picks = (u8, u8?, u8?)
 
@@ -57,6 +58,13 @@ fn roster(book: Book, picks: Picks) -> Roster {
 
 fn place(book: Book, side: records.Side, n: u8) -> Place? {
   :known(try pick(book.doors.filter((_, door) => door.side == side), n))
+}
+
+fn joinable(book: Book, id: RoundId) -> Map<RoundId, records.Round> {
+  round = book.rounds[id]
+  book.rounds.filter((other, it) => {
+    other != id and it.side == round.side and it.station == round.station
+  })
 }
 
 fn change_for(book: Book, step: Step) -> Change? {
@@ -96,6 +104,10 @@ fn change_for(book: Book, step: Step) -> Change? {
     :divide(round, door, n) => {
       crew = Crew { out: roster(book, n), back: roster(book, n) }
       :divide(try pick(book.rounds, round), [try pick(book.doors, door)], "Half", crew)
+    }
+    :join(n, chosen) => {
+      id = try pick(book.rounds.filter((it, _) => joinable(book, it).size > 0), n)
+      :join(id, try pick(joinable(book, id), chosen))
     }
     :add_train(a, b, c, out, back) => {
       crew = Crew { out: roster(book, out), back: roster(book, back) }
@@ -372,6 +384,24 @@ test "a division hands no tin to another carrier on any train" (
   }
 }
 
+test "after any changes, a join puts both rounds' tins in the chosen round's crate" (
+  steps: List<Step>,
+  n: u8,
+  m: u8,
+) {
+  before = after_steps(shared_book(), steps)
+  some(:join(id, chosen)) = change_for(before, :join(n, m)) else return
+  for tin in Day(changed(before, :join(id, chosen))).tins {
+    for (trip, door) in [(Trip.out, tin.customer.office), (Trip.back, tin.customer.home)] {
+      for ride in (tin.route(trip) else continue).rides {
+        was = before.doors[door].round else panic("the tin travels")
+        crate = if was == id { chosen } else { was }
+        expect carrier_of_crate(before, before.trains[ride.hop.train], trip, crate) == ride.carrier
+      }
+    }
+  }
+}
+
 // A carrier's load if he had just these crates on the train, by giving the rest to a stranger.
 fn load_with(start: Book, id: TrainId, trip: Trip, carrier: CarrierId, rounds: [RoundId]) -> Int {
   var book = copy start
@@ -489,6 +519,9 @@ test "a mark that the book draws is the first that's free in its alphabet, for i
     after = marked_records(book)
     for id, it in after {
       if before.get(id)?.mark == it.mark { continue }
+
+      // A joined round takes over a mark, which isn't drawn.
+      if step is :join(_, _) and it.kind is :home_round | :office_round { continue }
       expect it.mark
         == book.scheme.alphabet(it.kind).first_free(it.name, marks_in_the_way(book, id))
     }

@@ -1,7 +1,8 @@
 import ./book { Book, CustomerEntry, DoorEntry }
 import ./change { changed }
 import ./day { Day }
-import ./marks { Mark }
+import ./marks { Mark, look_alike }
+import ./records { Side }
 import ./repaint
 import ./sample { sample_book }
 
@@ -102,4 +103,60 @@ test "the other round's crate isn't given to anyone, on any train" {
   book = joined(sample.book_with_shared_town(), "Fort", "Nariman Point")
   town = book.trains[sample.train(book, "Town")]
   expect book.remaining_shares(town.shares, town.crew).out.size == 0
+}
+
+// With so few, the two rounds' marks often clash or look alike.
+table Number | mark: Mark {
+  one        | "1"
+  eye        | "I"
+  two        | "2"
+  three      | "3"
+}
+
+type Lids = Int where 0 <= it <= 3
+data Plan { number: Number, lids: Lids, is_paused: Bool }
+
+// Adds a round at Kurla, and returns the plans for the doors that it could be given.
+fn add_planned(edit book: Book, name: Str, side: Side, plans: [Plan]) -> List<Plan> {
+  sample.add_round(edit book, name, side, "Kurla", "Maruti", [])
+  (home, office) = (sample.door(book, "Gokul"), sample.door(book, "Kohinoor"))
+  var made = List<Plan>()
+  for plan in plans {
+    entry = DoorEntry { name: "Door", side, round: sample.round(book, name) }
+    door = book.save_door(none, entry, picked: plan.number.mark) catch _ { continue }
+    made.push(plan)
+    for _ in 0..plan.lids {
+      id = book.save_customer(none, match side {
+        :home => CustomerEntry { name, home: door, office }
+        :office => CustomerEntry { name, home, office: door }
+      })
+
+      book.set_paused(id, plan.is_paused)
+    }
+  }
+
+  made
+}
+
+test "a join paints the smaller round's lids, with a door's mark only where both are in use" (
+  side: Side,
+  east_plans: List<Plan>,
+  west_plans: List<Plan>,
+) {
+  var book = sample_book()
+  east = add_planned(edit book, "East", side, east_plans)
+  west = add_planned(edit book, "West", side, west_plans)
+  sample.paint_all(edit book)
+  is_west_kept = west.sum(it => it.lids) >= east.sum(it => it.lids)
+  (kept, painted, name) = if is_west_kept { (west, east, "East") } else { (east, west, "West") }
+  clashing = painted.filter(it => {
+    kept.any(rival => rival.lids > 0 and look_alike(rival.number.mark, it.number.mark))
+  })
+
+  after = joined(book, "East", "West")
+  work = repaint.repaints(Day(after))
+  expect work.map(job => job.id) == book.customers.filter((_, it) => it.name == name).keys()
+  expect work.sum(job => job.slots().size) == (painted + clashing).sum(it => it.lids)
+  expect doors(after, "West").size == east.size + west.size and after.look_alikes() is none
+  expect after.customers == book.customers
 }
