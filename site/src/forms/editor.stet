@@ -9,6 +9,7 @@ pub type Editor =
   | carrier(CarrierId?)
   | round(id: RoundId?, side: Side)
   | divide(RoundId)
+  | join(RoundId)
   | train(TrainId?)
   | station(StationId?)
   | door(id: DoorId?, side: Side, round: RoundId?)

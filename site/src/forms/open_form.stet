@@ -4,6 +4,7 @@ import ./customer_form { CustomerForm }
 import ./divide_form { DivideForm }
 import ./door_form { DoorForm }
 import ./editor
+import ./join_form { JoinForm }
 import ./replace_form { ReplaceForm }
 import ./round_form { RoundForm }
 import ./station_form { StationForm }
@@ -17,6 +18,7 @@ pub view OpenForm() {
     :carrier(id) => <CarrierForm id={id}/>
     :round(id, side) => <RoundForm id={id} side={side}/>
     :divide(id) => <DivideForm id={id}/>
+    :join(id) => <JoinForm id={id}/>
     :train(id) => <TrainForm id={id}/>
     :station(id) => <StationForm id={id}/>
     :door(id, side, round) => <DoorForm id={id} side={side} first_round={round}/>

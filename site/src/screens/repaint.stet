@@ -33,7 +33,7 @@ view RepaintScreen() at "/repaint" in Layout {
     <div class="empty">
       <Icon name={icons.paintbrush}/>
       <p>
-        "There's nothing to paint. Lids are listed here when a customer joins or moves, or a round is divided."
+        "There's nothing to paint. Lids are listed here when a customer joins or moves, or rounds are divided or joined."
       </p>
     </div>
   }

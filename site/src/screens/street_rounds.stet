@@ -46,6 +46,7 @@ pub view StreetRounds(side: Side) {
 
 view RoundCard(id: RoundId, round: Round) {
   live doors = state.book.doors_on(id)
+  live can_join = state.book.rounds.any((other, _) => state.book.can_join(id, other))
   live is_uncovered = Trip.all.any(trip => state.book.in_charge(round.crew, trip) is none)
 
   <li class="card">
@@ -71,6 +72,11 @@ view RoundCard(id: RoundId, round: Round) {
       if @doors.size > 1 {
         <button class="small" aria-label="Divide {round.name}" on.click={editor.open(:divide(id))}>
           "Divide"
+        </button>
+      }
+      if @can_join {
+        <button class="small" aria-label="Join {round.name}" on.click={editor.open(:join(id))}>
+          "Join"
         </button>
       }
       <button
