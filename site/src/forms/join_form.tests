@@ -1,5 +1,6 @@
+import json
 import test_tabs { BrowserTab, css, open_tab }
-import ../helpers { open_book, open_sample, outlook, saved_book }
+import ../helpers { open_book, open_sample, outlook, saved_book, set_list }
 import ../rules/book { Book, RoundEntry }
 import ../rules/day { Day }
 import ../rules/records { Crew, Side }
@@ -168,4 +169,77 @@ test "in the example, a join that overloads a carrier can still be saved" {
   tab.click("Join")
   expect tab.texts(css(".toast"))
     == ["Saved. 11 lids are waiting for paint. Too many tins for Tukaram Gore. ×"]
+}
+
+const outdated =
+  "Another tab has changed this since the form was opened. Cancel, and open it again."
+
+test "a join is refused once another tab has listed someone else, until it's opened again" {
+  first = open_sample(offices)
+  choose(first, "Fort", "Nariman Point")
+  second = open_tab(offices)
+  second.click("Edit Nariman Point")
+  set_list(second, :out, ["Maruti"])
+  second.click("Save")
+  first.click("Join")
+  expect outlook(first) == [outdated]
+  expect cards(second) == ["Fort CG 2", "Nariman Point CG 1", "Shivaji Park DA 1"]
+
+  first.click("Cancel")
+  join(first, "Fort", "Nariman Point")
+  expect loads(second, ["Maruti", "Tukaram", "Baban"]) == ["5/5", "0/0", "0/0"]
+}
+
+type Meddling = rename | move | remark | divide | remove
+
+fn meddle(edit book: Book, meddling: Meddling) {
+  id = sample.round(book, "Nariman Point")
+  was = copy book.rounds[id]
+  entry = RoundEntry { name: was.name, side: was.side, station: was.station, crew: was.crew }
+  match meddling {
+    :rename => book.save_round(id, RoundEntry { ..entry, name: "Backbay" })
+    :move => book.save_round(id, RoundEntry { ..entry, station: sample.station(book, "Kurla") })
+    :remark => book.save_round(id, entry, picked: "N")
+    :divide => book.divide_round(id, [sample.door(book, "Air India")], "Backbay", Crew {})
+    :remove => book.join_round(id, sample.round(book, "Colaba"))
+  }
+}
+
+test "a join is refused if another tab has changed or removed either round" {
+  set_time_limit(120s)
+  meddling = each(Meddling.all)
+  (name, chosen) = each(("Fort", "Nariman Point"), ("Nariman Point", "Fort"))
+  var book = sample_book()
+  add_empty_round(edit book, "Colaba", :office)
+  tab = open_book(book, offices)
+  choose(tab, name, chosen)
+  meddle(edit book, meddling)
+  tab.store(:local, "code-book", json.encode(book))
+  tab.click("Join")
+  expect outlook(tab) == [outdated] and saved_book(tab) == book
+}
+
+test "a join is refused by a save that the tab hadn't heard of" {
+  var book = sample_book()
+  tab = open_book(book, offices)
+  choose(tab, "Fort", "Nariman Point")
+  meddle(edit book, :rename)
+  tab.store(:local, "code-book", json.encode(book), is_heard: false)
+  tab.click("Join")
+  expect tab.texts(css(".toast")) == ["{outdated} ×"] and saved_book(tab) == book
+}
+
+test "a join is still made after another tab's work on other records, and keeps that work" {
+  first = open_sample(offices)
+  choose(first, "Fort", "Nariman Point")
+  second = open_tab(offices)
+  for (name, renamed) in [("Shivaji Park", "Mahim"), ("Bombay House", "Mumbai House")] {
+    second.click("Edit {name}")
+    second.type("Name", renamed)
+    second.click("Save")
+  }
+
+  first.click("Join")
+  expect cards(second) == ["Nariman Point CG 1", "Mahim DA 1"]
+  expect second.texts(css(".doors li"))[2] == "BH Mumbai House 2 lids"
 }

@@ -3,7 +3,7 @@
 import ./book { Book, DoorEntry, Refusal, RoundEntry }
 import ./change { Change, changed }
 import ./promises { is_fair }
-import ./records { Carrier, Customer, Door, Round, Station }
+import ./records { Carrier, Customer, Door, DoorId, Round, RoundId, Station }
 import ./scheme { Kind }
 
 // Makes the change to the book as it is now, unless the record that it's about has changed since.
@@ -12,13 +12,34 @@ pub fn changed_since(seen: Book, before: Book, change: Change) -> Book fails Ref
   claim if identical(seen, before) and is_fair(before, change) { succeeds }
 
   // A division starts from the round as it is now, and `is_handed_over` says what it keeps.
-  claim if succeeds and change is not :divide(_, _, _, _) and change is not :replace(_) {
+  claim if succeeds and change is not :divide(_, _, _, _) | :join(_, _) | :replace(_) {
     keeps_unseen_work(seen, before, result)
+  }
+
+  // A join is only made to the rounds that were seen, and `is_joined` says what their doors keep.
+  claim if succeeds and change is :join(id, chosen) {
+    is_as_seen(seen, before, id) and is_as_seen(seen, before, chosen)
+  }
+
+  // This comes first, since a round that has gone or moved would be refused for another reason.
+  if change is :join(id, chosen)
+      and [id, chosen].any(round => with_doors(seen, round) != with_doors(before, round)) {
+    fail Refusal.outdated
   }
 
   after = changed(before, change)
   if written_over(seen, change) != written_over(before, change) { fail Refusal.outdated }
   after
+}
+
+fn with_doors(book: Book, id: RoundId) -> (Round?, List<DoorId>) {
+  (book.rounds.get(id), book.doors_on(id))
+}
+
+spec fn is_as_seen(seen: Book, before: Book, id: RoundId) -> Bool {
+  before.rounds.get(id) == seen.rounds.get(id) and every door: DoorId {
+    (before.doors.get(door)?.round == id) == (seen.doors.get(door)?.round == id)
+  }
 }
 
 // What a change would write over, as the change that would save it as it stands.
