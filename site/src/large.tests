@@ -62,6 +62,16 @@ test "a round is divided in a service of a thousand tins" with test_tabs {
   expect tab.texts(css("nav .badge")) == ["10"]
 }
 
+test "two rounds whose homes all clash are joined in a service of a thousand tins" with test_tabs {
+  set_time_limit(300s)
+  tab = open_book(large_book(), "/rounds")
+  tab.click("Join Round 0")
+  expect tab.texts(css("dialog option")) == ["Round 25"]
+  expect outlook(tab)[0] == "20 codes change, keeping 100 of 140 marks."
+  tab.click(css("dialog .primary"))
+  expect tab.texts(css("nav .badge")) == ["20"]
+}
+
 test "a thousand numbers are redrawn, and then a newcomer passes over the old ones" {
   set_time_limit(120s)
   var book = large_book()
