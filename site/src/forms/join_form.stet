@@ -21,7 +21,7 @@ pub view JoinForm(id: RoundId) {
           <option value={Int(choice)}>{label}</option>
         }
       </select>
-      <small>"The round that's left has this one's name, carriers and crates."</small>
+      <small>"The round that you choose keeps its name, its carriers and its crates."</small>
     </label>
     if @chosen is some(chosen) and state.book.can_join(id, chosen) {
       <p class="kept-mark">{explain_mark(state.book, id, chosen)}</p>
@@ -32,7 +32,7 @@ pub view JoinForm(id: RoundId) {
 fn explain_mark(book: Book, id: RoundId, chosen: RoundId) -> Text {
   larger = book.larger_round(id, chosen)
   smaller = if larger == id { chosen } else { id }
-  kept = "{words.round_name(book, larger)}'s mark, {words.crate_marks(book, larger)}, stays."
-  lids = book.lids_on(larger).with_noun("lid", "lids")
-  "{kept} It's on {lids}, and {words.round_name(book, smaller)}'s is on {book.lids_on(smaller)}."
+  more = "{words.round_name(book, larger)} has {book.lids_on(larger).with_noun("lid", "lids")}"
+  fewer = "{words.round_name(book, smaller)} has {book.lids_on(smaller)}"
+  "The mark {words.crate_marks(book, larger)} stays. {more}, and {fewer}."
 }

@@ -37,8 +37,7 @@ fn loads(tab: BrowserTab, names: [Str]) -> List<Text> {
 test "a small round joins a larger one, and one Undo puts both back" {
   tab = open_sample(offices)
   choose(tab, "Fort", "Nariman Point")
-  expect kept_mark(tab)
-    == ["Nariman Point's mark, CG-1, stays. It's on 3 lids, and Fort's is on 2."]
+  expect kept_mark(tab) == ["The mark CG-1 stays. Nariman Point has 3 lids, and Fort has 2."]
   expect outlook(tab) == [
     "2 codes change, keeping 12 of 14 marks.",
     "AN-A-3/CG-2-BH-1 → AN-A-3/CG-1-BH-1",
@@ -60,8 +59,7 @@ test "a small round joins a larger one, and one Undo puts both back" {
 test "a larger round brings its mark to the one that it joins" {
   tab = open_sample(offices)
   choose(tab, "Nariman Point", "Fort")
-  expect kept_mark(tab)
-    == ["Nariman Point's mark, CG-1, stays. It's on 3 lids, and Fort's is on 2."]
+  expect kept_mark(tab) == ["The mark CG-1 stays. Nariman Point has 3 lids, and Fort has 2."]
   tab.click("Join")
   for _ in 0..2 {
     expect tab.texts(css(".card h2, .card h2 + small"))[..2] == ["Fort CG 1", "Church Gate · Baban"]
@@ -76,8 +74,7 @@ test "on a tie, the chosen round's mark stays" {
   book.remove_customer(sample.customer(book, "Chetan"))
   tab = open_book(book, offices)
   choose(tab, "Nariman Point", "Fort")
-  expect kept_mark(tab)
-    == ["Fort's mark, CG-2, stays. It's on 2 lids, and Nariman Point's is on 2."]
+  expect kept_mark(tab) == ["The mark CG-2 stays. Fort has 2 lids, and Nariman Point has 2."]
   tab.click("Join")
   expect cards(tab)[0] == "Fort CG 2"
   expect paint_list(tab) == ["Asha AN-A-1/CG-2-ET-1", "Esha KU-A-1/CG-2-ET-2"]
