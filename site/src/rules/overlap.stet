@@ -23,7 +23,7 @@ pub fn changed_since(seen: Book, before: Book, change: Change) -> Book fails Ref
 
   // This comes first, since a round that has gone or moved would be refused for another reason.
   if change is :join(id, chosen)
-      and [id, chosen].any(round => with_doors(seen, round) != with_doors(before, round)) {
+      and (has_changed(seen, before, id) or has_changed(seen, before, chosen)) {
     fail Refusal.outdated
   }
 
@@ -32,11 +32,16 @@ pub fn changed_since(seen: Book, before: Book, change: Change) -> Book fails Ref
   after
 }
 
-fn with_doors(book: Book, id: RoundId) -> (Round?, List<DoorId>) {
-  (book.rounds.get(id), book.doors_on(id))
+fn has_changed(seen: Book, before: Book, id: RoundId) -> Bool {
+  claim result or is_as_seen(seen, before, id)
+  claim if identical(seen, before) { not result }
+
+  seen.rounds.get(id) != before.rounds.get(id) or seen.doors_on(id) != before.doors_on(id)
 }
 
 spec fn is_as_seen(seen: Book, before: Book, id: RoundId) -> Bool {
+  opaque
+
   before.rounds.get(id) == seen.rounds.get(id) and every door: DoorId {
     (before.doors.get(door)?.round == id) == (seen.doors.get(door)?.round == id)
   }

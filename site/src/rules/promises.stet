@@ -1,8 +1,9 @@
 // What the organizer can count on from each change. These are only for the claims on `changed`,
 // which is how the page makes every change.
 import ./book {
-  Book, DoorEntry, RoundEntry, is_fair_division, is_fair_join, is_handed_over, is_joined, is_remarked, keeps_crates,
-  keeps_door_mark_if_free, keeps_number_if_free, keeps_round_mark_if_free, repaints_little,
+  Book, DoorEntry, RoundEntry, is_fair_division, is_fair_join, is_handed_over, is_joined,
+  is_remarked, joins_with_little_paint, keeps_crates, keeps_door_mark_if_free, keeps_number_if_free,
+  keeps_round_mark_if_free, repaints_little,
 }
 import ./change { Change, Place }
 import ./marks { Mark, look_alike }
@@ -195,6 +196,7 @@ pub spec fn keeps_most_marks(before: Book, after: Book, change: Change) -> Bool 
       }
     :remove_customer(id) => has_same_codes_except(before, after, id)
     :divide(id, _, _, _) => repaints_little(before, after, id)
+    :join(id, chosen) => joins_with_little_paint(before, after, id, chosen)
     :round(some(id), _, none) => keeps_round_mark_if_free(before, after, id)
     :door(some(id), _, none) => keeps_door_mark_if_free(before, after, id)
     else => true
