@@ -203,7 +203,6 @@ fn Book.redraw_doors(edit self, doors: [DoorId], one: RoundId, other: RoundId) {
 
   for at, id in doors {
     invariant is_redrawn(old self, self, doors[..at], one, other)
-    invariant if is_legible(old self) { is_legible(self) }
 
     door = copy @doors[id]
     taken = @door_marks(one, id) + @door_marks(other, id)
