@@ -1,7 +1,7 @@
 import json
 import test_tabs { BrowserTab, css, open_tab }
 import ../helpers { open_book, open_sample, outlook, saved_book, set_list }
-import ../rules/book { Book, RoundEntry }
+import ../rules/book { Book, CustomerEntry, DoorEntry, RoundEntry }
 import ../rules/day { Day }
 import ../rules/records { Crew, Side }
 import ../rules/repaint
@@ -239,4 +239,24 @@ test "a join is still made after another tab's work on other records, and keeps 
   first.click("Join")
   expect cards(second) == ["Nariman Point CG 1", "Mahim DA 1"]
   expect second.texts(css(".doors li"))[2] == "BH Mumbai House 2 lids"
+}
+
+test "the preview warns of old paint that would lead to a desk on the joined round" {
+  var book = sample_book()
+  (fort, air_india) = (sample.round(book, "Fort"), sample.door(book, "Air India"))
+  entry = DoorEntry { name: "Bombay House", side: :office, round: fort }
+  book.save_door(sample.door(book, "Bombay House"), entry, picked: "AI")
+  chetan = sample.customer(book, "Chetan")
+  office = sample.door(book, "Express Towers")
+  book.save_customer(chetan, CustomerEntry {
+    name: "Chetan",
+    home: book.customers[chetan].home,
+    office,
+  })
+
+  tab = open_book(book, offices)
+  choose(tab, "Fort", "Nariman Point")
+  expect outlook(tab).has("Chetan's lid ends in CG-1-AI-1, which would take that tin to Dev.")
+  tab.click("Join")
+  expect saved_book(tab).doors[air_india].mark == "AR"
 }
