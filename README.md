@@ -169,16 +169,25 @@ promises.stet). Replacing the whole book is only claimed to give the book that w
 - **Dividing a round changes only round marks, on at most half of that round's lids.** It's accepted
   whenever each round is left a door. The chosen doors get the chosen name and both chosen lists,
   and the others keep theirs. On every train, both halves' crates are given as the old one was.
+- **A join loses no door, and everyone keeps their home, their office and their tin number**
+  (book/joining.stet). It's accepted for any two rounds of one kind at one station. The chosen round
+  is left, with its own name, lists and crates, all the doors of both, and the mark that's on more
+  lids, or its own on a tie.
+- **A join changes the codes of at most half of the two rounds' lids, and no other code.** None
+  changes on the round whose mark stays. A door that has lids only loses its own mark to one there
+  that looks like it and has lids too.
 - **Crates are only given or taken back by saving their train,** or in a division as above. A train's
-  record may go on naming a carrier who has been removed, but he holds nothing.
+  record may go on naming a carrier who has been removed, but he holds nothing. It may also name the
+  crate of a round that has been removed or joined to another, which has no tins.
 - **The paint on record changes only when that lid is ticked off,** and a customer is only paused,
   resumed or removed by a change that's for just that.
 - **No change brings look-alike marks together,** in a book that had none. One that was saved with
   such a pair still opens.
 - **A form never erases details that another tab has entered since it opened** (overlap.stet). That
   doesn't cover marks, pauses, paint or absences, which no form remembers, or a division, which
-  works on the round as it is by then. That a form is still accepted after another tab's work on
-  other records is only tested.
+  works on the round as it is by then. A join is refused if either round, its mark or the choice of
+  doors on it has changed, and keeps the doors' names as they are by then. That a form is still
+  accepted after another tab's work on other records is only tested.
 
 The compiler checks that only `make`, `undo`, `redo` and `discard_unreadable`, in state.stet, write
 to storage, and that `changed` is only reached through the check for another tab's work. It's proved
@@ -199,10 +208,11 @@ draws what the rules work out.
 
 These are **only tested** too: that a route has the fewest stops, that a pause leaves the other
 tins' routes alone, which alphabet a new mark comes from and in what order, the suggested division,
-the mended tins and overloads in a preview, whose lid a refusal names, a code as a line of text,
-what's someone's own work, cover or reserve, which train an overloaded carrier's card opens, that an
-older book opens as it was, Undo, saving, that an unreadable book can be downloaded until it's
-discarded, and the rest of two tabs working at once. The largest book that's tested has 1,000 tins.
+which rounds the Join form offers and what it says of the mark, the mended tins and overloads in a
+preview, whose lid a refusal names, a code as a line of text, what's someone's own work, cover or
+reserve, which train an overloaded carrier's card opens, that an older book opens as it was, Undo,
+saving, that an unreadable book can be downloaded until it's discarded, and the rest of two tabs
+working at once. The largest book that's tested has 1,000 tins.
 
 ## The owner's decisions
 
@@ -239,6 +249,7 @@ discarded, and the rest of two tabs working at once. The largest book that's tes
   Only a join takes the mark from a door with no lids instead.
 - A join weighs the codes that are issued, and not the paint on record. So a door that needs a new
   mark gets its alphabet's first that's free on both rounds, even if old paint has another.
+- The Join form starts on the first round that it offers.
 - A mark that's picked by hand has up to three characters. When an alphabet runs out, it comes
   round again with a number, as in A2. The Marathi alphabet needs a Devanagari font on the device.
 
