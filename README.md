@@ -110,19 +110,20 @@ already saved in the browser.
 
 ## The rules, and how they're kept
 
-These are **proved** for every book, in site/src/rules.
+These are **proved** for every book, in site/src/rules. A *code* here is the one that the book has
+issued. A lid only matches its code once the Paint list is done.
 
 - **Two tins that part ways at a sorting point differ in the mark read there,** on both trips
   (sorting.stet). A tin's sorting points join up from its first platform to its owner or their
   home, with none skipped. A pile has just the tins that go its way, and no mark is over two piles.
   A station's pile is sorted again just when its tins leave with several carriers. No two customers
-  have the same seven marks. This is about the codes that are issued, so it's true of the tins
-  themselves once the Paint list is done.
-- **Those marks don't look alike either,** or else the book reports a pair that does
-  (book/look_alikes.stet). Today shows one such pair at a time.
+  have the same seven marks.
+- **Those marks don't look alike either,** or else the book reports a pair (book/look_alikes.stet).
+  Today shows one pair at a time. That it names the right two is only tested.
 - **Whenever one customer's paint would take their tin to another's desk, the book reports it**
-  (book/mix_ups.stet). It lists just the pairs where the paint is old. If the paint is up to date,
-  it reports a pair of look-alike marks, which may be another pair at first.
+  (book/mix_ups.stet). If the paint is old, it lists the two customers. If it's up to date, the book
+  reports look-alike marks, as above. Old paint that would take an empty tin to someone else's home
+  gets no warning, beyond its place on the Paint list.
 - **Every active tin has an unbroken route out and back, or is flagged** (day.stet). Unbroken means
   from door to door, by rounds and trains that join up, each with a carrier who isn't away. A tin
   is only flagged if no such route exists, and the gap that's named is really there.
@@ -135,7 +136,7 @@ These are **proved** for every book, in site/src/rules.
 - **Marking someone away and back leaves the book exactly as it was** (steadiness.stet).
 - **A suggestion only deals crates that have tins, and only to carriers on the list who are at work**
   (crates.stet). Finding a train's crates, and who gets which, are only tested.
-- **The count of flagged tins for Today leaves none out, and blames no train that runs**
+- **Today's count of flagged tins leaves none out, and blames no train that runs**
   (holdups.stet). Which stopped train a tin counts against is only tested.
 - **The chain of handovers is everyone who has the tin, in order** (route.stet), including someone
   who gets it a second time.
@@ -150,22 +151,24 @@ These are **proved** for every book, in site/src/rules.
   has it (book/flaws.stet).
 
 The page makes every change through `changed`, and these are **proved** of that (change.stet and
-promises.stet). Replacing the whole book is only claimed to give the book that was asked for.
+promises.stet). They don't cover Undo, Redo or replacing the book. Each of those swaps in a whole
+book, with the codes and the record of paint that it had, even if lids have been painted since.
 
 - **A fair change is accepted, does what was asked, leaves other records alone and adds no others.**
   It's fair if the records that it names are in the book and fit together, it removes nothing that's
   in use, and a mark that's picked by hand looks like none that it's sorted against and isn't held.
-  (At an office that's entered with the customer, a number is only proved to be accepted if no other
-  lid has it for that round.) That a redraw really draws any marks afresh is only tested.
+  If a customer's form also adds their office, a number that's picked by hand is only proved to be
+  accepted when no other lid has it for that round. That a redraw draws new marks is only tested.
 - **Nobody is given a number that someone else's lid has for that office,** or one that looks like
   it, as a newcomer, by a move, by a redraw or by hand (book/paint.stet).
-- **A paused customer keeps their code.** Pausing or resuming changes no code.
+- **A paused customer keeps their code.** Pausing or resuming changes no code. A division, a join or
+  a new mark can still change it, like anyone else's.
 - **Daily work needs no paint.** No code changes for a stand-in, an absence, a new name, a change to
   the trains, or a new alphabet, unless you pick a mark by hand or ask to redraw the marks.
   Redrawing changes only the marks of that kind.
-- **A move changes nobody else's code.** On the mover's own lid, the end that didn't move keeps its
-  marks. A tin, door or round that moves keeps its own mark, unless one there looks like it, it's a
-  number that's held there, or another is picked by hand.
+- **A customer's move changes nobody else's code.** On the mover's own lid, the end that didn't move
+  keeps its marks. A tin, door or round that moves keeps its own mark, unless one there looks like
+  it, it's a number that's held there, or another is picked by hand.
 - **Dividing a round changes only round marks, on at most half of that round's lids.** It's accepted
   whenever each round is left a door. The chosen doors get the chosen name and both chosen lists,
   and the others keep theirs. On every train, both halves' crates are given as the old one was.
@@ -174,8 +177,8 @@ promises.stet). Replacing the whole book is only claimed to give the book that w
   is left, with its own name, lists and crates, all the doors of both, and the mark that's on more
   lids, or its own on a tie.
 - **A join changes the codes of at most half of the two rounds' lids, and no other code.** None
-  changes on the round whose mark stays. A door that has lids only loses its own mark to one there
-  that looks like it and has lids too.
+  changes on the round whose mark stays. A door that has lids keeps its own mark, unless a door on
+  that round has lids too and a mark that looks like it.
 - **Crates are only given or taken back by saving their train,** or in a division as above. A train's
   record may go on naming a carrier who has been removed, but he holds nothing. It may also name the
   crate of a round that has been removed or joined to another, which has no tins.
@@ -184,10 +187,15 @@ promises.stet). Replacing the whole book is only claimed to give the book that w
 - **No change brings look-alike marks together,** in a book that had none. One that was saved with
   such a pair still opens.
 - **A form never erases details that another tab has entered since it opened** (overlap.stet). That
-  doesn't cover marks, pauses, paint or absences, which no form remembers, or a division, which
-  works on the round as it is by then. A join is refused if either round, its mark or the choice of
-  doors on it has changed, and keeps the doors' names as they are by then. That a form is still
-  accepted after another tab's work on other records is only tested.
+  doesn't cover marks, pauses, paint or absences, or a division, which works on the round as it is by
+  then. Nor is it proved that a home or office that was picked is still the same one (REVIEWS.md,
+  bug 1). That a form is still accepted after another tab's work on other records is only tested.
+- **A join is refused if another tab has changed either round,** including its mark and which doors
+  are on it (overlap.stet).
+
+In the rules for dividing and joining, a round's *lids* are all its customers, even those who are
+paused or have no code yet. So where some have no code, more than half of the codes can change
+(REVIEWS.md, bug 2). It isn't proved that either takes the least paint, given what's on the lids.
 
 The compiler checks that only `make`, `undo`, `redo` and `discard_unreadable`, in state.stet, write
 to storage, and that `changed` is only reached through the check for another tab's work. It's proved
