@@ -1,6 +1,6 @@
 import json
 import test_tabs { BrowserTab, css, open_tab }
-import ../helpers { example_before_crews, open_sample }
+import ../helpers { example_before_crews, open_sample, saved_book }
 import ../rules/sample { sample_book }
 
 with test_tabs
@@ -111,6 +111,23 @@ test "the example can be brought back" {
   tab.click("Go back to the example")
   tab.click("Replace the book")
   expect totals(tab) == ["57", "3", "1"]
+}
+
+test "a book that's downloaded from the question outlasts another tab's change" {
+  first = open_sample("/scheme")
+  first.click("Go back to the example")
+  expect first.has_text(css("dialog"), "another tab")
+  first.click("Download the present book")
+  expect first.is_visible("Go back to the example?") and saved_book(first) == sample_book()
+  first.click("Replace the book")
+  second = open_tab("/carriers")
+  second.click("Raghu Thorat is away")
+  expect first.is_disabled("Undo")
+
+  open_copy(first, first.downloads()[0].text())
+  expect first.has_text(css("dialog"), "It has 6 customers")
+  first.click("Replace the book")
+  expect saved_book(first) == sample_book()
 }
 
 test "a saved book that can't be read is reported" {
