@@ -130,6 +130,69 @@ test "a book that's downloaded from the question outlasts another tab's change" 
   expect saved_book(first) == sample_book()
 }
 
+type Offer = example | empty_book | copied_book | own_book
+
+fn ask(offer: Offer) -> BrowserTab {
+  tab = if offer is :own_book { open_tab("/") } else { open_sample("/scheme") }
+  match offer {
+    :example => tab.click("Go back to the example")
+    :empty_book => tab.click("Start an empty book")
+    :copied_book => open_copy(tab, example_before_crews)
+    :own_book => tab.click("Start your own book")
+  }
+
+  tab
+}
+
+test "every question that replaces the book says what ends Undo, and offers the present book" {
+  offer = each(Offer.all)
+  tab = ask(offer)
+  stored = tab.stored(:local, "code-book")
+  expect tab.texts(css("dialog p"))[0].ends_with(
+    "Undo brings that back, until the page is closed or reloaded, you make a hundred more changes, or there's a change in another tab."
+  )
+  expect tab.is_focused("Cancel")
+  tab.click("Download the present book")
+  expect tab.downloads().map(file => json.decode<Book>(file.text()))
+    == [if offer is :own_book { example_book() } else { sample_book() }]
+  expect tab.is_visible("Replace the book") and tab.stored(:local, "code-book") == stored
+}
+
+// `warning` is what the question has to say, if the book can't be brought back afterward.
+table Sequel       | changes: Int | warning: Str? {
+  other_tab_looks  | 0            | none
+  many_changes     | 99           | none
+  too_many_changes | 100          | "a hundred more changes"
+  other_tab_saves  | 0            | "a change in another tab"
+  reload           | 0            | "reloaded"
+  close            | 0            | "closed"
+}
+
+test "Undo brings a replaced book back, unless the question said that it wouldn't" {
+  set_time_limit(120s)
+  sequel = each(Sequel.all)
+  var tab = open_sample("/scheme")
+  open_copy(tab, json.encode(sample.book_with_raghu()))
+  question = tab.texts(css("dialog p"))[0]
+  tab.click("Replace the book")
+  tab.click("Carriers")
+  for _ in 0..sequel.changes { tab.click("Raghu is away") }
+  match sequel {
+    :other_tab_looks => open_tab("/carriers").click("Today")
+    :other_tab_saves => open_tab("/carriers").click("Raghu is away")
+    :reload => tab.reload()
+    :close => {
+      tab.close()
+      tab = open_tab("/")
+    }
+    :many_changes | :too_many_changes => {}
+  }
+
+  while tab.is_enabled("Undo") { tab.click("Undo") }
+  expect (saved_book(tab) == sample_book()) == (sequel.warning is none)
+  if sequel.warning is some(warning) { expect question.contains(warning) }
+}
+
 test "a saved book that can't be read is reported" {
   tab = open_sample("/")
   expect tab.count(css(".alert.danger")) == 0
