@@ -27,8 +27,8 @@ A first visit opens an example, with a flagged tin, an overloaded carrier and tw
 
 Before you save a form, it shows the codes that would change, the tins that would be flagged or go
 to the wrong desk, and the carriers who'd have too much. Undo goes back up to 100 changes, until the
-page is reloaded or another tab changes the book. A form whose record is changed in another tab has
-to be opened again.
+page is closed or reloaded, or another tab changes the book. A form whose record is changed in
+another tab has to be opened again.
 
 A code such as `AN-A-3/CG-2-BH-1` has seven marks, and a sorter reads just one.
 
@@ -94,6 +94,9 @@ A tin with old paint still travels. The last four marks on its lid, and any that
 The browser's storage holds about 5 MB, and a book of 1,000 tins takes 0.3 MB. A browser that's
 killed can lose its last minute, two tabs that save within milliseconds can lose one change, and
 clearing the site's data erases the book. So download a copy now and then.
+
+Opening a copy, starting an empty book and going back to the example each ask first. The question
+says all that ends Undo, and offers the present book to download, since it's kept nowhere else.
 
 An older book or copy opens with lists of one carrier or none. Once it's saved again, a page from
 before crews can't read it, so reload any tab that has been open since then.

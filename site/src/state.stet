@@ -13,6 +13,7 @@ import ./rules/overlap { changed_since }
 import ./rules/repaint
 import ./words
 
+// The question in forms/replace_form.stet gives this number in words.
 const undo_steps = 100
 const book_key = "code-book"
 

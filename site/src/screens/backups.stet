@@ -2,24 +2,13 @@
 import browser
 import icons { Icon }
 import json
-import locale
 import uploads
 import widgets/toasts
 import ../forms/editor
+import ../parts/download_button { DownloadButton }
 import ../rules/book { Book }
 import ../rules/example { example_book }
-import ../state
 import ../words
-
-fn download() {
-  name = if locale.local_date(Clock.now()) is some(today) {
-    "code-book-{today}.json"
-  } else {
-    "code-book.json"
-  }
-
-  Files.download(File([json.encode(state.book)], name))
-}
 
 fn refuse(reason: Str) { toasts.show("{reason} Nothing has changed.", kind: :error) }
 
@@ -52,7 +41,7 @@ pub view Backups() {
       <p>"It's saved in this browser as you go, and nowhere else. Download a copy now and then."</p>
     </hgroup>
     <div class="row">
-      <button on.click={download()}><Icon name={icons.download}/>"Download a copy"</button>
+      <DownloadButton>"Download a copy"</DownloadButton>
       <uploads.FileButton
         accept=".json,application/json"
         multiple={false}
