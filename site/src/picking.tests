@@ -221,3 +221,61 @@ test "no field's pick is refused for work on other records, or on marks, limits 
   finish(tab, field)
   expect tab.count(css("dialog")) == 0 and saved_book(tab) != after_other_work(field)
 }
+
+test "after a refusal, the home that took her pick's place can be picked itself" {
+  first = open_sample("/rounds")
+  add_home(first, "Palm Court", "Versova")
+  second = start_gita("Palm Court")
+  first.click("Undo")
+  expect outlook(second) == ["Something that this needs has been removed from the book."]
+  add_home(first, "Lotus", "Nehru Nagar")
+  pick_door(second, "Home", "Lotus")
+  second.click("Save")
+  expect code_of(second, "Gita") == "KU-A-2/DA-1-KO-2"
+}
+
+test "a home of the same name at another station isn't the one that was picked" {
+  first = open_sample("/rounds")
+  add_round(first, "Marol", "Andheri")
+  add_home(first, "Palm Court", "Marol")
+  second = start_gita("Palm Court")
+  for _ in 0..2 { first.click("Undo") }
+  add_round(first, "Tilak Nagar", "Kurla")
+  add_home(first, "Palm Court", "Tilak Nagar")
+  second.click("Save")
+  expect outlook(second) == [refusal("Palm Court")] and saved_book(second).customers.size == 6
+}
+
+test "a new home that another tab adds too is only shared if it's on the round that was picked" {
+  (round, homes) = each(("Versova", 1), ("Nehru Nagar", 2))
+  first = open_sample("/rounds")
+  second = start_gita("Gokul")
+  second.type("Home", "Palm Court")
+  second.type("Round for the new home", "Andheri: Versova")
+  add_home(first, "Palm Court", round)
+  second.click("Save")
+  expect code_of(second, "Gita") == "AN-A-4/DA-1-KO-2"
+  expect saved_book(second).doors.count((_, door) => door.name == "Palm Court") == homes
+}
+
+test "listing a stranger for one trip doesn't let him take the place of the other's pick" {
+  tab = open_sample("/rounds")
+  tab.click("Edit Versova")
+  tab.click("Same carriers coming back")
+  enlist(tab, :out, "Maruti")
+  put(tab, with_stranger(sample_book(), "Maruti"))
+  enlist(tab, :back, "Stranger")
+  expect outlook(tab) == [refusal("Maruti")]
+}
+
+test "a division goes on without a door that another tab has taken off the round" {
+  first = open_sample("/rounds")
+  first.click("Divide Versova")
+  second = open_tab("/rounds")
+  second.click("Edit Gokul")
+  second.type("Round", "Kurla: Nehru Nagar")
+  second.click("Save")
+  first.click("Divide")
+  expect code_of(first, "Chetan") == "AN-B-2/CG-1-AI-1"
+    and code_of(first, "Dev") == "KU-A-3/CG-2-BH-1"
+}

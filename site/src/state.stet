@@ -10,6 +10,7 @@ import ./rules/effect { Effect }
 import ./rules/example { example_book }
 import ./rules/loads
 import ./rules/overlap { changed_since }
+import ./rules/picks { Seen }
 import ./rules/repaint
 import ./words
 
@@ -43,9 +44,9 @@ pub live can_undo = @history.can_undo()
 pub live can_redo = @history.can_redo()
 
 // Makes a change, and says `done` along with any work that it leaves. Returns false if it's
-// refused. A form passes the book that it was opened on.
-pub fn make(change: Change, done: Str = "", opened_on: Book? = none) -> ignorable Bool {
-  seen = copy opened_on else @book
+// refused. A form passes what it has seen of the book.
+pub fn make(change: Change, done: Str = "", by_form: Seen? = none) -> ignorable Bool {
+  seen = copy by_form else Seen { book: @book }
   prepare_to_save()
   before = @store.change(
     book => replace(edit book, changed_since(seen, book, change))

@@ -69,6 +69,7 @@ pub fn explain_refusal(refusal: Refusal) -> Text {
     :gone => "Something that this needs has been removed from the book."
     :outdated =>
       "Another tab has changed this since the form was opened. Cancel, and open it again."
+    :not_as_picked(name) => "Another tab has changed or replaced {name} since it was picked. Pick again, or cancel and start over."
     :in_use => "That can't be removed while it's in use."
     :wrong_side => "Homes and offices have separate rounds."
     :too_few_calls => "A train has to call at two stations or more."

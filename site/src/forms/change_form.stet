@@ -1,10 +1,10 @@
 // The dialog round every form. It shows what the change would do to the tins as it's filled in.
 import widgets/dialog
-import ../rules/book { Book }
 import ../rules/change { Change }
 import ../rules/day { Day }
 import ../rules/effect { Effect }
 import ../rules/overlap { changed_since }
+import ../rules/picks { Seen }
 import ../state
 import ../words
 import ./editor
@@ -24,7 +24,7 @@ pub type Removal = not_offered | allowed(Change) | blocked(Text)
 
 type Outlook = waiting(Text) | refused(Text) | accepted(Effect)
 
-fn outlook_of(seen: Book, today: Day, proposal: Proposal) -> Outlook {
+fn outlook_of(seen: Seen, today: Day, proposal: Proposal) -> Outlook {
   match proposal {
     :unfinished(message) => :waiting(message)
     :ready(change) => {
@@ -45,11 +45,10 @@ pub view ChangeForm(
   children: view(),
 ) {
   var was_submitted = false
-  var opened_on = state.book
-  live outlook = outlook_of(@opened_on, state.day, proposal)
+  live outlook = outlook_of(editor.seen, state.day, proposal)
 
   fn finish(change: Change, done: Str) {
-    if state.make(change, done: done, opened_on: @opened_on) { editor.close() }
+    if state.make(change, done: done, by_form: editor.seen) { editor.close() }
   }
 
   // A click outside would lose what has been typed, so only Cancel and Escape close it.

@@ -6,6 +6,7 @@ import ../rules/day { Day }
 import ../rules/records { CarrierId, Crew, RoundId, Shares, StationId, Train, TrainId, Trip }
 import ../state
 import ../words
+import ./editor
 
 // The day as it would be with the form's calls and crew, which decide what rides the train.
 data Draft { day: Day, train: TrainId }
@@ -26,12 +27,18 @@ pub view CrateFields(id: TrainId?, calls: List<StationId>, crew: Crew, edit shar
     @shares = @remaining
   }
 
+  // A crate that's already given has to stay that of the round that was picked then.
+  fn give(trip: Trip, round: RoundId, carrier: CarrierId) {
+    if not @shares.out.has(round) and not @shares.back.has(round) { editor.note(:round(round)) }
+    @shares.on(trip)[round] = carrier
+  }
+
   fn suggest() {
     planned = copy (@draft else return)
     rounds = words.round_names(state.book).map(it => it.0)
     for trip in Trip.all {
       for round, carrier in crates.deal(planned.day, planned.train, trip, rounds) {
-        @shares.on(trip)[round] = carrier
+        give(trip, round, carrier)
       }
     }
   }
@@ -44,7 +51,7 @@ pub view CrateFields(id: TrainId?, calls: List<StationId>, crew: Crew, edit shar
       given={@remaining.on(trip)}
       on.give={
         if value.1 is some(carrier) {
-          @shares.on(trip)[value.0] = carrier
+          give(trip, value.0, carrier)
         } else {
           @shares.on(trip).retain((round, _) => round != value.0)
         }

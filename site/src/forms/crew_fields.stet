@@ -4,6 +4,7 @@ import widgets/menus
 import ../rules/records { CarrierId, Crew, Roster, Trip }
 import ../state
 import ../words
+import ./editor
 
 data Member { id: CarrierId, name: Text }
 
@@ -19,12 +20,23 @@ pub view CrewFields(edit crew: Crew) {
     @crew = @remaining
   }
 
+  // Someone who's already on a list has to stay the one who was picked for it.
+  fn note_newcomers(listed: Roster) {
+    for id in listed {
+      if not @crew.out.has(id) and not @crew.back.has(id) { editor.note(:carrier(id)) }
+    }
+  }
+
   fn list_out(listed: Roster) {
+    note_newcomers(listed)
     @crew.out = listed
     if @is_same { @crew.back = listed }
   }
 
-  fn list_back(listed: Roster) { (@crew.back, @is_same) = (listed, false) }
+  fn list_back(listed: Roster) {
+    note_newcomers(listed)
+    (@crew.back, @is_same) = (listed, false)
+  }
 
   <div class="lists">
     <ListField trip={:out} listed={@crew.out} on.change={list_out(value)}/>

@@ -15,8 +15,8 @@ pub view CustomerForm(id: CustomerId?) {
     () => :customer(
       id,
       read_name(@name, "the customer"),
-      @home.read(state.book),
-      @office.read(state.book),
+      @home.read(),
+      @office.read(),
       read_mark(@mark),
     )
   )

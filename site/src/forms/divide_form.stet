@@ -4,6 +4,7 @@ import ../state
 import ../words
 import ./change_form { ChangeForm, propose }
 import ./crew_fields { CrewFields }
+import ./editor
 import ./entry { read_name }
 
 pub view DivideForm(id: RoundId) {
@@ -13,13 +14,17 @@ pub view DivideForm(id: RoundId) {
   var crew = Crew {}
 
   live doors = state.book.doors_on(id)
-  live lids_going = state.book.lids_at(@doors.filter(door => @leaving.has(door)))
+  live going = @doors.filter(door => @leaving.has(door))
+  live lids_going = state.book.lids_at(@going)
   live lids_staying = state.book.lids_at(@doors) - @lids_going
-  live proposal = propose(() => :divide(id, @leaving, read_name(@name, "the new round"), @crew))
+  live proposal = propose(() => :divide(id, @going, read_name(@name, "the new round"), @crew))
 
   fn choose(door: DoorId, is_leaving: Bool) {
     @leaving.retain(other => other != door)
-    if is_leaving { @leaving.push(door) }
+    if is_leaving {
+      @leaving.push(door)
+      editor.note(:door(door))
+    }
   }
 
   <ChangeForm title="Divide {@old_name}" verb="Divide" proposal={@proposal}>

@@ -1,7 +1,9 @@
 // Which form is open. Any screen can open one, and the layout draws it.
 import ../rules/book { Book }
+import ../rules/picks { Pick, Seen, likeness }
 import ../rules/records { CarrierId, CustomerId, DoorId, RoundId, Side, StationId, TrainId }
 import ../rules/scheme { Kind }
+import ../state
 
 // An id of none is for a new record. A new door starts out on `round`.
 pub type Editor =
@@ -17,7 +19,12 @@ pub type Editor =
   | replace(question: Text, book: Book)
 
 pub var current: Editor? = none
+pub var seen = Seen { book: Book() }
 
-pub fn open(editor: Editor) { @current = editor }
+pub fn open(editor: Editor) { (@current, @seen) = (editor, Seen { book: state.book }) }
+
+// A field calls this as a record is picked in it. Otherwise the record has to be as it was when the
+// form opened.
+pub fn note(pick: Pick) { @seen.picks[pick] = likeness(state.book, pick) }
 
 pub fn close() { @current = none }

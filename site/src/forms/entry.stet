@@ -6,6 +6,7 @@ import ../rules/records { RoundId, Side }
 import ../state
 import ../words
 import ./change_form { Unfinished }
+import ./editor
 
 pub fn read_name(typed: Str, of_what: Str) -> Text fails Unfinished {
   name = unicode.trim(typed)
@@ -38,7 +39,13 @@ pub view MarkField(label: Str = "Mark", edit typed: Text, current: Mark?) {
 pub view RoundField(label: Str, side: Side, edit round: RoundId?) {
   <label>
     {label}
-    <select value={edit @round}>
+    <select
+      value={@round}
+      on.change={
+        @round = value
+        if value is some(picked) { editor.note(:round(picked)) }
+      }
+    >
       <option value="">"None yet"</option>
       for (id, name) in round_choices(state.book, side) key id {
         <option value={Int(id)}>{name}</option>

@@ -4,14 +4,23 @@ import unicode
 import widgets/combobox
 import ../rules/book { Book, DoorEntry }
 import ../rules/change { Place }
+import ../rules/picks { Seen }
 import ../rules/records { DoorId, RoundId, Side }
 import ../state
 import ../words
 import ./change_form { Unfinished }
+import ./editor
 import ./entry { RoundField }
 
-// `round` is only used if the name turns out to be new.
-pub data TypedPlace { side: Side, name: Text, picked: DoorId?, round: RoundId? = none }
+// `matches` are the doors that a typed name was found to mean, since two buildings may share one.
+// `round` is only used if there are none.
+pub data TypedPlace {
+  side: Side,
+  name: Text,
+  picked: DoorId?,
+  matches: List<DoorId> = [],
+  round: RoundId? = none,
+}
 
 pub fn TypedPlace.new(book: Book, side: Side, door: DoorId?) -> TypedPlace {
   TypedPlace {
@@ -21,15 +30,18 @@ pub fn TypedPlace.new(book: Book, side: Side, door: DoorId?) -> TypedPlace {
   }
 }
 
-// The doors that the field could mean. Two buildings may share a name.
-fn TypedPlace.candidates(self, book: Book) -> List<DoorId> {
-  if @picked is some(id) { return [id] }
+// The doors that the field could mean.
+fn TypedPlace.candidates(self) -> List<DoorId> {
+  if @picked is some(id) { [id] } else { @matches }
+}
+
+fn TypedPlace.namesakes(self, book: Book) -> List<DoorId> {
   typed = unicode.name_key(unicode.trim(@name))
   book.doors.filter((_, door) => door.side == @side and unicode.name_key(door.name) == typed).keys()
 }
 
-pub fn TypedPlace.read(self, book: Book) -> Place fails Unfinished {
-  match @candidates(book) {
+pub fn TypedPlace.read(self) -> Place fails Unfinished {
+  match @candidates() {
     [] => :new(DoorEntry {
       name: entry.read_name(@name, "the {@side.name}"),
       side: @side,
@@ -56,8 +68,28 @@ fn whereabouts(book: Book, door: DoorId) -> Text {
   words.round_at_station(book, round)
 }
 
+// Whether the door is on the round that was picked, if one was.
+fn is_on(book: Book, seen: Seen, door: DoorId, picked: RoundId?) -> Bool {
+  round = picked else return true
+  book.doors[door].round == round and seen.is_as_picked(book, :round(round))
+}
+
 pub view PlaceField(label: Str, edit place: TypedPlace) {
-  live candidates = @place.candidates(state.book)
+  live candidates = @place.candidates()
+  live arrivals =
+    @place.namesakes(state.book).filter(door => is_on(state.book, editor.seen, door, @place.round))
+
+  // Another tab may add the very door that this field was going to.
+  task match_arrivals {
+    run while @candidates.is_empty() and not @arrivals.is_empty()
+
+    set_matches(@arrivals)
+  }
+
+  fn set_matches(doors: List<DoorId>) {
+    for door in doors { editor.note(:door(door)) }
+    @place.matches = doors
+  }
 
   <label>
     {label}
@@ -65,8 +97,14 @@ pub view PlaceField(label: Str, edit place: TypedPlace) {
       aria-label={label}
       text={@place.name}
       options={suggestions(state.book, @place)}
-      on.input={(@place.name, @place.picked) = (value, none)}
-      on.pick={@place = TypedPlace(state.book, @place.side, value)}
+      on.input={
+        (@place.name, @place.picked) = (value, none)
+        set_matches(@place.namesakes(state.book))
+      }
+      on.pick={
+        @place = TypedPlace(state.book, @place.side, value)
+        editor.note(:door(value))
+      }
     >
       view row(id) {
         <span>

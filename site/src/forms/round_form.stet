@@ -4,6 +4,7 @@ import ../state
 import ../words
 import ./change_form { ChangeForm, Removal, Unfinished, propose }
 import ./crew_fields { CrewFields }
+import ./editor
 import ./entry { MarkField, read_mark, read_name }
 
 pub view RoundForm(id: RoundId?, side: Side) {
@@ -33,7 +34,13 @@ pub view RoundForm(id: RoundId?, side: Side) {
     <label>"Name" <input autocomplete="off" value={edit @name}/></label>
     <label>
       "Station"
-      <select value={edit @station}>
+      <select
+        value={@station}
+        on.change={
+          @station = value
+          if value is some(picked) { editor.note(:station(picked)) }
+        }
+      >
         <option value="">"Choose…"</option>
         for (choice, label) in words.station_names(state.book) key choice {
           <option value={Int(choice)}>{label}</option>

@@ -6,6 +6,7 @@ import ../words
 import ./change_form { ChangeForm, Removal, propose }
 import ./crate_fields { CrateFields }
 import ./crew_fields { CrewFields }
+import ./editor
 import ./entry { read_name }
 
 data Call { station: StationId, name: Text }
@@ -76,7 +77,14 @@ view CallsField(edit calls: List<StationId>, edit chosen: StationId?) {
       }
     </Sortable>
     <div class="row">
-      <select aria-label="Next call" value={edit @chosen}>
+      <select
+        aria-label="Next call"
+        value={@chosen}
+        on.change={
+          @chosen = value
+          if value is some(picked) { editor.note(:station(picked)) }
+        }
+      >
         <option value="">"Choose a station…"</option>
         for (station, label) in words.station_names(state.book) key station {
           if not @calls.has(station) { <option value={Int(station)}>{label}</option> }

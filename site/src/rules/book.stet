@@ -121,10 +121,12 @@ pub fn Book.new() -> Book {
 }
 
 // Why a change wasn't made. A record is `gone` if another tab has removed it, and a form is
-// `outdated` if another tab has changed its record.
+// `outdated` if another tab has changed its record. One that the form refers to is `not_as_picked`
+// if another tab has renamed it, moved it or put another in its place.
 pub type Refusal =
   | gone
   | outdated
+  | not_as_picked(name: Text)
   | in_use
   | wrong_side
   | too_few_calls

@@ -2,33 +2,45 @@
 // saved since then.
 import ./book { Book, DoorEntry, Refusal, RoundEntry }
 import ./change { Change, changed }
+import ./picks { Seen, likeness, picks_of }
 import ./promises { is_fair }
 import ./records { Carrier, Customer, Door, DoorId, Round, RoundId, Station }
 import ./scheme { Kind }
 
-// Makes the change to the book as it is now, unless the record that it's about has changed since.
-pub fn changed_since(seen: Book, before: Book, change: Change) -> Book fails Refusal {
+// Makes the change to the book as it is now, unless the record that it's about has changed since,
+// or one that it has picked.
+pub fn changed_since(seen: Seen, before: Book, change: Change) -> Book fails Refusal {
   claim if succeeds { identical(result, changed(before, change)) }
-  claim if identical(seen, before) and is_fair(before, change) { succeeds }
+  claim if identical(seen.book, before)
+      and (every pick, picked in seen.picks { picked == likeness(before, pick) })
+      and is_fair(before, change) {
+    succeeds
+  }
 
   // A division starts from the round as it is now, and `is_handed_over` says what it keeps.
   claim if succeeds and change is not :divide(_, _, _, _) | :join(_, _) | :replace(_) {
-    keeps_unseen_work(seen, before, result)
+    keeps_unseen_work(seen.book, before, result)
   }
 
   // A join is only made to the rounds that were seen, and `is_joined` says what their doors keep.
   claim if succeeds and change is :join(id, chosen) {
-    is_as_seen(seen, before, id) and is_as_seen(seen, before, chosen)
+    is_as_seen(seen.book, before, id) and is_as_seen(seen.book, before, chosen)
   }
 
-  // This comes first, since a round that has gone or moved would be refused for another reason.
+  // These come first, since a record that has gone or moved would be refused for another reason.
   if change is :join(id, chosen)
-      and (has_changed(seen, before, id) or has_changed(seen, before, chosen)) {
+      and (has_changed(seen.book, before, id) or has_changed(seen.book, before, chosen)) {
     fail Refusal.outdated
   }
 
+  if picks_of(before, change).first_where(pick => not seen.is_as_picked(before, pick))
+      is some(lost) {
+    if likeness(before, lost) is none { fail Refusal.gone }
+    fail Refusal.not_as_picked((seen.likeness(lost) else fail Refusal.outdated).name)
+  }
+
   after = changed(before, change)
-  if written_over(seen, change) != written_over(before, change) { fail Refusal.outdated }
+  if written_over(seen.book, change) != written_over(before, change) { fail Refusal.outdated }
   after
 }
 

@@ -1,0 +1,98 @@
+// What a form has seen of the book. An id isn't enough to know a record by, since Undo gives one
+// back, and another book has ids of its own.
+import ./book { Book }
+import ./change { Change, Place }
+import ./records { CarrierId, Crew, DoorId, RoundId, Shares, Side, Spot, StationId }
+
+// A record that can be picked in a form.
+pub type Pick = station(StationId) | round(RoundId) | door(DoorId) | carrier(CarrierId)
+
+// What a record is called and where it is. Its mark, carriers or limit don't make it another one.
+pub data Likeness {
+  name: Text,
+  side: Side? = none,
+  round: RoundId? = none,
+  station: StationId? = none,
+  spot: Spot? = none,
+}
+
+pub fn likeness(book: Book, pick: Pick) -> Likeness? {
+  match pick {
+    :station(id) => {
+      it = try book.stations.get(id)
+      Likeness { name: it.name, spot: it.spot }
+    }
+    :round(id) => {
+      it = try book.rounds.get(id)
+      Likeness { name: it.name, side: it.side, station: it.station }
+    }
+    :door(id) => {
+      it = try book.doors.get(id)
+      Likeness { name: it.name, side: it.side, round: it.round, station: book.address(id)?.station }
+    }
+    :carrier(id) => Likeness { name: (try book.carriers.get(id)).name }
+  }
+}
+
+// `book` is as the form was opened on it, and `picks` has each record that has been picked since
+// then, as it was at that moment.
+pub data Seen { book: Book, picks: Map<Pick, Likeness?> = Map() }
+
+pub fn Seen.likeness(self, pick: Pick) -> Likeness? {
+  if @picks.get(pick) is some(picked) { picked } else { likeness(@book, pick) }
+}
+
+pub fn Seen.is_as_picked(self, book: Book, pick: Pick) -> Bool {
+  @likeness(pick) == likeness(book, pick)
+}
+
+// The records that a change has picked. A field that's left as the book has it picks nothing,
+// except for a customer's doors, whose names their form goes on showing.
+pub fn picks_of(book: Book, change: Change) -> List<Pick> {
+  match change {
+    :customer(_, _, home, office, _) => picks_at(home) + picks_at(office)
+    :door(id, entry, _) => unless(find(book.doors, id)?.round == entry.round, picks_on(entry.round))
+    :round(id, entry, _) => {
+      was = find(book.rounds, id)
+      unless(was?.station == entry.station, [:station(entry.station)])
+        + unless(was?.crew == entry.crew, picks_in(entry.crew))
+    }
+    :train(id, train) => {
+      was = find(book.trains, id)
+      unless(was?.calls == train.calls, train.calls.map(call => Pick.station(call)))
+        + unless(was?.crew == train.crew, picks_in(train.crew))
+        + unless(was?.shares == train.shares, picks_among(train.shares))
+    }
+    :divide(id, leaving, _, crew) =>
+      picks_on(id) + leaving.map(door => Pick.door(door)) + picks_in(crew)
+    :join(id, chosen) => [:round(id), :round(chosen)]
+    :station(_, _, _, _) | :carrier(_, _) | :alphabet(_, _, _) => []
+    :pause(_, _) | :away(_, _) | :paint(_) | :replace(_) => []
+    :remove_station(_) | :remove_round(_) | :remove_door(_) => []
+    :remove_customer(_) | :remove_train(_) | :remove_carrier(_) => []
+  }
+}
+
+fn find<K: Key, V: Copy>(records: Map<K, V>, id: K?) -> V? { records.get(try id) }
+
+fn unless(is_untouched: Bool, take picks: List<Pick>) -> List<Pick> {
+  if is_untouched { [] } else { picks }
+}
+
+fn picks_at(place: Place) -> List<Pick> {
+  match place {
+    :known(door) => [:door(door)]
+    :new(entry) => picks_on(entry.round)
+  }
+}
+
+fn picks_on(round: RoundId?) -> List<Pick> {
+  if round is some(id) { [:round(id)] } else { [] }
+}
+
+fn picks_in(crew: Crew) -> List<Pick> { (crew.out + crew.back).map(id => Pick.carrier(id)) }
+
+fn picks_among(shares: Shares) -> List<Pick> {
+  (shares.out.keys() + shares.back.keys()).map(id => Pick.round(id))
+    + (shares.out.values() + shares.back.values()).map(id => Pick.carrier(id))
+}
