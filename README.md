@@ -89,6 +89,21 @@ A tin with old paint still travels. The last four marks on its lid, and any that
   pair at a time until there are none.
 - An office that's on no round has no marks to compare, so nothing is held there until it's on one.
 
+### Picks, and other tabs
+
+A form is refused, and says why, if another tab has removed, renamed, moved or replaced a record
+that's picked in it. It can be saved once that record is back as it was, or another is picked.
+
+- A record is known by its id, its name and its place: a station's spot, a round's station, or a
+  door's round and station. One that matches in all of those is taken to be the same, even in another
+  book. So a new mark, crew or limit doesn't stop a save, and nor does a new name for its round.
+- A name that's typed in full is a pick. If it's new, and another tab then adds it, the form takes
+  that door, unless it's not on the round that was picked for it.
+- A field that's left as the book has it picks nothing, apart from a customer's home and office.
+  Once a list of carriers, calls or crates is changed, all that's on it is picked.
+- A division picks its round and the ticked doors. A carrier who's removed drops off an open form's
+  lists, as does a crate whose round has gone, or a door that has left the round being divided.
+
 ### Keeping the book
 
 The browser's storage holds about 5 MB, and a book of 1,000 tins takes 0.3 MB. A browser that's
@@ -191,8 +206,10 @@ book, with the codes and the record of paint that it had, even if lids have been
   such a pair still opens.
 - **A form never erases details that another tab has entered since it opened** (overlap.stet). That
   doesn't cover marks, pauses, paint or absences, or a division, which works on the round as it is by
-  then. Nor is it proved that a home or office that was picked is still the same one (REVIEWS.md,
-  bug 1). That a form is still accepted after another tab's work on other records is only tested.
+  then. That a form is still accepted after another tab's work on other records is only tested.
+- **A form only saves a home, office, round, station or carrier that's as it was picked**
+  (overlap.stet and picks.stet). That each field notes its pick at that moment, and what's compared
+  (`likeness`), are only tested.
 - **A join is refused if another tab has changed either round,** including its mark and which doors
   are on it (overlap.stet).
 

@@ -27,6 +27,11 @@ pub fn changed_since(seen: Seen, before: Book, change: Change) -> Book fails Ref
     is_as_seen(seen.book, before, id) and is_as_seen(seen.book, before, chosen)
   }
 
+  // No record is saved in place of one that was picked.
+  claim if succeeds {
+    every pick in picks_of(before, change) { seen.is_as_picked(before, pick) }
+  }
+
   // These come first, since a record that has gone or moved would be refused for another reason.
   if change is :join(id, chosen)
       and (has_changed(seen.book, before, id) or has_changed(seen.book, before, chosen)) {

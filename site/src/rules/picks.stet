@@ -2,6 +2,7 @@
 // back, and another book has ids of its own.
 import ./book { Book }
 import ./change { Change, Place }
+import ./promises { has_crew, has_shares }
 import ./records { CarrierId, Crew, DoorId, RoundId, Shares, Side, Spot, StationId }
 
 // A record that can be picked in a form.
@@ -49,6 +50,12 @@ pub fn Seen.is_as_picked(self, book: Book, pick: Pick) -> Bool {
 // The records that a change has picked. A field that's left as the book has it picks nothing,
 // except for a customer's doors, whose names their form goes on showing.
 pub fn picks_of(book: Book, change: Change) -> List<Pick> {
+  claim if change is :divide(id, leaving, _, crew) {
+    result.has(:round(id))
+      and (every door in leaving { result.has(:door(door)) })
+      and has_crew(result, crew)
+  }
+
   match change {
     :customer(_, _, home, office, _) => picks_at(home) + picks_at(office)
     :door(id, entry, _) => unless(find(book.doors, id)?.round == entry.round, picks_on(entry.round))
@@ -90,9 +97,15 @@ fn picks_on(round: RoundId?) -> List<Pick> {
   if round is some(id) { [:round(id)] } else { [] }
 }
 
-fn picks_in(crew: Crew) -> List<Pick> { (crew.out + crew.back).map(id => Pick.carrier(id)) }
+fn picks_in(crew: Crew) -> List<Pick> {
+  claim has_crew(result, crew)
+
+  (crew.out + crew.back).map(id => Pick.carrier(id))
+}
 
 fn picks_among(shares: Shares) -> List<Pick> {
+  claim has_shares(result, shares)
+
   (shares.out.keys() + shares.back.keys()).map(id => Pick.round(id))
     + (shares.out.values() + shares.back.values()).map(id => Pick.carrier(id))
 }
