@@ -1,0 +1,64 @@
+import test_tabs { BrowserTab, css, open_tab }
+import ../helpers { open_tin }
+import ../rules/book { Book, CustomerEntry, DoorEntry, RoundEntry }
+import ../rules/sample { sample_book }
+
+with test_tabs
+
+// Whether all seven marks are inside the window, and clear of the map and the lid.
+fn shows_whole_code(tab: BrowserTab, width: Int) -> Bool {
+  marks = tab.bounding_boxes(css(".issued b"))
+  others = tab.bounding_boxes(css(".journey :is(.map, .lid)"))
+  marks.size == 7
+    and marks.all(it => it.x >= 0.0 and it.x + it.width <= F64(width))
+    and marks.all(it => not others.any(other => other.overlaps(it)))
+    and not tab.overflows_horizontally(css("html"))
+}
+
+fn with_eshas_number(take book: Book, number: Str) -> Book {
+  id = sample.customer(book, "Esha")
+  entry = CustomerEntry {
+    name: "Esha",
+    home: book.customers[id].home,
+    office: book.customers[id].office,
+  }
+
+  book.save_customer(id, entry, picked: "{number}")
+  book
+}
+
+fn with_wide_marks() -> Book {
+  var book = sample_book()
+  for (name, mark) in [("Sai Krupa", "WWW"), ("Express Towers", "MMM")] {
+    id = sample.door(book, name)
+    door = copy book.doors[id]
+    book.save_door(id, DoorEntry { name, side: door.side, round: door.round }, picked: "{mark}")
+    round = door.round else panic("the sample's doors are on rounds")
+    was = copy book.rounds[round]
+    entry = RoundEntry { name: was.name, side: was.side, station: was.station, crew: was.crew }
+    book.save_round(round, entry, picked: "{mark}")
+  }
+
+  with_eshas_number(book, "100")
+}
+
+test "Today shows a whole code on a tablet that's held sideways" {
+  tab = open_tab("/")
+  tab.resize(1024, 768)
+  expect tab.texts(css(".issued")) == ["AN-A-1/CG-1-ET-1"] and shows_whole_code(tab, 1024)
+}
+
+test "the map doesn't turn Esha's number into Asha's" {
+  tab = open_tin(with_eshas_number(sample_book(), "12"), "Esha")
+  tab.resize(1080, 768)
+  expect tab.texts(css(".issued")) == ["KU-A-1/CG-1-ET-12"] and shows_whole_code(tab, 1080)
+}
+
+test "a tin's page shows the whole of a code with wide marks" {
+  tab = open_tin(with_wide_marks(), "Esha")
+  expect tab.texts(css(".issued")) == ["KU-WWW-WWW/CG-MMM-MMM-100"]
+  for width in [320, 1024, 1280] {
+    tab.resize(width, 768)
+    expect shows_whole_code(tab, width)
+  }
+}
