@@ -1,7 +1,8 @@
-import test_tabs { BrowserTab, css, open_tab }
-import ../helpers { open_tin }
+import test_tabs { BoundingBox, BrowserTab, css, open_tab }
+import ../helpers { open_book, open_tin }
 import ../rules/book { Book, CustomerEntry, DoorEntry, RoundEntry }
 import ../rules/sample { sample_book }
+import ../rules/scheme { Kind }
 
 with test_tabs
 
@@ -60,5 +61,57 @@ test "a tin's page shows the whole of a code with wide marks" {
   for width in [320, 1024, 1280] {
     tab.resize(width, 768)
     expect shows_whole_code(tab, width)
+  }
+}
+
+// Every mark of the first tin is as wide as one can be, and so is its old paint.
+fn widest_book() -> Book {
+  var book = sample_book()
+  for marks in [["MMM", "MMW", "MWM", "WMM"], ["WWW", "WWM", "WMW", "MWW"]] {
+    sample.paint_all(edit book)
+    for kind in Kind.all {
+      book.set_alphabet(kind, :own(marks.map(mark => "{mark}")))
+      book.remark(kind)
+    }
+  }
+
+  book
+}
+
+// Each place that draws a code, and the box that it has to stay in. The table of tins scrolls.
+table Showing | path: Str  | box: Str {
+  today       | "/"        | ".tin > .stack"
+  tin         | "/tins/28" | ".tin > .stack"
+  old_paint   | "/tins/28" | ".alert.warning"
+  preview     | "/tins/28" | ".outlook"
+  new_lid     | "/repaint" | ".card:last-child .strokes"
+  scheme      | "/scheme"  | ".scheme"
+}
+
+fn is_within(inner: BoundingBox, outer: BoundingBox) -> Bool {
+  inner.x >= outer.x and inner.x + inner.width <= outer.x + outer.width
+}
+
+test "wherever a code is drawn, its widest marks stay in their box at any width" {
+  set_time_limit(180s)
+  showing = each(Showing.all)
+  var book = widest_book()
+  asha = copy book.customers[sample.customer(book, "Asha")]
+  book.save_customer(none, CustomerEntry { name: "Gita", home: asha.home, office: asha.office })
+  tab = open_book(book, showing.path)
+  if showing is :today | :tin { tab.click(css(".steps button", showing: "lobby")) }
+  if showing is :preview {
+    tab.click("Move or rename")
+    tab.type("Tin number", "MWQ")
+  }
+
+  // The layout changes between 960 and 961 pixels.
+  for width in [320, 360, 480, 640, 768, 769, 960, 961, 1024, 1080, 1280, 1920] {
+    tab.resize(width, 768)
+    box = tab.bounding_box(css(showing.box))
+    marks = tab.bounding_boxes(css("{showing.box} .code b"))
+    expect marks.size >= 7 and marks.filter(mark => not is_within(mark, box)) == []
+    expect not tab.overflows_horizontally(css("html"))
+    if showing is :today | :tin { expect shows_whole_code(tab, width) }
   }
 }
