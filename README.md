@@ -30,7 +30,8 @@ to the wrong desk, and the carriers who'd have too much. Undo goes back up to 10
 page is closed or reloaded, or another tab changes the book. A form whose record is changed in
 another tab has to be opened again.
 
-A code such as `AN-A-3/CG-2-BH-1` has seven marks, and a sorter reads just one.
+A code such as `AN-A-3/CG-2-BH-1` has seven marks, and a sorter reads just one. Where it doesn't
+fit on one line, it breaks between marks.
 
 | Sorting point | Going out | Coming back |
 |-|-|-|

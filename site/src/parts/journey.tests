@@ -78,13 +78,14 @@ fn widest_book() -> Book {
   book
 }
 
-// Each place that draws a code, and the box that it has to stay in. The table of tins scrolls.
+// Each place that draws a code, and the box that it has to stay in.
 table Showing | path: Str  | box: Str {
   today       | "/"        | ".tin > .stack"
   tin         | "/tins/28" | ".tin > .stack"
   old_paint   | "/tins/28" | ".alert.warning"
   preview     | "/tins/28" | ".outlook"
-  new_lid     | "/repaint" | ".card:last-child .strokes"
+  new_lid     | "/repaint" | ".strokes:has(.code)"
+  register    | "/tins"    | "tr:first-child td:has(.code)"
   scheme      | "/scheme"  | ".scheme"
 }
 
@@ -112,6 +113,9 @@ test "wherever a code is drawn, its widest marks stay in their box at any width"
     marks = tab.bounding_boxes(css("{showing.box} .code b"))
     expect marks.size >= 7 and marks.filter(mark => not is_within(mark, box)) == []
     expect not tab.overflows_horizontally(css("html"))
+
+    // The table of tins scrolls by itself, except on a phone.
+    if showing is not :register or width < 640 { expect box.x + box.width <= F64(width) }
     if showing is :today | :tin { expect shows_whole_code(tab, width) }
   }
 }

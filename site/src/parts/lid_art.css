@@ -25,9 +25,10 @@
 .lid ellipse { fill: #ffe27a; stroke: #ffe27a; stroke-width: .8 }
 .has-lit g:not(.lit) { opacity: .4 }
 
-.code { font-family: var(--font-paint); white-space: nowrap }
+.code { font-family: var(--font-paint); white-space: normal }
+.marks { display: inline-block }
 /* An Urdu mark would otherwise change places with the one after it. */
-.code b { color: var(--paint); unicode-bidi: isolate }
+.code b { color: var(--paint); unicode-bidi: isolate; white-space: nowrap }
 .code i { margin-inline: .08em; color: var(--muted-foreground); font-style: normal }
 .code .lit { padding-inline: .2em; border-radius: .25em; background: var(--highlight) }
 

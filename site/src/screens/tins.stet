@@ -65,7 +65,7 @@ view Tins() at "/tins" in Layout {
       tin = state.day.tin(CustomerId(row.id)) else return
       match field {
         "name" => <a class="row-link" href="/tins/{row.id}">{row.name}</a>
-        "code" => <div>
+        "code" => <div class="codes">
           <Code lid={tin.lid}/>
           if old_paint(tin) is some(lid) {
             <small class="old-paint">"Lid says {words.left_to_right(lid.code())}"</small>
