@@ -1,4 +1,4 @@
-import test_tabs { BrowserTab, css }
+import test_tabs { BrowserTab, css, open_tab }
 import ../helpers { open_sample, outlook, set_list }
 
 with test_tabs
@@ -68,4 +68,53 @@ test "a train can overload its carrier back alone, and keeps him when it's renam
   tab.type("Name", "City")
   tab.click("Save")
   expect tab.texts(css(".train small")).last() == "Kisan out, Maruti back"
+}
+
+fn overload_card(tab: BrowserTab, name: Str) -> List<Text> {
+  tab.click("Today")
+  cards = tab.texts(css(".matters p")).filter(card => card.starts_with(name))
+  tab.visit("/rounds?of=trains")
+  cards
+}
+
+test "a carrier who's over going out isn't overloaded coming back without a warning" {
+  set_time_limit(120s)
+  tab = open_tab("/rounds?of=trains")
+  tab.click("Edit Western slow")
+  tab.click("Same carriers coming back")
+  set_list(tab, :out, ["Raghu Thorat"])
+  going_out = outlook(tab)
+  tab.click("Save")
+  tab.click("Edit Churchgate local")
+  set_list(tab, :back, ["Raghu Thorat"])
+  expect outlook(tab) == [
+    "No codes change.",
+    "Raghu Thorat would have 39 tins going out and 33 coming back, and can take 12.",
+  ]
+  expect going_out
+    == ["No codes change.", "Raghu Thorat would have 39 tins going out, and can take 12."]
+  tab.click("Save")
+  expect tab.texts(css(".toast")).count(it => it == "Saved. Too many tins for Raghu Thorat. ×") == 2
+  expect overload_card(tab, "Raghu")
+    == ["Raghu Thorat has 39 tins going out and 33 coming back, and can take 12."]
+
+  tab.click("Carriers")
+  tab.click("Raghu Thorat")
+  tab.type("Name", "Raghunath Thorat")
+  expect outlook(tab) == ["No codes change."]
+  tab.click("Save")
+  expect tab.texts(css(".toast")) == ["Saved. ×"]
+}
+
+test "a load's trip is named only while the two loads differ" {
+  tab = open_sample("/rounds?of=trains")
+  tab.click("Edit Town")
+  set_list(tab, :back, ["Ganpat"])
+  expect outlook(tab)
+    == ["No codes change.", "Ganpat would have 5 tins coming back, and can take 4."]
+  tab.click("Save")
+  expect overload_card(tab, "Ganpat") == ["Ganpat has 5 tins coming back, and can take 4."]
+  tab.click("Edit Town")
+  set_list(tab, :out, ["Ganpat"])
+  expect outlook(tab) == ["No codes change.", "Ganpat would have 5 tins, and can take 4."]
 }
