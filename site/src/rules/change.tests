@@ -544,9 +544,9 @@ test "a redraw gives every mark of its kind one of the alphabet's first few" (
   }
 }
 
-fn excess_of(day: Day, carrier: CarrierId) -> Int {
+fn excess_of(day: Day, carrier: CarrierId, trip: Trip) -> Int {
   limit = day.book.carriers.get(carrier)?.limit else return 0
-  max(max(loads.load(day, carrier, :out), loads.load(day, carrier, :back)) - limit, 0)
+  max(loads.load(day, carrier, trip) - limit, 0)
 }
 
 test "a preview names the tins that could travel again, and the carriers who'd be further over" (
@@ -562,7 +562,7 @@ test "a preview names the tins that could travel again, and the carriers who'd b
   })
 
   expect preview.overloaded.map(load => load.carrier)
-    == after.book.carriers.keys().filter(id => excess_of(after, id) > excess_of(before, id))
+    == after.book.carriers.keys().filter(id => Trip.all.any(trip => excess_of(after, id, trip) > excess_of(before, id, trip)))
 }
 
 test "a customer can be entered along with a new home" {

@@ -1,8 +1,8 @@
 // What a change does to the tins and the carriers, to show before it's made.
 import ./book { Book, MixUp }
 import ./day { Day, Tin }
-import ./loads { Load }
-import ./records { CustomerId }
+import ./loads { Load, tins_carried }
+import ./records { CarrierId, CustomerId, Trip }
 import ./repaint { Repaint }
 
 pub data Effect {
@@ -20,6 +20,20 @@ spec fn is_flagged(day: Day, id: CustomerId) -> Bool {
 
 spec fn is_mixed_up(day: Day, pair: MixUp) -> Bool {
   day.book.has_old_paint(pair.holder) and day.book.sends_to(pair.holder, pair.receiver)
+}
+
+// How many tins a carrier has beyond his limit on one trip.
+spec fn tins_over(day: Day, id: CarrierId, trip: Trip) -> Int {
+  carrier = day.book.carriers.get(id) else return 0
+  max(tins_carried(day, id, trip) - carrier.limit, 0)
+}
+
+spec fn names_the_overloaded(before: Day, after: Day, named: [Load]) -> Bool {
+  every id: CarrierId {
+    (any load in named { load.carrier == id })
+      == (tins_over(after, id, :out) > tins_over(before, id, :out)
+        or tins_over(after, id, :back) > tins_over(before, id, :back))
+  }
 }
 
 pub fn Effect.new(before: Day, after: Day) -> Effect {
@@ -49,6 +63,9 @@ pub fn Effect.new(before: Day, after: Day) -> Effect {
         and not (is_mixed_up(before, pair)
           and before.book.lid(pair.receiver) == after.book.lid(pair.receiver)))
   }
+
+  // Nobody is put further over his limit, on either trip, without being named.
+  claim names_the_overloaded(before, after, result.overloaded)
 
   earlier = Map.of(before.tins, tin => (tin.id, tin))
   var effect = Effect {
@@ -84,6 +101,8 @@ pub fn Effect.new(before: Day, after: Day) -> Effect {
 
 // The carriers who are over their limit, and further over it than they were.
 fn newly_overloaded(before: Day, after: Day) -> List<Load> {
+  claim names_the_overloaded(before, after, result)
+
   excess_before = Map.of(loads.loads(before), load => (load.carrier, load.excess()))
   loads.loads(after).filter(load => load.excess() > (excess_before.get(load.carrier) else 0))
 }

@@ -1,3 +1,4 @@
+import ./records { Carrier }
 import ./sample { sample_book }
 
 test "an effect names the tins that a change would flag, or mend" {
@@ -16,4 +17,34 @@ test "an effect names a carrier whom it overloads, but not one who was already" 
   kisan = Load { carrier: sample.carrier(book, "Kisan"), out: 5, back: 5, limit: 4 }
   expect Effect(before, Day(book)) == Effect { overloaded: [kisan] }
   expect Effect(Day(book), Day(book)) == Effect {}
+}
+
+// Who works each train out and back. There are so few that each is often over on one trip already.
+type Listing = [(u8, u8); 3]
+
+fn with_trains_worked_by(listing: Listing) -> Day {
+  var book = sample_book()
+  names = ["Ganpat", "Sopan", "Tukaram"]
+  for name in names {
+    book.save_carrier(sample.carrier(book, name), Carrier { name, limit: 2 })
+  }
+
+  for i, train in ["Western", "Central", "Town"] {
+    (out, back) = listing[i]
+    sample.list_for_train(edit book, train, [names[out % 3]], [names[back % 3]])
+  }
+
+  Day(book)
+}
+
+test "an effect names whoever has more tins on a trip, and too many" (
+  first: Listing,
+  second: Listing,
+) {
+  (before, after) = (with_trains_worked_by(first), with_trains_worked_by(second))
+  expect Effect(before, after).overloaded == loads.loads(after).filter(now => {
+    Trip.all.any(trip => {
+      loads.load(after, now.carrier, trip) > max(now.limit, loads.load(before, now.carrier, trip))
+    })
+  })
 }
