@@ -164,8 +164,9 @@ issued. A lid only matches its code once the Paint list is done.
   listed, and is over their limit just when one of their two loads is.
 - **The Paint list has just the lids whose paint differs from their code,** and just the marks that
   differ (repaint.stet). Each place on a lid has the mark of the record that it stands for.
-- **A preview has just the codes that would change,** the tins that would be newly flagged, and the
-  pairs to warn of (effect.stet).
+- **A preview has just the codes that would change,** the tins that would be newly flagged, the
+  pairs to warn of, and the carriers who'd be over their limit on either trip, and further over than
+  they were on that trip (effect.stet). The notice after saving is made from the same list.
 - **The check of a copy finds a flaw just when there is one,** and names the field or record that
   has it (book/flaws.stet).
 
@@ -237,8 +238,8 @@ draws what the rules work out.
 
 These are **only tested** too: that a route has the fewest stops, that a pause leaves the other
 tins' routes alone, which alphabet a new mark comes from and in what order, the suggested division,
-which rounds the Join form offers and what it says of the mark, the mended tins and overloads in a
-preview, whose lid a refusal names, a code as a line of text, what's someone's own work, cover or
+which rounds the Join form offers and what it says of the mark, the mended tins in a
+preview, how an overload is worded, whose lid a refusal names, a code as a line of text, what's someone's own work, cover or
 reserve, which train an overloaded carrier's card opens, that an older book opens as it was, Undo,
 saving, that an unreadable book can be downloaded until it's discarded, and the rest of two tabs
 working at once. The largest book that's tested has 1,000 tins.
@@ -272,7 +273,7 @@ working at once. The largest book that's tested has 1,000 tins.
 - Today shows the card of every train that holds up tins, before the first six other gaps. A tin is
   flagged for the morning first, so a train with nobody on either trip has one card.
 - A load is every tin that a carrier handles on one trip. Going over their limit gets a warning, and
-  isn't refused. Someone who's marked away stays away until that's switched off.
+  isn't refused. Where the two loads differ, it gives each that's over, with its trip. Someone who's marked away stays away until that's switched off.
 - A customer has no code while their home or office is on no round.
 - A mark that moves in beside one that looks like it is drawn again, even though that costs paint.
   Only a join takes the mark from a door with no lids instead.

@@ -6,6 +6,7 @@ import ./rules/day { Status }
 import ./rules/records { CarrierId, Crew, CustomerId, DoorId, RoundId, StationId, TrainId, Trip }
 import ./rules/effect { Effect }
 import ./rules/lid { Slot }
+import ./rules/loads { Load }
 import ./rules/marks { Alphabet, longest_mark }
 import ./rules/route { Gap }
 
@@ -125,6 +126,22 @@ pub fn news(book: Book, effect: Effect, lids_waiting: Int) -> Text {
   overloaded = effect.overloaded.map(load => carrier_name(book, load.carrier))
   if not overloaded.is_empty() { sentences.push("Too many tins for {overloaded.join(", ")}.") }
   sentences.join(" ")
+}
+
+table way_of(trip: Trip) -> Str {
+  :out  => "going out"
+  :back => "coming back"
+}
+
+// Each load that's over the limit, with its trip unless both are the same.
+pub fn describe_overload(load: Load) -> Text {
+  tins = match Trip.all.filter(trip => load.excess(trip) > 0) {
+    [trip] => "{load.on(trip)} tins {way_of(trip)}"
+    _ if load.out == load.back => "{load.out} tins"
+    else => "{load.out} tins {way_of(:out)} and {load.back} {way_of(:back)}"
+  }
+
+  "{tins}, and can take {load.limit}"
 }
 
 pub fn describe_crew(book: Book, crew: Crew) -> Text {

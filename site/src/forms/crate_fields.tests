@@ -92,7 +92,8 @@ test "the crates follow the form's calls and lists, and the preview follows the 
   tab.click("Edit Western")
   enlist(tab, :out, "Sopan")
   tab.type("Crate back for Versova", "Sopan")
-  expect outlook(tab) == ["No codes change.", "Sopan would have 5 tins, and can take 4."]
+  expect outlook(tab)
+    == ["No codes change.", "Sopan would have 5 tins coming back, and can take 4."]
 }
 
 test "a form doesn't take back a crate that another tab has given, or kept in a division" {
@@ -165,7 +166,10 @@ test "a suggestion keeps both carriers within their limits" {
 
 test "a suggestion that can't fit is warned of, and can be saved" {
   tab = suggest_for_western(20)
-  expect outlook(tab) == ["No codes change.", "Raghu Thorat would have 15 tins, and can take 12."]
+  expect outlook(tab) == [
+    "No codes change.",
+    "Raghu Thorat would have 13 tins going out and 15 coming back, and can take 12.",
+  ]
   tab.click("Save")
   expect crates_of(saved_book(tab), "Western slow", "Raghu Thorat")
     == ["Kalanagar", "Marine Lines", "Aarey Road", "Eksar Road"]

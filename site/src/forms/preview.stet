@@ -40,7 +40,7 @@ pub view Preview(effect: Effect) {
   }
   for load in effect.overloaded {
     <p class="warning">
-      "{words.carrier_name(state.book, load.carrier)} would have {load.heaviest()} tins, and can take {load.limit}."
+      "{words.carrier_name(state.book, load.carrier)} would have {words.describe_overload(load)}."
     </p>
   }
 }

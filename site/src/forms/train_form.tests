@@ -62,7 +62,8 @@ test "a train can overload its carrier back alone, and keeps him when it's renam
   tab = open_sample("/rounds?of=trains")
   tab.click("Edit Town")
   set_list(tab, :back, ["Maruti"])
-  expect outlook(tab) == ["No codes change.", "Maruti would have 5 tins, and can take 4."]
+  expect outlook(tab)
+    == ["No codes change.", "Maruti would have 5 tins coming back, and can take 4."]
   tab.click("Save")
   tab.click("Edit Town")
   tab.type("Name", "City")

@@ -561,8 +561,8 @@ test "a preview names the tins that could travel again, and the carriers who'd b
       and after.tin(id)?.status is some(:travelling(_, _))
   })
 
-  expect preview.overloaded.map(load => load.carrier)
-    == after.book.carriers.keys().filter(id => Trip.all.any(trip => excess_of(after, id, trip) > excess_of(before, id, trip)))
+  expect preview.overloaded.map(load => load.carrier) == after.book.carriers.keys()
+    .filter(id => Trip.all.any(trip => excess_of(after, id, trip) > excess_of(before, id, trip)))
 }
 
 test "a customer can be entered along with a new home" {

@@ -99,12 +99,34 @@ pub fn Effect.new(before: Day, after: Day) -> Effect {
   effect
 }
 
-// The carriers who are over their limit, and further over it than they were.
+// The carriers who are over their limit on either trip, and further over it than they were.
 fn newly_overloaded(before: Day, after: Day) -> List<Load> {
   claim names_the_overloaded(before, after, result)
 
-  excess_before = Map.of(loads.loads(before), load => (load.carrier, load.excess()))
-  loads.loads(after).filter(load => load.excess() > (excess_before.get(load.carrier) else 0))
+  (out, back) = (excesses(before, :out), excesses(before, :back))
+  now = loads.loads(after)
+  prove every id, _ in after.book.carriers {
+    any load in now { load.carrier == id }
+  }
+
+  prove every load in now {
+    load.excess(:out) == tins_over(after, load.carrier, :out)
+      and load.excess(:back) == tins_over(after, load.carrier, :back)
+  }
+
+  now.filter(load => {
+    load.excess(:out) > (out.get(load.carrier) else 0)
+      or load.excess(:back) > (back.get(load.carrier) else 0)
+  })
+}
+
+fn excesses(day: Day, trip: Trip) -> Map<CarrierId, Int> {
+  claim every id: CarrierId { (result.get(id) else 0) == tins_over(day, id, trip) }
+
+  Map.of(
+    day.book.carriers.keys(),
+    id => (id, max(loads.load(day, id, trip) - day.book.carriers[id].limit, 0)),
+  )
 }
 
 fn new_mix_ups(before: Book, after: Book) -> List<MixUp> {

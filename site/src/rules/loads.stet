@@ -75,18 +75,20 @@ pub proof fn absent_carriers_have_no_load(day: Day, carrier: CarrierId, trip: Tr
 
 pub data Load { key carrier: CarrierId, out: Int, back: Int, limit: Int }
 
-pub fn Load.heaviest(self) -> Int { max(@out, @back) }
+pub fn Load.on(self, trip: Trip) -> Int {
+  if trip is :out { @out } else { @back }
+}
 
-pub fn Load.excess(self) -> Int {
-  claim result == max(max(@out - @limit, @back - @limit), 0)
+pub fn Load.excess(self, trip: Trip) -> Int {
+  claim result == max((if trip is :out { @out } else { @back }) - @limit, 0)
 
-  max(@heaviest() - @limit, 0)
+  max(@on(trip) - @limit, 0)
 }
 
 pub fn Load.is_over(self) -> Bool {
   claim result == (@out > @limit or @back > @limit)
 
-  @excess() > 0
+  @excess(:out) > 0 or @excess(:back) > 0
 }
 
 // This is where the page gets its loads: one for each carrier, against their own limit.

@@ -134,9 +134,7 @@ view Mistakable(pair: LookAlikes) {
 view Overload(load: Load) {
   <li>
     <Icon name={icons.weight}/>
-    <p>
-      "{words.carrier_name(state.book, load.carrier)} has {load.heaviest()} tins, and can take {load.limit}."
-    </p>
+    <p>"{words.carrier_name(state.book, load.carrier)} has {words.describe_overload(load)}."</p>
     <div class="ways">
       if round_to_divide(state.book, load.carrier) is some(round) {
         <Mend opens={:divide(round)}>"Divide round"</Mend>

@@ -89,7 +89,7 @@ test "a carrier with too much on the way back alone is reported" {
   crew = sample.crew_of(book, ["Kisan"], ["Maruti"])
   book.save_train(town, Train { ..book.trains[town], crew })
   tab = open_book(book, "/")
-  expect matters(tab) == ["Maruti has 5 tins, and can take 4."]
+  expect matters(tab) == ["Maruti has 5 tins coming back, and can take 4."]
   expect tab.is_visible("See the loads")
 }
 
@@ -132,7 +132,7 @@ test "a round that overloads its carrier back is offered for division" {
   set_list(tab, :back, ["Sopan"])
   tab.click("Save")
   tab.click("Today")
-  expect matters(tab) == ["Sopan has 5 tins, and can take 4."]
+  expect matters(tab) == ["Sopan has 5 tins coming back, and can take 4."]
   tab.click("Divide round")
   expect tab.texts(css("dialog h2")) == ["Divide Versova"]
 }
@@ -237,7 +237,7 @@ test "that's the train where he has most tins himself, and his round is offered 
   sample.give(edit book, "Western", "Raghu", ["Nariman Point", "Fort"])
   sample.list_for_train(edit book, "Town", ["Kisan"], ["Ganpat"])
   tab = open_book(book, "/")
-  expect matters(tab) == ["Ganpat has 5 tins, and can take 4."]
+  expect matters(tab) == ["Ganpat has 5 tins coming back, and can take 4."]
   expect tab.texts(css(".matters button")) == ["Divide round", "Share crates"]
   tab.click("Share crates")
   expect tab.value("Name") == "Town"
