@@ -1,6 +1,6 @@
 import test_tabs { css, wait }
 import ../helpers { open_sample, open_tin }
-import ../rules/book { RoundEntry }
+import ../rules/book { Book, RoundEntry }
 import ../rules/records { Train }
 import ../rules/sample { sample_book }
 
@@ -71,9 +71,34 @@ test "a tin that isn't travelling says why" {
   var book = sample_book()
   book.set_away(sample.carrier(book, "Kisan"), true)
   expect open_tin(book, "Asha").texts(css(".journey .alert")) == [
-    "No trains lead from Andheri to Church Gate in the morning. The tin stays at home until that's mended.",
+    "Nobody is working the Town in the morning. Kisan is away. The tin stays at home until that's mended.",
   ]
   expect open_tin(book, "Farid").has_text(css(".journey .alert"), "paused")
+}
+
+fn reason_shown(book: Book, name: Str) -> Text {
+  open_tin(book, name)
+    .texts(css(".journey .alert"))[0]
+    .replace(" The tin stays at home until that's mended.", "")
+}
+
+test "each tin's page names the first train on its own way that has nobody at work" {
+  var book = sample_book()
+  sample.send_away(edit book, ["Kisan"])
+  expect reason_shown(book, "Dev") == "Nobody is working the Town in the morning. Kisan is away."
+  sample.send_away(edit book, ["Kisan", "Vitthal"])
+  expect reason_shown(book, "Dev")
+    == "Nobody is working the Western in the morning. Vitthal is away."
+  expect reason_shown(book, "Esha") == "Nobody is working the Town in the morning. Kisan is away."
+}
+
+test "a tin's page tells a train with an empty list from one that isn't there" {
+  var book = sample_book()
+  sample.list_for_train(edit book, "Town", ["Kisan"], [])
+  expect reason_shown(book, "Dev")
+    == "Nobody is working the Town in the afternoon. Its list is empty."
+  book.remove_train(sample.train(book, "Town"))
+  expect reason_shown(book, "Dev") == "No trains lead from Andheri to Church Gate in the morning."
 }
 
 test "an address for a tin that has gone says so" {
