@@ -252,3 +252,58 @@ test "nothing is offered for a round or a train where he's only in reserve" {
   expect open_book(book, "/").texts(css(".matters li:last-child :is(p, a, button)"))
     == ["Baban has 2 tins, and can take 1.", "See the loads"]
 }
+
+type Line = Int where 0 <= it < 3
+type Mishap = away(carrier: u8) | no_list(Line, is_out: Bool) | cancel(Line) | strand(door: u8)
+
+fn suffer(edit book: Book, mishap: Mishap) {
+  (carriers, doors, trains) = (book.carriers.keys(), book.doors.keys(), sample_book().trains.keys())
+  match mishap {
+    :away(n) => book.set_away(carriers[Int(n) % carriers.size], true)
+    :no_list(n, is_out) => {
+      was = copy (book.trains.get(trains[n]) else return)
+      crew = if is_out { Crew { back: was.crew.back } } else { Crew { out: was.crew.out } }
+      book.save_train(trains[n], Train { name: was.name, calls: was.calls, crew })
+    }
+    :cancel(n) => book.remove_train(trains[n])
+    :strand(n) => {
+      id = doors[Int(n) % doors.size]
+      book.save_door(id, DoorEntry {
+        name: book.doors[id].name,
+        side: book.doors[id].side,
+        round: none,
+      })
+    }
+  }
+}
+
+const stays_home = " The tin stays at home until that's mended."
+
+test "Today's cards count just the reasons that the tins' own pages give" (
+  mishaps: (Mishap, Mishap?, Mishap?),
+) {
+  set_time_limit(180s)
+  var book = sample_book()
+  for mishap in [some(mishaps.0), mishaps.1, mishaps.2] { suffer(edit book, mishap else continue) }
+  tab = open_book(book, "/")
+  cards = tab.texts(css(".urgent p"))
+  var counts = Map<Text, Int>()
+  for name in sample.flagged(book) {
+    tab.visit("/tins/{Int(sample.customer(book, name))}")
+    counts.increment(tab.texts(css(".journey .alert"))[0].replace(stays_home, ""))
+  }
+
+  expect cards.sorted()
+    == counts
+      .map((reason, count) => "{count.with_noun("tin is", "tins are")} flagged. {reason}")
+      .sorted()
+}
+
+test "a tin that's being followed on Today gives its card's reason once it's flagged" {
+  tab = open_sample("/")
+  tab.click("Show another")
+  open_tab("/carriers").click("Vitthal is away")
+  reason = "Nobody is working the Western in the morning. Vitthal is away."
+  expect matters(tab) == ["4 tins are flagged. {reason}"]
+  expect tab.texts(css(".journey .alert")) == ["{reason}{stays_home}"]
+}
