@@ -56,7 +56,7 @@ ride on that train. One that isn't given, or whose carrier is away, goes to whoe
 - Where one station's tins leave a platform with several carriers, they're one pile, which is then
   sorted by round mark.
 - When a train has nobody at work, Today has one card for that train and trip. A tin counts against
-  the first such train on the way that it would take if they all ran.
+  the first such train on the way that it would take if they all ran, and its own page says the same.
 
 "Suggest shares" fills in the form for both trips. It takes back the crates that have travelling
 tins, and deals them largest first, with ties in alphabetical order. Each goes to the first on the
@@ -156,7 +156,8 @@ issued. A lid only matches its code once the Paint list is done.
 - **A suggestion only deals crates that have tins, and only to carriers on the list who are at work**
   (crates.stet). Finding a train's crates, and who gets which, are only tested.
 - **Today's count of flagged tins leaves none out, and blames no train that runs**
-  (holdups.stet). Which stopped train a tin counts against is only tested.
+  (holdups.stet). It counts each tin under the reason that its own journey gives. Which stopped train
+  that is, and its wording, are only tested.
 - **The chain of handovers is everyone who has the tin, in order** (route.stet), including someone
   who gets it a second time.
 - **A carrier's load is the number of travelling tins that they hold on that trip** (loads.stet).

@@ -5,6 +5,7 @@ import ./rules/book { Book, Flaw, LookAlikes, MixUp, Refusal, highest_next_id }
 import ./rules/day { Status }
 import ./rules/records { CarrierId, Crew, CustomerId, DoorId, RoundId, StationId, TrainId, Trip }
 import ./rules/effect { Effect }
+import ./rules/holdups { Reason }
 import ./rules/lid { Slot }
 import ./rules/loads { Load }
 import ./rules/marks { Alphabet, longest_mark }
@@ -44,7 +45,14 @@ pub fn status_name(status: Status) -> Text {
   }
 }
 
-pub fn explain_gap(book: Book, trip: Trip, gap: Gap) -> Text {
+pub fn explain_flag(book: Book, reason: Reason) -> Text {
+  match reason {
+    :stopped(trip, train) => explain_stop(book, trip, train)
+    :gap(trip, gap) => explain_gap(book, trip, gap)
+  }
+}
+
+fn explain_gap(book: Book, trip: Trip, gap: Gap) -> Text {
   match gap {
     :no_round(door) => "No round calls at {door_name(book, door)}."
     :no_carrier(round) => "Nobody is working {round_name(book, round)} in the {time_of(trip)}."
@@ -53,7 +61,7 @@ pub fn explain_gap(book: Book, trip: Trip, gap: Gap) -> Text {
 }
 
 // Why a train isn't running.
-pub fn explain_stop(book: Book, trip: Trip, id: TrainId) -> Text {
+fn explain_stop(book: Book, trip: Trip, id: TrainId) -> Text {
   train = book.trains.get(id) else return ""
   away = book.remaining(train.crew).on(trip).map(carrier => carrier_name(book, carrier))
   reason = match away {

@@ -2,6 +2,7 @@
 import icons { Icon }
 import ../rules/book { Book }
 import ../rules/day { Day, Tin }
+import ../rules/holdups { Holdups }
 import ../rules/lid { Slot }
 import ../rules/records { Trip }
 import ../rules/route { Route }
@@ -71,7 +72,7 @@ pub view Journey(day: Day, tin: Tin, children: view()) {
           }
         </ol>
       } else {
-        <Standstill book={day.book} tin={tin}/>
+        <Standstill day={day} tin={tin}/>
       }
     </div>
     <CityMap
@@ -111,10 +112,10 @@ view StepRow(step: Step, tin: Tin, is_current: Bool, on.click) {
   </li>
 }
 
-view Standstill(book: Book, tin: Tin) {
-  if tin.status is :flagged(trip, gap) {
+view Standstill(day: Day, tin: Tin) {
+  if Holdups(day).reasons.get(tin.id) is some(reason) {
     <p class="alert danger">
-      "{words.explain_gap(book, trip, gap)} The tin stays at home until that's mended."
+      "{words.explain_flag(day.book, reason)} The tin stays at home until that's mended."
     </p>
   } else {
     <p class="alert">

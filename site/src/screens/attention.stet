@@ -73,7 +73,7 @@ view Stopped(trip: Trip, train: TrainId, count: Int) {
   <li class="urgent">
     <Icon name={icons.flag}/>
     <p>
-      "{count.with_noun("tin is", "tins are")} flagged. {words.explain_stop(state.book, trip, train)}"
+      "{count.with_noun("tin is", "tins are")} flagged. {words.explain_flag(state.book, :stopped(trip, train))}"
     </p>
     <Mend opens={:train(train)}>"Find a carrier"</Mend>
   </li>
@@ -83,7 +83,7 @@ view Holdup(trip: Trip, gap: Gap, count: Int) {
   <li class="urgent">
     <Icon name={icons.flag}/>
     <p>
-      "{count.with_noun("tin is", "tins are")} flagged. {words.explain_gap(state.book, trip, gap)}"
+      "{count.with_noun("tin is", "tins are")} flagged. {words.explain_flag(state.book, :gap(trip, gap))}"
     </p>
     match gap {
       :no_round(id) => if state.book.doors.get(id) is some(door) {

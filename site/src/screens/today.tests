@@ -4,7 +4,7 @@ import ../helpers {
   enlist, example_before_crews, open_book, open_sample, outlook, saved_book, set_list,
 }
 import ../rules/book { Book, CustomerEntry, DoorEntry, RoundEntry }
-import ../rules/records { Carrier, Crew, Train }
+import ../rules/records { Carrier, Crew, Train, Trip }
 import ../rules/sample { carrier, sample_book }
 
 with test_tabs
@@ -253,38 +253,47 @@ test "nothing is offered for a round or a train where he's only in reserve" {
     == ["Baban has 2 tins, and can take 1.", "See the loads"]
 }
 
-type Line = Int where 0 <= it < 3
-type Mishap = away(carrier: u8) | no_list(Line, is_out: Bool) | cancel(Line) | strand(door: u8)
+type Mishap = away(Text) | no_list(train: Text, trip: Trip) | cancel(Text) | strand(Text)
 
 fn suffer(edit book: Book, mishap: Mishap) {
-  (carriers, doors, trains) = (book.carriers.keys(), book.doors.keys(), sample_book().trains.keys())
   match mishap {
-    :away(n) => book.set_away(carriers[Int(n) % carriers.size], true)
-    :no_list(n, is_out) => {
-      was = copy (book.trains.get(trains[n]) else return)
-      crew = if is_out { Crew { back: was.crew.back } } else { Crew { out: was.crew.out } }
-      book.save_train(trains[n], Train { name: was.name, calls: was.calls, crew })
+    :away(name) => book.set_away(carrier(book, name), true)
+    :no_list(name, trip) => {
+      id = sample.train(book, name)
+      was = copy book.trains[id]
+      crew = if trip is :out { Crew { back: was.crew.back } } else { Crew { out: was.crew.out } }
+      book.save_train(id, Train { ..was, crew })
     }
-    :cancel(n) => book.remove_train(trains[n])
-    :strand(n) => {
-      id = doors[Int(n) % doors.size]
-      book.save_door(id, DoorEntry {
-        name: book.doors[id].name,
-        side: book.doors[id].side,
-        round: none,
-      })
-    }
+    :cancel(name) => book.remove_train(sample.train(book, name))
+    :strand(name) =>
+      book.save_door(sample.door(book, name), DoorEntry { name, side: :home, round: none })
   }
 }
 
 const stays_home = " The tin stays at home until that's mended."
 
-test "Today's cards count just the reasons that the tins' own pages give" (
-  mishaps: (Mishap, Mishap?, Mishap?),
-) {
+test "Today's cards count just the reasons that the tins' own pages give" {
   set_time_limit(180s)
   var book = sample_book()
-  for mishap in [some(mishaps.0), mishaps.1, mishaps.2] { suffer(edit book, mishap else continue) }
+  suffer(
+    edit book,
+    each(
+      Mishap.away("Vitthal"),
+      :no_list("Central", :out),
+      :no_list("Town", :back),
+      :cancel("Western"),
+    ),
+  )
+  suffer(
+    edit book,
+    each(
+      Mishap.away("Kisan"),
+      :away("Baban"),
+      :no_list("Central", :back),
+      :cancel("Town"),
+      :strand("Gokul"),
+    ),
+  )
   tab = open_book(book, "/")
   cards = tab.texts(css(".urgent p"))
   var counts = Map<Text, Int>()
