@@ -30,8 +30,8 @@ to the wrong desk, and the carriers who'd have too much. Undo goes back up to 10
 page is closed or reloaded, or another tab changes the book. A form whose record is changed in
 another tab has to be opened again.
 
-A code such as `AN-A-3/CG-2-BH-1` has seven marks, and a sorter reads just one. Where it doesn't
-fit on one line, it breaks between marks.
+A code such as `AN-A-3/CG-2-BH-1` has seven marks, and a sorter reads just one. Where it doesn't fit
+on one line, it breaks between marks.
 
 | Sorting point | Going out | Coming back |
 |-|-|-|
@@ -71,7 +71,7 @@ left, with all the doors of both, and the name, both lists and the crates of the
 in the form. Everyone keeps their home, their office and their tin number.
 
 - It keeps the round mark that's on more lids, paused ones included, or the chosen round's on a tie.
-  So at most half of the two rounds' codes change, and no others.
+  So the codes change on at most half of the two rounds' lids, and on no others.
 - Doors keep their marks, unless one on each round looks like the other. Then the one whose lids take
   a new round mark anyway gets a new mark of its own. But a door with no lids always gives way to one
   that has some, since that takes no paint.
@@ -110,6 +110,9 @@ that's picked in it. It can be saved once that record is back as it was, or anot
 The browser's storage holds about 5 MB, and a book of 1,000 tins takes 0.3 MB. A browser that's
 killed can lose its last minute, two tabs that save within milliseconds can lose one change, and
 clearing the site's data erases the book. So download a copy now and then.
+
+A tab that couldn't save may never save again once another tab has, even if there's room. Download a
+copy from it, under Scheme, before you close or reload it.
 
 Opening a copy, starting an empty book and going back to the example each ask first. The question
 says all that ends Undo, and offers the present book to download, since it's kept nowhere else.
@@ -217,8 +220,7 @@ book, with the codes and the record of paint that it had, even if lids have been
   are on it (overlap.stet).
 
 In the rules for dividing and joining, a round's *lids* are all its customers, even those who are
-paused or have no code yet. So where some have no code, more than half of the codes can change
-(REVIEWS.md, bug 2). It isn't proved that either takes the least paint, given what's on the lids.
+paused or have no code yet. It isn't proved that either takes the least paint, given what's on them.
 
 The compiler checks that only `make`, `undo`, `redo` and `discard_unreadable`, in state.stet, write
 to storage, and that `changed` is only reached through the check for another tab's work. It's proved
@@ -239,11 +241,11 @@ draws what the rules work out.
 
 These are **only tested** too: that a route has the fewest stops, that a pause leaves the other
 tins' routes alone, which alphabet a new mark comes from and in what order, the suggested division,
-which rounds the Join form offers and what it says of the mark, the mended tins in a
-preview, how an overload is worded, whose lid a refusal names, a code as a line of text, what's someone's own work, cover or
-reserve, which train an overloaded carrier's card opens, that an older book opens as it was, Undo,
-saving, that an unreadable book can be downloaded until it's discarded, and the rest of two tabs
-working at once. The largest book that's tested has 1,000 tins.
+which rounds the Join form offers and what it says of the mark, the mended tins in a preview, how an
+overload is worded, whose lid a refusal names, a code as a line of text, that it's all in sight,
+what's someone's own work, cover or reserve, which train an overloaded carrier's card opens, that an
+older book opens as it was, Undo, saving, that an unreadable book can be downloaded until it's
+discarded, and the rest of two tabs working at once. The largest book that's tested has 1,000 tins.
 
 ## The owner's decisions
 
@@ -253,6 +255,14 @@ working at once. The largest book that's tested has 1,000 tins.
 - Routes go by the fewest stops, whatever the loads and the timing.
 - A customer who moves back keeps their newer number, if it's free there.
 - The browser's storage is enough, within the limits under "Keeping the book".
+- A division or a join counts every customer as a lid, even one with no code, and ignores the paint
+  on record. So the promise is half of the lids.
+- Old paint holds only a desk's marks. Undo takes back a tick on the Paint list like any other change.
+- No more marks count as look-alikes, and a copy's own alphabets aren't checked.
+- A preview doesn't name an overload that gets no worse. Remove has no preview, and two rounds may
+  share a name.
+- Of two ways with equally few stops, a tin may take the one with more changes of train.
+- A tab that couldn't save may never save again once another tab has.
 
 ## Where the brief is silent
 
@@ -278,8 +288,8 @@ working at once. The largest book that's tested has 1,000 tins.
 - A customer has no code while their home or office is on no round.
 - A mark that moves in beside one that looks like it is drawn again, even though that costs paint.
   Only a join takes the mark from a door with no lids instead.
-- A join weighs the codes that are issued, and not the paint on record. So a door that needs a new
-  mark gets its alphabet's first that's free on both rounds, even if old paint has another.
+- In a join, a door that needs a new mark gets its alphabet's first that's free on both rounds, even
+  if old paint has another.
 - The Join form starts on the first round that it offers.
 - A mark that's picked by hand has up to three characters. When an alphabet runs out, it comes
   round again with a number, as in A2. The Marathi alphabet needs a Devanagari font on the device.
@@ -287,7 +297,8 @@ working at once. The largest book that's tested has 1,000 tins.
 ## The code
 
 site/src/rules has the rules, with no vars or views. Start at book.stet, and then change.stet,
-day.stet and sorting.stet. A new kind of change has to say in promises.stet what it may do.
+day.stet and sorting.stet. A new kind of change has to say in promises.stet what it may do, and
+in picks.stet what it picks. A field that picks a record calls `editor.note`.
 state.stet holds the open book, and screens/, forms/ and parts/ draw it. Tests are beside what they
 test, and most use the small service in rules/sample.tests. To check it all, run
 `stet prove --thorough` and then `stet test --thorough --scripts`.

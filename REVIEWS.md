@@ -1,5 +1,8 @@
 # Reviews
 
+Bugs 1, 3 and 4 below have since been mended. The owner has settled bug 2 and all the questions, and
+README.md has the answers.
+
 ## 2027-01-09, of 130d6bb
 
 I tried the built page in Chromium. On 141 random books I made 260 joins and 111 divisions, undid
