@@ -1,3 +1,4 @@
+import json
 import test_tabs { css }
 import ./helpers { enlist, open_book, outlook, saved_book, set_list }
 import ./rules/sample
@@ -117,4 +118,23 @@ test "a train is shared, sorted for and stopped in a service of a thousand tins"
   expect tab.texts(css(".matters p")) == [
     "1,000 tins are flagged. Nobody is working the Train in the morning. Kisan and Raghu are away.",
   ]
+
+  tab.visit("/tins/{Int(book.customers.key_at(0))}")
+  expect tab.has_text(css(".journey .alert"), "Kisan and Raghu are away.")
+}
+
+test "a pick is checked in a service of a thousand tins" with test_tabs {
+  set_time_limit(300s)
+  var book = large_book()
+  tab = open_book(book, "/tins")
+  tab.click("Add a customer")
+  for (field, text) in [("Name", "Gita"), ("Home", "Door 999"), ("Office", "Door 1099")] {
+    tab.type(field, text)
+  }
+
+  expect outlook(tab)[0] == "1 new code is issued."
+  home = sample.door(book, "Door 999")
+  book.save_door(home, DoorEntry { name: "Lotus", side: :home, round: book.doors[home].round })
+  tab.store(:local, "code-book", json.encode(book))
+  expect outlook(tab)[0].starts_with("Another tab has changed or replaced Door 999")
 }
