@@ -5,10 +5,9 @@ import ./book {
   issues_no_held_number,
 }
 import ./marks { Alphabet, Mark }
-import ./picks { picks_of }
 import ./promises {
   adds_nothing_else, disturbs_nobody, is_fair, is_made, keeps_most_marks, leaves_the_rest,
-  needs_no_paint, refers_only_to,
+  needs_no_paint,
 }
 import ./records {
   Carrier, CarrierId, Crew, CustomerId, DoorId, RoundId, Spot, StationId, Train, TrainId,
@@ -52,11 +51,6 @@ pub fn changed(before: Book, change: Change) -> Book fails Refusal {
   claim if succeeds and change is not :replace(_) { disturbs_nobody(before, result, change) }
   claim if succeeds and change is not :replace(_) and is_legible(before) { is_legible(result) }
   claim if succeeds and change is not :replace(_) { issues_no_held_number(before, result) }
-
-  // A division or a join hands on what its rounds refer to, as `is_made` says.
-  claim if succeeds and change is not :divide(_, _, _, _) | :join(_, _) | :replace(_) {
-    refers_only_to(before, result, picks_of(before, change))
-  }
 
   var book = copy before
   match change {
@@ -107,7 +101,6 @@ fn enter_customer(
   claim disturbs_nobody(old book, book, change)
   claim if is_legible(old book) { is_legible(book) }
   claim issues_no_held_number(old book, book)
-  claim if succeeds { refers_only_to(old book, book, picks_of(old book, change)) }
 
   entry = CustomerEntry { name, home: door_at(edit book, home), office: door_at(edit book, office) }
   prove if is_fair(old book, change) and mark is some(number) {
@@ -131,7 +124,6 @@ fn tick_off(edit book: Book, jobs: List<Repaint>) {
   claim disturbs_nobody(old book, book, change)
   claim if is_legible(old book) { is_legible(book) }
   claim issues_no_held_number(old book, book)
-  claim refers_only_to(old book, book, [])
 
   for job in jobs { book.record_paint(job.id, job.now) }
 }

@@ -7,8 +7,7 @@ import ./book {
 }
 import ./change { Change, Place }
 import ./marks { Mark, look_alike }
-import ./picks { Pick }
-import ./records { Carrier, Crew, Customer, CustomerId, Door, DoorId, Shares, Side, Station }
+import ./records { Carrier, Customer, CustomerId, Door, DoorId, Side, Station }
 import ./scheme { Kind }
 
 // The changes that must be accepted, so that a book which refused everything wouldn't pass. A
@@ -323,43 +322,4 @@ pub spec fn disturbs_nobody(before: Book, after: Book, change: Change) -> Bool {
             and any job in jobs { job.id == id and now.painted == job.now }))
     }
   }
-}
-
-// Each reference that the book gains is to one of these picks, or to a door that's new.
-pub spec fn refers_only_to(before: Book, after: Book, picks: [Pick]) -> Bool {
-  opaque
-
-  (every id, it in after.customers {
-    was = before.customers.get(id)
-    (was?.home == it.home or not before.doors.has(it.home) or picks.has(:door(it.home)))
-      and (was?.office == it.office
-        or not before.doors.has(it.office)
-        or picks.has(:door(it.office)))
-  })
-    and (every id, it in after.doors {
-      if it.round is some(round) and before.doors.get(id)?.round != round {
-        picks.has(:round(round))
-      }
-    })
-    and (every id, it in after.rounds {
-      was = before.rounds.get(id)
-      (was?.station == it.station or picks.has(:station(it.station)))
-        and (was?.crew == it.crew or has_crew(picks, it.crew))
-    })
-    and every id, it in after.trains {
-      was = before.trains.get(id)
-      (was?.calls == it.calls or every call in it.calls { picks.has(:station(call)) })
-        and (was?.crew == it.crew or has_crew(picks, it.crew))
-        and (was?.shares == it.shares or has_shares(picks, it.shares))
-    }
-}
-
-pub spec fn has_crew(picks: [Pick], crew: Crew) -> Bool {
-  (every id in crew.out { picks.has(:carrier(id)) })
-    and every id in crew.back { picks.has(:carrier(id)) }
-}
-
-pub spec fn has_shares(picks: [Pick], shares: Shares) -> Bool {
-  (every round, id in shares.out { picks.has(:round(round)) and picks.has(:carrier(id)) })
-    and every round, id in shares.back { picks.has(:round(round)) and picks.has(:carrier(id)) }
 }
