@@ -44,6 +44,10 @@ pub fn Book.is_in_use(self, id: StationId) -> Bool {
 }
 
 pub fn Book.remove_station(edit self, id: StationId) {
+  claim succeeds
+    == ((every _, round in old @rounds { round.station != id })
+      and every _, train in old @trains { not train.calls.has(id) })
+
   if @is_in_use(id) { fail Refusal.in_use }
   @stations.retain((other, _) => other != id)
 }
