@@ -79,6 +79,8 @@ pub fn changed(before: Book, change: Change) -> Book fails Refusal {
     :replace(other) => return other
   }
 
+  prove leaves_the_rest(before, book, change) by { cases change }
+  prove adds_nothing_else(before, book, change) by { cases change }
   book
 }
 
