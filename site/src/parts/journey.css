@@ -1,6 +1,6 @@
 .tin { --lid-size: 9.5rem; display: flex; gap: 1.5rem; align-items: center }
 .tin > .stack { --gap: .5rem; flex: 1; min-width: 0 }
-.issued { font-size: 1.35rem }
+.issued { container: code / inline-size; font-size: 1.35rem }
 
 .hands { color: var(--muted-foreground) }
 .hands strong { color: var(--foreground) }

@@ -26,11 +26,15 @@
 .has-lit g:not(.lit) { opacity: .4 }
 
 .code { font-family: var(--font-paint); white-space: normal }
-.marks { display: inline-block }
 /* An Urdu mark would otherwise change places with the one after it. */
 .code b { color: var(--paint); unicode-bidi: isolate; white-space: nowrap }
 .code i { margin-inline: .08em; color: var(--muted-foreground); font-style: normal }
 .code .lit { padding-inline: .2em; border-radius: .25em; background: var(--highlight) }
+
+/* Where even a usual code would break, it reads best if it does so at the slash. */
+@container code (max-width: 11em) {
+  .slash::after { content: "\A"; white-space: pre }
+}
 
 .mark {
   display: inline-block;

@@ -57,30 +57,23 @@ view PaintedMark(mark: Mark, slot: Slot, is_lit: Bool) {
   </g>
 }
 
-// With no room for one line, it breaks at the slash, and then after a dash.
+// With no room for one line, it breaks after a sign, which shows that there's more to come.
 pub view Code(lid: Lid?, lit: List<Slot> = []) {
   if lid is some(painted) {
     <span class="code">
-      <Marks lid={painted} slots={Slot.all[..3]} lit={lit}/>
-      <Marks lid={painted} slots={Slot.all[3..]} lit={lit}/>
+      for slot in Slot.all {
+        if slot is not :home_station {
+          <i class.slash={slot is :office_station}>
+            if slot is :office_station { "/" } else { "-" }
+          </i>
+          <wbr/>
+        }
+        <b class="paint-{paint_of(slot).name}" class.lit={lit.has(slot)}>{painted.mark(slot)}</b>
+      }
     </span>
   } else {
     <span class="muted">"No code yet"</span>
   }
-}
-
-view Marks(lid: Lid, slots: List<Slot>, lit: List<Slot>) {
-  <span class="marks">
-    for slot in slots {
-      <b class="paint-{paint_of(slot).name}" class.lit={lit.has(slot)}>{lid.mark(slot)}</b>
-      if slot is not :tin {
-        <i>
-          if slot is :home { "/" } else { "-" }
-        </i>
-        <wbr/>
-      }
-    }
-  </span>
 }
 
 // One mark by itself, beside the name of what it stands for.
