@@ -56,7 +56,8 @@ ride on that train. One that isn't given, or whose carrier is away, goes to whoe
 - Where one station's tins leave a platform with several carriers, they're one pile, which is then
   sorted by round mark.
 - When a train has nobody at work, Today has one card for that train and trip. A tin counts against
-  the first such train on the way that it would take if they all ran, and its own page says the same.
+  the first such train on the way that it would take if they all ran, and its own page says the
+  same.
 
 "Suggest shares" fills in the form for both trips. It takes back the crates that have travelling
 tins, and deals them largest first, with ties in alphabetical order. Each goes to the first on the
@@ -96,8 +97,9 @@ A form is refused, and says why, if another tab has removed, renamed, moved or r
 that's picked in it. It can be saved once that record is back as it was, or another is picked.
 
 - A record is known by its id, its name and its place: a station's spot, a round's station, or a
-  door's round and station. One that matches in all of those is taken to be the same, even in another
-  book. So a new mark, crew or limit doesn't stop a save, and nor does a new name for its round.
+  door's round and station. One that matches in all of those is taken to be the same, even in
+  another book. So a new mark, crew or limit doesn't stop a save, and nor does a new name for its
+  round.
 - A name that's typed in full is a pick. If it's new, and another tab then adds it, the form takes
   that door, unless it's not on the round that was picked for it.
 - A field that's left as the book has it picks nothing, apart from a customer's home and office.
@@ -158,9 +160,9 @@ issued. A lid only matches its code once the Paint list is done.
 - **Marking someone away and back leaves the book exactly as it was** (steadiness.stet).
 - **A suggestion only deals crates that have tins, and only to carriers on the list who are at work**
   (crates.stet). Finding a train's crates, and who gets which, are only tested.
-- **Today's count of flagged tins leaves none out, and blames no train that runs**
-  (holdups.stet). It counts each tin under the reason that its own journey gives. Which stopped train
-  that is, and its wording, are only tested.
+- **Today's count of flagged tins leaves none out, and blames no train that runs** (holdups.stet).
+  It counts each tin under the reason that its own journey gives. Which stopped train that is, and
+  its wording, are only tested.
 - **The chain of handovers is everyone who has the tin, in order** (route.stet), including someone
   who gets it a second time.
 - **A carrier's load is the number of travelling tins that they hold on that trip** (loads.stet).
@@ -257,7 +259,8 @@ discarded, and the rest of two tabs working at once. The largest book that's tes
 - The browser's storage is enough, within the limits under "Keeping the book".
 - A division or a join counts every customer as a lid, even one with no code, and ignores the paint
   on record. So the promise is half of the lids.
-- Old paint holds only a desk's marks. Undo takes back a tick on the Paint list like any other change.
+- Old paint holds only a desk's marks. Undo takes back a tick on the Paint list like any other
+  change.
 - No more marks count as look-alikes, and a copy's own alphabets aren't checked.
 - A preview doesn't name an overload that gets no worse. Remove has no preview, and two rounds may
   share a name.
@@ -284,7 +287,8 @@ discarded, and the rest of two tabs working at once. The largest book that's tes
 - Today shows the card of every train that holds up tins, before the first six other gaps. A tin is
   flagged for the morning first, so a train with nobody on either trip has one card.
 - A load is every tin that a carrier handles on one trip. Going over their limit gets a warning, and
-  isn't refused. Where the two loads differ, it gives each that's over, with its trip. Someone who's marked away stays away until that's switched off.
+  isn't refused. Where the two loads differ, it gives each that's over, with its trip. Someone who's
+  marked away stays away until that's switched off.
 - A customer has no code while their home or office is on no round.
 - A mark that moves in beside one that looks like it is drawn again, even though that costs paint.
   Only a join takes the mark from a door with no lids instead.
