@@ -279,3 +279,37 @@ test "a division goes on without a door that another tab has taken off the round
   expect code_of(first, "Chetan") == "AN-B-2/CG-1-AI-1"
     and code_of(first, "Dev") == "KU-A-3/CG-2-BH-1"
 }
+
+test "a station that's moved on the map isn't the one that was picked, until that's undone" {
+  first = open_sample("/rounds")
+  first.click("Edit Versova")
+  first.type("Station", "Dadar")
+  second = open_tab("/stations")
+  second.type("Station", "Dadar")
+  second.click("Edit")
+  second.type("West to east", "200")
+  second.click("Save")
+  first.click("Save")
+  expect outlook(first) == [refusal("Dadar")] and code_of(first, "Dev") == "AN-A-3/CG-2-BH-1"
+  second.click("Undo")
+  first.click("Save")
+  expect code_of(first, "Dev") == "DA-A-3/CG-2-BH-1"
+}
+
+fn rename(tab: BrowserTab, name: Str, new_name: Str) {
+  tab.click("Edit {name}")
+  tab.type("Name", new_name)
+  tab.click("Save")
+}
+
+test "a pick that has changed is named before a change to the form's own record" {
+  first = open_sample("/rounds")
+  first.click("Edit Gokul")
+  first.type("Round", "Kurla: Nehru Nagar")
+  second = open_tab("/rounds")
+  rename(second, "Gokul", "Gokul Dham")
+  expect outlook(first)
+    == ["Another tab has changed this since the form was opened. Cancel, and open it again."]
+  rename(second, "Nehru Nagar", "Tilak Nagar")
+  expect outlook(first) == [refusal("Nehru Nagar")]
+}

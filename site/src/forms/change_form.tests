@@ -1,6 +1,6 @@
 import json
-import test_tabs { css, open_tab }
-import ../helpers { open_sample, open_tin, outlook, set_list }
+import test_tabs { BrowserTab, css, open_tab }
+import ../helpers { open_sample, open_tin, outlook, saved_book, set_list }
 import ../rules/sample { sample_book }
 
 with test_tabs
@@ -72,4 +72,53 @@ test "a form is still saved after another tab's work on other records, or on a m
   first.click("Save")
   expect second.texts(css(".card h2, .card h2 + small"))
     == ["Versova AN V", "Andheri · Maruti", "Tilak Nagar KU A", "Kurla · Sopan"]
+}
+
+fn choose_alphabet(tab: BrowserTab, kind: Str, alphabet: Str) {
+  tab.click("Change marks for {kind}")
+  tab.click(alphabet)
+}
+
+test "an alphabet is only refused if another tab has chosen one for the same kind of mark" {
+  first = open_sample("/scheme")
+  choose_alphabet(first, "Homes", "Letters: A B C")
+  second = open_tab("/scheme")
+  choose_alphabet(second, "Offices", "Shapes: ● ▲ ■")
+  second.click("Save")
+  expect outlook(first) == ["No codes change."]
+  choose_alphabet(second, "Homes", "Shapes: ● ▲ ■")
+  second.click("Save")
+  first.click("Save")
+  expect outlook(first) == [outdated] and saved_book(first).scheme.alphabet(:home) is :shapes
+}
+
+test "a mark that's taken is given as the reason, before another tab's change to the record" {
+  first = open_sample("/rounds")
+  first.click("Edit Gokul")
+  first.type("Mark", "1")
+  second = open_tab("/rounds")
+  second.click("Edit Gokul")
+  second.type("Name", "Gokul Dham")
+  second.click("Save")
+  expect outlook(first)[0].starts_with("A sorter couldn't tell that from 1")
+  first.type("Mark", "")
+  expect outlook(first) == [outdated]
+}
+
+fn footer(tab: BrowserTab) -> List<Text> { tab.texts(css("dialog footer > *")) }
+
+test "a record that's in use has a reason in place of Remove, and a new one has neither" {
+  tab = open_sample("/stations")
+  tab.type("Station", "Kurla")
+  tab.click("Edit")
+  expect footer(tab) == ["It can't be removed while it has rounds or trains.", "Cancel", "Save"]
+  tab.visit("/rounds")
+  tab.click("Edit Gokul")
+  expect footer(tab) == ["It can't be removed while it has customers.", "Cancel", "Save"]
+  tab.click("Cancel")
+  tab.click("Edit Versova")
+  expect footer(tab) == ["Only an empty round can be removed.", "Cancel", "Save"]
+  tab.click("Cancel")
+  tab.click("Add a round")
+  expect footer(tab) == ["Cancel", "Save"]
 }

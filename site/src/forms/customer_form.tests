@@ -1,4 +1,4 @@
-import test_tabs { css, in_row, open_tab }
+import test_tabs { css, in_row, open_tab, wait }
 import ../helpers { open_book, open_sample, open_tin, outlook }
 import ../rules/book { DoorEntry }
 import ../rules/sample { sample_book }
@@ -132,4 +132,25 @@ test "two tabs that add a customer to one office at once get different numbers" 
 
   for tab in tabs { tab.click("Save") }
   expect tabs[0].texts(css("tbody .code"))[6..] == ["AN-A-3/DA-1-KO-2", "AN-A-3/DA-1-KO-3"]
+}
+
+test "README.md's example runs as it's shown, from a first visit" {
+  tab = open_tab("/")
+  tab.click("Tins")
+  tab.click("Add a customer")
+  tab.type("Name", "Gita Rao")
+  tab.type("Home", "Sai Krupa")
+  tab.type("Office", "Bombay House")
+  expect outlook(tab) == ["1 new code is issued.", "AN-B-1/VT-1-BH-6"]
+  tab.click("Save")
+  tab.type(css("input[type=search]"), "Gita")
+  wait(1s)
+  tab.click("Gita Rao")
+  expect tab.texts(css(".issued")) == ["AN-B-1/VT-1-BH-6"]
+  expect tab.texts(css(".hands"))
+    == ["3 handovers: Sopan Mare → Vitthal Sawant → Shankar Muke → Maruti Dhumal"]
+  expect tab.is_visible("The lid hasn't been painted yet.")
+  expect tab.texts(css("nav .badge")) == ["3"]
+  tab.click("It's painted now")
+  expect tab.count(css(".alert.warning")) == 0 and tab.texts(css("nav .badge")) == ["2"]
 }

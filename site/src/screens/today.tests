@@ -1,7 +1,7 @@
 import json
 import test_tabs { BrowserTab, css, open_tab }
 import ../helpers {
-  enlist, example_before_crews, open_book, open_sample, outlook, saved_book, set_list,
+  enlist, example_before_crews, open_book, open_sample, open_tin, outlook, saved_book, set_list,
 }
 import ../rules/book { Book, CustomerEntry, DoorEntry, RoundEntry }
 import ../rules/records { Carrier, Crew, Train, Trip }
@@ -315,4 +315,62 @@ test "a tin that's being followed on Today gives its card's reason once it's fla
   reason = "Nobody is working the Western in the morning. Vitthal is away."
   expect matters(tab) == ["4 tins are flagged. {reason}"]
   expect tab.texts(css(".journey .alert")) == ["{reason}{stays_home}"]
+}
+
+// Each card's text, and then its button or link.
+fn cards(tab: BrowserTab) -> List<Text> { tab.texts(css(".matters :is(p, a, button)")) }
+
+test "a stopped train's card comes before a gap's, though the first tin is held up by the gap" {
+  var book = sample_book()
+  suffer(edit book, :strand("Sea View"))
+  sample.send_away(edit book, ["Kisan"])
+  expect cards(open_book(book, "/")) == [
+    "3 tins are flagged. Nobody is working the Town in the morning. Kisan is away.",
+    "Find a carrier",
+    "2 tins are flagged. No round calls at Sea View.",
+    "Find a round",
+  ]
+  tab = open_tin(book, "Asha")
+  expect tab.texts(css(".journey .alert")) == ["No round calls at Sea View.{stays_home}"]
+  expect tab.texts(css(".issued")) == ["No code yet"]
+}
+
+test "a gap in the railway has a card that leads to the trains" {
+  var book = sample_book()
+  book.remove_train(sample.train(book, "Central"))
+  tab = open_book(book, "/")
+  expect cards(tab) == [
+    "1 tin is flagged. No trains lead from Kurla to Church Gate in the morning.",
+    "See the trains",
+  ]
+  tab.click("See the trains")
+  expect tab.texts(css(".train strong")) == ["Western", "Town"]
+}
+
+test "a stopped train's card names all who are away, and just that train is shown in danger" {
+  var book = sample_book()
+  listed: List<Str> = ["Kisan", "Baban", "Maruti"]
+  sample.list_for_train(edit book, "Town", listed, listed)
+  sample.send_away(edit book, listed)
+  tab = open_book(book, "/")
+  expect matters(tab) == [
+    "4 tins are flagged. Nobody is working the Town in the morning. Kisan, Baban and Maruti are away.",
+    "1 tin is flagged. Nobody is working Shivaji Park in the morning.",
+  ]
+  tab.visit("/rounds?of=trains")
+  expect tab.texts(css(".train .danger")) == ["Kisan (away), Baban (away), Maruti (away)"]
+  expect tab.texts(css(".train .muted")) == ["Vitthal", "Sopan"]
+}
+
+test "a stopped train's card doesn't count toward the six gaps that are shown" {
+  var book = sample_book()
+  office = sample.door(book, "Kohinoor")
+  for n in 0..7 {
+    home = book.save_door(none, DoorEntry { name: "Home {n}", side: :home, round: none })
+    book.save_customer(none, CustomerEntry { name: "New", home, office })
+  }
+
+  sample.send_away(edit book, ["Kisan"])
+  expect matters(open_book(book, "/"))[6..]
+    == ["1 tin is flagged. No round calls at Home 5.", "1 more tin is flagged."]
 }
