@@ -216,7 +216,7 @@ book, with the codes and the record of paint that it had, even if lids have been
   doesn't cover marks, pauses, paint or absences, or a division, which works on the round as it is by
   then. That a form is still accepted after another tab's work on other records is only tested.
 - **A form only saves a home, office, round, station or carrier that's as it was picked**
-  (overlap.stet and picks.stet). That each field notes its pick at that moment, and what's compared
+  (overlap.stet). That each field notes its pick at that moment, and what's compared
   (`likeness`), are only tested.
 - **A join is refused if another tab has changed either round,** including its mark and which doors
   are on it (overlap.stet).
@@ -302,7 +302,7 @@ discarded, and the rest of two tabs working at once. The largest book that's tes
 
 site/src/rules has the rules, with no vars or views. Start at book.stet, and then change.stet,
 day.stet and sorting.stet. A new kind of change has to say in promises.stet what it may do, and
-in picks.stet what it picks. A field that picks a record calls `editor.note`.
+in overlap.stet what it picks. A field that picks a record calls `editor.note`.
 state.stet holds the open book, and screens/, forms/ and parts/ draw it. Tests are beside what they
 test, and most use the small service in rules/sample.tests. To check it all, run
 `stet prove --thorough` and then `stet test --thorough --scripts`.

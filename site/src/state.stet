@@ -9,8 +9,7 @@ import ./rules/day { Day }
 import ./rules/effect { Effect }
 import ./rules/example { example_book }
 import ./rules/loads
-import ./rules/overlap { changed_since }
-import ./rules/picks { Seen }
+import ./rules/overlap { Seen, changed_since }
 import ./rules/repaint
 import ./words
 

@@ -3,8 +3,7 @@ import widgets/dialog
 import ../rules/change { Change }
 import ../rules/day { Day }
 import ../rules/effect { Effect }
-import ../rules/overlap { changed_since }
-import ../rules/picks { Seen }
+import ../rules/overlap { Seen, changed_since }
 import ../state
 import ../words
 import ./editor

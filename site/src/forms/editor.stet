@@ -1,6 +1,6 @@
 // Which form is open. Any screen can open one, and the layout draws it.
 import ../rules/book { Book }
-import ../rules/picks { Pick, Seen, likeness }
+import ../rules/overlap { Pick, Seen, likeness }
 import ../rules/records { CarrierId, CustomerId, DoorId, RoundId, Side, StationId, TrainId }
 import ../rules/scheme { Kind }
 import ../state

@@ -4,7 +4,7 @@ import unicode
 import widgets/combobox
 import ../rules/book { Book, DoorEntry }
 import ../rules/change { Place }
-import ../rules/picks { Seen }
+import ../rules/overlap { Seen }
 import ../rules/records { DoorId, RoundId, Side }
 import ../state
 import ../words

@@ -1,14 +1,22 @@
-// A form is filled in from the book as it was `seen` when the form opened, and another tab may have
-// saved since then.
-import ./book { Book, DoorEntry, Refusal, RoundEntry }
-import ./change { Change, changed }
-import ./picks { Seen, likeness, picks_of }
-import ./promises { is_fair }
-import ./records { Carrier, Customer, Door, DoorId, Round, RoundId, Station }
+// The guard against another tab's work. A change takes some things for granted from what its form
+// has seen, and is refused if another tab has altered one. All that's compared is in this file.
+import ./book { Book, Refusal }
+import ./change { Change, Place, changed }
+import ./promises { adds_nothing_else, is_fair, is_made, leaves_the_rest }
+import ./records {
+  Carrier, CarrierId, Crew, Customer, CustomerId, Door, DoorId, Round, RoundId, Shares, Side, Spot,
+  Station, StationId, TrainId, Trip,
+}
 import ./scheme { Kind }
 
-// Makes the change to the book as it is now, unless the record that it's about has changed since,
-// or one that it has picked.
+part overlap/unseen_work
+part overlap/only_picks
+
+// `book` is as the form was opened on it, and `picks` has each record that has been picked since
+// then, as it was at that moment.
+pub data Seen { book: Book, picks: Map<Pick, Likeness?> = Map() }
+
+// Makes the change to the book as it is now, unless one of its premises no longer holds.
 pub fn changed_since(seen: Seen, before: Book, change: Change) -> Book fails Refusal {
   claim if succeeds { identical(result, changed(before, change)) }
   claim if identical(seen.book, before)
@@ -32,113 +40,192 @@ pub fn changed_since(seen: Seen, before: Book, change: Change) -> Book fails Ref
     every pick in picks_of(before, change) { seen.is_as_picked(before, pick) }
   }
 
-  // These come first, since a record that has gone or moved would be refused for another reason.
-  if change is :join(id, chosen)
-      and (has_changed(seen.book, before, id) or has_changed(seen.book, before, chosen)) {
-    fail Refusal.outdated
+  if premises_of(before, change).first_where(it => not seen.holds(before, it)) is some(broken) {
+    fail refusal_for(broken, seen, before, change)
   }
 
-  if picks_of(before, change).first_where(pick => not seen.is_as_picked(before, pick))
-      is some(lost) {
-    if likeness(before, lost) is none { fail Refusal.gone }
-    fail Refusal.not_as_picked((seen.likeness(lost) else fail Refusal.outdated).name)
-  }
-
-  after = changed(before, change)
-  if written_over(seen.book, change) != written_over(before, change) { fail Refusal.outdated }
-  after
+  changed(before, change)
 }
 
-fn has_changed(seen: Book, before: Book, id: RoundId) -> Bool {
-  claim result or is_as_seen(seen, before, id)
-  claim if identical(seen, before) { not result }
+// Something that a change takes for granted: a round that it joins, a record that it has picked, or
+// the form's own record, which it writes over.
+type Premise = joined(RoundId) | picked(Pick) | own(Subject)
 
-  seen.rounds.get(id) != before.rounds.get(id) or seen.doors_on(id) != before.doors_on(id)
+type Subject =
+  | station(StationId)
+  | round(RoundId)
+  | door(DoorId)
+  | customer(CustomerId)
+  | carrier(CarrierId)
+  | train(TrainId)
+  | alphabet(Kind)
+
+// If several are broken, the first in this list is the one that's reported.
+fn premises_of(book: Book, change: Change) -> List<Premise> {
+  picked = picks_of(book, change).map(pick => Premise.picked(pick))
+  if change is :join(id, chosen) { return [:joined(id), :joined(chosen)] + picked }
+  picked + [:own(subject_of(change) else return picked)]
 }
 
-spec fn is_as_seen(seen: Book, before: Book, id: RoundId) -> Bool {
-  opaque
-
-  before.rounds.get(id) == seen.rounds.get(id) and every door: DoorId {
-    (before.doors.get(door)?.round == id) == (seen.doors.get(door)?.round == id)
-  }
-}
-
-// What a change would write over, as the change that would save it as it stands.
-fn written_over(book: Book, change: Change) -> Change? {
+fn subject_of(change: Change) -> Subject? {
   match change {
-    :station(some(id), _, _, _) | :remove_station(id) => {
-      it = try book.stations.get(id)
-      :station(id, it.name, it.spot, none)
-    }
-    :round(some(id), _, _) | :remove_round(id) => {
-      it = try book.rounds.get(id)
-      :round(
-        id,
-        RoundEntry { name: it.name, side: it.side, station: it.station, crew: it.crew },
-        none,
-      )
-    }
-    :door(some(id), _, _) | :remove_door(id) => {
-      it = try book.doors.get(id)
-      :door(id, DoorEntry { name: it.name, side: it.side, round: it.round }, none)
-    }
-    :customer(some(id), _, _, _, _) | :remove_customer(id) => {
-      it = try book.customers.get(id)
-      :customer(id, it.name, :known(it.home), :known(it.office), none)
-    }
-    :carrier(some(id), _) | :remove_carrier(id) => {
-      it = try book.carriers.get(id)
-      :carrier(id, Carrier { name: it.name, limit: it.limit })
-    }
-    :train(some(id), _) | :remove_train(id) => :train(id, try book.trains.get(id))
-    :alphabet(kind, _, _) => :alphabet(kind, book.scheme.alphabet(kind), false)
+    :station(some(id), _, _, _) | :remove_station(id) => :station(id)
+    :round(some(id), _, _) | :remove_round(id) => :round(id)
+    :door(some(id), _, _) | :remove_door(id) => :door(id)
+    :customer(some(id), _, _, _, _) | :remove_customer(id) => :customer(id)
+    :carrier(some(id), _) | :remove_carrier(id) => :carrier(id)
+    :train(some(id), _) | :remove_train(id) => :train(id)
+    :alphabet(kind, _, _) => :alphabet(kind)
     else => none
   }
 }
 
-// Whether everything that's in the book was either seen, or is still there afterward. That leaves
-// out marks, pauses, paint and absences, which no form remembers.
-spec fn keeps_unseen_work(seen: Book, before: Book, after: Book) -> Bool {
-  (every id, it in before.stations {
-    is_same_station(seen.stations.get(id), it) or is_same_station(after.stations.get(id), it)
-  })
-    and (every id, it in before.rounds {
-      is_same_round(seen.rounds.get(id), it) or is_same_round(after.rounds.get(id), it)
-    })
-    and (every id, it in before.doors {
-      is_same_door(seen.doors.get(id), it) or is_same_door(after.doors.get(id), it)
-    })
-    and (every id, it in before.customers {
-      is_same_customer(seen.customers.get(id), it) or is_same_customer(after.customers.get(id), it)
-    })
-    and (every id, it in before.carriers {
-      is_same_carrier(seen.carriers.get(id), it) or is_same_carrier(after.carriers.get(id), it)
-    })
-    and (every id, it in before.trains { seen.trains.get(id) == it or after.trains.get(id) == it })
-    and every kind: Kind {
-      seen.scheme.alphabet(kind) == before.scheme.alphabet(kind)
-        or after.scheme.alphabet(kind) == before.scheme.alphabet(kind)
+// What's compared for each premise. For the form's own record, that's just what the form would
+// write over, which leaves out marks, pauses, paint and absences.
+fn Seen.holds(self, now: Book, premise: Premise) -> Bool {
+  was = @book
+  match premise {
+    :joined(id) => was.rounds.get(id) == now.rounds.get(id) and was.doors_on(id) == now.doors_on(id)
+    :picked(pick) => @is_as_picked(now, pick)
+    :own(:station(id)) => agree(was.stations, now.stations, id, it => (it.name, it.spot))
+    :own(:round(id)) =>
+      agree(was.rounds, now.rounds, id, it => (it.name, it.side, it.station, it.crew))
+    :own(:door(id)) => agree(was.doors, now.doors, id, it => (it.name, it.side, it.round))
+    :own(:customer(id)) =>
+      agree(was.customers, now.customers, id, it => (it.name, it.home, it.office))
+    :own(:carrier(id)) => agree(was.carriers, now.carriers, id, it => (it.name, it.limit))
+    :own(:train(id)) => was.trains.get(id) == now.trains.get(id)
+    :own(:alphabet(kind)) => was.scheme.alphabet(kind) == now.scheme.alphabet(kind)
+  }
+}
+
+// Whether the record has the same details in both, or is in neither.
+fn agree<K: Key, V: Copy, D: Equal + Owned>(
+  was: Map<K, V>,
+  now: Map<K, V>,
+  id: K,
+  details: pure fn(V) -> D,
+) -> Bool {
+  was.get(id).map(it => details(it)) == now.get(id).map(it => details(it))
+}
+
+fn refusal_for(broken: Premise, seen: Seen, before: Book, change: Change) -> Refusal {
+  match broken {
+    :joined(_) => :outdated
+    :picked(pick) if likeness(before, pick) is none => :gone
+    :picked(pick) => :not_as_picked((seen.likeness(pick) else return :outdated).name)
+    :own(_) => {
+      // The book's own refusal says more, as when the record has gone or its mark is taken.
+      _ = changed(before, change) catch refusal { return refusal }
+      :outdated
     }
+  }
 }
 
-spec fn is_same_station(found: Station?, station: Station) -> Bool {
-  found is some(it) and it == Station { ..station, mark: it.mark }
+// A record that can be picked in a form.
+pub type Pick = station(StationId) | round(RoundId) | door(DoorId) | carrier(CarrierId)
+
+// A pick is known by what it's called and where it is. An id isn't enough, since Undo gives one
+// back, and another book has ids of its own. A new mark, crew or limit doesn't make it another one.
+pub data Likeness {
+  name: Text,
+  side: Side? = none,
+  round: RoundId? = none,
+  station: StationId? = none,
+  spot: Spot? = none,
 }
 
-spec fn is_same_round(found: Round?, round: Round) -> Bool {
-  found is some(it) and it == Round { ..round, mark: it.mark }
+pub fn likeness(book: Book, pick: Pick) -> Likeness? {
+  match pick {
+    :station(id) => {
+      it = try book.stations.get(id)
+      Likeness { name: it.name, spot: it.spot }
+    }
+    :round(id) => {
+      it = try book.rounds.get(id)
+      Likeness { name: it.name, side: it.side, station: it.station }
+    }
+    :door(id) => {
+      it = try book.doors.get(id)
+      Likeness { name: it.name, side: it.side, round: it.round, station: book.address(id)?.station }
+    }
+    :carrier(id) => Likeness { name: (try book.carriers.get(id)).name }
+  }
 }
 
-spec fn is_same_door(found: Door?, door: Door) -> Bool {
-  found is some(it) and it == Door { ..door, mark: it.mark }
+fn Seen.likeness(self, pick: Pick) -> Likeness? {
+  if @picks.get(pick) is some(picked) { picked } else { likeness(@book, pick) }
 }
 
-spec fn is_same_customer(found: Customer?, customer: Customer) -> Bool {
-  found is some(it)
-    and it == Customer { ..customer, tin: it.tin, is_paused: it.is_paused, painted: it.painted }
+pub fn Seen.is_as_picked(self, book: Book, pick: Pick) -> Bool {
+  @likeness(pick) == likeness(book, pick)
 }
 
-spec fn is_same_carrier(found: Carrier?, carrier: Carrier) -> Bool {
-  found is some(it) and it == Carrier { ..carrier, is_away: it.is_away }
+// The records that a change has picked. A field that's left as the book has it picks nothing,
+// except for a customer's doors, whose names their form goes on showing.
+fn picks_of(book: Book, change: Change) -> List<Pick> {
+  claim if change is :divide(id, leaving, _, crew) {
+    result.has(:round(id))
+      and (every door in leaving { result.has(:door(door)) })
+      and has_crew(result, crew)
+  }
+
+  match change {
+    :customer(_, _, home, office, _) => picks_at(home) + picks_at(office)
+    :door(id, entry, _) => unless(find(book.doors, id)?.round == entry.round, picks_on(entry.round))
+    :round(id, entry, _) => {
+      was = find(book.rounds, id)
+      unless(was?.station == entry.station, [:station(entry.station)])
+        + unless(was?.crew == entry.crew, picks_in(entry.crew))
+    }
+    :train(id, train) => {
+      was = find(book.trains, id)
+      unless(was?.calls == train.calls, picks_along(train.calls))
+        + unless(was?.crew == train.crew, picks_in(train.crew))
+        + unless(was?.shares == train.shares, picks_among(train.shares))
+    }
+    :divide(id, leaving, _, crew) =>
+      picks_on(id) + leaving.map(door => Pick.door(door)) + picks_in(crew)
+    :join(id, chosen) => [:round(id), :round(chosen)]
+    :station(_, _, _, _) | :carrier(_, _) | :alphabet(_, _, _) => []
+    :pause(_, _) | :away(_, _) | :paint(_) | :replace(_) => []
+    :remove_station(_) | :remove_round(_) | :remove_door(_) => []
+    :remove_customer(_) | :remove_train(_) | :remove_carrier(_) => []
+  }
+}
+
+fn find<K: Key, V: Copy>(records: Map<K, V>, id: K?) -> V? { records.get(try id) }
+
+fn unless(is_untouched: Bool, take picks: List<Pick>) -> List<Pick> {
+  if is_untouched { [] } else { picks }
+}
+
+fn picks_at(place: Place) -> List<Pick> {
+  match place {
+    :known(door) => [:door(door)]
+    :new(entry) => picks_on(entry.round)
+  }
+}
+
+fn picks_on(round: RoundId?) -> List<Pick> {
+  if round is some(id) { [:round(id)] } else { [] }
+}
+
+fn picks_along(calls: [StationId]) -> List<Pick> {
+  claim every call in calls { result.has(:station(call)) }
+
+  calls.map(call => Pick.station(call))
+}
+
+fn picks_in(crew: Crew) -> List<Pick> {
+  claim has_crew(result, crew)
+
+  (crew.out + crew.back).map(id => Pick.carrier(id))
+}
+
+fn picks_among(shares: Shares) -> List<Pick> {
+  claim has_shares(result, shares)
+
+  (shares.out.keys() + shares.back.keys()).map(id => Pick.round(id))
+    + (shares.out.values() + shares.back.values()).map(id => Pick.carrier(id))
 }
