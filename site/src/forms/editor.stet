@@ -23,8 +23,8 @@ pub var seen = Seen { book: Book() }
 
 pub fn open(editor: Editor) { (@current, @seen) = (editor, Seen { book: state.book }) }
 
-// A field calls this as a record is picked in it. Otherwise the record has to be as it was when the
-// form opened.
+// A field calls this as a record is picked in it, and PickSelect does so for any select. A record
+// that isn't noted has to be as it was when the form opened. picking.tests tries every field.
 pub fn note(pick: Pick) { @seen.picks[pick] = likeness(state.book, pick) }
 
 pub fn close() { @current = none }

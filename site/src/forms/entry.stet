@@ -6,7 +6,7 @@ import ../rules/records { RoundId, Side }
 import ../state
 import ../words
 import ./change_form { Unfinished }
-import ./editor
+import ./pick_select { PickSelect }
 
 pub fn read_name(typed: Str, of_what: Str) -> Text fails Unfinished {
   name = unicode.trim(typed)
@@ -39,18 +39,12 @@ pub view MarkField(label: Str = "Mark", edit typed: Text, current: Mark?) {
 pub view RoundField(label: Str, side: Side, edit round: RoundId?) {
   <label>
     {label}
-    <select
-      value={@round}
-      on.change={
-        @round = value
-        if value is some(picked) { editor.note(:round(picked)) }
-      }
-    >
-      <option value="">"None yet"</option>
-      for (id, name) in round_choices(state.book, side) key id {
-        <option value={Int(id)}>{name}</option>
-      }
-    </select>
+    <PickSelect
+      chosen={edit @round}
+      choices={round_choices(state.book, side)}
+      as_pick={id => :round(id)}
+      blank="None yet"
+    />
   </label>
 }
 

@@ -83,12 +83,17 @@ pub view PlaceField(label: Str, edit place: TypedPlace) {
   task match_arrivals {
     run while @candidates.is_empty() and not @arrivals.is_empty()
 
-    set_matches(@arrivals)
+    set_place(TypedPlace { ..@place, matches: @arrivals })
   }
 
-  fn set_matches(doors: List<DoorId>) {
-    for door in doors { editor.note(:door(door)) }
-    @place.matches = doors
+  fn set_place(now: TypedPlace) {
+    for door in now.candidates() { editor.note(:door(door)) }
+    @place = now
+  }
+
+  fn type_name(name: Text) {
+    typed = TypedPlace { ..@place, name, picked: none }
+    set_place(TypedPlace { ..typed, matches: typed.namesakes(state.book) })
   }
 
   <label>
@@ -97,14 +102,8 @@ pub view PlaceField(label: Str, edit place: TypedPlace) {
       aria-label={label}
       text={@place.name}
       options={suggestions(state.book, @place)}
-      on.input={
-        (@place.name, @place.picked) = (value, none)
-        set_matches(@place.namesakes(state.book))
-      }
-      on.pick={
-        @place = TypedPlace(state.book, @place.side, value)
-        editor.note(:door(value))
-      }
+      on.input={type_name(value)}
+      on.pick={set_place(TypedPlace(state.book, @place.side, value))}
     >
       view row(id) {
         <span>

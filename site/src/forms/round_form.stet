@@ -4,8 +4,8 @@ import ../state
 import ../words
 import ./change_form { ChangeForm, Removal, Unfinished, propose }
 import ./crew_fields { CrewFields }
-import ./editor
 import ./entry { MarkField, read_mark, read_name }
+import ./pick_select { PickSelect }
 
 pub view RoundForm(id: RoundId?, side: Side) {
   live saved = entry.record(state.book.rounds, id)
@@ -34,18 +34,12 @@ pub view RoundForm(id: RoundId?, side: Side) {
     <label>"Name" <input autocomplete="off" value={edit @name}/></label>
     <label>
       "Station"
-      <select
-        value={@station}
-        on.change={
-          @station = value
-          if value is some(picked) { editor.note(:station(picked)) }
-        }
-      >
-        <option value="">"Choose…"</option>
-        for (choice, label) in words.station_names(state.book) key choice {
-          <option value={Int(choice)}>{label}</option>
-        }
-      </select>
+      <PickSelect
+        chosen={edit @station}
+        choices={words.station_names(state.book)}
+        as_pick={it => :station(it)}
+        blank="Choose…"
+      />
     </label>
     <CrewFields crew={edit @crew}/>
     <MarkField typed={edit @mark} current={@saved?.mark}/>

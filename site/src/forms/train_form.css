@@ -1,1 +1,1 @@
-.call, select { flex: 1 }
+.call, .row > :global(select) { flex: 1 }

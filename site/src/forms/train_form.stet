@@ -6,8 +6,8 @@ import ../words
 import ./change_form { ChangeForm, Removal, propose }
 import ./crate_fields { CrateFields }
 import ./crew_fields { CrewFields }
-import ./editor
 import ./entry { read_name }
+import ./pick_select { PickSelect }
 
 data Call { station: StationId, name: Text }
 
@@ -48,6 +48,7 @@ pub view TrainForm(id: TrainId?) {
 
 view CallsField(edit calls: List<StationId>, edit chosen: StationId?) {
   live rows = @calls.map(station => Call { station, name: words.station_name(state.book, station) })
+  live others = words.station_names(state.book).filter(it => not @calls.has(it.0))
 
   fn add_chosen() {
     station = @chosen else return
@@ -77,19 +78,13 @@ view CallsField(edit calls: List<StationId>, edit chosen: StationId?) {
       }
     </Sortable>
     <div class="row">
-      <select
+      <PickSelect
         aria-label="Next call"
-        value={@chosen}
-        on.change={
-          @chosen = value
-          if value is some(picked) { editor.note(:station(picked)) }
-        }
-      >
-        <option value="">"Choose a station…"</option>
-        for (station, label) in words.station_names(state.book) key station {
-          if not @calls.has(station) { <option value={Int(station)}>{label}</option> }
-        }
-      </select>
+        chosen={edit @chosen}
+        choices={@others}
+        as_pick={id => :station(id)}
+        blank="Choose a station…"
+      />
       <button type="button" disabled={@chosen is none} on.click={add_chosen()}>"Add call"</button>
     </div>
   </fieldset>

@@ -13,6 +13,9 @@ test "a fast train takes the tins that it brings sooner, with no paint" {
   tab.click("Add a train")
   tab.type("Name", "Fast")
   add_call(tab, "Andheri")
+  expect tab.value("Next call") == ""
+  expect tab.texts(css("[aria-label='Next call'] option"))
+    == ["Choose a station…", "Church Gate", "Dadar", "Kurla"]
   expect outlook(tab) == ["A train has to call at two stations or more."]
   add_call(tab, "Church Gate")
   set_list(tab, :out, ["Maruti"])
