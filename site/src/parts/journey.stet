@@ -112,14 +112,17 @@ view StepRow(step: Step, tin: Tin, is_current: Bool, on.click) {
   </li>
 }
 
+// Why a tin isn't travelling.
 view Standstill(day: Day, tin: Tin) {
-  if Holdups(day).reasons.get(tin.id) is some(reason) {
-    <p class="alert danger">
-      "{words.explain_flag(day.book, reason)} The tin stays at home until that's mended."
-    </p>
-  } else {
-    <p class="alert">
+  match tin.status {
+    :flagged(_, _) => if Holdups(day).reasons.get(tin.id) is some(reason) {
+      <p class="alert danger">
+        "{words.explain_flag(day.book, reason)} The tin stays at home until that's mended."
+      </p>
+    }
+    :paused => <p class="alert">
       "This customer is paused. Their code is kept for them, and nobody carries their tin."
     </p>
+    :travelling(_, _) => {}
   }
 }

@@ -8,52 +8,39 @@ import ./route { Gap }
 // What a flag is put down to. A gap in the railway may only be a train that has nobody at work.
 pub type Reason = stopped(Trip, TrainId) | gap(Trip, Gap)
 
-// Each flagged tin's reason, and the number of them for each stopped train and each other gap.
-pub data Holdups {
-  reasons: Map<CustomerId, Reason> = Map(),
-  trains: Map<(Trip, TrainId), Int> = Map(),
-  gaps: Map<(Trip, Gap), Int> = Map(),
-}
-
-spec fn Holdups.count(self, reason: Reason) -> Int {
-  match reason {
-    :stopped(trip, train) => @trains.get((trip, train)) else 0
-    :gap(trip, gap) => @gaps.get((trip, gap)) else 0
-  }
-}
+// Each flagged tin's reason, and the number of tins for each reason, in the order they're first met.
+pub data Holdups { reasons: Map<CustomerId, Reason> = Map(), counts: Map<Reason, Int> = Map() }
 
 pub fn Holdups.new(day: Day) -> Holdups {
   // No flagged tin is left out or counted twice, and no train that runs is blamed.
-  claim result.trains.values().sum() + result.gaps.values().sum()
-    == day.tins.count(tin => tin.status is :flagged(_, _))
-  claim every blamed, _ in result.trains { is_stopped(day.book, blamed.0, blamed.1) }
+  claim result.counts.values().sum() == day.tins.count(tin => tin.status is :flagged(_, _))
+  claim every reason, _ in result.counts {
+    if reason is :stopped(trip, train) { is_stopped(day.book, trip, train) }
+  }
 
   // Just the flagged tins have a reason, and each is counted under its own.
   claim every tin in day.tins { result.reasons.has(tin.id) == (tin.status is :flagged(_, _)) }
   claim every reason: Reason {
-    result.count(reason) == result.reasons.values().count(it => it == reason)
+    (result.counts.get(reason) else 0) == result.reasons.values().count(it => it == reason)
   }
 
   var holdups = Holdups {}, known = Map<(Trip, StationId), Ways>()
   for at, tin in day.tins {
-    invariant holdups.trains.values().sum() + holdups.gaps.values().sum()
+    invariant holdups.counts.values().sum()
       == day.tins[..at].count(done => done.status is :flagged(_, _))
     invariant every i in 0..day.tins.size {
       holdups.reasons.has(day.tins[i].id) == (i < at and day.tins[i].status is :flagged(_, _))
     }
 
     invariant every reason: Reason {
-      holdups.count(reason) == holdups.reasons.values().count(it => it == reason)
+      (holdups.counts.get(reason) else 0) == holdups.reasons.values().count(it => it == reason)
     }
 
     :flagged(trip, gap) = tin.status else continue
-    if first_stopped(day.book, trip, gap, edit known) is some(train) {
-      holdups.reasons[tin.id] = :stopped(trip, train)
-      holdups.trains.increment((trip, train))
-    } else {
-      holdups.reasons[tin.id] = :gap(trip, gap)
-      holdups.gaps.increment((trip, gap))
-    }
+    stopped = first_stopped(day.book, trip, gap, edit known)
+    blamed: Reason = if stopped is some(train) { :stopped(trip, train) } else { :gap(trip, gap) }
+    holdups.reasons[tin.id] = blamed
+    holdups.counts.increment(blamed)
   }
 
   holdups

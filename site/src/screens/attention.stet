@@ -3,10 +3,9 @@ import icons { Icon }
 import ../forms/editor { Editor }
 import ../rules/book { Book, LookAlikes, MixUp }
 import ../rules/crates
-import ../rules/holdups { Holdups }
+import ../rules/holdups { Holdups, Reason }
 import ../rules/loads { Load }
-import ../rules/records { CarrierId, RoundId, TrainId, Trip }
-import ../rules/route { Gap }
+import ../rules/records { CarrierId, RoundId, Trip }
 import ../state
 import ../words
 
@@ -19,22 +18,26 @@ fn round_to_divide(book: Book, carrier: CarrierId) -> RoundId? {
   theirs.keys().max_by(id => book.lids_at(book.doors_on(id)))
 }
 
-const holdups_shown = 6
+// Every stopped train has a card, and then this many of the gaps do.
+const gaps_shown = 6
+
+fn reasons_shown(counts: Map<Reason, Int>) -> List<Reason> {
+  gaps = counts.keys().filter(reason => reason is :gap(_, _))
+  counts.keys().filter(reason => reason is :stopped(_, _)) + gaps[..min(gaps.size, gaps_shown)]
+}
 
 pub view Attention() {
-  live held_up = Holdups(state.day)
-  live gaps = @held_up.gaps.map((cause, count) => (cause, count))
+  live flagged = Holdups(state.day).counts
+  live shown = reasons_shown(@flagged)
+  live unlisted = @flagged.values().sum() - @shown.sum(reason => @flagged[reason])
   live overloaded = state.loads.filter(load => load.is_over())
   live look_alikes = state.book.look_alikes()
   live mix_up = state.book.mix_ups().first()
-  live unlisted = @gaps[min(@gaps.size, holdups_shown)..].sum(it => it.1)
 
   <ul class="matters" aria-label="Needs attention" tabindex="-1">
-    for cause, count in @held_up.trains {
-      <Stopped trip={cause.0} train={cause.1} count={count}/>
-    }
-    for (cause, count) in @gaps[..min(@gaps.size, holdups_shown)] key cause {
-      <Holdup trip={cause.0} gap={cause.1} count={count}/>
+    for reason in @shown key reason {
+      count = @flagged.get(reason) else continue
+      <Holdup reason={reason} count={count}/>
     }
     if @unlisted > 0 {
       <li class="urgent">
@@ -53,8 +56,7 @@ pub view Attention() {
         <a class="button small" href="/repaint">"See the lids"</a>
       </li>
     }
-    if @gaps.is_empty()
-        and @held_up.trains.is_empty()
+    if @flagged.is_empty()
         and @mix_up is none
         and @look_alikes is none
         and @overloaded.is_empty()
@@ -69,30 +71,19 @@ pub view Attention() {
   </ul>
 }
 
-view Stopped(trip: Trip, train: TrainId, count: Int) {
+view Holdup(reason: Reason, count: Int) {
   <li class="urgent">
     <Icon name={icons.flag}/>
-    <p>
-      "{count.with_noun("tin is", "tins are")} flagged. {words.explain_flag(state.book, :stopped(trip, train))}"
-    </p>
-    <Mend opens={:train(train)}>"Find a carrier"</Mend>
-  </li>
-}
-
-view Holdup(trip: Trip, gap: Gap, count: Int) {
-  <li class="urgent">
-    <Icon name={icons.flag}/>
-    <p>
-      "{count.with_noun("tin is", "tins are")} flagged. {words.explain_flag(state.book, :gap(trip, gap))}"
-    </p>
-    match gap {
-      :no_round(id) => if state.book.doors.get(id) is some(door) {
+    <p>"{count.with_noun("tin is", "tins are")} flagged. {words.explain_flag(state.book, reason)}"</p>
+    match reason {
+      :stopped(_, train) => <Mend opens={:train(train)}>"Find a carrier"</Mend>
+      :gap(_, :no_round(id)) => if state.book.doors.get(id) is some(door) {
         <Mend opens={:door(id, door.side, none)}>"Find a round"</Mend>
       }
-      :no_carrier(id) => if state.book.rounds.get(id) is some(round) {
+      :gap(_, :no_carrier(id)) => if state.book.rounds.get(id) is some(round) {
         <Mend opens={:round(id, round.side)}>"Find a carrier"</Mend>
       }
-      :no_train(_, _) => <a class="button small" href="/rounds?of=trains">"See the trains"</a>
+      :gap(_, :no_train(_, _)) => <a class="button small" href="/rounds?of=trains">"See the trains"</a>
     }
   </li>
 }
