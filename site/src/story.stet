@@ -16,14 +16,14 @@ pub fn steps(day: Day, tin: Tin, trip: Trip) -> List<Step> {
   route = tin.route(trip) else return []
   var steps: List<Step> = [collection(book, route)]
   var last_hop: Hop? = none
-  for turn in sorting.turns(sorting.shared_batches(day, trip), tin, trip) {
+  for turn in sorting.turns(sorting.shared_piles(day, trip), tin, trip) {
     steps.push(Step {
       place: place_name(book, turn.at),
       action: action(book, tin, route, turn, last_hop),
       slot: sorting.slot_read(turn.at, trip),
       near: match turn.at {
         :platform(station) => station
-        :crates(batch) => batch.at
+        :shared_pile(pile) => pile.at
         else => route.to.station
       },
     })
@@ -47,8 +47,8 @@ fn collection(book: Book, route: Route) -> Step {
 pub fn place_name(book: Book, point: Point) -> Text {
   match point {
     :platform(station) => "{words.station_name(book, station)} platform"
-    :crates(batch) =>
-      "{words.station_name(book, batch.at)} platform, pile for {words.station_name(book, batch.to)}"
+    :shared_pile(pile) =>
+      "{words.station_name(book, pile.at)} platform, pile for {words.station_name(book, pile.to)}"
     :yard(station) => "{words.station_name(book, station)} yard"
     :street(round) => "{words.round_name(book, round)} round"
     :lobby(door) => "{words.door_name(book, door)} lobby"
@@ -62,14 +62,14 @@ fn action(book: Book, tin: Tin, route: Route, turn: Turn, last_hop: Hop?) -> Tex
       (carrier, train) =
         (words.carrier_name(book, ride.carrier), words.train_name(book, ride.hop.train))
       if last_hop?.train != ride.hop.train { return "{carrier} takes it on the {train}." }
-      if turn.at is :crates(_) {
+      if turn.at is :shared_pile(_) {
         "It stays with {carrier} on the {train}."
       } else {
         "It stays on the {train}."
       }
     }
-    :by_round(batch) =>
-      "It's in the pile for {words.station_name(book, batch.to)}, which is sorted by round."
+    :by_round(pile) =>
+      "It's in the pile for {words.station_name(book, pile.to)}, which is sorted by round."
     :exit => if last_hop is none { "It needs no train." } else { "It leaves the railway." }
     :round(round) => "{drop} takes it on the {words.round_name(book, round)} round."
     :door(door) => "It's left at {words.door_name(book, door)}."

@@ -1,7 +1,7 @@
-// The piles at one sorting point.
+// The sheet for one sorting point. Each row's tins are drawn as a pile of lids.
 import ../rules/book { Book }
 import ../rules/records { Trip }
-import ../rules/sorting { Pile, Point, Way }
+import ../rules/sorting { Point, SheetRow, Way }
 import ../story
 import ../words
 import ./lid_art { Chip, LidArt }
@@ -17,7 +17,7 @@ fn way_name(book: Book, way: Way) -> Text {
   }
 }
 
-pub view SortingTable(book: Book, point: Point, trip: Trip, piles: List<Pile>) {
+pub view SortingTable(book: Book, point: Point, trip: Trip, rows: List<SheetRow>) {
   slot = sorting.slot_read(point, trip)
   paint = lid_art.paint_of(slot)
 
@@ -26,18 +26,18 @@ pub view SortingTable(book: Book, point: Point, trip: Trip, piles: List<Pile>) {
       <h2>{story.place_name(book, point)}</h2>
       <small class="muted">"Read the {paint.name} mark: {slot.label.lower_ascii()}"</small>
     </header>
-    for pile in piles {
+    for row in rows {
       <div class="pile">
         <p>
-          for mark in pile.marks { <Chip mark={mark} paint={paint}/> }
-          <span class="way">{way_name(book, pile.way)}</span>
+          for mark in row.marks { <Chip mark={mark} paint={paint}/> }
+          <span class="way">{way_name(book, row.way)}</span>
           if point is not :lobby(_) {
-            <span class="muted">{pile.tins.size.with_noun("tin", "tins")}</span>
+            <span class="muted">{row.tins.size.with_noun("tin", "tins")}</span>
           }
         </p>
         if point is not :lobby(_) {
           <div class="tins">
-            for tin in pile.tins {
+            for tin in row.tins {
               <a
                 href="/tins/{Int(tin.id)}"
                 data-tip={words.left_to_right("{tin.customer.name}: {tin.lid?.code() else ""}")}

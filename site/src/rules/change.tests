@@ -316,19 +316,19 @@ test "after any changes, a tin is with the carrier of its crate for its whole ri
 
 // Sorts a tin by its lid and the sheets alone, and returns who takes it on each hop.
 fn carriers_by_sheet(day: Day, lid: Lid, trip: Trip, from: StationId) -> List<CarrierId> {
-  shared = sorting.shared_batches(day, trip)
+  shared = sorting.shared_piles(day, trip)
   var point = Point.platform(from), carriers = List<CarrierId>()
   loop {
     mark = lid.mark(sorting.slot_read(point, trip))
-    [pile] = sorting.piles(day, shared, point, trip).filter(it => it.marks.has(mark))
-      else panic("a mark is over just one pile")
-    if point is :crates(_) { expect sorting.piles(day, shared, point, trip).size > 1 }
-    match pile.way {
+    [row] = sorting.sheet(day, shared, point, trip).filter(it => it.marks.has(mark))
+      else panic("a mark is in just one row")
+    if point is :shared_pile(_) { expect sorting.sheet(day, shared, point, trip).size > 1 }
+    match row.way {
       :train(ride) => {
         carriers.push(ride.carrier)
         point = :platform(ride.hop.to)
       }
-      :by_round(batch) => point = :crates(batch)
+      :by_round(pile) => point = :shared_pile(pile)
       else => return carriers
     }
   }

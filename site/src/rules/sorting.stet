@@ -7,22 +7,23 @@ import ./railway { leads }
 import ./records { CarrierId, CustomerId, DoorId, RoundId, StationId, Trip }
 import ./route { Ride, Route, is_unbroken }
 
-// The tins on one station's platform that are bound for another.
-pub data Batch { at: StationId, to: StationId }
+// The tins on one station's platform that are bound for another, as in "Dadar platform, pile for
+// Church Gate".
+pub data StationPile { at: StationId, to: StationId }
 
-// On a platform, tins go on by train or leave the station. A batch that several carriers share is
-// then sorted into their crates. In the yard outside, tins are shared among its rounds. Along the
+// On a platform, tins go on by train or leave the station. A pile that several carriers share is
+// then sorted into their crates. In the yard outside, tins are sorted into its rounds. Along the
 // street they're left at doors, and in an office's lobby they go to their owners.
 pub type Point =
   | platform(StationId)
-  | crates(Batch)
+  | shared_pile(StationPile)
   | yard(StationId)
   | street(RoundId)
   | lobby(DoorId)
 
 pub type Way =
   | train(Ride)
-  | by_round(Batch)
+  | by_round(StationPile)
   | exit
   | round(RoundId)
   | door(DoorId)
@@ -32,83 +33,85 @@ pub type Way =
 pub data Turn { at: Point, way: Way }
 
 pub table slot_read(point: Point, trip: Trip) -> Slot {
-  :platform(_) | :out  => :office_station
-  :crates(_)   | :out  => :office_round
-  :yard(_)     | :out  => :office_round
-  :street(_)   | :out  => :office
-  :platform(_) | :back => :home_station
-  :crates(_)   | :back => :home_round
-  :yard(_)     | :back => :home_round
-  :street(_)   | :back => :home
-  :lobby(_)    | _     => :tin
+  :platform(_)    | :out  => :office_station
+  :shared_pile(_) | :out  => :office_round
+  :yard(_)        | :out  => :office_round
+  :street(_)      | :out  => :office
+  :platform(_)    | :back => :home_station
+  :shared_pile(_) | :back => :home_round
+  :yard(_)        | :back => :home_round
+  :street(_)      | :back => :home
+  :lobby(_)       | _     => :tin
 }
 
 pub fn mark_read(tin: Tin, point: Point, trip: Trip) -> Mark? {
   (try tin.lid).mark(slot_read(point, trip))
 }
 
-fn batch_of(route: Route, ride: Ride) -> Batch { Batch { at: ride.hop.from, to: route.to.station } }
+fn pile_of(route: Route, ride: Ride) -> StationPile {
+  StationPile { at: ride.hop.from, to: route.to.station }
+}
 
-// Whether the carrier takes any tin of this batch away from its platform.
-spec fn leaves_with(day: Day, trip: Trip, batch: Batch, carrier: CarrierId) -> Bool {
+// Whether the carrier takes any tin of this pile away from its platform.
+spec fn leaves_with(day: Day, trip: Trip, pile: StationPile, carrier: CarrierId) -> Bool {
   any tin in day.tins {
     tin.route(trip) is some(route)
-      and route.to.station == batch.to
-      and any ride in route.rides { ride.hop.from == batch.at and ride.carrier == carrier }
+      and route.to.station == pile.to
+      and any ride in route.rides { ride.hop.from == pile.at and ride.carrier == carrier }
   }
 }
 
-spec fn is_shared(day: Day, trip: Trip, batch: Batch) -> Bool {
+spec fn is_shared(day: Day, trip: Trip, pile: StationPile) -> Bool {
   any one: CarrierId {
     any other: CarrierId {
-      one != other and leaves_with(day, trip, batch, one) and leaves_with(day, trip, batch, other)
+      one != other and leaves_with(day, trip, pile, one) and leaves_with(day, trip, pile, other)
     }
   }
 }
 
-pub spec fn are_shared_batches(day: Day, trip: Trip, shared: Set<Batch>) -> Bool {
-  every batch: Batch { shared.has(batch) == is_shared(day, trip, batch) }
+pub spec fn are_shared_piles(day: Day, trip: Trip, shared: Set<StationPile>) -> Bool {
+  every pile: StationPile { shared.has(pile) == is_shared(day, trip, pile) }
 }
 
-// The batches that leave with several carriers. They're worked out once, for all the points.
-pub fn shared_batches(day: Day, trip: Trip) -> Set<Batch> {
-  claim are_shared_batches(day, trip, result)
+// The piles that leave with several carriers. They're worked out once, for all the points.
+pub fn shared_piles(day: Day, trip: Trip) -> Set<StationPile> {
+  claim are_shared_piles(day, trip, result)
 
-  var first = Map<Batch, CarrierId>(), shared = Set<Batch>()
+  var first = Map<StationPile, CarrierId>(), shared = Set<StationPile>()
   for at, tin in day.tins {
-    invariant every batch, carrier in first { leaves_with(day, trip, batch, carrier) }
-    invariant every batch in shared { is_shared(day, trip, batch) }
+    invariant every pile, carrier in first { leaves_with(day, trip, pile, carrier) }
+    invariant every pile in shared { is_shared(day, trip, pile) }
     invariant every done in day.tins[..at] {
       if done.route(trip) is some(it) {
-        every ride in it.rides { is_noted(first, shared, batch_of(it, ride), ride.carrier) }
+        every ride in it.rides { is_noted(first, shared, pile_of(it, ride), ride.carrier) }
       }
     }
 
     route = tin.route(trip) else continue
     for stop, ride in route.rides {
-      invariant every batch, carrier in first { leaves_with(day, trip, batch, carrier) }
-      invariant every batch in shared { is_shared(day, trip, batch) }
+      invariant every pile, carrier in first { leaves_with(day, trip, pile, carrier) }
+      invariant every pile in shared { is_shared(day, trip, pile) }
       invariant every done in day.tins[..at] {
         if done.route(trip) is some(it) {
           every earlier in it.rides {
-            is_noted(first, shared, batch_of(it, earlier), earlier.carrier)
+            is_noted(first, shared, pile_of(it, earlier), earlier.carrier)
           }
         }
       }
 
       invariant every earlier in route.rides[..stop] {
-        is_noted(first, shared, batch_of(route, earlier), earlier.carrier)
+        is_noted(first, shared, pile_of(route, earlier), earlier.carrier)
       }
 
-      batch = batch_of(route, ride)
-      prove leaves_with(day, trip, batch, ride.carrier)
-      if first.get_or_insert(batch, ride.carrier) != ride.carrier { shared.add(batch) }
+      pile = pile_of(route, ride)
+      prove leaves_with(day, trip, pile, ride.carrier)
+      if first.get_or_insert(pile, ride.carrier) != ride.carrier { shared.add(pile) }
     }
   }
 
-  prove every batch: Batch {
+  prove every pile: StationPile {
     every carrier: CarrierId {
-      if leaves_with(day, trip, batch, carrier) { is_noted(first, shared, batch, carrier) }
+      if leaves_with(day, trip, pile, carrier) { is_noted(first, shared, pile, carrier) }
     }
   }
 
@@ -116,19 +119,19 @@ pub fn shared_batches(day: Day, trip: Trip) -> Set<Batch> {
 }
 
 spec fn is_noted(
-  first: Map<Batch, CarrierId>,
-  shared: Set<Batch>,
-  batch: Batch,
+  first: Map<StationPile, CarrierId>,
+  shared: Set<StationPile>,
+  pile: StationPile,
   carrier: CarrierId,
 ) -> Bool {
-  first.get(batch) == carrier or shared.has(batch)
+  first.get(pile) == carrier or shared.has(pile)
 }
 
-// Whether the turn is one that puts a tin of this batch on this ride.
-spec fn boards(shared: Set<Batch>, batch: Batch, ride: Ride, turn: Turn) -> Bool {
-  if shared.has(batch) {
-    turn == Turn { at: :platform(ride.hop.from), way: :by_round(batch) }
-      or turn == Turn { at: :crates(batch), way: :train(ride) }
+// Whether the turn is one that puts a tin of this pile on this ride.
+spec fn boards(shared: Set<StationPile>, pile: StationPile, ride: Ride, turn: Turn) -> Bool {
+  if shared.has(pile) {
+    turn == Turn { at: :platform(ride.hop.from), way: :by_round(pile) }
+      or turn == Turn { at: :shared_pile(pile), way: :train(ride) }
   } else {
     turn == Turn { at: :platform(ride.hop.from), way: :train(ride) }
   }
@@ -136,11 +139,11 @@ spec fn boards(shared: Set<Batch>, batch: Batch, ride: Ride, turn: Turn) -> Bool
 
 // Whether the tin's route goes this way at this point. An empty tin needs no sorting at its own
 // home.
-pub spec fn takes(shared: Set<Batch>, tin: Tin, trip: Trip, turn: Turn) -> Bool {
+pub spec fn takes(shared: Set<StationPile>, tin: Tin, trip: Trip, turn: Turn) -> Bool {
   route = tin.route(trip) else return false
   match turn.way {
     :train(_) | :by_round(_) => any ride in route.rides {
-      boards(shared, batch_of(route, ride), ride, turn)
+      boards(shared, pile_of(route, ride), ride, turn)
     }
     :exit => turn.at == :platform(route.to.station)
     :round(round) => turn.at == :yard(route.to.station) and round == route.to.round
@@ -150,7 +153,7 @@ pub spec fn takes(shared: Set<Batch>, tin: Tin, trip: Trip, turn: Turn) -> Bool 
 }
 
 // Every sorting point that a tin passes, in order.
-pub fn turns(shared: Set<Batch>, tin: Tin, trip: Trip) -> List<Turn> {
+pub fn turns(shared: Set<StationPile>, tin: Tin, trip: Trip) -> List<Turn> {
   claim result.is_empty() == (tin.route(trip) is none)
   claim every turn: Turn { result.has(turn) == takes(shared, tin, trip, turn) }
 
@@ -167,10 +170,9 @@ pub fn turns(shared: Set<Batch>, tin: Tin, trip: Trip) -> List<Turn> {
   turns
 }
 
-fn turns_by_rail(shared: Set<Batch>, route: Route) -> List<Turn> {
+fn turns_by_rail(shared: Set<StationPile>, route: Route) -> List<Turn> {
   claim every turn: Turn {
-    result.has(turn)
-      == any ride in route.rides { boards(shared, batch_of(route, ride), ride, turn) }
+    result.has(turn) == any ride in route.rides { boards(shared, pile_of(route, ride), ride, turn) }
   }
 
   claim if leads(route.hops(), route.from.station, route.to.station) {
@@ -187,12 +189,12 @@ fn turns_by_rail(shared: Set<Batch>, route: Route) -> List<Turn> {
       )
     }
 
-    batch = batch_of(route, ride)
-    if shared.has(batch) {
-      turns.push(Turn { at: :platform(batch.at), way: :by_round(batch) })
-      turns.push(Turn { at: :crates(batch), way: :train(ride) })
+    pile = pile_of(route, ride)
+    if shared.has(pile) {
+      turns.push(Turn { at: :platform(pile.at), way: :by_round(pile) })
+      turns.push(Turn { at: :shared_pile(pile), way: :train(ride) })
     } else {
-      turns.push(Turn { at: :platform(batch.at), way: :train(ride) })
+      turns.push(Turn { at: :platform(pile.at), way: :train(ride) })
     }
   }
 
@@ -211,8 +213,9 @@ spec fn comes_by_rail(turn: Turn, next: Point) -> Bool {
   match (turn.at, turn.way) {
     (:platform(station), :train(ride)) =>
       ride.hop.from == station and next == :platform(ride.hop.to)
-    (:platform(station), :by_round(batch)) => batch.at == station and next == :crates(batch)
-    (:crates(batch), :train(ride)) => ride.hop.from == batch.at and next == :platform(ride.hop.to)
+    (:platform(station), :by_round(pile)) => pile.at == station and next == :shared_pile(pile)
+    (:shared_pile(pile), :train(ride)) =>
+      ride.hop.from == pile.at and next == :platform(ride.hop.to)
     else => false
   }
 }
@@ -230,7 +233,7 @@ spec fn comes_to(book: Book, turn: Turn, next: Point) -> Bool {
 
 // No sorting point is skipped. A tin's turns begin at the station that it's brought to, each leads
 // to the next, and the last gives it to its owner or leaves it at their home.
-pub proof fn turns_join_up(day: Day, shared: Set<Batch>, trip: Trip, tin: Tin) {
+pub proof fn turns_join_up(day: Day, shared: Set<StationPile>, trip: Trip, tin: Tin) {
   require day.tins.has(tin) and tin.status is :travelling(_, _)
 
   spec all = turns(shared, tin, trip)
@@ -247,14 +250,14 @@ pub proof fn turns_join_up(day: Day, shared: Set<Batch>, trip: Trip, tin: Tin) {
 // Two tins that part ways at a sorting point always differ in the mark read there.
 pub proof fn parting_tins_differ(
   day: Day,
-  shared: Set<Batch>,
+  shared: Set<StationPile>,
   trip: Trip,
   a: Tin,
   b: Tin,
   one: Turn,
   other: Turn,
 ) {
-  require are_shared_batches(day, trip, shared)
+  require are_shared_piles(day, trip, shared)
   require day.tins.has(a) and takes(shared, a, trip, one)
   require day.tins.has(b) and takes(shared, b, trip, other)
   require one.at == other.at and one.way != other.way
@@ -280,7 +283,8 @@ pub proof fn parting_tins_differ(
 spec fn are_bound_apart(point: Point, one: Route, other: Route) -> Bool {
   match point {
     :platform(_) => one.to.station != other.to.station
-    :crates(_) | :yard(_) => one.to.station == other.to.station and one.to.round != other.to.round
+    :shared_pile(_) | :yard(_) =>
+      one.to.station == other.to.station and one.to.round != other.to.round
     :street(_) => one.to.round == other.to.round and one.to.door != other.to.door
     :lobby(_) => one.to.door == other.to.door
   }
@@ -288,14 +292,14 @@ spec fn are_bound_apart(point: Point, one: Route, other: Route) -> Bool {
 
 proof fn parting_tins_are_bound_apart(
   day: Day,
-  shared: Set<Batch>,
+  shared: Set<StationPile>,
   trip: Trip,
   a: Tin,
   b: Tin,
   one: Turn,
   other: Turn,
 ) {
-  require are_shared_batches(day, trip, shared)
+  require are_shared_piles(day, trip, shared)
   require day.tins.has(a) and takes(shared, a, trip, one)
   require day.tins.has(b) and takes(shared, b, trip, other)
   require one.at == other.at and one.way != other.way
@@ -309,20 +313,20 @@ proof fn parting_tins_are_bound_apart(
     prove go_together(a, b, trip) and go_together(b, a, trip)
     prove every x in first.rides {
       every y in second.rides {
-        if batch_of(first, x) == batch_of(second, y) {
-          x == y or (shared.has(batch_of(first, x)) and first.to.round != second.to.round)
+        if pile_of(first, x) == pile_of(second, y) {
+          x == y or (shared.has(pile_of(first, x)) and first.to.round != second.to.round)
         }
       }
     } by {
-      batches_leave_together(day, shared, trip, a, b, first, second, x, y)
+      piles_leave_together(day, shared, trip, a, b, first, second, x, y)
     }
   }
 }
 
-// A batch leaves by one ride, unless it's shared, and then each of its crates does.
-proof fn batches_leave_together(
+// A pile leaves by one ride, unless it's shared, and then each of its crates does.
+proof fn piles_leave_together(
   day: Day,
-  shared: Set<Batch>,
+  shared: Set<StationPile>,
   trip: Trip,
   a: Tin,
   b: Tin,
@@ -331,102 +335,107 @@ proof fn batches_leave_together(
   x: Ride,
   y: Ride,
 ) {
-  require are_shared_batches(day, trip, shared)
+  require are_shared_piles(day, trip, shared)
   require day.tins.has(a) and a.route(trip) == first and first.rides.has(x)
   require day.tins.has(b) and b.route(trip) == second and second.rides.has(y)
-  require batch_of(first, x) == batch_of(second, y)
+  require pile_of(first, x) == pile_of(second, y)
 
-  claim x == y or (shared.has(batch_of(first, x)) and first.to.round != second.to.round)
+  claim x == y or (shared.has(pile_of(first, x)) and first.to.round != second.to.round)
 
   prove go_together(a, b, trip) and x.hop == y.hop
   prove is_unbroken(day.book, a.customer, trip, first)
     and is_unbroken(day.book, b.customer, trip, second)
-  prove leaves_with(day, trip, batch_of(first, x), x.carrier)
-    and leaves_with(day, trip, batch_of(first, x), y.carrier)
+  prove leaves_with(day, trip, pile_of(first, x), x.carrier)
+    and leaves_with(day, trip, pile_of(first, x), y.carrier)
 }
 
-// The tins that go one way from a point, and the marks that send them there.
-pub data Pile { key way: Way, marks: List<Mark>, tins: List<Tin> }
+// One row of a sorter's sheet: the tins that go one way, and the marks that send them there.
+pub data SheetRow { key way: Way, marks: List<Mark>, tins: List<Tin> }
 
-// Whether the pile has only tins that go its way, and just the marks that are read on them.
-spec fn is_pile_of(day: Day, shared: Set<Batch>, point: Point, trip: Trip, pile: Pile) -> Bool {
-  (every tin in pile.tins {
+// Whether the row has only tins that go its way, and just the marks that are read on them.
+spec fn is_row_of(
+  day: Day,
+  shared: Set<StationPile>,
+  point: Point,
+  trip: Trip,
+  row: SheetRow,
+) -> Bool {
+  (every tin in row.tins {
     day.tins.has(tin)
-      and takes(shared, tin, trip, Turn { at: point, way: pile.way })
+      and takes(shared, tin, trip, Turn { at: point, way: row.way })
       and mark_read(tin, point, trip) is some(mark)
-      and pile.marks.has(mark)
+      and row.marks.has(mark)
   })
-    and every mark in pile.marks {
-      any tin in pile.tins { mark_read(tin, point, trip) == mark }
+    and every mark in row.marks {
+      any tin in row.tins { mark_read(tin, point, trip) == mark }
     }
 }
 
-pub fn piles(day: Day, shared: Set<Batch>, point: Point, trip: Trip) -> List<Pile> {
-  proved require are_shared_batches(day, trip, shared)
-  claim every pile in result { is_pile_of(day, shared, point, trip, pile) }
-  claim every j, pile in result {
-    every i in 0..j { result[i].way != pile.way }
+// The sheet for one point, with a row for each way that tins go from it.
+pub fn sheet(day: Day, shared: Set<StationPile>, point: Point, trip: Trip) -> List<SheetRow> {
+  proved require are_shared_piles(day, trip, shared)
+  claim every row in result { is_row_of(day, shared, point, trip, row) }
+  claim every j, row in result {
+    every i in 0..j { result[i].way != row.way }
   }
 
   claim every tin in day.tins {
     every way: Way {
       if takes(shared, tin, trip, Turn { at: point, way }) {
-        any pile in result { pile.tins.has(tin) }
+        any row in result { row.tins.has(tin) }
       }
     }
   }
 
-  // On the sheet that a sorter is given, no mark is over two piles.
-  claim every j, pile in result {
+  // On the sheet that a sorter is given, no mark is in two rows.
+  claim every j, row in result {
     every i in 0..j {
-      every mark in pile.marks { not result[i].marks.has(mark) }
+      every mark in row.marks { not result[i].marks.has(mark) }
     }
   }
 
-  var piles = Map<Way, Pile>()
+  var rows = Map<Way, SheetRow>()
   for at, tin in day.tins {
-    invariant every way, pile in piles {
-      pile.way == way and is_pile_of(day, shared, point, trip, pile)
-    }
+    invariant every way, row in rows { row.way == way and is_row_of(day, shared, point, trip, row) }
 
     invariant every done in day.tins[..at] {
       every way: Way {
         if takes(shared, done, trip, Turn { at: point, way }) {
-          any _, pile in piles { pile.tins.has(done) }
+          any _, row in rows { row.tins.has(done) }
         }
       }
     }
 
     turn = turns(shared, tin, trip).first_where(turn => turn.at == point) else continue
     mark = mark_read(tin, point, trip) else panic("a tin that travels has a lid")
-    edit pile = piles.get_or_insert(turn.way, Pile { way: turn.way, marks: [], tins: [] })
-    if not pile.marks.has(mark) { pile.marks.push(mark) }
-    pile.tins.push(tin)
+    edit row = rows.get_or_insert(turn.way, SheetRow { way: turn.way, marks: [], tins: [] })
+    if not row.marks.has(mark) { row.marks.push(mark) }
+    row.tins.push(tin)
   }
 
-  prove every _, one in piles {
-    every _, other in piles {
+  prove every _, one in rows {
+    every _, other in rows {
       if one.way != other.way {
         every mark in one.marks { not other.marks.has(mark) }
       }
     }
   } by {
-    piles_share_no_mark(day, shared, point, trip, one, other)
+    no_mark_is_in_both(day, shared, point, trip, one, other)
   }
 
-  piles.values()
+  rows.values()
 }
 
-proof fn piles_share_no_mark(
+proof fn no_mark_is_in_both(
   day: Day,
-  shared: Set<Batch>,
+  shared: Set<StationPile>,
   point: Point,
   trip: Trip,
-  one: Pile,
-  other: Pile,
+  one: SheetRow,
+  other: SheetRow,
 ) {
-  require are_shared_batches(day, trip, shared)
-  require is_pile_of(day, shared, point, trip, one) and is_pile_of(day, shared, point, trip, other)
+  require are_shared_piles(day, trip, shared)
+  require is_row_of(day, shared, point, trip, one) and is_row_of(day, shared, point, trip, other)
   require one.way != other.way
 
   claim every mark in one.marks { not other.marks.has(mark) }
@@ -446,10 +455,10 @@ proof fn piles_share_no_mark(
   }
 }
 
-spec fn belongs_to(book: Book, shared: Set<Batch>, point: Point, station: StationId) -> Bool {
+spec fn belongs_to(book: Book, shared: Set<StationPile>, point: Point, station: StationId) -> Bool {
   match point {
     :platform(at) | :yard(at) => at == station
-    :crates(batch) => batch.at == station and shared.has(batch)
+    :shared_pile(pile) => pile.at == station and shared.has(pile)
     :street(round) => book.rounds.get(round)?.station == station
     :lobby(door) =>
       book.round_at(door) is some(round) and round.station == station and round.side is :office
@@ -457,21 +466,21 @@ spec fn belongs_to(book: Book, shared: Set<Batch>, point: Point, station: Statio
 }
 
 // The points at a station and on its rounds, in the order that a tin comes to them.
-pub fn points_from(book: Book, shared: Set<Batch>, station: StationId) -> List<Point> {
+pub fn points_from(book: Book, shared: Set<StationPile>, station: StationId) -> List<Point> {
   claim every point: Point {
     result.has(point) == belongs_to(book, shared, point, station)
   }
 
   var points: List<Point> = [:platform(station)]
-  for batch in shared {
-    if batch.at == station { points.push(:crates(batch)) }
+  for pile in shared {
+    if pile.at == station { points.push(:shared_pile(pile)) }
   }
 
   points.push(:yard(station))
   for id, round in book.rounds {
     invariant every point in points { belongs_to(book, shared, point, station) }
     invariant points.has(:platform(station)) and points.has(:yard(station))
-    invariant every batch in shared { batch.at != station or points.has(:crates(batch)) }
+    invariant every pile in shared { pile.at != station or points.has(:shared_pile(pile)) }
     invariant every done, it in book.rounds {
       _rest.has(done) or it.station != station or points.has(:street(done))
     }

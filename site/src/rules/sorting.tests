@@ -1,10 +1,10 @@
 import ./sample { sample_book }
 
-// Each pile's marks, and then whose tins are in it.
+// Each row's marks, and then whose tins are in it.
 fn sorted_at(point: Point, trip: Trip) -> List<Text> {
   today = Day(sample_book())
-  piles(today, shared_batches(today, trip), point, trip).map(pile => {
-    "{pile.marks.join("+")}: {pile.tins.map(tin => tin.customer.name).join(" ")}"
+  sheet(today, shared_piles(today, trip), point, trip).map(row => {
+    "{row.marks.join("+")}: {row.tins.map(tin => tin.customer.name).join(" ")}"
   })
 }
 

@@ -8,7 +8,7 @@ import ../parts/trip_switch { TripSwitch }
 import ../rules/book { Book }
 import ../rules/day { Day }
 import ../rules/records { StationId, Trip }
-import ../rules/sorting { Pile, Point }
+import ../rules/sorting { Point, SheetRow }
 import ../state
 import ../words
 
@@ -50,7 +50,7 @@ view Stations(edit station: Int? = none, edit trip: Trip = :out) at "/stations" 
             <Icon name={icons.printer}/>
           </button>
         </div>
-        <Sorts station={id} trip={@trip}/>
+        <Sheets station={id} trip={@trip}/>
       </div>
       <div class="no-print pinned">
         <StationPicker chosen={id} on.choose={@station = Int(value)}/>
@@ -64,20 +64,20 @@ view Stations(edit station: Int? = none, edit trip: Trip = :out) at "/stations" 
   }
 }
 
-fn sorts_at(day: Day, station: StationId, trip: Trip) -> List<(Point, List<Pile>)> {
-  shared = sorting.shared_batches(day, trip)
+fn sheets_at(day: Day, station: StationId, trip: Trip) -> List<(Point, List<SheetRow>)> {
+  shared = sorting.shared_piles(day, trip)
   sorting.points_from(day.book, shared, station)
-    .map(point => (point, sorting.piles(day, shared, point, trip)))
-    .filter(((_, piles)) => not piles.is_empty())
+    .map(point => (point, sorting.sheet(day, shared, point, trip)))
+    .filter(((_, rows)) => not rows.is_empty())
 }
 
-view Sorts(station: StationId, trip: Trip) {
-  live sorts = sorts_at(state.day, station, trip)
+view Sheets(station: StationId, trip: Trip) {
+  live sheets = sheets_at(state.day, station, trip)
 
-  for (point, piles) in @sorts key point {
-    <SortingTable book={state.book} point={point} trip={trip} piles={piles}/>
+  for (point, rows) in @sheets key point {
+    <SortingTable book={state.book} point={point} trip={trip} rows={rows}/>
   }
-  if @sorts.is_empty() {
+  if @sheets.is_empty() {
     <p class="empty">"No tins come through here in the {words.time_of(trip)}."</p>
   }
 }

@@ -98,7 +98,7 @@ pub fn Book.divide_round(edit self, id: RoundId, leaving: [DoorId], name: Str, c
     fewer.has(door) == (it.round == id and leaving.has(door) == are_fewer_going)
   }
 
-  proof shares_add_up(self, id, going, staying)
+  proof lids_add_up(self, id, going, staying)
   named: Text = if are_fewer_going { name } else { @rounds[id].name }
   added = @split_off(id, fewer, named)
   @hand_over(if are_fewer_going { added } else { id }, name, crew)
@@ -226,8 +226,8 @@ pub fn Book.even_division(self, round: RoundId) -> List<DoorId> {
   copy doors[cut..]
 }
 
-// No customer has both doors on one round, so no lid is counted in both shares.
-proof fn shares_add_up(book: Book, round: RoundId, one: [DoorId], other: [DoorId]) {
+// No customer has both doors on one round, so no lid is counted as both going and staying.
+proof fn lids_add_up(book: Book, round: RoundId, one: [DoorId], other: [DoorId]) {
   require every door in one { book.doors.get(door)?.round == round and not other.has(door) }
   require every door in other { book.doors.get(door)?.round == round }
 
