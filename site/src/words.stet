@@ -3,7 +3,9 @@ import locale
 import unicode
 import ./rules/book { Book, Flaw, LookAlikes, MixUp, Refusal, highest_next_id }
 import ./rules/day { Status }
-import ./rules/records { CarrierId, Crew, CustomerId, DoorId, RoundId, StationId, TrainId, Trip }
+import ./rules/records {
+  CarrierId, Crew, CustomerId, DoorId, RoundId, Side, StationId, TrainId, Trip,
+}
 import ./rules/effect { Effect }
 import ./rules/holdups { Reason }
 import ./rules/lid { Slot }
@@ -181,6 +183,12 @@ pub fn station_names(book: Book) -> List<(StationId, Text)> {
 
 pub fn round_names(book: Book) -> List<(RoundId, Text)> {
   alphabetical(book.rounds.map((id, round) => (id, round.name)))
+}
+
+// The rounds of homes or of offices, by station and then by name.
+pub fn rounds_by_station(book: Book, side: Side) -> List<(RoundId, Text)> {
+  rounds = book.rounds.filter((_, round) => round.side == side)
+  alphabetical(rounds.map((id, _) => (id, round_at_station(book, id))))
 }
 
 pub fn describe_alphabet(alphabet: Alphabet) -> Text {

@@ -11,7 +11,7 @@ fn read_limit(typed: Str) -> Limit fails Unfinished {
 }
 
 pub view CarrierForm(id: CarrierId?) {
-  live saved = entry.record(state.book.carriers, id)
+  live saved = records.find(state.book.carriers, id)
   var name = @saved?.name else ""
   var limit = "{@saved?.limit else usual_limit}"
 
@@ -22,16 +22,10 @@ pub view CarrierForm(id: CarrierId?) {
     is_away: @is_away,
   }))
 
-  live removal: Removal = if id is some(known) {
-    :allowed(:remove_carrier(known))
-  } else {
-    :not_offered
-  }
-
   <ChangeForm
     title={if id is none { "New carrier" } else { "Edit carrier" }}
     proposal={@proposal}
-    removal={@removal}
+    removal={id.map(known => Removal.allowed(:remove_carrier(known)))}
   >
     <label>"Name" <input autocomplete="off" value={edit @name}/></label>
     <label>"Most tins on one trip" <input inputmode="numeric" value={edit @limit}/></label>

@@ -18,8 +18,8 @@ pub fn propose(read_fields: fn() -> Change fails Unfinished) -> Proposal {
   :ready(read_fields() catch problem { return :unfinished(problem.message) })
 }
 
-// Whether a form's record can be removed, or else why it has to stay.
-pub type Removal = not_offered | allowed(Change) | blocked(Text)
+// Whether a form's record can be removed, or else why it has to stay. A new record has neither.
+pub type Removal = allowed(Change) | blocked(Text)
 
 type Outlook = waiting(Text) | refused(Text) | accepted(Effect)
 
@@ -40,7 +40,7 @@ pub view ChangeForm(
   title: Str,
   proposal: Proposal,
   verb: Str = "Save",
-  removal: Removal = :not_offered,
+  removal: Removal? = none,
   children: view(),
 ) {
   var was_submitted = false
@@ -71,15 +71,15 @@ pub view ChangeForm(
       </div>
       <footer>
         match removal {
-          :not_offered => {}
-          :allowed(change) => <button
+          none => {}
+          some(:allowed(change)) => <button
             type="button"
             class="ghost danger removal"
             on.click={finish(change, "Removed.")}
           >
             "Remove"
           </button>
-          :blocked(reason) => <small class="removal muted">{reason}</small>
+          some(:blocked(reason)) => <small class="removal muted">{reason}</small>
         }
         <button type="button" on.click={editor.close()}>"Cancel"</button>
         <button class="primary">{verb}</button>

@@ -5,7 +5,7 @@ import ./entry { MarkField, read_mark, read_name }
 import ./place_field { PlaceField, TypedPlace }
 
 pub view CustomerForm(id: CustomerId?) {
-  live saved = entry.record(state.book.customers, id)
+  live saved = records.find(state.book.customers, id)
   var name = @saved?.name else ""
   var home = TypedPlace(state.book, :home, @saved?.home)
   var office = TypedPlace(state.book, :office, @saved?.office)
@@ -20,16 +20,11 @@ pub view CustomerForm(id: CustomerId?) {
       read_mark(@mark),
     )
   )
-  live removal: Removal = if id is some(known) {
-    :allowed(:remove_customer(known))
-  } else {
-    :not_offered
-  }
 
   <ChangeForm
     title={if id is none { "New customer" } else { "Move or rename" }}
     proposal={@proposal}
-    removal={@removal}
+    removal={id.map(known => Removal.allowed(:remove_customer(known)))}
   >
     <label>"Name" <input autocomplete="off" value={edit @name}/></label>
     <PlaceField label="Home" place={edit @home}/>

@@ -1,6 +1,5 @@
 // Fields that several forms have, and the reading of what's typed in them.
 import unicode
-import ../rules/book { Book }
 import ../rules/marks { Mark }
 import ../rules/records { RoundId, Side }
 import ../state
@@ -41,17 +40,9 @@ pub view RoundField(label: Str, side: Side, edit round: RoundId?) {
     {label}
     <PickSelect
       chosen={edit @round}
-      choices={round_choices(state.book, side)}
+      choices={words.rounds_by_station(state.book, side)}
       as_pick={id => :round(id)}
       blank="None yet"
     />
   </label>
 }
-
-fn round_choices(book: Book, side: Side) -> List<(RoundId, Text)> {
-  rounds = book.rounds.filter((_, round) => round.side == side)
-  words.alphabetical(rounds.map((id, _) => (id, words.round_at_station(book, id))))
-}
-
-// The record that a form is changing. It's none for a new one, or if another tab has removed it.
-pub fn record<K: Key, V: Copy>(records: Map<K, V>, id: K?) -> V? { records.get(try id) }

@@ -1,4 +1,4 @@
-import ../rules/book { RoundEntry }
+import ../rules/book { Book, RoundEntry }
 import ../rules/records { Crew, RoundId, Side, StationId }
 import ../state
 import ../words
@@ -7,8 +7,13 @@ import ./crew_fields { CrewFields }
 import ./entry { MarkField, read_mark, read_name }
 import ./pick_select { PickSelect }
 
+fn removal_of(book: Book, id: RoundId) -> Removal {
+  if not book.doors_on(id).is_empty() { return :blocked("Only an empty round can be removed.") }
+  :allowed(:remove_round(id))
+}
+
 pub view RoundForm(id: RoundId?, side: Side) {
-  live saved = entry.record(state.book.rounds, id)
+  live saved = records.find(state.book.rounds, id)
   var name = @saved?.name else ""
   var station: StationId? = @saved?.station
   var crew = @saved?.crew else Crew {}
@@ -20,16 +25,10 @@ pub view RoundForm(id: RoundId?, side: Side) {
     :round(id, RoundEntry { name: round_name, side, station: from, crew: @crew }, read_mark(@mark))
   })
 
-  live removal: Removal = match id {
-    none => :not_offered
-    some(known) if state.book.doors_on(known).is_empty() => :allowed(:remove_round(known))
-    else => :blocked("Only an empty round can be removed.")
-  }
-
   <ChangeForm
     title={if id is none { "New round of {side.name}s" } else { "Edit round" }}
     proposal={@proposal}
-    removal={@removal}
+    removal={id.map(known => removal_of(state.book, known))}
   >
     <label>"Name" <input autocomplete="off" value={edit @name}/></label>
     <label>

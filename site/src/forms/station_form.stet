@@ -1,4 +1,5 @@
 import ../parts/city_map { CityMap, Marker }
+import ../rules/book { Book }
 import ../rules/records { Spot, StationId, map_height, map_width }
 import ../state
 import ./change_form { ChangeForm, Removal, propose }
@@ -14,25 +15,27 @@ fn within(length: Int, fraction: F64) -> Int {
   (fraction * F64(length)).round().to_int_clamped(margin, length - margin)
 }
 
+fn removal_of(book: Book, id: StationId) -> Removal {
+  if book.is_in_use(id) {
+    return :blocked("It can't be removed while it has rounds or trains.")
+  }
+
+  :allowed(:remove_station(id))
+}
+
 pub view StationForm(id: StationId?) {
-  live saved = entry.record(state.book.stations, id)
+  live saved = records.find(state.book.stations, id)
   var name = @saved?.name else ""
   var spot = @saved?.spot else next_spot(state.book.stations.size)
   var mark = ""
 
   live proposal =
     propose(() => :station(id, read_name(@name, "the station"), @spot, read_mark(@mark)))
-  live removal: Removal = match id {
-    none => :not_offered
-    some(known) if state.book.is_in_use(known) =>
-      :blocked("It can't be removed while it has rounds or trains.")
-    some(known) => :allowed(:remove_station(known))
-  }
 
   <ChangeForm
     title={if id is none { "New station" } else { "Edit station" }}
     proposal={@proposal}
-    removal={@removal}
+    removal={id.map(known => removal_of(state.book, known))}
   >
     <div class="pair">
       <div class="stack">

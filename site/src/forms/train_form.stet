@@ -12,7 +12,7 @@ import ./pick_select { PickSelect }
 data Call { station: StationId, name: Text }
 
 pub view TrainForm(id: TrainId?) {
-  live saved = entry.record(state.book.trains, id)
+  live saved = records.find(state.book.trains, id)
   var name = @saved?.name else ""
   var calls: List<StationId> = @saved?.calls else []
   var next_call: StationId? = none
@@ -28,16 +28,10 @@ pub view TrainForm(id: TrainId?) {
     shares: @shares.among(@crew),
   }))
 
-  live removal: Removal = if id is some(known) {
-    :allowed(:remove_train(known))
-  } else {
-    :not_offered
-  }
-
   <ChangeForm
     title={if id is none { "New train" } else { "Edit train" }}
     proposal={@proposal}
-    removal={@removal}
+    removal={id.map(known => Removal.allowed(:remove_train(known)))}
   >
     <label>"Name" <input autocomplete="off" value={edit @name}/></label>
     <CallsField calls={edit @calls} chosen={edit @next_call}/>

@@ -103,8 +103,13 @@ pub fn Effect.new(before: Day, after: Day) -> Effect {
 fn newly_overloaded(before: Day, after: Day) -> List<Load> {
   claim names_the_overloaded(before, after, result)
 
-  (out, back) = (excesses(before, :out), excesses(before, :back))
+  earlier = Map.of(loads.loads(before), load => (load.carrier, load))
   now = loads.loads(after)
+  prove every id: CarrierId {
+    (earlier.get(id)?.excess(:out) else 0) == tins_over(before, id, :out)
+      and (earlier.get(id)?.excess(:back) else 0) == tins_over(before, id, :back)
+  }
+
   prove every id, _ in after.book.carriers {
     any load in now { load.carrier == id }
   }
@@ -115,18 +120,10 @@ fn newly_overloaded(before: Day, after: Day) -> List<Load> {
   }
 
   now.filter(load => {
-    load.excess(:out) > (out.get(load.carrier) else 0)
-      or load.excess(:back) > (back.get(load.carrier) else 0)
+    was = earlier.get(load.carrier)
+    load.excess(:out) > (was?.excess(:out) else 0)
+      or load.excess(:back) > (was?.excess(:back) else 0)
   })
-}
-
-fn excesses(day: Day, trip: Trip) -> Map<CarrierId, Int> {
-  claim every id: CarrierId { (result.get(id) else 0) == tins_over(day, id, trip) }
-
-  Map.of(
-    day.book.carriers.keys(),
-    id => (id, max(loads.load(day, id, trip) - day.book.carriers[id].limit, 0)),
-  )
 }
 
 fn new_mix_ups(before: Book, after: Book) -> List<MixUp> {

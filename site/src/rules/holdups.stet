@@ -8,7 +8,8 @@ import ./route { Gap }
 // What a flag is put down to. A gap in the railway may only be a train that has nobody at work.
 pub type Reason = stopped(Trip, TrainId) | gap(Trip, Gap)
 
-// Each flagged tin's reason, and the number of tins for each reason, in the order they're first met.
+// Each flagged tin's reason, and the number of tins for each reason, in the order they're first
+// met.
 pub data Holdups { reasons: Map<CustomerId, Reason> = Map(), counts: Map<Reason, Int> = Map() }
 
 pub fn Holdups.new(day: Day) -> Holdups {

@@ -5,7 +5,7 @@ import ./change { Change, Place, changed }
 import ./promises { adds_nothing_else, is_fair, is_made, leaves_the_rest }
 import ./records {
   Carrier, CarrierId, Crew, Customer, CustomerId, Door, DoorId, Round, RoundId, Shares, Side, Spot,
-  Station, StationId, TrainId, Trip,
+  Station, StationId, TrainId, Trip, find,
 }
 import ./scheme { Kind }
 
@@ -193,8 +193,6 @@ fn picks_of(book: Book, change: Change) -> List<Pick> {
     :remove_customer(_) | :remove_train(_) | :remove_carrier(_) => []
   }
 }
-
-fn find<K: Key, V: Copy>(records: Map<K, V>, id: K?) -> V? { records.get(try id) }
 
 fn unless(is_untouched: Bool, take picks: List<Pick>) -> List<Pick> {
   if is_untouched { [] } else { picks }

@@ -10,6 +10,9 @@ pub type CustomerId = distinct Int
 pub type TrainId = distinct Int
 pub type CarrierId = distinct Int
 
+// The record that a form or a change is about. It's none for a new one, or one that has gone.
+pub fn find<K: Key, V: Copy>(records: Map<K, V>, id: K?) -> V? { records.get(try id) }
+
 // The two ends of a tin's day.
 pub type Side = home | office
 

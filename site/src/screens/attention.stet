@@ -15,7 +15,7 @@ fn round_to_divide(book: Book, carrier: CarrierId) -> RoundId? {
     Trip.all.any(trip => book.in_charge(round.crew, trip) == carrier) and book.doors_on(id).size > 1
   })
 
-  theirs.keys().max_by(id => book.lids_at(book.doors_on(id)))
+  theirs.keys().max_by(id => book.lids_on(id))
 }
 
 // Every stopped train has a card, and then this many of the gaps do.
@@ -74,7 +74,9 @@ pub view Attention() {
 view Holdup(reason: Reason, count: Int) {
   <li class="urgent">
     <Icon name={icons.flag}/>
-    <p>"{count.with_noun("tin is", "tins are")} flagged. {words.explain_flag(state.book, reason)}"</p>
+    <p>
+      "{count.with_noun("tin is", "tins are")} flagged. {words.explain_flag(state.book, reason)}"
+    </p>
     match reason {
       :stopped(_, train) => <Mend opens={:train(train)}>"Find a carrier"</Mend>
       :gap(_, :no_round(id)) => if state.book.doors.get(id) is some(door) {
@@ -83,7 +85,9 @@ view Holdup(reason: Reason, count: Int) {
       :gap(_, :no_carrier(id)) => if state.book.rounds.get(id) is some(round) {
         <Mend opens={:round(id, round.side)}>"Find a carrier"</Mend>
       }
-      :gap(_, :no_train(_, _)) => <a class="button small" href="/rounds?of=trains">"See the trains"</a>
+      :gap(_, :no_train(_, _)) => <a class="button small" href="/rounds?of=trains">
+        "See the trains"
+      </a>
     }
   </li>
 }

@@ -1,18 +1,12 @@
 import icons { Icon }
 import ../forms/editor
 import ../parts/lid_art { Chip }
-import ../rules/book { Book }
-import ../rules/records { DoorId, Round, RoundId, Side, Trip }
+import ../rules/records { DoorId, Round, RoundId, Side }
 import ../state
 import ../words
 
-fn rounds_in_order(book: Book, side: Side) -> List<RoundId> {
-  rounds = book.rounds.filter((_, round) => round.side == side)
-  words.alphabetical(rounds.map((id, _) => (id, words.round_at_station(book, id)))).map(it => it.0)
-}
-
 pub view StreetRounds(side: Side) {
-  live rounds = rounds_in_order(state.book, side)
+  live rounds = words.rounds_by_station(state.book, side)
   live stranded =
     state.book.doors.filter((_, door) => door.side == side and door.round is none).keys()
 
@@ -26,7 +20,7 @@ pub view StreetRounds(side: Side) {
         <Doors ids={@stranded}/>
       </li>
     }
-    for id in @rounds {
+    for (id, _) in @rounds key id {
       round = state.book.rounds.get(id) else continue
       <RoundCard id={id} round={round}/>
     }
@@ -47,7 +41,6 @@ pub view StreetRounds(side: Side) {
 view RoundCard(id: RoundId, round: Round) {
   live doors = state.book.doors_on(id)
   live can_join = state.book.rounds.any((other, _) => state.book.can_join(id, other))
-  live is_uncovered = Trip.all.any(trip => state.book.in_charge(round.crew, trip) is none)
 
   <li class="card">
     <div>
@@ -56,7 +49,7 @@ view RoundCard(id: RoundId, round: Round) {
         <Chip mark={state.book.stations.get(round.station)?.mark else ""} paint={:red}/>
         <Chip mark={round.mark} paint={:blue}/>
       </h2>
-      <small class={if @is_uncovered { "danger" } else { "muted" }}>
+      <small class={if state.book.is_uncovered(round.crew) { "danger" } else { "muted" }}>
         "{words.station_name(state.book, round.station)} · {words.describe_crew(state.book, round.crew)}"
       </small>
     </div>

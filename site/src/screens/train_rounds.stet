@@ -2,7 +2,7 @@ import icons { Icon }
 import ../forms/editor
 import ../parts/city_map { CityMap }
 import ../parts/map_shapes
-import ../rules/records { Train, TrainId, Trip }
+import ../rules/records { Train, TrainId }
 import ../state
 import ../words
 
@@ -27,7 +27,6 @@ pub view TrainRounds() {
 }
 
 view TrainRow(id: TrainId, train: Train, hue: Int) {
-  is_uncovered = Trip.all.any(trip => state.book.in_charge(train.crew, trip) is none)
   calls = train.calls.map(call => words.station_name(state.book, call))
 
   <li>
@@ -35,7 +34,7 @@ view TrainRow(id: TrainId, train: Train, hue: Int) {
     <div class="train">
       <strong>{train.name}</strong>
       <span class="calls">{words.left_to_right(calls.join(" → "))}</span>
-      <small class={if is_uncovered { "danger" } else { "muted" }}>
+      <small class={if state.book.is_uncovered(train.crew) { "danger" } else { "muted" }}>
         {words.describe_crew(state.book, train.crew)}
       </small>
     </div>

@@ -43,3 +43,8 @@ pub fn Book.in_charge(self, crew: Crew, trip: Trip) -> CarrierId? {
 
   crew.on(trip).first_where(id => @is_at_work(id))
 }
+
+// Whether nobody is at work on one trip or both.
+pub fn Book.is_uncovered(self, crew: Crew) -> Bool {
+  Trip.all.any(trip => @in_charge(crew, trip) is none)
+}
