@@ -41,6 +41,11 @@ pub type Change =
   | replace(Book)
 
 // This works on a copy, so a change that's refused halfway leaves nothing behind.
+//
+// Its proof covers every promise for every kind of change, and is close to the prover's limit. To
+// keep it within reach, `enter_customer` and `tick_off` prove the promises for their own case, and
+// `save_train`, `remove_station` and `remove_round` claim when they succeed. If a new rule follows
+// from these promises, prove it in a lemma, as `only_picks_are_saved` does, and not here.
 pub fn changed(before: Book, change: Change) -> Book fails Refusal {
   claim if is_fair(before, change) { succeeds }
   claim if succeeds { is_made(before, result, change) }
@@ -79,12 +84,13 @@ pub fn changed(before: Book, change: Change) -> Book fails Refusal {
     :replace(other) => return other
   }
 
+  // Left to itself, the search for these two reaches its limit. `cases` takes one kind at a time.
   prove leaves_the_rest(before, book, change) by { cases change }
   prove adds_nothing_else(before, book, change) by { cases change }
   book
 }
 
-// This and `tick_off` have `changed`'s claims for their own case, which keeps its proof short.
+// This and `tick_off` repeat the claims on `changed`, to keep its proof within reach.
 fn enter_customer(
   edit book: Book,
   id: CustomerId?,

@@ -1,13 +1,5 @@
 part of book
 
-// Whether the round calls at either of the customer's doors.
-pub spec fn Book.calls_on(self, round: RoundId, customer: Customer) -> Bool {
-  @doors.get(customer.home)?.round == round or @doors.get(customer.office)?.round == round
-}
-
-// The round that calls at a door.
-pub spec fn Book.round_at(self, door: DoorId) -> Round? { @rounds.get(try @doors.get(door)?.round) }
-
 // A fair division leaves a door on each of the two rounds.
 pub spec fn is_fair_division(book: Book, id: RoundId, leaving: [DoorId]) -> Bool {
   (any door, it in book.doors { it.round == id and leaving.has(door) })
@@ -138,16 +130,6 @@ fn Book.split_off(edit self, id: RoundId, doors: [DoorId], name: Str) -> RoundId
   added
 }
 
-fn move_doors(edit doors: Map<DoorId, Door>, moving: [DoorId], round: RoundId) {
-  proved require every id in moving { doors.has(id) }
-  claim every id: DoorId {
-    doors.get(id)
-      == if moving.has(id) { some(Door { ..(old doors)[id], round }) } else { (old doors).get(id) }
-  }
-
-  for id in moving { doors[id].round = round }
-}
-
 fn Book.hand_over(edit self, id: RoundId, name: Str, crew: Crew) {
   claim identical(@customers, old @customers) and identical(@doors, old @doors)
   claim @rounds.size == (old @rounds).size
@@ -207,15 +189,6 @@ fn given_alike(
   var both = given.filter((round, _) => round != added)
   if given.get(id) is some(carrier) { both[added] = carrier }
   both
-}
-
-pub fn Book.doors_on(self, round: RoundId) -> List<DoorId> {
-  @doors.keys().filter(door => @doors[door].round == round)
-}
-
-// A paused customer's lid has to be kept right too, so this counts them.
-pub fn Book.lids_at(self, doors: [DoorId]) -> Int {
-  @customers.values().count(customer => doors.has(customer.home) or doors.has(customer.office))
 }
 
 // A first try at which doors to give away: the end of the round, cut where the lids are most even.

@@ -3,6 +3,24 @@ part of book
 // A door's details, without the mark that the book gives it.
 pub data DoorEntry { name: Text, side: Side, round: RoundId? }
 
+// The round that calls at a door.
+pub spec fn Book.round_at(self, door: DoorId) -> Round? { @rounds.get(try @doors.get(door)?.round) }
+
+// Whether the round calls at either of the customer's doors.
+pub spec fn Book.calls_on(self, round: RoundId, customer: Customer) -> Bool {
+  @doors.get(customer.home)?.round == round or @doors.get(customer.office)?.round == round
+}
+
+// This is none for a door that no round calls at.
+pub fn Book.address(self, door: DoorId) -> Address? {
+  round = try (try @doors.get(door)).round
+  Address { station: (try @rounds.get(round)).station, round, door }
+}
+
+pub fn Book.doors_on(self, round: RoundId) -> List<DoorId> {
+  @doors.keys().filter(door => @doors[door].round == round)
+}
+
 // On another round a door keeps its mark, unless a door there has one like it.
 pub spec fn keeps_door_mark_if_free(before: Book, after: Book, id: DoorId) -> Bool {
   was = before.doors.get(id) else return false
@@ -67,6 +85,16 @@ pub fn Book.save_door(
 fn Book.door_marks(self, round: RoundId?, except: DoorId?) -> List<Mark> {
   rivals = @doors.filter((id, door) => except != id and round is not none and door.round == round)
   rivals.values().map(door => door.mark)
+}
+
+fn move_doors(edit doors: Map<DoorId, Door>, moving: [DoorId], round: RoundId) {
+  proved require every id in moving { doors.has(id) }
+  claim every id: DoorId {
+    doors.get(id)
+      == if moving.has(id) { some(Door { ..(old doors)[id], round }) } else { (old doors).get(id) }
+  }
+
+  for id in moving { doors[id].round = round }
 }
 
 pub fn Book.remove_door(edit self, id: DoorId) {

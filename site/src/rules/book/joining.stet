@@ -8,11 +8,6 @@ pub spec fn is_fair_join(book: Book, id: RoundId, chosen: RoundId) -> Bool {
     and one.station == other.station
 }
 
-// How many customers the round calls on, paused or not.
-spec fn lids_of(book: Book, round: RoundId) -> Int {
-  book.customers.values().count(customer => book.calls_on(round, customer))
-}
-
 // The round whose mark is on more lids, or the chosen one on a tie.
 spec fn mark_keeper(book: Book, id: RoundId, chosen: RoundId) -> RoundId {
   if lids_of(book, chosen) >= lids_of(book, id) { chosen } else { id }
@@ -83,12 +78,6 @@ pub fn Book.can_join(self, id: RoundId, chosen: RoundId) -> Bool {
   one = @rounds.get(id) else return false
   other = @rounds.get(chosen) else return false
   id != chosen and one.side == other.side and one.station == other.station
-}
-
-pub fn Book.lids_on(self, round: RoundId) -> Int {
-  claim result == lids_of(self, round)
-
-  @lids_at(@doors_on(round))
 }
 
 // The round whose mark would stay in a join.

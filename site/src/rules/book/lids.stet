@@ -1,11 +1,5 @@
 part of book
 
-// This is none for a door that no round calls at.
-pub fn Book.address(self, door: DoorId) -> Address? {
-  round = try (try @doors.get(door)).round
-  Address { station: (try @rounds.get(round)).station, round, door }
-}
-
 // The marks that lead to a door, if a round calls there.
 pub fn Book.half(self, id: DoorId) -> Half? {
   door = try @doors.get(id)
@@ -51,4 +45,20 @@ pub proof fn lids_are_unique(book: Book, a: CustomerId, b: CustomerId) {
   require a != b and book.lid(a) is not none
 
   claim book.lid(a) != book.lid(b)
+}
+
+// A paused customer's lid has to be kept right too, so this counts them.
+pub fn Book.lids_at(self, doors: [DoorId]) -> Int {
+  @customers.values().count(customer => doors.has(customer.home) or doors.has(customer.office))
+}
+
+// How many customers the round calls on, paused or not.
+spec fn lids_of(book: Book, round: RoundId) -> Int {
+  book.customers.values().count(customer => book.calls_on(round, customer))
+}
+
+pub fn Book.lids_on(self, round: RoundId) -> Int {
+  claim result == lids_of(self, round)
+
+  @lids_at(@doors_on(round))
 }

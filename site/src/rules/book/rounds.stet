@@ -74,6 +74,7 @@ fn Book.round_marks(self, station: StationId, except: RoundId?) -> List<Mark> {
 
 // Only an empty round can go, so that no lid loses its code by a slip.
 pub fn Book.remove_round(edit self, id: RoundId) {
+  // This keeps the proof of `changed` within reach.
   claim succeeds == every _, door in old @doors { door.round != id }
 
   if @doors.any((_, door) => door.round == id) { fail Refusal.in_use }

@@ -44,6 +44,7 @@ pub fn Book.is_in_use(self, id: StationId) -> Bool {
 }
 
 pub fn Book.remove_station(edit self, id: StationId) {
+  // This keeps the proof of `changed` within reach.
   claim succeeds
     == ((every _, round in old @rounds { round.station != id })
       and every _, train in old @trains { not train.calls.has(id) })

@@ -3,6 +3,8 @@ part of book
 // No lid names a train, so the railway can be rearranged without any paint.
 pub fn Book.save_train(edit self, id: TrainId?, train: Train) -> ignorable TrainId {
   claim has_same_codes(old self, self)
+
+  // This keeps the proof of `changed` within reach.
   claim if (if id is some(known) { (old @trains).has(known) })
       and train.calls.size >= 2
       and (every call in train.calls { (old @stations).has(call) }) {
