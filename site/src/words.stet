@@ -39,6 +39,10 @@ pub table time_of(trip: Trip) -> Str {
   :back => "afternoon"
 }
 
+pub fn spell_out(count: Int) -> Text {
+  if count == 100 { "a hundred" } else { count.with_commas() }
+}
+
 pub fn status_name(status: Status) -> Text {
   match status {
     :travelling(_, _) => "Travelling"

@@ -2,6 +2,7 @@ import widgets/dialog
 import ../parts/download_button { DownloadButton }
 import ../rules/book { Book }
 import ../state
+import ../words
 import ./editor
 
 // Asks before another book takes this one's place.
@@ -14,7 +15,7 @@ pub view ReplaceForm(question: Str, book: Book) {
   <dialog.AlertDialog class="confirm" aria-label={question} on.close={editor.close()}>
     <h2>{question}</h2>
     <p>
-      "It has {book.customers.size.with_noun("customer", "customers")}, and replaces a book with {state.book.customers.size}. Undo brings that back, until the page is closed or reloaded, you make a hundred more changes, or there's a change in another tab."
+      "It has {book.customers.size.with_noun("customer", "customers")}, and replaces a book with {state.book.customers.size}. Undo brings that back, until the page is closed or reloaded, you make {words.spell_out(state.undo_steps)} more changes, or there's a change in another tab."
     </p>
     <div class="row"><DownloadButton>"Download the present book"</DownloadButton></div>
     <div class="confirm-buttons">
