@@ -1,6 +1,6 @@
 import json
 import test_tabs { css, open_tab }
-import ./helpers { open_book, open_sample, open_tin }
+import ./helpers { open_book, open_sample, open_tin, put, saved_book, saved_text }
 import ./rules/sample { sample_book }
 import ./rules/book { Book }
 
@@ -50,11 +50,11 @@ test "Undo and Redo don't erase a save that the tab hasn't heard of" {
   for button in ["Undo", "Redo"] {
     tab = open_tin(sample_book(), "Asha")
     for step in ["Pause", "Resume", "Undo"] { tab.click(step) }
-    var book = json.decode<Book>(tab.stored(:local, "code-book") else "")
+    var book = saved_book(tab)
     book.set_paused(sample.customer(book, "Dev"), true)
-    tab.store(:local, "code-book", json.encode(book), is_heard: false)
+    put(tab, book, is_heard: false)
     tab.click(button)
-    expect tab.stored(:local, "code-book") == json.encode(book)
+    expect saved_text(tab) == json.encode(book)
     expect tab.is_disabled("Undo") and tab.is_disabled("Redo")
   }
 }

@@ -1,6 +1,5 @@
-import json
 import test_tabs { css }
-import ./helpers { enlist, open_book, outlook, saved_book, set_list }
+import ./helpers { enlist, matters, open_book, outlook, put, saved_book, set_list, tin_path }
 import ./rules/sample
 import ./rules/book { Book, CustomerEntry, DoorEntry, RoundEntry }
 import ./rules/records { Carrier, Crew, DoorId, Side, Spot, StationId, Train }
@@ -114,12 +113,11 @@ test "a train is shared, sorted for and stopped in a service of a thousand tins"
     tab.click("{name} is away")
   }
 
-  tab.click("Today")
-  expect tab.texts(css(".matters p")) == [
+  expect matters(tab) == [
     "1,000 tins are flagged. Nobody is working the Train in the morning. Kisan and Raghu are away.",
   ]
 
-  tab.visit("/tins/{Int(book.customers.key_at(0))}")
+  tab.visit(tin_path(book, "Customer 0"))
   expect tab.has_text(css(".journey .alert"), "Kisan and Raghu are away.")
 }
 
@@ -135,6 +133,6 @@ test "a pick is checked in a service of a thousand tins" with test_tabs {
   expect outlook(tab)[0] == "1 new code is issued."
   home = sample.door(book, "Door 999")
   book.save_door(home, DoorEntry { name: "Lotus", side: :home, round: book.doors[home].round })
-  tab.store(:local, "code-book", json.encode(book))
+  put(tab, book)
   expect outlook(tab)[0].starts_with("Another tab has changed or replaced Door 999")
 }

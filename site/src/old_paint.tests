@@ -2,7 +2,7 @@
 // CG-1-ET-1.
 import json
 import test_tabs { BrowserTab, css }
-import ./helpers { open_book, open_tin, outlook }
+import ./helpers { matters, open_book, open_tin, outlook }
 import ./rules/book { Book, CustomerEntry, DoorEntry }
 import ./rules/sample { customer, door, sample_book }
 
@@ -36,16 +36,11 @@ fn open_form_for(tab: BrowserTab, name: Str) {
   tab.click("Move or rename")
 }
 
-fn urgent_matters(tab: BrowserTab) -> List<Text> {
-  tab.click("Today")
-  tab.texts(css(".matters .urgent p"))
-}
-
 test "a newcomer isn't given the number that's still on a mover's lid" {
   for (home, code) in [("Sea View", "AN-A-1/CG-1-ET-3"), ("Sai Krupa", "KU-A-1/CG-1-ET-3")] {
     tab = open_book(after_ashas_move(), "/")
     expect add_gita(tab, home) == code
-    expect urgent_matters(tab) == []
+    expect matters(tab, only_urgent: true) == []
     expect tab.texts(css(".totals dd")) == ["6", "1", "0"]
   }
 }
@@ -133,7 +128,7 @@ test "an office's new mark that makes a code end in held marks is warned of, and
   tab.click("Tins")
   expect tab.texts(css("tbody .code"))[2] == "AN-A-2/CG-1-ET-1"
   for _ in 0..2 {
-    expect urgent_matters(tab)
+    expect matters(tab, only_urgent: true)
       == ["Asha's lid ends in CG-1-ET-1, which would take that tin to Chetan."]
     expect tab.texts(css(".totals dd")) == ["5", "1", "0"]
     tab.reload()
@@ -141,11 +136,12 @@ test "an office's new mark that makes a code end in held marks is warned of, and
 
   tab.click("See the Paint list")
   tab.click("Painted for Asha")
-  expect urgent_matters(tab) == ["Esha's lid ends in CG-1-ET-2, which would take that tin to Asha."]
+  expect matters(tab, only_urgent: true)
+    == ["Esha's lid ends in CG-1-ET-2, which would take that tin to Asha."]
   tab.click("See the Paint list")
   tab.click("Painted for Esha")
-  expect urgent_matters(tab) == []
-  expect tab.texts(css(".matters p")) == ["1 lid is waiting for paint."]
+  expect matters(tab, only_urgent: true) == []
+  expect matters(tab) == ["1 lid is waiting for paint."]
 }
 
 // An earlier version of the page gave Gita this number.
@@ -164,7 +160,7 @@ fn with_twin_lids() -> Book {
 test "a pair that was saved in the book is a matter, though both are paused" {
   var book = with_twin_lids()
   for name in ["Asha", "Gita"] { book.set_paused(customer(book, name), true) }
-  expect urgent_matters(open_book(book, "/"))
+  expect matters(open_book(book, "/"), only_urgent: true)
     == ["Asha's lid ends in CG-1-ET-1, which would take that tin to Gita."]
 }
 
@@ -172,7 +168,7 @@ test "a pair is a matter even if neither has a code to paint" {
   var book = with_twin_lids()
   book.save_door(door(book, "Sea View"), DoorEntry { name: "Sea View", side: :home, round: none })
   for name in ["Asha", "Bina", "Gita"] { book.set_paused(customer(book, name), true) }
-  expect open_book(book, "/").texts(css(".matters p")) == [
+  expect matters(open_book(book, "/")) == [
     "Asha's lid ends in CG-1-ET-1, which would take that tin to Gita. It can't be repainted until rounds call at both of Asha's doors.",
   ]
 }

@@ -2,7 +2,7 @@
 // and another book has ids of its own, so the same id can come to mean another record.
 import json
 import test_tabs { BrowserTab, css, open_tab }
-import ./helpers { enlist, open_book, open_sample, outlook, saved_book }
+import ./helpers { enlist, open_book, open_sample, outdated, outlook, put, rename, saved_book }
 import ./rules/book { Book }
 import ./rules/records { Carrier }
 import ./rules/sample { sample_book }
@@ -144,10 +144,6 @@ fn finish(tab: BrowserTab, field: Field) {
 // The book with a stranger in the place of the record that has this name.
 fn with_stranger(book: Book, name: Str) -> Book {
   json.decode<Book>(json.encode(book).replace(json.quote(name), json.quote("Stranger")))
-}
-
-fn put(tab: BrowserTab, book: Book, is_heard: Bool = true) {
-  tab.store(:local, "code-book", json.encode(book), is_heard: is_heard)
 }
 
 test "no field's pick is saved once another record has its place" {
@@ -296,20 +292,13 @@ test "a station that's moved on the map isn't the one that was picked, until tha
   expect code_of(first, "Dev") == "DA-A-3/CG-2-BH-1"
 }
 
-fn rename(tab: BrowserTab, name: Str, new_name: Str) {
-  tab.click("Edit {name}")
-  tab.type("Name", new_name)
-  tab.click("Save")
-}
-
 test "a pick that has changed is named before a change to the form's own record" {
   first = open_sample("/rounds")
   first.click("Edit Gokul")
   first.type("Round", "Kurla: Nehru Nagar")
   second = open_tab("/rounds")
   rename(second, "Gokul", "Gokul Dham")
-  expect outlook(first)
-    == ["Another tab has changed this since the form was opened. Cancel, and open it again."]
+  expect outlook(first) == [outdated]
   rename(second, "Nehru Nagar", "Tilak Nagar")
   expect outlook(first) == [refusal("Nehru Nagar")]
 }

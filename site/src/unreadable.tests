@@ -1,6 +1,6 @@
 import json
 import test_tabs { BrowserTab, css, open_blank_tab, open_tab }
-import ./helpers { open_sample }
+import ./helpers { open_sample, put_text }
 import ./rules/book { Book }
 import ./rules/sample { sample_book }
 
@@ -33,7 +33,7 @@ fn discard(tab: BrowserTab) {
 test "an unreadable book can be downloaded, whatever else is done, until it's discarded" {
   tab = open_sample("/carriers")
   expect offered(tab) is none
-  tab.store(:local, "code-book", cut_short())
+  put_text(tab, cut_short())
   tab.reload()
   expect offered(tab) == cut_short()
   tab.click("Raghu Thorat is away")
@@ -95,7 +95,7 @@ fn check_steps(steps: [Step]) {
       :damage(text) | :damage_unheard(text) => {
         lost = text
         tab.set_storage_full(false)
-        tab.store(:local, "code-book", text, is_heard: step is :damage(_))
+        put_text(tab, text, is_heard: step is :damage(_))
         tab.set_storage_full(is_full)
         if step is :damage_unheard(_) { start_empty(tab) }
       }
@@ -136,7 +136,7 @@ test "the latest unreadable text is offered until it's discarded, which leaves t
 
 test "discarding keeps a book that was read before the damage, after a reload too" {
   tab = open_sample("/scheme")
-  tab.store(:local, "code-book", "damaged")
+  put_text(tab, "damaged")
   discard(tab)
   tab.reload()
   expect offered(tab) is none and open_book_text(tab) == json.encode(sample_book())
@@ -168,7 +168,7 @@ test "of the texts that an earlier version of the page set aside, the last is of
   for n in 2..=10 { tab.store(:local, "code-book.unread.{n}", "text {n}") }
   tab.visit("/scheme")
   expect offered(tab) == "text 10"
-  tab.store(:local, "code-book", "text 11")
+  put_text(tab, "text 11")
   start_empty(tab)
   expect offered(tab) == "text 11"
   discard(tab)
@@ -177,16 +177,16 @@ test "of the texts that an earlier version of the page set aside, the last is of
 
 test "a yes doesn't discard a book that became unreadable after the question" {
   tab = open_sample("/")
-  tab.store(:local, "code-book", "one")
+  put_text(tab, "one")
   tab.click("Discard it")
-  tab.store(:local, "code-book", "two", is_heard: false)
+  put_text(tab, "two", is_heard: false)
   tab.click("Discard the text")
   expect offered(tab) == "two"
 }
 
 test "a discard in one tab clears the notice in another" {
   first = open_sample("/scheme")
-  first.store(:local, "code-book", "damaged")
+  put_text(first, "damaged")
   start_empty(first)
   second = open_tab("/")
   expect offered(second) == "damaged"
@@ -199,7 +199,7 @@ test "the notice fits a phone, and offers text that's too large to set aside" {
   set_time_limit(120s)
   large = "é".repeat(3_000_000)
   tab = open_sample("/scheme")
-  tab.store(:local, "code-book", large)
+  put_text(tab, large)
   tab.resize(360, 740)
   expect not tab.overflows_horizontally(css("html"))
   start_empty(tab)

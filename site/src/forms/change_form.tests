@@ -1,12 +1,8 @@
-import json
 import test_tabs { BrowserTab, css, open_tab }
-import ../helpers { open_sample, open_tin, outlook, saved_book, set_list }
+import ../helpers { open_sample, open_tin, outdated, outlook, put, rename, saved_book, set_list }
 import ../rules/sample { sample_book }
 
 with test_tabs
-
-const outdated =
-  "Another tab has changed this since the form was opened. Cancel, and open it again."
 
 test "renaming a round doesn't take back a stand-in that another tab has saved" {
   first = open_sample("/rounds")
@@ -21,9 +17,7 @@ test "renaming a round doesn't take back a stand-in that another tab has saved" 
   expect outlook(first) == [outdated]
 
   first.click("Cancel")
-  first.click("Edit Versova")
-  first.type("Name", "Yari Road")
-  first.click("Save")
+  rename(first, "Versova", "Yari Road")
   expect second.texts(css(".card h2, .card h2 + small"))[..2]
     == ["Yari Road AN A", "Andheri · Maruti"]
 }
@@ -52,7 +46,7 @@ test "a form stays open if its change is refused by a save that the tab hadn't h
   tab.click("Move or rename")
   tab.type("Name", "Asha Joshi")
   book.remove_customer(sample.customer(book, "Asha"))
-  tab.store(:local, "code-book", json.encode(book), is_heard: false)
+  put(tab, book, is_heard: false)
   tab.click("Save")
   expect tab.value("Name") == "Asha Joshi"
   expect tab.texts(css(".toast")) == ["Something that this needs has been removed from the book. ×"]
@@ -97,9 +91,7 @@ test "a mark that's taken is given as the reason, before another tab's change to
   first.click("Edit Gokul")
   first.type("Mark", "1")
   second = open_tab("/rounds")
-  second.click("Edit Gokul")
-  second.type("Name", "Gokul Dham")
-  second.click("Save")
+  rename(second, "Gokul", "Gokul Dham")
   expect outlook(first)[0].starts_with("A sorter couldn't tell that from 1")
   first.type("Mark", "")
   expect outlook(first) == [outdated]

@@ -1,9 +1,11 @@
 import test_tabs { BrowserTab, css, open_tab }
-import ../helpers { enlist, open_book, outlook, saved_book, set_list, take_off }
+import ../helpers {
+  enlist, open_book, outdated, outlook, saved_book, saved_loads, set_list, take_off,
+}
 import ../rules/book { Book }
 import ../rules/example { example_book }
 import ../rules/records { Carrier, Limit }
-import ../rules/sample { book_with_raghu, book_with_shared_town, crates_of, load_of }
+import ../rules/sample { book_with_raghu, book_with_shared_town, crates_of }
 
 with test_tabs
 
@@ -15,11 +17,6 @@ fn open_train(book: Book, name: Str) -> BrowserTab {
 
 fn shown(tab: BrowserTab, trip: Trip) -> List<Text> {
   tab.texts(css(".crates-{trip.name} .contents"))
-}
-
-fn saved_loads(tab: BrowserTab, names: [Str]) -> List<Text> {
-  book = saved_book(tab)
-  names.map(name => load_of(book, name))
 }
 
 test "a train's crates are listed with their marks and tins, and are given out with no paint" {
@@ -111,7 +108,7 @@ test "a form doesn't take back a crate that another tab has given, or kept in a 
 
     second.click(css("dialog .primary"))
     first.click("Save")
-    expect outlook(first)[0].starts_with("Another tab has changed this")
+    expect outlook(first) == [outdated]
     expect crates_of(saved_book(first), "Town", "Raghu").size == 4
     for tab in [first, second] { tab.close() }
   }

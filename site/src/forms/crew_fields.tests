@@ -1,6 +1,8 @@
 import json
 import test_tabs { css, open_tab }
-import ../helpers { enlist, listed, open_book, open_sample, outlook, set_list, take_off }
+import ../helpers {
+  enlist, listed, open_book, open_sample, outlook, saved_book, set_list, take_off,
+}
 import ../rules/book { Book, RoundEntry }
 import ../rules/records { Roster, Train }
 import ../rules/sample { carrier, sample_book }
@@ -51,7 +53,7 @@ fn behavior(crew: Crew, path: Str, name: Str) -> List<Text> {
   tab.click("Edit {name}")
   shown += [listed(tab, :out).join(", "), listed(tab, :back).join(", ")]
   tab.click("Save")
-  saved = json.decode<Book>(tab.stored(:local, "code-book") else "")
+  saved = saved_book(tab)
   crews = saved.rounds.map((_, it) => (it.name, it.crew))
     + saved.trains.map((_, it) => (it.name, it.crew))
   shown += crews.filter(it => it.0 == name).map(it => json.encode(it.1))

@@ -1,5 +1,5 @@
-import test_tabs { css, in_row, open_tab, wait }
-import ../helpers { open_book, open_sample, open_tin, outlook }
+import test_tabs { css, open_tab, wait }
+import ../helpers { open_sample, open_tin, outlook }
 import ../rules/book { DoorEntry }
 import ../rules/sample { sample_book }
 

@@ -1,6 +1,7 @@
-import json
 import test_tabs { BrowserTab, css, open_tab }
-import ../helpers { open_book, open_sample, outlook, saved_book, set_list }
+import ../helpers {
+  open_book, open_sample, outdated, outlook, put, rename, saved_book, saved_loads, set_list,
+}
 import ../rules/book { Book, CustomerEntry, DoorEntry, RoundEntry }
 import ../rules/day { Day }
 import ../rules/records { Crew, Side }
@@ -30,10 +31,6 @@ fn paint_list(tab: BrowserTab) -> List<Text> {
   repaint.repaints(Day(book)).map(job => "{book.customers[job.id].name} {job.now.code()}")
 }
 
-fn loads(tab: BrowserTab, names: [Str]) -> List<Text> {
-  names.map(name => sample.load_of(saved_book(tab), name))
-}
-
 test "a small round joins a larger one, and one Undo puts both back" {
   tab = open_sample(offices)
   choose(tab, "Fort", "Nariman Point")
@@ -48,7 +45,7 @@ test "a small round joins a larger one, and one Undo puts both back" {
   expect tab.texts(css(".card:first-child .doors .name"))
     == ["Express Towers", "Air India", "Bombay House"]
   expect paint_list(tab) == ["Dev AN-A-3/CG-1-BH-1", "Farid KU-A-1/CG-1-BH-2"]
-  expect loads(tab, ["Tukaram", "Baban"]) == ["4/4", "0/0"]
+  expect saved_loads(tab, ["Tukaram", "Baban"]) == ["4/4", "0/0"]
   tab.click(css("nav a[href='/repaint']"))
   expect tab.texts(css(".card h2, .card small"))
     == ["Dev", "At Gokul", "Farid", "At Sai Krupa, and paused"]
@@ -64,7 +61,7 @@ test "a larger round brings its mark to the one that it joins" {
   for _ in 0..2 {
     expect tab.texts(css(".card h2, .card h2 + small"))[..2] == ["Fort CG 1", "Church Gate · Baban"]
     expect paint_list(tab) == ["Dev AN-A-3/CG-1-BH-1", "Farid KU-A-1/CG-1-BH-2"]
-    expect loads(tab, ["Baban", "Tukaram"]) == ["4/4", "0/0"]
+    expect saved_loads(tab, ["Baban", "Tukaram"]) == ["4/4", "0/0"]
     tab.reload()
   }
 }
@@ -87,7 +84,7 @@ test "the joined round's crate is given as the chosen round's was" {
     ("Nariman Point", "Fort", "0/3", "4/1"),
   ] {
     join(tab, name, chosen)
-    expect loads(tab, ["Kisan", "Raghu"]) == [kisan, raghu]
+    expect saved_loads(tab, ["Kisan", "Raghu"]) == [kisan, raghu]
     tab.click("Stations")
     tab.type("Station", "Dadar")
     expect tab.texts(css("h2")).filter(it => it.contains("platform")) == ["Dadar platform"]
@@ -124,7 +121,7 @@ test "joining a division back only needs paint on a lid that was ticked off" {
     tab = open_book(book, "/rounds")
     join(tab, "Yari Road", "Versova")
     expect paint_list(tab) == if is_ticked_off { ["Dev AN-A-3/CG-2-BH-1"] } else { [] }
-    expect loads(tab, ["Ganpat", "Maruti"]) == ["4/4", "1/1"]
+    expect saved_loads(tab, ["Ganpat", "Maruti"]) == ["4/4", "1/1"]
     tab.close()
   }
 }
@@ -168,9 +165,6 @@ test "in the example, a join that overloads a carrier can still be saved" {
     == ["Saved. 11 lids are waiting for paint. Too many tins for Tukaram Gore. ×"]
 }
 
-const outdated =
-  "Another tab has changed this since the form was opened. Cancel, and open it again."
-
 test "a join is refused once another tab has listed someone else, until it's opened again" {
   first = open_sample(offices)
   choose(first, "Fort", "Nariman Point")
@@ -184,7 +178,7 @@ test "a join is refused once another tab has listed someone else, until it's ope
 
   first.click("Cancel")
   join(first, "Fort", "Nariman Point")
-  expect loads(second, ["Maruti", "Tukaram", "Baban"]) == ["5/5", "0/0", "0/0"]
+  expect saved_loads(second, ["Maruti", "Tukaram", "Baban"]) == ["5/5", "0/0", "0/0"]
 }
 
 type Meddling = rename | move | remark | divide | remove
@@ -211,7 +205,7 @@ test "a join is refused if another tab has changed or removed either round" {
   tab = open_book(book, offices)
   choose(tab, name, chosen)
   meddle(edit book, meddling)
-  tab.store(:local, "code-book", json.encode(book))
+  put(tab, book)
   tab.click("Join")
   expect outlook(tab) == [outdated] and saved_book(tab) == book
 }
@@ -221,7 +215,7 @@ test "a join is refused by a save that the tab hadn't heard of" {
   tab = open_book(book, offices)
   choose(tab, "Fort", "Nariman Point")
   meddle(edit book, :rename)
-  tab.store(:local, "code-book", json.encode(book), is_heard: false)
+  put(tab, book, is_heard: false)
   tab.click("Join")
   expect tab.texts(css(".toast")) == ["{outdated} ×"] and saved_book(tab) == book
 }
@@ -231,9 +225,7 @@ test "a join is still made after another tab's work on other records, and keeps 
   choose(first, "Fort", "Nariman Point")
   second = open_tab(offices)
   for (name, renamed) in [("Shivaji Park", "Mahim"), ("Bombay House", "Mumbai House")] {
-    second.click("Edit {name}")
-    second.type("Name", renamed)
-    second.click("Save")
+    rename(second, name, renamed)
   }
 
   first.click("Join")

@@ -1,5 +1,5 @@
 import test_tabs { BrowserTab, css, open_tab }
-import ../helpers { open_sample, outlook, set_list }
+import ../helpers { matters, open_sample, outlook, set_list }
 
 with test_tabs
 
@@ -75,8 +75,7 @@ test "a train can overload its carrier back alone, and keeps him when it's renam
 }
 
 fn overload_card(tab: BrowserTab, name: Str) -> List<Text> {
-  tab.click("Today")
-  cards = tab.texts(css(".matters p")).filter(card => card.starts_with(name))
+  cards = matters(tab).filter(card => card.starts_with(name))
   tab.visit("/rounds?of=trains")
   cards
 }

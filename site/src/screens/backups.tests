@@ -1,6 +1,6 @@
 import json
 import test_tabs { BrowserTab, css, open_tab }
-import ../helpers { example_before_crews, open_sample, saved_book }
+import ../helpers { example_before_crews, open_sample, put_text, saved_book, saved_text }
 import ../rules/sample { sample_book }
 
 with test_tabs
@@ -59,7 +59,7 @@ test "a damaged copy is refused, with the record or field that's wrong" {
     expect tab.count(css("dialog")) == 0
     expect tab.has_text(css(".toast"), named)
       and tab.has_text(css(".toast"), "Nothing has changed.")
-    expect tab.is_disabled("Undo") and tab.stored(:local, "code-book") == json.encode(sample_book())
+    expect tab.is_disabled("Undo") and saved_text(tab) == json.encode(sample_book())
     tab.close()
   }
 }
@@ -73,7 +73,7 @@ test "a copy that's just within the limits opens, and can be added to" {
     tab = open_sample("/scheme")
     open_copy(tab, edited(was, now))
     tab.click("Replace the book")
-    expect tab.stored(:local, "code-book") == edited(was, now)
+    expect saved_text(tab) == edited(was, now)
     tab.click("Carriers")
     tab.click("Add a carrier")
     tab.type("Name", "Ankush")
@@ -85,11 +85,7 @@ test "a copy that's just within the limits opens, and can be added to" {
 
 test "a book that's already saved opens, though a copy of it wouldn't" {
   tab = open_sample("/")
-  tab.store(
-    :local,
-    "code-book",
-    edited(`"mark":"ET"`, `"mark":" "`).replace(`"next_id":34`, `"next_id":2000000000`),
-  )
+  put_text(tab, edited(`"mark":"ET"`, `"mark":" "`).replace(`"next_id":34`, `"next_id":2000000000`))
   tab.reload()
   expect totals(tab) == ["5", "1", "0"] and tab.count(css(".alert.danger")) == 0
 }
@@ -147,7 +143,7 @@ fn ask(offer: Offer) -> BrowserTab {
 test "every question that replaces the book says what ends Undo, and offers the present book" {
   offer = each(Offer.all)
   tab = ask(offer)
-  stored = tab.stored(:local, "code-book")
+  stored = saved_text(tab)
   expect tab.texts(css("dialog p"))[0].ends_with(
     "Undo brings that back, until the page is closed or reloaded, you make a hundred more changes, or there's a change in another tab."
   )
@@ -155,7 +151,7 @@ test "every question that replaces the book says what ends Undo, and offers the 
   tab.click("Download the present book")
   expect tab.downloads().map(file => json.decode<Book>(file.text()))
     == [if offer is :own_book { example_book() } else { sample_book() }]
-  expect tab.is_visible("Replace the book") and tab.stored(:local, "code-book") == stored
+  expect tab.is_visible("Replace the book") and saved_text(tab) == stored
 }
 
 // `warning` is what the question has to say, if the book can't be brought back afterward.
@@ -196,7 +192,7 @@ test "Undo brings a replaced book back, unless the question said that it wouldn'
 test "a saved book that can't be read is reported" {
   tab = open_sample("/")
   expect tab.count(css(".alert.danger")) == 0
-  tab.store(:local, "code-book", "damaged")
+  put_text(tab, "damaged")
   tab.reload()
   expect tab.has_text(css(".alert.danger"), "can't be read")
 }
@@ -228,7 +224,7 @@ test "an older book or copy opens with lists of one carrier or none" {
   tab.visit("/rounds?of=trains")
   crews: List<Text> = ["Nobody out, Vitthal Sawant back", "Kisan Pingle"]
   expect tab.texts(css(".train small"))[..2] == crews
-  tab.store(:local, "code-book", older)
+  put_text(tab, older)
   tab.reload()
   expect tab.texts(css(".train small"))[..2] == crews
 }

@@ -1,7 +1,7 @@
 import test_tabs { BrowserTab, css }
 import ../helpers { open_book, open_sample, outlook }
-import ../rules/records { Crew, Train }
-import ../rules/sample { carrier, sample_book }
+import ../rules/records { Train }
+import ../rules/sample { sample_book }
 
 with test_tabs
 

@@ -1,5 +1,5 @@
 import test_tabs { css, wait }
-import ../helpers { open_sample, open_tin }
+import ../helpers { open_sample, open_tin, stays_home }
 import ../rules/book { Book, RoundEntry }
 import ../rules/records { Train }
 import ../rules/sample { sample_book }
@@ -77,9 +77,7 @@ test "a tin that isn't travelling says why" {
 }
 
 fn reason_shown(book: Book, name: Str) -> Text {
-  open_tin(book, name)
-    .texts(css(".journey .alert"))[0]
-    .replace(" The tin stays at home until that's mended.", "")
+  open_tin(book, name).texts(css(".journey .alert"))[0].replace(stays_home, "")
 }
 
 test "each tin's page names the first train on its own way that has nobody at work" {

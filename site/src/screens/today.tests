@@ -1,15 +1,14 @@
 import json
 import test_tabs { BrowserTab, css, open_tab }
 import ../helpers {
-  enlist, example_before_crews, open_book, open_sample, open_tin, outlook, saved_book, set_list,
+  enlist, example_before_crews, matters, open_book, open_sample, open_tin, outlook, put_text,
+  saved_book, set_list, stays_home, tin_path,
 }
 import ../rules/book { Book, CustomerEntry, DoorEntry, RoundEntry }
 import ../rules/records { Carrier, Crew, Train, Trip }
 import ../rules/sample { carrier, sample_book }
 
 with test_tabs
-
-fn matters(tab: BrowserTab) -> List<Text> { tab.texts(css(".matters p")) }
 
 test "a first visit's three matters can all be seen to from the first screen" {
   tab = open_tab("/")
@@ -112,7 +111,6 @@ test "a gap on the way back is put down to the afternoon" {
   tab.click("Edit Fort")
   set_list(tab, :back, [])
   tab.click("Save")
-  tab.click("Today")
   expect matters(tab) == ["1 tin is flagged. Nobody is working Fort in the afternoon."]
   tab.click("Tins")
   tab.click("Dev")
@@ -131,7 +129,6 @@ test "a round that overloads its carrier back is offered for division" {
   tab.click("Edit Versova")
   set_list(tab, :back, ["Sopan"])
   tab.click("Save")
-  tab.click("Today")
   expect matters(tab) == ["Sopan has 5 tins coming back, and can take 4."]
   tab.click("Divide round")
   expect tab.texts(css("dialog h2")) == ["Divide Versova"]
@@ -171,11 +168,10 @@ test "look-alike marks in a saved book are a matter, until one of them is change
 
 test "a train with nobody at work is one matter, and is mended from its card" {
   tab = open_sample("/")
-  tab.store(:local, "code-book", example_before_crews)
+  put_text(tab, example_before_crews)
   tab.visit("/carriers")
   tab.click("Dnyaneshwar Kanse is away")
-  tab.click("Today")
-  expect tab.texts(css(".urgent p")) == [
+  expect matters(tab, only_urgent: true) == [
     "33 tins are flagged. Nobody is working the Churchgate local in the morning. Dnyaneshwar Kanse is away.",
     "1 tin is flagged. No round calls at Juhu Tara Court.",
   ]
@@ -190,7 +186,7 @@ test "a tin counts against the first train on its way that has nobody at work" {
   var book = sample_book()
   sample.send_away(edit book, ["Vitthal", "Kisan"])
   tab = open_book(book, "/")
-  expect tab.texts(css(".matters li p")) == [
+  expect matters(tab) == [
     "4 tins are flagged. Nobody is working the Western in the morning. Vitthal is away.",
     "1 tin is flagged. Nobody is working the Town in the morning. Kisan is away.",
   ]
@@ -270,8 +266,6 @@ fn suffer(edit book: Book, mishap: Mishap) {
   }
 }
 
-const stays_home = " The tin stays at home until that's mended."
-
 test "Today's cards count just the reasons that the tins' own pages give" {
   set_time_limit(180s)
   var book = sample_book()
@@ -295,14 +289,14 @@ test "Today's cards count just the reasons that the tins' own pages give" {
     ),
   )
   tab = open_book(book, "/")
-  cards = tab.texts(css(".urgent p"))
+  urgent = matters(tab, only_urgent: true)
   var counts = Map<Text, Int>()
   for name in sample.flagged(book) {
-    tab.visit("/tins/{Int(sample.customer(book, name))}")
+    tab.visit(tin_path(book, name))
     counts.increment(tab.texts(css(".journey .alert"))[0].replace(stays_home, ""))
   }
 
-  expect cards.sorted()
+  expect urgent.sorted()
     == counts
       .map((reason, count) => "{count.with_noun("tin is", "tins are")} flagged. {reason}")
       .sorted()
