@@ -83,6 +83,8 @@ fn subject_of(change: Change) -> Subject? {
 // What's compared for each premise. For the form's own record, that's just what the form would
 // write over, which leaves out marks, pauses, paint and absences.
 fn Seen.holds(self, now: Book, premise: Premise) -> Bool {
+  claim if result and premise is :joined(id) { is_as_seen(@book, now, id) }
+
   was = @book
   match premise {
     :joined(id) => was.rounds.get(id) == now.rounds.get(id) and was.doors_on(id) == now.doors_on(id)
