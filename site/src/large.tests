@@ -78,14 +78,11 @@ test "a thousand numbers are redrawn, and then a newcomer passes over the old on
   book.set_alphabet(:tin, :letters)
   book.remark(:tin)
   book.set_alphabet(:tin, :numbers)
-  first = book.customers.key_at(0)
-  entry = CustomerEntry {
+  newcomer = book.save_customer(none, CustomerEntry {
+    ..sample.customer_entry(book, "Customer 0"),
     name: "New",
-    home: book.customers[first].home,
-    office: book.customers[first].office,
-  }
+  })
 
-  newcomer = book.save_customer(none, entry)
   expect book.customers[newcomer].tin == "11" and book.mix_ups() == []
 }
 
@@ -131,8 +128,7 @@ test "a pick is checked in a service of a thousand tins" with test_tabs {
   }
 
   expect outlook(tab)[0] == "1 new code is issued."
-  home = sample.door(book, "Door 999")
-  book.save_door(home, DoorEntry { name: "Lotus", side: :home, round: book.doors[home].round })
+  sample.rename_door(edit book, "Door 999", "Lotus")
   put(tab, book)
   expect outlook(tab)[0].starts_with("Another tab has changed or replaced Door 999")
 }

@@ -3,19 +3,14 @@
 import json
 import test_tabs { BrowserTab, css }
 import ./helpers { matters, open_book, open_tin, outlook }
-import ./rules/book { Book, CustomerEntry, DoorEntry }
+import ./rules/book { Book, CustomerEntry }
 import ./rules/sample { customer, door, sample_book }
 
 with test_tabs
 
-fn move(edit book: Book, name: Str, home: Str, office: Str) {
-  entry = CustomerEntry { name, home: door(book, home), office: door(book, office) }
-  book.save_customer(customer(book, name), entry)
-}
-
 fn after_ashas_move() -> Book {
   var book = sample_book()
-  move(edit book, "Asha", "Sea View", "Air India")
+  sample.move_customer(edit book, "Asha", "Sea View", "Air India")
   book
 }
 
@@ -166,7 +161,7 @@ test "a pair that was saved in the book is a matter, though both are paused" {
 
 test "a pair is a matter even if neither has a code to paint" {
   var book = with_twin_lids()
-  book.save_door(door(book, "Sea View"), DoorEntry { name: "Sea View", side: :home, round: none })
+  sample.move_door(edit book, "Sea View", none)
   for name in ["Asha", "Bina", "Gita"] { book.set_paused(customer(book, name), true) }
   expect matters(open_book(book, "/")) == [
     "Asha's lid ends in CG-1-ET-1, which would take that tin to Gita. It can't be repainted until rounds call at both of Asha's doors.",
@@ -175,18 +170,8 @@ test "a pair is a matter even if neither has a code to paint" {
 
 test "a form counts the other pairs that it would make, and leaves out those it doesn't touch" {
   var book = sample_book()
-  fort = sample.round(book, "Fort")
-  book.save_door(
-    door(book, "Bombay House"),
-    DoorEntry { name: "Bombay House", side: :office, round: fort },
-    picked: "B",
-  )
-  book.save_door(door(book, "Express Towers"), DoorEntry {
-    name: "Express Towers",
-    side: :office,
-    round: fort,
-  })
-
+  sample.pick_door_mark(edit book, "Bombay House", "B")
+  sample.move_door(edit book, "Express Towers", "Fort")
   tab = open_book(book, "/")
   type_mark(tab, "Express Towers", "BH")
   expect warnings(tab) == [

@@ -4,7 +4,7 @@ import ../helpers {
 }
 import ../rules/book { Book }
 import ../rules/example { example_book }
-import ../rules/records { Carrier, Limit }
+import ../rules/records { Limit }
 import ../rules/sample { book_with_raghu, book_with_shared_town, crates_of }
 
 with test_tabs
@@ -141,11 +141,7 @@ test "a suggestion counts a tin once, so a carrier gets the tins that he already
 // The example's Western slow, shared with Raghu as is suggested for this limit of Vitthal's.
 fn suggest_for_western(limit: Limit) -> BrowserTab {
   var book = example_book()
-  book.save_carrier(sample.carrier(book, "Vitthal Sawant"), Carrier {
-    name: "Vitthal Sawant",
-    limit,
-  })
-
+  sample.set_limit(edit book, "Vitthal Sawant", limit)
   tab = open_train(book, "Western slow")
   enlist(tab, :out, "Raghu Thorat")
   tab.click("Suggest shares")
@@ -188,7 +184,7 @@ test "a suggestion leaves an empty crate given, passes over who's away, and can 
 test "crates of one size are dealt in alphabetical order, whatever their capitals" {
   var book = book_with_raghu()
   book.set_paused(sample.customer(book, "Asha"), true)
-  book.save_carrier(sample.carrier(book, "Vitthal"), Carrier { name: "Vitthal", limit: 1 })
+  sample.set_limit(edit book, "Vitthal", 1)
   sample.list_for_train(edit book, "Western", ["Vitthal", "Raghu"], ["Vitthal"])
   tab = open_book(book, "/rounds?of=offices")
   tab.click("Edit Shivaji Park")

@@ -13,8 +13,7 @@ with test_tabs
 fn book_with(crew: Crew) -> Book {
   var book = sample_book()
   (versova, western) = (sample.round(book, "Versova"), sample.train(book, "Western"))
-  station = book.rounds[versova].station
-  book.save_round(versova, RoundEntry { name: "Versova", side: :home, station, crew })
+  book.save_round(versova, RoundEntry { ..sample.round_entry(book, "Versova"), crew })
   book.save_train(western, Train { ..book.trains[western], crew })
   for name in ["Ganpat", "Vitthal"] { book.remove_carrier(carrier(book, name)) }
   book

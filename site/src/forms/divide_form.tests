@@ -1,7 +1,5 @@
 import test_tabs { css }
 import ../helpers { open_book, open_sample, outlook, saved_book, set_list }
-import ../rules/day { Day }
-import ../rules/repaint
 import ../rules/sample
 
 with test_tabs
@@ -74,5 +72,5 @@ test "both halves of a divided round stay with the carrier of its crate" {
   expect ["Kisan", "Raghu"].map(name => sample.load_of(divided, name)) == ["1/4", "3/0"]
   expect sample.crates_of(divided, "Town", "Raghu") == ["Colaba", "Nariman Point"]
   expect sample.crates_of(divided, "Western", "Raghu") == []
-  expect repaint.repaints(Day(divided)).map(job => job.now.code()) == ["AN-A-2/CG-3-AI-1"]
+  expect sample.jobs(divided) == ["Chetan AN-A-2/CG-3-AI-1 office_round"]
 }

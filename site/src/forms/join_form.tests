@@ -2,10 +2,8 @@ import test_tabs { BrowserTab, css, open_tab }
 import ../helpers {
   open_book, open_sample, outdated, outlook, put, rename, saved_book, saved_loads, set_list,
 }
-import ../rules/book { Book, CustomerEntry, DoorEntry, RoundEntry }
-import ../rules/day { Day }
+import ../rules/book { Book, RoundEntry }
 import ../rules/records { Crew, Side }
-import ../rules/repaint
 import ../rules/sample { sample_book }
 
 with test_tabs
@@ -26,10 +24,7 @@ fn cards(tab: BrowserTab) -> List<Text> { tab.texts(css(".card h2")) }
 
 fn kept_mark(tab: BrowserTab) -> List<Text> { tab.texts(css(".kept-mark")) }
 
-fn paint_list(tab: BrowserTab) -> List<Text> {
-  book = saved_book(tab)
-  repaint.repaints(Day(book)).map(job => "{book.customers[job.id].name} {job.now.code()}")
-}
+fn paint_list(tab: BrowserTab) -> List<Text> { sample.jobs(saved_book(tab)) }
 
 test "a small round joins a larger one, and one Undo puts both back" {
   tab = open_sample(offices)
@@ -44,7 +39,8 @@ test "a small round joins a larger one, and one Undo puts both back" {
   expect cards(tab) == ["Nariman Point CG 1", "Shivaji Park DA 1"]
   expect tab.texts(css(".card:first-child .doors .name"))
     == ["Express Towers", "Air India", "Bombay House"]
-  expect paint_list(tab) == ["Dev AN-A-3/CG-1-BH-1", "Farid KU-A-1/CG-1-BH-2"]
+  expect paint_list(tab)
+    == ["Dev AN-A-3/CG-1-BH-1 office_round", "Farid KU-A-1/CG-1-BH-2 office_round"]
   expect saved_loads(tab, ["Tukaram", "Baban"]) == ["4/4", "0/0"]
   tab.click(css("nav a[href='/repaint']"))
   expect tab.texts(css(".card h2, .card small"))
@@ -60,7 +56,8 @@ test "a larger round brings its mark to the one that it joins" {
   tab.click("Join")
   for _ in 0..2 {
     expect tab.texts(css(".card h2, .card h2 + small"))[..2] == ["Fort CG 1", "Church Gate · Baban"]
-    expect paint_list(tab) == ["Dev AN-A-3/CG-1-BH-1", "Farid KU-A-1/CG-1-BH-2"]
+    expect paint_list(tab)
+      == ["Dev AN-A-3/CG-1-BH-1 office_round", "Farid KU-A-1/CG-1-BH-2 office_round"]
     expect saved_loads(tab, ["Baban", "Tukaram"]) == ["4/4", "0/0"]
     tab.reload()
   }
@@ -74,7 +71,8 @@ test "on a tie, the chosen round's mark stays" {
   expect kept_mark(tab) == ["The mark CG-2 stays. Fort has 2 lids, and Nariman Point has 2."]
   tab.click("Join")
   expect cards(tab)[0] == "Fort CG 2"
-  expect paint_list(tab) == ["Asha AN-A-1/CG-2-ET-1", "Esha KU-A-1/CG-2-ET-2"]
+  expect paint_list(tab)
+    == ["Asha AN-A-1/CG-2-ET-1 office_round", "Esha KU-A-1/CG-2-ET-2 office_round"]
 }
 
 test "the joined round's crate is given as the chosen round's was" {
@@ -120,7 +118,7 @@ test "joining a division back only needs paint on a lid that was ticked off" {
     if is_ticked_off { sample.paint_all(edit book) }
     tab = open_book(book, "/rounds")
     join(tab, "Yari Road", "Versova")
-    expect paint_list(tab) == if is_ticked_off { ["Dev AN-A-3/CG-2-BH-1"] } else { [] }
+    expect paint_list(tab) == if is_ticked_off { ["Dev AN-A-3/CG-2-BH-1 home_round"] } else { [] }
     expect saved_loads(tab, ["Ganpat", "Maruti"]) == ["4/4", "1/1"]
     tab.close()
   }
@@ -185,12 +183,10 @@ type Meddling = rename | move | remark | divide | remove
 
 fn meddle(edit book: Book, meddling: Meddling) {
   id = sample.round(book, "Nariman Point")
-  was = copy book.rounds[id]
-  entry = RoundEntry { name: was.name, side: was.side, station: was.station, crew: was.crew }
   match meddling {
-    :rename => book.save_round(id, RoundEntry { ..entry, name: "Backbay" })
-    :move => book.save_round(id, RoundEntry { ..entry, station: sample.station(book, "Kurla") })
-    :remark => book.save_round(id, entry, picked: "N")
+    :rename => sample.rename_round(edit book, "Nariman Point", "Backbay")
+    :move => sample.move_round(edit book, "Nariman Point", "Kurla")
+    :remark => sample.pick_round_mark(edit book, "Nariman Point", "N")
     :divide => book.divide_round(id, [sample.door(book, "Air India")], "Backbay", Crew {})
     :remove => book.join_round(id, sample.round(book, "Colaba"))
   }
@@ -235,20 +231,11 @@ test "a join is still made after another tab's work on other records, and keeps 
 
 test "the preview warns of old paint that would lead to a desk on the joined round" {
   var book = sample_book()
-  (fort, air_india) = (sample.round(book, "Fort"), sample.door(book, "Air India"))
-  entry = DoorEntry { name: "Bombay House", side: :office, round: fort }
-  book.save_door(sample.door(book, "Bombay House"), entry, picked: "AI")
-  chetan = sample.customer(book, "Chetan")
-  office = sample.door(book, "Express Towers")
-  book.save_customer(chetan, CustomerEntry {
-    name: "Chetan",
-    home: book.customers[chetan].home,
-    office,
-  })
-
+  sample.pick_door_mark(edit book, "Bombay House", "AI")
+  sample.move_customer(edit book, "Chetan", "Shanti Niwas", "Express Towers")
   tab = open_book(book, offices)
   choose(tab, "Fort", "Nariman Point")
   expect outlook(tab).has("Chetan's lid ends in CG-1-AI-1, which would take that tin to Dev.")
   tab.click("Join")
-  expect saved_book(tab).doors[air_india].mark == "AR"
+  expect saved_book(tab).doors[sample.door(book, "Air India")].mark == "AR"
 }

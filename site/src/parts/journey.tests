@@ -1,6 +1,6 @@
 import test_tabs { BoundingBox, BrowserTab, css, open_tab }
 import ../helpers { open_book, open_tin }
-import ../rules/book { Book, CustomerEntry, DoorEntry, RoundEntry }
+import ../rules/book { Book }
 import ../rules/sample { sample_book }
 import ../rules/scheme { Kind }
 
@@ -16,31 +16,14 @@ fn shows_whole_code(tab: BrowserTab, width: Int) -> Bool {
     and not tab.overflows_horizontally(css("html"))
 }
 
-fn with_eshas_number(take book: Book, number: Str) -> Book {
-  id = sample.customer(book, "Esha")
-  entry = CustomerEntry {
-    name: "Esha",
-    home: book.customers[id].home,
-    office: book.customers[id].office,
-  }
-
-  book.save_customer(id, entry, picked: "{number}")
-  book
-}
-
 fn with_wide_marks() -> Book {
   var book = sample_book()
-  for (name, mark) in [("Sai Krupa", "WWW"), ("Express Towers", "MMM")] {
-    id = sample.door(book, name)
-    door = copy book.doors[id]
-    book.save_door(id, DoorEntry { name, side: door.side, round: door.round }, picked: "{mark}")
-    round = door.round else panic("the sample's doors are on rounds")
-    was = copy book.rounds[round]
-    entry = RoundEntry { name: was.name, side: was.side, station: was.station, crew: was.crew }
-    book.save_round(round, entry, picked: "{mark}")
-  }
-
-  with_eshas_number(book, "100")
+  sample.pick_round_mark(edit book, "Nehru Nagar", "WWW")
+  sample.pick_door_mark(edit book, "Sai Krupa", "WWW")
+  sample.pick_round_mark(edit book, "Nariman Point", "MMM")
+  sample.pick_door_mark(edit book, "Express Towers", "MMM")
+  sample.pick_number(edit book, "Esha", "100")
+  book
 }
 
 test "Today shows a whole code on a tablet that's held sideways" {
@@ -50,7 +33,9 @@ test "Today shows a whole code on a tablet that's held sideways" {
 }
 
 test "the map doesn't turn Esha's number into Asha's" {
-  tab = open_tin(with_eshas_number(sample_book(), "12"), "Esha")
+  var book = sample_book()
+  sample.pick_number(edit book, "Esha", "12")
+  tab = open_tin(book, "Esha")
   tab.resize(1080, 768)
   expect tab.texts(css(".issued")) == ["KU-A-1/CG-1-ET-12"] and shows_whole_code(tab, 1080)
 }
@@ -97,8 +82,7 @@ test "wherever a code is drawn, its widest marks stay in their box at any width"
   set_time_limit(180s)
   showing = each(Showing.all)
   var book = widest_book()
-  asha = copy book.customers[sample.customer(book, "Asha")]
-  book.save_customer(none, CustomerEntry { name: "Gita", home: asha.home, office: asha.office })
+  sample.add_customer(edit book, "Gita", "Sea View", "Express Towers")
   tab = open_book(book, showing.path)
   if showing is :today | :tin { tab.click(css(".steps button", showing: "lobby")) }
   if showing is :preview {

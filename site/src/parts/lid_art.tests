@@ -1,7 +1,7 @@
 import test_tabs { BrowserTab, css }
 import unicode
 import ../helpers { open_tin }
-import ../rules/book { Book, DoorEntry }
+import ../rules/book { Book }
 import ../rules/records { Carrier }
 import ../rules/sample { sample_book }
 import ../rules/scheme { Kind }
@@ -15,9 +15,7 @@ fn runs_left_to_right(tab: BrowserTab, selector: Str) -> Bool {
 
 test "an office with an Urdu name has its mark before the tin's number" {
   var book = sample_book()
-  office = sample.door(book, "Express Towers")
-  entry = DoorEntry { name: "بیت الامن", side: :office, round: book.doors[office].round }
-  book.save_door(office, entry)
+  sample.rename_door(edit book, "Express Towers", "بیت الامن")
   book.remark(:office)
   expect runs_left_to_right(open_tin(book, "Esha"), ".issued b")
 }

@@ -185,7 +185,7 @@ test "a paused customer's number isn't given away, but one who has left frees th
 test "a customer has no code while a door of theirs is on no round" {
   var town = small_town()
   town.settle(none, 0, 0)
-  town.book.save_door(town.homes[0], DoorEntry { name: "Sea View", side: :home, round: none })
+  sample.move_door(edit town.book, "Sea View", none)
   expect town.codes() == ["none"]
   expect town.book.remove_door(town.homes[0]) fails :in_use
 }
@@ -239,9 +239,9 @@ test "a number is held at any office whose marks look like the paint" {
 }
 
 test "a number is held even if the lid's customer, or the newcomer, has no code" {
-  for home in [0, 1] {
+  for home in ["Sea View", "Shanti Niwas"] {
     var town = town_with_old_paint()
-    town.book.save_door(town.homes[home], DoorEntry { name: "A home", side: :home, round: none })
+    sample.move_door(edit town.book, home, none)
     town.settle(none, 1, 0)
     expect town.tins() == ["1", "2"]
   }
@@ -249,11 +249,9 @@ test "a number is held even if the lid's customer, or the newcomer, has no code"
 
 test "someone who stays at their office keeps a number that has come to be held" {
   var town = town_with_old_paint()
-  round = town.book.doors[town.offices[0]].round
-  entry = DoorEntry { name: "Express Towers", side: :office, round }
-  town.book.save_door(town.offices[0], entry, picked: "EX")
+  sample.pick_door_mark(edit town.book, "Express Towers", "EX")
   stayer = town.settle(none, 0, 0)
-  town.book.save_door(town.offices[0], entry, picked: "ET")
+  sample.pick_door_mark(edit town.book, "Express Towers", "ET")
   town.settle(stayer, 1, 0)
   expect town.codes() == ["AN-A-1/CG-1-AI-1", "AN-A-2/CG-1-ET-1"]
   town.book.remark(:tin)

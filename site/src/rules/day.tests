@@ -1,5 +1,4 @@
 import json
-import ./book { DoorEntry, RoundEntry }
 import ./records { Crew, Train }
 import ./repaint
 import ./sample { sample_book }
@@ -32,8 +31,7 @@ test "a carrier who collects a tin and takes it on the train doesn't hand it to 
 
 test "a carrier who gets a tin a second time is in its chain twice" {
   var book = sample_book()
-  town = sample.train(book, "Town")
-  book.save_train(town, Train { ..book.trains[town], crew: sample.crew(book, "Ganpat") })
+  sample.list_for_train(edit book, "Town", ["Ganpat"], ["Ganpat"])
   expect hands(book, "Asha", :out) == ["Ganpat", "Vitthal", "Ganpat", "Tukaram"]
 }
 
@@ -44,9 +42,8 @@ test "a paused tin has its code and no route" {
 
 test "a tin is flagged for a door on no round" {
   var book = sample_book()
-  gokul = sample.door(book, "Gokul")
-  book.save_door(gokul, DoorEntry { name: "Gokul", side: :home, round: none })
-  expect tin_of(book, "Dev").status == :flagged(:out, :no_round(gokul))
+  sample.move_door(edit book, "Gokul", none)
+  expect tin_of(book, "Dev").status == :flagged(:out, :no_round(sample.door(book, "Gokul")))
 }
 
 test "a tin is flagged for a carrier who's away" {
@@ -58,13 +55,8 @@ test "a tin is flagged for a carrier who's away" {
 
 test "a tin that could go but not come back is flagged, until another train brings it" {
   var book = sample_book()
-  town = sample.train(book, "Town")
   (andheri, churchgate) = (sample.station(book, "Andheri"), sample.station(book, "Church Gate"))
-  book.save_train(town, Train {
-    ..book.trains[town],
-    crew: Crew { out: [sample.carrier(book, "Kisan")] },
-  })
-
+  sample.list_for_train(edit book, "Town", ["Kisan"], [])
   expect tin_of(book, "Asha").status == :flagged(:back, :no_train(churchgate, andheri))
 
   crew = Crew { back: [sample.carrier(book, "Maruti")] }
@@ -120,13 +112,13 @@ test "two carriers on a train cover for each other, and an absence takes back no
 
 test "a crate stays given while it's empty, and when its round is renamed or moved" {
   var book = sample.book_with_shared_town()
-  (dev, fort) = (sample.customer(book, "Dev"), sample.round(book, "Fort"))
+  dev = sample.customer(book, "Dev")
   book.set_paused(dev, true)
   expect sample.load_of(book, "Raghu") == "0/1"
   book.set_paused(dev, false)
+  sample.rename_round(edit book, "Fort", "Flora Fountain")
   for (at, load) in [("Dadar", "0/1"), ("Church Gate", "1/1")] {
-    (station, crew) = (sample.station(book, at), sample.crew(book, "Baban"))
-    book.save_round(fort, RoundEntry { name: "Flora Fountain", side: :office, station, crew })
+    sample.move_round(edit book, "Flora Fountain", at)
     expect sample.load_of(book, "Raghu") == load
   }
 }

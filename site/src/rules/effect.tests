@@ -1,4 +1,3 @@
-import ./records { Carrier }
 import ./sample { sample_book }
 
 test "an effect names the tins that a change would flag, or mend" {
@@ -25,10 +24,7 @@ type Listing = [(u8, u8); 3]
 fn with_trains_worked_by(listing: Listing) -> Day {
   var book = sample_book()
   names = ["Ganpat", "Sopan", "Tukaram"]
-  for name in names {
-    book.save_carrier(sample.carrier(book, name), Carrier { name, limit: 2 })
-  }
-
+  for name in names { sample.set_limit(edit book, name, 2) }
   for i, train in ["Western", "Central", "Town"] {
     (out, back) = listing[i]
     sample.list_for_train(edit book, train, [names[out % 3]], [names[back % 3]])

@@ -4,32 +4,14 @@ import ./day { Day }
 import ./marks { Mark, look_alike }
 import ./records { Side }
 import ./repaint
-import ./sample { sample_book }
+import ./sample { jobs, sample_book }
 
 fn joined(book: Book, name: Str, chosen: Str) -> Book {
   changed(book, :join(sample.round(book, name), sample.round(book, chosen)))
 }
 
-// Each lid to repaint, with its new code and the marks that differ.
-fn jobs(book: Book) -> List<Text> {
-  repaint.repaints(Day(book)).map(job => {
-    "{book.customers[job.id].name} {job.now.code()} {job.slots().map(slot => slot.name).join(" ")}"
-  })
-}
-
 fn doors(book: Book, round: Str) -> List<Text> {
   book.doors_on(sample.round(book, round)).map(id => "{book.doors[id].mark} {book.doors[id].name}")
-}
-
-fn add_customer(edit book: Book, name: Str, home: Str, office: Str) {
-  entry = CustomerEntry { name, home: sample.door(book, home), office: sample.door(book, office) }
-  book.save_customer(none, entry)
-}
-
-fn pick_mark(edit book: Book, name: Str, mark: Mark) {
-  id = sample.door(book, name)
-  entry = DoorEntry { name, side: book.doors[id].side, round: book.doors[id].round }
-  book.save_door(id, entry, picked: mark)
 }
 
 test "whichever round is chosen, the mark that's on more lids stays" {
@@ -58,15 +40,15 @@ test "only two rounds of one kind at one station can be joined" {
 fn book_with_marol() -> Book {
   var book = sample_book()
   sample.add_round(edit book, "Marol", :home, "Andheri", "Maruti", ["Lok Bharati", "Vijay Nagar"])
-  add_customer(edit book, "Gita", "Lok Bharati", "Kohinoor")
-  add_customer(edit book, "Hari", "Vijay Nagar", "Kohinoor")
+  sample.add_customer(edit book, "Gita", "Lok Bharati", "Kohinoor")
+  sample.add_customer(edit book, "Hari", "Vijay Nagar", "Kohinoor")
   sample.paint_all(edit book)
   book
 }
 
 test "a door whose mark is taken gets a new one, but not one that another door is keeping" {
   var book = book_with_marol()
-  pick_mark(edit book, "Vijay Nagar", "4")
+  sample.pick_door_mark(edit book, "Vijay Nagar", "4")
   sample.paint_all(edit book)
   for (name, chosen) in [("Marol", "Versova"), ("Versova", "Marol")] {
     expect jobs(joined(book, name, chosen))
@@ -76,7 +58,7 @@ test "a door whose mark is taken gets a new one, but not one that another door i
 
 test "so does one whose mark only looks like another" {
   var book = book_with_marol()
-  pick_mark(edit book, "Lok Bharati", "I")
+  sample.pick_door_mark(edit book, "Lok Bharati", "I")
   expect doors(joined(book, "Marol", "Versova"), "Versova")
     == ["1 Sea View", "2 Shanti Niwas", "3 Gokul", "4 Lok Bharati", "5 Vijay Nagar"]
 }

@@ -1,4 +1,4 @@
-import ./book { Book, RoundEntry }
+import ./book { Book }
 import ./sample { sample_book }
 
 // In the order Ganpat, Sopan, Vitthal, Kisan, Tukaram, Baban and Maruti.
@@ -22,14 +22,6 @@ test "a flagged tin stays at home, so nobody carries it" {
 
 test "the two trips are counted apart" {
   var book = sample_book()
-  crew = sample.crew_of(book, ["Baban"], ["Maruti"])
-  entry = RoundEntry {
-    name: "Fort",
-    side: :office,
-    station: sample.station(book, "Church Gate"),
-    crew,
-  }
-
-  book.save_round(sample.round(book, "Fort"), entry)
+  sample.list_for_round(edit book, "Fort", ["Baban"], ["Maruti"])
   expect loads(Day(book))[5..].map(load => (load.out, load.back)) == [(1, 0), (1, 2)]
 }

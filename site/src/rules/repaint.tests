@@ -1,17 +1,5 @@
-import ./book { Book, CustomerEntry }
-import ./sample { sample_book }
-
-// Each lid to repaint, with its new code and the marks that differ.
-fn jobs(book: Book) -> List<Text> {
-  repaints(Day(book)).map(job => {
-    "{book.customers[job.id].name} {job.now.code()} {job.slots().map(slot => slot.name).join(" ")}"
-  })
-}
-
-fn move(edit book: Book, name: Str, home: Str, office: Str) {
-  entry = CustomerEntry { name, home: sample.door(book, home), office: sample.door(book, office) }
-  book.save_customer(sample.customer(book, name), entry)
-}
+import ./book { Book }
+import ./sample { jobs, move_customer, sample_book }
 
 fn divide_versova(edit book: Book, leaving: [Str]) {
   doors = leaving.map(name => sample.door(book, name))
@@ -26,25 +14,25 @@ fn round_of(book: Book, door: Str) -> (Text, Text) {
 test "a move lists one lid, and moving back takes it off the list" {
   var book = sample_book()
   expect jobs(book) == []
-  move(edit book, "Asha", "Sai Krupa", "Express Towers")
+  move_customer(edit book, "Asha", "Sai Krupa", "Express Towers")
   expect jobs(book) == ["Asha KU-A-1/CG-1-ET-1 home_station"]
-  move(edit book, "Asha", "Sea View", "Express Towers")
+  move_customer(edit book, "Asha", "Sea View", "Express Towers")
   expect jobs(book) == []
 }
 
 test "a paused customer's paint is remembered when they're saved or moved" {
   var book = sample_book()
-  move(edit book, "Farid", "Sai Krupa", "Bombay House")
+  move_customer(edit book, "Farid", "Sai Krupa", "Bombay House")
   expect jobs(book) == []
-  move(edit book, "Farid", "Gokul", "Bombay House")
+  move_customer(edit book, "Farid", "Gokul", "Bombay House")
   expect jobs(book) == ["Farid AN-A-3/CG-2-BH-2 home_station home"]
 }
 
 test "a lid stays on the list if what was painted is already out of date" {
   var book = sample_book()
-  move(edit book, "Asha", "Gokul", "Express Towers")
+  move_customer(edit book, "Asha", "Gokul", "Express Towers")
   shown = repaints(Day(book))[0]
-  move(edit book, "Asha", "Gokul", "Air India")
+  move_customer(edit book, "Asha", "Gokul", "Air India")
   book.record_paint(shown.id, shown.now)
   expect jobs(book) == ["Asha AN-A-3/CG-1-AI-2 office tin"]
 }

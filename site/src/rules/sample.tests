@@ -7,10 +7,12 @@
 import ./book { Book, CustomerEntry, DoorEntry, RoundEntry }
 import ./day { Day }
 import ./loads
+import ./marks { Mark }
 import ./records {
-  Carrier, CarrierId, Crew, CustomerId, DoorId, RoundId, Side, Spot, StationId, Train, TrainId,
-  Trip,
+  Carrier, CarrierId, Crew, CustomerId, DoorId, Limit, RoundId, Side, Spot, StationId, Train,
+  TrainId, Trip,
 }
+import ./repaint
 
 pub fn sample_book() -> Book {
   var book = Book()
@@ -40,11 +42,7 @@ pub fn sample_book() -> Book {
     ("Esha", "Sai Krupa", "Express Towers"),
     ("Farid", "Sai Krupa", "Bombay House"),
   ] {
-    book.save_customer(none, CustomerEntry {
-      name,
-      home: door(book, home),
-      office: door(book, office),
-    })
+    add_customer(edit book, name, home, office)
   }
 
   book.set_paused(customer(book, "Farid"), true)
@@ -77,6 +75,14 @@ pub fn add_round(edit book: Book, name: Str, side: Side, at: Str, by: Str, doors
   }
 }
 
+pub fn add_customer(edit book: Book, name: Str, home: Str, office: Str) {
+  book.save_customer(none, CustomerEntry {
+    name,
+    home: door(book, home),
+    office: door(book, office),
+  })
+}
+
 pub fn crew(book: Book, name: Str) -> Crew { crew_of(book, [name], [name]) }
 
 pub fn crew_of(book: Book, out: [Str], back: [Str]) -> Crew {
@@ -90,10 +96,78 @@ pub fn book_with_raghu() -> Book {
   book
 }
 
+// A record's entry as it stands, for a test to alter one field of.
+pub fn round_entry(book: Book, name: Str) -> RoundEntry {
+  it = book.rounds[round(book, name)]
+  RoundEntry { name, side: it.side, station: it.station, crew: it.crew }
+}
+
+pub fn door_entry(book: Book, name: Str) -> DoorEntry {
+  it = book.doors[door(book, name)]
+  DoorEntry { name, side: it.side, round: it.round }
+}
+
+pub fn customer_entry(book: Book, name: Str) -> CustomerEntry {
+  it = book.customers[customer(book, name)]
+  CustomerEntry { name, home: it.home, office: it.office }
+}
+
+pub fn move_customer(edit book: Book, name: Str, home: Str, office: Str) {
+  entry = CustomerEntry { name, home: door(book, home), office: door(book, office) }
+  book.save_customer(customer(book, name), entry)
+}
+
+// A round of none takes the door off its round.
+pub fn move_door(edit book: Book, name: Str, to: Str?) {
+  entry = DoorEntry { ..door_entry(book, name), round: to.map(it => round(book, it)) }
+  book.save_door(door(book, name), entry)
+}
+
+pub fn move_round(edit book: Book, name: Str, to: Str) {
+  entry = RoundEntry { ..round_entry(book, name), station: station(book, to) }
+  book.save_round(round(book, name), entry)
+}
+
+pub fn rename_door(edit book: Book, name: Str, new_name: Str) {
+  book.save_door(door(book, name), DoorEntry { ..door_entry(book, name), name: new_name })
+}
+
+pub fn rename_round(edit book: Book, name: Str, new_name: Str) {
+  book.save_round(round(book, name), RoundEntry { ..round_entry(book, name), name: new_name })
+}
+
+pub fn pick_station_mark(edit book: Book, name: Str, mark: Mark) {
+  id = station(book, name)
+  book.save_station(id, name, book.stations[id].spot, picked: mark)
+}
+
+pub fn pick_round_mark(edit book: Book, name: Str, mark: Mark) {
+  book.save_round(round(book, name), round_entry(book, name), picked: mark)
+}
+
+pub fn pick_door_mark(edit book: Book, name: Str, mark: Mark) {
+  book.save_door(door(book, name), door_entry(book, name), picked: mark)
+}
+
+pub fn pick_number(edit book: Book, name: Str, number: Mark) {
+  book.save_customer(customer(book, name), customer_entry(book, name), picked: number)
+}
+
+pub fn set_limit(edit book: Book, name: Str, limit: Limit) {
+  id = carrier(book, name)
+  book.save_carrier(id, Carrier { ..book.carriers[id], limit })
+}
+
+// Has a train go on to one more station.
+pub fn add_call(edit book: Book, name: Str, at: Str) {
+  id = train(book, name)
+  calls = book.trains[id].calls + [station(book, at)]
+  book.save_train(id, Train { ..book.trains[id], calls })
+}
+
 pub fn list_for_round(edit book: Book, name: Str, out: [Str], back: [Str]) {
-  id = round(book, name)
-  (side, at) = (book.rounds[id].side, book.rounds[id].station)
-  book.save_round(id, RoundEntry { name, side, station: at, crew: crew_of(book, out, back) })
+  entry = RoundEntry { ..round_entry(book, name), crew: crew_of(book, out, back) }
+  book.save_round(round(book, name), entry)
 }
 
 pub fn list_for_train(edit book: Book, name: Str, out: [Str], back: [Str]) {
@@ -144,6 +218,13 @@ pub fn send_away(edit book: Book, names: [Str]) {
 pub fn load_of(book: Book, name: Str) -> Text {
   (today, id) = (Day(book), carrier(book, name))
   "{loads.load(today, id, :out)}/{loads.load(today, id, :back)}"
+}
+
+// Each lid to repaint, with its new code and the marks that differ.
+pub fn jobs(book: Book) -> List<Text> {
+  repaint.repaints(Day(book)).map(job => {
+    "{book.customers[job.id].name} {job.now.code()} {job.slots().map(slot => slot.name).join(" ")}"
+  })
 }
 
 pub fn flagged(book: Book) -> List<Text> {

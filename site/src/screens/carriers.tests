@@ -1,6 +1,5 @@
 import test_tabs { BrowserTab, css }
 import ../helpers { open_book, open_sample, outlook }
-import ../rules/records { Train }
 import ../rules/sample { sample_book }
 
 with test_tabs
@@ -12,9 +11,7 @@ fn column(tab: BrowserTab, number: Int) -> List<Text> {
 
 test "each carrier's rounds and loads are listed for both trips" {
   var book = sample_book()
-  town = sample.train(book, "Town")
-  crew = sample.crew_of(book, ["Kisan"], ["Maruti"])
-  book.save_train(town, Train { ..book.trains[town], crew })
+  sample.list_for_train(edit book, "Town", ["Kisan"], ["Maruti"])
   tab = open_book(book, "/carriers")
   expect column(tab, 2) == [
     "Fort",

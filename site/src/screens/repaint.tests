@@ -1,21 +1,15 @@
 import test_tabs { css }
 import ../helpers { open_book, open_tin }
-import ../rules/book { Book, CustomerEntry }
-import ../rules/sample { door, sample_book }
+import ../rules/book { Book }
+import ../rules/sample { sample_book }
 
 with test_tabs
 
 // Bina has changed office, and Gita is new.
 fn book_with_jobs() -> Book {
   var book = sample_book()
-  entry = CustomerEntry {
-    name: "Bina",
-    home: door(book, "Sea View"),
-    office: door(book, "Air India"),
-  }
-
-  book.save_customer(sample.customer(book, "Bina"), entry)
-  book.save_customer(none, CustomerEntry { ..entry, name: "Gita" })
+  sample.move_customer(edit book, "Bina", "Sea View", "Air India")
+  sample.add_customer(edit book, "Gita", "Sea View", "Air India")
   book
 }
 

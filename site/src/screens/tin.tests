@@ -1,7 +1,6 @@
 import test_tabs { css, wait }
 import ../helpers { open_sample, open_tin, stays_home }
-import ../rules/book { Book, RoundEntry }
-import ../rules/records { Train }
+import ../rules/book { Book }
 import ../rules/sample { sample_book }
 
 with test_tabs
@@ -105,9 +104,7 @@ test "an address for a tin that has gone says so" {
 
 test "a tin stays aboard through a station, and the marker goes with it" {
   var book = sample_book()
-  western = sample.train(book, "Western")
-  calls = book.trains[western].calls + [sample.station(book, "Church Gate")]
-  book.save_train(western, Train { ..book.trains[western], calls })
+  sample.add_call(edit book, "Western", "Church Gate")
   tab = open_tin(book, "Asha")
   expect tab.attribute(css(".marker"), "style") == "translate: 100px 100px;"
   tab.click(css(".steps button", showing: "Dadar platform"))
@@ -120,14 +117,8 @@ test "a tin stays aboard through a station, and the marker goes with it" {
 
 test "a tin whose home and office share a station needs no train" {
   var book = sample_book()
-  entry = RoundEntry {
-    name: "Versova",
-    side: :home,
-    station: sample.station(book, "Dadar"),
-    crew: sample.crew(book, "Maruti"),
-  }
-
-  book.save_round(sample.round(book, "Versova"), entry)
+  sample.move_round(edit book, "Versova", "Dadar")
+  sample.list_for_round(edit book, "Versova", ["Maruti"], ["Maruti"])
   tab = open_tin(book, "Bina")
   expect tab.texts(css(".hands")) == ["0 handovers: Maruti"]
   expect tab.texts(css(".steps .action"))[1] == "It needs no train."
@@ -151,10 +142,8 @@ test "a journey shows the second sorting, and who really has the tin" {
 
 test "a crate stays with its carrier through a station" {
   var book = sample.book_with_raghu()
-  western = sample.train(book, "Western")
-  calls = book.trains[western].calls + [sample.station(book, "Church Gate")]
-  crew = sample.crew_of(book, ["Vitthal", "Raghu"], ["Vitthal"])
-  book.save_train(western, Train { name: "Western", calls, crew })
+  sample.add_call(edit book, "Western", "Church Gate")
+  sample.list_for_train(edit book, "Western", ["Vitthal", "Raghu"], ["Vitthal"])
   sample.give(edit book, "Western", "Raghu", ["Fort"])
   tab = open_tin(book, "Dev")
   expect tab.texts(css(".hands")) == ["2 handovers: Ganpat → Raghu → Baban"]

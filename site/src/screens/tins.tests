@@ -1,6 +1,5 @@
 import test_tabs { css, wait }
 import ../helpers { open_book, open_sample }
-import ../rules/records { Spot }
 import ../rules/sample
 
 with test_tabs
@@ -21,7 +20,7 @@ test "a stray tin is found by part of its code" {
 
 test "a stray tin is found by its old paint too" {
   var book = sample.sample_book()
-  book.save_station(sample.station(book, "Kurla"), "Kurla", Spot { x: 0, y: 0 }, picked: "X")
+  sample.pick_station_mark(edit book, "Kurla", "X")
   tab = open_book(book, "/tins")
   tab.type(css("input[type=search]"), "KU-A-1/CG-1")
   wait(1s)

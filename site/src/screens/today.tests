@@ -4,8 +4,8 @@ import ../helpers {
   enlist, example_before_crews, matters, open_book, open_sample, open_tin, outlook, put_text,
   saved_book, set_list, stays_home, tin_path,
 }
-import ../rules/book { Book, CustomerEntry, DoorEntry, RoundEntry }
-import ../rules/records { Carrier, Crew, Train, Trip }
+import ../rules/book { Book, CustomerEntry, DoorEntry }
+import ../rules/records { Crew, Train, Trip }
 import ../rules/sample { carrier, sample_book }
 
 with test_tabs
@@ -46,15 +46,8 @@ test "tins that are held up by one absence are one matter, and a stand-in mends 
 // The book wouldn't draw Z again, so a mark that's drawn afresh would show.
 test "a stand-in on a round with a hand-picked mark leaves nothing to paint" {
   var book = sample_book()
-  fort = sample.round(book, "Fort")
-  entry = RoundEntry {
-    name: "Fort",
-    side: :office,
-    station: book.rounds[fort].station,
-    crew: Crew {},
-  }
-
-  book.save_round(fort, entry, picked: "Z")
+  sample.list_for_round(edit book, "Fort", [], [])
+  sample.pick_round_mark(edit book, "Fort", "Z")
   sample.paint_all(edit book)
   tab = open_book(book, "/")
   tab.click("Find a carrier")
@@ -84,9 +77,7 @@ test "an empty book shows where to begin" {
 
 test "a carrier with too much on the way back alone is reported" {
   var book = sample_book()
-  town = sample.train(book, "Town")
-  crew = sample.crew_of(book, ["Kisan"], ["Maruti"])
-  book.save_train(town, Train { ..book.trains[town], crew })
+  sample.list_for_train(edit book, "Town", ["Kisan"], ["Maruti"])
   tab = open_book(book, "/")
   expect matters(tab) == ["Maruti has 5 tins coming back, and can take 4."]
   expect tab.is_visible("See the loads")
@@ -119,8 +110,7 @@ test "a gap on the way back is put down to the afternoon" {
 
 test "all isn't well while a lid is waiting for paint" {
   var book = sample_book()
-  kurla = sample.station(book, "Kurla")
-  book.save_station(kurla, "Kurla", book.stations[kurla].spot, picked: "K")
+  sample.pick_station_mark(edit book, "Kurla", "K")
   expect matters(open_book(book, "/")) == ["2 lids are waiting for paint."]
 }
 
@@ -241,7 +231,7 @@ test "that's the train where he has most tins himself, and his round is offered 
 
 test "nothing is offered for a round or a train where he's only in reserve" {
   var book = sample_book()
-  book.save_carrier(carrier(book, "Baban"), Carrier { name: "Baban", limit: 1 })
+  sample.set_limit(edit book, "Baban", 1)
   book.set_paused(sample.customer(book, "Farid"), false)
   sample.list_for_round(edit book, "Versova", ["Ganpat", "Baban"], ["Ganpat"])
   sample.list_for_train(edit book, "Town", ["Kisan", "Baban"], ["Kisan"])
@@ -261,8 +251,7 @@ fn suffer(edit book: Book, mishap: Mishap) {
       book.save_train(id, Train { ..was, crew })
     }
     :cancel(name) => book.remove_train(sample.train(book, name))
-    :strand(name) =>
-      book.save_door(sample.door(book, name), DoorEntry { name, side: :home, round: none })
+    :strand(name) => sample.move_door(edit book, name, none)
   }
 }
 
@@ -316,7 +305,7 @@ fn cards(tab: BrowserTab) -> List<Text> { tab.texts(css(".matters :is(p, a, butt
 
 test "a stopped train's card comes before a gap's, though the first tin is held up by the gap" {
   var book = sample_book()
-  suffer(edit book, :strand("Sea View"))
+  sample.move_door(edit book, "Sea View", none)
   sample.send_away(edit book, ["Kisan"])
   expect cards(open_book(book, "/")) == [
     "3 tins are flagged. Nobody is working the Town in the morning. Kisan is away.",
