@@ -1,10 +1,9 @@
 // Asha has moved to Air India, so her code is AN-A-1/CG-1-AI-2, and her lid still ends in
 // CG-1-ET-1.
-import json
 import test_tabs { BrowserTab, css }
 import ./helpers { matters, open_book, open_tin, outlook }
-import ./rules/book { Book, CustomerEntry }
-import ./rules/sample { customer, door, sample_book }
+import ./rules/book { Book }
+import ./rules/sample { customer, sample_book }
 
 with test_tabs
 
@@ -142,14 +141,8 @@ test "an office's new mark that makes a code end in held marks is warned of, and
 // An earlier version of the page gave Gita this number.
 fn with_twin_lids() -> Book {
   var book = after_ashas_move()
-  entry = CustomerEntry {
-    name: "Gita",
-    home: door(book, "Sea View"),
-    office: door(book, "Express Towers"),
-  }
-
-  book.save_customer(none, entry, picked: "Z")
-  json.decode<Book>(json.encode(book).replace(`"tin":"Z"`, `"tin":"I"`))
+  sample.add_customer(edit book, "Gita", "Sea View", "Express Towers")
+  sample.book_with_mark(book, "Gita", "I")
 }
 
 test "a pair that was saved in the book is a matter, though both are paused" {

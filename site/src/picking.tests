@@ -58,7 +58,7 @@ test "a customer isn't saved at the home that was added after hers was undone" {
   expect outlook(second) == [refusal("Palm Court")]
 }
 
-test "she's saved if the home that was undone isn't hers" {
+test "a customer is saved if the home that was undone isn't hers" {
   first = open_sample("/rounds")
   add_home(first, "Palm Court", "Versova")
   second = start_gita("Gokul")
@@ -218,7 +218,7 @@ test "no field's pick is refused for work on other records, or on marks, limits 
   expect tab.count(css("dialog")) == 0 and saved_book(tab) != after_other_work(field)
 }
 
-test "after a refusal, the home that took her pick's place can be picked itself" {
+test "after a refusal, the home that took a pick's place can be picked itself" {
   first = open_sample("/rounds")
   add_home(first, "Palm Court", "Versova")
   second = start_gita("Palm Court")

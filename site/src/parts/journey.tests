@@ -63,12 +63,12 @@ fn widest_book() -> Book {
   book
 }
 
-// Each place that draws a code, and the box that it has to stay in.
-table Showing | path: Str  | box: Str {
+// Each place that draws a code, and the box that it has to stay in. With no path, it's Asha's page.
+table Showing | path: Str? | box: Str {
   today       | "/"        | ".tin > .stack"
-  tin         | "/tins/28" | ".tin > .stack"
-  old_paint   | "/tins/28" | ".alert.warning"
-  preview     | "/tins/28" | ".outlook"
+  tin         | none       | ".tin > .stack"
+  old_paint   | none       | ".alert.warning"
+  preview     | none       | ".outlook"
   new_lid     | "/repaint" | ".strokes:has(.code)"
   register    | "/tins"    | "tr:first-child td:has(.code)"
   scheme      | "/scheme"  | ".scheme"
@@ -83,7 +83,7 @@ test "wherever a code is drawn, its widest marks stay in their box at any width"
   showing = each(Showing.all)
   var book = widest_book()
   sample.add_customer(edit book, "Gita", "Sea View", "Express Towers")
-  tab = open_book(book, showing.path)
+  tab = if showing.path is some(path) { open_book(book, path) } else { open_tin(book, "Asha") }
   if showing is :today | :tin { tab.click(css(".steps button", showing: "lobby")) }
   if showing is :preview {
     tab.click("Move or rename")

@@ -146,7 +146,7 @@ test "a number that moves in beside one that looks like it is drawn again" {
   expect town.codes() == ["AN-A-1/CG-1-ET-1", "AN-A-2/CG-1-ET-2"]
 }
 
-test "so is the mark of a door or a round" {
+test "a door's or a round's mark that moves in beside one that looks like it is drawn again" {
   var book = Book()
   (dadar, kurla) =
     (book.save_station(none, "Dadar", anywhere), book.save_station(none, "Kurla", anywhere))
@@ -259,9 +259,11 @@ test "someone who stays at their office keeps a number that has come to be held"
 }
 
 test "a saved book that lists someone twice isn't read" {
-  saved = json.encode(sample.sample_book())
-  expect json.try_decode<Book>(saved.replace(`"out":[5]`, `"out":[5,6]`))?.rounds
-      .values()[0].crew.out.size
-    == 2
-  expect json.try_decode<Book>(saved.replace(`"out":[5]`, `"out":[5,6,5]`)) is none
+  var book = sample.sample_book()
+  sample.list_for_round(edit book, "Versova", ["Ganpat", "Sopan"], ["Ganpat"])
+  (ganpat, sopan) = (sample.carrier(book, "Ganpat"), sample.carrier(book, "Sopan"))
+  saved = json.encode(book)
+  expect json.try_decode<Book>(saved) == book
+  twice = saved.replace("[{ganpat},{sopan}]", "[{ganpat},{sopan},{ganpat}]")
+  expect json.try_decode<Book>(twice) is none
 }

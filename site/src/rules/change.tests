@@ -293,7 +293,7 @@ test "a pause takes just that tin off the loads, and resuming puts everything ba
   expect Day(changed(paused.book, :pause(id, false))) == active
 }
 
-// The ticket's words, worked out slowly.
+// A slow model of who has a crate: the one it's given to if he's at work, or else the first who is.
 fn carrier_of_crate(book: Book, train: Train, trip: Trip, round: RoundId) -> CarrierId? {
   at_work =
     train.crew.on(trip).filter(id => book.carriers.has(id) and not book.carriers[id].is_away)
@@ -618,11 +618,7 @@ test "a copy's flaw is the one record whose mark is too long, or can't be painte
   records = marked_records(book)
   id = pick(records, n) else panic("the sample has marks")
   mark = "{pieces.0.text}{"Z".repeat(padding)}{pieces.1?.text else ""}"
-  field = if records[id].kind is :tin { "tin" } else { "mark" }
-  (head, some(rest)) = json.encode(book).cut_text("[{id},\{") else panic("it's saved under its id")
-  (details, some(tail)) =
-    rest.cut_text("\"{field}\":\"{records[id].mark}\"") else panic("it has its mark")
-  copied = json.decode<Book>("{head}[{id},\{{details}\"{field}\":{json.quote(mark)}{tail}")
+  copied = sample.book_with_mark(book, records[id].name, mark)
   flaw: Flaw = match records[id].kind {
     :station => :station(StationId(id))
     :home_round | :office_round => :round(RoundId(id))

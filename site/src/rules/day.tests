@@ -12,7 +12,7 @@ fn hands(book: Book, name: Str, trip: Trip) -> List<Text> {
   route.carriers().map(id => book.carriers[id].name)
 }
 
-test "the sample's codes" {
+test "each tin in the sample has the code that's worked out by hand" {
   expect Day(sample_book()).tins.map(tin => tin.lid?.code() else "") == [
     "AN-A-1/CG-1-ET-1", "AN-A-1/DA-1-KO-1", "AN-A-2/CG-1-AI-1",
     "AN-A-3/CG-2-BH-1", "KU-A-1/CG-1-ET-2", "KU-A-1/CG-2-BH-2",
@@ -124,6 +124,8 @@ test "a crate stays given while it's empty, and when its round is renamed or mov
 }
 
 test "a saved book that gives a crate to someone who's off the list isn't read" {
-  saved = json.encode(sample.book_with_shared_town())
-  expect json.try_decode<Book>(saved.replace(`"out":[8,34]`, `"out":[8]`)) is none
+  book = sample.book_with_shared_town()
+  (kisan, raghu) = (sample.carrier(book, "Kisan"), sample.carrier(book, "Raghu"))
+  without_raghu = json.encode(book).replace("\"out\":[{kisan},{raghu}]", "\"out\":[{kisan}]")
+  expect json.try_decode<Book>(without_raghu) is none
 }

@@ -56,7 +56,7 @@ test "a door whose mark is taken gets a new one, but not one that another door i
   }
 }
 
-test "so does one whose mark only looks like another" {
+test "a door whose mark only looks like one on the other round gets a new one" {
   var book = book_with_marol()
   sample.pick_door_mark(edit book, "Lok Bharati", "I")
   expect doors(joined(book, "Marol", "Versova"), "Versova")

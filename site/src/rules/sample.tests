@@ -4,6 +4,7 @@
 //                      Dadar ── Town ── Church Gate
 //   Kurla ──── Central ──┘ │                └─ Fort: Bombay House
 //                          └─ Shivaji Park: Kohinoor
+import json
 import ./book { Book, CustomerEntry, DoorEntry, RoundEntry }
 import ./day { Day }
 import ./loads
@@ -229,6 +230,20 @@ pub fn jobs(book: Book) -> List<Text> {
 
 pub fn flagged(book: Book) -> List<Text> {
   Day(book).tins.filter(tin => tin.status is :flagged(_, _)).map(tin => tin.customer.name)
+}
+
+// The book as it's saved, with one record's mark or tin number altered by hand, as no change would.
+pub fn saved_with_mark(book: Book, name: Str, mark: Str) -> Text {
+  record = `"name":` + json.quote(name)
+  field = if book.customers.any((_, it) => it.name == name) { `"tin":` } else { `"mark":` }
+  (head, some(rest)) = json.encode(book).cut_text(record) else panic("no record has that name")
+  (details, some(value)) = rest.cut_text(field + "\"") else panic("that record has no mark")
+  (_, some(tail)) = value.cut('"') else panic("the mark's quotes are closed")
+  "{head}{record}{details}{field}{json.quote(mark)}{tail}"
+}
+
+pub fn book_with_mark(book: Book, name: Str, mark: Str) -> Book {
+  json.decode<Book>(saved_with_mark(book, name, mark))
 }
 
 fn only<K: Key + Copy, V: Copy>(records: Map<K, V>, is_it: fn(V) -> Bool) -> K {

@@ -34,28 +34,28 @@ test "a file that isn't a book, or has one mark for two stations, changes nothin
   }
 }
 
-fn edited(was: Str, now: Str) -> Text {
-  saved = json.encode(sample_book())
-  expect saved.contains(was)
-  saved.replace(was, now)
+fn with_mark(name: Str, mark: Str) -> Text { sample.saved_with_mark(sample_book(), name, mark) }
+
+// `next_id` is the saved book's last field.
+fn with_next_id(number: Str, book: Book = sample_book()) -> Text {
+  (head, some(_)) = json.encode(book).cut_text(`"next_id":`) else panic("every book has one")
+  "{head}\"next_id\":{number}}"
 }
 
-const devs_number = `"office":25,"tin":"1"`
-
 test "a damaged copy is refused, with the record or field that's wrong" {
-  for (was, now, named) in [
-    (`"next_id":34`, `"next_id":9223372036854775807`, "next_id"),
-    (`"next_id":34`, `"next_id":1000000001`, "next_id"),
-    (`"next_id":34`, `"next_id":99999999999999999999`, "next_id"),
-    (`"mark":"ET"`, `"mark":" "`, "Express Towers"),
-    (`"mark":"ET"`, `"mark":"E-T"`, "Express Towers"),
-    (`"mark":"ET"`, `"mark":"ABCDEFGHIJKLM"`, "Express Towers"),
-    (`"mark":"KU"`, `"mark":"K/U"`, "Kurla"),
-    (`"back":[10]},"mark":"2"`, `"back":[10]},"mark":"2\u200b"`, "Fort"),
-    (devs_number, `"office":25,"tin":"1 1"`, "Dev"),
+  for (damaged, named) in [
+    (with_next_id("9223372036854775807"), "next_id"),
+    (with_next_id("1000000001"), "next_id"),
+    (with_next_id("99999999999999999999"), "next_id"),
+    (with_mark("Express Towers", " "), "Express Towers"),
+    (with_mark("Express Towers", "E-T"), "Express Towers"),
+    (with_mark("Express Towers", "ABCDEFGHIJKLM"), "Express Towers"),
+    (with_mark("Kurla", "K/U"), "Kurla"),
+    (with_mark("Fort", "2\u{200b}"), "Fort"),
+    (with_mark("Dev", "1 1"), "Dev"),
   ] {
     tab = open_sample("/scheme")
-    open_copy(tab, edited(was, now))
+    open_copy(tab, damaged)
     expect tab.count(css("dialog")) == 0
     expect tab.has_text(css(".toast"), named)
       and tab.has_text(css(".toast"), "Nothing has changed.")
@@ -65,15 +65,15 @@ test "a damaged copy is refused, with the record or field that's wrong" {
 }
 
 test "a copy that's just within the limits opens, and can be added to" {
-  for (was, now) in [
-    (`"next_id":34`, `"next_id":1000000000`),
-    (devs_number, `"office":25,"tin":"1000"`),
-    (`"mark":"ET"`, `"mark":"कखगचजटडतदनपब"`),
+  for edited in [
+    with_next_id("1000000000"),
+    with_mark("Dev", "1000"),
+    with_mark("Express Towers", "कखगचजटडतदनपब"),
   ] {
     tab = open_sample("/scheme")
-    open_copy(tab, edited(was, now))
+    open_copy(tab, edited)
     tab.click("Replace the book")
-    expect saved_text(tab) == edited(was, now)
+    expect saved_text(tab) == edited
     tab.click("Carriers")
     tab.click("Add a carrier")
     tab.type("Name", "Ankush")
@@ -85,7 +85,8 @@ test "a copy that's just within the limits opens, and can be added to" {
 
 test "a book that's already saved opens, though a copy of it wouldn't" {
   tab = open_sample("/")
-  put_text(tab, edited(`"mark":"ET"`, `"mark":" "`).replace(`"next_id":34`, `"next_id":2000000000`))
+  book = sample.book_with_mark(sample_book(), "Express Towers", " ")
+  put_text(tab, with_next_id("2000000000", book: book))
   tab.reload()
   expect totals(tab) == ["5", "1", "0"] and tab.count(css(".alert.danger")) == 0
 }
@@ -217,7 +218,8 @@ test "the page doesn't say Saved when the browser has no room, and keeps the wor
 
 test "an older book or copy opens with lists of one carrier or none" {
   expect json.decode<Book>(example_before_crews) == example_book()
-  older = example_before_crews.replace(`"crew":{"out":13,"back":13}`, `"crew":{"back":13}`)
+  vitthal = Int(sample.carrier(example_book(), "Vitthal Sawant"))
+  older = example_before_crews.replace("\"out\":{vitthal},", "")
   tab = open_sample("/scheme")
   open_copy(tab, older)
   tab.click("Replace the book")

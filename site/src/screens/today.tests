@@ -1,4 +1,3 @@
-import json
 import test_tabs { BrowserTab, css, open_tab }
 import ../helpers {
   enlist, example_before_crews, matters, open_book, open_sample, open_tin, outlook, put_text,
@@ -125,27 +124,23 @@ test "a round that overloads its carrier back is offered for division" {
 }
 
 // No change makes such a pair, but an earlier version of the page did.
-fn with_look_alikes(was: Str, now: Str) -> Book {
-  saved = json.encode(sample_book())
-  expect saved.contains(was)
-  var book = json.decode<Book>(saved.replace(was, now))
+fn with_look_alikes(names: [Str], mark: Str) -> Book {
+  var book = sample_book()
+  for name in names { book = sample.book_with_mark(book, name, mark) }
   sample.paint_all(edit book)
   book
 }
 
 test "look-alike marks in a saved book are a matter, until one of them is changed" {
-  for (was, now, pair, field) in [
-    (`"mark":"KU"`, `"mark":"ＡＮ"`, "Andheri (AN) for Kurla (ＡＮ)", "Mark"),
-    (
-      `"back":[10]},"mark":"2"`,
-      `"back":[10]},"mark":"I"`,
-      "Nariman Point (1) for Fort (I)",
-      "Mark",
-    ),
-    (`"mark":"3"`, `"mark":"I"`, "Sea View (1) for Gokul (I)", "Mark"),
-    (`"tin":"2"`, `"tin":"I"`, "Asha (1) for Esha (I)", "Tin number"),
-  ] {
-    tab = open_book(with_look_alikes(was, now), "/")
+  cases: List<(List<Str>, Str, Str, Str)> = [
+    (["Kurla"], "ＡＮ", "Andheri (AN) for Kurla (ＡＮ)", "Mark"),
+    (["Fort"], "I", "Nariman Point (1) for Fort (I)", "Mark"),
+    (["Gokul"], "I", "Sea View (1) for Gokul (I)", "Mark"),
+    (["Esha", "Farid"], "I", "Asha (1) for Esha (I)", "Tin number"),
+  ]
+
+  for (names, mark, pair, field) in cases {
+    tab = open_book(with_look_alikes(names, mark), "/")
     expect matters(tab) == ["A sorter could take {pair}."]
     tab.click("Pick another mark")
     tab.type(field, "Z")
@@ -217,7 +212,7 @@ test "an overloaded carrier's card opens the train where he holds crates" {
   expect tab.value("Name") == "Town"
 }
 
-test "that's the train where he has most tins himself, and his round is offered too" {
+test "an overloaded carrier's card opens the train where he has most tins, and offers his round" {
   var book = sample.book_with_raghu()
   sample.list_for_train(edit book, "Western", ["Ganpat", "Raghu"], ["Raghu"])
   sample.give(edit book, "Western", "Raghu", ["Nariman Point", "Fort"])
@@ -229,7 +224,7 @@ test "that's the train where he has most tins himself, and his round is offered 
   expect tab.value("Name") == "Town"
 }
 
-test "nothing is offered for a round or a train where he's only in reserve" {
+test "an overloaded carrier's card offers no round or train where he's only in reserve" {
   var book = sample_book()
   sample.set_limit(edit book, "Baban", 1)
   book.set_paused(sample.customer(book, "Farid"), false)
