@@ -1,3 +1,4 @@
+import ./drawn_steps { Step, after_steps }
 import ./sample { sample_book }
 
 test "an effect names the tins that a change would flag, or mend" {
@@ -43,4 +44,25 @@ test "an effect names whoever has more tins on a trip, and too many" (
       loads.load(after, now.carrier, trip) > max(now.limit, loads.load(before, now.carrier, trip))
     })
   })
+}
+
+fn excess_of(day: Day, carrier: CarrierId, trip: Trip) -> Int {
+  limit = day.book.carriers.get(carrier)?.limit else return 0
+  max(loads.load(day, carrier, trip) - limit, 0)
+}
+
+test "a preview names the tins that could travel again, and the carriers who'd be further over" (
+  earlier: List<Step>,
+  later: List<Step>,
+) {
+  before = Day(after_steps(sample_book(), earlier))
+  after = Day(after_steps(before.book, later))
+  preview = Effect(before, after)
+  expect preview.mended == after.book.customers.keys().filter(id => {
+    before.tin(id)?.status is some(:flagged(_, _))
+      and after.tin(id)?.status is some(:travelling(_, _))
+  })
+
+  expect preview.overloaded.map(load => load.carrier) == after.book.carriers.keys()
+    .filter(id => Trip.all.any(trip => excess_of(after, id, trip) > excess_of(before, id, trip)))
 }

@@ -1,3 +1,5 @@
+import ./drawn_steps { Step, after_steps, shared_book }
+import ./lid { Lid }
 import ./sample { sample_book }
 
 // Each row's marks, and then whose tins are in it.
@@ -28,4 +30,38 @@ test "the yard, the street and the lobby each read their own mark" {
   expect sorted_at(:lobby(sample.door(book, "Express Towers")), :out) == ["1: Asha", "2: Esha"]
   expect sorted_at(:street(sample.round(book, "Versova")), :back)
     == ["1: Asha Bina", "2: Chetan", "3: Dev"]
+}
+
+// Sorts a tin by its lid and the sheets alone, and returns who takes it on each hop.
+fn carriers_by_sheet(day: Day, lid: Lid, trip: Trip, from: StationId) -> List<CarrierId> {
+  shared = shared_piles(day, trip)
+  var point = Point.platform(from), carriers = List<CarrierId>()
+  loop {
+    mark = lid.mark(slot_read(point, trip))
+    [row] = sheet(day, shared, point, trip).filter(it => it.marks.has(mark))
+      else panic("a mark is in just one row")
+    if point is :shared_pile(_) { expect sheet(day, shared, point, trip).size > 1 }
+    match row.way {
+      :train(ride) => {
+        carriers.push(ride.carrier)
+        point = :platform(ride.hop.to)
+      }
+      :by_round(pile) => point = :shared_pile(pile)
+      else => return carriers
+    }
+  }
+}
+
+test "sorters who read one mark at a time give each tin to the carrier of its crate" (
+  steps: List<Step>,
+) {
+  day = Day(after_steps(shared_book(), steps))
+  for tin in day.tins {
+    for trip in Trip.all {
+      route = tin.route(trip) else continue
+      lid = tin.lid else panic("the tin travels")
+      expect carriers_by_sheet(day, lid, trip, route.from.station)
+        == route.rides.map(it => it.carrier)
+    }
+  }
 }

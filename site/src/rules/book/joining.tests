@@ -1,10 +1,12 @@
-import ./book { Book, CustomerEntry, DoorEntry }
-import ./change { changed }
-import ./day { Day }
-import ./marks { Mark, look_alike }
-import ./records { Side }
-import ./repaint
-import ./sample { jobs, sample_book }
+import ../book { Book, CustomerEntry, DoorEntry }
+import ../change { changed }
+import ../day { Day }
+import ../drawn_steps { Step, after_steps, change_for, shared_book }
+import ../marks { Mark, look_alike }
+import ../records { Side, Trip }
+import ../repaint
+import ../sample { jobs, sample_book }
+import ../slow_models { carrier_of_crate }
 
 fn joined(book: Book, name: Str, chosen: Str) -> Book {
   changed(book, :join(sample.round(book, name), sample.round(book, chosen)))
@@ -141,4 +143,22 @@ test "a join paints the smaller round's lids, with a door's mark only where both
   expect work.sum(job => job.slots().size) == (painted + clashing).sum(it => it.lids)
   expect doors(after, "West").size == east.size + west.size and after.look_alikes() is none
   expect after.customers == book.customers
+}
+
+test "after any changes, a join puts both rounds' tins in the chosen round's crate" (
+  steps: List<Step>,
+  n: u8,
+  m: u8,
+) {
+  before = after_steps(shared_book(), steps)
+  some(:join(id, chosen)) = change_for(before, :join(n, m)) else return
+  for tin in Day(changed(before, :join(id, chosen))).tins {
+    for (trip, door) in [(Trip.out, tin.customer.office), (Trip.back, tin.customer.home)] {
+      for ride in (tin.route(trip) else continue).rides {
+        was = before.doors[door].round else panic("the tin travels")
+        crate = if was == id { chosen } else { was }
+        expect carrier_of_crate(before, before.trains[ride.hop.train], trip, crate) == ride.carrier
+      }
+    }
+  }
 }
