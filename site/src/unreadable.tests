@@ -30,6 +30,14 @@ fn discard(tab: BrowserTab) {
   tab.click("Discard the text")
 }
 
+test "a saved book that can't be read is reported" {
+  tab = open_sample("/")
+  expect tab.count(css(".alert.danger")) == 0
+  put_text(tab, "damaged")
+  tab.reload()
+  expect tab.has_text(css(".alert.danger"), "can't be read")
+}
+
 test "an unreadable book can be downloaded, whatever else is done, until it's discarded" {
   tab = open_sample("/carriers")
   expect offered(tab) is none

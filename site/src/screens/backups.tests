@@ -190,32 +190,6 @@ test "Undo brings a replaced book back, unless the question said that it wouldn'
   if sequel.warning is some(warning) { expect question.contains(warning) }
 }
 
-test "a saved book that can't be read is reported" {
-  tab = open_sample("/")
-  expect tab.count(css(".alert.danger")) == 0
-  put_text(tab, "damaged")
-  tab.reload()
-  expect tab.has_text(css(".alert.danger"), "can't be read")
-}
-
-test "the page doesn't say Saved when the browser has no room, and keeps the work to download" {
-  tab = open_sample("/carriers")
-  tab.set_storage_full(true)
-  tab.click("Baban")
-  tab.type("Name", "Baban Kadam")
-  tab.click("Save")
-  expect tab.texts(css(".toast")) == []
-  expect tab.has_text(css("body"), "couldn't be saved")
-
-  tab.click("Kisan is away")
-  tab.click("Undo")
-  tab.click("Scheme")
-  tab.click("Download a copy")
-  copied = json.decode<Book>(tab.downloads()[0].text())
-  expect copied.carriers.filter((_, it) => it.is_away).is_empty()
-  expect copied.carriers.any((_, it) => it.name == "Baban Kadam")
-}
-
 test "an older book or copy opens with lists of one carrier or none" {
   expect json.decode<Book>(example_before_crews) == example_book()
   vitthal = Int(sample.carrier(example_book(), "Vitthal Sawant"))

@@ -2,11 +2,11 @@
 // and another book has ids of its own, so the same id can come to mean another record.
 import json
 import test_tabs { BrowserTab, css, open_tab }
-import ./helpers { enlist, open_book, open_sample, outdated, outlook, put, rename, saved_book }
-import ./rules/book { Book }
-import ./rules/records { Carrier }
-import ./rules/sample { sample_book }
-import ./rules/scheme { Kind }
+import ../helpers { enlist, open_book, open_sample, outdated, outlook, put, rename, saved_book }
+import ../rules/book { Book }
+import ../rules/records { Carrier }
+import ../rules/sample { sample_book }
+import ../rules/scheme { Kind }
 
 with test_tabs
 
